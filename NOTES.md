@@ -1,0 +1,16 @@
+# Notes
+
+## Open questions about the spec
+- **Which follow-suit rules?** The spec names none. A deal has three settings, `follow`, `void` and `beat`, which README.md defines.
+- **Which partnerships?** Any split of the four players into two sides, including one against three. The spec speaks of "both sides", so there are never three.
+- **How large a deal?** The spec aims at ten cards a hand, and gives no limit. All of a deal's cards share one 64-bit mask, so a hand of more than 16 is refused.
+
+## Rules that must always hold
+1. The number beside a card is exactly what its side takes if everyone plays their best from there.
+2. I'm shown every card that the rules let me play and no other, and a record with an illegal play is refused.
+3. Two cards are treated as equivalent only when no live card in another hand or on the table lies between them.
+4. A play is marked as a mistake only if it lowers that side's guaranteed tricks, and every such play is marked.
+5. Both sides' tricks total the tricks available.
+
+## Other rules
+- Every trick counts as one, and both sides want as many as they can get.
