@@ -1,0 +1,50 @@
+// Sets of cards as bitmasks. Each suit has a run of neighboring bits, and within a suit a higher
+// bit is a higher card.
+
+pub const max_cards = 64
+
+pub type Card = Int where 0 <= it < max_cards
+pub type Cards = u64
+
+pub inline fn only(card: Card) -> Cards { u64(1) << card }
+
+pub inline fn has(cards: Cards, card: Card) -> Bool { (cards >> card) & 1 == 1 }
+
+// These two ignore suits, so a caller masks the result with one.
+pub inline fn below(card: Card) -> Cards { only(card) - 1 }
+pub inline fn above(card: Card) -> Cards { ~(below(card) | only(card)) }
+
+pub inline fn lowest(cards: Cards) -> Card {
+  require cards != 0
+
+  cards.trailing_zeros()
+}
+
+pub inline fn highest(cards: Cards) -> Card {
+  require cards != 0
+
+  max_cards - 1 - cards.leading_zeros()
+}
+
+// Visits the cards from the highest to the lowest.
+pub inline fn each_card(cards: Cards, visit: fn(Card)) {
+  var left = cards
+  while left != 0 {
+    card = highest(left)
+    visit(card)
+    left &= below(card)
+  }
+}
+
+// Returns the card, and the higher ones of its holding that are equivalent to it. `holding` is one
+// hand's cards of one suit, and `others` is every live card in another hand or on the table.
+pub inline fn equivalents(card: Card, holding: Cards, others: Cards) -> Cards {
+  // A card is merged exactly when nobody else's live card lies between the two.
+  claim every i in 0..64 {
+    is_cut_off = any j in 0..64 { card < j <= i and has(others, j) }
+    has(result, i) == (i >= card and has(holding, i) and not is_cut_off)
+  } by bits
+
+  blockers = others & above(card)
+  holding & ~below(card) & ~blockers & (blockers -% 1)
+}

@@ -1,0 +1,17 @@
+fn listed(cards: Cards) -> List<Int> {
+  var list = List<Int>()
+  each_card(cards, card => list.push(card))
+  list
+}
+
+test "cards are visited from the highest down" {
+  expect listed(0).is_empty()
+  expect listed(0b1011 | only(63)) == [63, 3, 1, 0]
+}
+
+test "cards merge across a played card, and not across a live one" {
+  expect equivalents(0, 0b1101, 0b0000) == 0b1101
+  expect equivalents(0, 0b1101, 0b0010) == 0b0001
+  expect equivalents(2, 0b1101, 0b0010) == 0b1100
+  expect equivalents(63, only(63), 1) == only(63)
+}
