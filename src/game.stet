@@ -1,0 +1,125 @@
+// The rules of a game: which cards a player may play, and which card takes a trick.
+import ./cards { Card, Cards, above, only }
+
+pub const seat_count = 4
+
+// The players' places, in the order of play.
+pub type Seat = Int where 0 <= it < seat_count
+
+pub inline fn next_seat(seat: Seat) -> Seat { (seat + 1) % seat_count }
+
+// What a player who holds the suit that was led has to play.
+pub type Follow = suit | suit_or_trump | any_card
+
+// What a player who doesn't hold it has to play.
+pub type Void = any_card | trump
+
+// When a player has to beat the best card on the table, if one of the cards allowed can do so.
+pub type Beat = optional | in_trumps | always
+
+pub data Rules { follow: Follow = :suit, void: Void = :any_card, beat: Beat = :optional }
+
+pub type Side = first | second
+
+// All that stays the same through a deal.
+pub data Game {
+  rules: Rules,
+  sides: [Side; seat_count],
+  suit_of: [Cards; cards.max_cards],  // For each card, all the bits of its suit.
+  trumps: Cards,
+}
+
+// A trick in progress.
+pub data Trick {
+  turn: Seat,
+  winner: Seat,  // Who has played the best card so far.
+  best: Card = 0,
+  table: Cards = 0,
+  led: Cards = 0,                    // All the bits of the suit that was led.
+  beaters: Cards = u64.max_value(),  // The cards that would beat the best one.
+}
+
+pub inline fn Trick.new(leader: Seat) -> Trick { Trick { turn: leader, winner: leader } }
+
+pub inline fn Trick.is_complete(self) -> Bool { @table.count_ones() == seat_count }
+
+// Returns the cards that beat this one, when it's the best of a trick.
+pub inline fn Game.beaters(self, card: Card) -> Cards {
+  suit = @suit_of[card]
+  (suit & above(card)) | (@trumps & ~suit)
+}
+
+// Returns the trick after the player whose turn it is has added a card.
+pub inline fn Game.play(self, trick: Trick, card: Card) -> Trick {
+  is_best = cards.has(trick.beaters, card)
+  Trick {
+    turn: next_seat(trick.turn),
+    winner: if is_best { trick.turn } else { trick.winner },
+    best: if is_best { card } else { trick.best },
+    table: trick.table | only(card),
+    led: if trick.table == 0 { @suit_of[card] } else { trick.led },
+    beaters: if is_best { @beaters(card) } else { trick.beaters },
+  }
+}
+
+// Returns the cards of a hand that may be played to the trick.
+pub inline fn Game.legal(self, trick: Trick, hand: Cards) -> Cards {
+  // Nobody plays a card that they don't hold, and nobody who holds one is stuck.
+  claim result & ~hand == 0 and (result == 0) == (hand == 0)
+
+  // Any card may be led.
+  claim if trick.table == 0 { result == hand }
+
+  // Nobody gets away with a revoke.
+  claim if trick.table != 0 and @rules.follow is :suit and hand & trick.led != 0 {
+    result & ~trick.led == 0
+  }
+
+  if trick.table == 0 { return hand }
+  allowed = @allowed_by_suit(trick.led, hand)
+  winning = allowed & trick.beaters
+  match @rules.beat {
+    :optional => allowed
+    :in_trumps => if winning & @trumps != 0 { winning | (allowed & ~@trumps) } else { allowed }
+    :always => if winning != 0 { winning } else { allowed }
+  }
+}
+
+// Returns the cards that a hand may play when a suit is led, apart from any duty to beat.
+pub inline fn Game.allowed_by_suit(self, led: Cards, hand: Cards) -> Cards {
+  if hand & led == 0 {
+    return if @rules.void is :trump and hand & @trumps != 0 { hand & @trumps } else { hand }
+  }
+
+  match @rules.follow {
+    :suit => hand & led
+    :suit_or_trump => hand & (led | @trumps)
+    :any_card => hand
+  }
+}
+
+// The hands are as they were when the trick began, so they include the cards on the table.
+pub data Position { hands: [Cards; seat_count], trick: Trick }
+
+// Returns every card that's in a hand or on the table.
+pub inline fn live(hands: [Cards; seat_count]) -> Cards {
+  hands[0] | hands[1] | hands[2] | hands[3]
+}
+
+// This counts the trick in progress.
+pub fn Position.tricks_left(self) -> Int { @hands[0].count_ones() }
+
+pub fn Position.legal(self, game: Game) -> Cards { game.legal(@trick, @hands[@trick.turn]) }
+
+// Plays a card. If that completes the trick, this clears the table and returns who took it.
+pub fn Position.play(edit self, game: Game, card: Card) -> Seat? {
+  trick = game.play(@trick, card)
+  if not trick.is_complete() {
+    @trick = trick
+    return none
+  }
+
+  for edit hand in @hands { hand &= ~trick.table }
+  @trick = Trick.new(trick.winner)
+  trick.winner
+}
