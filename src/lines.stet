@@ -1,0 +1,71 @@
+// Splits a deal file into its lines, each of the form `KEYWORD: WORDS` or `KEYWORD NAME: WORDS`.
+
+pub table Keyword | is_named: Bool {
+  suit            | true
+  hand            | true
+  sides           | false
+  trump           | false
+  follow          | false
+  void            | false
+  beat            | false
+  lead            | false
+  play            | false
+}
+
+// The name is empty unless the keyword takes one.
+pub data Line { number: Int, keyword: Keyword, name: Text, words: List<Text> }
+
+// What's wrong with a deal file, and on which line, unless it's the file as a whole.
+pub data Invalid { line: Int?, message: Text }
+
+pub fn Line.invalid(self, message: Str) -> Invalid { Invalid { line: @number, message } }
+
+pub fn Line.only_word(self) -> Str {
+  [word] = @words else fail @invalid("{@keyword.name} takes one word")
+  word
+}
+
+// Leaves out comments and blank lines.
+pub fn parse(text: Str) -> List<Line> {
+  var lines = List<Line>(), first_given = Map<(Keyword, Text), Int>()
+  for index, whole in text.trim_prefix("\u{feff}").lines() {
+    (content, _) = whole.cut('#')
+    if content.is_blank() { continue }
+    line = parse_line(index + 1, content)
+    first = first_given.get_or_insert((line.keyword, line.name), line.number)
+    if first != line.number and line.keyword != :play {
+      fail line.invalid("this was already given on line {first}")
+    }
+
+    lines.push(line)
+  }
+
+  lines
+}
+
+fn parse_line(number: Int, content: Str) -> Line {
+  // Names are printed in the report, so they mustn't be able to control a terminal.
+  if content.char_list().any(c => c != '\t' and c.is_unsafe_to_print()) {
+    fail Invalid { line: number, message: "there's a control character" }
+  }
+
+  (head, rest) = content.cut(':')
+  heading = head.words().list()
+  (some(first), some(body)) = (heading.first(), rest) else fail Invalid {
+    line: number,
+    message: "expected a keyword and a colon, as in `trump: hearts`",
+  }
+
+  keyword = Keyword.from_name(first) else {
+    known = Keyword.all.map(keyword => keyword.name).join(", ")
+    fail Invalid { line: number, message: "{first} isn't one of the keywords: {known}" }
+  }
+
+  if heading.size != 1 + Int(keyword.is_named) {
+    form = if keyword.is_named { "`{first} NAME:`, with a one-word name" } else { "`{first}:`" }
+    fail Invalid { line: number, message: "expected {form}" }
+  }
+
+  name = if keyword.is_named { heading[1] } else { "" }
+  Line { number, keyword, name, words: body.words().map(word => copy word) }
+}

@@ -1,0 +1,27 @@
+fn refusal(text: Str) -> Text {
+  _ = parse(text) catch e { return "{e.line else 0}: {e.message}" }
+  "accepted"
+}
+
+test "comments, blank lines, tabs and a Windows editor's marks are skipped" {
+  expect parse("\u{feff}# A deal\r\n\r\n hand  Zoë :\tAS KS # good cards\r\nplay:") == [
+    Line { number: 3, keyword: :hand, name: "Zoë", words: ["AS", "KS"] },
+    Line { number: 4, keyword: :play, name: "", words: [] },
+  ]
+}
+
+test "a line needs a known keyword, and a name only where one belongs" {
+  expect refusal(each("trump hearts", ": hearts"))
+    == "1: expected a keyword and a colon, as in `trump: hearts`"
+  expect refusal("\ntrumps: hearts").starts_with("2: trumps isn't one of the keywords: suit, hand")
+  expect refusal(each("hand: AS", "hand Mary Ann: AS"))
+    == "1: expected `hand NAME:`, with a one-word name"
+  expect refusal("trump suit: hearts") == "1: expected `trump:`"
+  expect refusal("hand \u{1b}[2J: AS") == "1: there's a control character"
+}
+
+test "only play lines may be repeated" {
+  expect refusal("play: AS\nplay: KS\nhand N: AS\nhand E: KS") == "accepted"
+  expect refusal("lead: N\nlead: E") == "2: this was already given on line 1"
+  expect refusal("hand N: AS\n\nhand N: KS") == "3: this was already given on line 1"
+}
