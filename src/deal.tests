@@ -1,0 +1,81 @@
+const hands = "hand N: AS 2H\nhand E: KS 3H\nhand S: QS 4H\nhand W: 2C 5H\n"
+
+fn refusal(text: Str) -> Text {
+  _ = parse(text) catch e { return "{e.line else 0}: {e.message}" }
+  "accepted"
+}
+
+test "four hands alone are a game of whist with no trumps" {
+  deal = parse(hands)
+  expect deal.players == ["N", "E", "S", "W"] and deal.trump_name is none
+  expect deal.game.rules == Rules {} and deal.game.trumps == 0
+  expect deal.game.sides == [:first, :second, :first, :second]
+  expect deal.start.trick == Trick.new(0) and deal.plays.is_empty()
+  expect deal.card_names(deal.start.hands[3], " ") == "5H 2C"
+  expect parse("{hands}trump: none").game == deal.game
+}
+
+test "every setting is read, in any order" {
+  deal = parse(
+    "play: KS QS\nplay: 2C\nlead: E\ntrump: clubs\nsides: S / W N E\n{hands}"
+      + "follow: suit-or-trump\nvoid: trump\nbeat: in-trumps"
+  )
+  expect deal.game.rules == Rules { follow: :suit_or_trump, void: :trump, beat: :in_trumps }
+  expect deal.game.sides == [:second, :second, :first, :second]
+  expect deal.trump_name == "clubs" and deal.card_names(deal.game.trumps, " ") == "2C"
+  expect deal.plays.map(card => copy deal.card_name(card)) == ["KS", "QS", "2C"]
+}
+
+test "bad hands are refused" {
+  expect refusal("") == "0: a deal needs 4 hands, and this has 0"
+  expect refusal("{hands}hand X: 7C 8C") == "0: a deal needs 4 hands, and this has 5"
+  expect refusal(hands.replace("AS 2H", "")) == "1: a hand has 1 to 16 cards"
+  expect refusal(hands.replace("AS 2H", "AS ".repeat(17))) == "1: a hand has 1 to 16 cards"
+  expect refusal(hands.replace("KS ", "")) == "2: E has 1 card, but N has 2"
+  expect refusal(hands.replace("QS", "AS")) == "3: AS is dealt twice"
+  expect refusal(hands.replace("QS", "TS"))
+    == "3: TS isn't in the pack, where cards are written like AS, 10H, 7D and 2C"
+}
+
+test "bad settings are refused" {
+  expect refusal("{hands}trump: S") == "5: trump is one of: spades, hearts, diamonds, clubs, none"
+  expect refusal("{hands}trump: spades hearts") == "5: trump takes one word"
+  expect refusal("{hands}follow: yes") == "5: follow is one of: suit, suit-or-trump, any-card"
+  expect refusal("{hands}lead: X") == "5: X has no hand"
+  expect refusal("{hands}sides: N X / E W") == "5: X has no hand"
+  expect refusal("{hands}sides: {each("N S E W", "N S E W /", "N S / E", "N S / E S", "")}")
+    == "5: name each player once, with a / between the two sides"
+}
+
+test "a record with an illegal play is refused" {
+  expect refusal("{hands}play: AS 3H") == "5: E can't play 3H: the rules allow only KS"
+  expect refusal("{hands}play: KS") == "5: it's N's turn, and N doesn't hold KS"
+  expect refusal("{hands}play: AS AS") == "5: AS has already been played"
+  expect refusal("{hands}play: 9D") == "5: 9D wasn't dealt"
+  expect refusal("{hands}play: AS KS QS 2C\nplay: 2H 3H 4H 5H\nplay: 5H")
+    == "7: 5H has already been played"
+}
+
+const every_keyword = """
+  suit up: a b c d e
+  suit down: f g h
+  hand N: a f
+  hand E: b g
+  hand S: c h
+  hand W: d e
+  sides: N E / S W
+  trump: up
+  follow: suit
+  void: trump
+  beat: always
+  lead: E
+  play: g h d f
+  """
+
+test "a damaged file is read or refused, with no panic" (at: u8, new_byte: u8?) {
+  expect refusal(every_keyword) == "accepted"
+  var bytes = copy every_keyword.bytes
+  index = Int(at) % bytes.size
+  if new_byte is some(byte) { bytes[index] = byte } else { bytes.truncate(index) }
+  _ = refusal(bytes.utf8_lossy())
+}
