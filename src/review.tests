@@ -1,0 +1,76 @@
+import random
+import ./model { Minimax, Sample }
+
+const finesse = "hand S: 2S 3S\nhand W: KS 4S\nhand N: AS QS\nhand E: 5S 6S\n"
+
+fn mistakes(text: Str) -> List<Int> {
+  review(deal.parse(text)).turns.map(turn => turn.mistake() else 0)
+}
+
+test "only the play that lowers the guarantee is marked" {
+  expect mistakes("{finesse}play: 2S 4S QS 5S AS 6S 3S KS") == [0, 0, 0, 0, 0, 0, 0, 0]
+  expect mistakes("{finesse}play: 2S 4S AS 5S QS 6S 3S KS") == [0, 0, 1, 0, 0, 0, 0, 0]
+
+  // The king looks rash, but it was lost anyway.
+  expect mistakes("{finesse}play: 2S KS AS") == [0, 0, 0, 0]
+}
+
+fn last_groups(text: Str) -> List<Text> {
+  given = deal.parse(text)
+  turn = review(given).turns.last() else panic("no turns")
+  turn.choices.map(choice => given.card_names(choice.cards, "="))
+}
+
+test "a card keeps two others apart while it's in any hand or on the table" {
+  hands = "hand N: KS 2H 3H\nhand E: AS QS 2S\nhand S: 3S 4H 5H\nhand W: 4S 6H 7H\n"
+  expect last_groups("{hands}lead: E") == ["AS", "QS", "2S"]
+  expect last_groups("{hands}play: KS") == ["AS", "QS", "2S"]
+  expect last_groups("{hands}lead: S\nplay: 3S 4S KS 2S 2H") == ["AS=QS"]
+}
+
+test "neighboring bits of different suits aren't merged" {
+  expect last_groups("hand N: 2S AH\nhand E: 3S 2H\nhand S: 4S 3H\nhand W: 5S 4H") == ["2S", "AH"]
+}
+
+type SmallHand = Int where 1 <= it <= 4
+
+test "a review of random play agrees with the model" (seed: Int, hand_size: SmallHand, cut: Bool) {
+  sample = Sample.random(seed, hand_size)
+  var rng = random.new(seed), states = [sample.start()].map(state => state)
+  var record = List<model.Card>(), winners = List<Int?>()
+  for i in 0..if cut { rng.below(4 * hand_size) } else { 4 * hand_size } {
+    record.push(rng.choice(sample.legal(states[i])) else panic("no legal card"))
+    (next, winner) = sample.after(states[i], record[i])
+    states.push(next)
+    winners.push(winner)
+  }
+
+  given = deal.parse("{sample.file()}play: {record.map(card => card.name()).join(" ")}")
+  found = review(given)
+  var minimax = Minimax { sample }, taken = [0, 0]
+  expect [found.best_play.first, found.best_play.second] == minimax.outcome(states[0])
+  expect found.turns.size == record.size + Int(cut)
+  for i, turn in found.turns {
+    state = states[i]
+    side = sample.sides[state.turn()]
+    var shown = Map<Text, Int>(), expected = Map<Text, Int>()
+    for choice in turn.choices {
+      cards.each_card(choice.cards, card => { shown[given.card_name(card)] = choice.tricks })
+    }
+
+    for card in sample.legal(state) {
+      expected[card.name()] = taken[side] + minimax.outcome_of(state, card)[side]
+    }
+
+    expect turn.seat == state.turn() and shown == expected
+    played = record.get(i) else break
+    lost = minimax.outcome(state)[side] - minimax.outcome_of(state, played)[side]
+    expect turn.mistake() == if lost > 0 { lost } else { none }
+    expect turn.winner == winners[i]
+    if winners[i] is some(player) { taken[sample.sides[player]] += 1 }
+  }
+
+  to_come = minimax.outcome(states[record.size])
+  expect [found.taken.first, found.taken.second] == taken
+  expect [found.outcome.first - taken[0], found.outcome.second - taken[1]] == to_come
+}
