@@ -48,3 +48,17 @@ pub inline fn equivalents(card: Card, holding: Cards, others: Cards) -> Cards {
   blockers = others & above(card)
   holding & ~below(card) & ~blockers & (blockers -% 1)
 }
+
+// Takes a card out of the ranking of its suit, so that each card below it moves up one place. The
+// top card of a suit is then always on the suit's top bit, whichever cards have been played.
+pub inline fn close_up(cards: Cards, card: Card, suit: Cards) -> Cards {
+  // Higher cards and other suits stay where they are, and lower cards keep their order.
+  claim every i in 0..64 {
+    stays = has(cards, i) and i != card and not (i < card and has(suit, i))
+    arrives = 0 < i <= card and has(suit, i - 1) and has(cards, i - 1)
+    has(result, i) == (stays or arrives)
+  } by bits
+
+  moving = cards & suit & below(card)
+  (cards & ~moving & ~only(card)) | (moving << 1)
+}

@@ -15,3 +15,10 @@ test "cards merge across a played card, and not across a live one" {
   expect equivalents(2, 0b1101, 0b0010) == 0b1100
   expect equivalents(63, only(63), 1) == only(63)
 }
+
+test "closing up moves only the lower cards of the same suit" {
+  expect close_up(0x5_b_5, 6, 0x0_f_0) == 0x5_e_5
+  expect close_up(0x5_f_5, 6, 0x0_f_0) == 0x5_e_5
+  expect close_up(0x5_f_5, 4, 0x0_f_0) == 0x5_e_5
+  expect close_up(only(63) | only(62), 63, u64.max_value()) == only(63)
+}
