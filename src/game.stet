@@ -6,6 +6,8 @@ pub const seat_count = 4
 // The players' places, in the order of play.
 pub type Seat = Int where 0 <= it < seat_count
 
+pub type Hands = [Cards; seat_count]
+
 pub inline fn next_seat(seat: Seat) -> Seat { (seat + 1) % seat_count }
 
 // What a player who holds the suit that was led has to play.
@@ -42,6 +44,9 @@ pub data Trick {
 pub inline fn Trick.new(leader: Seat) -> Trick { Trick { turn: leader, winner: leader } }
 
 pub inline fn Trick.is_complete(self) -> Bool { @table.count_ones() == seat_count }
+
+// Returns the card and the higher ones of its suit.
+pub inline fn Game.at_or_above(self, card: Card) -> Cards { @suit_of[card] & ~cards.below(card) }
 
 // Returns the cards that beat this one, when it's the best of a trick.
 pub inline fn Game.beaters(self, card: Card) -> Cards {
@@ -99,12 +104,10 @@ pub inline fn Game.allowed_by_suit(self, led: Cards, hand: Cards) -> Cards {
 }
 
 // The hands are as they were when the trick began, so they include the cards on the table.
-pub data Position { hands: [Cards; seat_count], trick: Trick }
+pub data Position { hands: Hands, trick: Trick }
 
 // Returns every card that's in a hand or on the table.
-pub inline fn live(hands: [Cards; seat_count]) -> Cards {
-  hands[0] | hands[1] | hands[2] | hands[3]
-}
+pub inline fn live(hands: Hands) -> Cards { hands[0] | hands[1] | hands[2] | hands[3] }
 
 // This counts the trick in progress.
 pub fn Position.tricks_left(self) -> Int { @hands[0].count_ones() }

@@ -76,7 +76,7 @@ pub data Review {
 
 pub fn review(deal: Deal) -> Review {
   available = deal.start.tricks_left()
-  var solver = Solver.new(deal.game), position = copy deal.start
+  var solver = Solver.new(deal.game, deal.start.hands), position = copy deal.start
   best_play = Split(solver.first_side_tricks(position, available / 2), available)
 
   var turns = List<Turn>(), taken = Split(0, 0), outcome = best_play

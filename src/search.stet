@@ -5,16 +5,25 @@
 // the ranks are closed up, so positions that differ only in which cards have gone are the same, and
 // each answer is remembered as a bound on that position's tricks.
 import arrays
+import ./bounds { Answer, Bounds, Shape }
 import ./cards { Cards, equivalents, lowest }
-import ./game { Game, Position, Seat, Trick, live, seat_count }
+import ./game { Game, Hands, Position, Seat, Trick, live }
 
-type Hands = [Cards; seat_count]
+const default_capacity = 16_000_000
 
-data Bounds { at_least: Int, at_most: Int }
+// `tops` has the top bit of each suit.
+pub type Solver { game: Game, tops: Cards, bounds: Bounds }
 
-pub type Solver { game: Game, known: Map<(Hands, Seat), Bounds> = Map() }
+// The solver is for positions that can follow from these hands.
+pub fn Solver.new(game: Game, dealt: Hands, capacity: Int = default_capacity) -> Solver {
+  var tops: Cards = 0
+  for suit in game.suit_of { tops |= suit & ~(suit >> 1) }
+  Solver { game, tops, bounds: Bounds.new(game, dealt, capacity) }
+}
 
-pub fn Solver.new(game: Game) -> Solver { Solver { game } }
+// What stays the same through a trick: the hands as it began, and how many tricks the first side
+// needs from then on.
+data Goal { hands: Hands, shape: Shape, target: Int }
 
 // Returns how many of the remaining tricks the first side takes, counting the one in progress. The
 // guess only affects the time, which is least if it's right.
@@ -22,51 +31,99 @@ pub fn Solver.first_side_tricks(edit self, position: Position, guess: Int) -> In
   claim 0 <= result <= position.tricks_left()
 
   Position { hands, trick } = closed_up(@game, position)
+  shape = @bounds.shape(hands)
   var at_least = 0, at_most = position.tricks_left(), target = guess
   while at_least < at_most {
     target = target.clamp(at_least + 1, at_most)
-    if @within_trick(hands, trick, target) { at_least = target } else { at_most = target - 1 }
+    if @within_trick(Goal { hands, shape, target }, trick).is_reached {
+      at_least = target
+    } else {
+      at_most = target - 1
+    }
   }
 
   at_least
 }
 
-fn Solver.within_trick(edit self, hands: Hands, trick: Trick, target: Int) -> Bool {
-  hand = hands[trick.turn]
-  others = live(hands) & ~hand
+fn Solver.within_trick(edit self, goal: Goal, trick: Trick) -> Answer {
+  hand = goal.hands[trick.turn]
+  others = live(goal.hands) & ~hand
   wants = @game.sides[trick.turn] == :first
-  var untried = @game.legal(trick, hand)
+  legal = @game.legal(trick, hand)
+  for_legality = relevant_to_legality(@game, trick, hand)
+
+  var untried = legal, relevant = for_legality
   while untried != 0 {
     card = lowest(untried)
     untried &= ~equivalents(card, untried & @game.suit_of[card], others)
     next = @game.play(trick, card)
-    is_reached = if next.is_complete() {
-      @after_trick(hands, next, target)
-    } else {
-      @within_trick(hands, next, target)
+    answer = if next.is_complete() { @after_trick(goal, next) } else { @within_trick(goal, next) }
+    if answer.is_reached == wants {
+      return Answer { is_reached: wants, relevant: answer.relevant | for_legality }
     }
 
-    if is_reached == wants { return wants }
+    relevant |= answer.relevant
   }
 
-  not wants
+  Answer { is_reached: not wants, relevant: with_equivalents(relevant, legal, @tops) }
 }
 
-fn Solver.after_trick(edit self, hands: Hands, trick: Trick, target: Int) -> Bool {
-  needed = target - Int(@game.sides[trick.winner] == :first)
-  tricks_left = hands[0].count_ones() - 1
-  if needed <= 0 { return true }
-  if needed > tricks_left { return false }
+// Under a duty to beat, it matters which of a hand's cards are above the best one on the table.
+inline fn relevant_to_legality(game: Game, trick: Trick, hand: Cards) -> Cards {
+  if trick.table == 0 { return 0 }
+  contested = match game.rules.beat {
+    :optional => return 0
+    :in_trumps => game.suit_of[trick.best] & game.trumps
+    :always => game.suit_of[trick.best]
+  }
 
-  rest = without(@game, hands, trick.table)
-  var bounds = @known.get((rest, trick.winner)) else Bounds { at_least: 0, at_most: tricks_left }
-  if needed <= bounds.at_least { return true }
-  if needed > bounds.at_most { return false }
+  if game.allowed_by_suit(trick.led, hand) & contested == 0 { return 0 }
+  game.at_or_above(trick.best)
+}
 
-  is_reached = @within_trick(rest, Trick.new(trick.winner), needed)
-  if is_reached { bounds.at_least = needed } else { bounds.at_most = needed - 1 }
-  @known[(rest, trick.winner)] = bounds
-  is_reached
+// Only one of each group of equivalent cards was tried. If part of a group is relevant then all of
+// it is, or the bound would apply to positions where another hand's card splits the group.
+inline fn with_equivalents(relevant: Cards, legal: Cards, tops: Cards) -> Cards {
+  var all = relevant
+  loop {
+    next_down = ((all & legal) >> 1) & legal & ~all & ~tops
+    if next_down == 0 { return all }
+    all |= next_down
+  }
+}
+
+fn Solver.after_trick(edit self, goal: Goal, trick: Trick) -> Answer {
+  // A card that's the only one of its suit in the trick would have won with any rank.
+  has_rival = trick.table & @game.suit_of[trick.best] != cards.only(trick.best)
+  for_winner = if has_rival { @game.at_or_above(trick.best) } else { 0 }
+
+  target = goal.target - Int(@game.sides[trick.winner] == :first)
+  if target <= 0 or target >= goal.hands[0].count_ones() {
+    return Answer { is_reached: target <= 0, relevant: for_winner }
+  }
+
+  hands = without(@game, goal.hands, trick.table)
+  shape = @bounds.shape_after(goal.shape, goal.hands, trick.table)
+  answer = @between_tricks(Goal { hands, shape, target }, trick.winner)
+  Answer { ..answer, relevant: reopened(@game, answer.relevant, trick.table) | for_winner }
+}
+
+inline fn Solver.between_tricks(edit self, goal: Goal, leader: Seat) -> Answer {
+  if @bounds.recall(goal.hands, goal.shape, leader, goal.target) is some(known) { return known }
+  answer = @within_trick(goal, Trick.new(leader))
+  @bounds.remember(goal.hands, goal.shape, leader, goal.target, answer)
+  answer
+}
+
+// Returns the relevant cards as they were numbered before a trick was closed up. A card of that
+// trick is relevant too if a lower one of its suit is.
+inline fn reopened(game: Game, relevant: Cards, table: Cards) -> Cards {
+  var before = relevant
+  cards.each_card(table, card => {
+    before |= (before & game.suit_of[card] & ~cards.above(card)) >> 1
+  })
+
+  before
 }
 
 // Removes some cards from the hands, and closes up the ranks.

@@ -4,7 +4,7 @@ import ./model { Minimax, Sample }
 
 fn solved(text: Str) -> Int {
   given = deal.parse(text)
-  var solver = Solver.new(given.game)
+  var solver = Solver.new(given.game, given.start.hands)
   solver.first_side_tricks(given.start, 0)
 }
 
@@ -22,7 +22,9 @@ test "a squeeze works only on the hand that discards before the threats" {
 fn compare_with_model(seed: Int, hand_size: Int) {
   sample = Sample.random(seed, hand_size)
   given = deal.parse(sample.file())
-  var solver = Solver.new(given.game), minimax = Minimax { sample }, rng = random.new(seed)
+  var solver = Solver.new(given.game, given.start.hands)
+  var minimax = Minimax { sample }
+  var rng = random.new(seed)
   var position = copy given.start, state = sample.start()
   while position.tricks_left() > 0 {
     var legal = Map<Text, cards.Card>()
@@ -47,4 +49,63 @@ type SmallHand = Int where 1 <= it <= 4
 
 test "every card's tricks are the model's" (seed: Int, hand_size: SmallHand) {
   compare_with_model(seed, hand_size)
+}
+
+// The search with nothing clever in it: no merging, no closing up, and only exact positions are
+// remembered. It reaches deals that are too large for the model, where bounds are shared far more.
+data Plain { game: Game, known: Map<(Hands, Seat, Int), Bool> = Map() }
+
+fn Plain.reaches(edit self, position: Position, target: Int) -> Bool {
+  if target <= 0 or target > position.tricks_left() { return target <= 0 }
+  if position.trick.table != 0 { return @try_every_card(position, target) }
+  key = (position.hands, position.trick.turn, target)
+  if @known.get(key) is some(is_reached) { return is_reached }
+  is_reached = @try_every_card(position, target)
+  @known[key] = is_reached
+  is_reached
+}
+
+fn Plain.try_every_card(edit self, position: Position, target: Int) -> Bool {
+  wants = @game.sides[position.trick.turn] == :first
+  var untried = position.legal(@game)
+  while untried != 0 {
+    var next = copy position
+    is_won = next.play(@game, lowest(untried)) is some(seat) and @game.sides[seat] == :first
+    if @reaches(next, target - Int(is_won)) == wants { return wants }
+    untried &= untried - 1
+  }
+
+  not wants
+}
+
+// Plays a random deal to its end, and checks the tricks of every legal card on the way.
+fn compare_with_plain(seed: Int, hand_size: Int, capacity: Int) {
+  given = deal.parse(Sample.random(seed, hand_size).file())
+  var solver = Solver.new(given.game, given.start.hands, capacity)
+  var plain = Plain { game: given.game }, position = copy given.start, rng = random.new(seed)
+  while position.tricks_left() > 0 {
+    var successors = List<Position>()
+    cards.each_card(position.legal(given.game), card => {
+      var next = copy position
+      _ = next.play(given.game, card)
+      tricks = solver.first_side_tricks(next, rng.below(hand_size + 1))
+      expect plain.reaches(next, tricks) and not plain.reaches(next, tricks + 1)
+      successors.push(next)
+    })
+
+    position = successors[rng.below(successors.size)]
+  }
+}
+
+test "five-card deals agree with the plain search" (seed: Int) {
+  compare_with_plain(seed, 5, default_capacity)
+}
+
+test "seven-card deals agree with the plain search" {
+  set_time_limit(120s)
+  compare_with_plain(each(0..12), 7, default_capacity)
+}
+
+test "a table that keeps filling up gives the same answers" (seed: Int) {
+  compare_with_plain(seed, 4, 3)
 }
