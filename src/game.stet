@@ -21,6 +21,13 @@ pub type Beat = optional | in_trumps | always
 
 pub data Rules { follow: Follow = :suit, void: Void = :any_card, beat: Beat = :optional }
 
+// Whether it's always up to a player whether to trump.
+pub inline fn Rules.is_trumping_optional(self) -> Bool {
+  @follow == :any_card and @void == :any_card and @beat != :always
+}
+
+pub inline fn Rules.has_no_duties(self) -> Bool { @is_trumping_optional() and @beat == :optional }
+
 pub type Side = first | second
 
 // All that stays the same through a deal.
@@ -108,6 +115,15 @@ pub data Position { hands: Hands, trick: Trick }
 
 // Returns every card that's in a hand or on the table.
 pub inline fn live(hands: Hands) -> Cards { hands[0] | hands[1] | hands[2] | hands[3] }
+
+pub inline fn Game.held_by(self, side: Side, hands: Hands) -> Cards {
+  var held: Cards = 0
+  for seat, hand in hands {
+    held |= if @sides[seat] == side { hand } else { 0 }
+  }
+
+  held
+}
 
 // This counts the trick in progress.
 pub fn Position.tricks_left(self) -> Int { @hands[0].count_ones() }

@@ -8,6 +8,7 @@ import arrays
 import ./bounds { Answer, Bounds, Shape }
 import ./cards { Cards, equivalents, lowest }
 import ./game { Game, Hands, Position, Seat, Trick, live }
+import ./sure_tricks
 
 const default_capacity = 16_000_000
 
@@ -109,6 +110,7 @@ fn Solver.after_trick(edit self, goal: Goal, trick: Trick) -> Answer {
 }
 
 inline fn Solver.between_tricks(edit self, goal: Goal, leader: Seat) -> Answer {
+  if sure_tricks.settle(@game, goal.hands, leader, goal.target) is some(sure) { return sure }
   if @bounds.recall(goal.hands, goal.shape, leader, goal.target) is some(known) { return known }
   answer = @within_trick(goal, Trick.new(leader))
   @bounds.remember(goal.hands, goal.shape, leader, goal.target, answer)

@@ -1,0 +1,42 @@
+import ./deal
+
+// Returns the most tricks that counting can promise N and S, and the cards that it relies on.
+fn counted(holdings: Str, settings: Str) -> (Int, Text) {
+  var text = "{settings}\n"
+  for seat, holding in holdings.split('/').list() {
+    text.add("hand {"NESW"[seat..seat + 1]}: {holding}\n")
+  }
+
+  given = deal.parse(text)
+  for target in reverse 1..=given.start.tricks_left() {
+    answer = settle(given.game, given.start.hands, given.start.trick.turn, target) else continue
+    if answer.is_reached { return (target, given.card_names(answer.relevant, " ")) }
+  }
+
+  (0, "")
+}
+
+test "the leader cashes top cards, and a long suit once the others have had to follow" {
+  hands = "AS 2S 2H / KS 3H 4H / 3S 5H 6H / 4S 7H 8H"
+  expect counted(hands, "") == (2, "AS")
+  expect counted(hands, "follow: any-card") == (1, "AS")
+  expect counted(hands, "lead: E") == (0, "")
+}
+
+test "a winner doesn't count if it can be trumped" {
+  hands = "AS KS QS / 2S 2H 3D / 3S 4S 4D / 5S 6S 5D"
+  expect counted(hands, "trump: hearts") == (1, "AS")
+  expect counted(hands, "trump: hearts\nfollow: suit-or-trump") == (0, "")
+}
+
+test "top trumps draw the others' trumps, if they have to follow" {
+  hands = "AH KS QS / 2S 2H 3D / 3S 4S 4D / 5S 6S 5D"
+  expect counted(hands, "trump: hearts\nfollow: suit-or-trump") == (3, "KS QS AH")
+  expect counted(hands, "trump: hearts\nfollow: any-card") == (1, "AH")
+}
+
+test "it takes a higher trump to beat each trump, and partners' trumps may fall together" {
+  hands = "KH QH 2S / AH 3S 4S / JH 5S 6S / 2H 7S 8S"
+  expect counted(hands, "trump: hearts\nlead: E") == (1, "AH KH QH")
+  expect counted(hands, "trump: hearts\nlead: E\nfollow: any-card") == (2, "AH KH QH JH")
+}
