@@ -1,10 +1,8 @@
 // Reads a deal file: the hands, the partnerships, the rules, and the cards as they were played.
 import ./cards { Card, Cards }
-import ./game { Game, Position, Rules, Seat, Side, Trick, seat_count }
+import ./game { Game, Position, Rules, Seat, Side, Trick, max_hand, seat_count }
 import ./lines { Invalid, Keyword, Line }
 import ./pack { Layout, Pack }
-
-const max_hand = cards.max_cards / seat_count
 
 pub type Deal {
   pub readonly players: List<Text>,  // Indexed by Seat.

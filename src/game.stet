@@ -2,6 +2,7 @@
 import ./cards { Card, Cards, above, only }
 
 pub const seat_count = 4
+pub const max_hand = cards.max_cards / seat_count
 
 // The players' places, in the order of play.
 pub type Seat = Int where 0 <= it < seat_count
@@ -107,6 +108,18 @@ pub inline fn Game.allowed_by_suit(self, led: Cards, hand: Cards) -> Cards {
     :suit => hand & led
     :suit_or_trump => hand & (led | @trumps)
     :any_card => hand
+  }
+}
+
+// Divides some of a hand's cards into groups of equivalent ones, and visits each with its lowest
+// card. `others` is every live card in another hand or on the table.
+pub inline fn Game.each_group(self, held: Cards, others: Cards, visit: fn(Card, Cards)) {
+  var left = held
+  while left != 0 {
+    card = cards.lowest(left)
+    group = cards.equivalents(card, left & @suit_of[card], others)
+    visit(card, group)
+    left &= ~group
   }
 }
 

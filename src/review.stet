@@ -1,5 +1,5 @@
 // Goes through a deal's record, and finds what every legal card was worth at each turn.
-import ./cards { Card, Cards, equivalents, lowest }
+import ./cards { Card, Cards, lowest }
 import ./deal { Deal }
 import ./game { Game, Position, Seat, Side, live }
 import ./search { Solver }
@@ -110,13 +110,7 @@ fn Split.after(self, game: Game, winner: Seat?) -> Split {
 // Divides the legal cards into groups of equivalent ones, from the highest bits down.
 fn equivalent_groups(game: Game, position: Position) -> List<Cards> {
   others = live(position.hands) & ~position.hands[position.trick.turn]
-  var groups = List<Cards>(), left = position.legal(game)
-  while left != 0 {
-    card = lowest(left)
-    group = equivalents(card, left & game.suit_of[card], others)
-    groups.insert(0, group)
-    left &= ~group
-  }
-
+  var groups = List<Cards>()
+  game.each_group(position.legal(game), others, (_, group) => groups.insert(0, group))
   groups
 }

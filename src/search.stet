@@ -6,8 +6,9 @@
 // each answer is remembered as a bound on that position's tricks.
 import arrays
 import ./bounds { Answer, Bounds, Shape }
-import ./cards { Cards, equivalents, lowest }
+import ./cards { Cards, lowest }
 import ./game { Game, Hands, Position, Seat, Trick, live }
+import ./ordering
 import ./sure_tricks
 
 const default_capacity = 16_000_000
@@ -48,15 +49,12 @@ pub fn Solver.first_side_tricks(edit self, position: Position, guess: Int) -> In
 
 fn Solver.within_trick(edit self, goal: Goal, trick: Trick) -> Answer {
   hand = goal.hands[trick.turn]
-  others = live(goal.hands) & ~hand
   wants = @game.sides[trick.turn] == :first
   legal = @game.legal(trick, hand)
   for_legality = relevant_to_legality(@game, trick, hand)
 
-  var untried = legal, relevant = for_legality
-  while untried != 0 {
-    card = lowest(untried)
-    untried &= ~equivalents(card, untried & @game.suit_of[card], others)
+  var untried = ordering.candidates(@game, goal.hands, trick, legal), relevant = for_legality
+  while untried.take_best() is some(card) {
     next = @game.play(trick, card)
     answer = if next.is_complete() { @after_trick(goal, next) } else { @within_trick(goal, next) }
     if answer.is_reached == wants {
