@@ -22,9 +22,18 @@ inline fn Entry.applies_to(self, hands: Hands) -> Bool {
   ((@odd ^ (hands[1] | hands[3])) | (@late ^ (hands[2] | hands[3]))) & @relevant == 0
 }
 
+// All the bounds for one shape and leader. They're side by side so that a scan is quick, and the
+// likeliest to be wanted are last. A slot with no entries is free.
+data Slot { shape: Shape = 0, leader: Seat = 0, entries: List<Entry> = [] }
+
+const initial_slots = 64
+
+// A hash table with open addressing. The number of slots is a power of two, and at least half of
+// them are free.
 pub type Bounds {
   place_values: [[Shape; max_cards]; seat_count],
-  entries: Map<(Shape, Seat), List<Entry>> = Map(),
+  slots: List<Slot>,
+  slots_used: Int = 0,
   size: Int = 0,
   capacity: Int,
 }
@@ -44,7 +53,7 @@ pub fn Bounds.new(game: Game, dealt: Hands, capacity: Int) -> Bounds {
     }
   }
 
-  Bounds { place_values, capacity }
+  Bounds { place_values, slots: List.filled(initial_slots, Slot {}), capacity }
 }
 
 pub fn Bounds.shape(self, hands: Hands) -> Shape {
@@ -63,14 +72,22 @@ pub inline fn Bounds.shape_after(self, shape: Shape, hands: Hands, table: Cards)
   rest
 }
 
-pub fn Bounds.recall(self, hands: Hands, shape: Shape, leader: Seat, target: Int) -> Answer? {
-  for entry in reverse try @entries.get((shape, leader)) {
-    if entry.applies_to(hands) and not entry.at_least < target <= entry.at_most {
-      return Answer { is_reached: target <= entry.at_least, relevant: entry.relevant }
-    }
-  }
+// Starts to fetch a slot that may soon be wanted, since a large table isn't in the cache.
+pub inline fn Bounds.prefetch(self, shape: Shape, leader: Seat) {
+  @slots.prefetch(home_slot(@slots, shape, leader))
+}
 
-  none
+pub fn Bounds.recall(edit self, hands: Hands, shape: Shape, leader: Seat, target: Int) -> Answer? {
+  edit entries = @slots[find_slot(@slots, shape, leader)].entries
+  at = try entries.find_last_where(entry => {
+    entry.applies_to(hands) & ((target <= entry.at_least) | (target > entry.at_most))
+  })
+
+  answer = Answer { is_reached: target <= entries[at].at_least, relevant: entries[at].relevant }
+
+  // Moving a useful entry toward the end shortens later scans.
+  entries.swap(at, (at + entries.size) / 2)
+  answer
 }
 
 pub fn Bounds.remember(
@@ -82,11 +99,16 @@ pub fn Bounds.remember(
   answer: Answer,
 ) {
   if @size >= @capacity {
-    @entries.clear()
+    @slots = List.filled(initial_slots, Slot {})
+    @slots_used = 0
     @size = 0
   }
 
-  @entries.get_or_insert((shape, leader), []).push(Entry {
+  edit slot = @slots[find_slot(@slots, shape, leader)]
+  @slots_used += Int(slot.entries.is_empty())
+  slot.shape = shape
+  slot.leader = leader
+  slot.entries.push(Entry {
     relevant: answer.relevant,
     odd: hands[1] | hands[3],
     late: hands[2] | hands[3],
@@ -95,4 +117,31 @@ pub fn Bounds.remember(
   })
 
   @size += 1
+  if @slots_used > @slots.size / 2 { @grow() }
+}
+
+fn Bounds.grow(edit self) {
+  smaller = replace(edit @slots, List.filled(2 * @slots.size, Slot {}))
+  for slot in take smaller {
+    if slot.entries.is_empty() { continue }
+    at = find_slot(@slots, slot.shape, slot.leader)
+    @slots[at] = slot
+  }
+}
+
+// Returns the slot for a shape and a leader, or else the free one where they belong.
+inline fn find_slot(slots: [Slot], shape: Shape, leader: Seat) -> Int {
+  var at = home_slot(slots, shape, leader)
+  while not slots[at].entries.is_empty()
+      and (slots[at].shape != shape or slots[at].leader != leader) {
+    at = (at + 1) & (slots.size - 1)
+  }
+
+  at
+}
+
+// The factor is 2^64 over the golden ratio, so the product's top bits depend on the whole key.
+inline fn home_slot(slots: [Slot], shape: Shape, leader: Seat) -> Int {
+  hash = (shape.rotate_left(2) ^ u64(leader)) *% 0x9e37_79b9_7f4a_7c15
+  Int(hash.mul_high(u64(slots.size)))
 }

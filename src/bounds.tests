@@ -52,3 +52,12 @@ test "the most suits that a deal can have just fit in a shape" {
   hands = singletons.start.hands
   expect Bounds.new(singletons.game, hands, 10).shape(hands) == u64.max_value()
 }
+
+test "nothing is lost as the table grows" {
+  var bounds = table_of(10_000)
+  answer_for = List.filled_by(2000, i => Answer { is_reached: i % 3 == 0, relevant: u64(i) })
+  for i, answer in answer_for { bounds.remember(dealt, Shape(i / 4), i % 4, 1, answer) }
+  for i, answer in answer_for {
+    expect bounds.recall(dealt, Shape(i / 4), i % 4, 1) == answer
+  }
+}

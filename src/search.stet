@@ -101,8 +101,9 @@ fn Solver.after_trick(edit self, goal: Goal, trick: Trick) -> Answer {
     return Answer { is_reached: target <= 0, relevant: for_winner }
   }
 
-  hands = without(@game, goal.hands, trick.table)
   shape = @bounds.shape_after(goal.shape, goal.hands, trick.table)
+  @bounds.prefetch(shape, trick.winner)
+  hands = without(@game, goal.hands, trick.table)
   answer = @between_tricks(Goal { hands, shape, target }, trick.winner)
   Answer { ..answer, relevant: reopened(@game, answer.relevant, trick.table) | for_winner }
 }
