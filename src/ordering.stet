@@ -69,7 +69,7 @@ inline fn look_ahead(game: Game, hands: Hands, trick: Trick, chooser: Seat) -> O
       help |= playable
     } else {
       threats |= playable
-      replies += (playable & ~(playable << 1)).count_ones()
+      replies += (playable & ~(playable >> 1)).count_ones()
     }
   }
 

@@ -78,8 +78,8 @@ fn Plain.try_every_card(edit self, position: Position, target: Int) -> Bool {
   not wants
 }
 
-// Plays a random deal to its end, and checks the tricks of every legal card on the way.
-fn compare_with_plain(seed: Int, hand_size: Int, capacity: Int) {
+// Plays a random deal to its end, and checks every legal card of its last few tricks.
+fn compare_with_plain(seed: Int, hand_size: Int, last_tricks: Int, capacity: Int) {
   given = deal.parse(Sample.random(seed, hand_size).file())
   var solver = Solver.new(given.game, given.start.hands, capacity)
   var plain = Plain { game: given.game }, position = copy given.start, rng = random.new(seed)
@@ -88,9 +88,10 @@ fn compare_with_plain(seed: Int, hand_size: Int, capacity: Int) {
     cards.each_card(position.legal(given.game), card => {
       var next = copy position
       _ = next.play(given.game, card)
+      successors.push(next)
+      if position.tricks_left() > last_tricks { return }
       tricks = solver.first_side_tricks(next, rng.below(hand_size + 1))
       expect plain.reaches(next, tricks) and not plain.reaches(next, tricks + 1)
-      successors.push(next)
     })
 
     position = successors[rng.below(successors.size)]
@@ -98,14 +99,18 @@ fn compare_with_plain(seed: Int, hand_size: Int, capacity: Int) {
 }
 
 test "five-card deals agree with the plain search" (seed: Int) {
-  compare_with_plain(seed, 5, default_capacity)
+  compare_with_plain(seed, 5, 5, default_capacity)
 }
 
 test "seven-card deals agree with the plain search" {
   set_time_limit(120s)
-  compare_with_plain(each(0..12), 7, default_capacity)
+  compare_with_plain(each(0..12), 7, 7, default_capacity)
 }
 
 test "a table that keeps filling up gives the same answers" (seed: Int) {
-  compare_with_plain(seed, 4, 3)
+  compare_with_plain(seed, 4, 4, 3)
+}
+
+test "the endings of the largest deals, which use all 64 bits, agree too" (seed: Int) {
+  compare_with_plain(seed, game.max_hand, 4, default_capacity)
 }
