@@ -1,4 +1,3 @@
-import arrays
 import ./deal
 
 // Bits 7 to 4 are spades, and 3 to 0 are hearts.
@@ -36,7 +35,12 @@ test "a full table starts again" {
 
 test "different suit lengths have different shapes" {
   bounds = table_of(10)
-  shapes = List.filled_by(256, held => bounds.shape(arrays.map(dealt, hand => hand & u64(held))))
+  shapes = List.filled_by(256, held => {
+    var hands = dealt
+    for edit hand in hands { hand &= u64(held) }
+    bounds.shape(hands)
+  })
+
   expect Set.of(shapes).size == 256
   expect bounds.shape_after(shapes[0xff], dealt, 0xc3) == shapes[0x3c]
 }

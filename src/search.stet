@@ -4,7 +4,6 @@
 // more than asking "how many?" does. A few such questions then give the number. After each trick
 // the ranks are closed up, so positions that differ only in which cards have gone are the same, and
 // each answer is remembered as a bound on that position's tricks.
-import arrays
 import ./bounds { Answer, Bounds, Shape }
 import ./cards { Cards, lowest }
 import ./game { Game, Hands, Position, Seat, Trick, live }
@@ -134,7 +133,7 @@ inline fn without<n>(game: Game, hands: [Cards; n], gone: Cards) -> [Cards; n] {
   // The lowest goes first, since that leaves the others where they are.
   while left != 0 {
     card = lowest(left)
-    rest = arrays.map(rest, hand => cards.close_up(hand, card, game.suit_of[card]))
+    for edit hand in rest { hand = cards.close_up(hand, card, game.suit_of[card]) }
     left &= left - 1
   }
 
