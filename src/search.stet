@@ -53,7 +53,9 @@ fn Solver.within_trick(edit self, goal: Goal, trick: Trick) -> Answer {
   for_legality = relevant_to_legality(@game, trick, hand)
 
   var untried = ordering.candidates(@game, goal.hands, trick, legal), relevant = for_legality
+  var refuted: Cards = 0
   while untried.take_best() is some(card) {
+    if cards.has(refuted, card) { continue }
     next = @game.play(trick, card)
     answer = if next.is_complete() { @after_trick(goal, next) } else { @within_trick(goal, next) }
     if answer.is_reached == wants {
@@ -61,6 +63,10 @@ fn Solver.within_trick(edit self, goal: Goal, trick: Trick) -> Answer {
     }
 
     relevant |= answer.relevant
+
+    // If the card's rank played no part in its failure, the bound holds for its suit's other low
+    // cards too. They may be worth different numbers of tricks, but they all fail at this target.
+    if not cards.has(answer.relevant, card) { refuted |= @game.suit_of[card] & ~answer.relevant }
   }
 
   Answer { is_reached: not wants, relevant: with_equivalents(relevant, legal, @tops) }
