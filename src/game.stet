@@ -111,6 +111,16 @@ pub inline fn Game.allowed_by_suit(self, led: Cards, hand: Cards) -> Cards {
   }
 }
 
+// Visits each suit that's among some cards, with all of its bits and the highest of those cards.
+pub inline fn Game.each_suit(self, held: Cards, visit: fn(Cards, Card)) {
+  var left = held
+  while left != 0 {
+    card = cards.highest(left)
+    visit(@suit_of[card], card)
+    left &= ~@suit_of[card]
+  }
+}
+
 // Divides some of a hand's cards into groups of equivalent ones, and visits each with its lowest
 // card. `others` is every live card in another hand or on the table.
 pub inline fn Game.each_group(self, held: Cards, others: Cards, visit: fn(Card, Cards)) {

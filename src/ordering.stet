@@ -26,17 +26,22 @@ pub inline fn Candidates.take_best(edit self) -> Card? {
   top_card - (Int(best) & top_card)
 }
 
-// The lowest card of each group stands for it.
-pub inline fn candidates(game: Game, hands: Hands, trick: Trick, legal: Cards) -> Candidates {
+// The lowest card of each group stands for it. `good_lead` is one that worked in a similar
+// position.
+pub inline fn candidates(
+  game: Game,
+  hands: Hands,
+  trick: Trick,
+  legal: Cards,
+  good_lead: Cards,
+) -> Candidates {
   hand = hands[trick.turn]
   others = live(hands) & ~hand
   var found = Candidates {}
   if trick.table == 0 {
     game.each_group(legal, others, (card, _) => {
-      found.add(
-        card,
-        lead_score(game, card, look_ahead(game, hands, game.play(trick, card), trick.turn)),
-      )
+      outlook = look_ahead(game, hands, game.play(trick, card), trick.turn)
+      found.add(card, lead_score(game, card, outlook, good_lead))
     })
   } else {
     outlook = look_ahead(game, hands, trick, trick.turn)
@@ -61,10 +66,14 @@ data Outlook {
 
 inline fn look_ahead(game: Game, hands: Hands, trick: Trick, chooser: Seat) -> Outlook {
   side = game.sides[chooser]
+
+  // A trump that can be played at any time is worth as much later, so assume that it's kept.
+  are_trumps_kept = game.rules.is_trumping_optional() and trick.table & game.trumps == 0
+  kept = if are_trumps_kept { game.trumps } else { 0 }
   var threats: Cards = 0, help: Cards = 0, replies = 0
   for seat, hand in hands {
     if seat == chooser or hand & trick.table != 0 { continue }
-    playable = game.allowed_by_suit(trick.led, hand)
+    playable = game.allowed_by_suit(trick.led, hand) & ~kept
     if game.sides[seat] == side {
       help |= playable
     } else {
@@ -87,11 +96,15 @@ inline fn look_ahead(game: Game, hands: Hands, trick: Trick, chooser: Seat) -> O
 // The weights below were tuned by timing random deals under several sets of rules.
 
 // Prefers a lead that the side will win, and that leaves the opponents few replies to search.
-inline fn lead_score(game: Game, card: Card, outlook: Outlook) -> Int {
+inline fn lead_score(game: Game, card: Card, outlook: Outlook, good_lead: Cards) -> Int {
   // Leading a trump wastes it if nobody has to follow.
   is_wasted = has(game.trumps, card) and game.rules.follow == :any_card
   higher = (game.suit_of[card] & above(card)).count_ones()
-  60 * Int(outlook.is_covered) - 8 * outlook.replies - 60 * Int(is_wasted) + higher
+  60 * Int(outlook.is_covered)
+    + 40 * Int(has(good_lead, card))
+    - 8 * outlook.replies
+    - 60 * Int(is_wasted)
+    + higher
 }
 
 // How easily a card can be spared. A low card of a long suit goes first, and a trump last.

@@ -6,14 +6,20 @@
 // each answer is remembered as a bound on that position's tricks.
 import ./bounds { Answer, Bounds, Shape }
 import ./cards { Cards, lowest }
-import ./game { Game, Hands, Position, Seat, Trick, live }
+import ./game { Game, Hands, Position, Seat, Trick, live, max_hand, seat_count }
 import ./ordering
 import ./sure_tricks
 
 const default_capacity = 16_000_000
 
-// `tops` has the top bit of each suit.
-pub type Solver { game: Game, tops: Cards, bounds: Bounds }
+pub type Solver {
+  game: Game,
+  tops: Cards,  // The top bit of each suit.
+  bounds: Bounds,
+
+  // For each number of tricks left and each seat, the last lead that succeeded.
+  good_leads: [[Cards; seat_count]; max_hand + 1] = [[0; seat_count]; max_hand + 1],
+}
 
 // The solver is for positions that can follow from these hands.
 pub fn Solver.new(game: Game, dealt: Hands, capacity: Int = default_capacity) -> Solver {
@@ -52,13 +58,18 @@ fn Solver.within_trick(edit self, goal: Goal, trick: Trick) -> Answer {
   legal = @game.legal(trick, hand)
   for_legality = relevant_to_legality(@game, trick, hand)
 
-  var untried = ordering.candidates(@game, goal.hands, trick, legal), relevant = for_legality
-  var refuted: Cards = 0
+  good_lead = @good_leads[hand.count_ones()][trick.turn]
+  var untried = ordering.candidates(@game, goal.hands, trick, legal, good_lead)
+  var relevant = for_legality, refuted: Cards = 0
   while untried.take_best() is some(card) {
     if cards.has(refuted, card) { continue }
     next = @game.play(trick, card)
     answer = if next.is_complete() { @after_trick(goal, next) } else { @within_trick(goal, next) }
     if answer.is_reached == wants {
+      if trick.table == 0 {
+        @good_leads[hand.count_ones()][trick.turn] = cards.only(card)
+      }
+
       return Answer { is_reached: wants, relevant: answer.relevant | for_legality }
     }
 

@@ -80,7 +80,12 @@ fn Plain.try_every_card(edit self, position: Position, target: Int) -> Bool {
 
 // Plays a random deal to its end, and checks every legal card of its last few tricks.
 fn compare_with_plain(seed: Int, hand_size: Int, last_tricks: Int, capacity: Int) {
-  given = deal.parse(Sample.random(seed, hand_size).file())
+  play_against_plain(Sample.random(seed, hand_size), seed, last_tricks, capacity)
+}
+
+fn play_against_plain(sample: Sample, seed: Int, last_tricks: Int, capacity: Int) {
+  given = deal.parse(sample.file())
+  hand_size = given.start.tricks_left()
   var solver = Solver.new(given.game, given.start.hands, capacity)
   var plain = Plain { game: given.game }, position = copy given.start, rng = random.new(seed)
   while position.tricks_left() > 0 {
@@ -100,6 +105,17 @@ fn compare_with_plain(seed: Int, hand_size: Int, last_tricks: Int, capacity: Int
 
 test "five-card deals agree with the plain search" (seed: Int) {
   compare_with_plain(seed, 5, 5, default_capacity)
+}
+
+test "so do games with no duties, where partners' winners are counted together" (seed: Int) {
+  sample = Sample {
+    ..Sample.random(seed, 4),
+    follow: "any-card",
+    void: "any-card",
+    beat: "optional",
+  }
+
+  play_against_plain(sample, seed, 4, default_capacity)
 }
 
 test "seven-card deals agree with the plain search" {

@@ -1,15 +1,17 @@
 // Counts tricks that a side can't be denied, which often settles a position with no search. Each
 // count also says which cards' ranks it depends on. It works between tricks.
 import ./bounds { Answer }
-import ./cards { Cards, above, below, highest }
-import ./game { Game, Hands, Seat, Side, live, seat_count }
+import ./cards { Card, Cards, above, below, highest }
+import ./game { Game, Hands, Seat, Side, live }
 
 // Returns whether the first side can take `target` more tricks, if counting is enough to tell.
 pub fn settle(game: Game, hands: Hands, leader: Seat, target: Int) -> Answer? {
   for side in Side.all {
     needed = if side == :first { target } else { hands[0].count_ones() - target + 1 }
     var relevant = by_trumps(game, hands, side, needed)
-    if relevant is none and game.sides[leader] == side {
+    if relevant is none and game.rules.has_no_duties() {
+      relevant = by_taking_turns(game, hands, side, leader, needed)
+    } else if relevant is none and game.sides[leader] == side {
       relevant = by_cashing(game, hands, leader, needed)
     }
 
@@ -53,15 +55,76 @@ inline fn outlasting(game: Game, own: Cards, opposing: Cards, needed: Int) -> Ca
   none
 }
 
+// Returns the relevant cards if partners who may play any card have enough trumps and winners
+// between them. They put one on each trick, and lose it only if an opponent spends a trump. A
+// player who has nothing else left to throw has one for every remaining trick.
+inline fn by_taking_turns(
+  game: Game,
+  hands: Hands,
+  side: Side,
+  leader: Seat,
+  needed: Int,
+) -> Cards? {
+  own = game.held_by(side, hands)
+  opposing = live(hands) & ~own
+  ruffs = (opposing & game.trumps).count_ones()
+  if needed + ruffs > hands[0].count_ones() { return none }
+
+  // A winner has to be led, so its holder needs enough trumps to get back in after every ruff.
+  var can_lead: Cards = 0
+  for seat, hand in hands {
+    if (hand & game.trumps).count_ones() + Int(seat == leader) > ruffs { can_lead |= hand & own }
+  }
+
+  if can_lead == 0 { return none }
+  tops = top_cards(game, own & ~game.trumps, opposing)
+  short = needed + ruffs - (own & game.trumps).count_ones()
+  if tops.count_ones() < short { return none }
+
+  // If nobody can ruff, the leader can also cross to one partner in a plain suit.
+  var relevant: Cards = 0
+  if (tops & can_lead).count_ones() < short {
+    if ruffs > 0 or game.sides[leader] != side { return none }
+    entry = try find_entry(game, hands[leader] & ~tops, tops & ~can_lead)
+    relevant = game.at_or_above(entry)
+    for hand in hands {
+      if cards.has(hand, entry) { can_lead |= hand }
+    }
+  }
+
+  cashable = tops & can_lead
+  if cashable.count_ones() < short { return none }
+
+  // Ranks only matter in the suits that the opponents hold.
+  var unused: Cards = 0
+  game.each_suit(opposing, (suit, _) => { unused |= cashable & suit & ~relevant })
+  while (cashable & ~unused).count_ones() < short {
+    relevant |= game.at_or_above(highest(unused))
+    unused &= ~relevant
+  }
+
+  relevant
+}
+
+// Returns the cards in `own` that are above every opposing card of their suit.
+inline fn top_cards(game: Game, own: Cards, opposing: Cards) -> Cards {
+  var tops = own
+  game.each_suit(opposing, (suit, best) => { tops &= ~(suit & below(best)) })
+  tops
+}
+
+// Returns one of the partners' winners that one of the losers can be led to.
+inline fn find_entry(game: Game, losers: Cards, tops: Cards) -> Card? {
+  var entries: Cards = 0
+  game.each_suit(losers, (suit, _) => { entries |= tops & suit })
+  if entries == 0 { none } else { highest(entries) }
+}
+
 // Returns the relevant cards if the leader can take enough tricks by leading winners, trumps first.
 inline fn by_cashing(game: Game, hands: Hands, leader: Seat, needed: Int) -> Cards? {
-  // A partner is a rival too if the rules might force them to take the lead. Otherwise they only
-  // have to overtake when they hold nothing but winners.
+  // A partner is a rival too, since the rules might force them to take the lead.
   var rivals = hands
-  for seat in 0..seat_count {
-    is_partner = game.sides[seat] == game.sides[leader]
-    if seat == leader or (is_partner and game.rules.has_no_duties()) { rivals[seat] = 0 }
-  }
+  rivals[leader] = 0
 
   hand = hands[leader]
   are_trumps_drawn = game.rules.follow != :any_card

@@ -32,11 +32,23 @@ test "a winner doesn't count if it can be trumped" {
 test "top trumps draw the others' trumps, if they have to follow" {
   hands = "AH KS QS / 2S 2H 3D / 3S 4S 4D / 5S 6S 5D"
   expect counted(hands, "trump: hearts\nfollow: suit-or-trump") == (3, "KS QS AH")
-  expect counted(hands, "trump: hearts\nfollow: any-card") == (1, "AH")
+  expect counted(hands, "trump: hearts\nfollow: any-card") == (2, "KS QS")
+  expect counted(hands, "trump: hearts\nfollow: any-card\nvoid: trump") == (1, "AH")
 }
 
 test "it takes a higher trump to beat each trump, and partners' trumps may fall together" {
   hands = "KH QH 2S / AH 3S 4S / JH 5S 6S / 2H 7S 8S"
   expect counted(hands, "trump: hearts\nlead: E") == (1, "AH KH QH")
   expect counted(hands, "trump: hearts\nlead: E\nfollow: any-card") == (2, "AH KH QH JH")
+}
+
+test "with no duties, a partner's winners count if the leader can cross to them" {
+  expect counted("AS 2H 2C / 2S 3H 3C / AH KH 4C / 3S 4H AC", "follow: any-card") == (3, "AS AH KH")
+  expect counted("AS 5C 2C / 2S 3H 3C / AH KH 4C / 3S 4H AC", "follow: any-card") == (1, "AS")
+}
+
+test "with no duties, winners count if their holder can ruff back in" {
+  hands = "AS KS 2H / 2S 3H 3D / 3S 4S 4D / 5S 6S 5D"
+  expect counted(hands, "trump: hearts\nfollow: any-card") == (2, "AS KS")
+  expect counted(hands, "trump: hearts\nfollow: any-card\nlead: E") == (0, "")
 }
