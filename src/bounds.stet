@@ -4,27 +4,16 @@
 // cards that it does depend on, and applies to every position that has the same leader, the same
 // suit lengths in each hand, and those cards in the same hands. This is Ginsberg's partition
 // search.
+import ./bound_tree { Answer, Entry, Holders, Tree }
 import ./cards { Cards, each_card, max_cards }
 import ./game { Game, Hands, Seat, seat_count }
-
-// Whether the first side can reach a target. `relevant` has the cards whose ranks that depends on.
-// With any card, it has all the higher ones of the same suit.
-pub data Answer { is_reached: Bool, relevant: Cards }
 
 // The length of each suit in each hand, as the digits of one number. A digit's radix is one more
 // than the length that was dealt, so it's at most 2 to that length, and 64 cards fit in 64 bits.
 pub type Shape = u64
 
-// Two bits of each relevant card, in `odd` and `late`, give the seat that holds it.
-data Entry { relevant: Cards, odd: Cards, late: Cards, at_least: u8, at_most: u8 }
-
-inline fn Entry.applies_to(self, hands: Hands) -> Bool {
-  ((@odd ^ (hands[1] | hands[3])) | (@late ^ (hands[2] | hands[3]))) & @relevant == 0
-}
-
-// All the bounds for one shape and leader. They're side by side so that a scan is quick, and the
-// likeliest to be wanted are last. A slot with no entries is free.
-data Slot { shape: Shape = 0, leader: Seat = 0, entries: List<Entry> = [] }
+// A slot whose tree is empty is free.
+data Slot { shape: Shape = 0, leader: Seat = 0, tree: Tree = :leaf([]) }
 
 const initial_slots = 64
 
@@ -78,16 +67,7 @@ pub inline fn Bounds.prefetch(self, shape: Shape, leader: Seat) {
 }
 
 pub fn Bounds.recall(edit self, hands: Hands, shape: Shape, leader: Seat, target: Int) -> Answer? {
-  edit entries = @slots[find_slot(@slots, shape, leader)].entries
-  at = try entries.find_last_where(entry => {
-    entry.applies_to(hands) & ((target <= entry.at_least) | (target > entry.at_most))
-  })
-
-  answer = Answer { is_reached: target <= entries[at].at_least, relevant: entries[at].relevant }
-
-  // Moving a useful entry toward the end shortens later scans.
-  entries.swap(at, (at + entries.size) / 2)
-  answer
+  @slots[find_slot(@slots, shape, leader)].tree.find(Holders(hands), target)
 }
 
 pub fn Bounds.remember(
@@ -105,17 +85,10 @@ pub fn Bounds.remember(
   }
 
   edit slot = @slots[find_slot(@slots, shape, leader)]
-  @slots_used += Int(slot.entries.is_empty())
+  @slots_used += Int(slot.tree.is_empty())
   slot.shape = shape
   slot.leader = leader
-  slot.entries.push(Entry {
-    relevant: answer.relevant,
-    odd: hands[1] | hands[3],
-    late: hands[2] | hands[3],
-    at_least: if answer.is_reached { u8(target) } else { 0 },
-    at_most: if answer.is_reached { u8.max_value() } else { u8(target - 1) },
-  })
-
+  slot.tree.add(Entry(hands, target, answer))
   @size += 1
   if @slots_used > @slots.size / 2 { @grow() }
 }
@@ -123,7 +96,7 @@ pub fn Bounds.remember(
 fn Bounds.grow(edit self) {
   smaller = replace(edit @slots, List.filled(2 * @slots.size, Slot {}))
   for slot in take smaller {
-    if slot.entries.is_empty() { continue }
+    if slot.tree.is_empty() { continue }
     at = find_slot(@slots, slot.shape, slot.leader)
     @slots[at] = slot
   }
@@ -132,8 +105,7 @@ fn Bounds.grow(edit self) {
 // Returns the slot for a shape and a leader, or else the free one where they belong.
 inline fn find_slot(slots: [Slot], shape: Shape, leader: Seat) -> Int {
   var at = home_slot(slots, shape, leader)
-  while not slots[at].entries.is_empty()
-      and (slots[at].shape != shape or slots[at].leader != leader) {
+  while not slots[at].tree.is_empty() and (slots[at].shape != shape or slots[at].leader != leader) {
     at = (at + 1) & (slots.size - 1)
   }
 

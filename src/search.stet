@@ -4,7 +4,8 @@
 // more than asking "how many?" does. A few such questions then give the number. After each trick
 // the ranks are closed up, so positions that differ only in which cards have gone are the same, and
 // each answer is remembered as a bound on that position's tricks.
-import ./bounds { Answer, Bounds, Shape }
+import ./bound_tree { Answer }
+import ./bounds { Bounds, Shape }
 import ./cards { Cards, lowest }
 import ./game { Game, Hands, Position, Seat, Trick, live, max_hand, seat_count }
 import ./ordering
