@@ -27,8 +27,6 @@ pub inline fn Rules.is_trumping_optional(self) -> Bool {
   @follow == :any_card and @void == :any_card and @beat != :always
 }
 
-pub inline fn Rules.has_no_duties(self) -> Bool { @is_trumping_optional() and @beat == :optional }
-
 pub type Side = first | second
 
 // All that stays the same through a deal.
@@ -37,6 +35,13 @@ pub data Game {
   sides: [Side; seat_count],
   suit_of: [Cards; cards.max_cards],  // For each card, all the bits of its suit.
   trumps: Cards,
+}
+
+// Whether every card may always be played. With no trumps dealt, a duty about trumps binds nobody.
+pub inline fn Game.has_no_duties(self) -> Bool {
+  @rules.follow == :any_card
+    and @rules.beat != :always
+    and (@trumps == 0 or (@rules.void == :any_card and @rules.beat == :optional))
 }
 
 // A trick in progress.
@@ -82,6 +87,9 @@ pub inline fn Game.legal(self, trick: Trick, hand: Cards) -> Cards {
 
   // Any card may be led.
   claim if trick.table == 0 { result == hand }
+
+  // The count of sure tricks relies on this.
+  claim if @has_no_duties() { result == hand }
 
   // Nobody gets away with a revoke.
   claim if trick.table != 0 and @rules.follow is :suit and hand & trick.led != 0 {

@@ -9,7 +9,7 @@ pub fn settle(game: Game, hands: Hands, leader: Seat, target: Int) -> Answer? {
   for side in Side.all {
     needed = if side == :first { target } else { hands[0].count_ones() - target + 1 }
     var relevant = by_trumps(game, hands, side, needed)
-    if relevant is none and game.rules.has_no_duties() {
+    if relevant is none and game.has_no_duties() {
       relevant = by_taking_turns(game, hands, side, leader, needed)
     } else if relevant is none and game.sides[leader] == side {
       relevant = by_cashing(game, hands, leader, needed)

@@ -52,3 +52,8 @@ test "with no duties, winners count if their holder can ruff back in" {
   expect counted(hands, "trump: hearts\nfollow: any-card") == (2, "AS KS")
   expect counted(hands, "trump: hearts\nfollow: any-card\nlead: E") == (0, "")
 }
+
+test "a duty about trumps changes nothing if there are none" {
+  rules = "follow: any-card\n{each("void: trump", "beat: in-trumps")}"
+  expect counted("AS 2H 2C / 2S 3H 3C / AH KH 4C / 3S 4H AC", rules) == (3, "AS AH KH")
+}
