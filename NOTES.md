@@ -14,3 +14,8 @@
 
 ## Other rules
 - Every trick counts as one, and both sides want as many as they can get.
+- Mistakes are judged with every card face up, against the best replies. A play is still marked if the other side later hands the trick back.
+- A card that wasn't dealt, or that fell in an earlier trick, isn't live, so it keeps no two cards apart.
+- The hands have to be the same size, and no card can be in the pack or the deal twice. So two cards never tie.
+- Names are case-sensitive, and no suit can be called `none`. Lines may come in any order, and only `play` may be repeated.
+- A deal that's refused prints no report, only its first fault. Finding a mistake isn't a failure, so the exit code is then 0.
