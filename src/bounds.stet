@@ -1,119 +1,88 @@
-// Remembers bounds on the tricks of positions between tricks, whose ranks have been closed up.
-//
-// Most proofs of a bound never depend on the ranks of the low cards. So a bound is kept with the
-// cards that it does depend on, and applies to every position that has the same leader, the same
-// suit lengths in each hand, and those cards in the same hands. This is Ginsberg's partition
-// search.
-import ./bound_tree { Answer, Entry, Holders, Tree }
-import ./cards { Cards, each_card, max_cards }
-import ./game { Game, Hands, Seat, seat_count }
+// A hash table from a key to the bounds that are known for it.
+import ./bound { Answer, Bound, Query }
+import ./game { SuitEnds }
+import ./keys { Key }
 
-// The length of each suit in each hand, as the digits of one number. A digit's radix is one more
-// than the length that was dealt, so it's at most 2 to that length, and 64 cards fit in 64 bits.
-pub type Shape = u64
+// A key's bounds are the `size` from `start` on, with the newest last. A slot with none is free.
+data Slot { layout: u64 = 0, start: u32 = 0, turn: u16 = 0, size: u16 = 0 }
 
-// A slot whose tree is empty is free.
-data Slot { shape: Shape = 0, leader: Seat = 0, tree: Tree = :leaf([]) }
+inline fn Slot.key(self) -> Key { Key { layout: @layout, turn: @turn } }
 
-const initial_slots = 64
+const initial_slots = 16
 
-// A hash table with open addressing. The number of slots is a power of two, and at least half of
-// them are free.
+// A key's bounds are in a block whose size is a power of two. When the largest is full, its older
+// half is forgotten.
+const block_sizes = 16
+const largest_block = 1 << (block_sizes - 1)
+
+// The slots use open addressing, and at least a third of them are free.
 pub type Bounds {
-  place_values: [[Shape; max_cards]; seat_count],
-  slots: List<Slot>,
+  slots: List<Slot> = List.filled(initial_slots, Slot {}),
   slots_used: Int = 0,
-  size: Int = 0,
-  capacity: Int,
+  blocks: List<Bound> = [],
+  free_blocks: List<List<u32>> = List.filled(block_sizes, List<u32>()),  // Their starts, by size.
+  pub readonly size: Int = 0,
 }
 
-// The table is for positions that can follow from these hands. When it holds `capacity` bounds it
-// forgets them all, which costs time but changes no answer.
-pub fn Bounds.new(game: Game, dealt: Hands, capacity: Int) -> Bounds {
-  var place_values = [[Shape(0); max_cards]; seat_count], place: Shape = 1, radix: Shape = 1
-  for seat, hand in dealt {
-    var left = hand
-    while left != 0 {
-      suit = game.suit_of[cards.lowest(left)]
-      place *= radix
-      radix = Shape((hand & suit).count_ones() + 1)
-      each_card(suit, card => { place_values[seat][card] = place })
-      left &= ~suit
-    }
-  }
-
-  Bounds { place_values, slots: List.filled(initial_slots, Slot {}), capacity }
-}
-
-pub fn Bounds.shape(self, hands: Hands) -> Shape {
-  var shape: Shape = 0
-  for seat, hand in hands {
-    each_card(hand, card => { shape += @place_values[seat][card] })
-  }
-
-  shape
-}
-
-// Returns the shape that's left when each hand has played its card of a trick.
-pub inline fn Bounds.shape_after(self, shape: Shape, hands: Hands, table: Cards) -> Shape {
-  var rest = shape
-  for seat, hand in hands { rest -= @place_values[seat][cards.lowest(hand & table)] }
-  rest
-}
+pub fn Bounds.new() -> Bounds { Bounds {} }
 
 // Starts to fetch a slot that may soon be wanted, since a large table isn't in the cache.
-pub inline fn Bounds.prefetch(self, shape: Shape, leader: Seat) {
-  @slots.prefetch(home_slot(@slots, shape, leader))
-}
+pub inline fn Bounds.prefetch(self, key: Key) { @slots.prefetch(home_slot(@slots, key)) }
 
-pub fn Bounds.recall(edit self, hands: Hands, shape: Shape, leader: Seat, target: Int) -> Answer? {
-  @slots[find_slot(@slots, shape, leader)].tree.find(Holders(hands), target)
-}
-
-pub fn Bounds.remember(
-  edit self,
-  hands: Hands,
-  shape: Shape,
-  leader: Seat,
-  target: Int,
-  answer: Answer,
-) {
-  if @size >= @capacity {
-    @slots = List.filled(initial_slots, Slot {})
-    @slots_used = 0
-    @size = 0
+pub inline fn Bounds.recall(self, ends: SuitEnds, key: Key, query: Query) -> Answer? {
+  slot = @slots[find_slot(@slots, key)]
+  for bound in reverse @blocks[slot.start..Int(slot.start) + slot.size] {
+    if bound.answer(ends, query) is some(answer) { return answer }
   }
 
-  edit slot = @slots[find_slot(@slots, shape, leader)]
-  @slots_used += Int(slot.tree.is_empty())
-  slot.shape = shape
-  slot.leader = leader
-  slot.tree.add(Entry(hands, target, answer))
+  none
+}
+
+pub fn Bounds.remember(edit self, key: Key, bound: Bound) {
+  at = find_slot(@slots, key)
+  var start = Int(@slots[at].start), size = Int(@slots[at].size)
+  if size == 0 {
+    start = @new_block(1)
+    @slots_used += 1
+  } else if size == largest_block {
+    size /= 2
+    @blocks.copy_items(start + size, start, size)
+    @size -= size
+  } else if size.is_power_of_two() {
+    @free_blocks[size.trailing_zeros()].push(u32(start))
+    outgrown = replace(edit start, @new_block(2 * size))
+    @blocks.copy_items(outgrown, start, size)
+  }
+
+  @blocks[start + size] = bound
+  @slots[at] = Slot { layout: key.layout, start: u32(start), turn: key.turn, size: u16(size + 1) }
   @size += 1
-  if @slots_used > @slots.size / 2 { @grow() }
+  if 3 * @slots_used > 2 * @slots.size { @grow() }
+}
+
+inline fn Bounds.new_block(edit self, size: Int) -> Int {
+  if @free_blocks[size.trailing_zeros()].pop() is some(start) { return start }
+  @blocks.grow_by(size, Bound.blank())
+  @blocks.size - size
 }
 
 fn Bounds.grow(edit self) {
   smaller = replace(edit @slots, List.filled(2 * @slots.size, Slot {}))
-  for slot in take smaller {
-    if slot.tree.is_empty() { continue }
-    at = find_slot(@slots, slot.shape, slot.leader)
+  for slot in smaller {
+    if slot.size == 0 { continue }
+    at = find_slot(@slots, slot.key())
     @slots[at] = slot
   }
 }
 
-// Returns the slot for a shape and a leader, or else the free one where they belong.
-inline fn find_slot(slots: [Slot], shape: Shape, leader: Seat) -> Int {
-  var at = home_slot(slots, shape, leader)
-  while not slots[at].tree.is_empty() and (slots[at].shape != shape or slots[at].leader != leader) {
-    at = (at + 1) & (slots.size - 1)
+// Returns the slot for a key, or else the free one where it belongs.
+inline fn find_slot(slots: [Slot], key: Key) -> Int {
+  var at = home_slot(slots, key)
+  while slots[at].size != 0 and slots[at].key() != key {
+    at = if at + 1 == slots.size { 0 } else { at + 1 }
   }
 
   at
 }
 
-// The factor is 2^64 over the golden ratio, so the product's top bits depend on the whole key.
-inline fn home_slot(slots: [Slot], shape: Shape, leader: Seat) -> Int {
-  hash = (shape.rotate_left(2) ^ u64(leader)) *% 0x9e37_79b9_7f4a_7c15
-  Int(hash.mul_high(u64(slots.size)))
-}
+inline fn home_slot(slots: [Slot], key: Key) -> Int { Int(key.hash().mul_high(u64(slots.size))) }

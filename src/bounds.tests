@@ -1,67 +1,31 @@
-import ./deal
+// One suit of 64 cards.
+const ends = SuitEnds { tops: 1 << 63, bottoms: 1 }
 
-// Bits 7 to 4 are spades, and 3 to 0 are hearts.
-const given = "hand N: AS AH\nhand E: KS KH\nhand S: QS QH\nhand W: JS JH"
-const dealt: Hands = [0x88, 0x44, 0x22, 0x11]
+// Each number has a query of its own, and a bound that answers no other.
+fn query_for(n: Int) -> Query { Query { odd: u64(n) << 1, late: 0, target: 1 } }
+fn answer_for(n: Int) -> Answer { Answer { is_reached: n % 3 == 0, relevant: ~u64(1) } }
+fn bound_for(n: Int) -> Bound { Bound(ends, query_for(n), answer_for(n)) }
 
-fn table_of(capacity: Int) -> Bounds { Bounds.new(deal.parse(given).game, dealt, capacity) }
+// Small numbers make long lists, and large ones make many short lists.
+fn key_for(n: Int) -> Key { Key { layout: u64(n % (1 + n / 4)), turn: u16(n % 5) } }
 
-test "a bound applies wherever the relevant cards, the shape and the leader are the same" {
-  var bounds = table_of(10)
-  shape = bounds.shape(dealt)
-  answer = Answer { is_reached: true, relevant: 0x88 }
-  bounds.remember(dealt, shape, 0, 2, answer)
-  expect bounds.recall([0x88, 0x12, 0x41, 0x24], shape, 0, each(1, 2)) == answer
-  expect bounds.recall([0x48, 0x84, 0x22, 0x11], shape, 0, 2) is none
-  expect bounds.recall([0x28, 0x44, 0x82, 0x11], shape, 0, 2) is none
-  expect bounds.recall(dealt, shape, 1, 2) is none
-  expect bounds.recall(dealt, shape - 1, 0, 2) is none
-}
-
-test "a target that was missed rules out the higher ones, and no lower one" {
-  var bounds = table_of(10)
-  answer = Answer { is_reached: false, relevant: 0 }
-  bounds.remember(dealt, 0, 0, 2, answer)
-  expect bounds.recall(dealt, 0, 0, each(2, 3)) == answer
-  expect bounds.recall(dealt, 0, 0, 1) is none
-}
-
-test "a full table starts again" {
-  var bounds = table_of(2)
-  answer = Answer { is_reached: true, relevant: 0 }
-  for shape in 0..3 { bounds.remember(dealt, Shape(shape), 0, 1, answer) }
-  expect bounds.recall(dealt, 0, 0, 1) is none and bounds.recall(dealt, 2, 0, 1) == answer
-}
-
-test "different suit lengths have different shapes" {
-  bounds = table_of(10)
-  shapes = List.filled_by(256, held => {
-    var hands = dealt
-    for edit hand in hands { hand &= u64(held) }
-    bounds.shape(hands)
-  })
-
-  expect Set.of(shapes).size == 256
-  expect bounds.shape_after(shapes[0xff], dealt, 0xc3) == shapes[0x3c]
-}
-
-test "the most suits that a deal can have just fit in a shape" {
-  var text = ""
-  for i in 0..64 { text.add("suit s{i}: c{i}\n") }
-  for seat in 0..4 {
-    text.add("hand P{seat}: {List.filled_by(16, i => "c{4 * i + seat}").join(" ")}\n")
+test "nothing is lost as the table and its lists grow" {
+  var bounds = Bounds.new()
+  for n in 0..2000 { bounds.remember(key_for(n), bound_for(n)) }
+  for n in 0..2000 {
+    expect bounds.recall(ends, key_for(n), query_for(n)) == answer_for(n)
+    expect bounds.recall(ends, Key { ..key_for(n), turn: 5 }, query_for(n)) is none
+    expect bounds.recall(ends, key_for(n), query_for(n + 2000)) is none
   }
-
-  singletons = deal.parse(text)
-  hands = singletons.start.hands
-  expect Bounds.new(singletons.game, hands, 10).shape(hands) == u64.max_value()
 }
 
-test "nothing is lost as the table grows" {
-  var bounds = table_of(10_000)
-  answer_for = List.filled_by(2000, i => Answer { is_reached: i % 3 == 0, relevant: u64(i) })
-  for i, answer in answer_for { bounds.remember(dealt, Shape(i / 4), i % 4, 1, answer) }
-  for i, answer in answer_for {
-    expect bounds.recall(dealt, Shape(i / 4), i % 4, 1) == answer
+test "the longest list forgets its older half" {
+  var bounds = Bounds.new()
+  key = key_for(0)
+  for n in 0..=largest_block { bounds.remember(key, bound_for(n)) }
+  half = largest_block / 2
+  expect bounds.size == half + 1 and bounds.recall(ends, key, query_for(half - 1)) is none
+  for n in [half, largest_block] {
+    expect bounds.recall(ends, key, query_for(n)) == answer_for(n)
   }
 }

@@ -37,6 +37,20 @@ pub data Game {
   trumps: Cards,
 }
 
+// The top and bottom bit of each suit. A bit that no card uses counts as a suit of its own.
+pub data SuitEnds { tops: Cards, bottoms: Cards }
+
+pub fn Game.suit_ends(self) -> SuitEnds {
+  var ends = SuitEnds { tops: 0, bottoms: 0 }
+  for card, bits in @suit_of {
+    suit = bits | only(card)
+    ends.tops |= only(cards.highest(suit))
+    ends.bottoms |= only(cards.lowest(suit))
+  }
+
+  ends
+}
+
 // Whether every card may always be played. With no trumps dealt, a duty about trumps binds nobody.
 pub inline fn Game.has_no_duties(self) -> Bool {
   @rules.follow == :any_card

@@ -4,10 +4,11 @@
 // more than asking "how many?" does. A few such questions then give the number. After each trick
 // the ranks are closed up, so positions that differ only in which cards have gone are the same, and
 // each answer is remembered as a bound on that position's tricks.
-import ./bound_tree { Answer }
-import ./bounds { Bounds, Shape }
+import ./bound { Answer, Bound, Query }
+import ./bounds { Bounds }
 import ./cards { Cards, lowest }
-import ./game { Game, Hands, Position, Seat, Trick, live, max_hand, seat_count }
+import ./game { Game, Hands, Position, Seat, SuitEnds, Trick, live, max_hand, seat_count }
+import ./keys { Keys, Shape }
 import ./ordering
 import ./sure_tricks
 
@@ -15,8 +16,11 @@ const default_capacity = 16_000_000
 
 pub type Solver {
   game: Game,
-  tops: Cards,  // The top bit of each suit.
-  bounds: Bounds,
+  ends: SuitEnds,
+  keys: Keys,
+  bounds: Bounds = Bounds.new(),
+  // With this many bounds it forgets them all, which costs time but changes no answer.
+  capacity: Int,
 
   // For each number of tricks left and each seat, the last lead that succeeded.
   good_leads: [[Cards; seat_count]; max_hand + 1] = [[0; seat_count]; max_hand + 1],
@@ -24,9 +28,7 @@ pub type Solver {
 
 // The solver is for positions that can follow from these hands.
 pub fn Solver.new(game: Game, dealt: Hands, capacity: Int = default_capacity) -> Solver {
-  var tops: Cards = 0
-  for suit in game.suit_of { tops |= suit & ~(suit >> 1) }
-  Solver { game, tops, bounds: Bounds.new(game, dealt, capacity) }
+  Solver { game, ends: game.suit_ends(), keys: Keys.new(game, dealt), capacity }
 }
 
 // What stays the same through a trick: the hands as it began, and how many tricks the first side
@@ -36,10 +38,10 @@ data Goal { hands: Hands, shape: Shape, target: Int }
 // Returns how many of the remaining tricks the first side takes, counting the one in progress. The
 // guess only affects the time, which is least if it's right.
 pub fn Solver.first_side_tricks(edit self, position: Position, guess: Int) -> Int {
-  claim 0 <= result <= position.tricks_left()
+  tested claim 0 <= result <= position.tricks_left()
 
   Position { hands, trick } = closed_up(@game, position)
-  shape = @bounds.shape(hands)
+  shape = @keys.shape(hands)
   var at_least = 0, at_most = position.tricks_left(), target = guess
   while at_least < at_most {
     target = target.clamp(at_least + 1, at_most)
@@ -81,7 +83,7 @@ fn Solver.within_trick(edit self, goal: Goal, trick: Trick) -> Answer {
     if not cards.has(answer.relevant, card) { refuted |= @game.suit_of[card] & ~answer.relevant }
   }
 
-  Answer { is_reached: not wants, relevant: with_equivalents(relevant, legal, @tops) }
+  Answer { is_reached: not wants, relevant: with_equivalents(relevant, legal, @ends.tops) }
 }
 
 // Under a duty to beat, it matters which of a hand's cards are above the best one on the table.
@@ -118,18 +120,25 @@ fn Solver.after_trick(edit self, goal: Goal, trick: Trick) -> Answer {
     return Answer { is_reached: target <= 0, relevant: for_winner }
   }
 
-  shape = @bounds.shape_after(goal.shape, goal.hands, trick.table)
-  @bounds.prefetch(shape, trick.winner)
+  var shape = goal.shape
+  for seat, hand in goal.hands {
+    shape = @keys.shape_after(shape, seat, lowest(hand & trick.table))
+  }
+
   hands = without(@game, goal.hands, trick.table)
   answer = @between_tricks(Goal { hands, shape, target }, trick.winner)
   Answer { ..answer, relevant: reopened(@game, answer.relevant, trick.table) | for_winner }
 }
 
 inline fn Solver.between_tricks(edit self, goal: Goal, leader: Seat) -> Answer {
+  query = Query(goal.hands, goal.target)
+  key = @keys.key(query, goal.shape, leader, goal.hands[0].count_ones())
+  @bounds.prefetch(key)
   if sure_tricks.settle(@game, goal.hands, leader, goal.target) is some(sure) { return sure }
-  if @bounds.recall(goal.hands, goal.shape, leader, goal.target) is some(known) { return known }
+  if @bounds.recall(@ends, key, query) is some(known) { return known }
   answer = @within_trick(goal, Trick.new(leader))
-  @bounds.remember(goal.hands, goal.shape, leader, goal.target, answer)
+  if @bounds.size >= @capacity { @bounds = Bounds.new() }
+  @bounds.remember(key, Bound(@ends, query, answer))
   answer
 }
 

@@ -1,6 +1,6 @@
 // Counts tricks that a side can't be denied, which often settles a position with no search. Each
 // count also says which cards' ranks it depends on. It works between tricks.
-import ./bound_tree { Answer }
+import ./bound { Answer }
 import ./cards { Card, Cards, above, below, highest }
 import ./game { Game, Hands, Seat, Side, live }
 
