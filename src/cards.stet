@@ -49,6 +49,16 @@ pub inline fn equivalents(card: Card, holding: Cards, others: Cards) -> Cards {
   holding & ~below(card) & ~blockers & (blockers -% 1)
 }
 
+// Returns the lowest card of each run of neighbors in a hand. `tops` has each suit's top bit.
+pub inline fn lowest_of_runs(hand: Cards, tops: Cards) -> Cards {
+  // A card is left out exactly when the same hand has the next one down in the same suit.
+  claim every i in 0..64 {
+    has(result, i) == (has(hand, i) and not (i > 0 and has(hand, i - 1) and not has(tops, i - 1)))
+  } by bits
+
+  hand & ~((hand & ~tops) <<% 1)
+}
+
 // Takes a card out of the ranking of its suit, so that each card below it moves up one place. The
 // top card of a suit is then always on the suit's top bit, whichever cards have been played.
 pub inline fn close_up(cards: Cards, card: Card, suit: Cards) -> Cards {

@@ -29,6 +29,10 @@ pub inline fn Rules.is_trumping_optional(self) -> Bool {
 
 pub type Side = first | second
 
+pub inline fn Side.other(self) -> Side {
+  if self == :first { :second } else { :first }
+}
+
 // All that stays the same through a deal.
 pub data Game {
   rules: Rules,

@@ -1,60 +1,62 @@
 // Guesses which cards are best, so that the search tries them first. A bad guess only costs time.
-import ./cards { Card, Cards, above, below, has, highest }
-import ./game { Game, Hands, Seat, Trick, live, max_hand }
+import ./cards { Card, Cards, above, below, has, highest, lowest, max_cards }
+import ./game { Game, Hands, Seat, Trick, seat_count }
 
-const top_card = cards.max_cards - 1
+const top_card = max_cards - 1
 
-// One card from each group of equivalent ones. Each item is a score, with the card in its low bits,
-// counted from the top so that the lower card wins a tie.
-pub type Candidates { items: [i32; max_hand] = [0; max_hand], size: Int = 0 }
-  where 0 <= size <= max_hand
+// A score for each card. A trick's four players have different cards, so they share one of these.
+pub type Scores = [i16; max_cards]
 
-inline fn Candidates.add(edit self, card: Card, score: Int) {
-  @items[@size] = i32(score * cards.max_cards + top_card - card)
-  @size += 1
+// Visits some cards with a function that scores one, and returns the best. The lower wins a tie.
+inline fn best_by(options: Cards, score: fn(Card) -> i16) -> Card {
+  var left = options, best = Int.min_value()
+  while left != 0 {
+    card = lowest(left)
+    best = max(best, Int(score(card)) * max_cards + top_card - card)
+    left &= left - 1
+  }
+
+  top_card - (best & top_card)
 }
 
 // Most searches stop after the first card, so the rest aren't sorted.
-pub inline fn Candidates.take_best(edit self) -> Card? {
-  if @size == 0 { return none }
-  @size -= 1
-  var best = @items[@size]
-  for i in 0..@size {
-    (best, @items[i]) = (max(best, @items[i]), min(best, @items[i]))
-  }
-
-  top_card - (Int(best) & top_card)
+pub inline fn best_of(scores: Scores, options: Cards) -> Card {
+  best_by(options, card => scores[card])
 }
 
-// The lowest card of each group stands for it. `good_lead` is one that worked in a similar
-// position.
-pub inline fn candidates(
+// Scores some leads, and returns the best. `good_lead` is one that worked in a similar position.
+pub inline fn score_leads(
+  game: Game,
+  hands: Hands,
+  leader: Seat,
+  options: Cards,
+  good_lead: Cards,
+  edit scores: Scores,
+) -> Card {
+  best_by(options, card => {
+    outlook = look_ahead(game, hands, game.play(Trick.new(leader), card), leader, 0)
+    scores[card] = i16(lead_score(game, card, outlook, good_lead))
+    scores[card]
+  })
+}
+
+// Scores some cards of a player who has `place` others before them, and returns the best.
+pub inline fn score_replies(
   game: Game,
   hands: Hands,
   trick: Trick,
-  legal: Cards,
-  good_lead: Cards,
-) -> Candidates {
+  place: Seat,
+  options: Cards,
+  edit scores: Scores,
+) -> Card {
   hand = hands[trick.turn]
-  others = live(hands) & ~hand
-  var found = Candidates {}
-  if trick.table == 0 {
-    game.each_group(legal, others, (card, _) => {
-      outlook = look_ahead(game, hands, game.play(trick, card), trick.turn)
-      found.add(card, lead_score(game, card, outlook, good_lead))
-    })
-  } else {
-    outlook = look_ahead(game, hands, trick, trick.turn)
-    opposing = others & ~game.held_by(game.sides[trick.turn], hands)
-    game.each_group(legal, others, (card, _) => {
-      found.add(
-        card,
-        discard_score(game, card, hand, opposing) + contest_score(game, card, trick, outlook),
-      )
-    })
-  }
-
-  found
+  outlook = look_ahead(game, hands, trick, trick.turn, place)
+  opposing = game.held_by(game.sides[trick.turn].other(), hands)
+  best_by(options, card => {
+    score = discard_score(game, card, hand, opposing) + contest_score(game, card, trick, outlook)
+    scores[card] = i16(score)
+    scores[card]
+  })
 }
 
 // How a trick looks for one side, leaving out the card that's being chosen.
@@ -64,16 +66,22 @@ data Outlook {
   replies: Int,      // Roughly how many different cards the opponents can still play.
 }
 
-inline fn look_ahead(game: Game, hands: Hands, trick: Trick, chooser: Seat) -> Outlook {
+inline fn look_ahead(
+  game: Game,
+  hands: Hands,
+  trick: Trick,
+  chooser: Seat,
+  place: Seat,
+) -> Outlook {
   side = game.sides[chooser]
 
   // A trump that can be played at any time is worth as much later, so assume that it's kept.
   are_trumps_kept = game.rules.is_trumping_optional() and trick.table & game.trumps == 0
   kept = if are_trumps_kept { game.trumps } else { 0 }
   var threats: Cards = 0, help: Cards = 0, replies = 0
-  for seat, hand in hands {
-    if seat == chooser or hand & trick.table != 0 { continue }
-    playable = game.allowed_by_suit(trick.led, hand) & ~kept
+  for later in 1..seat_count - place {
+    seat = (chooser + later) % seat_count
+    playable = game.allowed_by_suit(trick.led, hands[seat]) & ~kept
     if game.sides[seat] == side {
       help |= playable
     } else {

@@ -1,4 +1,5 @@
 import ./deal
+import ./game { Position }
 
 // Returns the cards that the search would try after a record, in order.
 fn tried_after(record: Str, good_lead: Cards = 0) -> Text {
@@ -11,9 +12,23 @@ fn tried_after(record: Str, good_lead: Cards = 0) -> Text {
     """)
   var position = copy given.start, names = List<Text>()
   for card in given.plays { _ = position.play(given.game, card) }
-  legal = position.legal(given.game)
-  var found = candidates(given.game, position.hands, position.trick, legal, good_lead)
-  while found.take_best() is some(card) { names.push(given.card_name(card)) }
+  Position { hands, trick } = position
+  hand = hands[trick.turn]
+  var scores = [i16(0); max_cards]
+  var untried = position.legal(given.game) & cards.lowest_of_runs(hand, given.game.suit_ends().tops)
+  first = if trick.table == 0 {
+    score_leads(given.game, hands, trick.turn, untried, good_lead, edit scores)
+  } else {
+    score_replies(given.game, hands, trick, trick.table.count_ones(), untried, edit scores)
+  }
+
+  expect first == best_of(scores, untried)
+  while untried != 0 {
+    card = best_of(scores, untried)
+    names.push(given.card_name(card))
+    untried &= ~cards.only(card)
+  }
+
   names.join(" ")
 }
 

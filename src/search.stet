@@ -4,26 +4,31 @@
 // more than asking "how many?" does. A few such questions then give the number. After each trick
 // the ranks are closed up, so positions that differ only in which cards have gone are the same, and
 // each answer is remembered as a bound on that position's tricks.
-import ./bound { Answer, Bound, Query }
+import ./bound { Answer, Bound, Query, Target }
 import ./bounds { Bounds }
-import ./cards { Cards, lowest }
+import ./cards { Card, Cards, lowest, max_cards, only }
 import ./game { Game, Hands, Position, Seat, SuitEnds, Trick, live, max_hand, seat_count }
-import ./keys { Keys, Shape }
-import ./ordering
+import ./keys { Keys, Shape, TricksLeft }
+import ./ordering { Scores }
 import ./sure_tricks
 
 const default_capacity = 16_000_000
+
+// With fewer tricks left, it doesn't pay to order the cards of a player who's expected to fail.
+const always_ordered_from = 7
 
 pub type Solver {
   game: Game,
   ends: SuitEnds,
   keys: Keys,
   bounds: Bounds = Bounds.new(),
+
   // With this many bounds it forgets them all, which costs time but changes no answer.
   capacity: Int,
 
-  // For each number of tricks left and each seat, the last lead that succeeded.
+  // These are for each number of tricks left. A good lead is a seat's last one that succeeded.
   good_leads: [[Cards; seat_count]; max_hand + 1] = [[0; seat_count]; max_hand + 1],
+  scores: [Scores; max_hand + 1] = [[0; max_cards]; max_hand + 1],
 }
 
 // The solver is for positions that can follow from these hands.
@@ -33,19 +38,20 @@ pub fn Solver.new(game: Game, dealt: Hands, capacity: Int = default_capacity) ->
 
 // What stays the same through a trick: the hands as it began, and how many tricks the first side
 // needs from then on.
-data Goal { hands: Hands, shape: Shape, target: Int }
+data Goal { hands: Hands, tricks_left: TricksLeft, target: Target }
+
+// What changes with each card. The shape leaves out the cards on the table.
+data Step { trick: Trick, shape: Shape, expects_to_reach: Bool }
 
 // Returns how many of the remaining tricks the first side takes, counting the one in progress. The
 // guess only affects the time, which is least if it's right.
 pub fn Solver.first_side_tricks(edit self, position: Position, guess: Int) -> Int {
   tested claim 0 <= result <= position.tricks_left()
 
-  Position { hands, trick } = closed_up(@game, position)
-  shape = @keys.shape(hands)
   var at_least = 0, at_most = position.tricks_left(), target = guess
   while at_least < at_most {
     target = target.clamp(at_least + 1, at_most)
-    if @within_trick(Goal { hands, shape, target }, trick).is_reached {
+    if @reaches(position, target, target <= guess) {
       at_least = target
     } else {
       at_most = target - 1
@@ -55,32 +61,98 @@ pub fn Solver.first_side_tricks(edit self, position: Position, guess: Int) -> In
   at_least
 }
 
-fn Solver.within_trick(edit self, goal: Goal, trick: Trick) -> Answer {
-  hand = goal.hands[trick.turn]
-  wants = @game.sides[trick.turn] == :first
-  legal = @game.legal(trick, hand)
-  for_legality = relevant_to_legality(@game, trick, hand)
+// Returns whether the first side can take `target` of the remaining tricks.
+fn Solver.reaches(edit self, position: Position, target: Target, expects_to_reach: Bool) -> Bool {
+  gone = ~live(position.hands)
+  hands = without(@game, position.hands, gone)
+  [table] = without(@game, [position.trick.table], gone)
+  leader = (position.trick.turn + seat_count - table.count_ones()) % seat_count
+  goal = Goal { hands, tricks_left: position.tricks_left(), target }
+  @search_trick(goal, @keys.shape(hands), leader, table, expects_to_reach).is_reached
+}
 
-  good_lead = @good_leads[hand.count_ones()][trick.turn]
-  var untried = ordering.candidates(@game, goal.hands, trick, legal, good_lead)
-  var relevant = for_legality, refuted: Cards = 0
-  while untried.take_best() is some(card) {
-    if cards.has(refuted, card) { continue }
-    next = @game.play(trick, card)
-    answer = if next.is_complete() { @after_trick(goal, next) } else { @within_trick(goal, next) }
+// Searches a whole trick, in four nested loops. `played` has any of its cards that are already on
+// the table.
+simd fn Solver.search_trick(
+  edit self,
+  goal: Goal,
+  shape: Shape,
+  leader: Seat,
+  played: Cards,
+  expects_to_reach: Bool,
+) -> Answer {
+  // The ranks are closed up, so equivalent cards are neighbors. The lowest stands for its group.
+  var distinct: Cards = 0
+  for hand in goal.hands {
+    distinct |= if hand & played != 0 {
+      hand & played
+    } else {
+      cards.lowest_of_runs(hand, @ends.tops)
+    }
+  }
+
+  start = Step { trick: Trick.new(leader), shape, expects_to_reach }
+  @choose(goal, distinct, 0, start, (edit first, led) => {
+    first.choose(goal, distinct, 1, led, (edit second, followed) => {
+      second.choose(goal, distinct, 2, followed, (edit third, last) => {
+        third.choose(goal, distinct, 3, last, (edit fourth, done) => fourth.after_trick(goal, done))
+      })
+    })
+  })
+}
+
+// Tries the cards of the player whose turn it is, until one succeeds for their side. `place` is how
+// many have played before them, and `play_on` searches the rest.
+inline fn Solver.choose(
+  edit self,
+  goal: Goal,
+  distinct: Cards,
+  place: Seat,
+  step: Step,
+  play_on: fn(edit Solver, Step) -> Answer,
+) -> Answer {
+  seat = step.trick.turn
+  hand = goal.hands[seat]
+  wants = @game.sides[seat] == :first
+  legal = if place == 0 { hand } else { @game.legal(step.trick, hand) }
+  for_legality = if place == 0 { 0 } else { relevant_to_legality(@game, step.trick, hand) }
+
+  var untried = legal & distinct, card = lowest(untried), relevant = for_legality
+  is_ordered = (untried != only(card))
+    & ((step.expects_to_reach == wants) | (goal.tricks_left >= always_ordered_from))
+  if is_ordered {
+    edit scores = @scores[goal.tricks_left]
+    card = if place == 0 {
+      good_lead = @good_leads[goal.tricks_left][seat]
+      ordering.score_leads(@game, goal.hands, seat, untried, good_lead, edit scores)
+    } else {
+      ordering.score_replies(@game, goal.hands, step.trick, place, untried, edit scores)
+    }
+  }
+
+  var expects_to_reach = step.expects_to_reach
+  loop {
+    trick = @game.play(step.trick, card)
+    shape = @keys.shape_after(step.shape, seat, card)
+    answer = play_on(edit self, Step { trick, shape, expects_to_reach })
     if answer.is_reached == wants {
-      if trick.table == 0 {
-        @good_leads[hand.count_ones()][trick.turn] = cards.only(card)
-      }
-
+      if place == 0 { @good_leads[goal.tricks_left][seat] = only(card) }
       return Answer { is_reached: wants, relevant: answer.relevant | for_legality }
     }
 
-    relevant |= answer.relevant
-
     // If the card's rank played no part in its failure, the bound holds for its suit's other low
     // cards too. They may be worth different numbers of tricks, but they all fail at this target.
-    if not cards.has(answer.relevant, card) { refuted |= @game.suit_of[card] & ~answer.relevant }
+    is_low = not cards.has(answer.relevant, card)
+    untried &= ~if is_low { @game.suit_of[card] & ~answer.relevant } else { only(card) }
+    relevant |= answer.relevant
+    if untried == 0 { break }
+    card = if is_ordered {
+      ordering.best_of(@scores[goal.tricks_left], untried)
+    } else {
+      lowest(untried)
+    }
+
+    expects_to_reach = not wants
   }
 
   Answer { is_reached: not wants, relevant: with_equivalents(relevant, legal, @ends.tops) }
@@ -88,7 +160,6 @@ fn Solver.within_trick(edit self, goal: Goal, trick: Trick) -> Answer {
 
 // Under a duty to beat, it matters which of a hand's cards are above the best one on the table.
 inline fn relevant_to_legality(game: Game, trick: Trick, hand: Cards) -> Cards {
-  if trick.table == 0 { return 0 }
   contested = match game.rules.beat {
     :optional => return 0
     :in_trumps => game.suit_of[trick.best] & game.trumps
@@ -110,33 +181,37 @@ inline fn with_equivalents(relevant: Cards, legal: Cards, tops: Cards) -> Cards 
   }
 }
 
-fn Solver.after_trick(edit self, goal: Goal, trick: Trick) -> Answer {
+inline fn Solver.after_trick(edit self, goal: Goal, step: Step) -> Answer {
+  trick = step.trick
+
   // A card that's the only one of its suit in the trick would have won with any rank.
-  has_rival = trick.table & @game.suit_of[trick.best] != cards.only(trick.best)
+  has_rival = trick.table & @game.suit_of[trick.best] != only(trick.best)
   for_winner = if has_rival { @game.at_or_above(trick.best) } else { 0 }
 
   target = goal.target - Int(@game.sides[trick.winner] == :first)
-  if target <= 0 or target >= goal.hands[0].count_ones() {
+  if target <= 0 or target >= goal.tricks_left {
     return Answer { is_reached: target <= 0, relevant: for_winner }
   }
 
-  var shape = goal.shape
-  for seat, hand in goal.hands {
-    shape = @keys.shape_after(shape, seat, lowest(hand & trick.table))
-  }
-
   hands = without(@game, goal.hands, trick.table)
-  answer = @between_tricks(Goal { hands, shape, target }, trick.winner)
+  next = Goal { hands, tricks_left: goal.tricks_left - 1, target }
+  answer = @between_tricks(next, step.shape, trick.winner, step.expects_to_reach)
   Answer { ..answer, relevant: reopened(@game, answer.relevant, trick.table) | for_winner }
 }
 
-inline fn Solver.between_tricks(edit self, goal: Goal, leader: Seat) -> Answer {
+inline fn Solver.between_tricks(
+  edit self,
+  goal: Goal,
+  shape: Shape,
+  leader: Seat,
+  expects_to_reach: Bool,
+) -> Answer {
   query = Query(goal.hands, goal.target)
-  key = @keys.key(query, goal.shape, leader, goal.hands[0].count_ones())
+  key = @keys.key(query, shape, leader, goal.tricks_left)
   @bounds.prefetch(key)
   if sure_tricks.settle(@game, goal.hands, leader, goal.target) is some(sure) { return sure }
   if @bounds.recall(@ends, key, query) is some(known) { return known }
-  answer = @within_trick(goal, Trick.new(leader))
+  answer = @search_trick(goal, shape, leader, 0, expects_to_reach)
   if @bounds.size >= @capacity { @bounds = Bounds.new() }
   @bounds.remember(key, Bound(@ends, query, answer))
   answer
@@ -165,18 +240,4 @@ inline fn without<n>(game: Game, hands: [Cards; n], gone: Cards) -> [Cards; n] {
   }
 
   rest
-}
-
-// Closes the gaps that a real deal's earlier tricks have left.
-fn closed_up(game: Game, position: Position) -> Position {
-  gone = ~live(position.hands)
-  hands = without(game, position.hands, gone)
-  if position.trick.table == 0 { return Position { ..position, hands } }
-
-  on_table = without(game, [position.trick.table, cards.only(position.trick.best)], gone)
-  best = lowest(on_table[1])
-  Position {
-    hands,
-    trick: Trick { ..position.trick, table: on_table[0], best, beaters: game.beaters(best) },
-  }
 }
