@@ -10,8 +10,13 @@ fn bound_for(n: Int) -> Bound { Bound(ends, query_for(n), answer_for(n)) }
 fn key_for(n: Int) -> Key { Key { layout: u64(n % (1 + n / 4)), turn: u16(n % 5) } }
 
 test "nothing is lost as the table and its lists grow" {
-  var bounds = Bounds.new()
-  for n in 0..2000 { bounds.remember(key_for(n), bound_for(n)) }
+  var bounds = Bounds.new(100_000), one = Journal.new(), other = Journal.new()
+  for n in 0..1000 {
+    one.remember(key_for(n), bound_for(n))
+    other.remember(key_for(n + 1000), bound_for(n + 1000))
+  }
+
+  bounds.absorb([one, other])
   for n in 0..2000 {
     expect bounds.recall(ends, key_for(n), query_for(n)) == answer_for(n)
     expect bounds.recall(ends, Key { ..key_for(n), turn: 5 }, query_for(n)) is none
@@ -20,12 +25,23 @@ test "nothing is lost as the table and its lists grow" {
 }
 
 test "the longest list forgets its older half" {
-  var bounds = Bounds.new()
+  var bounds = Shard { capacity: 0 }
   key = key_for(0)
   for n in 0..=largest_block { bounds.remember(key, bound_for(n)) }
   half = largest_block / 2
   expect bounds.size == half + 1 and bounds.recall(ends, key, query_for(half - 1)) is none
   for n in [half, largest_block] {
     expect bounds.recall(ends, key, query_for(n)) == answer_for(n)
+  }
+}
+
+test "a full shard keeps the bounds with the most tricks left" {
+  var shard = Shard { capacity: 99 }
+  keys = List.filled_by(100, n => Key { layout: u64(n), turn: u16(4 * (n / 10)) })
+  for n, key in keys { shard.remember(key, bound_for(n)) }
+  shard.forget_endings()
+  expect shard.size == 50 and shard.capacity > 99
+  for n, key in keys {
+    expect shard.recall(ends, key, query_for(n)) == if n >= 50 { answer_for(n) } else { none }
   }
 }

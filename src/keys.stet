@@ -19,6 +19,12 @@ const scrambler: u64 = 0xd6e8_feb8_6659_fd93
 
 pub inline fn Key.hash(self) -> u64 { (@layout *% golden) +% (u64(@turn) *% scrambler) }
 
+// The shared table is in parts, which the top bits of a hash choose among.
+pub const shard_bits = 4
+pub const shard_count = 1 << shard_bits
+
+pub inline fn Key.shard(self) -> Int { Int(@hash() >> (64 - shard_bits)) }
+
 pub inline fn Key.tricks_left(self) -> Int { Int(@turn) / seat_count }
 
 pub type Keys {

@@ -2,11 +2,16 @@
 //
 // Reads a deal, and prints what every legal card was worth and which plays gave away a trick.
 import cli
+import cores
 import io
 import system
 import ./deal
 import ./report { report }
 import ./review { review }
+import ./solver { Effort }
+
+// A deal has too few hard questions to keep more than these busy.
+const most_workers = 8
 
 // Solves a deal of a trick-taking game with every card face up. It prints the tricks that each
 // legal card can get, and marks the plays that gave one away.
@@ -32,7 +37,8 @@ fn main() -> u8 {
     return report_error(1, if e.line is some(n) { "line {n}: {e.message}" } else { e.message })
   }
 
-  io.with_stdout(add => add(report(given, review(given)))) catch e {
+  found = review(given, Effort { workers: min(cores.count(), most_workers) })
+  io.with_stdout(add => add(report(given, found))) catch e {
     return report_error(3, "the output is incomplete: {e}")
   }
 

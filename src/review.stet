@@ -2,7 +2,7 @@
 import ./cards { Card, Cards, lowest }
 import ./deal { Deal }
 import ./game { Game, Position, Seat, Side, live }
-import ./search { Solver }
+import ./solver { Effort, Question }
 
 // How some tricks are divided between the sides.
 pub type Split { pub readonly first: Int, pub readonly second: Int, pub readonly available: Int }
@@ -74,22 +74,18 @@ pub data Review {
   outcome: Split,     // With best play from there.
 }
 
-pub fn review(deal: Deal) -> Review {
+pub fn review(deal: Deal, effort: Effort = Effort {}) -> Review {
   available = deal.start.tricks_left()
-  var solver = Solver.new(deal.game, deal.start.hands), position = copy deal.start
-  best_play = Split(solver.first_side_tricks(position, available / 2), available)
-
-  var turns = List<Turn>(), taken = Split(0, 0), outcome = best_play
+  var position = copy deal.start, taken = Split(0, 0)
+  var turns = List<Turn>(), questions = List<Question>()
   while position.tricks_left() > 0 {
     var turn = Turn { seat: position.trick.turn, choices: [], played: deal.plays.get(turns.size) }
-    expected = outcome.first
     for group in equivalent_groups(deal.game, position) {
+      turn.choices.push(Choice { cards: group, tricks: 0 })
+      if turn.has_played(group) { continue }
       var next = copy position
       so_far = taken.after(deal.game, next.play(deal.game, lowest(group)))
-      to_come = solver.first_side_tricks(next, expected - so_far.first)
-      split = Split(so_far.first + to_come, available)
-      turn.choices.push(Choice { cards: group, tricks: split.of(deal.game.sides[turn.seat]) })
-      if turn.played is some(card) and cards.has(group, card) { outcome = split }
+      questions.push(Question { position: next, taken: so_far.first })
     }
 
     if turn.played is some(card) { turn.winner = position.play(deal.game, card) }
@@ -98,8 +94,31 @@ pub fn review(deal: Deal) -> Review {
     if turn.played is none { break }
   }
 
-  Review { best_play, turns, taken, outcome }
+  var answers = solver.solve(deal.game, deal.start.hands, questions, effort)
+
+  // A card that was played needs no search, as it's worth what the next turn's best card is.
+  var ahead = taken, outcome = taken
+  for edit turn in reverse turns {
+    side = deal.game.sides[turn.seat]
+    for at in reverse 0..turn.choices.size {
+      split = if turn.has_played(turn.choices[at].cards) {
+        ahead
+      } else {
+        Split(answers.pop() else panic("each question has an answer"), available)
+      }
+
+      turn.choices[at].tricks = split.of(side)
+    }
+
+    best = turn.guaranteed()
+    ahead = Split(if side == :first { best } else { available - best }, available)
+    if turn.played is none { outcome = ahead }
+  }
+
+  Review { best_play: ahead, turns, taken, outcome }
 }
+
+fn Turn.has_played(self, group: Cards) -> Bool { @played is some(card) and cards.has(group, card) }
 
 // Adds the trick that a play has completed, if any.
 fn Split.after(self, game: Game, winner: Seat?) -> Split {

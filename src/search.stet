@@ -8,33 +8,43 @@ import ./bound { Answer, Bound, Query, Target }
 import ./bounds { Bounds }
 import ./cards { Card, Cards, lowest, max_cards, only }
 import ./game { Game, Hands, Position, Seat, SuitEnds, Trick, live, max_hand, seat_count }
+import ./journal { Journal }
 import ./keys { Keys, Shape, TricksLeft }
 import ./ordering { Scores }
 import ./sure_tricks
 
-const default_capacity = 16_000_000
-
 // With fewer tricks left, it doesn't pay to order the cards of a player who's expected to fail.
-const always_ordered_from = 7
+const order_all_from = 7
 
-pub type Solver {
+// One core's part in a search.
+pub type Searcher {
   game: Game,
   ends: SuitEnds,
   keys: Keys,
-  bounds: Bounds = Bounds.new(),
-
-  // With this many bounds it forgets them all, which costs time but changes no answer.
-  capacity: Int,
+  card_count: Int,
+  pub readonly journal: Journal = Journal.new(),
+  allowance: Int = 0,  // How many more positions it may look at in this round.
+  always_ordered_from: Int = order_all_from,
+  postponed: Cards = 0,  // Where order doesn't matter, these cards are tried last.
 
   // These are for each number of tricks left. A good lead is a seat's last one that succeeded.
   good_leads: [[Cards; seat_count]; max_hand + 1] = [[0; seat_count]; max_hand + 1],
   scores: [Scores; max_hand + 1] = [[0; max_cards]; max_hand + 1],
 }
 
-// The solver is for positions that can follow from these hands.
-pub fn Solver.new(game: Game, dealt: Hands, capacity: Int = default_capacity) -> Solver {
-  Solver { game, ends: game.suit_ends(), keys: Keys.new(game, dealt), capacity }
+// The searcher is for positions that can follow from these hands.
+pub fn Searcher.new(game: Game, dealt: Hands) -> Searcher {
+  card_count = live(dealt).count_ones()
+  Searcher { game, ends: game.suit_ends(), keys: Keys.new(game, dealt), card_count }
 }
+
+pub fn Searcher.begin_round(edit self, allowance: Int) {
+  @journal.clear()
+  @allowance = allowance
+}
+
+// A search fails with this when the round's allowance is spent.
+pub data Paused {}
 
 // What stays the same through a trick: the hands as it began, and how many tricks the first side
 // needs from then on.
@@ -43,38 +53,32 @@ data Goal { hands: Hands, tricks_left: TricksLeft, target: Target }
 // What changes with each card. The shape leaves out the cards on the table.
 data Step { trick: Trick, shape: Shape, expects_to_reach: Bool }
 
-// Returns how many of the remaining tricks the first side takes, counting the one in progress. The
-// guess only affects the time, which is least if it's right.
-pub fn Solver.first_side_tricks(edit self, position: Position, guess: Int) -> Int {
-  tested claim 0 <= result <= position.tricks_left()
-
-  var at_least = 0, at_most = position.tricks_left(), target = guess
-  while at_least < at_most {
-    target = target.clamp(at_least + 1, at_most)
-    if @reaches(position, target, target <= guess) {
-      at_least = target
-    } else {
-      at_most = target - 1
-    }
-  }
-
-  at_least
-}
-
-// Returns whether the first side can take `target` of the remaining tricks.
-fn Solver.reaches(edit self, position: Position, target: Target, expects_to_reach: Bool) -> Bool {
+// Returns whether the first side can take `target` of the remaining tricks, counting the one in
+// progress. It's quickest if the expectation is right. Helpers with different numbers, from 1 up,
+// begin with different parts of the work.
+pub fn Searcher.reaches(
+  edit self,
+  bounds: Bounds,
+  position: Position,
+  target: Target,
+  expects_to_reach: Bool,
+  helper: Int = 0,
+) -> Bool {
+  @postponed = cards.below(helper * 3 % 4 * @card_count / 4)
+  @always_ordered_from = if helper == 0 { order_all_from } else { max_hand + 1 }
   gone = ~live(position.hands)
   hands = without(@game, position.hands, gone)
   [table] = without(@game, [position.trick.table], gone)
   leader = (position.trick.turn + seat_count - table.count_ones()) % seat_count
   goal = Goal { hands, tricks_left: position.tricks_left(), target }
-  @search_trick(goal, @keys.shape(hands), leader, table, expects_to_reach).is_reached
+  @search_trick(bounds, goal, @keys.shape(hands), leader, table, expects_to_reach).is_reached
 }
 
 // Searches a whole trick, in four nested loops. `played` has any of its cards that are already on
 // the table.
-simd fn Solver.search_trick(
+simd fn Searcher.search_trick(
   edit self,
+  bounds: Bounds,
   goal: Goal,
   shape: Shape,
   leader: Seat,
@@ -95,7 +99,13 @@ simd fn Solver.search_trick(
   @choose(goal, distinct, 0, start, (edit first, led) => {
     first.choose(goal, distinct, 1, led, (edit second, followed) => {
       second.choose(goal, distinct, 2, followed, (edit third, last) => {
-        third.choose(goal, distinct, 3, last, (edit fourth, done) => fourth.after_trick(goal, done))
+        third.choose(
+          goal,
+          distinct,
+          3,
+          last,
+          (edit fourth, done) => fourth.after_trick(bounds, goal, done),
+        )
       })
     })
   })
@@ -103,13 +113,13 @@ simd fn Solver.search_trick(
 
 // Tries the cards of the player whose turn it is, until one succeeds for their side. `place` is how
 // many have played before them, and `play_on` searches the rest.
-inline fn Solver.choose(
+inline fn Searcher.choose<E>(
   edit self,
   goal: Goal,
   distinct: Cards,
   place: Seat,
   step: Step,
-  play_on: fn(edit Solver, Step) -> Answer,
+  play_on: fn(edit Searcher, Step) -> Answer fails E,
 ) -> Answer {
   seat = step.trick.turn
   hand = goal.hands[seat]
@@ -117,9 +127,9 @@ inline fn Solver.choose(
   legal = if place == 0 { hand } else { @game.legal(step.trick, hand) }
   for_legality = if place == 0 { 0 } else { relevant_to_legality(@game, step.trick, hand) }
 
-  var untried = legal & distinct, card = lowest(untried), relevant = for_legality
+  var untried = legal & distinct, card = @next_unordered(untried), relevant = for_legality
   is_ordered = (untried != only(card))
-    & ((step.expects_to_reach == wants) | (goal.tricks_left >= always_ordered_from))
+    & ((step.expects_to_reach == wants) | (goal.tricks_left >= @always_ordered_from))
   if is_ordered {
     edit scores = @scores[goal.tricks_left]
     card = if place == 0 {
@@ -149,13 +159,17 @@ inline fn Solver.choose(
     card = if is_ordered {
       ordering.best_of(@scores[goal.tricks_left], untried)
     } else {
-      lowest(untried)
+      @next_unordered(untried)
     }
 
     expects_to_reach = not wants
   }
 
   Answer { is_reached: not wants, relevant: with_equivalents(relevant, legal, @ends.tops) }
+}
+
+inline fn Searcher.next_unordered(self, untried: Cards) -> Card {
+  lowest(if untried & ~@postponed != 0 { untried & ~@postponed } else { untried })
 }
 
 // Under a duty to beat, it matters which of a hand's cards are above the best one on the table.
@@ -181,7 +195,7 @@ inline fn with_equivalents(relevant: Cards, legal: Cards, tops: Cards) -> Cards 
   }
 }
 
-inline fn Solver.after_trick(edit self, goal: Goal, step: Step) -> Answer {
+inline fn Searcher.after_trick(edit self, bounds: Bounds, goal: Goal, step: Step) -> Answer {
   trick = step.trick
 
   // A card that's the only one of its suit in the trick would have won with any rank.
@@ -195,12 +209,13 @@ inline fn Solver.after_trick(edit self, goal: Goal, step: Step) -> Answer {
 
   hands = without(@game, goal.hands, trick.table)
   next = Goal { hands, tricks_left: goal.tricks_left - 1, target }
-  answer = @between_tricks(next, step.shape, trick.winner, step.expects_to_reach)
+  answer = @between_tricks(bounds, next, step.shape, trick.winner, step.expects_to_reach)
   Answer { ..answer, relevant: reopened(@game, answer.relevant, trick.table) | for_winner }
 }
 
-inline fn Solver.between_tricks(
+inline fn Searcher.between_tricks(
   edit self,
+  bounds: Bounds,
   goal: Goal,
   shape: Shape,
   leader: Seat,
@@ -208,12 +223,16 @@ inline fn Solver.between_tricks(
 ) -> Answer {
   query = Query(goal.hands, goal.target)
   key = @keys.key(query, shape, leader, goal.tricks_left)
-  @bounds.prefetch(key)
+  bounds.prefetch(key)
+  @allowance -= 1
   if sure_tricks.settle(@game, goal.hands, leader, goal.target) is some(sure) { return sure }
-  if @bounds.recall(@ends, key, query) is some(known) { return known }
-  answer = @search_trick(goal, shape, leader, 0, expects_to_reach)
-  if @bounds.size >= @capacity { @bounds = Bounds.new() }
-  @bounds.remember(key, Bound(@ends, query, answer))
+  if @journal.recall(@ends, key, query) is some(known) { return known }
+  if bounds.recall(@ends, key, query) is some(known) { return known }
+  answer = @search_trick(bounds, goal, shape, leader, 0, expects_to_reach)
+  @journal.remember(key, Bound(@ends, query, answer))
+
+  // Pausing only here means that every round finds something new.
+  if @allowance <= 0 { fail Paused {} }
   answer
 }
 

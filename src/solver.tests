@@ -1,11 +1,18 @@
 import random
+import ./cards { lowest }
 import ./deal
+import ./game { Seat }
 import ./model { Minimax, Sample }
 
 fn solved(text: Str) -> Int {
   given = deal.parse(text)
-  var solver = Solver.new(given.game, given.start.hands)
-  solver.first_side_tricks(given.start, 0)
+  solve(given.game, given.start.hands, [Question { position: given.start, taken: 0 }], Effort {})[0]
+}
+
+// One to five workers, in rounds that are often so short that every search is paused many times.
+fn any_effort(seed: Int) -> Effort {
+  var rng = random.new(seed)
+  Effort { workers: rng.between(1, 5), round: [1, 30, 8000][rng.below(3)] }
 }
 
 test "a finesse works only if the king is in front of the queen" {
@@ -22,8 +29,7 @@ test "a squeeze works only on the hand that discards before the threats" {
 fn compare_with_model(seed: Int, hand_size: Int) {
   sample = Sample.random(seed, hand_size)
   given = deal.parse(sample.file())
-  var solver = Solver.new(given.game, given.start.hands)
-  var minimax = Minimax { sample }
+  var minimax = Minimax { sample }, questions = List<Question>(), values = List<Int>()
   var rng = random.new(seed)
   var position = copy given.start, state = sample.start()
   while position.tricks_left() > 0 {
@@ -34,8 +40,9 @@ fn compare_with_model(seed: Int, hand_size: Int) {
     for card in expected {
       var next = copy position
       _ = next.play(given.game, legal[card.name()])
-      expect solver.first_side_tricks(next, rng.below(hand_size + 1))
-        == minimax.outcome(sample.after(state, card).0)[0]
+      taken = rng.below(hand_size + 1)  // This varies the guesses too.
+      questions.push(Question { position: next, taken })
+      values.push(taken + minimax.outcome(sample.after(state, card).0)[0])
     }
 
     chosen = expected[rng.below(expected.size)]
@@ -43,6 +50,8 @@ fn compare_with_model(seed: Int, hand_size: Int) {
     expect position.play(given.game, legal[chosen.name()]) == winner
     state = after
   }
+
+  expect solve(given.game, given.start.hands, questions, any_effort(seed)) == values
 }
 
 type SmallHand = Int where 1 <= it <= 4
@@ -79,15 +88,13 @@ fn Plain.try_every_card(edit self, position: Position, target: Int) -> Bool {
 }
 
 // Plays a random deal to its end, and checks every legal card of its last few tricks.
-fn compare_with_plain(seed: Int, hand_size: Int, last_tricks: Int, capacity: Int) {
-  play_against_plain(Sample.random(seed, hand_size), seed, last_tricks, capacity)
+fn compare_with_plain(seed: Int, hand_size: Int, last_tricks: Int, effort: Effort) {
+  play_against_plain(Sample.random(seed, hand_size), seed, last_tricks, effort)
 }
 
-fn play_against_plain(sample: Sample, seed: Int, last_tricks: Int, capacity: Int) {
+fn play_against_plain(sample: Sample, seed: Int, last_tricks: Int, effort: Effort) {
   given = deal.parse(sample.file())
-  hand_size = given.start.tricks_left()
-  var solver = Solver.new(given.game, given.start.hands, capacity)
-  var plain = Plain { game: given.game }, position = copy given.start, rng = random.new(seed)
+  var questions = List<Question>(), position = copy given.start, rng = random.new(seed)
   while position.tricks_left() > 0 {
     var successors = List<Position>()
     cards.each_card(position.legal(given.game), card => {
@@ -95,16 +102,21 @@ fn play_against_plain(sample: Sample, seed: Int, last_tricks: Int, capacity: Int
       _ = next.play(given.game, card)
       successors.push(next)
       if position.tricks_left() > last_tricks { return }
-      tricks = solver.first_side_tricks(next, rng.below(hand_size + 1))
-      expect plain.reaches(next, tricks) and not plain.reaches(next, tricks + 1)
+      questions.push(Question { position: next, taken: rng.below(3) })
     })
 
     position = successors[rng.below(successors.size)]
   }
+
+  var plain = Plain { game: given.game }
+  for i, total in solve(given.game, given.start.hands, questions, effort) {
+    Question { position: next, taken } = questions[i]
+    expect plain.reaches(next, total - taken) and not plain.reaches(next, total - taken + 1)
+  }
 }
 
 test "five-card deals agree with the plain search" (seed: Int) {
-  compare_with_plain(seed, 5, 5, default_capacity)
+  compare_with_plain(seed, 5, 5, any_effort(seed))
 }
 
 test "so do games with no duties, where partners' winners are counted together" (seed: Int) {
@@ -115,18 +127,18 @@ test "so do games with no duties, where partners' winners are counted together" 
     beat: "optional",
   }
 
-  play_against_plain(sample, seed, 4, default_capacity)
+  play_against_plain(sample, seed, 4, any_effort(seed))
 }
 
 test "seven-card deals agree with the plain search" {
   set_time_limit(120s)
-  compare_with_plain(each(0..12), 7, 7, default_capacity)
+  compare_with_plain(each(0..12), 7, 7, Effort { workers: 4, round: 500 })
 }
 
 test "a table that keeps filling up gives the same answers" (seed: Int) {
-  compare_with_plain(seed, 4, 4, 3)
+  compare_with_plain(seed, 4, 4, Effort { ..any_effort(seed), capacity: 3 })
 }
 
 test "the endings of the largest deals, which use all 64 bits, agree too" (seed: Int) {
-  compare_with_plain(seed, game.max_hand, 4, default_capacity)
+  compare_with_plain(seed, game.max_hand, 4, any_effort(seed))
 }

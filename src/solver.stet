@@ -1,0 +1,139 @@
+// Finds the tricks of many positions from one deal, on several cores.
+//
+// The work goes in rounds of about a millisecond. In a round, each worker searches with the shared
+// table, which nobody changes, and writes what it finds in its own journal. Then the journals are
+// added to the table. So there are no locks, and a deal is always searched in the same way on the
+// same number of cores. A search that's paused begins again in the next round, and is quickly back
+// where it was, since all that it finished is in the table.
+import ./bound { Target }
+import ./bounds { Bounds }
+import ./game { Game, Hands, Position }
+import ./journal { Journal }
+import ./search { Paused, Searcher }
+
+// These change the time and the memory that a deal takes, and no answer.
+pub data Effort {
+  workers: Int = 1,
+  round: Int = 8000,           // How many positions each worker looks at in a round.
+  capacity: Int = 16_000_000,  // How many bounds the table has when it forgets the cheapest.
+} where workers >= 1
+
+// A position, and the tricks that the first side took before it.
+pub data Question { position: Position, taken: Int }
+
+// What's known of the tricks that the first side takes in all.
+data Range { at_least: Int, at_most: Int }
+
+fn Range.is_open(self) -> Bool { @at_least < @at_most }
+
+// Returns the tricks that the first side takes in all, for each question. They're answered roughly
+// in order, and it's quickest if neighbors have much the same answer.
+pub fn solve(game: Game, dealt: Hands, questions: [Question], effort: Effort) -> List<Int> {
+  claim result.size == questions.size
+  tested claim every i in 0..questions.size {
+    0 <= result[i] - questions[i].taken <= questions[i].position.tricks_left()
+  }
+
+  var ranges = questions.map(question => Range {
+    at_least: question.taken,
+    at_most: question.taken + question.position.tricks_left(),
+  })
+
+  var bounds = Bounds.new(effort.capacity)
+  var workers: List<Worker> = [Worker { searcher: Searcher.new(game, dealt) }]
+  loop {
+    assign(edit workers, ranges)
+    workers.parallel_each((_, edit worker) => worker.work(bounds, questions, effort.round))
+    for worker in workers {
+      for i, found in worker.ranges {
+        ranges[i].at_least = max(ranges[i].at_least, found.at_least)
+        ranges[i].at_most = min(ranges[i].at_most, found.at_most)
+      }
+    }
+
+    if not ranges.any(range => range.is_open()) { return ranges.map(range => range.at_least) }
+    var journals = List<read Journal>()
+    for worker in workers { journals.push(worker.searcher.journal) }
+    bounds.absorb(journals)
+
+    // A small deal is over before any thread has had to start.
+    while workers.size < effort.workers {
+      workers.push(Worker { searcher: Searcher.new(game, dealt) })
+    }
+  }
+}
+
+// A question to work on. A worker who joins its owner has a helper's number, from 1 up.
+data Job { question: Int, helper: Int = 0 }
+
+type Worker {
+  searcher: Searcher,
+  ranges: List<Range> = [],
+  jobs: List<Job> = [],
+  unfinished: Job? = none,
+}
+
+// Each worker keeps the question that it has begun, and then has a share of the others. In case it
+// runs out, it's also given the other workers' questions to help with.
+fn assign(edit workers: [Worker], ranges: [Range]) {
+  var begun = List<Int>()
+  for edit worker in workers {
+    worker.ranges = ranges
+    worker.jobs.clear()
+    job = worker.unfinished else continue
+    if job.helper > 0 or not ranges[job.question].is_open() { continue }
+    worker.jobs.push(job)
+    begun.push(job.question)
+  }
+
+  for question, range in ranges {
+    if not range.is_open() or begun.has(question) { continue }
+    idlest = workers.find_min_by(worker => worker.jobs.size) else panic("there's a worker")
+    if workers[idlest].jobs.is_empty() { begun.push(question) }
+    workers[idlest].jobs.push(Job { question })
+  }
+
+  var helpers = 0
+  for edit worker in workers {
+    helpers += Int(worker.jobs.is_empty())
+    for i in 0..begun.size {
+      worker.jobs.push(Job { question: begun[(helpers + i) % begun.size], helper: max(helpers, 1) })
+    }
+  }
+}
+
+fn Worker.work(edit self, bounds: Bounds, questions: [Question], round: Int) {
+  @searcher.begin_round(round)
+  for job in copy @jobs {
+    @unfinished = job
+    @answer(bounds, questions[job.question], job) catch Paused(_) { return }
+  }
+
+  @unfinished = none
+}
+
+// Asks whether the guess can be reached, and goes up or down from there.
+fn Worker.answer(edit self, bounds: Bounds, question: Question, job: Job) {
+  guess = guess_for(@ranges, job.question)
+  edit range = @ranges[job.question]
+  while range.is_open() {
+    total = (guess + job.helper % 2).clamp(range.at_least + 1, range.at_most)
+    target = Target(total - question.taken)
+    if @searcher.reaches(bounds, question.position, target, total <= guess, job.helper) {
+      range.at_least = total
+    } else {
+      range.at_most = total - 1
+    }
+  }
+}
+
+// Returns the answer to the nearest question that has one.
+fn guess_for(ranges: [Range], question: Int) -> Int {
+  for distance in 1..ranges.size {
+    for other in [question - distance, question + distance] {
+      if ranges.get(other) is some(range) and not range.is_open() { return range.at_least }
+    }
+  }
+
+  (ranges[question].at_least + ranges[question].at_most) / 2
+}
