@@ -14,7 +14,7 @@ pub type TricksLeft = Int where 0 <= it <= max_hand
 pub data Key { layout: u64, turn: u16 }
 
 // This is 2^64 over the golden ratio, so a product's top bits depend on the whole of a number.
-const golden: u64 = 0x9e37_79b9_7f4a_7c15
+pub const golden: u64 = 0x9e37_79b9_7f4a_7c15
 const scrambler: u64 = 0xd6e8_feb8_6659_fd93
 
 pub inline fn Key.hash(self) -> u64 { (@layout *% golden) +% (u64(@turn) *% scrambler) }

@@ -12,6 +12,7 @@ import ./journal { Journal }
 import ./keys { Keys, Shape, TricksLeft }
 import ./ordering { Scores }
 import ./sure_tricks
+import ./trump_game { TrumpGame }
 
 // With fewer tricks left, it doesn't pay to order the cards of a player who's expected to fail.
 const order_all_from = 7
@@ -21,6 +22,7 @@ pub type Searcher {
   game: Game,
   ends: SuitEnds,
   keys: Keys,
+  trump_game: TrumpGame?,
   card_count: Int,
   pub readonly journal: Journal = Journal.new(),
   allowance: Int = 0,  // How many more positions it may look at in this round.
@@ -35,7 +37,13 @@ pub type Searcher {
 // The searcher is for positions that can follow from these hands.
 pub fn Searcher.new(game: Game, dealt: Hands) -> Searcher {
   card_count = live(dealt).count_ones()
-  Searcher { game, ends: game.suit_ends(), keys: Keys.new(game, dealt), card_count }
+  Searcher {
+    game,
+    ends: game.suit_ends(),
+    keys: Keys.new(game, dealt),
+    trump_game: TrumpGame.new(game),
+    card_count,
+  }
 }
 
 pub fn Searcher.begin_round(edit self, allowance: Int) {
@@ -225,7 +233,11 @@ inline fn Searcher.between_tricks(
   key = @keys.key(query, shape, leader, goal.tricks_left)
   bounds.prefetch(key)
   @allowance -= 1
-  if sure_tricks.settle(@game, goal.hands, leader, goal.target) is some(sure) { return sure }
+  if sure_tricks.settle(@game, edit @trump_game, goal.hands, goal.tricks_left, leader, goal.target)
+      is some(sure) {
+    return sure
+  }
+
   if @journal.recall(@ends, key, query) is some(known) { return known }
   if bounds.recall(@ends, key, query) is some(known) { return known }
   answer = @search_trick(bounds, goal, shape, leader, 0, expects_to_reach)

@@ -3,12 +3,29 @@
 import ./bound { Answer }
 import ./cards { Card, Cards, above, below, highest }
 import ./game { Game, Hands, Seat, Side, live }
+import ./trump_game { TrumpGame }
 
 // Returns whether the first side can take `target` more tricks, if counting is enough to tell.
-pub fn settle(game: Game, hands: Hands, leader: Seat, target: Int) -> Answer? {
+pub inline fn settle(
+  game: Game,
+  edit trump_game: TrumpGame?,
+  hands: Hands,
+  tricks_left: Int,
+  leader: Seat,
+  target: Int,
+) -> Answer? {
   for side in Side.all {
-    needed = if side == :first { target } else { hands[0].count_ones() - target + 1 }
-    var relevant = by_trumps(game, hands, side, needed)
+    needed = if side == :first { target } else { tricks_left - target + 1 }
+    var relevant: Cards? = none
+    if (game.held_by(side, hands) & game.trumps).count_ones() >= needed {
+      relevant = by_trumps(game, hands, side, needed)
+      if relevant is none
+          and edit trump_game is some(small)
+          and small.is_sure(hands, tricks_left, leader, side, needed) {
+        relevant = live(hands) & game.trumps
+      }
+    }
+
     if relevant is none and game.has_no_duties() {
       relevant = by_taking_turns(game, hands, side, leader, needed)
     } else if relevant is none and game.sides[leader] == side {
@@ -26,7 +43,6 @@ pub fn settle(game: Game, hands: Hands, leader: Seat, target: Int) -> Answer? {
 // Returns the relevant cards if a side's trumps alone take enough tricks, whoever leads.
 inline fn by_trumps(game: Game, hands: Hands, side: Side, needed: Int) -> Cards? {
   own = game.held_by(side, hands) & game.trumps
-  if own.count_ones() < needed { return none }
   opposing = live(hands) & game.trumps & ~own
 
   // Partners who are free to play any card never have to put two trumps on one trick.

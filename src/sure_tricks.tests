@@ -8,8 +8,10 @@ fn counted(holdings: Str, settings: Str) -> (Int, Text) {
   }
 
   given = deal.parse(text)
-  for target in reverse 1..=given.start.tricks_left() {
-    answer = settle(given.game, given.start.hands, given.start.trick.turn, target) else continue
+  (hands, size, leader) = (given.start.hands, given.start.tricks_left(), given.start.trick.turn)
+  var no_small_game: TrumpGame? = none
+  for target in reverse 1..=size {
+    answer = settle(given.game, edit no_small_game, hands, size, leader, target) else continue
     if answer.is_reached { return (target, given.card_names(answer.relevant, " ")) }
   }
 
