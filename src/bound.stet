@@ -10,6 +10,11 @@ import ./game { Hands, SuitEnds, max_hand }
 // A number of tricks that the first side is asked to take.
 pub type Target = Int where 1 <= it <= max_hand
 
+pub type TricksLeft = Int where 0 <= it <= max_hand
+
+// The hands as a trick begins, and how many tricks the first side needs from then on.
+pub data Goal { hands: Hands, tricks_left: TricksLeft, target: Target }
+
 // Whether the first side can reach a target. `relevant` has the cards whose ranks that depends on.
 // With any card, it has all the higher ones of the same suit.
 pub data Answer { is_reached: Bool, relevant: Cards }

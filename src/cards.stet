@@ -59,6 +59,19 @@ pub inline fn lowest_of_runs(hand: Cards, tops: Cards) -> Cards {
   hand & ~((hand & ~tops) <<% 1)
 }
 
+// Returns the cards that are in an unbroken run down from the top of their suit, as far as its
+// sixteenth card. `tops` has each suit's top bit.
+pub inline fn top_runs(cards: Cards, tops: Cards) -> Cards {
+  var runs = cards & tops, links = cards & ~tops
+  runs |= (runs >> 1) & links
+  links &= links >> 1
+  runs |= (runs >> 2) & links
+  links &= links >> 2
+  runs |= (runs >> 4) & links
+  links &= links >> 4
+  runs | ((runs >> 8) & links)
+}
+
 // Takes a card out of the ranking of its suit, so that each card below it moves up one place. The
 // top card of a suit is then always on the suit's top bit, whichever cards have been played.
 pub inline fn close_up(cards: Cards, card: Card, suit: Cards) -> Cards {

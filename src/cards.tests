@@ -22,3 +22,9 @@ test "closing up moves only the lower cards of the same suit" {
   expect close_up(0x5_f_5, 4, 0x0_f_0) == 0x5_e_5
   expect close_up(only(63) | only(62), 63, u64.max_value()) == only(63)
 }
+
+test "a run from the top ends at a gap, and at the next suit" {
+  expect top_runs(0x7_d_f, 0x8_8_8) == 0x0_c_f
+  expect top_runs(0xf_7, 0x8_8) == 0xf_0
+  expect top_runs(u64.max_value(), only(63)) == 0xffff << 48
+}

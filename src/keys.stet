@@ -1,14 +1,12 @@
 // The keys that bounds are filed under. Positions with the same key have the same leader, and the
 // same suit lengths in each hand.
-import ./bound { Query }
+import ./bound { Query, TricksLeft }
 import ./cards { Card, Cards, each_card, max_cards }
 import ./game { Game, Hands, Seat, live, max_hand, seat_count }
 
 // The length of each suit in each hand, as the digits of one number. A digit's radix is one more
 // than the length that was dealt, so it's at most 2 to that length, and 64 cards fit in 64 bits.
 pub type Shape = u64
-
-pub type TricksLeft = Int where 0 <= it <= max_hand
 
 // `layout` is a shape, with a hash in its spare bits. `turn` has the leader and the tricks left.
 pub data Key { layout: u64, turn: u16 }

@@ -1,6 +1,20 @@
 // Guesses which cards are best, so that the search tries them first. A bad guess only costs time.
+//
+// Near the end of a deal a few rules of thumb will do. Before that, a bad guess costs so much that
+// it pays to ask a small neural network.
+import hint
+import ./bound { Goal }
 import ./cards { Card, Cards, above, below, has, highest, lowest, max_cards }
-import ./game { Game, Hands, Seat, Trick, seat_count }
+import ./features { View }
+import ./game { Game, Seat, SuitEnds, Trick }
+import ./outlook { Outlook, look_ahead }
+import ./policy { Policy }
+
+// The networks are used when at least this many tricks are left.
+pub const networks_from = 5
+
+// What a network's score gains for a lead that worked in a similar position.
+const good_lead_bonus = 26
 
 const top_card = max_cards - 1
 
@@ -27,78 +41,99 @@ pub inline fn best_of(scores: Scores, options: Cards) -> Card {
 // Scores some leads, and returns the best. `good_lead` is one that worked in a similar position.
 pub inline fn score_leads(
   game: Game,
-  hands: Hands,
+  ends: SuitEnds,
+  policy: Policy,
+  goal: Goal,
   leader: Seat,
   options: Cards,
   good_lead: Cards,
   edit scores: Scores,
 ) -> Card {
-  best_by(options, card => {
-    outlook = look_ahead(game, hands, game.play(Trick.new(leader), card), leader, 0)
-    scores[card] = i16(lead_score(game, card, outlook, good_lead))
-    scores[card]
+  if goal.tricks_left >= networks_from {
+    return ask_for_lead(game, ends, policy, goal, leader, options, good_lead, edit scores)
+  }
+
+  score_each(options, edit scores, card => {
+    outlook = look_ahead(game, goal.hands, game.play(Trick.new(leader), card), leader, 0)
+    lead_score(game, card, outlook, good_lead)
+  })
+}
+
+simd fn ask_for_lead(
+  game: Game,
+  ends: SuitEnds,
+  policy: Policy,
+  goal: Goal,
+  leader: Seat,
+  options: Cards,
+  good_lead: Cards,
+  edit scores: Scores,
+) -> Card {
+  hint.no_inline()
+  view = View.new(game, goal, leader, 0)
+  var shared = policy.leads.start()
+  features.of_leader(game, ends, view, feature => policy.leads.add(edit shared, feature))
+  score_each(options, edit scores, card => {
+    var sums = copy shared
+    features.of_lead(game, goal, view, card, feature => policy.leads.add(edit sums, feature))
+    policy.leads.score(sums) + good_lead_bonus * Int(has(good_lead, card))
   })
 }
 
 // Scores some cards of a player who has `place` others before them, and returns the best.
 pub inline fn score_replies(
   game: Game,
-  hands: Hands,
+  policy: Policy,
+  goal: Goal,
   trick: Trick,
   place: Seat,
   options: Cards,
   edit scores: Scores,
 ) -> Card {
-  hand = hands[trick.turn]
-  outlook = look_ahead(game, hands, trick, trick.turn, place)
-  opposing = game.held_by(game.sides[trick.turn].other(), hands)
-  best_by(options, card => {
-    score = discard_score(game, card, hand, opposing) + contest_score(game, card, trick, outlook)
-    scores[card] = i16(score)
-    scores[card]
+  outlook = look_ahead(game, goal.hands, trick, trick.turn, place)
+  if goal.tricks_left >= networks_from {
+    return ask_for_reply(game, policy, goal, trick, place, outlook, options, edit scores)
+  }
+
+  hand = goal.hands[trick.turn]
+  opposing = game.held_by(game.sides[trick.turn].other(), goal.hands)
+  score_each(options, edit scores, card => {
+    discard_score(game, card, hand, opposing) + contest_score(game, card, trick, outlook)
   })
 }
 
-// How a trick looks for one side, leaving out the card that's being chosen.
-data Outlook {
-  safe: Cards,       // The cards that beat all that the opponents have played or still can.
-  is_covered: Bool,  // Whether the side has played one of those, or a partner still can.
-  replies: Int,      // Roughly how many different cards the opponents can still play.
+simd fn ask_for_reply(
+  game: Game,
+  policy: Policy,
+  goal: Goal,
+  trick: Trick,
+  place: Seat,
+  outlook: Outlook,
+  options: Cards,
+  edit scores: Scores,
+) -> Card {
+  hint.no_inline()
+  view = View.new(game, goal, trick.turn, trick.table)
+  var shared = policy.replies.start()
+  features.of_replier(game, view, trick, place, outlook, feature => {
+    policy.replies.add(edit shared, feature)
+  })
+
+  score_each(options, edit scores, card => {
+    var sums = copy shared
+    features.of_reply(game, view, trick, place, outlook, card, feature => {
+      policy.replies.add(edit sums, feature)
+    })
+
+    policy.replies.score(sums)
+  })
 }
 
-inline fn look_ahead(
-  game: Game,
-  hands: Hands,
-  trick: Trick,
-  chooser: Seat,
-  place: Seat,
-) -> Outlook {
-  side = game.sides[chooser]
-
-  // A trump that can be played at any time is worth as much later, so assume that it's kept.
-  are_trumps_kept = game.rules.is_trumping_optional() and trick.table & game.trumps == 0
-  kept = if are_trumps_kept { game.trumps } else { 0 }
-  var threats: Cards = 0, help: Cards = 0, replies = 0
-  for later in 1..seat_count - place {
-    seat = (chooser + later) % seat_count
-    playable = game.allowed_by_suit(trick.led, hands[seat]) & ~kept
-    if game.sides[seat] == side {
-      help |= playable
-    } else {
-      threats |= playable
-      replies += (playable & ~(playable >> 1)).count_ones()
-    }
-  }
-
-  threats &= trick.beaters
-  if threats == 0 {
-    is_covered = game.sides[trick.winner] == side or help & trick.beaters != 0
-    return Outlook { safe: trick.beaters, is_covered, replies }
-  }
-
-  strongest = highest(if threats & game.trumps != 0 { threats & game.trumps } else { threats })
-  safe = game.beaters(strongest)
-  Outlook { safe, is_covered: help & safe != 0, replies }
+inline fn score_each(options: Cards, edit scores: Scores, score: fn(Card) -> Int) -> Card {
+  best_by(options, card => {
+    scores[card] = i16(score(card))
+    scores[card]
+  })
 }
 
 // The weights below were tuned by timing random deals under several sets of rules.

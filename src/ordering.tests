@@ -14,12 +14,14 @@ fn tried_after(record: Str, good_lead: Cards = 0) -> Text {
   for card in given.plays { _ = position.play(given.game, card) }
   Position { hands, trick } = position
   hand = hands[trick.turn]
+  goal = Goal { hands, tricks_left: position.tricks_left(), target: 1 }
+  (ends, policy) = (given.game.suit_ends(), Policy.for_game(given.game))
   var scores = [i16(0); max_cards]
-  var untried = position.legal(given.game) & cards.lowest_of_runs(hand, given.game.suit_ends().tops)
+  var untried = position.legal(given.game) & cards.lowest_of_runs(hand, ends.tops)
   first = if trick.table == 0 {
-    score_leads(given.game, hands, trick.turn, untried, good_lead, edit scores)
+    score_leads(given.game, ends, policy, goal, trick.turn, untried, good_lead, edit scores)
   } else {
-    score_replies(given.game, hands, trick, trick.table.count_ones(), untried, edit scores)
+    score_replies(given.game, policy, goal, trick, trick.table.count_ones(), untried, edit scores)
   }
 
   expect first == best_of(scores, untried)

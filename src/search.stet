@@ -4,28 +4,32 @@
 // more than asking "how many?" does. A few such questions then give the number. After each trick
 // the ranks are closed up, so positions that differ only in which cards have gone are the same, and
 // each answer is remembered as a bound on that position's tricks.
-import ./bound { Answer, Bound, Query, Target }
+import ./bound { Answer, Bound, Goal, Query, Target }
 import ./bounds { Bounds }
 import ./cards { Card, Cards, lowest, max_cards, only }
 import ./game { Game, Hands, Position, Seat, SuitEnds, Trick, live, max_hand, seat_count }
 import ./journal { Journal }
-import ./keys { Keys, Shape, TricksLeft }
+import ./keys { Keys, Shape }
 import ./ordering { Scores }
+import ./policy { Policy }
 import ./sure_tricks
 import ./trump_game { TrumpGame }
 
 // With fewer tricks left, it doesn't pay to order the cards of a player who's expected to fail.
-const order_all_from = 7
+const order_all_from = 5
 
 // One core's part in a search.
 pub type Searcher {
   game: Game,
   ends: SuitEnds,
   keys: Keys,
+  policy: Policy,
   trump_game: TrumpGame?,
   card_count: Int,
   pub readonly journal: Journal = Journal.new(),
-  allowance: Int = 0,  // How many more positions it may look at in this round.
+  pub readonly allowance: Int = 0,  // How many more positions it may look at in this round.
+  pause_from: Int = 0,
+  pub readonly paused_at: Waypoint? = none,
   always_ordered_from: Int = order_all_from,
   postponed: Cards = 0,  // Where order doesn't matter, these cards are tried last.
 
@@ -35,18 +39,22 @@ pub type Searcher {
 }
 
 // The searcher is for positions that can follow from these hands.
-pub fn Searcher.new(game: Game, dealt: Hands) -> Searcher {
+pub fn Searcher.new(game: Game, dealt: Hands, take policy: Policy) -> Searcher {
   card_count = live(dealt).count_ones()
   Searcher {
     game,
     ends: game.suit_ends(),
     keys: Keys.new(game, dealt),
+    policy,
     trump_game: TrumpGame.new(game),
     card_count,
   }
 }
 
-pub fn Searcher.begin_round(edit self, allowance: Int) {
+// Once the allowance is spent, it pauses before the next new position that has at least
+// `pause_from` tricks left. Only the trainer sets that.
+pub fn Searcher.begin_round(edit self, allowance: Int, pause_from: Int = 0) {
+  @pause_from = pause_from
   @journal.clear()
   @allowance = allowance
 }
@@ -54,9 +62,8 @@ pub fn Searcher.begin_round(edit self, allowance: Int) {
 // A search fails with this when the round's allowance is spent.
 pub data Paused {}
 
-// What stays the same through a trick: the hands as it began, and how many tricks the first side
-// needs from then on.
-data Goal { hands: Hands, tricks_left: TricksLeft, target: Target }
+// The position that a search was about to begin.
+pub data Waypoint { goal: Goal, leader: Seat, expects_to_reach: Bool }
 
 // What changes with each card. The shape leaves out the cards on the table.
 data Step { trick: Trick, shape: Shape, expects_to_reach: Bool }
@@ -79,7 +86,12 @@ pub fn Searcher.reaches(
   [table] = without(@game, [position.trick.table], gone)
   leader = (position.trick.turn + seat_count - table.count_ones()) % seat_count
   goal = Goal { hands, tricks_left: position.tricks_left(), target }
-  @search_trick(bounds, goal, @keys.shape(hands), leader, table, expects_to_reach).is_reached
+  shape = @keys.shape(hands)
+  if table == 0 {
+    return @between_tricks(bounds, goal, shape, leader, expects_to_reach).is_reached
+  }
+
+  @search_trick(bounds, goal, shape, leader, table, expects_to_reach).is_reached
 }
 
 // Searches a whole trick, in four nested loops. `played` has any of its cards that are already on
@@ -142,9 +154,9 @@ inline fn Searcher.choose<E>(
     edit scores = @scores[goal.tricks_left]
     card = if place == 0 {
       good_lead = @good_leads[goal.tricks_left][seat]
-      ordering.score_leads(@game, goal.hands, seat, untried, good_lead, edit scores)
+      ordering.score_leads(@game, @ends, @policy, goal, seat, untried, good_lead, edit scores)
     } else {
-      ordering.score_replies(@game, goal.hands, step.trick, place, untried, edit scores)
+      ordering.score_replies(@game, @policy, goal, step.trick, place, untried, edit scores)
     }
   }
 
@@ -240,11 +252,15 @@ inline fn Searcher.between_tricks(
 
   if @journal.recall(@ends, key, query) is some(known) { return known }
   if bounds.recall(@ends, key, query) is some(known) { return known }
+
+  // Every round finds something new before it pauses.
+  if @allowance <= 0 and goal.tricks_left >= @pause_from and not @journal.entries.is_empty() {
+    @paused_at = Waypoint { goal, leader, expects_to_reach }
+    fail Paused {}
+  }
+
   answer = @search_trick(bounds, goal, shape, leader, 0, expects_to_reach)
   @journal.remember(key, Bound(@ends, query, answer))
-
-  // Pausing only here means that every round finds something new.
-  if @allowance <= 0 { fail Paused {} }
   answer
 }
 

@@ -9,6 +9,7 @@ import ./bound { Target }
 import ./bounds { Bounds }
 import ./game { Game, Hands, Position }
 import ./journal { Journal }
+import ./policy { Policy }
 import ./search { Paused, Searcher }
 
 // These change the time and the memory that a deal takes, and no answer.
@@ -39,8 +40,9 @@ pub fn solve(game: Game, dealt: Hands, questions: [Question], effort: Effort) ->
     at_most: question.taken + question.position.tricks_left(),
   })
 
+  policy = Policy.for_game(game)
   var bounds = Bounds.new(effort.capacity)
-  var workers: List<Worker> = [Worker { searcher: Searcher.new(game, dealt) }]
+  var workers: List<Worker> = [Worker { searcher: Searcher.new(game, dealt, policy) }]
   loop {
     assign(edit workers, ranges)
     workers.parallel_each((_, edit worker) => worker.work(bounds, questions, effort.round))
@@ -58,7 +60,7 @@ pub fn solve(game: Game, dealt: Hands, questions: [Question], effort: Effort) ->
 
     // A small deal is over before any thread has had to start.
     while workers.size < effort.workers {
-      workers.push(Worker { searcher: Searcher.new(game, dealt) })
+      workers.push(Worker { searcher: Searcher.new(game, dealt, policy) })
     }
   }
 }

@@ -1,0 +1,48 @@
+// train KIND > FILE
+//
+// Makes new weights for one kind of game, starting from those that are in weights/.
+import cli
+import io
+import parallel
+import /src/features
+import /src/policy { Kind, Policy }
+import ./fitting
+import ./sampling { Example }
+
+// Trains the networks that order the cards, and prints their weights.
+data Options {
+  kind: Kind,
+  deals: Size = 1000,     // how many random deals to search in each generation
+  generations: Size = 3,  // how many times to search with the latest weights, and fit new ones
+  seed: Int = 0,
+}
+
+Options is cli.Cli { kind as "KIND" }
+
+fn main() -> u8 {
+  options = cli.read<Options>("train") catch e { return cli.report(e) }
+  var weights = copy options.kind.weights(), leads = List<Example>(), replies = List<Example>()
+  for generation in 0..options.generations {
+    latest = Policy.from_bytes(weights)
+    found = parallel.filled_by(options.deals, deal => {
+      sampling.examples(options.kind, latest, options.seed, generation * options.deals + deal)
+    })
+
+    for examples in take found {
+      for example in take examples {
+        if example.is_lead { leads.push(example) } else { replies.push(example) }
+      }
+    }
+
+    Log.line("fitting {leads.size} leads and {replies.size} replies")
+    (for_leads, for_replies) = parallel.both_complete(
+      () => fitting.fit(leads, features.lead_count),
+      () => fitting.fit(replies, features.reply_count),
+    )
+
+    weights = for_leads + for_replies
+  }
+
+  io.write_stdout(weights) catch e { return io.report(3, "train: {e}") }
+  0
+}
