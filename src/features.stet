@@ -110,30 +110,12 @@ inline fn of_rank(
   report: fn(Int),
 ) {
   (higher, lower) = (suit & above(card), suit & below(card))
-  pick(
-    edit next,
-    16 * roles,
-    16 * role + counts(view.hands[0] & higher, view.hands[0] & lower, 3),
-    report,
-  )
-  pick(
-    edit next,
-    16 * roles,
-    16 * role + counts(view.hands[1] & higher, view.hands[1] & lower, 3),
-    report,
-  )
-  pick(
-    edit next,
-    16 * roles,
-    16 * role + counts(view.hands[2] & higher, view.hands[2] & lower, 3),
-    report,
-  )
-  pick(
-    edit next,
-    16 * roles,
-    16 * role + counts(view.hands[3] & higher, view.hands[3] & lower, 3),
-    report,
-  )
+  var found = [0; seat_count]
+  for seat in 0..seat_count {
+    found[seat] = counts(view.hands[seat] & higher, view.hands[seat] & lower, 3)
+  }
+
+  for seat in 0..seat_count { pick(edit next, 16 * roles, 16 * role + found[seat], report) }
 }
 
 // The features that all of a leader's cards share.

@@ -50,13 +50,12 @@ pub inline fn Network.add<n>(self, edit sums: Sums, feature: Int) {
   for unit in 0..width { sums[unit] = sums[unit] +% i16(weights[unit]) }
 }
 
+const signs: Sums = [1, 1, 1, 1, 1, 1, 1, 1, -1, -1, -1, -1, -1, -1, -1, -1]
+
 // Only units with a positive sum count. The first half are for the card, and the rest against it.
 pub inline fn Network.score<n>(self, sums: Sums) -> Int {
   var total: i16 = 0
-  for unit in 0..width / 2 {
-    total = total +% max(sums[unit], 0) -% max(sums[unit + width / 2], 0)
-  }
-
+  for unit in 0..width { total = total +% max(sums[unit], 0) *% signs[unit] }
   total
 }
 

@@ -6,9 +6,9 @@ import random
 import /src/policy { width }
 import ./sampling { Example }
 
-const epochs = 5
+const epochs = 8
 const steps_per_epoch = 500
-const learning_rate: F32 = 0.008
+const learning_rate: F32 = 0.02
 const weight_decay: F32 = 0.01
 
 // A weight of 1 is saved as this.
@@ -16,7 +16,7 @@ const scale: F32 = 32.0
 
 // Costly examples matter more, but they're also noisier, so an example counts as this power of its
 // cards' mean cost.
-const emphasis: F32 = 0.3
+const emphasis: F32 = 0.4
 
 // The expected cost has almost no slope where the network is confidently wrong. So this much of an
 // ordinary cross-entropy, toward the cheap successes, is added to it.

@@ -54,15 +54,16 @@ type Sampler {
 // Returns whether the target is reached, or none once the deal has taken long enough.
 fn Sampler.search(edit self, position: Position, target: Target, expects_to_reach: Bool) -> Bool? {
   while @spent < positions_per_deal {
-    var tricks_left = ordering.networks_from
-    while tricks_left < position.tricks_left() - 1 and @rng.chance(0.55) { tricks_left += 1 }
-    @searcher.begin_round(0, pause_from: tricks_left)
+    var tricks_left = ordering.networks_from - 1
+    while tricks_left < position.tricks_left() - 1 and @rng.chance(0.45) { tricks_left += 1 }
+    allowance = @rng.below(300)
+    @searcher.begin_round(allowance, pause_from: tricks_left)
     var is_reached: Bool? = none
     _ = {
       is_reached = @searcher.reaches(@bounds, position, target, expects_to_reach)
     } catch Paused(_) {}
 
-    @spent -= @searcher.allowance
+    @spent += allowance - @searcher.allowance
     @bounds.absorb([@searcher.journal])
     if is_reached is not none { return is_reached }
     @sample_trick(@searcher.paused_at else panic("the search has paused")) catch Paused(_) { break }
