@@ -14,7 +14,7 @@ import ./policy { Policy }
 pub const networks_from = 5
 
 // What a network's score gains for a lead that worked in a similar position.
-const good_lead_bonus = 26
+const good_lead_bonus = 45
 
 const top_card = max_cards - 1
 

@@ -245,8 +245,7 @@ inline fn Searcher.between_tricks(
   key = @keys.key(query, shape, leader, goal.tricks_left)
   bounds.prefetch(key)
   @allowance -= 1
-  if sure_tricks.settle(@game, edit @trump_game, goal.hands, goal.tricks_left, leader, goal.target)
-      is some(sure) {
+  if sure_tricks.settle(@game, @ends.tops, edit @trump_game, goal, leader) is some(sure) {
     return sure
   }
 

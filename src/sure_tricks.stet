@@ -1,57 +1,101 @@
 // Counts tricks that a side can't be denied, which often settles a position with no search. Each
 // count also says which cards' ranks it depends on. It works between tricks.
-import ./bound { Answer }
-import ./cards { Card, Cards, above, below, highest }
-import ./game { Game, Hands, Seat, Side, live }
+import ./bound { Answer, Goal }
+import ./cards { Card, Cards, above, below, highest, lowest }
+import ./game { Game, Hands, Seat, Side, live, seat_count }
 import ./trump_game { TrumpGame }
 
-// Returns whether the first side can take `target` more tricks, if counting is enough to tell.
+// Returns whether the first side can reach its target, if counting is enough to tell. The ranks are
+// closed up, and `tops` has each suit's top bit.
 pub inline fn settle(
   game: Game,
+  tops: Cards,
   edit trump_game: TrumpGame?,
-  hands: Hands,
-  tricks_left: Int,
+  goal: Goal,
   leader: Seat,
-  target: Int,
 ) -> Answer? {
-  for side in Side.all {
-    needed = if side == :first { target } else { tricks_left - target + 1 }
-    var relevant: Cards? = none
-    if (game.held_by(side, hands) & game.trumps).count_ones() >= needed {
-      relevant = by_trumps(game, hands, side, needed)
-      if relevant is none
-          and edit trump_game is some(small)
-          and small.is_sure(hands, tricks_left, leader, side, needed) {
-        relevant = live(hands) & game.trumps
-      }
+  first = game.held_by(:first, goal.hands)
+  second = live(goal.hands) & ~first
+  for_first = Aim { side: :first, own: first, opposing: second, needed: goal.target }
+  for_second = Aim {
+    side: :second,
+    own: second,
+    opposing: first,
+    needed: goal.tricks_left - goal.target + 1,
+  }
+
+  (leading, waiting) = if game.sides[leader] == :first {
+    (for_first, for_second)
+  } else {
+    (for_second, for_first)
+  }
+
+  if game.trumps != 0 {
+    if by_trumps(game, edit trump_game, goal, leader, waiting) is some(relevant) {
+      return waiting.met(relevant)
     }
 
-    if relevant is none and game.has_no_duties() {
-      relevant = by_taking_turns(game, hands, side, leader, needed)
-    } else if relevant is none and game.sides[leader] == side {
-      relevant = by_cashing(game, hands, leader, needed)
-    }
-
-    if relevant is some(cards_used) {
-      return Answer { is_reached: side == :first, relevant: cards_used }
+    if by_trumps(game, edit trump_game, goal, leader, leading) is some(relevant) {
+      return leading.met(relevant)
     }
   }
 
-  none
+  if not game.has_no_duties() {
+    return leading.met(try by_cashing(game, tops, goal.hands, leader, leading.needed))
+  }
+
+  if by_taking_turns(game, tops, goal, leader, leading) is some(relevant) {
+    return leading.met(relevant)
+  }
+
+  // The other side has to trump to get the lead.
+  if waiting.own & game.trumps == 0 { return none }
+  waiting.met(try by_taking_turns(game, tops, goal, leader, waiting))
 }
 
-// Returns the relevant cards if a side's trumps alone take enough tricks, whoever leads.
-inline fn by_trumps(game: Game, hands: Hands, side: Side, needed: Int) -> Cards? {
-  own = game.held_by(side, hands) & game.trumps
-  opposing = live(hands) & game.trumps & ~own
+// A side, its cards, and how many more tricks it needs.
+data Aim { side: Side, own: Cards, opposing: Cards, needed: Int }
 
+inline fn Aim.met(self, relevant: Cards) -> Answer {
+  Answer { is_reached: @side == :first, relevant }
+}
+
+// Returns the relevant cards if a side's trumps alone take enough tricks.
+inline fn by_trumps(
+  game: Game,
+  edit trump_game: TrumpGame?,
+  goal: Goal,
+  leader: Seat,
+  aim: Aim,
+) -> Cards? {
+  (own, opposing) = (aim.own & game.trumps, aim.opposing & game.trumps)
+  if own.count_ones() < aim.needed { return none }
+  if by_outlasting(game, goal, own, opposing, aim.needed) is some(relevant) { return relevant }
+  edit small = trump_game else return none
+  if small.is_sure(goal.hands, goal.tricks_left, leader, aim.side, aim.needed) {
+    own | opposing
+  } else {
+    none
+  }
+}
+
+inline fn by_outlasting(
+  game: Game,
+  goal: Goal,
+  own: Cards,
+  opposing: Cards,
+  needed: Int,
+) -> Cards? {
   // Partners who are free to play any card never have to put two trumps on one trick.
-  if game.rules.is_trumping_optional() and own.count_ones() <= hands[0].count_ones() {
+  if game.rules.is_trumping_optional() and own.count_ones() <= goal.tricks_left {
     return outlasting(game, own, opposing, needed)
   }
 
-  for hand in hands {
-    if outlasting(game, hand & own, opposing, needed) is some(relevant) { return relevant }
+  for hand in goal.hands {
+    if (hand & own).count_ones() >= needed
+        and outlasting(game, hand & own, opposing, needed) is some(relevant) {
+      return relevant
+    }
   }
 
   none
@@ -76,15 +120,16 @@ inline fn outlasting(game: Game, own: Cards, opposing: Cards, needed: Int) -> Ca
 // player who has nothing else left to throw has one for every remaining trick.
 inline fn by_taking_turns(
   game: Game,
-  hands: Hands,
-  side: Side,
+  suit_tops: Cards,
+  goal: Goal,
   leader: Seat,
-  needed: Int,
+  aim: Aim,
 ) -> Cards? {
-  own = game.held_by(side, hands)
-  opposing = live(hands) & ~own
+  (hands, Aim { side, own, opposing, needed }) = (goal.hands, aim)
   ruffs = (opposing & game.trumps).count_ones()
-  if needed + ruffs > hands[0].count_ones() { return none }
+  tops = cards.top_runs(own & ~game.trumps, suit_tops)
+  short = needed + ruffs - (own & game.trumps).count_ones()
+  if (needed + ruffs > goal.tricks_left) | (tops.count_ones() < short) { return none }
 
   // A winner has to be led, so its holder needs enough trumps to get back in after every ruff.
   var can_lead: Cards = 0
@@ -93,9 +138,6 @@ inline fn by_taking_turns(
   }
 
   if can_lead == 0 { return none }
-  tops = top_cards(game, own & ~game.trumps, opposing)
-  short = needed + ruffs - (own & game.trumps).count_ones()
-  if tops.count_ones() < short { return none }
 
   // If nobody can ruff, the leader can also cross to one partner in a plain suit.
   var relevant: Cards = 0
@@ -122,13 +164,6 @@ inline fn by_taking_turns(
   relevant
 }
 
-// Returns the cards in `own` that are above every opposing card of their suit.
-inline fn top_cards(game: Game, own: Cards, opposing: Cards) -> Cards {
-  var tops = own
-  game.each_suit(opposing, (suit, best) => { tops &= ~(suit & below(best)) })
-  tops
-}
-
 // Returns one of the partners' winners that one of the losers can be led to.
 inline fn find_entry(game: Game, losers: Cards, tops: Cards) -> Card? {
   var entries: Cards = 0
@@ -136,66 +171,77 @@ inline fn find_entry(game: Game, losers: Cards, tops: Cards) -> Card? {
   if entries == 0 { none } else { highest(entries) }
 }
 
-// Returns the relevant cards if the leader can take enough tricks by leading winners, trumps first.
-inline fn by_cashing(game: Game, hands: Hands, leader: Seat, needed: Int) -> Cards? {
-  // A partner is a rival too, since the rules might force them to take the lead.
-  var rivals = hands
-  rivals[leader] = 0
-
+// Returns the relevant cards if the leader can take enough tricks by leading winners, trumps first,
+// and perhaps then crossing to a partner's.
+inline fn by_cashing(game: Game, tops: Cards, hands: Hands, leader: Seat, needed: Int) -> Cards? {
   hand = hands[leader]
-  are_trumps_drawn = game.rules.follow != :any_card
-  var run = winners(game, hand & game.trumps, rivals, game.trumps, are_trumps_drawn, needed)
-  var count = run.count, relevant = run.relevant
-  drawn = if are_trumps_drawn { run.count } else { 0 }
-
-  var left = hand & ~game.trumps
-  while left != 0 and count < needed {
-    suit = game.suit_of[highest(left)]
-    left &= ~suit
-
-    // A rival who still has a trump can only be kept from using it by having to follow suit.
-    var most = needed - count
-    for rival in rivals {
-      if (rival & game.trumps).count_ones() > drawn {
-        most = min(most, if game.rules.follow == :suit { (rival & suit).count_ones() } else { 0 })
-      }
-    }
-
-    run = winners(game, hand & suit, rivals, suit, game.rules.follow == :suit, most)
-    count += run.count
-    relevant |= run.relevant
+  var run = Run { count: 0, relevant: 0 }, drawn = 0
+  if hand & tops & game.trumps != 0 {
+    are_trumps_drawn = game.rules.follow != :any_card
+    run = winners(hands, leader, game.trumps, are_trumps_drawn, needed)
+    if are_trumps_drawn { drawn = run.count }
   }
 
-  if count >= needed { relevant } else { none }
+  // A rival who still has a trump can only be kept from using it by having to follow suit.
+  can_be_ruffed = longest_rival(hands, leader, game.trumps) > drawn
+  if not can_be_ruffed or game.rules.follow == :suit {
+    var suits = hand & tops & ~game.trumps
+    while (suits != 0) & (run.count < needed) {
+      suit = game.suit_of[lowest(suits)]
+      suits &= suits - 1
+      var most = needed - run.count
+      for later in 1..seat_count {
+        rival = hands[(leader + later) % seat_count]
+        if can_be_ruffed and (rival & game.trumps).count_ones() > drawn {
+          most = min(most, (rival & suit).count_ones())
+        }
+      }
+
+      run.add(winners(hands, leader, suit, game.rules.follow == :suit, most))
+    }
+  }
+
+  if run.count >= needed { return run.relevant }
+  if can_be_ruffed { return none }
+
+  // Nobody has a trump left. A partner who has to throw a winner meanwhile has only winners.
+  partner = (leader + 2) % seat_count
+  if game.sides[partner] != game.sides[leader] { return none }
+  var suits = hands[partner] & tops & ~game.trumps, has_entry = false
+  while (suits != 0) & ((run.count < needed) | (not has_entry)) {
+    suit = game.suit_of[lowest(suits)]
+    suits &= suits - 1
+    has_entry |= hand & suit != 0
+    run.add(winners(hands, partner, suit, game.rules.follow == :suit, max(needed - run.count, 1)))
+  }
+
+  if has_entry and run.count >= needed { run.relevant } else { none }
 }
 
 data Run { count: Int, relevant: Cards }
 
-// Counts up to `most` of a holding's cards that no rival can top, when they're led from the highest
-// down. If the rivals have to follow, they may run out of the suit on the way.
-inline fn winners(
-  game: Game,
-  holding: Cards,
-  rivals: Hands,
-  suit: Cards,
-  must_follow: Bool,
-  most: Int,
-) -> Run {
-  opposing = live(rivals) & suit
+inline fn Run.add(edit self, more: Run) {
+  @count += more.count
+  @relevant |= more.relevant
+}
+
+// A partner is a rival too, since the rules might force them to take the lead.
+inline fn longest_rival(hands: Hands, seat: Seat, suit: Cards) -> Int {
   var longest = 0
-  for rival in rivals { longest = max(longest, (rival & suit).count_ones()) }
-
-  var run = Run { count: 0, relevant: 0 }, left = holding
-  while left != 0 and run.count < most {
-    card = highest(left)
-    if opposing != 0 and not (must_follow and run.count >= longest) {
-      if opposing & above(card) != 0 { break }
-      run.relevant = game.at_or_above(card)
-    }
-
-    run.count += 1
-    left &= below(card)
+  for later in 1..seat_count {
+    longest = max(longest, (hands[(seat + later) % seat_count] & suit).count_ones())
   }
 
-  run
+  longest
+}
+
+// Counts up to `most` of a player's cards that no rival can top, when they're led from the highest
+// down. If the rivals have to follow, they may run out of the suit on the way.
+inline fn winners(hands: Hands, seat: Seat, suit: Cards, must_follow: Bool, most: Int) -> Run {
+  holding = hands[seat] & suit
+  highest_ones = min((suit & ~holding).leading_zeros() - suit.leading_zeros(), holding.count_ones())
+  longest = longest_rival(hands, seat, suit)
+  contested = if must_follow or longest == 0 { longest } else { game.max_hand }
+  count = min(if highest_ones >= contested { holding.count_ones() } else { highest_ones }, most)
+  Run { count, relevant: suit & ~(suit >> min(count, contested)) }
 }

@@ -11,7 +11,9 @@ fn counted(holdings: Str, settings: Str) -> (Int, Text) {
   (hands, size, leader) = (given.start.hands, given.start.tricks_left(), given.start.trick.turn)
   var no_small_game: TrumpGame? = none
   for target in reverse 1..=size {
-    answer = settle(given.game, edit no_small_game, hands, size, leader, target) else continue
+    goal = Goal { hands, tricks_left: size, target }
+    answer = settle(given.game, given.game.suit_ends().tops, edit no_small_game, goal, leader)
+      else continue
     if answer.is_reached { return (target, given.card_names(answer.relevant, " ")) }
   }
 
@@ -58,4 +60,12 @@ test "with no duties, winners count if their holder can ruff back in" {
 test "a duty about trumps changes nothing if there are none" {
   rules = "follow: any-card\n{each("void: trump", "beat: in-trumps")}"
   expect counted("AS 2H 2C / 2S 3H 3C / AH KH 4C / 3S 4H AC", rules) == (3, "AS AH KH")
+}
+
+test "a partner's winners count after the leader's, if there's an entry and nobody can ruff" {
+  hands = "AS 2H 2C / 2S 3H 3C / AH KH 4C / 3S 4H AC"
+  expect counted(hands, "") == (3, "AS AH")
+  expect counted(hands, "trump: clubs") == (0, "")
+  expect counted(hands, "sides: N E / S W") == (1, "AS")
+  expect counted("AS 5C 2C / 2S 3H 3C / AH KH 4C / 3S 4H AC", "") == (1, "AS")
 }

@@ -7,8 +7,13 @@ import ./cards { Cards }
 import ./game { Game, Hands, Seat, Side, live, seat_count }
 import ./keys
 
-// With more trumps than this, the small game is no longer quick.
+// The small game is only worth solving with this many trumps at most, and this many more trumps
+// than tricks. It settles fewer positions where trumps have to be followed, so there the limit is
+// lower.
 const most_trumps = 12
+const most_surplus = 2
+const most_followed = 7
+
 const cache_bits = 15
 
 // Each seat has `most_trumps` bits, with the first seat's lowest. The lowest trump is rank 0.
@@ -78,7 +83,8 @@ pub inline fn TrumpGame.is_sure(
   needed: Int,
 ) -> Bool {
   trumps = live(hands) & @trumps
-  if trumps == 0 or trumps.count_ones() > most_trumps { return false }
+  most = if @must_follow { most_followed } else { min(most_trumps, tricks_left + most_surplus) }
+  if trumps == 0 or trumps.count_ones() > most { return false }
   var holdings: Holdings = 0
   for seat, hand in hands {
     holdings |= ((hand & trumps) >> cards.lowest(trumps)) << (most_trumps * seat)

@@ -8,7 +8,7 @@ import ./sampling { Example }
 
 const epochs = 8
 const steps_per_epoch = 500
-const learning_rate: F32 = 0.02
+const learning_rate: F32 = 0.03
 const weight_decay: F32 = 0.01
 
 // A weight of 1 is saved as this.
@@ -20,7 +20,7 @@ const emphasis: F32 = 0.4
 
 // The expected cost has almost no slope where the network is confidently wrong. So this much of an
 // ordinary cross-entropy, toward the cheap successes, is added to it.
-const guidance: F32 = 0.1
+const guidance: F32 = 0.25
 
 type Row = [F32; width]
 
