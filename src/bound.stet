@@ -12,7 +12,8 @@ pub type Target = Int where 1 <= it <= max_hand
 
 pub type TricksLeft = Int where 0 <= it <= max_hand
 
-// The hands as a trick begins, and how many tricks the first side needs from then on.
+// The hands as a trick begins, and how many tricks the first side needs from then on. A player who
+// has passed in a loose search has more cards than there are tricks left.
 pub data Goal { hands: Hands, tricks_left: TricksLeft, target: Target }
 
 // Whether the first side can reach a target. `relevant` has the cards whose ranks that depends on.

@@ -4,6 +4,12 @@
 // more than asking "how many?" does. A few such questions then give the number. After each trick
 // the ranks are closed up, so positions that differ only in which cards have gone are the same, and
 // each answer is remembered as a bound on that position's tricks.
+//
+// Where nobody has to follow suit, most of the work is in trying every discard. So a player whose
+// first card fails may try to pass, and keep all their cards. That's at least as good as any
+// discard, so if it fails too, they all do. The rest of that search is loose: the side that passed
+// may go on passing, and the other tries only its best few cards. If the side that passed succeeds
+// there, nothing follows for the real game.
 import ./bound { Answer, Bound, Goal, Query, Target }
 import ./bounds { Bounds }
 import ./cards { Card, Cards, lowest, max_cards, only }
@@ -18,6 +24,13 @@ import ./trump_game { TrumpGame }
 // With fewer tricks left, it doesn't pay to order the cards of a player who's expected to fail.
 const order_all_from = 5
 
+// It doesn't pay to begin a loose search with fewer tricks left.
+const pass_from = 5
+
+// How many leads and other cards the side that can't pass tries in a loose search.
+const loose_leads = 3
+const loose_replies = 3
+
 // One core's part in a search.
 pub type Searcher {
   game: Game,
@@ -31,6 +44,7 @@ pub type Searcher {
   pause_from: Int = 0,
   pub readonly paused_at: Waypoint? = none,
   always_ordered_from: Int = order_all_from,
+  may_pass_from: Int,
   postponed: Cards = 0,  // Where order doesn't matter, these cards are tried last.
 
   // These are for each number of tricks left. A good lead is a seat's last one that succeeded.
@@ -48,6 +62,7 @@ pub fn Searcher.new(game: Game, dealt: Hands, take policy: Policy) -> Searcher {
     policy,
     trump_game: TrumpGame.new(game),
     card_count,
+    may_pass_from: if game.rules.follow == :any_card { pass_from } else { max_hand + 1 },
   }
 }
 
@@ -62,11 +77,15 @@ pub fn Searcher.begin_round(edit self, allowance: Int, pause_from: Int = 0) {
 // A search fails with this when the round's allowance is spent.
 pub data Paused {}
 
-// The position that a search was about to begin.
-pub data Waypoint { goal: Goal, leader: Seat, expects_to_reach: Bool }
+// A position between tricks, with its ranks closed up, and how it's to be searched.
+pub data Waypoint { goal: Goal, leader: Seat, mode: Mode }
 
-// What changes with each card. The shape leaves out the cards on the table.
-data Step { trick: Trick, shape: Shape, expects_to_reach: Bool }
+// In a loose search, the side that may pass is the one that's expected to fail.
+pub data Mode { expects_to_reach: Bool, is_loose: Bool = false }
+
+// What changes with each card. The shape leaves out the cards on the table, and `withheld` has the
+// hands of those who have passed in this trick.
+data Step { trick: Trick, shape: Shape, mode: Mode, withheld: Cards = 0 }
 
 // Returns whether the first side can take `target` of the remaining tricks, counting the one in
 // progress. It's quickest if the expectation is right. Helpers with different numbers, from 1 up,
@@ -86,42 +105,50 @@ pub fn Searcher.reaches(
   [table] = without(@game, [position.trick.table], gone)
   leader = (position.trick.turn + seat_count - table.count_ones()) % seat_count
   goal = Goal { hands, tricks_left: position.tricks_left(), target }
-  shape = @keys.shape(hands)
-  if table == 0 {
-    return @between_tricks(bounds, goal, shape, leader, expects_to_reach).is_reached
-  }
-
-  @search_trick(bounds, goal, shape, leader, table, expects_to_reach).is_reached
+  options = options_after(@distinct_cards(hands), hands, table)
+  @search_from(bounds, Waypoint { goal, leader, mode: Mode { expects_to_reach } }, options)
 }
 
-// Searches a whole trick, in four nested loops. `played` has any of its cards that are already on
-// the table.
+// Returns whether a target is reached when only `options` may be played to the first trick.
+pub fn Searcher.search_from(edit self, bounds: Bounds, start: Waypoint, options: Cards) -> Bool {
+  shape = @keys.shape(start.goal.hands)
+  @search_trick(bounds, start.goal, shape, start.leader, options, start.mode).is_reached
+}
+
+// Leaves those who have played with no other choice.
+pub fn options_after(options: Cards, hands: Hands, played: Cards) -> Cards {
+  var left = options
+  for hand in hands {
+    if hand & played != 0 { left &= ~hand }
+  }
+
+  left | played
+}
+
+// The ranks are closed up, so equivalent cards are neighbors. The lowest stands for its group.
+pub inline fn Searcher.distinct_cards(self, hands: Hands) -> Cards {
+  var distinct: Cards = 0
+  for hand in hands { distinct |= cards.lowest_of_runs(hand, @ends.tops) }
+  distinct
+}
+
+// Searches a whole trick, in four nested loops.
 simd fn Searcher.search_trick(
   edit self,
   bounds: Bounds,
   goal: Goal,
   shape: Shape,
   leader: Seat,
-  played: Cards,
-  expects_to_reach: Bool,
+  options: Cards,
+  mode: Mode,
 ) -> Answer {
-  // The ranks are closed up, so equivalent cards are neighbors. The lowest stands for its group.
-  var distinct: Cards = 0
-  for hand in goal.hands {
-    distinct |= if hand & played != 0 {
-      hand & played
-    } else {
-      cards.lowest_of_runs(hand, @ends.tops)
-    }
-  }
-
-  start = Step { trick: Trick.new(leader), shape, expects_to_reach }
-  @choose(goal, distinct, 0, start, (edit first, led) => {
-    first.choose(goal, distinct, 1, led, (edit second, followed) => {
-      second.choose(goal, distinct, 2, followed, (edit third, last) => {
+  start = Step { trick: Trick.new(leader), shape, mode }
+  @choose(goal, options, 0, start, (edit first, led) => {
+    first.choose(goal, options, 1, led, (edit second, followed) => {
+      second.choose(goal, options, 2, followed, (edit third, last) => {
         third.choose(
           goal,
-          distinct,
+          options,
           3,
           last,
           (edit fourth, done) => fourth.after_trick(bounds, goal, done),
@@ -136,7 +163,7 @@ simd fn Searcher.search_trick(
 inline fn Searcher.choose<E>(
   edit self,
   goal: Goal,
-  distinct: Cards,
+  options: Cards,
   place: Seat,
   step: Step,
   play_on: fn(edit Searcher, Step) -> Answer fails E,
@@ -144,12 +171,19 @@ inline fn Searcher.choose<E>(
   seat = step.trick.turn
   hand = goal.hands[seat]
   wants = @game.sides[seat] == :first
-  legal = if place == 0 { hand } else { @game.legal(step.trick, hand) }
-  for_legality = if place == 0 { 0 } else { relevant_to_legality(@game, step.trick, hand) }
+  is_hopeful = step.mode.expects_to_reach == wants
+  var is_passing = place > 0 and step.mode.is_loose and not is_hopeful
+  var legal = hand, for_legality: Cards = 0
+  if is_passing {
+    legal &= step.trick.beaters
+  } else if place > 0 {
+    legal = @game.legal(step.trick, hand)
+    for_legality = relevant_to_legality(@game, step.trick, hand)
+  }
 
-  var untried = legal & distinct, card = @next_unordered(untried), relevant = for_legality
-  is_ordered = (untried != only(card))
-    & ((step.expects_to_reach == wants) | (goal.tricks_left >= @always_ordered_from))
+  var untried = legal & options, card: Card = 0, relevant = for_legality
+  is_doubtful = (goal.tricks_left >= @always_ordered_from) & (not step.mode.is_loose)
+  is_ordered = (untried.count_ones() > 1) & (is_hopeful | is_doubtful)
   if is_ordered {
     edit scores = @scores[goal.tricks_left]
     card = if place == 0 {
@@ -158,34 +192,66 @@ inline fn Searcher.choose<E>(
     } else {
       ordering.score_replies(@game, @policy, goal, step.trick, place, untried, edit scores)
     }
+  } else if not is_passing {
+    card = @next_unordered(untried)
   }
 
-  var expects_to_reach = step.expects_to_reach
+  var mode = step.mode, tries = 0
+  var may_try_passing =
+    place > 0 and goal.tricks_left >= @may_pass_from and not (mode.is_loose or is_hopeful)
   loop {
-    trick = @game.play(step.trick, card)
-    shape = @keys.shape_after(step.shape, seat, card)
-    answer = play_on(edit self, Step { trick, shape, expects_to_reach })
-    if answer.is_reached == wants {
+    answer = play_on(
+      edit self,
+      if is_passing {
+        trick = Trick { ..step.trick, turn: game.next_seat(seat) }
+        Step {
+          ..step,
+          trick,
+          mode: Mode { ..mode, is_loose: true },
+          withheld: step.withheld | hand,
+        }
+      } else {
+        shape = @keys.shape_after(step.shape, seat, card)
+        Step { ..step, trick: @game.play(step.trick, card), shape, mode }
+      },
+    )
+
+    if answer.is_reached != wants {
+      relevant |= answer.relevant
+      untried &= if is_passing { step.trick.beaters } else { ~refuted_with(@game, card, answer) }
+      if untried == 0 { break }
+    } else if mode.is_loose or not is_passing {
       if place == 0 { @good_leads[goal.tricks_left][seat] = only(card) }
       return Answer { is_reached: wants, relevant: answer.relevant | for_legality }
     }
 
-    // If the card's rank played no part in its failure, the bound holds for its suit's other low
-    // cards too. They may be worth different numbers of tricks, but they all fail at this target.
-    is_low = not cards.has(answer.relevant, card)
-    untried &= ~if is_low { @game.suit_of[card] & ~answer.relevant } else { only(card) }
-    relevant |= answer.relevant
-    if untried == 0 { break }
+    tries += 1
+    if not mode.is_loose {
+      mode.expects_to_reach = not wants
+    } else if is_hopeful and tries == if place == 0 { loose_leads } else { loose_replies } {
+      break
+    }
+
     card = if is_ordered {
       ordering.best_of(@scores[goal.tricks_left], untried)
     } else {
       @next_unordered(untried)
     }
 
-    expects_to_reach = not wants
+    // A pass is only worth trying in place of discards from several suits.
+    discards = untried & ~step.trick.beaters
+    is_passing =
+      may_try_passing and cards.has(discards, card) and discards & ~@game.suit_of[card] != 0
+    if is_passing { may_try_passing = false }
   }
 
   Answer { is_reached: not wants, relevant: with_equivalents(relevant, legal, @ends.tops) }
+}
+
+// If a card's rank played no part in its failure, the bound holds for its suit's other low cards
+// too. They may be worth different numbers of tricks, but they all fail at this target.
+inline fn refuted_with(game: Game, card: Card, answer: Answer) -> Cards {
+  if cards.has(answer.relevant, card) { only(card) } else { game.suit_of[card] & ~answer.relevant }
 }
 
 inline fn Searcher.next_unordered(self, untried: Cards) -> Card {
@@ -219,7 +285,8 @@ inline fn Searcher.after_trick(edit self, bounds: Bounds, goal: Goal, step: Step
   trick = step.trick
 
   // A card that's the only one of its suit in the trick would have won with any rank.
-  has_rival = trick.table & @game.suit_of[trick.best] != only(trick.best)
+  has_rival =
+    (trick.table | step.withheld) & @game.suit_of[trick.best] & cards.below(trick.best) != 0
   for_winner = if has_rival { @game.at_or_above(trick.best) } else { 0 }
 
   target = goal.target - Int(@game.sides[trick.winner] == :first)
@@ -229,7 +296,7 @@ inline fn Searcher.after_trick(edit self, bounds: Bounds, goal: Goal, step: Step
 
   hands = without(@game, goal.hands, trick.table)
   next = Goal { hands, tricks_left: goal.tricks_left - 1, target }
-  answer = @between_tricks(bounds, next, step.shape, trick.winner, step.expects_to_reach)
+  answer = @between_tricks(bounds, next, step.shape, trick.winner, step.mode)
   Answer { ..answer, relevant: reopened(@game, answer.relevant, trick.table) | for_winner }
 }
 
@@ -239,7 +306,7 @@ inline fn Searcher.between_tricks(
   goal: Goal,
   shape: Shape,
   leader: Seat,
-  expects_to_reach: Bool,
+  mode: Mode,
 ) -> Answer {
   query = Query(goal.hands, goal.target)
   key = @keys.key(query, shape, leader, goal.tricks_left)
@@ -254,11 +321,11 @@ inline fn Searcher.between_tricks(
 
   // Every round finds something new before it pauses.
   if @allowance <= 0 and goal.tricks_left >= @pause_from and not @journal.entries.is_empty() {
-    @paused_at = Waypoint { goal, leader, expects_to_reach }
+    @paused_at = Waypoint { goal, leader, mode }
     fail Paused {}
   }
 
-  answer = @search_trick(bounds, goal, shape, leader, 0, expects_to_reach)
+  answer = @search_trick(bounds, goal, shape, leader, @distinct_cards(goal.hands), mode)
   @journal.remember(key, Bound(@ends, query, answer))
   answer
 }

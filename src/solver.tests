@@ -130,6 +130,12 @@ test "so do games with no duties, where partners' winners are counted together" 
   play_against_plain(sample, seed, 4, any_effort(seed))
 }
 
+test "so do six-card deals in which nobody has to follow suit, where players try passing" {
+  set_time_limit(120s)
+  seed = each(0..12)
+  play_against_plain(Sample { ..Sample.random(seed, 6), follow: "any-card" }, seed, 6, Effort {})
+}
+
 test "seven-card deals agree with the plain search" {
   set_time_limit(120s)
   compare_with_plain(each(0..12), 7, 7, Effort { workers: 4, round: 500 })

@@ -1,5 +1,7 @@
 // Counts tricks that a side can't be denied, which often settles a position with no search. Each
 // count also says which cards' ranks it depends on. It works between tricks.
+//
+// In a loose search, the counts hold for the side that hasn't passed, which is all that matters.
 import ./bound { Answer, Goal }
 import ./cards { Card, Cards, above, below, highest, lowest }
 import ./game { Game, Hands, Seat, Side, live, seat_count }

@@ -36,12 +36,13 @@ inline fn without(holdings: Holdings, ranks: Cards) -> Holdings {
   rest
 }
 
-// Whether `side` can take `needed` of the tricks that are left.
-data Puzzle { holdings: Holdings, tricks_left: Int, side: Side, needed: Int }
+// Whether `side` can take `needed` of the tricks that are left. If the opponents have passed in a
+// loose search, they never run out of other cards to play.
+data Puzzle { holdings: Holdings, tricks_left: Int, side: Side, needed: Int, is_loose: Bool }
 
 inline fn Puzzle.key(self, leader: Seat) -> u64 {
   details = ((@tricks_left * 32 + @needed) * seat_count + leader) * 2 + Int(@side == :first)
-  (@holdings << 14) | (u64(details) << 1)
+  (@holdings << 15) | (u64(details) << 2) | (u64(@is_loose) << 1)
 }
 
 // The ranks of the trumps on the table, and who has played the highest of them.
@@ -90,7 +91,8 @@ pub inline fn TrumpGame.is_sure(
     holdings |= ((hand & trumps) >> cards.lowest(trumps)) << (most_trumps * seat)
   }
 
-  @solve(Puzzle { holdings, tricks_left, side, needed }, leader)
+  is_loose = live(hands).count_ones() > seat_count * tricks_left
+  @solve(Puzzle { holdings, tricks_left, side, needed, is_loose }, leader)
 }
 
 inline fn TrumpGame.solve(edit self, puzzle: Puzzle, leader: Seat) -> Bool {
@@ -112,7 +114,7 @@ fn TrumpGame.play(edit self, puzzle: Puzzle, table: Table, place: Int) -> Bool {
   passed_on = Table { ..table, turn: game.next_seat(table.turn) }
 
   is_bound = @must_follow and table.is_trump_led and held != 0
-  has_plain_card = held.count_ones() < puzzle.tricks_left
+  has_plain_card = held.count_ones() < puzzle.tricks_left or (puzzle.is_loose and not is_own)
   if has_plain_card and not is_bound and @play(puzzle, passed_on, place + 1) == is_own {
     return is_own
   }

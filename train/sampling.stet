@@ -5,7 +5,7 @@ import /src/bound { Goal, Target }
 import /src/bounds { Bounds }
 import /src/cards { Card, Cards }
 import /src/features { View }
-import /src/game { Game, Position, Rules, Side, Trick, seat_count }
+import /src/game { Game, Position, Rules, Seat, Side, Trick, seat_count }
 import /src/ordering
 import /src/outlook { look_ahead }
 import /src/policy { Kind, Policy }
@@ -72,53 +72,74 @@ fn Sampler.search(edit self, position: Position, target: Target, expects_to_reac
   none
 }
 
-// Plays one trick. Those who are expected to fail play at random, and the others try every card.
+// Plays one trick. Those who are expected to fail play at random, or pass if they may. The others
+// try every card.
 fn Sampler.sample_trick(edit self, waypoint: Waypoint) {
-  goal = waypoint.goal
-  var position = Position { hands: goal.hands, trick: Trick.new(waypoint.leader) }
-  var expects_to_reach = waypoint.expects_to_reach
+  (hands, is_loose) = (waypoint.goal.hands, waypoint.mode.is_loose)
+  var start = copy waypoint, trick = Trick.new(waypoint.leader)
+  var options = @searcher.distinct_cards(hands)
   for place in 0..seat_count {
-    seat = position.trick.turn
-    wants = @game.sides[seat] == :first
-    options = position.legal(@game) & cards.lowest_of_runs(goal.hands[seat], @game.suit_ends().tops)
-    var card = any_of(options, edit @rng)
+    wants = @game.sides[trick.turn] == :first
+    is_hopeful = start.mode.expects_to_reach == wants
+    if is_loose and place > 0 and not is_hopeful {
+      options &= ~hands[trick.turn]
+      trick.turn = game.next_seat(trick.turn)
+      continue
+    }
 
-    // The last player's choice is usually easy, and a few unexpected successes are wanted too.
-    chance = if expects_to_reach != wants { 0.1 } else if place == 3 { 0.4 } else { 1.0 }
-    if options.count_ones() > 1 and @rng.chance(chance) {
+    choices = @game.legal(trick, hands[trick.turn]) & options
+    var card = any_of(choices, edit @rng)
+
+    // The last player's choice is usually easy, and some unexpected successes are wanted too.
+    chance = if is_hopeful {
+      if place == 3 { 0.4 } else { 1.0 }
+    } else if is_loose {
+      0.0
+    } else {
+      0.2
+    }
+
+    if choices.count_ones() > 1 and @rng.chance(chance) {
+      start.mode.expects_to_reach = wants
       var trials = List<Trial>()
-      for option in 0..cards.max_cards {
-        if cards.has(options, option) { trials.push(@try_card(position, goal.target, option)) }
+      for choice in 0..cards.max_cards {
+        if cards.has(choices, choice) { trials.push(@try_card(start, options, choice)) }
       }
 
       cheapest = trials.min_by(trial => (not trial.succeeds, trial.cost)) else panic("no trials")
-      expects_to_reach = cheapest.succeeds == wants
       if cheapest.succeeds {
         card = cheapest.card
-        @found.push(describe(@game, goal, position.trick, trials))
+        @found.push(describe(@game, start.goal, trick, place, trials))
+      } else if is_loose {
+        return
+      } else {
+        start.mode.expects_to_reach = not wants
       }
     }
 
-    _ = position.play(@game, card)
+    options = search.options_after(options, hands, cards.only(card))
+    trick = @game.play(trick, card)
   }
 }
 
 // What this finds never reaches the table, so all of a player's cards are tried on equal terms.
-fn Sampler.try_card(edit self, position: Position, target: Target, card: Card) -> Trial {
-  wants = @game.sides[position.trick.turn] == :first
-  var next = copy position
-  needed = target - Int(next.play(@game, card) is some(seat) and @game.sides[seat] == :first)
+fn Sampler.try_card(edit self, start: Waypoint, options: Cards, card: Card) -> Trial {
   @searcher.begin_round(positions_per_deal)
-  is_reached = needed <= 0
-    or (needed <= next.tricks_left() and @searcher.reaches(@bounds, next, needed, wants))
+  left = search.options_after(options, start.goal.hands, cards.only(card))
+  succeeds = @searcher.search_from(@bounds, start, left) == start.mode.expects_to_reach
   cost = positions_per_deal - @searcher.allowance
   @spent += cost
-  Trial { card, succeeds: is_reached == wants, cost: cost + 1 }
+  Trial { card, succeeds, cost: cost + 1 }
 }
 
-fn describe(game: Game, goal: Goal, trick: Trick, take trials: List<Trial>) -> Example {
+fn describe(
+  game: Game,
+  goal: Goal,
+  trick: Trick,
+  place: Seat,
+  take trials: List<Trial>,
+) -> Example {
   view = View.new(game, goal, trick.turn, trick.table)
-  place = trick.table.count_ones()
   var found = List<u16>(), shared = 0
   if place == 0 {
     features.of_leader(game, game.suit_ends(), view, feature => found.push(u16(feature)))
@@ -152,7 +173,7 @@ fn random_position(kind: Kind, edit rng: Rng) -> (Game, Position) {
   (follow, hand_size, searched_size) = match kind {
     :suit | :suit_with_trumps => (game.Follow.suit, rng.between(13, 15), rng.between(10, 13))
     :suit_or_trump => (game.Follow.suit_or_trump, rng.between(11, 13), rng.between(8, 11))
-    :any_card | :any_card_with_trumps => (game.Follow.any_card, 10, rng.between(7, 9))
+    :any_card | :any_card_with_trumps => (game.Follow.any_card, 10, rng.between(8, 10))
   }
 
   suit_count = if rng.chance(0.2) { rng.between(2, 8) } else if hand_size > 13 { 5 } else { 4 }
