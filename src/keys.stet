@@ -61,7 +61,7 @@ fn dividing_cards(game: Game, dealt: Hands, tricks_left: Int) -> Cards {
   var found: Cards = 0
   game.each_suit(live(dealt), (suit, top) => {
     likely_length = suit.count_ones() * tricks_left / dealt[0].count_ones()
-    count = (likely_length - if suit == game.trumps { 2 } else { 6 }) / 2
+    count = (likely_length - if suit == game.trumps { 4 } else { 8 }) / 2
     if count > 0 { found |= suit & ~cards.below(max(top + 1 - count, 0)) }
   })
 

@@ -47,9 +47,16 @@ pub type Searcher {
   may_pass_from: Int,
   postponed: Cards = 0,  // Where order doesn't matter, these cards are tried last.
 
-  // These are for each number of tricks left. A good lead is a seat's last one that succeeded.
-  good_leads: [[Cards; seat_count]; max_hand + 1] = [[0; seat_count]; max_hand + 1],
-  scores: [Scores; max_hand + 1] = [[0; max_cards]; max_hand + 1],
+  hints: [Hints; max_hand + 1] = [Hints {}; max_hand + 1],  // For each number of tricks left.
+}
+
+// What helps to order the cards of one trick.
+data Hints {
+  good_leads: [Cards; seat_count] = [0; seat_count],  // Each seat's last lead that succeeded.
+  scores: Scores = [0; max_cards],
+
+  // For each place, what the trick looked like when its cards were scored, or 0 after a new lead.
+  scored_for: [u64; seat_count] = [0; seat_count],
 }
 
 // The searcher is for positions that can follow from these hands.
@@ -185,13 +192,7 @@ inline fn Searcher.choose<E>(
   is_doubtful = (goal.tricks_left >= @always_ordered_from) & (not step.mode.is_loose)
   is_ordered = (untried.count_ones() > 1) & (is_hopeful | is_doubtful)
   if is_ordered {
-    edit scores = @scores[goal.tricks_left]
-    card = if place == 0 {
-      good_lead = @good_leads[goal.tricks_left][seat]
-      ordering.score_leads(@game, @ends, @policy, goal, seat, untried, good_lead, edit scores)
-    } else {
-      ordering.score_replies(@game, @policy, goal, step.trick, place, untried, edit scores)
-    }
+    card = @first_choice(goal, step.trick, place, untried)
   } else if not is_passing {
     card = @next_unordered(untried)
   }
@@ -200,6 +201,7 @@ inline fn Searcher.choose<E>(
   var may_try_passing =
     place > 0 and goal.tricks_left >= @may_pass_from and not (mode.is_loose or is_hopeful)
   loop {
+    if place == 0 { @hints[goal.tricks_left].scored_for = [0; seat_count] }
     answer = play_on(
       edit self,
       if is_passing {
@@ -221,7 +223,9 @@ inline fn Searcher.choose<E>(
       untried &= if is_passing { step.trick.beaters } else { ~refuted_with(@game, card, answer) }
       if untried == 0 { break }
     } else if mode.is_loose or not is_passing {
-      if place == 0 { @good_leads[goal.tricks_left][seat] = only(card) }
+      edit hints = @hints[goal.tricks_left]
+      if place == 0 { hints.good_leads[seat] = only(card) }
+      if place > 1 and tries > 0 { hints.scores[card] = i16.max_value() }
       return Answer { is_reached: wants, relevant: answer.relevant | for_legality }
     }
 
@@ -233,7 +237,7 @@ inline fn Searcher.choose<E>(
     }
 
     card = if is_ordered {
-      ordering.best_of(@scores[goal.tricks_left], untried)
+      ordering.best_of(@hints[goal.tricks_left].scores, untried)
     } else {
       @next_unordered(untried)
     }
@@ -246,6 +250,38 @@ inline fn Searcher.choose<E>(
   }
 
   Answer { is_reached: not wants, relevant: with_equivalents(relevant, legal, @ends.tops) }
+}
+
+// Scores a player's cards, and returns the best. After one lead, the last two players face much the
+// same choice many times. Keeping their scores then is quicker, and it leads to fewer positions.
+inline fn Searcher.first_choice(
+  edit self,
+  goal: Goal,
+  trick: Trick,
+  place: Seat,
+  untried: Cards,
+) -> Card {
+  edit hints = @hints[goal.tricks_left]
+  if place == 0 {
+    good_lead = hints.good_leads[trick.turn]
+    return ordering.score_leads(
+      @game,
+      @ends,
+      @policy,
+      goal,
+      trick.turn,
+      untried,
+      good_lead,
+      edit hints.scores,
+    )
+  }
+
+  looks = (goal.hands[trick.turn] & trick.beaters) ^ u64(trick.winner + 1).rotate_right(3)
+  if place > 1 and replace(edit hints.scored_for[place], looks) == looks {
+    return ordering.best_of(hints.scores, untried)
+  }
+
+  ordering.score_replies(@game, @policy, goal, trick, place, untried, edit hints.scores)
 }
 
 // If a card's rank played no part in its failure, the bound holds for its suit's other low cards
