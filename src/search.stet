@@ -31,6 +31,9 @@ const pass_from = 5
 const loose_leads = 3
 const loose_replies = 3
 
+// For each number of tricks left, a hash of the position that's being searched.
+pub type Trail = [u64; max_hand + 1]
+
 // One core's part in a search.
 pub type Searcher {
   game: Game,
@@ -43,9 +46,9 @@ pub type Searcher {
   pub readonly allowance: Int = 0,  // How many more positions it may look at in this round.
   pause_from: Int = 0,
   pub readonly paused_at: Waypoint? = none,
-  always_ordered_from: Int = order_all_from,
   may_pass_from: Int,
-  postponed: Cards = 0,  // Where order doesn't matter, these cards are tried last.
+  pub readonly trail: Trail = [0; max_hand + 1],
+  pub earlier_trails: List<Trail> = [],  // Where the searchers before this one last paused.
 
   hints: [Hints; max_hand + 1] = [Hints {}; max_hand + 1],  // For each number of tricks left.
 }
@@ -54,6 +57,11 @@ pub type Searcher {
 data Hints {
   good_leads: [Cards; seat_count] = [0; seat_count],  // Each seat's last lead that succeeded.
   scores: Scores = [0; max_cards],
+
+  // How the cards of a player who's expected to fail are tried. If they aren't ordered by their
+  // scores, they go from the lowest up, with those that are postponed last.
+  is_all_ordered: Bool = false,
+  postponed: Cards = 0,
 
   // For each place, what the trick looked like when its cards were scored, or 0 after a new lead.
   scored_for: [u64; seat_count] = [0; seat_count],
@@ -81,6 +89,8 @@ pub fn Searcher.begin_round(edit self, allowance: Int, pause_from: Int = 0) {
   @allowance = allowance
 }
 
+pub fn Searcher.allow(edit self, allowance: Int) { @allowance = allowance }
+
 // A search fails with this when the round's allowance is spent.
 pub data Paused {}
 
@@ -95,18 +105,14 @@ pub data Mode { expects_to_reach: Bool, is_loose: Bool = false }
 data Step { trick: Trick, shape: Shape, mode: Mode, withheld: Cards = 0 }
 
 // Returns whether the first side can take `target` of the remaining tricks, counting the one in
-// progress. It's quickest if the expectation is right. Helpers with different numbers, from 1 up,
-// begin with different parts of the work.
+// progress. It's quickest if the expectation is right.
 pub fn Searcher.reaches(
   edit self,
   bounds: Bounds,
   position: Position,
   target: Target,
   expects_to_reach: Bool,
-  helper: Int = 0,
 ) -> Bool {
-  @postponed = cards.below(helper * 3 % 4 * @card_count / 4)
-  @always_ordered_from = if helper == 0 { order_all_from } else { max_hand + 1 }
   gone = ~live(position.hands)
   hands = without(@game, position.hands, gone)
   [table] = without(@game, [position.trick.table], gone)
@@ -119,6 +125,7 @@ pub fn Searcher.reaches(
 // Returns whether a target is reached when only `options` may be played to the first trick.
 pub fn Searcher.search_from(edit self, bounds: Bounds, start: Waypoint, options: Cards) -> Bool {
   shape = @keys.shape(start.goal.hands)
+  @enter(start.goal, options, start.mode)
   @search_trick(bounds, start.goal, shape, start.leader, options, start.mode).is_reached
 }
 
@@ -137,6 +144,16 @@ pub inline fn Searcher.distinct_cards(self, hands: Hands) -> Cards {
   var distinct: Cards = 0
   for hand in hands { distinct |= cards.lowest_of_runs(hand, @ends.tops) }
   distinct
+}
+
+// Searchers in the same position would do the same work in step. So all but the first of them go
+// through it in orders of their own.
+inline fn Searcher.enter(edit self, goal: Goal, hash: u64, mode: Mode) {
+  if goal.tricks_left < order_all_from { return }
+  @trail[goal.tricks_left] = hash ^ u64(goal.target)
+  rank = @earlier_trails.count(trail => trail[goal.tricks_left] == hash ^ u64(goal.target))
+  @hints[goal.tricks_left].is_all_ordered = rank == 0 and not mode.is_loose
+  @hints[goal.tricks_left].postponed = cards.below(rank * 3 % 4 * @card_count / 4)
 }
 
 // Searches a whole trick, in four nested loops.
@@ -189,12 +206,11 @@ inline fn Searcher.choose<E>(
   }
 
   var untried = legal & options, card: Card = 0, relevant = for_legality
-  is_doubtful = (goal.tricks_left >= @always_ordered_from) & (not step.mode.is_loose)
-  is_ordered = (untried.count_ones() > 1) & (is_hopeful | is_doubtful)
+  is_ordered = (untried.count_ones() > 1) & (is_hopeful | @hints[goal.tricks_left].is_all_ordered)
   if is_ordered {
     card = @first_choice(goal, step.trick, place, untried)
   } else if not is_passing {
-    card = @next_unordered(untried)
+    card = @hints[goal.tricks_left].next_unordered(untried)
   }
 
   var mode = step.mode, tries = 0
@@ -239,7 +255,7 @@ inline fn Searcher.choose<E>(
     card = if is_ordered {
       ordering.best_of(@hints[goal.tricks_left].scores, untried)
     } else {
-      @next_unordered(untried)
+      @hints[goal.tricks_left].next_unordered(untried)
     }
 
     // A pass is only worth trying in place of discards from several suits.
@@ -290,7 +306,7 @@ inline fn refuted_with(game: Game, card: Card, answer: Answer) -> Cards {
   if cards.has(answer.relevant, card) { only(card) } else { game.suit_of[card] & ~answer.relevant }
 }
 
-inline fn Searcher.next_unordered(self, untried: Cards) -> Card {
+inline fn Hints.next_unordered(self, untried: Cards) -> Card {
   lowest(if untried & ~@postponed != 0 { untried & ~@postponed } else { untried })
 }
 
@@ -361,6 +377,7 @@ inline fn Searcher.between_tricks(
     fail Paused {}
   }
 
+  @enter(goal, key.hash(), mode)
   answer = @search_trick(bounds, goal, shape, leader, @distinct_cards(goal.hands), mode)
   @journal.remember(key, Bound(@ends, query, answer))
   answer

@@ -1,21 +1,21 @@
 // Finds the tricks of many positions from one deal, on several cores.
 //
-// The work goes in rounds of about a millisecond. In a round, each worker searches with the shared
+// The work goes in rounds of a few milliseconds. In a round, each worker searches with the shared
 // table, which nobody changes, and writes what it finds in its own journal. Then the journals are
-// added to the table. So there are no locks, and a deal is always searched in the same way on the
-// same number of cores. A search that's paused begins again in the next round, and is quickly back
-// where it was, since all that it finished is in the table.
+// added to the table, so the search needs no locks. One that's paused begins again, and is quickly
+// back where it was, since all that it finished is in the table or the journal.
+import parallel
 import ./bound { Target }
 import ./bounds { Bounds }
 import ./game { Game, Hands, Position }
 import ./journal { Journal }
 import ./policy { Policy }
-import ./search { Paused, Searcher }
+import ./search { Paused, Searcher, Trail }
 
 // These change the time and the memory that a deal takes, and no answer.
 pub data Effort {
   workers: Int = 1,
-  round: Int = 8000,           // How many positions each worker looks at in a round.
+  shift: Int = 6000,           // How many positions each worker looks at in a round, at least.
   capacity: Int = 16_000_000,  // How many bounds the table has when it forgets the cheapest.
 } where workers >= 1
 
@@ -42,10 +42,10 @@ pub fn solve(game: Game, dealt: Hands, questions: [Question], effort: Effort) ->
 
   policy = Policy.for_game(game)
   var bounds = Bounds.new(effort.capacity)
-  var workers: List<Worker> = [Worker { searcher: Searcher.new(game, dealt, policy) }]
+  var workers: List<Worker> = [Worker { number: 0, searcher: Searcher.new(game, dealt, policy) }]
   loop {
     assign(edit workers, ranges)
-    workers.parallel_each((_, edit worker) => worker.work(bounds, questions, effort.round))
+    workers = run_round(workers, bounds, questions, effort.shift)
     for worker in workers {
       for i, found in worker.ranges {
         ranges[i].at_least = max(ranges[i].at_least, found.at_least)
@@ -60,15 +60,16 @@ pub fn solve(game: Game, dealt: Hands, questions: [Question], effort: Effort) ->
 
     // A small deal is over before any thread has had to start.
     while workers.size < effort.workers {
-      workers.push(Worker { searcher: Searcher.new(game, dealt, policy) })
+      workers.push(Worker { number: workers.size, searcher: Searcher.new(game, dealt, policy) })
     }
   }
 }
 
-// A question to work on. A worker who joins its owner has a helper's number, from 1 up.
-data Job { question: Int, helper: Int = 0 }
+// A question to work on, which may be another worker's.
+data Job { question: Int, is_helping: Bool = false }
 
 type Worker {
+  number: Int,
   searcher: Searcher,
   ranges: List<Range> = [],
   jobs: List<Job> = [],
@@ -78,12 +79,14 @@ type Worker {
 // Each worker keeps the question that it has begun, and then has a share of the others. In case it
 // runs out, it's also given the other workers' questions to help with.
 fn assign(edit workers: [Worker], ranges: [Range]) {
-  var begun = List<Int>()
+  var begun = List<Int>(), trails = List<Trail>()
   for edit worker in workers {
+    worker.searcher.earlier_trails = trails
+    trails.push(worker.searcher.trail)
     worker.ranges = ranges
     worker.jobs.clear()
     job = worker.unfinished else continue
-    if job.helper > 0 or not ranges[job.question].is_open() { continue }
+    if job.is_helping or not ranges[job.question].is_open() { continue }
     worker.jobs.push(job)
     begun.push(job.question)
   }
@@ -99,29 +102,63 @@ fn assign(edit workers: [Worker], ranges: [Range]) {
   for edit worker in workers {
     helpers += Int(worker.jobs.is_empty())
     for i in 0..begun.size {
-      worker.jobs.push(Job { question: begun[(helpers + i) % begun.size], helper: max(helpers, 1) })
+      worker.jobs.push(Job { question: begun[(helpers + i) % begun.size], is_helping: true })
     }
   }
 }
 
-fn Worker.work(edit self, bounds: Bounds, questions: [Question], round: Int) {
-  @searcher.begin_round(round)
+// Workers go at different speeds. So that few have to wait at the end of a round, it has some short
+// extra shifts, for whoever is free first.
+data Round { waiting: List<Worker>, extra_shifts: Int, done: List<Worker> = [] }
+
+fn run_round(
+  take workers: List<Worker>,
+  bounds: Bounds,
+  questions: [Question],
+  shift: Int,
+) -> List<Worker> {
+  count = workers.size
+  for edit worker in workers { worker.searcher.begin_round(shift) }
+  var ended = parallel.work_through(
+    Round { waiting: workers, extra_shifts: 3 * count },
+    at_once: count,
+    next: (edit round) => round.waiting.pop(),
+    run: (take given) => {
+      var worker = take given
+      worker.work(bounds, questions)
+      worker
+    },
+    finish: (edit round, take worker) => round.take_back(worker, shift / 4),
+  )
+
+  ended.done.sort_by(worker => worker.number)
+  take ended.done
+}
+
+fn Round.take_back(edit self, take worker: Worker, extra_shift: Int) {
+  if worker.unfinished is none or @extra_shifts == 0 { return @done.push(worker) }
+  @extra_shifts -= 1
+  worker.searcher.allow(extra_shift)
+  @waiting.push(worker)
+}
+
+fn Worker.work(edit self, bounds: Bounds, questions: [Question]) {
   for job in copy @jobs {
     @unfinished = job
-    @answer(bounds, questions[job.question], job) catch Paused(_) { return }
+    @answer(bounds, questions[job.question], job.question) catch Paused(_) { return }
   }
 
   @unfinished = none
 }
 
 // Asks whether the guess can be reached, and goes up or down from there.
-fn Worker.answer(edit self, bounds: Bounds, question: Question, job: Job) {
-  guess = guess_for(@ranges, job.question)
-  edit range = @ranges[job.question]
+fn Worker.answer(edit self, bounds: Bounds, question: Question, index: Int) {
+  guess = guess_for(@ranges, index)
+  edit range = @ranges[index]
   while range.is_open() {
-    total = (guess + job.helper % 2).clamp(range.at_least + 1, range.at_most)
+    total = guess.clamp(range.at_least + 1, range.at_most)
     target = Target(total - question.taken)
-    if @searcher.reaches(bounds, question.position, target, total <= guess, job.helper) {
+    if @searcher.reaches(bounds, question.position, target, total <= guess) {
       range.at_least = total
     } else {
       range.at_most = total - 1

@@ -12,7 +12,7 @@ fn solved(text: Str) -> Int {
 // One to five workers, in rounds that are often so short that every search is paused many times.
 fn any_effort(seed: Int) -> Effort {
   var rng = random.new(seed)
-  Effort { workers: rng.between(1, 5), round: [1, 30, 8000][rng.below(3)] }
+  Effort { workers: rng.between(1, 5), shift: [1, 30, 8000][rng.below(3)] }
 }
 
 test "a finesse works only if the king is in front of the queen" {
@@ -138,7 +138,7 @@ test "so do six-card deals in which nobody has to follow suit, where players try
 
 test "seven-card deals agree with the plain search" {
   set_time_limit(120s)
-  compare_with_plain(each(0..12), 7, 7, Effort { workers: 4, round: 500 })
+  compare_with_plain(each(0..12), 7, 7, Effort { workers: 4, shift: 500 })
 }
 
 test "a table that keeps filling up gives the same answers" (seed: Int) {
