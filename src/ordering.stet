@@ -2,7 +2,6 @@
 //
 // Near the end of a deal a few rules of thumb will do. Before that, a bad guess costs so much that
 // it pays to ask a small neural network.
-import hint
 import ./bound { Goal }
 import ./cards { Card, Cards, above, below, has, highest, lowest, max_cards }
 import ./features { View }
@@ -69,7 +68,6 @@ simd fn ask_for_lead(
   good_lead: Cards,
   edit scores: Scores,
 ) -> Card {
-  hint.no_inline()
   view = View.new(game, goal, leader, 0)
   var shared = policy.leads.start()
   features.of_leader(game, ends, view, feature => policy.leads.add(edit shared, feature))
@@ -112,7 +110,6 @@ simd fn ask_for_reply(
   options: Cards,
   edit scores: Scores,
 ) -> Card {
-  hint.no_inline()
   view = View.new(game, goal, trick.turn, trick.table)
   var shared = policy.replies.start()
   features.of_replier(game, view, trick, place, outlook, feature => {

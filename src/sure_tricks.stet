@@ -177,11 +177,11 @@ inline fn find_entry(game: Game, losers: Cards, tops: Cards) -> Card? {
 // and perhaps then crossing to a partner's.
 inline fn by_cashing(game: Game, tops: Cards, hands: Hands, leader: Seat, needed: Int) -> Cards? {
   hand = hands[leader]
+  must_follow = game.rules.follow != :any_card
   var run = Run { count: 0, relevant: 0 }, drawn = 0
   if hand & tops & game.trumps != 0 {
-    are_trumps_drawn = game.rules.follow != :any_card
-    run = winners(hands, leader, game.trumps, are_trumps_drawn, needed)
-    if are_trumps_drawn { drawn = run.count }
+    run = winners(hands, leader, game.trumps, must_follow, needed)
+    if must_follow { drawn = run.count }
   }
 
   // A rival who still has a trump can only be kept from using it by having to follow suit.
@@ -199,7 +199,7 @@ inline fn by_cashing(game: Game, tops: Cards, hands: Hands, leader: Seat, needed
         }
       }
 
-      run.add(winners(hands, leader, suit, game.rules.follow == :suit, most))
+      run.add(winners(hands, leader, suit, must_follow, most))
     }
   }
 
@@ -214,7 +214,7 @@ inline fn by_cashing(game: Game, tops: Cards, hands: Hands, leader: Seat, needed
     suit = game.suit_of[lowest(suits)]
     suits &= suits - 1
     has_entry |= hand & suit != 0
-    run.add(winners(hands, partner, suit, game.rules.follow == :suit, max(needed - run.count, 1)))
+    run.add(winners(hands, partner, suit, must_follow, max(needed - run.count, 1)))
   }
 
   if has_entry and run.count >= needed { run.relevant } else { none }

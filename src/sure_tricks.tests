@@ -23,6 +23,7 @@ fn counted(holdings: Str, settings: Str) -> (Int, Text) {
 test "the leader cashes top cards, and a long suit once the others have had to follow" {
   hands = "AS 2S 2H / KS 3H 4H / 3S 5H 6H / 4S 7H 8H"
   expect counted(hands, "") == (2, "AS")
+  expect counted(hands, "follow: suit-or-trump") == (2, "AS")
   expect counted(hands, "follow: any-card") == (1, "AS")
   expect counted(hands, "lead: E") == (0, "")
 }
