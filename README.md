@@ -53,22 +53,21 @@ Only the hands are required. Names are single words, and `#` starts a comment. e
 The highest trump takes a trick, or else the highest card of the suit led. Its player leads next.
 
 ## Speed
-These are for 40 random deals each, half of them with trumps, and value every opening lead.
+A deal is searched on up to eight cores. `STET_CORES=1` keeps it to one. The report is the same on any number, though the time and memory vary a little from run to run.
 
-| Cards a hand | Game | Typical | Slowest |
-|-|-|-|-|
-| 10 | four suits, `follow: suit` | 0.01 s | 0.02 s |
-| 10 | four suits, `follow: suit-or-trump` | under 0.1 s | 0.3 s |
-| 10 | one suit | 1 s | 9 s |
-| 10 | four suits, `follow: any-card` | 1 s, or 7 s with trumps | 35 s, in 560 MB |
-| 13 | four suits, `follow: suit` | 0.2 s | 1 s |
+### The networks
+The search tries first the cards that two small neural networks like best. Their weights are in weights/, with a file for each kind of game, and they change only the time, never an answer. After a change to src/features.stet or to the search, train each kind again:
 
-Sixteen cards take from seconds to minutes if players have to follow suit. If they don't, much more than ten is out of reach. Many short suits are slow too, and can take over a gigabyte.
+    stet build train/main.stet -o tmp/train
+    tmp/train suit-or-trump --deals 1500 --generations 4 > tmp/new.bin
+    mv tmp/new.bin weights/suit_or_trump.bin
+
+That takes a few minutes, and starts from the weights that are there. If the number of features has changed, start from a file of zeros with 16 bytes for each. Time the result, since runs differ by a tenth or so.
 
 ## What's proved, and what's tested
-- **The number beside a card is exact.** This is only tested. On random deals under all the rules, it's compared with an independent model up to four cards a hand, and with a plain search up to seven. One sixteen-card deal has to give the same numbers when it's solved for either side.
+- **The number beside a card is exact.** This is only tested. On random deals under all the rules, and with one to five workers, it's compared with an independent model up to four cards a hand, and with a plain search up to seven. That it's no more than the tricks available is checked on every call. One sixteen-card deal has to give the same numbers when it's solved for either side.
 - **Legal cards.** It's proved that the rules allow only cards from the player's hand, always allow one, allow any lead, and never allow a revoke under `follow: suit`. It's also proved that the check on each recorded card passes only one that the rules allow. The rest of the rules, whose turn it is and who takes a trick are tested against the model.
-- **Equivalent cards.** It's proved that, given a holding and the other live cards, two cards are merged exactly when none of the others lies between them. That those are the cards in the other hands and on the table is only tested. Closing up the ranks over one played card is proved to keep the rest in order.
+- **Equivalent cards.** It's proved that, given a holding and the other live cards, two cards are merged exactly when none of the others lies between them. That those are the cards in the other hands and on the table is only tested. Closing up the ranks over one played card is proved to keep the rest in order, and the search's own merging is proved to drop exactly the cards that sit just above another of the same hand and suit. That it's given closed-up hands is only tested, and so is skipping a card that a bound already covers.
 - **Mistakes.** It's proved that a play counts as a mistake exactly when another of that turn's cards has a higher number, and that the loss is its distance from the highest. The numbers themselves, and the printing, are only tested.
 - **Both sides' tricks total the tricks available.** This is proved of each pair of totals, where the second side gets what the first doesn't. That it can really take them is tested against the model, which counts the sides separately.
 
