@@ -55,6 +55,19 @@ The highest trump takes a trick, or else the highest card of the suit led. Its p
 ## Speed
 A deal is searched on up to eight cores. `STET_CORES=1` keeps it to one. The report is the same on any number, though the time and memory vary a little from run to run.
 
+These are for 60 random, finished deals on four cores of a shared machine, half of them with trumps. Together they took 17 s. There are only a few of each kind, so expect some that are several times slower.
+
+| Cards a hand | Game | Mean | Slowest |
+|-|-|-|-|
+| 10 | four suits, `follow: suit` | about 0.01 s | |
+| 10 | four suits, `follow: suit-or-trump`, with trumps | 0.03 s | 0.08 s |
+| 10 | four suits, `follow: any-card` | 0.1 s, or 0.7 s with trumps | 1.2 s, in 73 MB |
+| 13 | four suits, `follow: suit`, no trumps | 0.06 s | 0.1 s |
+| 13 | four suits, `follow: suit-or-trump`, with trumps | 2 s | 5 s, in 155 MB |
+| 15 | five suits, `follow: suit` | 0.3 s | 0.7 s, in 39 MB |
+
+One or two long suits are slower than four. If players don't have to follow suit, much more than ten cards is out of reach.
+
 ### The networks
 The search tries first the cards that two small neural networks like best. Their weights are in weights/, with a file for each kind of game, and they change only the time, never an answer. After a change to src/features.stet or to the search, train each kind again:
 

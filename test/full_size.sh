@@ -3,7 +3,7 @@
 set -e
 here=$(dirname "$0")
 
-# The spec aims at seconds for ten cards. This one takes about a tenth of a second.
+# The spec aims at seconds for ten cards. This one takes less than a tenth of a second.
 timeout 10 "$PROGRAM" "$here/../examples/weather.deal" > ten
 grep -E '^(With best play|Result|Mistake)' ten > summary
 diff summary - <<'END'
