@@ -77,8 +77,14 @@ pub fn Searcher.new(game: Game, dealt: Hands, take policy: Policy) -> Searcher {
     policy,
     trump_game: TrumpGame.new(game),
     card_count,
-    may_pass_from: if game.rules.follow == :any_card { pass_from } else { max_hand + 1 },
+    may_pass_from: if is_passing_useful(game) { pass_from } else { max_hand + 1 },
   }
+}
+
+// A player who passes escapes any duty to trump or to beat. That helps them so much that the loose
+// search then proves little, and only wastes time.
+fn is_passing_useful(game: Game) -> Bool {
+  game.has_no_duties() or game.rules.is_trumping_optional()
 }
 
 // Once the allowance is spent, it pauses before the next new position that has at least
