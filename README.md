@@ -66,7 +66,7 @@ These are for 60 random, finished deals on four cores of a shared machine, half 
 | 13 | four suits, `follow: suit-or-trump`, with trumps | 2 s | 5 s, in 155 MB |
 | 15 | five suits, `follow: suit` | 0.3 s | 0.7 s, in 39 MB |
 
-One or two long suits are slower than four. If players don't have to follow suit, much more than ten cards is out of reach.
+Two more such sets took 53 s together, and their worst deal 5 s and 220 MB. One or two long suits are slower than four, and so is `void: trump` under `follow: any-card`. If players don't have to follow suit, much more than ten cards is out of reach.
 
 ### The networks
 The search tries first the cards that two small neural networks like best. Their weights are in weights/, with a file for each kind of game, and they change only the time, never an answer. After a change to src/features.stet or to the search, train each kind again:
