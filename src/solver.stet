@@ -10,6 +10,7 @@ import ./bounds { Bounds }
 import ./game { Game, Hands, Position }
 import ./journal { Journal }
 import ./policy { Policy }
+import ./range { Range }
 import ./search { Paused, Searcher, Trail }
 
 // These change the time and the memory that a deal takes, and no answer.
@@ -22,35 +23,28 @@ pub data Effort {
 // A position, and the tricks that the first side took before it.
 pub data Question { position: Position, taken: Int }
 
-// What's known of the tricks that the first side takes in all.
-data Range { at_least: Int, at_most: Int }
-
-fn Range.is_open(self) -> Bool { @at_least < @at_most }
-
 // Returns the tricks that the first side takes in all, for each question. They're answered roughly
 // in order, and it's quickest if neighbors have much the same answer.
 pub fn solve(game: Game, dealt: Hands, questions: [Question], effort: Effort) -> List<Int> {
   claim result.size == questions.size
-  tested claim every i in 0..questions.size {
+  claim every i in 0..questions.size {
     0 <= result[i] - questions[i].taken <= questions[i].position.tricks_left()
   }
 
-  var ranges = questions.map(question => Range {
-    at_least: question.taken,
-    at_most: question.taken + question.position.tricks_left(),
-  })
-
+  var ranges = questions.map(question => Range(question.taken, question.position.tricks_left()))
   policy = Policy.for_game(game)
   var bounds = Bounds.new(effort.capacity)
   var workers: List<Worker> = [Worker { number: 0, searcher: Searcher.new(game, dealt, policy) }]
+  spec first = ranges
   loop {
+    invariant are_within(ranges, first)
+
     assign(edit workers, ranges)
     workers = run_round(workers, bounds, questions, effort.shift)
     for worker in workers {
-      for i, found in worker.ranges {
-        ranges[i].at_least = max(ranges[i].at_least, found.at_least)
-        ranges[i].at_most = min(ranges[i].at_most, found.at_most)
-      }
+      invariant are_within(ranges, first)
+
+      narrow(edit ranges, worker.ranges)
     }
 
     if not ranges.any(range => range.is_open()) { return ranges.map(range => range.at_least) }
@@ -62,6 +56,22 @@ pub fn solve(game: Game, dealt: Hands, questions: [Question], effort: Effort) ->
     while workers.size < effort.workers {
       workers.push(Worker { number: workers.size, searcher: Searcher.new(game, dealt, policy) })
     }
+  }
+}
+
+spec fn are_within(inner: [Range], outer: [Range]) -> Bool {
+  inner.size == outer.size and every i, range in inner {
+    outer[i].at_least <= range.at_least <= range.at_most <= outer[i].at_most
+  }
+}
+
+// Adds what a worker has found. A contradiction means that the search has a bug, and then no answer
+// is better than a wrong one.
+fn narrow(edit ranges: [Range], found: [Range]) {
+  claim are_within(ranges, old ranges)
+
+  for i, edit range in ranges {
+    range = range.overlap(found[i]) else panic("two workers disagree about a position")
   }
 }
 
@@ -158,11 +168,7 @@ fn Worker.answer(edit self, bounds: Bounds, question: Question, index: Int) {
   while range.is_open() {
     total = guess.clamp(range.at_least + 1, range.at_most)
     target = Target(total - question.taken)
-    if @searcher.reaches(bounds, question.position, target, total <= guess) {
-      range.at_least = total
-    } else {
-      range.at_most = total - 1
-    }
+    range.learn(total, @searcher.reaches(bounds, question.position, target, total <= guess))
   }
 }
 
