@@ -1,5 +1,6 @@
 // The rules of a game: which cards a player may play, and which card takes a trick.
-import ./cards { Card, Cards, above, only }
+import ./cards { Card, Cards, above, has, only }
+import ./rulebook
 
 pub const seat_count = 4
 pub const max_hand = cards.max_cards / seat_count
@@ -87,7 +88,7 @@ pub inline fn Game.beaters(self, card: Card) -> Cards {
 
 // Returns the trick after the player whose turn it is has added a card.
 pub inline fn Game.play(self, trick: Trick, card: Card) -> Trick {
-  is_best = cards.has(trick.beaters, card)
+  is_best = has(trick.beaters, card)
   Trick {
     turn: next_seat(trick.turn),
     winner: if is_best { trick.turn } else { trick.winner },
@@ -100,6 +101,10 @@ pub inline fn Game.play(self, trick: Trick, card: Card) -> Trick {
 
 // Returns the cards of a hand that may be played to the trick.
 pub inline fn Game.legal(self, trick: Trick, hand: Cards) -> Cards {
+  claim every card in 0..64 {
+    has(result, card) == rulebook.may_play(self, trick, hand, card)
+  }
+
   // Nobody plays a card that they don't hold, and nobody who holds one is stuck.
   claim result & ~hand == 0 and (result == 0) == (hand == 0)
 
@@ -114,6 +119,12 @@ pub inline fn Game.legal(self, trick: Trick, hand: Cards) -> Cards {
     result & ~trick.led == 0
   }
 
+  // With no duty to beat, every card of the suit led is offered.
+  claim if @rules.beat is :optional { hand & trick.led & ~result == 0 }
+
+  // A duty to beat never rules out a card that would beat.
+  claim @allowed_by_suit(trick.led, hand) & trick.beaters & ~result == 0
+
   if trick.table == 0 { return hand }
   allowed = @allowed_by_suit(trick.led, hand)
   winning = allowed & trick.beaters
@@ -126,6 +137,10 @@ pub inline fn Game.legal(self, trick: Trick, hand: Cards) -> Cards {
 
 // Returns the cards that a hand may play when a suit is led, apart from any duty to beat.
 pub inline fn Game.allowed_by_suit(self, led: Cards, hand: Cards) -> Cards {
+  claim every card in 0..64 {
+    has(result, card) == rulebook.suits_allow(self, led, hand, card)
+  }
+
   if hand & led == 0 {
     return if @rules.void is :trump and hand & @trumps != 0 { hand & @trumps } else { hand }
   }
