@@ -196,6 +196,9 @@ pub fn Position.legal(self, game: Game) -> Cards { game.legal(@trick, @hands[@tr
 
 // Plays a card. If that completes the trick, this clears the table and returns who took it.
 pub fn Position.play(edit self, game: Game, card: Card) -> Seat? {
+  claim self == rulebook.after(game, old self, card)
+  claim result == rulebook.taker(game, old self, card)
+
   trick = game.play(@trick, card)
   if not trick.is_complete() {
     @trick = trick

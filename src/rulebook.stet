@@ -1,7 +1,9 @@
 // README.md's rules of play, stated a card at a time for claims to use. None of this runs, and
 // game.stet, which works on whole sets of cards, is proved to agree with it.
-import ./cards { Card, Cards, has }
-import ./game { Game, Trick }
+part proofs/rulebook
+
+import ./cards { Card, Cards, has, only }
+import ./game { Game, Hands, Position, Seat, Trick, live, seat_count }
 
 // Whether `follow` and `void` let a player play a card, when the suit `led` was led.
 pub spec fn suits_allow(game: Game, led: Cards, hand: Cards, card: Card) -> Bool {
@@ -36,4 +38,132 @@ pub spec fn may_play(game: Game, trick: Trick, hand: Cards, card: Card) -> Bool 
     :in_trumps => not (has(game.trumps, card) and can_beat_with(game, trick, hand, game.trumps))
     :always => not can_beat_with(game, trick, hand, hand)
   }
+}
+
+// The highest trump takes a trick, or else the highest card of the suit led.
+pub spec fn is_best(trumps: Cards, led: Cards, table: Cards, card: Card) -> Bool {
+  has(table, card) and (has(trumps, card) or has(led, card)) and every other in 0..64 {
+    if has(table, other) {
+      if has(trumps, card) {
+        not (has(trumps, other) and other > card)
+      } else {
+        not has(trumps, other) and not (has(led, other) and other > card)
+      }
+    }
+  }
+}
+
+// Each of these cards is in one suit, which is either the trumps or has none of them.
+pub spec fn have_suits(game: Game, dealt: Cards) -> Bool {
+  opaque
+  every card in 0..64 {
+    if has(dealt, card) {
+      suit = game.suit_of[card]
+      has(suit, card)
+        and (suit == game.trumps or suit & game.trumps == 0)
+        and every other in 0..64 {
+          if has(suit, other) { game.suit_of[other] == suit }
+        }
+    }
+  }
+}
+
+// The hands are the same size, and no card is in two of them.
+pub spec fn are_fair(hands: Hands) -> Bool {
+  hands[0] & hands[1] == 0
+    and (hands[0] | hands[1]) & hands[2] == 0
+    and (hands[0] | hands[1] | hands[2]) & hands[3] == 0
+    and every seat in 0..4 { hands[seat].count_ones() == hands[0].count_ones() }
+}
+
+pub spec fn leader_of(trick: Trick) -> Seat {
+  (trick.turn - trick.table.count_ones()).floor_mod(seat_count)
+}
+
+// The table has one card each from the leader and the players after, up to whoever's turn it is.
+pub spec fn is_in_turn(hands: Hands, trick: Trick) -> Bool {
+  trick.table & ~live(hands) == 0 and every seat in 0..4 {
+    has_played = (seat - leader_of(trick)).floor_mod(seat_count) < trick.table.count_ones()
+    (hands[seat] & trick.table).count_ones() == Int(has_played)
+  }
+}
+
+// All that a Trick records is true of the cards on its table.
+pub spec fn is_recorded(game: Game, hands: Hands, trick: Trick) -> Bool {
+  if trick.table == 0 { return trick == Trick.new(trick.turn) }
+  lead = hands[leader_of(trick)] & trick.table
+  lead != 0
+    and trick.led == game.suit_of[cards.lowest(lead)]
+    and is_best(game.trumps, trick.led, trick.table, trick.best)
+    and has(hands[trick.winner], trick.best)
+    and trick.beaters == game.beaters(trick.best)
+}
+
+// A position that could come about in play.
+pub spec fn is_valid(game: Game, position: Position) -> Bool {
+  have_suits(game, live(position.hands))
+    and are_fair(position.hands)
+    and position.trick.table.count_ones() < seat_count
+    and is_in_turn(position.hands, position.trick)
+    and is_recorded(game, position.hands, position.trick)
+}
+
+// Returns who takes the trick, if this card is its fourth.
+pub spec fn taker(game: Game, position: Position, card: Card) -> Seat? {
+  trick = game.play(position.trick, card)
+  if trick.is_complete() { trick.winner } else { none }
+}
+
+pub spec fn after(game: Game, position: Position, card: Card) -> Position {
+  trick = game.play(position.trick, card)
+  if not trick.is_complete() { return Position { ..position, trick } }
+  [a, b, c, d] = position.hands
+  kept = ~trick.table
+  Position { hands: [a & kept, b & kept, c & kept, d & kept], trick: Trick.new(trick.winner) }
+}
+
+// The cards that a duty to beat speaks of are just those that would then be the trick's best.
+pub proof fn beaters_would_be_best(game: Game, position: Position, card: Card) {
+  require is_valid(game, position), position.trick.table != 0
+  require has(live(position.hands) & ~position.trick.table, card)
+
+  spec trick = position.trick
+  claim has(trick.beaters, card) == is_best(game.trumps, trick.led, trick.table | only(card), card)
+
+  best_after(game, position, card)
+}
+
+pub proof fn play_stays_valid(game: Game, position: Position, card: Card) {
+  require is_valid(game, position), has(position.hands[position.trick.turn], card)
+  claim is_valid(game, after(game, position, card))
+
+  spec trick = game.play(position.trick, card)
+  turns_after(game, position, card)
+  record_after(game, position, card)
+  if trick.is_complete() { trick_is_cleared(game, position.hands, trick) }
+}
+
+// The fourth card ends a trick. Whoever played the best one takes it, and leads to the next.
+pub proof fn best_card_takes_the_trick(game: Game, position: Position, card: Card) {
+  require is_valid(game, position), has(position.hands[position.trick.turn], card)
+
+  spec table = position.trick.table | only(card)
+  spec next = after(game, position, card)
+  claim (taker(game, position, card) is not none) == (position.trick.table.count_ones() == 3)
+  claim if taker(game, position, card) is some(seat) {
+    next.trick == Trick.new(seat)
+      and next.tricks_left() == position.tricks_left() - 1
+      and any best in 0..64 {
+        has(position.hands[seat], best) and is_best(game.trumps, position.trick.led, table, best)
+      }
+  } else {
+    next.hands == position.hands
+      and next.trick.table == table
+      and next.trick.turn == (position.trick.turn + 1) % seat_count
+  }
+
+  spec trick = game.play(position.trick, card)
+  turns_after(game, position, card)
+  record_after(game, position, card)
+  if trick.is_complete() { trick_is_cleared(game, position.hands, trick) }
 }
