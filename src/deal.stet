@@ -3,15 +3,17 @@ import ./cards { Card, Cards }
 import ./game { Game, Position, Rules, Seat, Side, Trick, max_hand, seat_count }
 import ./lines { Invalid, Keyword, Line }
 import ./pack { Layout, Pack }
+import ./rulebook
 
 pub type Deal {
   pub readonly players: List<Text>,  // Indexed by Seat.
   pub readonly trump_name: Text?,
   pub readonly game: Game,
   pub readonly start: Position,
-  pub readonly plays: List<Card> = [],  // Each is legal after those before it.
+  pub readonly plays: List<Card> = [],
   layout: Layout,
 }
+  claim rulebook.is_legal_record(@game, @start, @plays)
 
 pub fn Deal.card_name(self, card: Card) -> Str { @layout.names[card] }
 
@@ -47,25 +49,31 @@ pub fn parse(text: Str) -> Deal {
 
   sides = read_sides(players, find(all, :sides))
   leader = if find(all, :lead) is some(line) { seat_of(players, line, line.only_word()) } else { 0 }
-  var deal = Deal {
-    players,
-    trump_name,
-    game: Game { rules: read_rules(all), sides, suit_of: layout.suit_of, trumps },
-    start: Position { hands, trick: Trick.new(leader) },
-    layout,
-  }
+  rules = Game { rules: read_rules(all), sides, suit_of: layout.suit_of, trumps }
+  if not rulebook.is_dealt(rules, hands) { panic("the pack was laid out wrongly") }
+  start = Position { hands, trick: Trick.new(leader) }
+  var deal = Deal { players, trump_name, game: rules, start, layout }
+  deal.read_record(pack, all.filter(line => line.keyword == :play))
+  deal
+}
 
-  var position = copy deal.start
-  for line in all.filter(line => line.keyword == :play) {
+fn Deal.read_record(edit self, pack: Pack, play_lines: [Line]) {
+  require @plays.is_empty()
+
+  var position = copy @start
+  for line in play_lines {
+    invariant position == rulebook.replayed(@game, @start, @plays, @plays.size)
+
     pack.check_cards(line)
     for name in line.words {
-      card = deal.legal_card(position, line, name)
-      _ = position.play(deal.game, card)
-      deal.plays.push(card)
+      invariant position == rulebook.replayed(@game, @start, @plays, @plays.size)
+
+      card = @legal_card(position, line, name)
+      _ = position.play(@game, card)
+      proof rulebook.one_more_play(@game, @start, @plays, card)
+      @plays.push(card)
     }
   }
-
-  deal
 }
 
 fn find(all: [Line], keyword: Keyword) -> read Line? {
@@ -143,7 +151,8 @@ fn choose<T: Copy>(line: Line, choices: [T], name: fn(T) -> Str) -> T {
 
 // Returns the named card if it may be played now, and otherwise fails with the reason.
 fn Deal.legal_card(self, position: Position, line: Line, name: Str) -> Card {
-  claim if succeeds { cards.has(position.legal(@game), result) }
+  claim succeeds == (@layout.card(name) is some(card) and cards.has(position.legal(@game), card))
+  claim if succeeds { @layout.card(name) == result }
 
   card = @layout.card(name) else fail line.invalid("{name} wasn't dealt")
   legal = position.legal(@game)

@@ -62,3 +62,12 @@ test "the winner of a trick leads to the next" {
   expect position.play(game, 2) == 2
   expect position == Position { hands: [0x100, 0x200, 0x400, 0x800], trick: Trick.new(2) }
 }
+
+test "hands are fairly dealt only if they're equal and apart, and their cards have suits" {
+  game = game_with(Rules {})
+  expect rulebook.is_dealt(game, [0x101, 0x202, 0x408, 0x804])
+  expect not rulebook.is_dealt(game, [0x101, 0x202, 0x408, 0x800])
+  expect not rulebook.is_dealt(game, [0x101, 0x202, 0x408, 0x801])
+  expect not rulebook.is_dealt(game, [0x101, 0x202, 0x408, 0x1004])
+  expect not rulebook.is_dealt(Game { ..game, trumps: 0x110 }, [0x101, 0x202, 0x408, 0x804])
+}

@@ -1,5 +1,5 @@
-// README.md's rules of play, stated a card at a time for claims to use. None of this runs, and
-// game.stet, which works on whole sets of cards, is proved to agree with it.
+// README.md's rules of play, stated a card at a time for claims to use. game.stet works on whole
+// sets of cards, and is proved to agree with it. Only the check of a new deal ever runs.
 part proofs/rulebook
 
 import ./cards { Card, Cards, has, only }
@@ -53,27 +53,35 @@ pub spec fn is_best(trumps: Cards, led: Cards, table: Cards, card: Card) -> Bool
   }
 }
 
-// Each of these cards is in one suit, which is either the trumps or has none of them.
+// A card is in just one suit, which is either the trumps or has none of them.
+pub fn has_a_suit(game: Game, card: Card) -> Bool {
+  suit = game.suit_of[card]
+  has(suit, card)
+    and (suit == game.trumps or suit & game.trumps == 0)
+    and every other in 0..64 { not has(suit, other) or game.suit_of[other] == suit }
+}
+
 pub spec fn have_suits(game: Game, dealt: Cards) -> Bool {
   opaque
   every card in 0..64 {
-    if has(dealt, card) {
-      suit = game.suit_of[card]
-      has(suit, card)
-        and (suit == game.trumps or suit & game.trumps == 0)
-        and every other in 0..64 {
-          if has(suit, other) { game.suit_of[other] == suit }
-        }
-    }
+    if has(dealt, card) { has_a_suit(game, card) }
   }
 }
 
 // The hands are the same size, and no card is in two of them.
-pub spec fn are_fair(hands: Hands) -> Bool {
+pub fn are_fair(hands: Hands) -> Bool {
   hands[0] & hands[1] == 0
     and (hands[0] | hands[1]) & hands[2] == 0
     and (hands[0] | hands[1] | hands[2]) & hands[3] == 0
-    and every seat in 0..4 { hands[seat].count_ones() == hands[0].count_ones() }
+    and hands[0].count_ones() == hands[1].count_ones()
+    and hands[0].count_ones() == hands[2].count_ones()
+    and hands[0].count_ones() == hands[3].count_ones()
+}
+
+pub fn is_dealt(game: Game, hands: Hands) -> Bool {
+  claim result == (are_fair(hands) and have_suits(game, live(hands)))
+
+  are_fair(hands) and every card in 0..64 { not has(live(hands), card) or has_a_suit(game, card) }
 }
 
 pub spec fn leader_of(trick: Trick) -> Seat {
@@ -120,6 +128,19 @@ pub spec fn after(game: Game, position: Position, card: Card) -> Position {
   [a, b, c, d] = position.hands
   kept = ~trick.table
   Position { hands: [a & kept, b & kept, c & kept, d & kept], trick: Trick.new(trick.winner) }
+}
+
+// Returns the position after the first `count` cards of a record.
+pub spec fn replayed(game: Game, start: Position, plays: [Card], count: Int) -> Position {
+  if not 0 < count <= plays.size { return start }
+  after(game, replayed(game, start, plays, count - 1), plays[count - 1])
+}
+
+// The hands are fairly dealt, and each card is legal after those before it.
+pub spec fn is_legal_record(game: Game, start: Position, plays: [Card]) -> Bool {
+  is_valid(game, start)
+    and start.trick.table == 0
+    and every i, card in plays { has(replayed(game, start, plays, i).legal(game), card) }
 }
 
 // The cards that a duty to beat speaks of are just those that would then be the trick's best.

@@ -167,3 +167,9 @@ proof fn trick_is_cleared(game: Game, hands: Hands, trick: Trick) {
   prove are_fair(rest.hands)
   prove is_in_turn(rest.hands, rest.trick)
 }
+
+pub proof fn one_more_play(game: Game, start: Position, plays: [Card], card: Card) {
+  claim every i in 0..plays.size + 1 {
+    replayed(game, start, plays + [card], i) == replayed(game, start, plays, i)
+  }
+}
