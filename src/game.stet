@@ -162,18 +162,6 @@ pub inline fn Game.each_suit(self, held: Cards, visit: fn(Cards, Card)) {
   }
 }
 
-// Divides some of a hand's cards into groups of equivalent ones, and visits each with its lowest
-// card. `others` is every live card in another hand or on the table.
-pub inline fn Game.each_group(self, held: Cards, others: Cards, visit: fn(Card, Cards)) {
-  var left = held
-  while left != 0 {
-    card = cards.lowest(left)
-    group = cards.equivalents(card, left & @suit_of[card], others)
-    visit(card, group)
-    left &= ~group
-  }
-}
-
 // The hands are as they were when the trick began, so they include the cards on the table.
 pub data Position { hands: Hands, trick: Trick }
 

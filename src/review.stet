@@ -1,7 +1,9 @@
 // Goes through a deal's record, and finds what every legal card was worth at each turn.
 import ./cards { Card, Cards, lowest }
 import ./deal { Deal }
-import ./game { Game, Position, Seat, Side, live }
+import ./game { Game, Position, Seat, Side }
+import ./groups { equivalent_groups }
+import ./rulebook
 import ./solver { Effort, Question }
 
 // How some tricks are divided between the sides.
@@ -79,6 +81,9 @@ pub fn review(deal: Deal, effort: Effort = Effort {}) -> Review {
   var position = copy deal.start, taken = Split(0, 0)
   var turns = List<Turn>(), questions = List<Question>()
   while position.tricks_left() > 0 {
+    invariant rulebook.is_valid(deal.game, position)
+    invariant position == rulebook.replayed(deal.game, deal.start, deal.plays, turns.size)
+
     var turn = Turn { seat: position.trick.turn, choices: [], played: deal.plays.get(turns.size) }
     for group in equivalent_groups(deal.game, position) {
       turn.choices.push(Choice { cards: group, tricks: 0 })
@@ -88,7 +93,11 @@ pub fn review(deal: Deal, effort: Effort = Effort {}) -> Review {
       questions.push(Question { position: next, taken: so_far.first })
     }
 
-    if turn.played is some(card) { turn.winner = position.play(deal.game, card) }
+    if turn.played is some(card) {
+      proof rulebook.play_stays_valid(deal.game, position, card)
+      turn.winner = position.play(deal.game, card)
+    }
+
     taken = taken.after(deal.game, turn.winner)
     turns.push(turn)
     if turn.played is none { break }
@@ -124,12 +133,4 @@ fn Turn.has_played(self, group: Cards) -> Bool { @played is some(card) and cards
 fn Split.after(self, game: Game, winner: Seat?) -> Split {
   seat = winner else return self
   Split(@first + Int(game.sides[seat] == :first), @available + 1)
-}
-
-// Divides the legal cards into groups of equivalent ones, from the highest bits down.
-fn equivalent_groups(game: Game, position: Position) -> List<Cards> {
-  others = live(position.hands) & ~position.hands[position.trick.turn]
-  var groups = List<Cards>()
-  game.each_group(position.legal(game), others, (_, group) => groups.insert(0, group))
-  groups
 }

@@ -1,0 +1,62 @@
+// Divides a player's legal cards into groups of equivalent ones.
+part proofs/groups
+
+import ./cards { Card, Cards, has, lowest }
+import ./game { Game, Position, live }
+import ./rulebook { is_valid }
+
+// Whether a card is in the hand of someone other than the player to move, or on the table.
+pub spec fn is_in_the_way(position: Position, card: Card) -> Bool {
+  has(position.trick.table, card) or any seat in 0..4 {
+    seat != position.trick.turn and has(position.hands[seat], card)
+  }
+}
+
+pub spec fn are_equivalent(game: Game, position: Position, a: Card, b: Card) -> Bool {
+  game.suit_of[a] == game.suit_of[b] and every card in 0..64 {
+    if a < card < b or b < card < a { not is_in_the_way(position, card) }
+  }
+}
+
+// A legal card, and just those other legal cards that are equivalent to it.
+pub spec fn is_group(game: Game, position: Position, group: Cards) -> Bool {
+  group != 0 and every a in 0..64 {
+    if has(group, a) {
+      every b in 0..64 {
+        has(group, b) == (has(position.legal(game), b) and are_equivalent(game, position, a, b))
+      }
+    }
+  }
+}
+
+// Each legal card is in exactly one of the groups.
+pub spec fn are_the_groups(game: Game, position: Position, groups: [Cards]) -> Bool {
+  (every group in groups { is_group(game, position, group) }) and every card in 0..64 {
+    groups.count(group => has(group, card)) == Int(has(position.legal(game), card))
+  }
+}
+
+// The groups go from the highest bits down.
+pub fn equivalent_groups(game: Game, position: Position) -> List<Cards> {
+  proved require is_valid(game, position)
+  claim are_the_groups(game, position, result)
+
+  others = live(position.hands) & ~position.hands[position.trick.turn]
+  var groups = List<Cards>(), left = position.legal(game)
+  while left != 0 {
+    invariant is_whole_groups(game, position, left)
+    invariant every group in groups { is_group(game, position, group) }
+    invariant every card in 0..64 {
+      groups.count(group => has(group, card))
+        == Int(has(position.legal(game), card) and not has(left, card))
+    }
+
+    card = lowest(left)
+    group = cards.equivalents(card, left & game.suit_of[card], others)
+    proof next_group(game, position, left, others, group)
+    groups.insert(0, group)
+    left &= ~group
+  }
+
+  groups
+}
