@@ -45,7 +45,7 @@ pub proof fn holder_is_unique(hands: Hands, seat: Seat, card: Card) {
   claim every other in 0..4 { has(hands[other], card) == (other == seat) }
 }
 
-proof fn turns_after(game: Game, position: Position, card: Card) {
+pub proof fn turns_after(game: Game, position: Position, card: Card) {
   require is_valid(game, position), has(position.hands[position.trick.turn], card)
 
   spec next = game.play(position.trick, card)
@@ -96,6 +96,16 @@ pub proof fn suit_of_best(game: Game, position: Position) {
   prove has(trick.table, trick.best)
   prove has(live(hands), trick.best)
   suit_of_card(game, live(hands), trick.best)
+}
+
+pub proof fn follows_suit(game: Game, position: Position, card: Card) {
+  require is_valid(game, position), position.trick.table != 0, has(live(position.hands), card)
+  claim has(position.trick.led, card) == (game.suit_of[card] == position.trick.led)
+
+  spec led = position.hands[leader_of(position.trick)] & position.trick.table
+  prove has(led, cards.lowest(led))
+  suit_of_card(game, live(position.hands), cards.lowest(led))
+  suit_of_card(game, live(position.hands), card)
 }
 
 proof fn best_after(game: Game, position: Position, card: Card) {

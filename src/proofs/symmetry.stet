@@ -1,0 +1,268 @@
+part of symmetry
+
+spec fn swapped(a: Card, b: Card, card: Card) -> Card {
+  if card == a { b } else if card == b { a } else { card }
+}
+
+spec fn is_swapped(a: Card, b: Card, one: Cards, other: Cards) -> Bool {
+  every card in 0..64 { has(one, card) == has(other, swapped(a, b, card)) }
+}
+
+// The swap changes no comparison between two players' cards.
+spec fn keeps_order(position: Position, a: Card, b: Card) -> Bool {
+  any owner in 0..4 {
+    every seat in 0..4 {
+      seat == owner or every card in 0..64 {
+        if has(position.hands[seat], card) { card < min(a, b) or card > max(a, b) }
+      }
+    }
+  }
+}
+
+// The positions are the same, but for the names of two cards of one suit.
+spec fn are_twins(game: Game, one: Position, other: Position, a: Card, b: Card) -> Bool {
+  opaque
+  is_valid(game, one)
+    and is_valid(game, other)
+    and rulebook.has_a_suit(game, a)
+    and has(game.suit_of[a], b)
+    and keeps_order(one, a, b)
+    and (every seat in 0..4 { is_swapped(a, b, one.hands[seat], other.hands[seat]) })
+    and is_swapped(a, b, one.trick.table, other.trick.table)
+    and one.trick.table.count_ones() == other.trick.table.count_ones()
+    and (one.trick.turn, one.trick.winner, one.trick.led)
+      == (other.trick.turn, other.trick.winner, other.trick.led)
+    and (one.trick.table == 0 or swapped(a, b, one.trick.best) == other.trick.best)
+}
+
+proof fn is_its_own_twin(game: Game, position: Position, a: Card, b: Card) {
+  require is_valid(game, position), has(position.legal(game), a), has(position.legal(game), b)
+  require are_equivalent(game, position, a, b)
+  claim are_twins(game, position, position, a, b)
+
+  best_play.legal_play(game, position, a)
+  best_play.legal_play(game, position, b)
+  rulebook.holder_is_unique(position.hands, position.trick.turn, a)
+  rulebook.holder_is_unique(position.hands, position.trick.turn, b)
+  unfold rulebook.have_suits(game, live(position.hands))
+  prove rulebook.has_a_suit(game, a)
+  rulebook.suit_of_card(game, live(position.hands), b)
+  prove every seat in 0..4 {
+    seat == position.trick.turn or every card in 0..64 {
+      if has(position.hands[seat], card) { card < min(a, b) or card > max(a, b) }
+    }
+  }
+
+  prove keeps_order(position, a, b)
+  unfold are_twins(game, position, position, a, b)
+}
+
+proof fn twins_are_mutual(game: Game, one: Position, other: Position, a: Card, b: Card) {
+  require are_twins(game, one, other, a, b)
+  claim are_twins(game, other, one, a, b) and is_valid(game, one) and is_valid(game, other)
+  claim one.trick.turn == other.trick.turn
+
+  unfold are_twins(game, one, other, a, b)
+  prove every seat in 0..4 { is_swapped(a, b, other.hands[seat], one.hands[seat]) }
+  prove is_swapped(a, b, other.trick.table, one.trick.table)
+  prove keeps_order(other, a, b)
+  unfold are_twins(game, other, one, a, b)
+}
+
+// A card and its twin look the same to the rules.
+spec fn is_alike(
+  game: Game,
+  one: Trick,
+  other: Trick,
+  twins: Cards,
+  card: Card,
+  twin: Card,
+) -> Bool {
+  has(twins, twin)
+    and has(game.trumps, card) == has(game.trumps, twin)
+    and has(one.led, card) == has(other.led, twin)
+    and has(one.beaters, card) == has(other.beaters, twin)
+}
+
+proof fn same_to_the_rules(
+  game: Game,
+  one: Position,
+  other: Position,
+  a: Card,
+  b: Card,
+  card: Card,
+) {
+  require are_twins(game, one, other, a, b), has(one.hands[one.trick.turn], card)
+
+  spec twin = swapped(a, b, card)
+  claim game.suit_of[card] == game.suit_of[twin]
+  claim is_alike(game, one.trick, other.trick, other.hands[other.trick.turn], card, twin)
+
+  unfold are_twins(game, one, other, a, b)
+  rulebook.holder_is_unique(one.hands, one.trick.turn, card)
+  prove has(other.hands[other.trick.turn], twin)
+  rulebook.holder_is_unique(other.hands, other.trick.turn, twin)
+  prove game.suit_of[a] == game.suit_of[b]
+  rulebook.suit_of_card(game, live(one.hands), card)
+  rulebook.suit_of_card(game, live(other.hands), twin)
+  if one.trick.table != 0 {
+    spec best = one.trick.best
+    prove other.trick.table != 0
+    rulebook.suit_of_best(game, one)
+    rulebook.suit_of_best(game, other)
+    rulebook.follows_suit(game, one, card)
+    rulebook.follows_suit(game, other, twin)
+    rulebook.suit_of_card(game, live(one.hands), best)
+    prove game.suit_of[best] == game.suit_of[other.trick.best]
+    prove has(game.suit_of[best], card) == has(game.suit_of[best], twin)
+    prove (one.hands[one.trick.turn] & one.trick.table).count_ones() == 0
+    prove one.hands[one.trick.turn] & one.trick.table == 0
+    prove one.trick.winner != one.trick.turn
+    prove (card > best) == (twin > other.trick.best)
+  } else {
+    prove other.trick.table == 0
+  }
+}
+
+spec fn are_alike(
+  game: Game,
+  one: Trick,
+  other: Trick,
+  hand: Cards,
+  twins: Cards,
+  a: Card,
+  b: Card,
+) -> Bool {
+  every card in 0..64 {
+    if has(hand, card) { is_alike(game, one, other, twins, card, swapped(a, b, card)) }
+  }
+}
+
+proof fn alike_cards_are_legal(
+  game: Game,
+  one: Trick,
+  other: Trick,
+  hand: Cards,
+  twins: Cards,
+  a: Card,
+  b: Card,
+  card: Card,
+) {
+  require are_alike(game, one, other, hand, twins, a, b),
+    are_alike(game, other, one, twins, hand, a, b)
+  require (one.table == 0) == (other.table == 0), rulebook.may_play(game, one, hand, card)
+  claim rulebook.may_play(game, other, twins, swapped(a, b, card))
+
+  prove (hand & one.led == 0) == (twins & other.led == 0)
+  prove (hand & game.trumps == 0) == (twins & game.trumps == 0)
+  prove every each in 0..64 {
+    rulebook.suits_allow(game, other.led, twins, each)
+      == rulebook.suits_allow(game, one.led, hand, swapped(a, b, each))
+  }
+
+  prove if rulebook.can_beat_with(game, other, twins, twins) {
+    rulebook.can_beat_with(game, one, hand, hand)
+  }
+
+  prove if rulebook.can_beat_with(game, other, twins, game.trumps) {
+    rulebook.can_beat_with(game, one, hand, game.trumps)
+  }
+}
+
+proof fn twin_is_legal(game: Game, one: Position, other: Position, a: Card, b: Card, card: Card) {
+  require are_twins(game, one, other, a, b), has(one.legal(game), card)
+  claim has(other.legal(game), swapped(a, b, card))
+
+  spec (hand, twins) = (one.hands[one.trick.turn], other.hands[other.trick.turn])
+  twins_are_mutual(game, one, other, a, b)
+  prove every each in 0..64 {
+    if has(hand, each) {
+      is_alike(game, one.trick, other.trick, twins, each, swapped(a, b, each))
+    }
+  } by {
+    same_to_the_rules(game, one, other, a, b, each)
+  }
+
+  prove every each in 0..64 {
+    if has(twins, each) {
+      is_alike(game, other.trick, one.trick, hand, each, swapped(a, b, each))
+    }
+  } by {
+    same_to_the_rules(game, other, one, a, b, each)
+  }
+
+  prove (one.trick.table == 0) == (other.trick.table == 0) by {
+    unfold are_twins(game, one, other, a, b)
+  }
+
+  alike_cards_are_legal(game, one.trick, other.trick, hand, twins, a, b, card)
+}
+
+proof fn twins_after(game: Game, one: Position, other: Position, a: Card, b: Card, card: Card) {
+  require are_twins(game, one, other, a, b), has(one.legal(game), card)
+
+  spec twin = swapped(a, b, card)
+  claim taker(game, one, card) == taker(game, other, twin)
+  claim are_twins(game, after(game, one, card), after(game, other, twin), a, b)
+
+  spec (next, its_twin) = (after(game, one, card), after(game, other, twin))
+  spec (trick, twin_trick) = (game.play(one.trick, card), game.play(other.trick, twin))
+  twin_is_legal(game, one, other, a, b, card)
+  unfold are_twins(game, one, other, a, b)
+  best_play.legal_play(game, one, card)
+  best_play.legal_play(game, other, twin)
+  same_to_the_rules(game, one, other, a, b, card)
+  rulebook.turns_after(game, one, card)
+  rulebook.turns_after(game, other, twin)
+  prove (one.trick.table == 0) == (other.trick.table == 0)
+  prove is_swapped(a, b, trick.table, twin_trick.table)
+  prove trick.winner == twin_trick.winner and trick.led == twin_trick.led
+  prove swapped(a, b, trick.best) == twin_trick.best
+  prove every seat in 0..4 { is_swapped(a, b, next.hands[seat], its_twin.hands[seat]) }
+  prove is_swapped(a, b, next.trick.table, its_twin.trick.table)
+  prove every seat in 0..4 {
+    every each in 0..64 {
+      if has(next.hands[seat], each) { has(one.hands[seat], each) }
+    }
+  }
+
+  prove keeps_order(next, a, b)
+  unfold are_twins(game, next, its_twin, a, b)
+}
+
+proof fn twins_take_the_same(
+  game: Game,
+  one: Position,
+  other: Position,
+  a: Card,
+  b: Card,
+  side: Side,
+) {
+  require are_twins(game, one, other, a, b)
+  decreases Int(unplayed(one)) + Int(unplayed(other))
+  claim tricks(game, one, side) == tricks(game, other, side)
+
+  twins_are_mutual(game, one, other, a, b)
+  prove every card in 0..64 {
+    if has(one.legal(game), card) {
+      has(other.legal(game), swapped(a, b, card))
+        and tricks_by(game, one, side, card) == tricks_by(game, other, side, swapped(a, b, card))
+    }
+  } by {
+    spec twin = swapped(a, b, card)
+    twin_is_legal(game, one, other, a, b, card)
+    twins_after(game, one, other, a, b, card)
+    best_play.legal_play(game, one, card)
+    best_play.legal_play(game, other, twin)
+    twins_take_the_same(game, after(game, one, card), after(game, other, twin), a, b, side)
+  }
+
+  prove every card in 0..64 {
+    if has(other.legal(game), card) { has(one.legal(game), swapped(a, b, card)) }
+  } by {
+    twin_is_legal(game, other, one, a, b, card)
+  }
+
+  best_play.is_best_choice(game, one, side)
+  best_play.is_best_choice(game, other, side)
+}
