@@ -3,7 +3,8 @@ import unicode
 import ./cards { Cards }
 import ./deal { Deal }
 import ./game { Side, seat_count }
-import ./review { Review, Split, Turn }
+import ./review { Review, Turn }
+import ./standing { Split }
 
 pub fn report(deal: Deal, review: Review) -> Text {
   trumps = if deal.trump_name is some(name) { "trump is {name}" } else { "no trumps" }

@@ -1,28 +1,11 @@
 // Goes through a deal's record, and finds what every legal card was worth at each turn.
 import ./cards { Card, Cards, lowest }
 import ./deal { Deal }
-import ./game { Game, Position, Seat, Side }
+import ./game { Game, Seat }
 import ./groups { equivalent_groups }
 import ./rulebook
 import ./solver { Effort, Question }
-
-// How some tricks are divided between the sides.
-pub type Split { pub readonly first: Int, pub readonly second: Int, pub readonly available: Int }
-  claim @first >= 0, @second >= 0, @first + @second == @available
-
-fn Split.new(first: Int, available: Int) -> Split {
-  require 0 <= first <= available
-  claim result.first == first and result.available == available
-
-  Split { first, second: available - first, available }
-}
-
-pub fn Split.of(self, side: Side) -> Int {
-  match side {
-    :first => @first
-    :second => @second
-  }
-}
+import ./standing { Split, Standing, history }
 
 // Equivalent cards, and the tricks that playing one guarantees to the player's side. That's over
 // the whole deal, so it counts those already taken.
@@ -76,61 +59,88 @@ pub data Review {
   outcome: Split,     // With best play from there.
 }
 
+// The tricks that the first side takes in all, for each question that the search was asked.
+type Answers = Map<Question, Int>
+
 pub fn review(deal: Deal, effort: Effort = Effort {}) -> Review {
-  available = deal.start.tricks_left()
-  var position = copy deal.start, taken = Split(0, 0)
-  var turns = List<Turn>(), questions = List<Question>()
-  while position.tricks_left() > 0 {
-    invariant rulebook.is_valid(deal.game, position)
-    invariant position == rulebook.replayed(deal.game, deal.start, deal.plays, turns.size)
-
-    var turn = Turn { seat: position.trick.turn, choices: [], played: deal.plays.get(turns.size) }
-    for group in equivalent_groups(deal.game, position) {
-      turn.choices.push(Choice { cards: group, tricks: 0 })
-      if turn.has_played(group) { continue }
-      var next = copy position
-      so_far = taken.after(deal.game, next.play(deal.game, lowest(group)))
-      questions.push(Question { position: next, taken: so_far.first })
-    }
-
-    if turn.played is some(card) {
-      proof rulebook.play_stays_valid(deal.game, position, card)
-      turn.winner = position.play(deal.game, card)
-    }
-
-    taken = taken.after(deal.game, turn.winner)
-    turns.push(turn)
-    if turn.played is none { break }
-  }
-
-  var answers = solver.solve(deal.game, deal.start.hands, questions, effort)
-
-  // A card that was played needs no search, as it's worth what the next turn's best card is.
-  var ahead = taken, outcome = taken
-  for edit turn in reverse turns {
-    side = deal.game.sides[turn.seat]
-    for at in reverse 0..turn.choices.size {
-      split = if turn.has_played(turn.choices[at].cards) {
-        ahead
-      } else {
-        Split(answers.pop() else panic("each question has an answer"), available)
-      }
-
-      turn.choices[at].tricks = split.of(side)
-    }
-
-    best = turn.guaranteed()
-    ahead = Split(if side == :first { best } else { available - best }, available)
-    if turn.played is none { outcome = ahead }
-  }
-
-  Review { best_play: ahead, turns, taken, outcome }
+  standings = history(deal)
+  questions = questions_about(deal, standings)
+  totals = solver.solve(deal.game, deal.start.hands, questions, effort)
+  var answers = Answers()
+  for i, question in questions { answers[question] = totals[i] }
+  review_with(deal, standings, answers)
 }
 
-fn Turn.has_played(self, group: Cards) -> Bool { @played is some(card) and cards.has(group, card) }
+// A card that was played needs no search, as it's worth what the next turn's best card is.
+fn questions_about(deal: Deal, standings: [Standing]) -> List<Question> {
+  proved require standing.is_history(deal, standings)
 
-// Adds the trick that a play has completed, if any.
-fn Split.after(self, game: Game, winner: Seat?) -> Split {
-  seat = winner else return self
-  Split(@first + Int(game.sides[seat] == :first), @available + 1)
+  var questions = List<Question>()
+  for i, now in standings {
+    proof standing.history_is_legal(deal, standings, i)
+    for group in equivalent_groups(deal.game, now.position) {
+      if is_among(deal.plays.get(i), group) { continue }
+      questions.push(question_after(deal.game, now, group))
+    }
+  }
+
+  questions
+}
+
+fn is_among(played: Card?, group: Cards) -> Bool { played is some(card) and cards.has(group, card) }
+
+fn question_after(game: Game, now: Standing, group: Cards) -> Question {
+  next = now.after(game, lowest(group))
+  Question { position: next.position, taken: next.taken.first }
+}
+
+// Works back from the end of the record.
+fn review_with(deal: Deal, standings: [Standing], answers: Answers) -> Review {
+  proved require standing.is_history(deal, standings)
+
+  last = standings[deal.plays.size]
+  var turns = List<Turn>(), outcome = last.taken
+  proof standing.history_is_legal(deal, standings, deal.plays.size)
+  if last.position.tricks_left() > 0 {
+    choices = value_choices(deal.game, last, none, outcome, answers)
+    turns.push(Turn { seat: last.position.trick.turn, choices, played: none })
+    outcome = split_before(deal.game, last, turns[0])
+  }
+
+  var ahead = outcome
+  for i, played in reverse deal.plays {
+    now = standings[i]
+    proof standing.history_is_legal(deal, standings, i)
+    choices = value_choices(deal.game, now, played, ahead, answers)
+    turn = Turn { seat: now.position.trick.turn, choices, played, winner: standings[i + 1].winner }
+    ahead = split_before(deal.game, now, turn)
+    turns.insert(0, turn)
+  }
+
+  Review { best_play: ahead, turns, taken: last.taken, outcome }
+}
+
+// `ahead` is how best play divides the tricks after the card that was played.
+fn value_choices(
+  game: Game,
+  now: Standing,
+  played: Card?,
+  ahead: Split,
+  answers: Answers,
+) -> List<Choice> {
+  proved require rulebook.is_valid(game, now.position)
+
+  equivalent_groups(game, now.position).map(group => {
+    split = if is_among(played, group) { ahead } else { answer_for(game, now, group, answers) }
+    Choice { cards: group, tricks: split.of(now.side_to_play(game)) }
+  })
+}
+
+fn answer_for(game: Game, now: Standing, group: Cards, answers: Answers) -> Split {
+  total = answers.get(question_after(game, now, group)) else panic("each question has an answer")
+  Split(:first, total, now.available())
+}
+
+fn split_before(game: Game, now: Standing, turn: Turn) -> Split {
+  Split(now.side_to_play(game), turn.guaranteed(), now.available())
 }

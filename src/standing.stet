@@ -1,0 +1,117 @@
+// How a deal stands before each card of its record.
+import ./best_play { tricks, tricks_by }
+import ./cards { Card, has }
+import ./deal { Deal }
+import ./game { Game, Position, Seat, Side }
+import ./rulebook { is_valid, replayed, taker }
+
+// How some tricks are divided between the sides.
+pub type Split { pub readonly first: Int, pub readonly second: Int, pub readonly available: Int }
+  claim @first >= 0, @second >= 0, @first + @second == @available
+
+// Gives a side some of the tricks, and the other side the rest.
+pub fn Split.new(side: Side, share: Int, available: Int) -> Split {
+  require 0 <= share <= available
+  claim result.of(side) == share and result.available == available
+
+  first = if side == :first { share } else { available - share }
+  Split { first, second: available - first, available }
+}
+
+pub fn Split.of(self, side: Side) -> Int {
+  match side {
+    :first => @first
+    :second => @second
+  }
+}
+
+// A position, and the tricks taken before it. `winner` is who took one with the last card.
+pub data Standing { position: Position, taken: Split, winner: Seat? = none }
+
+pub fn Standing.available(self) -> Int { @taken.available + @position.tricks_left() }
+
+pub fn Standing.side_to_play(self, game: Game) -> Side { game.sides[@position.trick.turn] }
+
+// The tricks that a side can be sure of over the whole deal.
+pub spec fn Standing.guarantee(self, game: Game, side: Side) -> Int {
+  @taken.of(side) + tricks(game, @position, side)
+}
+
+// The same, if this card is played next.
+pub spec fn Standing.worth(self, game: Game, side: Side, card: Card) -> Int {
+  @taken.of(side) + tricks_by(game, @position, side, card)
+}
+
+pub spec fn Standing.leads_to(self, game: Game, card: Card, next: Standing) -> Bool {
+  next.position == rulebook.after(game, @position, card)
+    and next.winner == taker(game, @position, card)
+    and every side: Side {
+      next.taken.of(side)
+        == @taken.of(side) + Int(next.winner is some(seat) and game.sides[seat] == side)
+    }
+}
+
+pub fn Standing.after(self, game: Game, card: Card) -> Standing {
+  claim @leads_to(game, card, result)
+
+  var position = copy @position
+  winner = position.play(game, card) else return Standing { position, taken: @taken }
+  side = game.sides[winner]
+  Standing { position, taken: Split(side, @taken.of(side) + 1, @taken.available + 1), winner }
+}
+
+// Nothing is taken at first, and then each card leads from one standing to the next.
+pub spec fn is_history(deal: Deal, standings: [Standing]) -> Bool {
+  standings.size == deal.plays.size + 1
+    and standings[0].position == deal.start
+    and standings[0].taken.available == 0
+    and every i, card in deal.plays { standings[i].leads_to(deal.game, card, standings[i + 1]) }
+}
+
+// Returns the standing before each card that was played, and one more after the last.
+pub fn history(deal: Deal) -> List<Standing> {
+  claim is_history(deal, result)
+
+  var standings: List<Standing> = [Standing { position: deal.start, taken: Split(:first, 0, 0) }]
+  for i, card in deal.plays {
+    invariant standings.size == i + 1
+      and standings[0].position == deal.start
+      and standings[0].taken.available == 0
+    invariant every j in 0..i {
+      standings[j].leads_to(deal.game, deal.plays[j], standings[j + 1])
+    }
+
+    standings.push(standings[i].after(deal.game, card))
+  }
+
+  standings
+}
+
+// A legal play neither makes nor loses a trick, and the card is worth what's guaranteed after it.
+pub proof fn after_a_play(game: Game, standing: Standing, card: Card, next: Standing) {
+  require is_valid(game, standing.position), has(standing.position.legal(game), card)
+  require standing.leads_to(game, card, next)
+  claim is_valid(game, next.position)
+  claim next.taken.available + next.position.tricks_left()
+    == standing.taken.available + standing.position.tricks_left()
+  claim every side: Side {
+    next.guarantee(game, side) == standing.worth(game, side, card)
+  }
+
+  best_play.legal_play(game, standing.position, card)
+  prove next.taken.of(:first) + next.taken.of(:second) == next.taken.available
+}
+
+pub proof fn history_is_legal(deal: Deal, standings: [Standing], i: Int) {
+  require is_history(deal, standings), 0 <= i < standings.size
+
+  spec (position, taken) = (standings[i].position, standings[i].taken)
+  claim position == replayed(deal.game, deal.start, deal.plays, i) and is_valid(deal.game, position)
+  claim taken.available + position.tricks_left() == deal.start.tricks_left()
+  claim if i < deal.plays.size { has(position.legal(deal.game), deal.plays[i]) }
+
+  if i > 0 {
+    history_is_legal(deal, standings, i - 1)
+    after_a_play(deal.game, standings[i - 1], deal.plays[i - 1], standings[i])
+  }
+}
