@@ -1,11 +1,15 @@
 // Goes through a deal's record, and finds what every legal card was worth at each turn.
-import ./cards { Card, Cards, lowest }
+part proofs/review
+
+import ./best_play
+import ./cards { Card, Cards, has, lowest }
 import ./deal { Deal }
-import ./game { Game, Seat }
+import ./game { Game, Seat, Side }
 import ./groups { equivalent_groups }
 import ./rulebook
 import ./solver { Effort, Question }
 import ./standing { Split, Standing, history }
+import ./symmetry
 
 // Equivalent cards, and the tricks that playing one guarantees to the player's side. That's over
 // the whole deal, so it counts those already taken.
@@ -44,12 +48,11 @@ pub fn Turn.mistake(self) -> Int? {
 fn Turn.chosen(self) -> Choice? {
   claim (result is none) == (@played is none)
   claim if result is some(choice) {
-    @choices.has(choice) and @played is some(card) and cards.has(choice.cards, card)
+    @choices.has(choice) and @played is some(card) and has(choice.cards, card)
   }
 
   card = try @played
-  @choices.first_where(choice => cards.has(choice.cards, card))
-    else panic("a deal's plays are legal")
+  @choices.first_where(choice => has(choice.cards, card)) else panic("a deal's plays are legal")
 }
 
 pub data Review {
@@ -59,15 +62,85 @@ pub data Review {
   outcome: Split,     // With best play from there.
 }
 
+// Every legal card is in one group, with the tricks that it guarantees to its player's side.
+pub spec fn are_exact_choices(game: Game, now: Standing, choices: [Choice]) -> Bool {
+  groups.are_the_groups(game, now.position, choices.map(choice => choice.cards))
+    and every choice in choices { is_exact_choice(game, now, choice) }
+}
+
+pub spec fn is_exact_choice(game: Game, now: Standing, choice: Choice) -> Bool {
+  every card in 0..64 {
+    if has(choice.cards, card) {
+      choice.tricks == now.worth(game, now.side_to_play(game), card)
+    }
+  }
+}
+
+// Each side's number is what that side can be sure of.
+pub spec fn is_exact_split(game: Game, now: Standing, split: Split) -> Bool {
+  split.first == now.guarantee(game, :first) and split.second == now.guarantee(game, :second)
+}
+
+pub spec fn is_exact_turn(deal: Deal, standings: [Standing], i: Int, turn: Turn) -> Bool {
+  0 <= i < standings.size
+    and turn.seat == standings[i].position.trick.turn
+    and turn.played == deal.plays.get(i)
+    and turn.winner == standings.get(i + 1)?.winner
+    and are_exact_choices(deal.game, standings[i], turn.choices)
+}
+
+pub spec fn is_exact_review(deal: Deal, standings: [Standing], review: Review) -> Bool {
+  last = standings.last() else return false
+  review.turns.size == deal.plays.size + Int(last.position.tricks_left() > 0)
+    and (every i, turn in review.turns { is_exact_turn(deal, standings, i, turn) })
+    and is_exact_split(deal.game, standings[0], review.best_play)
+    and review.taken == last.taken
+    and is_exact_split(deal.game, last, review.outcome)
+}
+
+// A play is marked exactly when it lowers its side's guarantee, and by as much as it does.
+pub proof fn mistakes_lower_the_guarantee(deal: Deal, standings: [Standing], i: Int, turn: Turn) {
+  require standing.is_history(deal, standings),
+    is_exact_turn(deal, standings, i, turn),
+    i < deal.plays.size
+
+  spec side = deal.game.sides[turn.seat]
+  spec lost = standings[i].guarantee(deal.game, side) - standings[i + 1].guarantee(deal.game, side)
+  claim if turn.mistake() returns marked {
+    lost >= 0 and marked == if lost > 0 { lost } else { none }
+  }
+
+  standing.history_is_legal(deal, standings, i)
+  standing.after_a_play(deal.game, standings[i], deal.plays[i], standings[i + 1])
+  best_choice_is_the_guarantee(deal.game, standings[i], turn.choices, turn.guaranteed())
+  best_play.is_best_choice(deal.game, standings[i].position, side)
+}
+
 // The tricks that the first side takes in all, for each question that the search was asked.
 type Answers = Map<Question, Int>
 
+spec fn are_exact(game: Game, answers: Answers) -> Bool {
+  every question, total in answers { total == question.exact_total(game) }
+}
+
 pub fn review(deal: Deal, effort: Effort = Effort {}) -> Review {
+  // If the search's answers are exact, so is everything in the review.
+  claim if every solver.solve(rules, _, asked, _) returned totals {
+    solver.are_exact(rules, asked, totals)
+  } {
+    is_exact_review(deal, history(deal), result)
+  }
+
   standings = history(deal)
   questions = questions_about(deal, standings)
   totals = solver.solve(deal.game, deal.start.hands, questions, effort)
   var answers = Answers()
-  for i, question in questions { answers[question] = totals[i] }
+  for i, question in questions {
+    invariant if solver.are_exact(deal.game, questions, totals) { are_exact(deal.game, answers) }
+
+    answers[question] = totals[i]
+  }
+
   review_with(deal, standings, answers)
 }
 
@@ -79,24 +152,29 @@ fn questions_about(deal: Deal, standings: [Standing]) -> List<Question> {
   for i, now in standings {
     proof standing.history_is_legal(deal, standings, i)
     for group in equivalent_groups(deal.game, now.position) {
-      if is_among(deal.plays.get(i), group) { continue }
-      questions.push(question_after(deal.game, now, group))
+      if deal.plays.get(i) is some(played) and has(group, played) { continue }
+      questions.push(question_after(deal.game, now, lowest(group)))
     }
   }
 
   questions
 }
 
-fn is_among(played: Card?, group: Cards) -> Bool { played is some(card) and cards.has(group, card) }
+fn question_after(game: Game, now: Standing, card: Card) -> Question {
+  claim if rulebook.is_valid(game, now.position) and has(now.position.legal(game), card) {
+    result.exact_total(game) == now.worth(game, :first, card)
+  } by {
+    best_play.legal_play(game, now.position, card)
+  }
 
-fn question_after(game: Game, now: Standing, group: Cards) -> Question {
-  next = now.after(game, lowest(group))
+  next = now.after(game, card)
   Question { position: next.position, taken: next.taken.first }
 }
 
 // Works back from the end of the record.
 fn review_with(deal: Deal, standings: [Standing], answers: Answers) -> Review {
   proved require standing.is_history(deal, standings)
+  claim if are_exact(deal.game, answers) { is_exact_review(deal, standings, result) }
 
   last = standings[deal.plays.size]
   var turns = List<Turn>(), outcome = last.taken
@@ -107,10 +185,19 @@ fn review_with(deal: Deal, standings: [Standing], answers: Answers) -> Review {
     outcome = split_before(deal.game, last, turns[0])
   }
 
+  proof best_play.sides_share_the_tricks(deal.game, last.position)
+
   var ahead = outcome
   for i, played in reverse deal.plays {
+    invariant turns.size == deal.plays.size - i + Int(last.position.tricks_left() > 0)
+    invariant if are_exact(deal.game, answers) {
+      is_exact_split(deal.game, standings[i], ahead)
+        and every j, turn in turns { is_exact_turn(deal, standings, i + j, turn) }
+    }
+
     now = standings[i]
     proof standing.history_is_legal(deal, standings, i)
+    proof standing.after_a_play(deal.game, now, played, standings[i + 1])
     choices = value_choices(deal.game, now, played, ahead, answers)
     turn = Turn { seat: now.position.trick.turn, choices, played, winner: standings[i + 1].winner }
     ahead = split_before(deal.game, now, turn)
@@ -129,18 +216,48 @@ fn value_choices(
   answers: Answers,
 ) -> List<Choice> {
   proved require rulebook.is_valid(game, now.position)
+  spec is_exact = are_exact(game, answers)
+    and if played is some(card) { is_worth(game, now, card, ahead) } else { true }
+  claim if is_exact { are_exact_choices(game, now, result) }
 
-  equivalent_groups(game, now.position).map(group => {
-    split = if is_among(played, group) { ahead } else { answer_for(game, now, group, answers) }
-    Choice { cards: group, tricks: split.of(now.side_to_play(game)) }
-  })
+  all = equivalent_groups(game, now.position)
+  var choices = List<Choice>()
+  for i, group in all {
+    invariant choices.size == i and every j in 0..i { choices[j].cards == all[j] }
+    invariant if is_exact {
+      every choice in choices { is_exact_choice(game, now, choice) }
+    }
+
+    card = if played is some(chosen) and has(group, chosen) { chosen } else { lowest(group) }
+    split = if card == played { ahead } else { answer_for(game, now, card, answers) }
+    choice = Choice { cards: group, tricks: split.of(now.side_to_play(game)) }
+    proof if is_exact { one_card_stands_for_all(game, now, choice, card) }
+    choices.push(choice)
+  }
+
+  prove choices.map(choice => choice.cards) == all
+  choices
 }
 
-fn answer_for(game: Game, now: Standing, group: Cards, answers: Answers) -> Split {
-  total = answers.get(question_after(game, now, group)) else panic("each question has an answer")
+fn answer_for(game: Game, now: Standing, card: Card, answers: Answers) -> Split {
+  proved require rulebook.is_valid(game, now.position), has(now.position.legal(game), card)
+  claim if are_exact(game, answers) { is_worth(game, now, card, result) } by {
+    sides_share_a_card(game, now, card)
+  }
+
+  total = answers.get(question_after(game, now, card)) else panic("each question has an answer")
   Split(:first, total, now.available())
 }
 
 fn split_before(game: Game, now: Standing, turn: Turn) -> Split {
-  Split(now.side_to_play(game), turn.guaranteed(), now.available())
+  proved require rulebook.is_valid(game, now.position)
+  claim if are_exact_choices(game, now, turn.choices) { is_exact_split(game, now, result) }
+
+  best = turn.guaranteed()
+  proof if are_exact_choices(game, now, turn.choices) {
+    best_choice_is_the_guarantee(game, now, turn.choices, best)
+  }
+
+  proof best_play.sides_share_the_tricks(game, now.position)
+  Split(now.side_to_play(game), best, now.available())
 }

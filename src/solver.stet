@@ -5,6 +5,7 @@
 // added to the table, so the search needs no locks. One that's paused begins again, and is quickly
 // back where it was, since all that it finished is in the table or the journal.
 import parallel
+import ./best_play
 import ./bound { Target }
 import ./bounds { Bounds }
 import ./game { Game, Hands, Position }
@@ -22,6 +23,16 @@ pub data Effort {
 
 // A position, and the tricks that the first side took before it.
 pub data Question { position: Position, taken: Int }
+
+pub spec fn Question.exact_total(self, game: Game) -> Int {
+  @taken + best_play.tricks(game, @position, :first)
+}
+
+// This is what `solve` is tested for, and all that the proof of a review has to suppose.
+pub spec fn are_exact(game: Game, questions: [Question], totals: [Int]) -> Bool {
+  totals.size == questions.size
+    and every i, question in questions { totals[i] == question.exact_total(game) }
+}
 
 // Returns the tricks that the first side takes in all, for each question. They're answered roughly
 // in order, and it's quickest if neighbors have much the same answer.
