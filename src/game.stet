@@ -44,16 +44,22 @@ pub data Game {
 
 // The top and bottom bit of each suit. A bit that no card uses counts as a suit of its own.
 pub data SuitEnds { tops: Cards, bottoms: Cards }
+  where has(tops, cards.max_cards - 1) and bottoms == (tops <<% 1) | 1
+
+// Whether some cards have, with each card, all the higher ones of its suit.
+pub inline fn SuitEnds.are_highest(self, some_cards: Cards) -> Bool {
+  ((some_cards & ~@tops) <<% 1) & ~some_cards == 0
+}
 
 pub fn Game.suit_ends(self) -> SuitEnds {
-  var ends = SuitEnds { tops: 0, bottoms: 0 }
+  var tops: Cards = 0, bottoms: Cards = 0
   for card, bits in @suit_of {
     suit = bits | only(card)
-    ends.tops |= only(cards.highest(suit))
-    ends.bottoms |= only(cards.lowest(suit))
+    tops |= only(cards.highest(suit))
+    bottoms |= only(cards.lowest(suit))
   }
 
-  ends
+  SuitEnds { tops, bottoms }
 }
 
 // Whether every card may always be played. With no trumps dealt, a duty about trumps binds nobody.

@@ -68,11 +68,15 @@ pub spec fn have_suits(game: Game, dealt: Cards) -> Bool {
   }
 }
 
-// The hands are the same size, and no card is in two of them.
-pub fn are_fair(hands: Hands) -> Bool {
+// No card is in two hands.
+pub fn are_apart(hands: Hands) -> Bool {
   hands[0] & hands[1] == 0
     and (hands[0] | hands[1]) & hands[2] == 0
     and (hands[0] | hands[1] | hands[2]) & hands[3] == 0
+}
+
+pub fn are_fair(hands: Hands) -> Bool {
+  are_apart(hands)
     and hands[0].count_ones() == hands[1].count_ones()
     and hands[0].count_ones() == hands[2].count_ones()
     and hands[0].count_ones() == hands[3].count_ones()
