@@ -1,8 +1,11 @@
 // The keys that bounds are filed under. Positions with the same key have the same leader, and the
 // same suit lengths in each hand.
+part proofs/keys
+
 import ./bound { Query, TricksLeft }
-import ./cards { Card, Cards, each_card, max_cards }
+import ./cards { Card, Cards, has, max_cards }
 import ./game { Game, Hands, Seat, live, max_hand, seat_count }
+import ./rulebook
 
 // The length of each suit in each hand, as the digits of one number. A digit's radix is one more
 // than the length that was dealt, so it's at most 2 to that length, and 64 cards fit in 64 bits.
@@ -26,7 +29,7 @@ pub inline fn Key.shard(self) -> Int { Int(@hash() >> (64 - shard_bits)) }
 pub inline fn Key.tricks_left(self) -> Int { Int(@turn) / seat_count }
 
 pub type Keys {
-  place_values: [[Shape; max_cards]; seat_count],
+  place_values: PlaceValues,
   spare_bits: u64,  // The high bits that no shape uses.
 
   // A deal with long suits has few shapes, with thousands of bounds for each. So they're divided
@@ -34,26 +37,123 @@ pub type Keys {
   dividers: [Cards; max_hand + 1],
 }
 
+pub spec fn Keys.shape_of(self, hands: Hands) -> Int { total_value(@place_values, hands) }
+
+// Each hand has no more of any suit than it was dealt.
+pub spec fn can_follow(game: Game, dealt: Hands, hands: Hands) -> Bool {
+  every seat in 0..4 {
+    every card in 0..64 {
+      if has(dealt[seat], card) {
+        length(game, hands[seat], card) <= length(game, dealt[seat], card)
+      }
+    }
+  }
+}
+
+// How many cards a hand has in the suit of some card.
+pub spec fn length(game: Game, hand: Cards, card: Card) -> Int {
+  (hand & game.suit_of[card]).count_ones()
+}
+
+// Among the hands that can follow, no two sets of suit lengths have the same shape.
+pub spec fn Keys.tell_apart(self, game: Game, dealt: Hands, one: Hands, other: Hands) -> Bool {
+  if not (can_follow(game, dealt, one) and can_follow(game, dealt, other)) { return true }
+  shape = @shape_of(one)
+  shape <= u64.max_value()
+    and u64(shape) & @spare_bits == 0
+    and (shape != @shape_of(other) or have_same_lengths(game, dealt, one, other))
+}
+
+// This is about the suits that each seat has in `dealt`.
+pub spec fn have_same_lengths(game: Game, dealt: Hands, one: Hands, other: Hands) -> Bool {
+  every seat in 0..4 {
+    every card in 0..64 {
+      if has(dealt[seat], card) {
+        length(game, one[seat], card) == length(game, other[seat], card)
+      }
+    }
+  }
+}
+
 // The keys are for positions that can follow from these hands.
 pub fn Keys.new(game: Game, dealt: Hands) -> Keys {
-  var place_values = [[Shape(0); max_cards]; seat_count]
-  var place: Shape = 1, radix: Shape = 1, largest: Shape = 0
-  for seat, hand in dealt {
-    game.each_suit(hand, (suit, _) => {
-      place *= radix
-      radix = Shape((hand & suit).count_ones() + 1)
-      largest += place * (radix - 1)
-      each_card(suit, card => { place_values[seat][card] = place })
-    })
+  claim if rulebook.have_suits(game, live(dealt)) {
+    every one: Hands {
+      every other: Hands { result.tell_apart(game, dealt, one, other) }
+    }
   }
 
+  Digits { place_values, largest } = digits_for(game, dealt)
   var dividers = [Cards(0); max_hand + 1]
   for tricks_left, edit top_cards in dividers {
     top_cards = dividing_cards(game, dealt, tricks_left)
   }
 
-  spare_bits = if largest.bit_width() == 64 { 0 } else { ~cards.below(largest.bit_width()) }
-  Keys { place_values, spare_bits, dividers }
+  Keys { place_values, spare_bits: bits_above(largest), dividers }
+}
+
+fn bits_above(largest: Shape) -> u64 {
+  claim every shape: Shape {
+    if shape <= largest { shape & result == 0 }
+  }
+
+  if largest.bit_width() == 64 { 0 } else { ~cards.below(largest.bit_width()) }
+}
+
+type PlaceValues = [[Shape; max_cards]; seat_count]
+
+// What each card adds to a shape in each hand, and the largest shape.
+data Digits { place_values: PlaceValues, largest: Shape }
+
+fn digits_for(game: Game, dealt: Hands) -> Digits {
+  spec has_suits = rulebook.have_suits(game, live(dealt))
+  claim if has_suits { result.count(game, dealt, dealt) }
+
+  var digits = Digits { place_values: [[0; max_cards]; seat_count], largest: 0 }
+  spec var done: Hands = [0, 0, 0, 0]
+  proof no_digits_yet(game, dealt, digits)
+  for seat, hand in dealt {
+    invariant every other in 0..4 {
+      done[other] == if other < seat { dealt[other] } else { 0 }
+    }
+
+    invariant if has_suits { digits.are_done(game, dealt, done) }
+
+    var left = hand
+    while left != 0 {
+      invariant is_all_but(dealt, seat, left, done)
+      invariant if has_suits {
+        digits.are_done(game, dealt, done) and is_new(game, done[seat], left)
+      }
+
+      card = cards.highest(left)
+      suit = game.suit_of[card]
+      spec before = digits
+      digits.add(seat, suit, (hand & suit).count_ones())
+      proof if has_suits {
+        one_more_digit(game, dealt, done, seat, left, card, before, digits)
+      }
+
+      spec done[seat] = done[seat] | (left & suit)
+      left &= ~suit
+    }
+  }
+
+  digits
+}
+
+// Gives a hand's suit the next digit, which goes up to `most`.
+fn Digits.add(edit self, seat: Seat, suit: Cards, most: Int) {
+  claim @follow(old self, seat, suit, most)
+
+  place = @largest + 1
+  @largest += place * Shape(most)
+  var values = copy @place_values[seat]
+  for card, edit value in values {
+    if has(suit, card) { value = place }
+  }
+
+  @place_values[seat] = values
 }
 
 // Returns some top cards that nearly every bound depends on, when this many tricks are left.
@@ -69,9 +169,19 @@ fn dividing_cards(game: Game, dealt: Hands, tricks_left: Int) -> Cards {
 }
 
 pub fn Keys.shape(self, hands: Hands) -> Shape {
+  claim result == @shape_of(hands)
+
   var shape: Shape = 0
   for seat, hand in hands {
-    each_card(hand, card => { shape += @place_values[seat][card] })
+    invariant shape
+      == range_list(0, seat).sum(each => value_below(@place_values[each], hands[each], 64))
+
+    spec before = shape
+    for card in 0..max_cards {
+      invariant shape == before + value_below(@place_values[seat], hand, card)
+
+      if has(hand, card) { shape += @place_values[seat][card] }
+    }
   }
 
   shape

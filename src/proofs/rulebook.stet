@@ -25,7 +25,7 @@ pub proof fn fewer_have_suits(game: Game, dealt: Cards, fewer: Cards) {
   unfold have_suits(game, fewer)
 }
 
-proof fn count_with_card(hand: Cards, table: Cards, card: Card) {
+pub proof fn count_with_card(hand: Cards, table: Cards, card: Card) {
   require not has(table, card)
   claim (table | only(card)).count_ones() == table.count_ones() + 1
   claim (hand & (table | only(card))).count_ones()
