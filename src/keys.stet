@@ -2,7 +2,7 @@
 // same suit lengths in each hand.
 part proofs/keys
 
-import ./bound { Query, TricksLeft }
+import ./bound { Query, Target, TricksLeft }
 import ./cards { Card, Cards, has, max_cards }
 import ./game { Game, Hands, Seat, live, max_hand, seat_count }
 import ./rulebook
@@ -11,7 +11,8 @@ import ./rulebook
 // than the length that was dealt, so it's at most 2 to that length, and 64 cards fit in 64 bits.
 pub type Shape = u64
 
-// `layout` is a shape, with a hash in its spare bits. `turn` has the leader and the tricks left.
+// `layout` is a shape, with a hash in its spare bits. `turn` has the leader and the tricks left,
+// and a flag for a loose search, whose bounds aren't true of the real game.
 pub data Key { layout: u64, turn: u16 }
 
 // This is 2^64 over the golden ratio, so a product's top bits depend on the whole of a number.
@@ -26,7 +27,9 @@ pub const shard_count = 1 << shard_bits
 
 pub inline fn Key.shard(self) -> Int { Int(@hash() >> (64 - shard_bits)) }
 
-pub inline fn Key.tricks_left(self) -> Int { Int(@turn) / seat_count }
+const loose_flag = 128
+
+pub inline fn Key.tricks_left(self) -> Int { Int(@turn) % loose_flag / seat_count }
 
 pub type Keys {
   place_values: PlaceValues,
@@ -198,9 +201,43 @@ pub inline fn Keys.key(
   shape: Shape,
   leader: Seat,
   tricks_left: TricksLeft,
+  is_loose: Bool,
 ) -> Key {
+  claim result.tricks_left() == tricks_left
+  claim if shape & @spare_bits == 0 { result.layout & ~@spare_bits == shape }
+
   top_cards = @dividers[tricks_left]
   holders = (query.odd & top_cards) ^ (query.late & top_cards).rotate_left(31)
   hash = (holders *% golden) ^ holders.mul_high(golden)
-  Key { layout: shape | (hash & @spare_bits), turn: u16(tricks_left * seat_count + leader) }
+  turn = tricks_left * seat_count + leader + loose_flag * Int(is_loose)
+  Key { layout: shape | (hash & @spare_bits), turn: u16(turn) }
+}
+
+// All that a key is made from.
+pub spec data Lookup {
+  hands: Hands,
+  target: Target,
+  leader: Seat,
+  tricks_left: TricksLeft,
+  is_loose: Bool,
+}
+
+// Two positions only share a key if they may share bounds. So no hash can mix up their suit
+// lengths, and what a loose search finds is never filed with what a real one looks for.
+pub proof fn keys_keep_positions_apart(game: Game, dealt: Hands, a: Lookup, b: Lookup) {
+  require rulebook.have_suits(game, live(dealt)),
+    can_follow(game, dealt, a.hands),
+    can_follow(game, dealt, b.hands)
+  claim if Keys.new(game, dealt) returns keys
+      and keys.shape(a.hands) returns one
+      and keys.shape(b.hands) returns other
+      and keys.key(Query(a.hands, a.target), one, a.leader, a.tricks_left, a.is_loose)
+        == keys.key(Query(b.hands, b.target), other, b.leader, b.tricks_left, b.is_loose) {
+    (a.leader, a.tricks_left, a.is_loose) == (b.leader, b.tricks_left, b.is_loose)
+      and have_same_lengths(game, dealt, a.hands, b.hands)
+  }
+
+  spec made = Keys.new(game, dealt)
+  prove made.tell_apart(game, dealt, a.hands, b.hands)
+    and made.tell_apart(game, dealt, b.hands, a.hands)
 }

@@ -20,13 +20,14 @@ test "different suit lengths have different shapes" {
   expect keys.shape_after(shapes[0xff], 1, 6) == shapes[0xbf]
 }
 
-test "another shape or leader has another key, and other low cards don't" {
+test "another shape, leader or kind of search has another key, and other low cards don't" {
   keys = two_suits()
   (query, shape) = (Query(dealt, 1), keys.shape(dealt))
-  key = keys.key(query, shape, 0, 2)
-  expect keys.key(Query([0x88, 0x12, 0x41, 0x24], 2), shape, 0, 2) == key
-  expect keys.key(query, shape, 1, 2) != key
-  expect keys.key(query, shape - 1, 0, 2) != key
+  key = keys.key(query, shape, 0, 2, false)
+  expect keys.key(Query([0x88, 0x12, 0x41, 0x24], 2), shape, 0, 2, false) == key
+  expect keys.key(query, shape, 1, 2, false) != key
+  expect keys.key(query, shape - 1, 0, 2, false) != key
+  expect keys.key(query, shape, 0, 2, true) != key
 }
 
 test "the most suits that a deal can have just fit in a shape" {

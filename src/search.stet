@@ -367,7 +367,7 @@ inline fn Searcher.between_tricks(
   mode: Mode,
 ) -> Answer {
   query = Query(goal.hands, goal.target)
-  key = @keys.key(query, shape, leader, goal.tricks_left)
+  key = @keys.key(query, shape, leader, goal.tricks_left, mode.is_loose)
   bounds.prefetch(key)
   @allowance -= 1
   if sure_tricks.settle(@game, @ends.tops, edit @trump_game, goal, leader) is some(sure) {
