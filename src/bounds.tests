@@ -1,3 +1,5 @@
+import ./blocks { largest_block }
+
 // One suit of 64 cards.
 const ends = SuitEnds { tops: 1 << 63, bottoms: 1 }
 

@@ -19,9 +19,17 @@ pub type Journal {
 
 pub fn Journal.new() -> Journal { Journal {} }
 
+pub spec fn Journal.holds(self, key: Key, bound: Bound) -> Bool {
+  any entry in @entries { entry.key() == key and entry.bound == bound }
+}
+
 inline fn chain_of(key: Key) -> Int { Int(key.hash() >> (64 - chain_bits)) }
 
 pub inline fn Journal.recall(self, ends: SuitEnds, key: Key, query: Query) -> Answer? {
+  claim if result is some(answer) {
+    any bound: Bound { @holds(key, bound) and bound.answer(ends, query) == answer }
+  }
+
   var number = @latest[chain_of(key)]
   while number != 0 {
     entry = @entries[number - 1]
@@ -33,6 +41,12 @@ pub inline fn Journal.recall(self, ends: SuitEnds, key: Key, query: Query) -> An
 }
 
 pub inline fn Journal.remember(edit self, key: Key, bound: Bound) {
+  claim every its_key: Key {
+    every each: Bound {
+      @holds(its_key, each) == ((old self).holds(its_key, each) or (its_key, each) == (key, bound))
+    }
+  }
+
   @by_shard[key.shard()].push(u32(@entries.size))
   @entries.push(Entry {
     layout: key.layout,
@@ -45,6 +59,8 @@ pub inline fn Journal.remember(edit self, key: Key, bound: Bound) {
 }
 
 pub fn Journal.clear(edit self) {
+  claim @entries.is_empty()
+
   @entries.clear()
   @latest.fill(0)
   for edit indexes in @by_shard { indexes.clear() }
