@@ -1,7 +1,7 @@
 import random
-import ./cards { lowest }
+import /check/plain { Plain }
+import ./cards
 import ./deal
-import ./game { Seat }
 import ./model { Minimax, Sample }
 
 fn solved(text: Str) -> Int {
@@ -60,33 +60,6 @@ test "every card's tricks are the model's" (seed: Int, hand_size: SmallHand) {
   compare_with_model(seed, hand_size)
 }
 
-// The search with nothing clever in it: no merging, no closing up, and only exact positions are
-// remembered. It reaches deals that are too large for the model, where bounds are shared far more.
-data Plain { game: Game, known: Map<(Hands, Seat, Int), Bool> = Map() }
-
-fn Plain.reaches(edit self, position: Position, target: Int) -> Bool {
-  if target <= 0 or target > position.tricks_left() { return target <= 0 }
-  if position.trick.table != 0 { return @try_every_card(position, target) }
-  key = (position.hands, position.trick.turn, target)
-  if @known.get(key) is some(is_reached) { return is_reached }
-  is_reached = @try_every_card(position, target)
-  @known[key] = is_reached
-  is_reached
-}
-
-fn Plain.try_every_card(edit self, position: Position, target: Int) -> Bool {
-  wants = @game.sides[position.trick.turn] == :first
-  var untried = position.legal(@game)
-  while untried != 0 {
-    var next = copy position
-    is_won = next.play(@game, lowest(untried)) is some(seat) and @game.sides[seat] == :first
-    if @reaches(next, target - Int(is_won)) == wants { return wants }
-    untried &= untried - 1
-  }
-
-  not wants
-}
-
 // Plays a random deal to its end, and checks every legal card of its last few tricks.
 fn compare_with_plain(seed: Int, hand_size: Int, last_tricks: Int, effort: Effort) {
   play_against_plain(Sample.random(seed, hand_size), seed, last_tricks, effort)
@@ -108,7 +81,7 @@ fn play_against_plain(sample: Sample, seed: Int, last_tricks: Int, effort: Effor
     position = successors[rng.below(successors.size)]
   }
 
-  var plain = Plain { game: given.game }
+  var plain = Plain.new(given.game)
   for i, total in solve(given.game, given.start.hands, questions, effort) {
     Question { position: next, taken } = questions[i]
     expect plain.reaches(next, total - taken) and not plain.reaches(next, total - taken + 1)

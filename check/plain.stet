@@ -1,0 +1,132 @@
+// The search with nothing clever in it, for tests to compare with. It closes up no ranks, counts no
+// sure tricks and only remembers exact positions, so it can be proved exact.
+import /src/best_play { tricks, tricks_by }
+import /src/cards { Card, Cards, has, highest, lowest }
+import /src/game { Game, Hands, Position, Seat, Trick, live }
+import /src/groups { are_equivalent }
+import /src/rulebook { is_valid }
+import /src/symmetry
+
+// What's known of the first side's tricks from a position between tricks.
+data Known { at_least: Int, at_most: Int }
+
+pub type Plain { pub readonly game: Game, known: Map<(Hands, Seat), Known> = Map() }
+  claim every key, range in @known {
+    position = Position { hands: key.0, trick: Trick.new(key.1) }
+    if is_valid(@game, position) {
+      range.at_least <= tricks(@game, position, :first) <= range.at_most
+    }
+  }
+
+pub fn Plain.new(game: Game) -> Plain {
+  claim result.game == game
+
+  Plain { game }
+}
+
+// Returns whether the first side can take `target` of the tricks that are left.
+pub fn Plain.reaches(edit self, position: Position, target: Int) -> Bool {
+  claim @game == old @game
+  claim if is_valid(@game, position) { result == (tricks(@game, position, :first) >= target) }
+
+  proof if is_valid(@game, position) { best_play.sides_share_the_tricks(@game, position) }
+  if target <= 0 or target > position.tricks_left() { return target <= 0 }
+  if position.trick != Trick.new(position.trick.turn) { return @try_every_card(position, target) }
+  key = (position.hands, position.trick.turn)
+  var known = @known.get(key) else Known { at_least: 0, at_most: position.tricks_left() }
+  if target <= known.at_least or target > known.at_most { return target <= known.at_least }
+  is_reached = @try_every_card(position, target)
+  if is_reached { known.at_least = target } else { known.at_most = target - 1 }
+  @known[key] = known
+  is_reached
+}
+
+fn Plain.try_every_card(edit self, position: Position, target: Int) -> Bool {
+  require position.tricks_left() > 0
+  spec is_real = is_valid(old @game, position)
+  claim @game == old @game
+  claim if is_real { result == (tricks(@game, position, :first) >= target) }
+
+  wants = @game.sides[position.trick.turn] == :first
+  legal = position.legal(@game)
+  proof best_play.is_best_choice(@game, position, :first)
+  proof if is_real { best_play.has_a_card(@game, position) }
+  var untried = legal
+  while untried != 0 {
+    invariant @game == old @game and untried & ~legal == 0
+    invariant if is_real {
+      every card in 0..64 {
+        if has(legal & ~untried, card) {
+          (tricks_by(@game, position, :first, card) >= target) != wants
+        }
+      }
+    }
+
+    card = likeliest(@game, position, untried)
+    proof if is_real { best_play.legal_play(@game, position, card) }
+    var next = copy position
+    is_won = next.play(@game, card) is some(seat) and @game.sides[seat] == :first
+    if @reaches(next, target - Int(is_won)) == wants { return wants }
+    untried &= ~group_of(@game, position, card)
+  }
+
+  not wants
+}
+
+// Any order would do. This takes a trick cheaply, or else leads high and discards low.
+fn likeliest(game: Game, position: Position, options: Cards) -> Card {
+  require options != 0
+  claim has(options, result)
+
+  trick = position.trick
+  if trick.table == 0 { return highest(options) }
+  is_losing = game.sides[trick.winner] != game.sides[trick.turn]
+  wanted = if is_losing { options & trick.beaters } else { 0 }
+  lowest(
+    if wanted != 0 {
+      wanted
+    } else if options & ~game.trumps != 0 {
+      options & ~game.trumps
+    } else {
+      options
+    }
+  )
+}
+
+// Returns a legal card and those that are equivalent to it.
+fn group_of(game: Game, position: Position, card: Card) -> Cards {
+  claim if is_valid(game, position) and has(position.legal(game), card) {
+    every other in 0..64 {
+      if has(result & position.legal(game), other) {
+        tricks_by(game, position, :first, other) == tricks_by(game, position, :first, card)
+      }
+    }
+  }
+
+  hand = position.hands[position.trick.turn]
+  others = live(position.hands) & ~hand
+  under = others & cards.below(card)
+  bottom = if under == 0 { 0 } else { highest(under) + 1 }
+  group = cards.equivalents(bottom, hand & game.suit_of[card], others)
+  proof if is_valid(game, position) and has(position.legal(game), card) {
+    groups.others_are_in_the_way(game, position)
+    rulebook.suit_of_card(game, live(position.hands), card)
+    prove every other in 0..64 {
+      if has(under, other) { other < bottom }
+    }
+
+    prove every other in 0..64 {
+      if has(group, other) { are_equivalent(game, position, card, other) }
+    }
+
+    prove every other in 0..64 {
+      if has(group & position.legal(game), other) {
+        tricks_by(game, position, :first, other) == tricks_by(game, position, :first, card)
+      }
+    } by {
+      symmetry.equivalent_cards_take_the_same(game, position, card, other, :first)
+    }
+  }
+
+  group
+}
