@@ -25,7 +25,7 @@ import ./trump_game { TrumpGame }
 const order_all_from = 5
 
 // It doesn't pay to begin a loose search with fewer tricks left.
-const pass_from = 5
+pub const usually_pass_from = 5
 
 // How many leads and other cards the side that can't pass tries in a loose search.
 const loose_leads = 3
@@ -68,7 +68,12 @@ data Hints {
 }
 
 // The searcher is for positions that can follow from these hands.
-pub fn Searcher.new(game: Game, dealt: Hands, take policy: Policy) -> Searcher {
+pub fn Searcher.new(
+  game: Game,
+  dealt: Hands,
+  take policy: Policy,
+  pass_from: Int = usually_pass_from,
+) -> Searcher {
   card_count = live(dealt).count_ones()
   Searcher {
     game,

@@ -19,6 +19,9 @@ pub data Effort {
   workers: Int = 1,
   shift: Int = 6000,           // How many positions each worker looks at in a round, at least.
   capacity: Int = 16_000_000,  // How many bounds the table has when it forgets the cheapest.
+
+  // With fewer tricks left, nobody tries passing. Tests lower it, to reach that in small deals.
+  pass_from: Int = search.usually_pass_from,
 } where workers >= 1
 
 // A position, and the tricks that the first side took before it.
@@ -43,9 +46,8 @@ pub fn solve(game: Game, dealt: Hands, questions: [Question], effort: Effort) ->
   }
 
   var ranges = questions.map(question => Range(question.taken, question.position.tricks_left()))
-  policy = Policy.for_game(game)
   var bounds = Bounds.new(effort.capacity)
-  var workers: List<Worker> = [Worker { number: 0, searcher: Searcher.new(game, dealt, policy) }]
+  var workers: List<Worker> = [Worker(0, game, dealt, effort)]
   spec first = ranges
   loop {
     invariant are_within(ranges, first)
@@ -64,9 +66,7 @@ pub fn solve(game: Game, dealt: Hands, questions: [Question], effort: Effort) ->
     bounds.absorb(journals)
 
     // A small deal is over before any thread has had to start.
-    while workers.size < effort.workers {
-      workers.push(Worker { number: workers.size, searcher: Searcher.new(game, dealt, policy) })
-    }
+    while workers.size < effort.workers { workers.push(Worker(workers.size, game, dealt, effort)) }
   }
 }
 
@@ -95,6 +95,10 @@ type Worker {
   ranges: List<Range> = [],
   jobs: List<Job> = [],
   unfinished: Job? = none,
+}
+
+fn Worker.new(number: Int, game: Game, dealt: Hands, effort: Effort) -> Worker {
+  Worker { number, searcher: Searcher.new(game, dealt, Policy.for_game(game), effort.pass_from) }
 }
 
 // Each worker keeps the question that it has begun, and then has a share of the others. In case it

@@ -1,0 +1,69 @@
+// Compares the solver's answers with the plain search's, on a random deal.
+import random { Rng }
+import /src/cards { Cards }
+import /src/game { Follow, Game, Hands, Position, Trick, live, seat_count }
+import /src/solver { Effort, Question }
+import ./deals
+import ./plain { Plain }
+
+// One to five workers, in rounds that are often so short that every search is paused many times.
+// The table may keep filling up, and players often try passing far later than it pays to.
+fn any_effort(edit rng: Rng) -> Effort {
+  Effort {
+    workers: rng.between(1, 5),
+    shift: [1, 30, 8000][rng.below(3)],
+    capacity: if rng.chance(0.1) { 300 } else { Effort {}.capacity },
+    pass_from: [2, 2, 3, Effort {}.pass_from][rng.below(4)],
+  }
+}
+
+// Returns what's wrong with the first answer that differs.
+//
+// It asks about every legal card in a random play of the deal, and of `twins` others that only
+// differ in their lower cards. They all share one table, so a bound that leaves out a card which
+// matters, or one from a loose search, soon answers a position that it's false of.
+pub fn find_wrong_answer(seed: Int, follow: Follow, hand_size: Int, twins: Int) -> Text? {
+  var rng = random.new(seed)
+  (rules, sides) = (deals.any_rules(follow, edit rng), deals.any_sides(edit rng))
+  (game, dealt) = deals.any_deal(rules, sides, [hand_size; seat_count], edit rng)
+  var questions = List<Question>(), hands = copy dealt
+  trick = Trick.new(rng.below(seat_count))
+  for _ in 0..=twins {
+    ask_through_a_play(game, Position { hands, trick }, edit rng, edit questions)
+    hands = deals.redealt(game, dealt, some_high_cards(game, dealt, edit rng), edit rng)
+  }
+
+  var plain = Plain.new(game)
+  for i, total in solver.solve(game, dealt, questions, any_effort(edit rng)) {
+    Question { position, taken } = questions[i]
+    if not plain.reaches(position, total - taken) or plain.reaches(position, total - taken + 1) {
+      return "the first side doesn't take just {total - taken} in {position}, in {game}"
+    }
+  }
+
+  none
+}
+
+fn ask_through_a_play(game: Game, start: Position, edit rng: Rng, edit questions: List<Question>) {
+  var position = copy start
+  while position.tricks_left() > 0 {
+    cards.each_card(position.legal(game), card => {
+      var next = copy position
+      _ = next.play(game, card)
+
+      // The tricks taken are made up, to vary the solver's guesses.
+      questions.push(Question { position: next, taken: rng.below(2) })
+    })
+
+    _ = position.play(game, deals.any_card(position.legal(game), edit rng))
+  }
+}
+
+fn some_high_cards(game: Game, hands: Hands, edit rng: Rng) -> Cards {
+  var high: Cards = 0
+  game.each_suit(live(hands), (suit, _) => {
+    high |= game.at_or_above(deals.any_card(live(hands) & suit, edit rng))
+  })
+
+  high
+}

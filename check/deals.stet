@@ -1,0 +1,81 @@
+// Random games and deals, for comparing the search with the plain one.
+import random { Rng }
+import /src/cards { Cards, each_card, max_cards, only }
+import /src/game { Beat, Follow, Game, Hands, Rules, Side, Void, live, seat_count }
+
+// Half of these have no duty to trump or to beat, since that's where most shortcuts apply.
+pub fn any_rules(follow: Follow, edit rng: Rng) -> Rules {
+  if rng.chance(0.5) { return Rules { follow } }
+  Rules { follow, void: Void.all[rng.below(2)], beat: Beat.all[rng.below(3)] }
+}
+
+pub fn any_sides(edit rng: Rng) -> [Side; seat_count] {
+  seconds = if rng.chance(0.5) { [0b1010, 0b0101][rng.below(2)] } else { rng.between(1, 14) }
+  var sides = [Side.first; seat_count]
+  for seat, edit side in sides {
+    if (seconds >> seat) & 1 == 1 { side = :second }
+  }
+
+  sides
+}
+
+// Deals hands of these sizes from one to five suits of uneven length. The ranks are closed up, and
+// a suit often has unused bits at its bottom, as it does later in a deal.
+pub fn any_deal(
+  rules: Rules,
+  sides: [Side; seat_count],
+  sizes: [Int; seat_count],
+  edit rng: Rng,
+) -> (Game, Hands) {
+  var seats = List<Int>()
+  for seat, size in sizes { seats.grow_by(size, seat) }
+  rng.shuffle(edit seats)
+  var lengths = List.filled(rng.between(1, 5), 0)
+  for _ in seats { lengths[rng.below(lengths.size)] += 1 }
+
+  var hands = [Cards(0); seat_count], suit_of = [Cards(0); max_cards]
+  var suits = List<Cards>(), bottom = 0
+  for length in lengths {
+    unused = min(rng.below(3), max_cards - bottom - seats.size)
+    var suit: Cards = 0
+    for card in bottom..bottom + unused + length {
+      suit |= only(card)
+      if card >= bottom + unused {
+        hands[seats.pop() else panic("a card has a seat")] |= only(card)
+      }
+    }
+
+    suit_of[bottom..bottom + unused + length].fill(suit)
+    suits.push(suit)
+    bottom += unused + length
+  }
+
+  trumps = if rng.chance(0.7) { suits[rng.below(suits.size)] } else { 0 }
+  (Game { rules, sides, suit_of, trumps }, hands)
+}
+
+// Deals again all but the cards that are kept, so that each hand has the same suit lengths.
+pub fn redealt(game: Game, hands: Hands, kept: Cards, edit rng: Rng) -> Hands {
+  var again = copy hands
+  game.each_suit(live(hands), (suit, _) => {
+    loose = live(hands) & suit & ~kept
+    var seats = List<Int>()
+    for seat, edit hand in again {
+      seats.grow_by((hand & loose).count_ones(), seat)
+      hand &= ~loose
+    }
+
+    rng.shuffle(edit seats)
+    each_card(loose, card => {
+      again[seats.pop() else panic("a card has a seat")] |= only(card)
+    })
+  })
+
+  again
+}
+
+pub fn any_card(options: Cards, edit rng: Rng) -> cards.Card {
+  var left = options
+  for _ in 0..rng.below(options.count_ones()) { left &= left - 1 }
+  cards.lowest(left)
+}
