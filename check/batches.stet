@@ -1,16 +1,25 @@
 // Runs the comparisons on many deals, for the scripts.
 import /src/game { Follow }
 import ./answers
+import ./counts
 
-pub data Batch { follow: Follow, hand_size: Int, deals: Int, twins: Int }
+// How many deals of some kind are solved whole, each with some twins, and how many only have their
+// sure tricks counted.
+pub data Batch { follow: Follow, hand_size: Int, solved: Int, twins: Int, counted: Int }
 
-// Prints each failure with what it takes to repeat it, and returns the exit code.
+// Prints each failure with the call that repeats it, and returns the exit code.
 pub fn run(batches: [Batch]) -> u8 {
   var exit_code: u8 = 0
-  for Batch { follow, hand_size, deals, twins } in batches {
-    for seed in 0..deals {
+  for Batch { follow, hand_size, solved, twins, counted } in batches {
+    for seed in 0..solved {
       wrong = answers.find_wrong_answer(seed, follow, hand_size, twins) else continue
       Console.print("find_wrong_answer({seed}, :{follow.name}, {hand_size}, {twins}): {wrong}")
+      exit_code = 1
+    }
+
+    for seed in 0..counted {
+      wrong = counts.find_wrong_count(seed, follow, hand_size) else continue
+      Console.print("find_wrong_count({seed}, :{follow.name}, {hand_size}): {wrong}")
       exit_code = 1
     }
   }

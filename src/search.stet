@@ -88,7 +88,7 @@ pub fn Searcher.new(
 
 // A player who passes escapes any duty to trump or to beat. That helps them so much that the loose
 // search then proves little, and only wastes time.
-fn is_passing_useful(game: Game) -> Bool {
+pub fn is_passing_useful(game: Game) -> Bool {
   game.has_no_duties() or game.rules.is_trumping_optional()
 }
 
