@@ -1,7 +1,8 @@
 // Compares the solver's answers with the plain search's, on a random deal.
 import random { Rng }
 import /src/cards { Cards }
-import /src/game { Follow, Game, Hands, Position, Trick, live, seat_count }
+import /src/game { Follow, Game, Hands, Position, live, seat_count }
+import /src/rulebook { is_valid }
 import /src/solver { Effort, Question }
 import ./deals
 import ./plain { Plain }
@@ -27,9 +28,9 @@ pub fn find_wrong_answer(seed: Int, follow: Follow, hand_size: Int, twins: Int) 
   (rules, sides) = (deals.any_rules(follow, edit rng), deals.any_sides(edit rng))
   (game, dealt) = deals.any_deal(rules, sides, [hand_size; seat_count], edit rng)
   var questions = List<Question>(), hands = copy dealt
-  trick = Trick.new(rng.below(seat_count))
+  leader = rng.below(seat_count)
   for _ in 0..=twins {
-    ask_through_a_play(game, Position { hands, trick }, edit rng, edit questions)
+    ask_through_a_play(game, deals.start(game, hands, leader), edit rng, edit questions)
     hands = deals.redealt(game, dealt, some_high_cards(game, dealt, edit rng), edit rng)
   }
 
@@ -45,18 +46,37 @@ pub fn find_wrong_answer(seed: Int, follow: Follow, hand_size: Int, twins: Int) 
 }
 
 fn ask_through_a_play(game: Game, start: Position, edit rng: Rng, edit questions: List<Question>) {
+  proved require is_valid(game, start), are_valid(game, questions)
+  claim are_valid(game, questions)
+
   var position = copy start
   while position.tricks_left() > 0 {
-    cards.each_card(position.legal(game), card => {
-      var next = copy position
-      _ = next.play(game, card)
+    invariant is_valid(game, position) and are_valid(game, questions)
+
+    for card in 0..cards.max_cards {
+      invariant are_valid(game, questions)
+
+      if not cards.has(position.legal(game), card) { continue }
 
       // The tricks taken are made up, to vary the solver's guesses.
-      questions.push(Question { position: next, taken: rng.below(2) })
-    })
+      questions.push(Question { position: after(game, position, card), taken: rng.below(2) })
+    }
 
-    _ = position.play(game, deals.any_card(position.legal(game), edit rng))
+    position = after(game, position, deals.any_card(position.legal(game), edit rng))
   }
+}
+
+spec fn are_valid(game: Game, questions: [Question]) -> Bool {
+  every question in questions { is_valid(game, question.position) }
+}
+
+fn after(game: Game, position: Position, card: cards.Card) -> Position {
+  proved require is_valid(game, position), cards.has(position.legal(game), card)
+  claim is_valid(game, result) by { rulebook.play_stays_valid(game, position, card) }
+
+  var next = copy position
+  _ = next.play(game, card)
+  next
 }
 
 fn some_high_cards(game: Game, hands: Hands, edit rng: Rng) -> Cards {

@@ -2,7 +2,7 @@
 import random { Rng }
 import /src/bound { Goal }
 import /src/cards
-import /src/game { Follow, Hands, Position, Side, Trick, seat_count }
+import /src/game { Follow, Hands, Side, seat_count }
 import /src/search
 import /src/sure_tricks
 import /src/trump_game { TrumpGame }
@@ -42,7 +42,7 @@ pub fn find_wrong_count(seed: Int, follow: Follow, tricks_left: Int) -> Text? {
       if passer == if answer.is_reached { Side.first } else { Side.second } { continue }
       for _ in 0..twins {
         twin = deals.redealt(game, hands, answer.relevant, edit rng)
-        position = Position { hands: cut_to(tricks_left, twin, edit rng), trick: Trick.new(leader) }
+        position = deals.start(game, cut_to(tricks_left, twin, edit rng), leader)
         if plain.reaches(position, target) != answer.is_reached {
           return "{answer} for {goal} is false of {position}, in {game}"
         }

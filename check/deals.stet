@@ -1,7 +1,10 @@
 // Random games and deals, for comparing the search with the plain one.
 import random { Rng }
 import /src/cards { Cards, each_card, max_cards, only }
-import /src/game { Beat, Follow, Game, Hands, Rules, Side, Void, live, seat_count }
+import /src/game {
+  Beat, Follow, Game, Hands, Position, Rules, Seat, Side, Trick, Void, live, seat_count,
+}
+import /src/rulebook
 
 // Half of these have no duty to trump or to beat, since that's where most shortcuts apply.
 pub fn any_rules(follow: Follow, edit rng: Rng) -> Rules {
@@ -74,8 +77,23 @@ pub fn redealt(game: Game, hands: Hands, kept: Cards, edit rng: Rng) -> Hands {
   again
 }
 
+// Returns the position as a trick begins with these hands.
+pub fn start(game: Game, hands: Hands, leader: Seat) -> Position {
+  claim rulebook.is_valid(game, result)
+
+  if not rulebook.is_dealt(game, hands) { panic("the hands weren't fairly dealt") }
+  Position { hands, trick: Trick.new(leader) }
+}
+
 pub fn any_card(options: Cards, edit rng: Rng) -> cards.Card {
+  claim cards.has(options, result)
+
   var left = options
-  for _ in 0..rng.below(options.count_ones()) { left &= left - 1 }
+  for _ in 0..rng.below(options.count_ones()) {
+    invariant left & ~options == 0
+
+    left &= left - 1
+  }
+
   cards.lowest(left)
 }

@@ -26,12 +26,12 @@ pub fn Plain.new(game: Game) -> Plain {
 
 // Returns whether the first side can take `target` of the tricks that are left.
 pub fn Plain.reaches(edit self, position: Position, target: Int) -> Bool {
-  claim @game == old @game
-  claim if is_valid(@game, position) { result == (tricks(@game, position, :first) >= target) }
+  proved require is_valid(@game, position)
+  claim @game == old @game and result == (tricks(@game, position, :first) >= target)
 
-  proof if is_valid(@game, position) { best_play.sides_share_the_tricks(@game, position) }
+  proof best_play.sides_share_the_tricks(@game, position)
   if target <= 0 or target > position.tricks_left() { return target <= 0 }
-  if position.trick != Trick.new(position.trick.turn) { return @try_every_card(position, target) }
+  if position.trick.table != 0 { return @try_every_card(position, target) }
   key = (position.hands, position.trick.turn)
   var known = @known.get(key) else Known { at_least: 0, at_most: position.tricks_left() }
   if target <= known.at_least or target > known.at_most { return target <= known.at_least }
@@ -42,32 +42,30 @@ pub fn Plain.reaches(edit self, position: Position, target: Int) -> Bool {
 }
 
 fn Plain.try_every_card(edit self, position: Position, target: Int) -> Bool {
-  require position.tricks_left() > 0
-  spec is_real = is_valid(old @game, position)
-  claim @game == old @game
-  claim if is_real { result == (tricks(@game, position, :first) >= target) }
+  proved require is_valid(@game, position), position.tricks_left() > 0
+  claim @game == old @game and result == (tricks(@game, position, :first) >= target)
 
   wants = @game.sides[position.trick.turn] == :first
   legal = position.legal(@game)
   proof best_play.is_best_choice(@game, position, :first)
-  proof if is_real { best_play.has_a_card(@game, position) }
+  proof best_play.has_a_card(@game, position)
   var untried = legal
   while untried != 0 {
     invariant @game == old @game and untried & ~legal == 0
-    invariant if is_real {
-      every card in 0..64 {
-        if has(legal & ~untried, card) {
-          (tricks_by(@game, position, :first, card) >= target) != wants
-        }
+    invariant every card in 0..64 {
+      if has(legal & ~untried, card) {
+        (tricks_by(@game, position, :first, card) >= target) != wants
       }
     }
 
-    card = likeliest(@game, position, untried)
-    proof if is_real { best_play.legal_play(@game, position, card) }
+    group = group_of(@game, position, likeliest(@game, position, untried))
+    card = lowest(group)
+    prove has(group, card)
+    proof best_play.legal_play(@game, position, card)
     var next = copy position
     is_won = next.play(@game, card) is some(seat) and @game.sides[seat] == :first
     if @reaches(next, target - Int(is_won)) == wants { return wants }
-    untried &= ~group_of(@game, position, card)
+    untried &= ~group
   }
 
   not wants
@@ -93,22 +91,21 @@ fn likeliest(game: Game, position: Position, options: Cards) -> Card {
   )
 }
 
-// Returns a legal card and those that are equivalent to it.
+// Returns the legal cards that are equivalent to this one.
 fn group_of(game: Game, position: Position, card: Card) -> Cards {
-  claim if is_valid(game, position) and has(position.legal(game), card) {
-    every other in 0..64 {
-      if has(result & position.legal(game), other) {
-        tricks_by(game, position, :first, other) == tricks_by(game, position, :first, card)
-      }
+  proved require is_valid(game, position), has(position.legal(game), card)
+  claim every other in 0..64 {
+    if has(result, other) {
+      has(position.legal(game), other)
+        and tricks_by(game, position, :first, other) == tricks_by(game, position, :first, card)
     }
   }
 
-  hand = position.hands[position.trick.turn]
-  others = live(position.hands) & ~hand
+  others = live(position.hands) & ~position.hands[position.trick.turn]
   under = others & cards.below(card)
   bottom = if under == 0 { 0 } else { highest(under) + 1 }
-  group = cards.equivalents(bottom, hand & game.suit_of[card], others)
-  proof if is_valid(game, position) and has(position.legal(game), card) {
+  group = cards.equivalents(bottom, position.legal(game) & game.suit_of[card], others)
+  proof {
     groups.others_are_in_the_way(game, position)
     rulebook.suit_of_card(game, live(position.hands), card)
     prove every other in 0..64 {
@@ -120,7 +117,7 @@ fn group_of(game: Game, position: Position, card: Card) -> Cards {
     }
 
     prove every other in 0..64 {
-      if has(group & position.legal(game), other) {
+      if has(group, other) {
         tricks_by(game, position, :first, other) == tricks_by(game, position, :first, card)
       }
     } by {
