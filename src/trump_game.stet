@@ -3,7 +3,7 @@
 //
 // It solves a much smaller game, which is no better for that side than the real one. Only the
 // trumps have ranks. If a trick has no trump, the opponents choose who takes it.
-import ./cards { Cards }
+import ./cards { Card, Cards }
 import ./game { Game, Hands, Seat, Side, live, seat_count }
 import ./keys
 
@@ -28,12 +28,21 @@ inline fn holding(holdings: Holdings, seat: Seat) -> Cards {
 // Takes out some ranks, and moves the higher ones down.
 inline fn without(holdings: Holdings, ranks: Cards) -> Holdings {
   var rest = holdings
-  cards.each_card(ranks, rank => {
-    lower = cards.below(rank) * every_seat
-    rest = (rest & lower) | ((rest & ~lower & ~(every_seat << rank)) >> 1)
-  })
-
+  cards.each_card(ranks, rank => { rest = without_rank(rest, rank) })
   rest
+}
+
+inline fn without_rank(holdings: Holdings, rank: Card) -> Holdings {
+  // Each seat keeps its other trumps in order, and gets none of its neighbor's.
+  claim if rank < most_trumps and holdings >> (most_trumps * seat_count) == 0 {
+    result >> (most_trumps * seat_count) == 0 and every seat in 0..4 {
+      held = holding(holdings, seat)
+      holding(result, seat) == (held & cards.below(rank)) | ((held & cards.above(rank)) >> 1)
+    }
+  } by bits
+
+  lower = cards.below(rank) * every_seat
+  (holdings & lower) | ((holdings & ~lower & ~(every_seat << rank)) >> 1)
 }
 
 // Whether `side` can take `needed` of the tricks that are left. If the opponents have passed in a
@@ -43,6 +52,19 @@ data Puzzle { holdings: Holdings, tricks_left: Int, side: Side, needed: Int, is_
 inline fn Puzzle.key(self, leader: Seat) -> u64 {
   details = ((@tricks_left * 32 + @needed) * seat_count + leader) * 2 + Int(@side == :first)
   (@holdings << 15) | (u64(details) << 2) | (u64(@is_loose) << 1)
+}
+
+// The cache can't take one puzzle for another or for an empty entry, and its answer bit is free.
+pub proof fn keys_tell_puzzles_apart(one: Puzzle, leader: Seat, other: Puzzle, other_leader: Seat) {
+  require one.is_in_range(), other.is_in_range()
+  claim one.key(leader) & 1 == 0 and one.key(leader) != 0
+  claim if one.key(leader) == other.key(other_leader) { one == other and leader == other_leader }
+}
+
+spec fn Puzzle.is_in_range(self) -> Bool {
+  @holdings >> (most_trumps * seat_count) == 0
+    and 0 <= @tricks_left <= game.max_hand
+    and 1 <= @needed <= game.max_hand
 }
 
 // The ranks of the trumps on the table, and who has played the highest of them.

@@ -1,3 +1,5 @@
+import random
+import /check/plain { Plain }
 import ./deal
 import ./model { Minimax, Sample }
 
@@ -38,4 +40,43 @@ test "no side is promised more than the model gives it" (seed: Int, size: SmallH
   tricks = minimax.outcome(sample.start())
   expect promised(sample.file(), :first) <= tricks[0]
   expect promised(sample.file(), :second) <= tricks[1]
+}
+
+// The other cards are one run in each hand, which lets the plain search reach ten tricks.
+fn mostly_runs(seed: Int, size: Int, trump_count: Int, follow: Text) -> Sample {
+  var rng = random.new(seed), hands = List.filled(4, List<model.Card>())
+  for rank in 0..trump_count {
+    seat = rng.choice([0, 1, 2, 3].filter(seat => hands[seat].size < size)) else panic("no room")
+    hands[seat].push(model.Card { suit: 0, rank })
+  }
+
+  var order = [0, 1, 2, 3]
+  rng.shuffle(edit order)
+  for seat, edit hand in hands {
+    while hand.size < size {
+      hand.push(model.Card { suit: 1, rank: 16 * order[seat] + hand.size })
+    }
+  }
+
+  Sample {
+    ..Sample.random(seed, 1),
+    suit_count: 2,
+    hands,
+    trump: 0,
+    follow,
+    void: "any-card",
+    beat: "optional",
+  }
+}
+
+test "nor more than the plain search, with as many trumps as the small game takes" {
+  set_time_limit(120s)
+  (size, trump_count, follow) =
+    each((10, most_trumps, "any-card"), (7, most_followed, "suit-or-trump"))
+  text = mostly_runs(each(0..40), size, trump_count, follow).file()
+  given = deal.parse(text)
+  (first, second) = (promised(text, :first), promised(text, :second))
+  var plain = Plain.new(given.game)
+  expect first + second > 0
+  expect plain.reaches(given.start, first) and not plain.reaches(given.start, size - second + 1)
 }
