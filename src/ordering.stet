@@ -22,8 +22,17 @@ pub type Scores = [i16; max_cards]
 
 // Visits some cards with a function that scores one, and returns the best. The lower wins a tie.
 inline fn best_by(options: Cards, score: fn(Card) -> i16) -> Card {
+  claim if options != 0 { has(options, result) }
+
   var left = options, best = Int.min_value()
   while left != 0 {
+    invariant left & ~options == 0
+    invariant if best == Int.min_value() {
+      left == options
+    } else {
+      has(options, top_card - (best & top_card))
+    }
+
     card = lowest(left)
     best = max(best, Int(score(card)) * max_cards + top_card - card)
     left &= left - 1
@@ -34,6 +43,8 @@ inline fn best_by(options: Cards, score: fn(Card) -> i16) -> Card {
 
 // Most searches stop after the first card, so the rest aren't sorted.
 pub inline fn best_of(scores: Scores, options: Cards) -> Card {
+  claim if options != 0 { has(options, result) }
+
   best_by(options, card => scores[card])
 }
 
@@ -48,6 +59,8 @@ pub inline fn score_leads(
   good_lead: Cards,
   edit scores: Scores,
 ) -> Card {
+  claim if options != 0 { has(options, result) }
+
   if goal.tricks_left >= networks_from {
     return ask_for_lead(game, ends, policy, goal, leader, options, good_lead, edit scores)
   }
@@ -68,6 +81,8 @@ simd fn ask_for_lead(
   good_lead: Cards,
   edit scores: Scores,
 ) -> Card {
+  claim if options != 0 { has(options, result) }
+
   view = View.new(game, goal, leader, 0)
   var shared = policy.leads.start()
   features.of_leader(game, ends, view, feature => policy.leads.add(edit shared, feature))
@@ -88,6 +103,8 @@ pub inline fn score_replies(
   options: Cards,
   edit scores: Scores,
 ) -> Card {
+  claim if options != 0 { has(options, result) }
+
   outlook = look_ahead(game, goal.hands, trick, trick.turn, place)
   if goal.tricks_left >= networks_from {
     return ask_for_reply(game, policy, goal, trick, place, outlook, options, edit scores)
@@ -110,6 +127,8 @@ simd fn ask_for_reply(
   options: Cards,
   edit scores: Scores,
 ) -> Card {
+  claim if options != 0 { has(options, result) }
+
   view = View.new(game, goal, trick.turn, trick.table)
   var shared = policy.replies.start()
   features.of_replier(game, view, trick, place, outlook, feature => {

@@ -228,6 +228,10 @@ inline fn Searcher.choose<E>(
   var may_try_passing =
     place > 0 and goal.tricks_left >= @may_pass_from and not (mode.is_loose or is_hopeful)
   loop {
+    // Whatever the networks and the hints say, the card tried is one that the player may play.
+    invariant untried & ~(legal & options) == 0
+      and (cards.has(untried, card) or (is_passing and mode.is_loose))
+
     if place == 0 { @hints[goal.tricks_left].scored_for = [0; seat_count] }
     answer = play_on(
       edit self,
@@ -288,6 +292,8 @@ inline fn Searcher.first_choice(
   place: Seat,
   untried: Cards,
 ) -> Card {
+  claim if untried != 0 { cards.has(untried, result) }
+
   edit hints = @hints[goal.tricks_left]
   if place == 0 {
     good_lead = hints.good_leads[trick.turn]
@@ -314,6 +320,13 @@ inline fn Searcher.first_choice(
 // If a card's rank played no part in its failure, the bound holds for its suit's other low cards
 // too. They may be worth different numbers of tricks, but they all fail at this target.
 inline fn refuted_with(game: Game, card: Card, answer: Answer) -> Cards {
+  // No card is skipped if its rank mattered, or the failed card's did, or it's of another suit.
+  claim every other in 0..64 {
+    if other != card and cards.has(result, other) {
+      cards.has(game.suit_of[card], other) and answer.relevant & (only(card) | only(other)) == 0
+    }
+  }
+
   if cards.has(answer.relevant, card) { only(card) } else { game.suit_of[card] & ~answer.relevant }
 }
 
@@ -336,6 +349,13 @@ inline fn relevant_to_legality(game: Game, trick: Trick, hand: Cards) -> Cards {
 // Only one of each group of equivalent cards was tried. If part of a group is relevant then all of
 // it is, or the bound would apply to positions where another hand's card splits the group.
 inline fn with_equivalents(relevant: Cards, legal: Cards, tops: Cards) -> Cards {
+  claim relevant & ~result == 0
+  claim every card in 0..63 {
+    if cards.has(legal & ~tops, card) and cards.has(legal & result, card + 1) {
+      cards.has(result, card)
+    }
+  }
+
   var all = relevant
   loop {
     next_down = ((all & legal) >> 1) & legal & ~all & ~tops
