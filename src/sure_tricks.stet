@@ -2,9 +2,13 @@
 // count also says which cards' ranks it depends on. It works between tricks.
 //
 // In a loose search, the counts hold for the side that hasn't passed, which is all that matters.
+part proofs/sure_tricks
+
+import ./best_play { tricks, tricks_by }
 import ./bound { Answer, Goal }
-import ./cards { Card, Cards, above, below, highest, lowest }
-import ./game { Game, Hands, Seat, Side, live, seat_count }
+import ./cards { Card, Cards, above, below, has, highest, lowest, only }
+import ./game { Game, Hands, Position, Seat, Side, Trick, live, seat_count }
+import ./rulebook { after, is_valid, taker }
 import ./trump_game { TrumpGame }
 
 // Returns whether the first side can reach its target, if counting is enough to tell. The ranks are
@@ -88,6 +92,17 @@ inline fn by_outlasting(
   opposing: Cards,
   needed: Int,
 ) -> Cards? {
+  // In a real position, the side that holds these trumps can't be denied what's promised.
+  claim every side: Side {
+    every leader: Seat {
+      if result is not none and are_the_trumps(game, goal, side, own, opposing) {
+        tricks(game, Position { hands: goal.hands, trick: Trick.new(leader) }, side) >= needed
+      }
+    }
+  } by {
+    all_trumps_outlast(game, goal, side, leader, own, opposing)
+  }
+
   // Partners who are free to play any card never have to put two trumps on one trick.
   if game.rules.is_trumping_optional() and own.count_ones() <= goal.tricks_left {
     return outlasting(game, own, opposing, needed)
@@ -105,9 +120,19 @@ inline fn by_outlasting(
 
 // The trumps in `own` all fall on different tricks, and it takes a higher trump to beat each one.
 inline fn outlasting(game: Game, own: Cards, opposing: Cards, needed: Int) -> Cards? {
+  claim if result is not none and own & opposing == 0 {
+    any from: Card { margin_from(own, opposing, from) >= needed }
+  }
+
+  prove margin_from(own, opposing, 0) == margin(own, opposing)
   if own.count_ones() - opposing.count_ones() >= needed { return 0 }
   var left = own, count = 0
   while left != 0 {
+    invariant if own & opposing == 0 {
+      is_low_end(own, left) and count == (own & ~left).count_ones()
+    }
+
+    proof if own & opposing == 0 { one_more_counted(own, opposing, left) }
     card = highest(left)
     count += 1
     if count - (opposing & above(card)).count_ones() >= needed { return game.at_or_above(card) }
@@ -148,7 +173,7 @@ inline fn by_taking_turns(
     entry = try find_entry(game, hands[leader] & ~tops, tops & ~can_lead)
     relevant = game.at_or_above(entry)
     for hand in hands {
-      if cards.has(hand, entry) { can_lead |= hand }
+      if has(hand, entry) { can_lead |= hand }
     }
   }
 
