@@ -54,8 +54,6 @@ fn ask_through_a_play(game: Game, start: Position, edit rng: Rng, edit questions
     invariant is_valid(game, position) and are_valid(game, questions)
 
     for card in 0..cards.max_cards {
-      invariant are_valid(game, questions)
-
       if not cards.has(position.legal(game), card) { continue }
 
       // The tricks taken are made up, to vary the solver's guesses.

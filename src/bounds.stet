@@ -92,10 +92,7 @@ fn Shard.absorb(edit self, index: Int, journals: [read Journal]) {
 
     for at in journal.by_shard[index] { @prefetch(journal.entries[at].key()) }
     for at in journal.by_shard[index] {
-      invariant @is_sound() and @is_from(old self, journals)
-
       entry = journal.entries[at]
-      prove journal.holds(entry.key(), entry.bound)
       @remember(entry.key(), entry.bound)
     }
   }
@@ -170,10 +167,7 @@ fn Shard.forget_endings(edit self) {
 
     if slot.key().tricks_left() < fewest_kept { continue }
     for at in 0..slot.size {
-      invariant @is_sound() and @is_from(full, [])
-
       bound = full.blocks.cells[slot.start + at]
-      prove full.holds(slot.key(), bound)
       @remember(slot.key(), bound)
     }
   }

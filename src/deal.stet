@@ -66,8 +66,6 @@ fn Deal.read_record(edit self, pack: Pack, play_lines: [Line]) {
 
     pack.check_cards(line)
     for name in line.words {
-      invariant position == rulebook.replayed(@game, @start, @plays, @plays.size)
-
       card = @legal_card(position, line, name)
       _ = position.play(@game, card)
       proof rulebook.one_more_play(@game, @start, @plays, card)

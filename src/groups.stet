@@ -44,6 +44,7 @@ pub fn equivalent_groups(game: Game, position: Position) -> List<Cards> {
   others = live(position.hands) & ~position.hands[position.trick.turn]
   var groups = List<Cards>(), left = position.legal(game)
   while left != 0 {
+    // A group is never split, so the lowest card that's left is always the lowest of its group.
     invariant is_whole_groups(game, position, left)
     invariant every group in groups { is_group(game, position, group) }
     invariant every card in 0..64 {

@@ -114,7 +114,6 @@ fn digits_for(game: Game, dealt: Hands) -> Digits {
 
   var digits = Digits { place_values: [[0; max_cards]; seat_count], largest: 0 }
   spec var done: Hands = [0, 0, 0, 0]
-  proof no_digits_yet(game, dealt, digits)
   for seat, hand in dealt {
     invariant every other in 0..4 {
       done[other] == if other < seat { dealt[other] } else { 0 }

@@ -189,7 +189,6 @@ fn review_with(deal: Deal, standings: [Standing], answers: Answers) -> Review {
 
   var ahead = outcome
   for i, played in reverse deal.plays {
-    invariant turns.size == deal.plays.size - i + Int(last.position.tricks_left() > 0)
     invariant if are_exact(deal.game, answers) {
       is_exact_split(deal.game, standings[i], ahead)
         and every j, turn in turns { is_exact_turn(deal, standings, i + j, turn) }

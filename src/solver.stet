@@ -54,11 +54,7 @@ pub fn solve(game: Game, dealt: Hands, questions: [Question], effort: Effort) ->
 
     assign(edit workers, ranges)
     workers = run_round(workers, bounds, questions, effort.shift)
-    for worker in workers {
-      invariant are_within(ranges, first)
-
-      narrow(edit ranges, worker.ranges)
-    }
+    for worker in workers { narrow(edit ranges, worker.ranges) }
 
     if not ranges.any(range => range.is_open()) { return ranges.map(range => range.at_least) }
     var journals = List<read Journal>()

@@ -73,16 +73,7 @@ pub fn history(deal: Deal) -> List<Standing> {
   claim is_history(deal, result)
 
   var standings: List<Standing> = [Standing { position: deal.start, taken: Split(:first, 0, 0) }]
-  for i, card in deal.plays {
-    invariant standings.size == i + 1
-      and standings[0].position == deal.start
-      and standings[0].taken.available == 0
-    invariant every j in 0..i {
-      standings[j].leads_to(deal.game, deal.plays[j], standings[j + 1])
-    }
-
-    standings.push(standings[i].after(deal.game, card))
-  }
+  for i, card in deal.plays { standings.push(standings[i].after(deal.game, card)) }
 
   standings
 }

@@ -124,7 +124,6 @@ inline fn outlasting(game: Game, own: Cards, opposing: Cards, needed: Int) -> Ca
     any from: Card { margin_from(own, opposing, from) >= needed }
   }
 
-  prove margin_from(own, opposing, 0) == margin(own, opposing)
   if own.count_ones() - opposing.count_ones() >= needed { return 0 }
   var left = own, count = 0
   while left != 0 {

@@ -10,8 +10,6 @@ proof fn one_fewer_is_unplayed(game: Game, position: Position, card: Card) {
   if game.play(position.trick, card).is_complete() {
     prove unplayed(after(game, position, card))
       == (a & ~table) | (b & ~table) | (c & ~table) | (d & ~table)
-  } else {
-    prove unplayed(after(game, position, card)) == (a | b | c | d) & ~table
   }
 }
 
@@ -94,7 +92,4 @@ pub proof fn is_best_choice(game: Game, position: Position, side: Side) {
 
   unfold tricks(game, position, side)
   is_best_below(game, position, side, 64)
-  if position.legal(game) != 0 {
-    prove has(position.legal(game), lowest(position.legal(game)))
-  }
 }

@@ -27,14 +27,6 @@ pub proof fn others_are_in_the_way(game: Game, position: Position) {
   prove hand & position.trick.table == 0
 }
 
-proof fn is_transitive(game: Game, position: Position, a: Card, b: Card, c: Card) {
-  require not is_in_the_way(position, b), are_equivalent(game, position, a, b)
-  claim are_equivalent(game, position, b, a)
-  claim if not is_in_the_way(position, a) {
-    are_equivalent(game, position, a, c) == are_equivalent(game, position, b, c)
-  }
-}
-
 proof fn next_group(game: Game, position: Position, left: Cards, others: Cards, group: Cards) {
   require is_valid(game, position), is_whole_groups(game, position, left), left != 0
   require others == live(position.hands) & ~position.hands[position.trick.turn]
@@ -70,7 +62,5 @@ proof fn next_group(game: Game, position: Position, left: Cards, others: Cards, 
         are_equivalent(game, position, card, b) == are_equivalent(game, position, a, b)
       }
     }
-  } by {
-    is_transitive(game, position, card, a, b)
   }
 }

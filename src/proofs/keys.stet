@@ -70,26 +70,6 @@ spec fn Digits.follow(self, before: Digits, seat: Seat, suit: Cards, most: Int) 
   }
 }
 
-proof fn no_value(values: [Shape; max_cards], hand: Cards, end: Int) {
-  require every card in 0..64 { values[card] == 0 }
-  claim value_below(values, hand, end) == 0
-}
-
-proof fn no_digits_yet(game: Game, dealt: Hands, digits: Digits) {
-  require every seat in 0..4 {
-    every card in 0..64 { digits.place_values[seat][card] == 0 }
-  }
-
-  claim digits.count(game, dealt, [0, 0, 0, 0])
-
-  prove every one: Hands { total_value(digits.place_values, one) == 0 } by {
-    no_value(digits.place_values[0], one[0], 64)
-    no_value(digits.place_values[1], one[1], 64)
-    no_value(digits.place_values[2], one[2], 64)
-    no_value(digits.place_values[3], one[3], 64)
-  }
-}
-
 spec fn first_bits(end: Int) -> Cards {
   if end >= 64 { u64.max_value() } else if end <= 0 { 0 } else { cards.below(end) }
 }
@@ -97,11 +77,6 @@ spec fn first_bits(end: Int) -> Cards {
 proof fn count_one_more(held: Cards, card: Card) {
   claim (held & first_bits(card + 1)).count_ones()
     == (held & first_bits(card)).count_ones() + Int(has(held, card))
-
-  prove first_bits(card + 1) == first_bits(card) | cards.only(card)
-    and not has(first_bits(card), card)
-
-  rulebook.count_with_card(held, first_bits(card), card)
 }
 
 proof fn value_of_suit(
@@ -196,9 +171,6 @@ proof fn one_more_digit(
 
   prove has(dealt[seat], card) and has(live(dealt), card)
   rulebook.suit_of_card(game, live(dealt), card)
-  prove every each in 0..64 {
-    if has(suit, each) { before.place_values[seat][each] == 0 }
-  }
 
   prove every each in 0..64 {
     if has(left & ~suit, each) { suit & game.suit_of[each] == 0 }
@@ -213,8 +185,6 @@ proof fn one_more_digit(
     prove before.count_these(game, dealt, done, one, other)
       and before.count_these(game, dealt, done, other, one)
     unfold before.count_these(game, dealt, done, one, other)
-    unfold before.count_these(game, dealt, done, other, one)
-    unfold after.count_these(game, dealt, more, one, other)
     total_with_digit(before, after, seat, suit, most, one)
     total_with_digit(before, after, seat, suit, most, other)
     prove can_follow(game, dealt, one) and can_follow(game, dealt, other)

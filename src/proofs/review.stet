@@ -38,7 +38,6 @@ proof fn best_choice_is_the_guarantee(game: Game, now: Standing, choices: [Choic
   prove every card in 0..64 {
     if has(now.position.legal(game), card) { now.worth(game, side, card) <= best }
   } by {
-    prove all.count(group => has(group, card)) == 1
     prove any i in 0..all.size { has(all[i], card) }
   }
 
@@ -46,7 +45,6 @@ proof fn best_choice_is_the_guarantee(game: Game, now: Standing, choices: [Choic
     now.position.legal(game) != 0 and choice.tricks <= now.guarantee(game, side)
   } by {
     prove groups.is_group(game, now.position, all[i])
-    prove has(choice.cards, lowest(choice.cards))
     prove has(now.position.legal(game), lowest(choice.cards))
   }
 }

@@ -9,20 +9,11 @@ pub proof fn suit_of_card(game: Game, dealt: Cards, card: Card) {
   claim every other in 0..64 {
     if has(suit, other) { game.suit_of[other] == suit }
   }
-
-  unfold have_suits(game, dealt)
 }
 
 pub proof fn fewer_have_suits(game: Game, dealt: Cards, fewer: Cards) {
   require have_suits(game, dealt), fewer & ~dealt == 0
   claim have_suits(game, fewer)
-
-  prove every card in 0..64 {
-    if has(fewer, card) { has(dealt, card) }
-  }
-
-  unfold have_suits(game, dealt)
-  unfold have_suits(game, fewer)
 }
 
 pub proof fn count_with_card(hand: Cards, table: Cards, card: Card) {
@@ -30,13 +21,6 @@ pub proof fn count_with_card(hand: Cards, table: Cards, card: Card) {
   claim (table | only(card)).count_ones() == table.count_ones() + 1
   claim (hand & (table | only(card))).count_ones()
     == (hand & table).count_ones() + Int(has(hand, card))
-
-  if has(hand, card) {
-    prove hand & (table | only(card)) == (hand & table) | only(card) by bits
-    prove not has(hand & table, card)
-  } else {
-    prove hand & (table | only(card)) == hand & table by bits
-  }
 }
 
 pub proof fn holder_is_unique(hands: Hands, seat: Seat, card: Card) {
@@ -59,13 +43,11 @@ pub proof fn turns_after(game: Game, position: Position, card: Card) {
   spec trick = position.trick
   prove (hands[trick.turn] & trick.table).count_ones() == 0
   prove hands[trick.turn] & trick.table == 0
-  prove not has(trick.table, card)
   holder_is_unique(hands, trick.turn, card)
   count_with_card(hands[0], trick.table, card)
   count_with_card(hands[1], trick.table, card)
   count_with_card(hands[2], trick.table, card)
   count_with_card(hands[3], trick.table, card)
-  prove leader_of(next) == leader_of(trick)
   prove next.table & ~live(hands) == 0
 }
 
@@ -94,7 +76,6 @@ pub proof fn suit_of_best(game: Game, position: Position) {
   prove has(trick.table, lead) and has(live(hands), lead)
   suit_of_card(game, live(hands), lead)
   prove has(trick.table, trick.best)
-  prove has(live(hands), trick.best)
   suit_of_card(game, live(hands), trick.best)
 }
 
@@ -175,7 +156,6 @@ proof fn trick_is_cleared(game: Game, hands: Hands, trick: Trick) {
   prove every seat in 0..4 { (hands[seat] & trick.table).count_ones() == 1 }
   fewer_have_suits(game, live(hands), live(rest.hands))
   prove are_fair(rest.hands)
-  prove is_in_turn(rest.hands, rest.trick)
 }
 
 pub proof fn one_more_play(game: Game, start: Position, plays: [Card], card: Card) {

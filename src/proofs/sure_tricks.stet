@@ -33,9 +33,6 @@ proof fn side_of_holder(game: Game, hands: Hands, side: Side, seat: Seat) {
     if has(hands[seat], card) {
       has(live(hands), card) and has(against(game, hands, side), card) == (game.sides[seat] != side)
     }
-  } by {
-    rulebook.holder_is_unique(hands, seat, card)
-    unfold against(game, hands, side)
   }
 }
 
@@ -44,8 +41,6 @@ proof fn against_is_the_rest(game: Game, hands: Hands, side: Side, card: Card) {
   claim has(game.held_by(side, hands), card)
     == (has(live(hands), card) and not has(against(game, hands, side), card))
   claim if has(against(game, hands, side), card) { has(live(hands), card) }
-
-  unfold against(game, hands, side)
 }
 
 spec fn margin(high: Cards, threats: Cards) -> Int { high.count_ones() - threats.count_ones() }
@@ -76,8 +71,6 @@ proof fn hands_after(game: Game, position: Position, card: Card, side: Side) {
     and next[1] == hands[1] & rest
     and next[2] == hands[2] & rest
     and next[3] == hands[3] & rest
-  unfold against(game, hands, side)
-  unfold against(game, next, side)
 }
 
 // A trick with one of the high trumps is either won, or costs the opponents a threat.
@@ -106,11 +99,8 @@ proof fn margin_is_kept(
   rulebook.best_card_takes_the_trick(game, position, card)
   hands_after(game, position, card, side)
   if taker(game, position, card) is some(seat) {
-    prove rest == ~table and high & rest == high & ~table and threats & rest == threats & ~table
     prove threats & table == 0 or (threats & table).count_ones() > 0
-    prove high & table != 0 or (high & table).count_ones() == 0
     rulebook.count_in_parts(high, table)
-    rulebook.count_in_parts(threats, table)
     if high & table != 0 and threats & table == 0 {
       prove has(high & table, lowest(high & table))
       side_of_holder(game, position.hands, side, seat)
@@ -135,22 +125,12 @@ proof fn is_over(game: Game, position: Position, side: Side, high: Cards, threat
   }
 }
 
-proof fn count_of_fewer(fewer: Cards, more: Cards) {
-  require fewer & ~more == 0
-  claim fewer.count_ones() <= more.count_ones()
-
-  prove fewer == more & fewer
-
-  rulebook.count_in_parts(more, fewer)
-}
-
 proof fn one_card_each(game: Game, position: Position, card: Card, seat: Seat) {
   require is_valid(game, position), has(position.legal(game), card)
 
   spec played = (position.hands[seat] & (position.trick.table | only(card))).count_ones()
   claim played <= 1 and (played == 1 or taker(game, position, card) is none)
 
-  best_play.legal_play(game, position, card)
   rulebook.turns_after(game, position, card)
 }
 
@@ -175,11 +155,9 @@ proof fn one_hand_outlasts(
       tricks_by(game, position, side, card) >= margin(high, threats)
     }
   } by {
-    spec table = position.trick.table | only(card)
     spec rest = kept(game, position, card)
     best_play.legal_play(game, position, card)
     one_card_each(game, position, card, seat)
-    count_of_fewer(high & table, position.hands[seat] & table)
     margin_is_kept(game, position, card, side, high, threats)
     hands_after(game, position, card, side)
     one_hand_outlasts(game, after(game, position, card), side, seat, high & rest, threats & rest)
@@ -220,8 +198,6 @@ proof fn holder_has_one(hands: Hands, own: Cards) {
     }
 
   claim hands[holder_of(hands, own)] & own != 0
-
-  prove has(own, lowest(own))
 }
 
 proof fn a_trump_is_legal(game: Game, trick: Trick, hand: Cards) {
@@ -253,20 +229,16 @@ proof fn plan_is_legal(game: Game, position: Position, side: Side, own: Cards, t
 
   spec trump = lowest(position.hands[trumper] & own)
   prove has(position.hands[trumper] & own, trump)
-  rulebook.holder_is_unique(position.hands, trumper, trump)
   side_of_holder(game, position.hands, side, position.trick.turn)
   a_trump_is_legal(game, position.trick, hand)
   if position.trick.turn == trumper {
     prove has(hand & game.trumps, trump)
     spec card = lowest(position.legal(game) & game.trumps)
     prove has(position.legal(game) & game.trumps, card)
-    prove has(hand, card) and has(planned, card)
   } else if game.sides[position.trick.turn] == side {
     prove has(own & ~hand, trump)
     prove (own & ~hand).count_ones() > 0 and own & hand == hand & own
     rulebook.count_in_parts(own, hand)
-    rulebook.count_in_parts(hand, own)
-    prove hand.count_ones() == position.tricks_left()
     prove (hand & ~own).count_ones() > 0
     spec card = lowest(hand & ~own)
     prove has(hand & ~own, card)
@@ -336,7 +308,6 @@ proof fn partners_outlast(
         tricks_by(game, position, side, card) >= margin(high, threats)
       }
     } by {
-      spec table = position.trick.table | only(card)
       spec rest = kept(game, position, card)
       spec next = after(game, position, card)
       spec next_trumper = if taker(game, position, card) is none {
@@ -347,7 +318,6 @@ proof fn partners_outlast(
 
       best_play.legal_play(game, position, card)
       plan_goes_on(game, position, card, side, own, trumper)
-      count_of_fewer(high & table, own & table)
       margin_is_kept(game, position, card, side, high, threats)
       partners_outlast(game, next, side, own & rest, next_trumper, high & rest, threats & rest)
     }

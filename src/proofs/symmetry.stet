@@ -54,7 +54,6 @@ proof fn is_its_own_twin(game: Game, position: Position, a: Card, b: Card) {
   }
 
   prove keeps_order(position, a, b)
-  unfold are_twins(game, position, position, a, b)
 }
 
 proof fn twins_are_mutual(game: Game, one: Position, other: Position, a: Card, b: Card) {
@@ -66,7 +65,6 @@ proof fn twins_are_mutual(game: Game, one: Position, other: Position, a: Card, b
   prove every seat in 0..4 { is_swapped(a, b, other.hands[seat], one.hands[seat]) }
   prove is_swapped(a, b, other.trick.table, one.trick.table)
   prove keeps_order(other, a, b)
-  unfold are_twins(game, other, one, a, b)
 }
 
 // A card and its twin look the same to the rules.
@@ -160,10 +158,6 @@ proof fn alike_cards_are_legal(
       == rulebook.suits_allow(game, one.led, hand, swapped(a, b, each))
   }
 
-  prove if rulebook.can_beat_with(game, other, twins, twins) {
-    rulebook.can_beat_with(game, one, hand, hand)
-  }
-
   prove if rulebook.can_beat_with(game, other, twins, game.trumps) {
     rulebook.can_beat_with(game, one, hand, game.trumps)
   }
@@ -216,7 +210,6 @@ proof fn twins_after(game: Game, one: Position, other: Position, a: Card, b: Car
   rulebook.turns_after(game, other, twin)
   prove (one.trick.table == 0) == (other.trick.table == 0)
   prove is_swapped(a, b, trick.table, twin_trick.table)
-  prove trick.winner == twin_trick.winner and trick.led == twin_trick.led
   prove swapped(a, b, trick.best) == twin_trick.best
   prove every seat in 0..4 { is_swapped(a, b, next.hands[seat], its_twin.hands[seat]) }
   prove is_swapped(a, b, next.trick.table, its_twin.trick.table)
@@ -227,7 +220,6 @@ proof fn twins_after(game: Game, one: Position, other: Position, a: Card, b: Car
   }
 
   prove keeps_order(next, a, b)
-  unfold are_twins(game, next, its_twin, a, b)
 }
 
 proof fn twins_take_the_same(
