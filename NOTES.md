@@ -19,3 +19,4 @@
 - The hands have to be the same size, and no card can be in the pack or the deal twice. So two cards never tie.
 - Names are case-sensitive, and no suit can be called `none`. Lines may come in any order, and only `play` may be repeated.
 - A deal that's refused prints no report, only its first fault. Finding a mistake isn't a failure, so the exit code is then 0.
+- If the program finds that it has contradicted itself, it stops with exit code 101 and prints no report.

@@ -78,10 +78,42 @@ The search tries first the cards that two small neural networks like best. Their
 That takes a few minutes, and starts from the weights that are there. If the number of features has changed, start from a file of zeros with 16 bytes for each. Time the result, since runs differ by a tenth or so.
 
 ## What's proved, and what's tested
-- **The number beside a card is exact.** This is only tested. On random deals under all the rules, and with one to five workers, it's compared with an independent model up to four cards a hand, and with a plain search up to seven. That it's no more than the tricks available is checked on every call. One sixteen-card deal has to give the same numbers when it's solved for either side.
-- **Legal cards.** It's proved that the rules allow only cards from the player's hand, always allow one, allow any lead, and never allow a revoke under `follow: suit`. It's also proved that the check on each recorded card passes only one that the rules allow. The rest of the rules, whose turn it is and who takes a trick are tested against the model.
-- **Equivalent cards.** It's proved that, given a holding and the other live cards, two cards are merged exactly when none of the others lies between them. That those are the cards in the other hands and on the table is only tested. Closing up the ranks over one played card is proved to keep the rest in order, and the search's own merging is proved to drop exactly the cards that sit just above another of the same hand and suit. That it's given closed-up hands is only tested, and so is skipping a card that a bound already covers.
-- **Mistakes.** It's proved that a play counts as a mistake exactly when another of that turn's cards has a higher number, and that the loss is its distance from the highest. The numbers themselves, and the printing, are only tested.
-- **Both sides' tricks total the tricks available.** This is proved of each pair of totals, where the second side gets what the first doesn't. That it can really take them is tested against the model, which counts the sides separately.
+In short, **the search is only tested, and it's proved that if its answers are right, so is every number and mistake that's worked out from them.** The claims are stated in terms of src/rulebook.stet, which has the rules above, and src/best_play.stet, which defines the tricks that a side can be sure of. Read those two to judge what the proofs mean.
 
-Reading the deal file is only tested. Indexes and arithmetic are checked at run time wherever the compiler hasn't proved them safe.
+### Proved
+- **Legal cards.** Under every `follow`, `void` and `beat` rule, the cards offered are exactly those that the rule allows, and there's always one. A deal that's accepted has only legal plays, and no legal card is refused as illegal.
+- **Tricks.** Play goes round in order. The highest trump takes a trick, or else the highest card of the suit led, and its player leads next.
+- **Equivalent cards.** Each legal card is in exactly one group. Two are in the same group exactly when they're of one suit, and no card in another hand or on the table lies between them. Such cards always take the same tricks.
+- **Both sides' tricks total the tricks available.** Each side's best play is defined separately, and the two add up in every position.
+- **The numbers, if the search's answers are right.** Each card's number is then what its side can be sure of by playing it, including the card that was played, which isn't searched. Each side's total is then what that side can be sure of.
+- **Mistakes, on the same condition.** A play is marked exactly when its side can be sure of fewer tricks after it than before, and the loss is the difference.
+
+These proofs begin once the file's words have become cards, ranks and rules, and end before the report is written as text. They say nothing about a run that panics, which prints no report.
+
+### Inside the search
+Some of its parts are proved, but not that they add up to an exact answer.
+
+| Part | Proved | Only tested |
+|-|-|-|
+| Cards tried | Whatever the networks say, a card that's tried is among the player's options. | That the options are right, and that a player only fails once all are ruled out |
+| Closing up and merging | Closing up over one card keeps the rest in order. Merging drops exactly the cards just above another of the same hand and suit. | That the search closes up every trick, and numbers the cards back correctly |
+| Skipping low cards | A card is only skipped along with a failed card of its suit, and only if neither is among those whose ranks mattered. | That those are all the ranks that matter, so that it really would fail |
+| Packed bounds | A bound answers exactly the positions with the same holders of the cards that matter, at targets that follow from its own. It leaves out each suit's lowest card, whose holder follows from the lengths. | That what's stored is true |
+| Keys | Positions with the same key have the same leader, tricks left and suit lengths. A loose search, in which a side may pass, never has a real one's key. | That the search keeps the lengths, and whether it's loose, up to date |
+| Tables | They only answer with a bound that was stored under the same key, however they've grown or forgotten. | That they find what they hold, which only affects the time |
+| Sure tricks | In a real position, a side takes the tricks that are counted by its trumps outlasting the opponents'. | The counts of winners to cash, every count in a loose search, and which ranks each depends on |
+| The small game of trumps | Its cache has a different key for each puzzle, and taking out a trump keeps the rest in order. | That it never promises too much |
+| Passing | | That if a pass fails, so does every discard |
+
+### Checked on every run
+A failure of any of these is a bug, and ends the program with exit code 101.
+- The hands that were read are the same size with no card in common, and each card is in one suit.
+- No two workers' answers contradict each other. Given that check, it's proved that each answer lies between the tricks taken and those plus the tricks left.
+- A bound's cards that matter are the highest of their suits, as its packing needs.
+- Indexes and arithmetic, wherever the compiler hasn't proved them safe.
+
+### Tested
+- **The search** is compared with check/plain.stet, a simple one that's proved exact, on random deals under all the rules and with one to five workers. Deals that differ only in their low cards share a table, so that a bound which claims too much gets used, and passing begins as late as two tricks from the end. Each count of sure tricks is also tried by itself, with the other cards dealt again.
+- **Sizes.** The gate compares about 2,000 deals of three to seven cards a hand that way. `stet run slow/larger_deals.stet` takes some ten minutes over about 22,000, of which only a few have eight or nine. Beyond that, the endings of sixteen-card deals are compared, and one such deal has to give the same numbers when it's solved for either side. Nothing independent checks the opening of a full ten-card deal.
+- **The rules and the whole review** are also compared with a model that shares no code with the program or its claims, up to four cards a hand.
+- **Reading the deal file and printing the report** are only tested.
