@@ -114,6 +114,6 @@ A failure of any of these is a bug, and ends the program with exit code 101.
 
 ### Tested
 - **The search** is compared with check/plain.stet, a simple one that's proved exact, on random deals under all the rules and with one to five workers. Deals that differ only in their low cards share a table, so that a bound which claims too much gets used, and passing begins as late as two tricks from the end. Each count of sure tricks is also tried by itself, with the other cards dealt again.
-- **Sizes.** The gate compares about 2,000 deals of three to seven cards a hand that way. `stet run slow/larger_deals.stet` takes some ten minutes over about 22,000, of which only a few have eight or nine. Beyond that, the endings of sixteen-card deals are compared, and one such deal has to give the same numbers when it's solved for either side. Nothing independent checks the opening of a full ten-card deal.
+- **Sizes.** The gate compares about 2,000 deals of three to seven cards a hand that way. `stet run slow/larger_deals.stet` takes a quarter of an hour over about 22,000, of which only 92 have eight or nine. Beyond that, the endings of sixteen-card deals are compared, and one such deal has to give the same numbers when it's solved for either side. Nothing independent checks the opening of a full ten-card deal.
 - **The rules and the whole review** are also compared with a model that shares no code with the program or its claims, up to four cards a hand.
 - **Reading the deal file and printing the report** are only tested.
