@@ -177,6 +177,7 @@ pub proof fn best_card_takes_the_trick(game: Game, position: Position, card: Car
   claim (taker(game, position, card) is not none) == (position.trick.table.count_ones() == 3)
   claim if taker(game, position, card) is some(seat) {
     next.trick == Trick.new(seat)
+      and (next.trick.turn, next.trick.table) == (seat, 0)
       and next.tricks_left() == position.tricks_left() - 1
       and any best in 0..64 {
         has(position.hands[seat], best) and is_best(game.trumps, position.trick.led, table, best)
