@@ -186,7 +186,14 @@ pub inline fn Game.held_by(self, side: Side, hands: Hands) -> Cards {
 // This counts the trick in progress.
 pub fn Position.tricks_left(self) -> Int { @hands[0].count_ones() }
 
-pub fn Position.legal(self, game: Game) -> Cards { game.legal(@trick, @hands[@trick.turn]) }
+pub fn Position.legal(self, game: Game) -> Cards {
+  // The claims about records, groups and best play all take the legal cards from here.
+  claim every card in 0..64 {
+    has(result, card) == rulebook.may_play(game, @trick, @hands[@trick.turn], card)
+  }
+
+  game.legal(@trick, @hands[@trick.turn])
+}
 
 // Plays a card. If that completes the trick, this clears the table and returns who took it.
 pub fn Position.play(edit self, game: Game, card: Card) -> Seat? {
