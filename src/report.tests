@@ -18,43 +18,82 @@ fn numbers_in(words: [Str]) -> Map<Text, Int> {
 
 type SmallHand = Int where 1 <= it <= 4
 
-// The proofs stop at the Review, so this covers the step from there to the text.
-test "a report shows just what the review found" (seed: Int, hand_size: SmallHand) {
+// Plays some cards of a random deal at random.
+fn random_deal(seed: Int, hand_size: Int, play_count: Int) -> (Sample, List<Text>) {
   sample = Sample.random(seed, hand_size)
   var rng = random.new(seed), state = sample.start(), record = List<Text>()
-  for _ in 0..4 * hand_size {
+  for _ in 0..play_count {
     card = rng.choice(sample.legal(state)) else panic("no legal card")
     state = sample.after(state, card).0
     record.push(card.name())
   }
 
+  (sample, record)
+}
+
+fn both_sides(sample: Sample, split: Split) -> Text {
+  [first, second] = [0, 1].map(
+    side => [0, 1, 2, 3].filter(it => sample.sides[it] == side).map(it => "P{it}").join("+")
+  ) else panic("two sides")
+  "{first} {split.first}, {second} {split.second}"
+}
+
+// The proofs stop at the Review, so this covers the step from there to the text.
+fn check_report(seed: Int, hand_size: Int, play_count: Int) {
+  (sample, record) = random_deal(seed, hand_size, play_count)
+  is_finished = play_count == 4 * hand_size
   given = deal.parse("{sample.file()}play: {record.join(" ")}")
   found = review.review(given)
   lines = report(given, found).lines().map(line => copy line)
   rows = lines.filter(line => line.starts_with("  ") and line.contains(":"))
-  expect rows.size == record.size
+  expect rows.size == record.size + Int(not is_finished)
   var mistakes = List<Text>()
   for i, turn in found.turns {
     words = rows[i].words().list()
-    expect words[0] == "P{turn.seat}" and words[1] == record[i]
+    expect words[0] == "P{turn.seat}" and words[1] == (record.get(i) else "to")
     expect (words[2] == "?") == (turn.mistake() is not none)
-    expect numbers_in(words)
-      == Map.of(turn.choices, it => (given.card_names(it.cards, "="), Int(it.tricks)))
+    numbers = numbers_in(words)
+    expect numbers == Map.of(turn.choices, it => (given.card_names(it.cards, "="), Int(it.tricks)))
+    expect numbers.values().reversed().is_sorted()
     lost = turn.mistake() else continue
-    mistakes.push("Mistake in trick {i / 4 + 1}: P{turn.seat}'s {record[i]} gave away {lost} trick")
+
+    // The advice names just the cards after the row's highest number.
+    best = numbers.keys().filter(group => numbers[group] == numbers.values()[0])
+    mistakes.push(
+      "Mistake in trick {i / 4 + 1}: P{turn.seat}'s {record[i]} gave away "
+        + "{lost.with_noun("trick", "tricks")}. Best was {best.join("=").replace("=", " or ")}."
+    )
   }
 
-  listed = lines.filter(line => line.starts_with("Mistake"))
-  expect listed.size == mistakes.size
-  for i, mistake in mistakes { expect listed[i].starts_with(mistake) }
+  expect lines.filter(line => line.starts_with("Mistake")) == mistakes
+  expect lines.has("Nobody gave away a trick.") == (mistakes.is_empty() and play_count > 0)
   expect lines.filter(line => line.ends_with(" takes it."))
     == found.turns.filter_map(turn => turn.winner).map(seat => "  P{seat} takes it.")
 
-  [first, second] = [0, 1].map(
-    side => [0, 1, 2, 3].filter(it => sample.sides[it] == side).map(it => "P{it}").join("+")
-  ) else panic("two sides")
-  expect lines.has(
-    "With best play: {first} {found.best_play.first}, {second} {found.best_play.second}"
+  var totals: List<Text> = ["With best play: {both_sides(sample, found.best_play)}"]
+  if is_finished {
+    totals.push("Result: {both_sides(sample, found.taken)}")
+  } else if play_count > 0 {
+    totals.push("Taken so far: {both_sides(sample, found.taken)}")
+    totals.push("With best play from here: {both_sides(sample, found.outcome)}")
+  }
+
+  expect lines.filter(line => line.contains(", P")) == totals
+}
+
+test "a report shows just what the review found" (seed: Int, hand_size: SmallHand) {
+  check_report(seed, hand_size, 4 * hand_size)
+}
+
+test "so does one of a record that stops anywhere" (seed: Int, hand_size: SmallHand, stop: u8) {
+  check_report(seed, hand_size, Int(stop) % (4 * hand_size))
+}
+
+// Few small deals have a mistake with three different numbers in its row.
+test "the advice leaves out a card that was better than the one played, but not the best" {
+  given = deal.parse(
+    "hand S: 4S 2H AC\nhand W: KS QS AH\nhand N: AS JS KH\nhand E: 3H 7D 6D\nplay: AC QS AS"
   )
-  expect lines.has("Result: {first} {found.taken.first}, {second} {found.taken.second}")
+  expect report(given, review.review(given))
+    .ends_with("\nMistake in trick 1: N's AS gave away 2 tricks. Best was KH.\n")
 }
