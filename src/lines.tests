@@ -25,3 +25,8 @@ test "only play lines may be repeated" {
   expect refusal("lead: N\nlead: E") == "2: this was already given on line 1"
   expect refusal("hand N: AS\n\nhand N: KS") == "3: this was already given on line 1"
 }
+
+test "a carriage return after a comment doesn't hide the next line" {
+  expect refusal("lead: N\n# Our house rule\rfollow: any-card")
+    == "2: there's a line break that isn't LF or CR LF"
+}
