@@ -30,3 +30,15 @@ test "a carriage return after a comment doesn't hide the next line" {
   expect refusal("lead: N\n# Our house rule\rfollow: any-card")
     == "2: there's a line break that isn't LF or CR LF"
 }
+
+test "whatever ends a line, the next one is read or the file is refused" {
+  // These are all the line breaks that Unicode has.
+  ending = each("\n", "\r\n", "\r", "\u{b}", "\u{c}", "\u{85}", "\u{2028}", "\u{2029}")
+  before = each("", " ", "#", "# Ours", "play: AS", "play: AS # Ours", "# One # Two")
+  found = parse("{before}{ending}follow: any-card\n") catch _ {
+    expect not ending.ends_with("\n")
+    return
+  }
+
+  expect found.last()?.keyword == Keyword.follow
+}
