@@ -18,5 +18,6 @@
 - A card that wasn't dealt, or that fell in an earlier trick, isn't live, so it keeps no two cards apart.
 - The hands have to be the same size, and no card can be in the pack or the deal twice. So two cards never tie.
 - Names are case-sensitive, and no suit can be called `none`. Lines may come in any order, and only `play` may be repeated.
+- Lines end in LF or CR LF. Any other line break between two pieces of text is refused, even in a comment, where it could hide a setting.
 - A deal that's refused prints no report, only its first fault. Finding a mistake isn't a failure, so the exit code is then 0.
 - If the program finds that it has contradicted itself, it stops with exit code 101 and prints no report.

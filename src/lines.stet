@@ -29,6 +29,11 @@ pub fn Line.only_word(self) -> Str {
 pub fn parse(text: Str) -> List<Line> {
   var lines = List<Line>(), first_given = Map<(Keyword, Text), Int>()
   for index, whole in text.trim_prefix("\u{feff}").lines() {
+    // An editor may show what follows such a break as a line, so a comment mustn't swallow it.
+    if whole.trim().char_list().any(is_other_line_break) {
+      fail Invalid { line: index + 1, message: "there's a line break that isn't LF or CR LF" }
+    }
+
     (content, _) = whole.cut('#')
     if content.is_blank() { continue }
     line = parse_line(index + 1, content)
@@ -41,6 +46,10 @@ pub fn parse(text: Str) -> List<Line> {
   }
 
   lines
+}
+
+fn is_other_line_break(c: Char) -> Bool {
+  c is '\r' | '\u{b}' | '\u{c}' | '\u{85}' | '\u{2028}' | '\u{2029}'
 }
 
 fn parse_line(number: Int, content: Str) -> Line {
