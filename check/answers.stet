@@ -23,10 +23,16 @@ fn any_effort(edit rng: Rng) -> Effort {
 // It asks about every legal card in a random play of the deal, and of `twins` others that only
 // differ in their lower cards. They all share one table, so a bound that leaves out a card which
 // matters, or one from a loose search, soon answers a position that it's false of.
-pub fn find_wrong_answer(seed: Int, follow: Follow, hand_size: Int, twins: Int) -> Text? {
+pub fn find_wrong_answer(
+  seed: Int,
+  follow: Follow,
+  hand_size: Int,
+  twins: Int,
+  suit_count: Int? = none,
+) -> Text? {
   var rng = random.new(seed)
   (rules, sides) = (deals.any_rules(follow, edit rng), deals.any_sides(edit rng))
-  (game, dealt) = deals.any_deal(rules, sides, [hand_size; seat_count], edit rng)
+  (game, dealt) = deals.any_deal(rules, sides, [hand_size; seat_count], edit rng, suit_count)
   var questions = List<Question>(), hands = copy dealt
   leader = rng.below(seat_count)
   for _ in 0..=twins {

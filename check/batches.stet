@@ -4,22 +4,31 @@ import ./answers
 import ./counts
 
 // How many deals of some kind are solved whole, each with some twins, and how many only have their
-// sure tricks counted.
-pub data Batch { follow: Follow, hand_size: Int, solved: Int, twins: Int, counted: Int }
+// sure tricks counted. Unless `suits` is given, each has one to five.
+pub data Batch {
+  follow: Follow,
+  hand_size: Int,
+  suits: Int? = none,
+  solved: Int,
+  twins: Int,
+  counted: Int,
+}
 
 // Prints each failure with the call that repeats it, and returns the exit code.
 pub fn run(batches: [Batch]) -> u8 {
   var exit_code: u8 = 0
-  for Batch { follow, hand_size, solved, twins, counted } in batches {
+  for Batch { follow, hand_size, suits, solved, twins, counted } in batches {
+    kind = ":{follow.name}, {hand_size}"
+    last = if suits is some(count) { ", {count}" } else { "" }
     for seed in 0..solved {
-      wrong = answers.find_wrong_answer(seed, follow, hand_size, twins) else continue
-      Console.print("find_wrong_answer({seed}, :{follow.name}, {hand_size}, {twins}): {wrong}")
+      wrong = answers.find_wrong_answer(seed, follow, hand_size, twins, suits) else continue
+      Console.print("find_wrong_answer({seed}, {kind}, {twins}{last}): {wrong}")
       exit_code = 1
     }
 
     for seed in 0..counted {
-      wrong = counts.find_wrong_count(seed, follow, hand_size) else continue
-      Console.print("find_wrong_count({seed}, :{follow.name}, {hand_size}): {wrong}")
+      wrong = counts.find_wrong_count(seed, follow, hand_size, suits) else continue
+      Console.print("find_wrong_count({seed}, {kind}{last}): {wrong}")
       exit_code = 1
     }
   }

@@ -16,7 +16,12 @@ const twins = 4
 //
 // A count becomes part of a bound, so it has to hold however the cards that it calls irrelevant are
 // dealt. In a loose search it also has to hold whichever cards a pass stood for.
-pub fn find_wrong_count(seed: Int, follow: Follow, tricks_left: Int) -> Text? {
+pub fn find_wrong_count(
+  seed: Int,
+  follow: Follow,
+  tricks_left: Int,
+  suit_count: Int? = none,
+) -> Text? {
   var rng = random.new(seed)
   (rules, sides) = (deals.any_rules(follow, edit rng), deals.any_sides(edit rng))
   passer: Side? = if follow == :any_card and rng.chance(0.4) {
@@ -30,7 +35,7 @@ pub fn find_wrong_count(seed: Int, follow: Follow, tricks_left: Int) -> Text? {
     if passer == sides[seat] { size += rng.below(3) }
   }
 
-  (game, hands) = deals.any_deal(rules, sides, sizes, edit rng)
+  (game, hands) = deals.any_deal(rules, sides, sizes, edit rng, suit_count)
   if passer is not none and not search.is_passing_useful(game) { return none }
   ends = game.suit_ends()
   var plain = Plain.new(game), trump_game = TrumpGame.new(game)

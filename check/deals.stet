@@ -22,18 +22,20 @@ pub fn any_sides(edit rng: Rng) -> [Side; seat_count] {
   sides
 }
 
-// Deals hands of these sizes from one to five suits of uneven length. The ranks are closed up, and
-// a suit often has unused bits at its bottom, as it does later in a deal.
+// Deals hands of these sizes from suits of uneven length, of which there are one to five unless a
+// count is given. The ranks are closed up, and a suit often has unused bits at its bottom, as it
+// does later in a deal.
 pub fn any_deal(
   rules: Rules,
   sides: [Side; seat_count],
   sizes: [Int; seat_count],
   edit rng: Rng,
+  suit_count: Int? = none,
 ) -> (Game, Hands) {
   var seats = List<Int>()
   for seat, size in sizes { seats.grow_by(size, seat) }
   rng.shuffle(edit seats)
-  var lengths = List.filled(rng.between(1, 5), 0)
+  var lengths = List.filled(suit_count else rng.between(1, 5), 0)
   for _ in seats { lengths[rng.below(lengths.size)] += 1 }
 
   var hands = [Cards(0); seat_count], suit_of = [Cards(0); max_cards]

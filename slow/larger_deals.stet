@@ -1,4 +1,4 @@
-// Like test/large_deals.stet, up to the largest deals that the plain search can finish. Run it with
+// Like test/large_deals.stet, with far more deals, up to ten cards a hand. Run it with
 // `stet run slow/larger_deals.stet` after a change to the search.
 import /check/batches { Batch }
 
@@ -8,6 +8,7 @@ fn main() -> u8 {
     Batch { follow: :suit, hand_size: 7, solved: 300, twins: 2, counted: 3000 },
     Batch { follow: :suit, hand_size: 8, solved: 60, twins: 1, counted: 1000 },
     Batch { follow: :suit, hand_size: 9, solved: 12, twins: 0, counted: 100 },
+    Batch { follow: :suit, hand_size: 10, suits: 4, solved: 150, twins: 0, counted: 100 },
     Batch { follow: :suit_or_trump, hand_size: 5, solved: 3000, twins: 10, counted: 100_000 },
     Batch { follow: :suit_or_trump, hand_size: 7, solved: 150, twins: 2, counted: 3000 },
     Batch { follow: :suit_or_trump, hand_size: 8, solved: 20, twins: 0, counted: 300 },

@@ -1,0 +1,11 @@
+// Compares the solver with the plain search on packs of many short suits, where voids are the rule.
+import /check/batches { Batch }
+
+fn main() -> u8 {
+  batches.run([
+    Batch { follow: :suit, hand_size: 5, suits: 10, solved: 100, twins: 3, counted: 2000 },
+    Batch { follow: :suit_or_trump, hand_size: 5, suits: 8, solved: 100, twins: 3, counted: 2000 },
+    Batch { follow: :any_card, hand_size: 4, suits: 8, solved: 200, twins: 3, counted: 2000 },
+    Batch { follow: :any_card, hand_size: 4, suits: 30, solved: 50, twins: 1, counted: 500 },
+  ])
+}
