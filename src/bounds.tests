@@ -47,3 +47,14 @@ test "a full shard keeps the bounds with the most tricks left" {
     expect shard.recall(ends, key, query_for(n)) == if n >= 50 { answer_for(n) } else { none }
   }
 }
+
+// This is the size of a real shard when it fills. What would fail is the limit on a test's work.
+test "a shard with a great many keys forgets quickly" {
+  var shard = Shard { capacity: 0 }
+  for n in 0..1_000_000 {
+    shard.remember(Key { layout: u64(n), turn: u16(4 * (n % 10)) }, bound_for(n))
+  }
+
+  shard.forget_endings()
+  expect shard.size == 500_000
+}
