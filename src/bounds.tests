@@ -1,4 +1,5 @@
 import ./blocks { largest_block }
+import ./solver { Effort }
 
 // One suit of 64 cards.
 const ends = SuitEnds { tops: 1 << 63, bottoms: 1 }
@@ -57,4 +58,27 @@ test "a shard with a great many keys forgets quickly" {
 
   shard.forget_endings()
   expect shard.size == 500_000
+}
+
+// A game of many suits has a key for each bound, and one of long suits has few. Nothing that the
+// table does as it grows, fills or forgets may take more work than a test is allowed.
+test "a table of the real size keeps up, whatever its keys" {
+  (bounds_per_key, spacing, levels) = each((1, 1, 2), (1, 1 << 40, 10), (2, 81, 3), (500, 1, 10))
+  capacity = Effort {}.capacity / shard_count
+  var shard = Shard { capacity }, journal = Journal.new(), added = 0
+  while added < 2 * capacity {
+    journal.clear()
+    for n in added..added + 10_000 {
+      number = n / bounds_per_key
+      journal.remember(
+        Key { layout: u64(number * spacing), turn: u16(4 * (number % levels)) },
+        bound_for(n),
+      )
+    }
+
+    for index in 0..shard_count { shard.absorb(index, [journal]) }
+    added += journal.entries.size
+  }
+
+  expect 0 < shard.size <= shard.capacity + journal.entries.size and shard.capacity > capacity
 }
