@@ -161,7 +161,9 @@ fn Shard.forget_endings(edit self) {
     fewest_kept += 1
   }
 
-  full = replace(edit self, Shard { capacity: @capacity + @capacity / 64 + 1 })
+  // The keys are copied in the order of their hashes, so in fewer slots they'd pile up at one end.
+  slots = List.filled(@slots.size, Slot {})
+  full = replace(edit self, Shard { slots, capacity: @capacity + @capacity / 64 + 1 })
   for slot in full.slots {
     invariant @is_sound() and @is_from(full, [])
 
