@@ -42,7 +42,10 @@ pub proof fn has_a_card(game: Game, position: Position) {
   require is_valid(game, position)
   claim (position.legal(game) == 0) == (position.tricks_left() == 0)
 
-  prove position.hands[position.trick.turn].count_ones() == position.tricks_left()
+  // These two keep the proof quick.
+  spec hand = position.hands[position.trick.turn]
+  prove (game.legal(position.trick, hand) == 0) == (hand == 0)
+  prove hand.count_ones() == position.tricks_left()
 }
 
 proof fn is_best_below(game: Game, position: Position, side: Side, end: Int) {
