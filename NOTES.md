@@ -4,6 +4,8 @@
 - **Which follow-suit rules?** The spec names none. A deal has three settings, `follow`, `void` and `beat`, which README.md defines.
 - **Which partnerships?** Any split of the four players into two sides, including one against three. The spec speaks of "both sides", so there are never three.
 - **How large a deal?** The spec aims at ten cards a hand, and gives no limit. All of a deal's cards share one 64-bit mask, so a hand of more than 16 is refused.
+- **Is "seconds on a ten-card deal" meant for every game?** It's met for four suits that have to be followed. About one random invented game in fifty takes 10 s to a minute (README.md, Speed), and shows no progress meanwhile. The alternative is to tune the search for very long and very short suits too.
+- **Should names be kept from using the file's and the report's own marks?** Any word is accepted. So a card called `a=b` is printed just like two equivalent cards, a player called `N/A` can't be named in `sides`, and `F#` is read as `F` and a comment, which drops the rest of its line. The alternative is to refuse such names, and to start a comment only at the beginning of a word.
 
 ## Rules that must always hold
 1. The number beside a card is exactly what its side takes if everyone plays their best from there.
@@ -17,7 +19,7 @@
 - Mistakes are judged with every card face up, against the best replies. A play is still marked if the other side later hands the trick back.
 - A card that wasn't dealt, or that fell in an earlier trick, isn't live, so it keeps no two cards apart.
 - The hands have to be the same size, and no card can be in the pack or the deal twice. So two cards never tie.
-- Names are case-sensitive, and no suit can be called `none`. Lines may come in any order, and only `play` may be repeated.
+- Names are case-sensitive, and no suit can be called `none`. Lines may come in any order, though the hands' order is the order of play, and the record is read from the top. Only `play` may be repeated.
 - Lines end in LF or CR LF. Any other line break between two pieces of text is refused, even in a comment, where it could hide a setting.
-- A deal that's refused prints no report, only its first fault. Finding a mistake isn't a failure, so the exit code is then 0.
+- A deal that's refused prints no report, only one fault, which isn't always the first in the file. Finding a mistake isn't a failure, so the exit code is then 0.
 - If the program finds that it has contradicted itself, it stops with exit code 101 and prints no report.

@@ -33,10 +33,10 @@ Its report includes:
 
 A row has the player, the card played, and every legal card. A number is the tricks that the player's side can be sure of by playing a card after it, counting those already taken. `=` joins equivalent cards, and `?` marks a mistake.
 
-It exits with 1 for a bad deal or an illegal play, 2 for a bad option or an unreadable file, and 3 if the output was lost.
+It exits with 1 for a bad deal or an illegal play, 2 for a bad option or an unreadable file, 3 if the output was lost, and quietly with 141 if its pipe was closed.
 
 ## The deal file
-Only the hands are required. Names are single words, and `#` starts a comment. examples/weather.deal is an invented game with its own pack.
+Only the hands are required. Names are single words, and `#` starts a comment, even in the middle of one. examples/weather.deal is an invented game with its own pack.
 
 | Line | Meaning | If it's left out |
 |-|-|-|
@@ -66,7 +66,9 @@ These are for 60 random, finished deals on four cores of a shared machine, half 
 | 13 | four suits, `follow: suit-or-trump`, with trumps | 2 s | 5 s, in 155 MB |
 | 15 | five suits, `follow: suit` | 0.3 s | 0.7 s, in 39 MB |
 
-Two more such sets took 53 s together, and their worst deal 5 s and 220 MB. One or two long suits are slower than four, and so is `void: trump` under `follow: any-card`. If players don't have to follow suit, much more than ten cards is out of reach.
+Two more such sets took 53 s together, and their worst deal 5 s and 220 MB.
+
+**Some ten-card deals take a minute.** Of 562 random ones with one to twenty suits, under all the rules, half took 0.04 s or less. But twelve took over 10 s, and the slowest about a minute, in up to 1 GB. Those had one or two suits, or eight or more, or `void: trump` under `follow: any-card`. The 82 that had four suits, under `follow: suit` or `suit-or-trump`, each took under a second. If players don't have to follow suit, much more than ten cards is out of reach.
 
 ### The networks
 The search tries first the cards that two small neural networks like best. Their weights are in weights/, with a file for each kind of game, and they change only the time, never an answer. After a change to src/features.stet or to the search, train each kind again:
@@ -100,9 +102,9 @@ Some of its parts are proved, but not that they add up to an exact answer.
 | Skipping low cards | A card is only skipped along with a failed card of its suit, and only if neither is among those whose ranks mattered. | That those are all the ranks that matter, so that it really would fail |
 | Packed bounds | A bound answers exactly the positions with the same holders of the cards that matter, at targets that follow from its own. It leaves out each suit's lowest card, whose holder follows from the lengths. | That what's stored is true |
 | Keys | Positions with the same key have the same leader, tricks left and suit lengths. A loose search, in which a side may pass, never has a real one's key. | That the search keeps the lengths, and whether it's loose, up to date |
-| Tables | They only answer with a bound that was stored under the same key, however they've grown or forgotten. | That they find what they hold, which only affects the time |
-| Sure tricks | In a real position, a side takes the tricks that are counted by its trumps outlasting the opponents'. | The counts of winners to cash, every count in a loose search, and which ranks each depends on |
-| The small game of trumps | Its cache has a different key for each puzzle, and taking out a trump keeps the rest in order. | That it never promises too much |
+| Tables | They only answer with a bound that was stored under the same key, however they've grown or forgotten. | That they find what they hold, and stay quick when they're full, which only affect the time |
+| Sure tricks | In a real position, a side takes the tricks that are counted by its trumps outlasting the opponents'. | That this count is given the right trumps and target, the counts of winners to cash, every count in a loose search, and which ranks each depends on |
+| The small game of trumps | Its cache has a different key for each puzzle of up to twelve trumps, and taking out a trump keeps the rest in order. | That it's given no more, and never promises too much |
 | Passing | | That if a pass fails, so does every discard |
 
 ### Checked on every run
@@ -114,6 +116,7 @@ A failure of any of these is a bug, and ends the program with exit code 101.
 
 ### Tested
 - **The search** is compared with check/plain.stet, a simple one that's proved exact, on random deals under all the rules and with one to five workers. Deals that differ only in their low cards share a table, so that a bound which claims too much gets used, and passing begins as late as two tricks from the end. Each count of sure tricks is also tried by itself, with the other cards dealt again.
-- **Sizes.** The gate compares about 2,000 deals of three to seven cards a hand that way. `stet run slow/larger_deals.stet` takes a quarter of an hour over about 22,000, of which only 92 have eight or nine. Beyond that, the endings of sixteen-card deals are compared, and one such deal has to give the same numbers when it's solved for either side. Nothing independent checks the opening of a full ten-card deal.
+- **Sizes.** The gate compares about 2,400 deals of three to seven cards a hand that way, with up to thirty suits, and 30 four-suit deals of ten from the opening lead on. `stet run slow/larger_deals.stet` takes about twenty minutes over 22,000, of which 242 have eight to ten. Beyond that, the endings of sixteen-card deals are compared, and one such deal has to give the same numbers when it's solved for either side. Under `follow: any-card`, no comparison goes beyond seven cards a hand.
+- **A full table** is tested at its real size. slow/full_table.sh solves a deal that fills it.
 - **The rules and the whole review** are also compared with a model that shares no code with the program or its claims, up to four cards a hand.
 - **Reading the deal file and printing the report** are only tested.
