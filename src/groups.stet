@@ -46,6 +46,8 @@ pub fn equivalent_groups(game: Game, position: Position) -> List<Cards> {
   while left != 0 {
     // A group is never split, so the lowest card that's left is always the lowest of its group.
     invariant is_whole_groups(game, position, left)
+
+    // The groups so far are real ones, and hold each card that's been dealt with once.
     invariant every group in groups { is_group(game, position, group) }
     invariant every card in 0..64 {
       groups.count(group => has(group, card))

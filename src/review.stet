@@ -222,6 +222,7 @@ fn value_choices(
   all = equivalent_groups(game, now.position)
   var choices = List<Choice>()
   for i, group in all {
+    // Each group so far has its choice, with the right number.
     invariant choices.size == i and every j in 0..i { choices[j].cards == all[j] }
     invariant if is_exact {
       every choice in choices { is_exact_choice(game, now, choice) }

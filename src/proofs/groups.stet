@@ -55,7 +55,6 @@ proof fn next_group(game: Game, position: Position, left: Cards, others: Cards, 
     has(group, b) == (has(legal, b) and are_equivalent(game, position, card, b))
   }
 
-  prove has(group, card)
   prove every a in 0..64 {
     every b in 0..64 {
       if has(group, a) {

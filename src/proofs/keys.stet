@@ -131,6 +131,7 @@ proof fn total_with_digit(
   }
 }
 
+// Why a new digit can't make two shapes the same.
 proof fn digits_are_unique(
   place: Int,
   low: Int,
