@@ -1,10 +1,6 @@
 # Notes
 
 ## Open questions about the spec
-- **Which follow-suit rules?** The spec names none. A deal has three settings, `follow`, `void` and `beat`, which README.md defines.
-- **Which partnerships?** Any split of the four players into two sides, including one against three. The spec speaks of "both sides", so there are never three.
-- **How large a deal?** The spec aims at ten cards a hand, and gives no limit. All of a deal's cards share one 64-bit mask, so a hand of more than 16 is refused.
-- **Is "seconds on a ten-card deal" meant for every game?** It's met for four suits that have to be followed. About one random invented game in fifty takes 10 s to a minute (README.md, Speed), and shows no progress meanwhile. The alternative is to tune the search for very long and very short suits too.
 - **Should names be kept from using the file's and the report's own marks?** Any word is accepted. So a card called `a=b` is printed just like two equivalent cards, a player called `N/A` can't be named in `sides`, and `F#` is read as `F` and a comment, which drops the rest of its line. The alternative is to refuse such names, and to start a comment only at the beginning of a word.
 
 ## Rules that must always hold
@@ -15,6 +11,8 @@
 5. Both sides' tricks total the tricks available.
 
 ## Other rules
+- The follow-suit rules are the `follow`, `void` and `beat` settings. The four players may be split into two sides in any way, and a hand has at most 16 cards.
+- "Seconds on a ten-card deal" is an aim, and not a promise for every invented game. README.md has to name the slow kinds, and give their times.
 - Every trick counts as one, and both sides want as many as they can get.
 - Mistakes are judged with every card face up, against the best replies. A play is still marked if the other side later hands the trick back.
 - A card that wasn't dealt, or that fell in an earlier trick, isn't live, so it keeps no two cards apart.
