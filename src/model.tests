@@ -19,10 +19,10 @@ pub data Sample {
 
 const rank_count = 64
 
-// Any rules, any partnerships, and one to five suits of uneven length.
-pub fn Sample.random(seed: Int, hand_size: Int) -> Sample {
+// Any rules, any partnerships, and suits of uneven length: one to five, unless a count is given.
+pub fn Sample.random(seed: Int, hand_size: Int, suits: Int? = none) -> Sample {
   var rng = random.new(seed)
-  suit_count = rng.between(1, 5)
+  suit_count = suits else rng.between(1, 5)
   var pack = List.filled_by(suit_count * rank_count, i => Card {
     suit: i / rank_count,
     rank: i % rank_count,
