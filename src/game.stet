@@ -69,6 +69,18 @@ pub inline fn Game.has_no_duties(self) -> Bool {
     and (@trumps == 0 or (@rules.void == :any_card and @rules.beat == :optional))
 }
 
+// Whether all the cards that were dealt are of the same suit.
+pub fn Game.has_one_suit(self) -> Bool { @suit_of.all(suit => suit == 0 or suit == @suit_of[0]) }
+
+// Returns the same game, described in the way that's quickest to search. If there's only one suit,
+// it may as well be trumps, and the only rule that can bind a player is a duty to beat.
+pub fn Game.normalized(self) -> Game {
+  if not @has_one_suit() { return self }
+  suit = @suit_of[0]
+  must_beat = @rules.beat == :always or (@rules.beat == :in_trumps and @trumps == suit)
+  Game { ..self, rules: Rules { beat: if must_beat { :always } else { :optional } }, trumps: suit }
+}
+
 // A trick in progress.
 pub data Trick {
   turn: Seat,

@@ -158,6 +158,25 @@ pub proof fn beaters_would_be_best(game: Game, position: Position, card: Card) {
   best_after(game, position, card)
 }
 
+// Normalizing a game changes neither the sides, nor what may be played, nor which card beats which.
+pub proof fn normalized_is_the_same_game(game: Game, position: Position, card: Card) {
+  require is_valid(game, position), has(position.hands[position.trick.turn], card)
+
+  spec same = game.normalized()
+  claim same.sides == game.sides
+  claim has(position.legal(same), card) == has(position.legal(game), card)
+  claim same.beaters(card) & live(position.hands) == game.beaters(card) & live(position.hands)
+
+  if game.has_one_suit() {
+    spec (suit, hand) = (game.suit_of[0], position.hands[position.trick.turn])
+    one_suit_is_led(game, position, card)
+    legal_in_one_suit(game, position.trick, hand, suit, card)
+    legal_in_one_suit(same, position.trick, hand, suit, card)
+    prove (game.trumps & ~suit) & live(position.hands) == 0
+    prove same.beaters(card) == suit & cards.above(card)
+  }
+}
+
 pub proof fn play_stays_valid(game: Game, position: Position, card: Card) {
   require is_valid(game, position), has(position.hands[position.trick.turn], card)
   claim is_valid(game, after(game, position, card))

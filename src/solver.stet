@@ -94,7 +94,8 @@ type Worker {
 }
 
 fn Worker.new(number: Int, game: Game, dealt: Hands, effort: Effort) -> Worker {
-  Worker { number, searcher: Searcher.new(game, dealt, Policy.for_game(game), effort.pass_from) }
+  same = game.normalized()
+  Worker { number, searcher: Searcher.new(same, dealt, Policy.for_game(same), effort.pass_from) }
 }
 
 // Each worker keeps the question that it has begun, and then has a share of the others. In case it

@@ -163,3 +163,37 @@ pub proof fn one_more_play(game: Game, start: Position, plays: [Card], card: Car
     replayed(game, start, plays + [card], i) == replayed(game, start, plays, i)
   }
 }
+
+proof fn one_suit_is_led(game: Game, position: Position, card: Card) {
+  require is_valid(game, position), game.has_one_suit(), has(live(position.hands), card)
+
+  spec suit = game.suit_of[0]
+  claim game.suit_of[card] == suit and (suit == game.trumps or suit & game.trumps == 0)
+  claim live(position.hands) & ~suit == 0 and position.hands[position.trick.turn] & ~suit == 0
+  claim position.trick.table == 0 or position.trick.led == suit
+
+  prove every each in 0..64 {
+    if has(live(position.hands), each) { game.suit_of[each] == suit and has(suit, each) }
+  } by {
+    suit_of_card(game, live(position.hands), each)
+  }
+
+  suit_of_card(game, live(position.hands), card)
+  if position.trick.table != 0 {
+    spec lead = position.hands[leader_of(position.trick)] & position.trick.table
+    prove has(lead, cards.lowest(lead))
+    prove has(live(position.hands), cards.lowest(lead))
+  }
+}
+
+pub proof fn legal_in_one_suit(game: Game, trick: Trick, hand: Cards, suit: Cards, card: Card) {
+  require hand & ~suit == 0, has(hand, card), trick.table == 0 or trick.led == suit
+  require suit == game.trumps or suit & game.trumps == 0
+
+  spec must_beat =
+    game.rules.beat == :always or (game.rules.beat == :in_trumps and suit == game.trumps)
+  spec is_bound = must_beat and trick.table != 0 and hand & trick.beaters != 0
+  claim has(game.legal(trick, hand), card) == (has(trick.beaters, card) or not is_bound)
+
+  if trick.table != 0 { prove game.allowed_by_suit(trick.led, hand) == hand }
+}
