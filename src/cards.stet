@@ -26,6 +26,20 @@ pub inline fn highest(cards: Cards) -> Card {
   max_cards - 1 - cards.leading_zeros()
 }
 
+// Leaves out the lowest cards, until at most `most` are left.
+pub inline fn highest_few(cards: Cards, most: Size) -> Cards {
+  claim result & ~cards == 0 and result.count_ones() <= most
+
+  var left = cards
+  while left.count_ones() > most {
+    invariant left & ~cards == 0
+
+    left &= left - 1
+  }
+
+  left
+}
+
 // Visits the cards from the highest to the lowest.
 pub inline fn each_card(cards: Cards, visit: fn(Card)) {
   var left = cards

@@ -100,12 +100,19 @@ inline fn by_outlasting(
       }
     }
   } by {
-    all_trumps_outlast(game, goal, side, leader, own, opposing)
+    all_trumps_outlast(game, goal, side, leader, own, opposing, own)
+    spec highest_ones = cards.highest_few(own, goal.tricks_left)
+    all_trumps_outlast(game, goal, side, leader, own, opposing, highest_ones)
   }
 
   // Partners who are free to play any card never have to put two trumps on one trick.
   if game.rules.is_trumping_optional() and own.count_ones() <= goal.tricks_left {
     return outlasting(game, own, opposing, needed)
+  }
+
+  // That's so too if only trumps are left, and then the partners pick one for each trick.
+  if are_free_trumps(game, goal.hands) {
+    return outlasting(game, cards.highest_few(own, goal.tricks_left), opposing, needed)
   }
 
   for hand in goal.hands {
@@ -116,6 +123,11 @@ inline fn by_outlasting(
   }
 
   none
+}
+
+// Whether every card is a trump, and nobody has to beat one.
+inline fn are_free_trumps(game: Game, hands: Hands) -> Bool {
+  live(hands) & ~game.trumps == 0 and game.rules.beat == :optional
 }
 
 // The trumps in `own` all fall on different tricks, and it takes a higher trump to beat each one.

@@ -47,6 +47,12 @@ test "it takes a higher trump to beat each trump, and partners' trumps may fall 
   expect counted(hands, "trump: hearts\nlead: E\nfollow: any-card") == (2, "AH KH QH JH")
 }
 
+test "if only trumps are left, partners put their highest on different tricks" {
+  hands = "AS 9S 2S / JS 8S 3S / KS QS 4S / 10S 7S 5S"
+  expect counted(hands, "trump: spades\nlead: E") == (3, "AS KS QS")
+  expect counted(hands, "trump: spades\nlead: E\nbeat: always") == (2, "AS KS QS")
+}
+
 test "with no duties, a partner's winners count if the leader can cross to them" {
   expect counted("AS 2H 2C / 2S 3H 3C / AH KH 4C / 3S 4H AC", "follow: any-card") == (3, "AS AH KH")
   expect counted("AS 5C 2C / 2S 3H 3C / AH KH 4C / 3S 4H AC", "follow: any-card") == (1, "AS")

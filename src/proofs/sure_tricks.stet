@@ -164,14 +164,19 @@ proof fn one_hand_outlasts(
   }
 }
 
-// `own` has all of a side's trumps, and no more than there are tricks left.
+// `own` has no more of a side's trumps than there are tricks left, and the side is free to hold
+// them back. Either they're all of its trumps and it needn't trump, or it may play any trump
+// instead.
 spec fn are_few(game: Game, position: Position, side: Side, own: Cards) -> Bool {
-  own.count_ones() <= position.tricks_left() and every card in 0..64 {
-    has(own, card)
-      == (has(game.trumps, card)
+  is_free = are_free_trumps(game, position.hands)
+  own.count_ones() <= position.tricks_left()
+    and (is_free or game.rules.is_trumping_optional())
+    and every card in 0..64 {
+      is_its_trump = has(game.trumps, card)
         and has(live(position.hands), card)
-        and not has(against(game, position.hands, side), card))
-  }
+        and not has(against(game, position.hands, side), card)
+      if has(own, card) { is_its_trump } else { is_free or not is_its_trump }
+    }
 }
 
 // The side's plan is for one seat to trump this trick, and for no other to.
@@ -209,14 +214,28 @@ proof fn a_trump_is_legal(game: Game, trick: Trick, hand: Cards) {
   claim if hand & game.trumps != 0 { game.legal(trick, hand) & game.trumps != 0 }
 }
 
+proof fn free_trumps_are_legal(game: Game, position: Position) {
+  require is_valid(game, position), are_free_trumps(game, position.hands)
+
+  spec hand = position.hands[position.trick.turn]
+  claim position.legal(game) == hand
+
+  prove hand & ~game.trumps == 0
+  if position.trick.table != 0 {
+    spec lead = position.hands[rulebook.leader_of(position.trick)] & position.trick.table
+    prove has(lead, lowest(lead))
+    prove has(live(position.hands), lowest(lead))
+    rulebook.suit_of_card(game, live(position.hands), lowest(lead))
+    prove position.trick.led == game.trumps
+  }
+}
+
 spec fn is_planned(position: Position, own: Cards, trumper: Seat, card: Card) -> Bool {
   has(own, card) == (position.trick.turn == trumper)
 }
 
 proof fn plan_is_legal(game: Game, position: Position, side: Side, own: Cards, trumper: Seat) {
-  require is_valid(game, position),
-    game.rules.is_trumping_optional(),
-    are_few(game, position, side, own)
+  require is_valid(game, position), are_few(game, position, side, own)
   require position.hands[trumper] & own != 0
 
   spec hand = position.hands[position.trick.turn]
@@ -230,11 +249,18 @@ proof fn plan_is_legal(game: Game, position: Position, side: Side, own: Cards, t
   spec trump = lowest(position.hands[trumper] & own)
   prove has(position.hands[trumper] & own, trump)
   side_of_holder(game, position.hands, side, position.trick.turn)
-  a_trump_is_legal(game, position.trick, hand)
+  spec is_free = are_free_trumps(game, position.hands)
+  if is_free {
+    free_trumps_are_legal(game, position)
+  } else {
+    a_trump_is_legal(game, position.trick, hand)
+  }
+
   if position.trick.turn == trumper {
     prove has(hand & game.trumps, trump)
-    spec card = lowest(position.legal(game) & game.trumps)
+    spec card = if is_free { trump } else { lowest(position.legal(game) & game.trumps) }
     prove has(position.legal(game) & game.trumps, card)
+    prove has(planned, card)
   } else if game.sides[position.trick.turn] == side {
     prove has(own & ~hand, trump)
     prove (own & ~hand).count_ones() > 0 and own & hand == hand & own
@@ -280,6 +306,7 @@ proof fn plan_goes_on(
   one_card_each(game, position, card, trumper)
   rulebook.count_in_parts(own, table)
   hands_after(game, position, card, side)
+  prove if are_free_trumps(game, position.hands) { are_free_trumps(game, next.hands) }
   if left != 0 { holder_has_one(next.hands, left) }
 }
 
@@ -294,7 +321,7 @@ proof fn partners_outlast(
   threats: Cards,
 ) {
   require is_valid(game, position), are_high_trumps(game, position.hands, side, high, threats)
-  require game.rules.is_trumping_optional(), are_few(game, position, side, own), high & ~own == 0
+  require are_few(game, position, side, own), high & ~own == 0
   require own == 0 or keeps_to_plan(position.hands, position.trick.table, own, trumper)
   decreases best_play.unplayed(position)
   claim tricks(game, position, side) >= margin(high, threats)
@@ -340,6 +367,12 @@ spec fn margin_from(own: Cards, opposing: Cards, lowest_counted: Card) -> Int {
   margin(own & ~below(lowest_counted), opposing & ~below(lowest_counted))
 }
 
+spec fn can_spread(game: Game, goal: Goal, own: Cards, picked: Cards) -> Bool {
+  picked.count_ones() <= goal.tricks_left
+    and (are_free_trumps(game, goal.hands) or (game.rules.is_trumping_optional() and picked == own))
+}
+
+// `picked` is the trumps that partners mean to put on different tricks.
 proof fn trumps_outlast(
   game: Game,
   goal: Goal,
@@ -347,17 +380,18 @@ proof fn trumps_outlast(
   leader: Seat,
   own: Cards,
   opposing: Cards,
+  picked: Cards,
   from: Card,
 ) {
-  require are_the_trumps(game, goal, side, own, opposing)
+  require are_the_trumps(game, goal, side, own, opposing), picked & ~own == 0
 
   spec start = Position { hands: goal.hands, trick: Trick.new(leader) }
   claim every seat in 0..4 {
     tricks(game, start, side) >= margin_from(goal.hands[seat] & own, opposing, from)
   }
 
-  claim if game.rules.is_trumping_optional() and own.count_ones() <= goal.tricks_left {
-    tricks(game, start, side) >= margin_from(own, opposing, from)
+  claim if can_spread(game, goal, own, picked) {
+    tricks(game, start, side) >= margin_from(picked, opposing, from)
   }
 
   spec threats = opposing & ~below(from)
@@ -379,18 +413,13 @@ proof fn trumps_outlast(
     one_hand_outlasts(game, start, side, seat, goal.hands[seat] & own & ~below(from), threats)
   }
 
-  if game.rules.is_trumping_optional() and own.count_ones() <= goal.tricks_left {
-    prove are_few(game, start, side, own)
-    if own != 0 { holder_has_one(goal.hands, own) }
-    partners_outlast(
-      game,
-      start,
-      side,
-      own,
-      holder_of(goal.hands, own),
-      own & ~below(from),
-      threats,
-    )
+  if can_spread(game, goal, own, picked) {
+    prove every card in 0..64 { has(own, card) or not has(picked, card) }
+    prove are_few(game, start, side, picked)
+    prove are_high_trumps(game, goal.hands, side, picked & ~below(from), threats)
+    if picked != 0 { holder_has_one(goal.hands, picked) }
+    spec trumper = holder_of(goal.hands, picked)
+    partners_outlast(game, start, side, picked, trumper, picked & ~below(from), threats)
   }
 }
 
@@ -425,24 +454,25 @@ proof fn all_trumps_outlast(
   leader: Seat,
   own: Cards,
   opposing: Cards,
+  picked: Cards,
 ) {
   spec start = Position { hands: goal.hands, trick: Trick.new(leader) }
 
-  require are_the_trumps(game, goal, side, own, opposing)
+  require are_the_trumps(game, goal, side, own, opposing), picked & ~own == 0
 
   claim every from: Card {
     every seat in 0..4 {
       tricks(game, start, side) >= margin_from(goal.hands[seat] & own, opposing, from)
     }
   } by {
-    trumps_outlast(game, goal, side, leader, own, opposing, from)
+    trumps_outlast(game, goal, side, leader, own, opposing, picked, from)
   }
 
   claim every from: Card {
-    if game.rules.is_trumping_optional() and own.count_ones() <= goal.tricks_left {
-      tricks(game, start, side) >= margin_from(own, opposing, from)
+    if can_spread(game, goal, own, picked) {
+      tricks(game, start, side) >= margin_from(picked, opposing, from)
     }
   } by {
-    trumps_outlast(game, goal, side, leader, own, opposing, from)
+    trumps_outlast(game, goal, side, leader, own, opposing, picked, from)
   }
 }
