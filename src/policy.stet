@@ -4,9 +4,10 @@ import ./features
 import ./game { Game }
 
 // Each kind of game has its own weights.
-pub type Kind = suit | suit_with_trumps | suit_or_trump | any_card | any_card_with_trumps
+pub type Kind = suit | suit_with_trumps | suit_or_trump | any_card | any_card_with_trumps | one_suit
 
 pub fn Kind.of(game: Game) -> Kind {
+  if game.has_one_suit() { return :one_suit }
   match (game.rules.follow, game.trumps != 0) {
     (:suit | :suit_or_trump, false) => :suit
     (:suit, true) => :suit_with_trumps
@@ -21,6 +22,7 @@ const suit_with_trumps_weights: [u8] = embed "../weights/suit_with_trumps.bin"
 const suit_or_trump_weights: [u8] = embed "../weights/suit_or_trump.bin"
 const any_card_weights: [u8] = embed "../weights/any_card.bin"
 const any_card_with_trumps_weights: [u8] = embed "../weights/any_card_with_trumps.bin"
+const one_suit_weights: [u8] = embed "../weights/one_suit.bin"
 
 pub fn Kind.weights(self) -> [u8] {
   match self {
@@ -29,6 +31,7 @@ pub fn Kind.weights(self) -> [u8] {
     :suit_or_trump => suit_or_trump_weights
     :any_card => any_card_weights
     :any_card_with_trumps => any_card_with_trumps_weights
+    :one_suit => one_suit_weights
   }
 }
 

@@ -174,9 +174,19 @@ fn random_position(kind: Kind, edit rng: Rng) -> (Game, Position) {
     :suit | :suit_with_trumps => (game.Follow.suit, rng.between(13, 15), rng.between(10, 13))
     :suit_or_trump => (game.Follow.suit_or_trump, rng.between(11, 13), rng.between(8, 11))
     :any_card | :any_card_with_trumps => (game.Follow.any_card, 10, rng.between(8, 10))
+    :one_suit => (game.Follow.suit, 10, rng.between(8, 10))
   }
 
-  suit_count = if rng.chance(0.2) { rng.between(2, 8) } else if hand_size > 13 { 5 } else { 4 }
+  suit_count = if kind == :one_suit {
+    1
+  } else if rng.chance(0.2) {
+    rng.between(2, 8)
+  } else if hand_size > 13 {
+    5
+  } else {
+    4
+  }
+
   card_count = seat_count * hand_size
   var seats = List.filled_by(card_count, card => card % seat_count)
   rng.shuffle(edit seats)
@@ -189,18 +199,20 @@ fn random_position(kind: Kind, edit rng: Rng) -> (Game, Position) {
     }
   }
 
+  // With one suit, only the sides and a duty to beat make games differ, so they vary more often.
+  (odd_sides, odd_rules) = if kind == :one_suit { (0.6, 0.7) } else { (0.2, 0.1) }
   var sides: [Side; seat_count] = [:first, :second, :first, :second], rules = Rules { follow }
-  if rng.chance(0.2) {
+  if rng.chance(odd_sides) {
     sides = [:first, if rng.chance(0.5) { :first } else { :second }, :second, :second]
   }
 
-  if rng.chance(0.1) {
+  if rng.chance(odd_rules) {
     rules.void = game.Void.all[rng.below(2)]
     rules.beat = game.Beat.all[rng.below(3)]
   }
 
   trumps = if kind is :suit | :any_card { 0 } else { suit_of[rng.below(card_count)] }
-  dealt = Game { rules, sides, suit_of, trumps }
+  dealt = Game { rules, sides, suit_of, trumps }.normalized()
   var position = Position { hands, trick: Trick.new(rng.below(seat_count)) }
   while position.tricks_left() > searched_size {
     _ = position.play(dealt, any_of(position.legal(dealt), edit rng))
