@@ -42,3 +42,8 @@ test "whatever ends a line, the next one is read or the file is refused" {
 
   expect found.last()?.keyword == Keyword.follow
 }
+
+test "a # inside a word doesn't drop the rest of its line" {
+  expect parse("play: 2S#1 3S 4S 5S")[0].words == ["2S#1", "3S", "4S", "5S"]
+  expect parse("suit scale: A G F E D C F# C#")[0].words.last_items(3) == ["C", "F#", "C#"]
+}

@@ -108,6 +108,57 @@ test "each failure has its message and exit code" with scenarios {
   })
 }
 
+const notes = """
+  #A pack of notes
+  suit high: A G# G F#
+  suit low: D# D C# C # from the top
+  hand N: G# D#
+  hand E: A C
+  hand S: G C#
+  hand W: F# D
+  play:#as it went
+  play: G# A G F# #East wins
+  play: C C# D D#
+
+  """
+
+test "a # is part of a name, unless it begins a comment" with scenarios {
+  expected = """
+    2 tricks, no trumps
+    With best play: N+S 1, E+W 1
+    {legend}
+
+    Trick 1
+      N  G#  1: G# D#
+      E  A   1: A
+      S  G   1: G
+      W  F#  1: F#
+      E takes it.
+
+    Trick 2
+      E  C   1: C
+      S  C#  1: C#
+      W  D   1: D
+      N  D#  1: D#
+      N takes it.
+
+    Result: N+S 1, E+W 1
+    Nobody gave away a trick.
+
+    """
+  with_tool(() => {
+    expect run_command("", input: notes) == CommandResult { stdout: expected }
+    expect run_command(
+      "",
+      input: "hand N: AS 2S\nhand E: KS 3S\nhand S: QS 4S\nhand W: JS 5S\nplay: 2S#1 3S 4S 5S\n",
+    )
+      == refused(
+        1,
+        "line 5: 2S#1 isn't in the pack, where cards are written like AS, 10H, 7D and 2C",
+      )
+  })
+}
+
 test "a reader that goes away ends the tool with 141" with scenarios {
   with_tool(() => {
     process = start_command("squeeze.deal")
