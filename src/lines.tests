@@ -47,3 +47,26 @@ test "a # inside a word doesn't drop the rest of its line" {
   expect parse("play: 2S#1 3S 4S 5S")[0].words == ["2S#1", "3S", "4S", "5S"]
   expect parse("suit scale: A G F E D C F# C#")[0].words.last_items(3) == ["C", "F#", "C#"]
 }
+
+type Piece = letter | accent | hash | colon | space | tab
+
+table Piece.text(self) -> Str {
+  :letter => "a"
+  :accent => "é"
+  :hash   => "#"
+  :colon  => ":"
+  :space  => " "
+  :tab    => "\t"
+}
+
+test "every word is read whole, up to the first that begins with #" (
+  in_name: List<Bool>,
+  pieces: List<Piece>,
+) {
+  name = "N" + in_name.map(is_hash => if is_hash { "#" } else { "x" }).join("")
+  body = pieces.map(piece => copy piece.text()).join("")
+  var words = body.words().map(word => copy word)
+  if words.find_where(word => word.starts_with("#")) is some(comment) { words.truncate(comment) }
+  expect parse("hand {name}:{body}") == [Line { number: 1, keyword: :hand, name, words }]
+  expect parse("{each("", " ", "\t")}#{body}").is_empty()
+}
