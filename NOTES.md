@@ -9,6 +9,7 @@
 3. Two cards are treated as equivalent only when no live card in another hand or on the table lies between them.
 4. A play is marked as a mistake only if it lowers that side's guaranteed tricks, and every such play is marked.
 5. Both sides' tricks total the tricks available.
+6. Nothing that I write is dropped unless it's in a comment, as README.md defines one.
 
 ## Other rules
 - The follow-suit rules are the `follow`, `void` and `beat` settings. The four players may be split into two sides in any way, and a hand has at most 16 cards.
@@ -18,6 +19,7 @@
 - A card that wasn't dealt, or that fell in an earlier trick, isn't live, so it keeps no two cards apart.
 - The hands have to be the same size, and no card can be in the pack or the deal twice. So two cards never tie.
 - Names are case-sensitive, and no suit can be called `none`. Lines may come in any order, though the hands' order is the order of play, and the record is read from the top. Only `play` may be repeated.
+- Any Unicode space counts as white space before a `#`, though only spaces and tabs separate words.
 - Lines end in LF or CR LF. Any other line break between two pieces of text is refused, even in a comment, where it could hide a setting.
 - A deal that's refused prints no report, only one fault, which isn't always the first in the file. Finding a mistake isn't a failure, so the exit code is then 0.
 - If the program finds that it has contradicted itself, it stops with exit code 101 and prints no report.

@@ -34,7 +34,7 @@ pub fn parse(text: Str) -> List<Line> {
       fail Invalid { line: index + 1, message: "there's a line break that isn't LF or CR LF" }
     }
 
-    (content, _) = whole.cut('#')
+    content = without_comment(whole)
     if content.is_blank() { continue }
     line = parse_line(index + 1, content)
     first = first_given.get_or_insert((line.keyword, line.name), line.number)
@@ -46,6 +46,22 @@ pub fn parse(text: Str) -> List<Line> {
   }
 
   lines
+}
+
+// A # starts a comment at the start of a line, after white space, or straight after the line's
+// first colon. Anywhere else it's part of its word.
+fn without_comment(line: Str) -> Str {
+  // Invisible characters, such as a pasted file's byte-order mark, don't move a line's start.
+  if line.cut('#').0.is_blank() { return "" }
+  var size = 0, is_between_words = true, has_colon = false
+  for c in line.chars {
+    if c == '#' and is_between_words { break }
+    is_between_words = c.is_space() or (c == ':' and not has_colon)
+    has_colon |= c == ':'
+    size += c.utf8_size()
+  }
+
+  line[..size]
 }
 
 fn is_other_line_break(c: Char) -> Bool {

@@ -70,3 +70,8 @@ test "every word is read whole, up to the first that begins with #" (
   expect parse("hand {name}:{body}") == [Line { number: 1, keyword: :hand, name, words }]
   expect parse("{each("", " ", "\t")}#{body}").is_empty()
 }
+
+test "a comment may follow any white space, or invisible characters that begin its line" {
+  expect parse("{each("\u{a0}", "\u{3000}", "\u{c}", "\u{200b}", " \u{feff}")}# lead: N").is_empty()
+  expect parse("play: a\u{a0}#b c")[0].words == ["a\u{a0}"]
+}
