@@ -159,6 +159,18 @@ test "a # is part of a name, unless it begins a comment" with scenarios {
   })
 }
 
+test "a name with one of the report's marks is refused" with scenarios {
+  with_tool(() => {
+    cards = "suit s: a=b a b c d e f g\nhand N: a=b g\nhand E: a b\nhand S: c d\nhand W: e f\n"
+    expect run_command("", input: cards)
+      == refused(1, "line 1: a=b can't be a card's name, as it contains =")
+    expect run_command("", input: "hand N/A: AS\nhand E: KS\nhand S: QS\nhand W: JS\n")
+      == refused(1, "line 1: N/A can't be a player's name, as it contains /")
+    expect run_command("", input: "hand A+B: AS\nhand A: KS\nhand C: QS\nhand D: JS\n")
+      == refused(1, "line 1: A+B can't be a player's name, as it contains +")
+  })
+}
+
 test "a reader that goes away ends the tool with 141" with scenarios {
   with_tool(() => {
     process = start_command("squeeze.deal")
