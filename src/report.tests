@@ -97,3 +97,33 @@ test "the advice leaves out a card that was better than the one played, but not 
   expect report(given, review.review(given))
     .ends_with("\nMistake in trick 1: N's AS gave away 2 tricks. Best was KH.\n")
 }
+
+// Returns each printable ASCII character in turn: alone, or at the start, middle or end of a name.
+fn each_name() -> Text {
+  mark = Char(u8(each(33..127)))
+  each("{mark}", "{mark}x", "x{mark}y", "3{mark}")
+}
+
+fn report_on(text: Str) -> Text? {
+  given = deal.parse(text) catch _ { return none }
+  report(given, review.review(given))
+}
+
+test "no card's name can be taken for a number, a mistake or two equivalent cards" {
+  name = each_name()
+  hands = "hand N: {name} c7\nhand E: c1 c2\nhand S: c3 c4\nhand W: c5 c6"
+  text = report_on("suit s: {name} c1 c2 c3 c4 c5 c6 c7\n{hands}\nplay: {name}") else return
+  row = text.lines().first_where(line => line.starts_with("  N ")) else panic("N has a row")
+  groups = numbers_in(row.words().list()).keys()
+  expect groups.map(group => group.split('=').map(card => copy card)) == [[name], ["c7"]]
+  expect not row.contains("?")
+}
+
+test "no player's name can be taken for a partnership, and each can be named in sides" {
+  name = each_name()
+  hands = "hand {name}: AS\nhand P1: KS\nhand P2: QS\nhand P3: JS"
+  text = report_on(hands) else return
+  side = text.lines()[1].trim_prefix("With best play: ").cut(' ').0
+  expect side.split('+').map(player => copy player) == [name, "P2"]
+  expect report_on("{hands}\nsides: {name} P2 / P1 P3") == text
+}
