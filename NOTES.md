@@ -1,7 +1,7 @@
 # Notes
 
 ## Open questions about the spec
-- **Should names be kept from using the file's and the report's own marks?** Any word is accepted. So a card called `a=b` is printed just like two equivalent cards, a player called `N/A` can't be named in `sides`, and `F#` is read as `F` and a comment, which drops the rest of its line. The alternative is to refuse such names, and to start a comment only at the beginning of a word.
+None.
 
 ## Rules that must always hold
 1. The number beside a card is exactly what its side takes if everyone plays their best from there.
@@ -10,6 +10,7 @@
 4. A play is marked as a mistake only if it lowers that side's guaranteed tricks, and every such play is marked.
 5. Both sides' tricks total the tricks available.
 6. Nothing that I write is dropped unless it's in a comment, as README.md defines one.
+7. In a report, no card's name can be taken for a number, a mistake or two equivalent cards, and no player's name for a partnership.
 
 ## Other rules
 - The follow-suit rules are the `follow`, `void` and `beat` settings. The four players may be split into two sides in any way, and a hand has at most 16 cards.
@@ -19,6 +20,7 @@
 - A card that wasn't dealt, or that fell in an earlier trick, isn't live, so it keeps no two cards apart.
 - The hands have to be the same size, and no card can be in the pack or the deal twice. So two cards never tie.
 - Names are case-sensitive, and no suit can be called `none`. Lines may come in any order, though the hands' order is the order of play, and the record is read from the top. Only `play` may be repeated.
+- A name that's refused for a mark is given in full, with its line and the first such mark. A card may be called `3`, since a number in a row always has a colon after it.
 - Any Unicode space counts as white space before a `#`, though only spaces and tabs separate words.
 - Lines end in LF or CR LF. Any other line break between two pieces of text is refused, even in a comment, where it could hide a setting.
 - A deal that's refused prints no report, only one fault, which isn't always the first in the file. Finding a mistake isn't a failure, so the exit code is then 0.

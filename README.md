@@ -36,7 +36,7 @@ A row has the player, the card played, and every legal card. A number is the tri
 It exits with 1 for a bad deal or an illegal play, 2 for a bad option or an unreadable file, 3 if the output was lost, and quietly with 141 if its pipe was closed.
 
 ## The deal file
-Only the hands are required. Names are single words. `#` starts a comment at the start of a line, after white space, or straight after the line's first colon. Anywhere else it's part of its word, as in `F#`. examples/weather.deal is an invented game with its own pack.
+Only the hands are required. Names are single words. A card's can't contain `=`, `:` or `?`, even if it isn't dealt, and a player's can't contain `/` or `+`. `#` starts a comment at the start of a line, after white space, or straight after the line's first colon. Anywhere else it's part of its word, as in `F#`. examples/weather.deal is an invented game with its own pack.
 
 | Line | Meaning | If it's left out |
 |-|-|-|

@@ -5,6 +5,9 @@ import ./lines { Invalid, Keyword, Line }
 import ./pack { Layout, Pack }
 import ./rulebook
 
+// These divide the sides in a deal file, and join partners in a report.
+const reserved_marks = "/+"
+
 pub type Deal {
   pub readonly players: List<Text>,  // Indexed by Seat.
   pub readonly trump_name: Text?,
@@ -28,6 +31,7 @@ pub fn parse(text: Str) -> Deal {
   all = lines.parse(text)
   pack = Pack.from_lines(all.filter(line => line.keyword == :suit))
   hand_lines = all.filter(line => line.keyword == :hand)
+  for line in hand_lines { line.check_name(line.name, "player", reserved_marks) }
   layout = pack.lay_out(dealt_cards(pack, hand_lines))
   players = hand_lines.map(line => line.name)
 

@@ -56,6 +56,29 @@ test "a record with an illegal play is refused" {
     == "7: 5H has already been played"
 }
 
+test "a name is refused for just the marks that could mislead, even if its card isn't dealt" {
+  mark = Char(u8(each(33..127)))
+  name = "x{mark}y"
+  pack = "suit s: AS KS QS 2C 2H 3H 4H 5H"
+  expect refusal("{hands}{pack} {name}")
+    == if mark is '=' | ':' | '?' {
+      "5: {name} can't be a card's name, as it contains {mark}"
+    } else {
+      "accepted"
+    }
+
+  // A colon would end the name of a hand or a suit.
+  if mark == ':' { return }
+  expect refusal(hands.replace("hand E", "hand {name}"))
+    == if mark is '/' | '+' {
+      "2: {name} can't be a player's name, as it contains {mark}"
+    } else {
+      "accepted"
+    }
+
+  expect refusal("{hands}{pack.replace("s:", "{name}:")}\ntrump: {name}") == "accepted"
+}
+
 const every_keyword = """
   suit up: a b c d e
   suit down: f g h

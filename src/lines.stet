@@ -25,6 +25,12 @@ pub fn Line.only_word(self) -> Str {
   word
 }
 
+// Fails if a name has one of some marks. `owner` says what it would name, such as "card".
+pub fn Line.check_name(self, name: Str, owner: Str, marks: Str) {
+  mark = name.chars.first_where(c => marks.chars.has(c)) else return
+  fail @invalid("{name} can't be a {owner}'s name, as it contains {mark}")
+}
+
 // Leaves out comments and blank lines.
 pub fn parse(text: Str) -> List<Line> {
   var lines = List<Line>(), first_given = Map<(Keyword, Text), Int>()

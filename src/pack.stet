@@ -2,6 +2,9 @@
 import ./cards { Card, Cards, max_cards }
 import ./lines { Line }
 
+// In a report, these join equivalent cards, follow a number and mark a mistake.
+const reserved_marks = "=:?"
+
 // Each suit's name, and its cards from the highest to the lowest.
 pub type Pack { suits: Map<Text, List<Text>>, names: Set<Text>, is_standard: Bool }
 
@@ -23,6 +26,7 @@ pub fn Pack.from_lines(suit_lines: [Line]) -> Pack {
   for line in suit_lines {
     if line.name == "none" { fail line.invalid("a suit can't be called none") }
     for name in line.words {
+      line.check_name(name, "card", reserved_marks)
       if pack.names.has(name) { fail line.invalid("{name} is in the pack twice") }
       pack.names.add(name)
     }
