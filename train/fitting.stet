@@ -26,6 +26,9 @@ type Row = [F32; width]
 
 // Returns the weights as `Policy.from_bytes` reads them.
 pub fn fit(examples: [Example], feature_count: Int) -> List<u8> {
+  // With no examples, it would return the random weights that it starts from.
+  proved require not examples.is_empty()
+
   var rng = random.new(0), order = List.filled_by(examples.size, i => i)
   var weights = List.filled(feature_count, [F32(0); width])
   var slopes = copy weights, means = copy weights, squares = copy weights
