@@ -74,10 +74,10 @@ Two more such sets took 53 s together, and their worst deal 5 s and 220 MB.
 The search tries first the cards that two small neural networks like best. Their weights are in weights/, with a file for each kind of game, and they change only the time, never an answer. After a change to src/features.stet or to the search, train each kind again:
 
     stet build train/main.stet -o tmp/train
-    tmp/train suit-or-trump --deals 1500 --generations 4 > tmp/new.bin
-    mv tmp/new.bin weights/suit_or_trump.bin
+    tmp/train suit-or-trump --deals 1500 --generations 4 > tmp/new.bin &&
+      mv tmp/new.bin weights/suit_or_trump.bin
 
-That takes a few minutes, and starts from the weights that are there. If the number of features has changed, start from a file of zeros with 16 bytes for each. Time the result, since runs differ by a tenth or so.
+That takes a few minutes, and starts from the weights that are there. With `--deals 0`, or so few that they give nothing to train on, it exits with 2 and prints no weights. If the number of features has changed, start from a file of zeros with 16 bytes for each. Time the result, since runs differ by a tenth or so.
 
 ## What's proved, and what's tested
 In short, **the search is only tested, and it's proved that if its answers are right, so is every number and mistake that's worked out from them.** The claims are stated in terms of src/rulebook.stet, which has the rules above, and src/best_play.stet, which defines the tricks that a side can be sure of. Read those two to judge what the proofs mean.

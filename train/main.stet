@@ -9,11 +9,13 @@ import /src/policy { Kind, Policy }
 import ./fitting
 import ./sampling { Example }
 
+type DealCount = Int where it >= 1
+
 // Trains the networks that order the cards, and prints their weights.
 data Options {
   kind: Kind,
-  deals: Size = 1000,     // how many random deals to search in each generation
-  generations: Size = 3,  // how many times to search with the latest weights, and fit new ones
+  deals: DealCount = 1000,  // how many random deals to search in each generation
+  generations: Size = 3,    // how many times to search with the latest weights, and fit new ones
   seed: Int = 0,
 }
 
@@ -32,6 +34,10 @@ fn main() -> u8 {
       for example in take examples {
         if example.is_lead { leads.push(example) } else { replies.push(example) }
       }
+    }
+
+    if leads.is_empty() or replies.is_empty() {
+      return cli.report(cli.invalid("train", "--deals is too low to give anything to train on"))
     }
 
     Log.line("fitting {leads.size} leads and {replies.size} replies")
