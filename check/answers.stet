@@ -51,7 +51,12 @@ pub fn find_wrong_answer(
   none
 }
 
-fn ask_through_a_play(game: Game, start: Position, edit rng: Rng, edit questions: List<Question>) {
+pub fn ask_through_a_play(
+  game: Game,
+  start: Position,
+  edit rng: Rng,
+  edit questions: List<Question>,
+) {
   proved require is_valid(game, start), are_valid(game, questions)
   claim are_valid(game, questions)
 
@@ -70,7 +75,7 @@ fn ask_through_a_play(game: Game, start: Position, edit rng: Rng, edit questions
   }
 }
 
-spec fn are_valid(game: Game, questions: [Question]) -> Bool {
+pub spec fn are_valid(game: Game, questions: [Question]) -> Bool {
   every question in questions { is_valid(game, question.position) }
 }
 

@@ -2,6 +2,7 @@
 import /src/game { Follow }
 import ./answers
 import ./counts
+import ./steps
 
 // How many deals of some kind are solved whole, each with some twins, and how many only have their
 // sure tricks counted. Unless `suits` is given, each has one to five.
@@ -31,6 +32,25 @@ pub fn run(batches: [Batch]) -> u8 {
       Console.print("find_wrong_count({seed}, {kind}{last}): {wrong}")
       exit_code = 1
     }
+  }
+
+  exit_code
+}
+
+// The same for deals under `follow: any-card` that are checked one card at a time, on all cores.
+pub fn run_steps(hand_size: Int, seeds: [Int], suits: Int? = none) -> u8 {
+  var found = List<Text?>()
+  found.grow_by(seeds.size, none)
+  found.threaded_each((i, edit wrong) => {
+    wrong = steps.find_wrong_step(seeds[i], hand_size, suits)
+  })
+
+  last = if suits is some(count) { ", {count}" } else { "" }
+  var exit_code: u8 = 0
+  for i, seed in seeds {
+    wrong = found[i] else continue
+    Console.print("find_wrong_step({seed}, {hand_size}{last}): {wrong}")
+    exit_code = 1
   }
 
   exit_code
