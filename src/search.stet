@@ -280,6 +280,10 @@ inline fn Searcher.choose<E>(
     if is_passing { may_try_passing = false }
   }
 
+  // Only the side that can't pass in a loose search may give up with cards still untried. This is a
+  // rule, so don't prune it.
+  prove untried == 0 or (mode.is_loose and is_hopeful)
+
   Answer { is_reached: not wants, relevant: with_equivalents(relevant, legal, @ends.tops) }
 }
 
