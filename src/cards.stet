@@ -31,11 +31,7 @@ pub inline fn highest_few(cards: Cards, most: Size) -> Cards {
   claim result & ~cards == 0 and result.count_ones() <= most
 
   var left = cards
-  while left.count_ones() > most {
-    invariant left & ~cards == 0
-
-    left &= left - 1
-  }
+  while left.count_ones() > most { left &= left - 1 }
 
   left
 }

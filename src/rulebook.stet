@@ -172,7 +172,6 @@ pub proof fn normalized_is_the_same_game(game: Game, position: Position, card: C
     one_suit_is_led(game, position, card)
     legal_in_one_suit(game, position.trick, hand, suit, card)
     legal_in_one_suit(same, position.trick, hand, suit, card)
-    prove (game.trumps & ~suit) & live(position.hands) == 0
     prove same.beaters(card) == suit & cards.above(card)
   }
 }

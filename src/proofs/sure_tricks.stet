@@ -223,8 +223,6 @@ proof fn free_trumps_are_legal(game: Game, position: Position) {
   prove hand & ~game.trumps == 0
   if position.trick.table != 0 {
     spec lead = position.hands[rulebook.leader_of(position.trick)] & position.trick.table
-    prove has(lead, lowest(lead))
-    prove has(live(position.hands), lowest(lead))
     rulebook.suit_of_card(game, live(position.hands), lowest(lead))
     prove position.trick.led == game.trumps
   }
@@ -395,7 +393,6 @@ proof fn trumps_outlast(
   }
 
   spec threats = opposing & ~below(from)
-  prove is_valid(game, start)
   spec theirs = against(game, goal.hands, side)
   prove every card in 0..64 {
     has(opposing, card) == (has(game.trumps, card) and has(theirs, card))
@@ -416,7 +413,6 @@ proof fn trumps_outlast(
   if can_spread(game, goal, own, picked) {
     prove every card in 0..64 { has(own, card) or not has(picked, card) }
     prove are_few(game, start, side, picked)
-    prove are_high_trumps(game, goal.hands, side, picked & ~below(from), threats)
     if picked != 0 { holder_has_one(goal.hands, picked) }
     spec trumper = holder_of(goal.hands, picked)
     partners_outlast(game, start, side, picked, trumper, picked & ~below(from), threats)
