@@ -9,9 +9,6 @@ import ./game { Game, Seat, SuitEnds, Trick }
 import ./outlook { Outlook, look_ahead }
 import ./policy { Policy }
 
-// The networks are used when at least this many tricks are left.
-pub const networks_from = 5
-
 // What a network's score gains for a lead that worked in a similar position.
 const good_lead_bonus = 45
 
@@ -61,7 +58,7 @@ pub inline fn score_leads(
 ) -> Card {
   claim if options != 0 { has(options, result) }
 
-  if goal.tricks_left >= networks_from {
+  if goal.tricks_left >= policy.networks_from {
     return ask_for_lead(game, ends, policy, goal, leader, options, good_lead, edit scores)
   }
 
@@ -106,7 +103,7 @@ pub inline fn score_replies(
   claim if options != 0 { has(options, result) }
 
   outlook = look_ahead(game, goal.hands, trick, trick.turn, place)
-  if goal.tricks_left >= networks_from {
+  if goal.tricks_left >= policy.networks_from {
     return ask_for_reply(game, policy, goal, trick, place, outlook, options, edit scores)
   }
 

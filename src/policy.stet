@@ -17,6 +17,12 @@ pub fn Kind.of(game: Game) -> Kind {
   }
 }
 
+// The networks are used when at least this many tricks are left. Later on, rules of thumb do as
+// well, but they're mostly about which suit to play.
+pub fn Kind.networks_from(self) -> Int {
+  if self == :one_suit { 3 } else { 5 }
+}
+
 const suit_weights: [u8] = embed "../weights/suit.bin"
 const suit_with_trumps_weights: [u8] = embed "../weights/suit_with_trumps.bin"
 const suit_or_trump_weights: [u8] = embed "../weights/suit_or_trump.bin"
@@ -65,16 +71,24 @@ pub inline fn Network.score<n>(self, sums: Sums) -> Int {
 pub type Policy {
   pub readonly leads: Network<features.lead_count>,
   pub readonly replies: Network<features.reply_count>,
+  pub readonly networks_from: Int,
 }
 
 // The bytes are the weights for leads and then for replies, a feature at a time.
-pub fn Policy.from_bytes(bytes: [u8]) -> Policy {
+pub fn Policy.from_bytes(kind: Kind, bytes: [u8]) -> Policy {
   require bytes.size == width * (features.lead_count + features.reply_count)
 
-  Policy { leads: read_network(bytes), replies: read_network(bytes[width * features.lead_count..]) }
+  Policy {
+    leads: read_network(bytes),
+    replies: read_network(bytes[width * features.lead_count..]),
+    networks_from: kind.networks_from(),
+  }
 }
 
-pub fn Policy.for_game(game: Game) -> Policy { Policy.from_bytes(Kind.of(game).weights()) }
+pub fn Policy.for_game(game: Game) -> Policy {
+  kind = Kind.of(game)
+  Policy.from_bytes(kind, kind.weights())
+}
 
 fn read_network<n>(bytes: [u8]) -> Network<n> {
   var weights = [[i8(0); width]; n]

@@ -25,7 +25,7 @@ fn main() -> u8 {
   options = cli.read<Options>("train") catch e { return cli.report(e) }
   var weights = copy options.kind.weights(), leads = List<Example>(), replies = List<Example>()
   for generation in 0..options.generations {
-    latest = Policy.from_bytes(weights)
+    latest = Policy.from_bytes(options.kind, weights)
     found = parallel.filled_by(options.deals, deal => {
       sampling.examples(options.kind, latest, options.seed, generation * options.deals + deal)
     })

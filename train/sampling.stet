@@ -54,7 +54,7 @@ type Sampler {
 // Returns whether the target is reached, or none once the deal has taken long enough.
 fn Sampler.search(edit self, position: Position, target: Target, expects_to_reach: Bool) -> Bool? {
   while @spent < positions_per_deal {
-    var tricks_left = ordering.networks_from - 1
+    var tricks_left = Kind.of(@game).networks_from() - 1
     while tricks_left < position.tricks_left() - 1 and @rng.chance(0.45) { tricks_left += 1 }
     allowance = @rng.below(300)
     @searcher.begin_round(allowance, pause_from: tricks_left)
