@@ -13,6 +13,7 @@ None.
 7. In a report, no card's name can be taken for a number, a mistake or two equivalent cards, and no player's name for a partnership.
 
 ## Other rules
+- A deal whose cards are all of one suit takes about as long without trumps as with them.
 - The follow-suit rules are the `follow`, `void` and `beat` settings. The four players may be split into two sides in any way, and a hand has at most 16 cards.
 - "Seconds on a ten-card deal" is an aim, and not a promise for every invented game. README.md has to name the slow kinds, and give their times.
 - Every trick counts as one, and both sides want as many as they can get.
@@ -24,4 +25,5 @@ None.
 - Any Unicode space counts as white space before a `#`, though only spaces and tabs separate words.
 - Lines end in LF or CR LF. Any other line break between two pieces of text is refused, even in a comment, where it could hide a setting.
 - A deal that's refused prints no report, only one fault, which isn't always the first in the file. Finding a mistake isn't a failure, so the exit code is then 0.
+- The trainer never prints untrained weights. It refuses `--deals 0`, and deals that leave a network with no example. With `--generations 0` it prints the weights that it already has.
 - If the program finds that it has contradicted itself, it stops with exit code 101 and prints no report.

@@ -68,7 +68,16 @@ These are for 60 random, finished deals on four cores of a shared machine, half 
 
 Two more such sets took 53 s together, and their worst deal 5 s and 220 MB.
 
-**Some ten-card deals take a minute.** Of 562 random ones with one to twenty suits, under all the rules, half took 0.04 s or less. But twelve took over 10 s, and the slowest about a minute, in up to 1 GB. Those had one or two suits, or eight or more, or `void: trump` under `follow: any-card`. The 82 that had four suits, under `follow: suit` or `suit-or-trump`, each took under a second. If players don't have to follow suit, much more than ten cards is out of reach.
+**Some ten-card deals take over a minute.** Seconds is an aim, and not a promise for every invented game. With four suits under `follow: suit` or `suit-or-trump`, 82 random deals each took under a second. These are the slower kinds, from 30 or 40 random, finished deals of each:
+
+| Ten cards a hand, with | Median | Slowest |
+|-|-|-|
+| one suit | 0.04 s, or 0.1 s with a duty to beat | 2 s |
+| two suits | 0.03 s | 10 s |
+| eight to twenty suits | 0.02 s | 2 s |
+| four suits and trumps, `follow: any-card` and `void: trump` | 0.6 s | 82 s, in 500 MB |
+
+Rarer deals are worse. A larger sample had some of two suits, and of eight or more, that took 10 s to a minute, in up to 1 GB. If players don't have to follow suit, much more than ten cards is out of reach. So it is with one suit, where thirteen cards take about 30 s. A deal of one suit takes the same time whether or not that suit is trumps.
 
 ### The networks
 The search tries first the cards that two small neural networks like best. Their weights are in weights/, with a file for each kind of game, and they change only the time, never an answer. After a change to src/features.stet or to the search, train each kind again:
@@ -97,7 +106,8 @@ Some of its parts are proved, but not that they add up to an exact answer.
 
 | Part | Proved | Only tested |
 |-|-|-|
-| Cards tried | Whatever the networks say, a card that's tried is among the player's options. | That the options are right, and that a player only fails once all are ruled out |
+| Cards tried | Whatever the networks say, a card that's tried is among the player's options. Outside a loose search, the loop over them only ends in failure when none is left to try. | That the options are right, and that a card only leaves them once it's ruled out |
+| One suit | Treating a deal's only suit as trumps leaves the same cards legal, and each beats the same others. | That the search then gives the same numbers |
 | Closing up and merging | Closing up over one card keeps the rest in order. Merging drops exactly the cards just above another of the same hand and suit. | That the search closes up every trick, and numbers the cards back correctly |
 | Skipping low cards | A card is only skipped along with a failed card of its suit, and only if neither is among those whose ranks mattered. | That those are all the ranks that matter, so that it really would fail |
 | Packed bounds | A bound answers exactly the positions with the same holders of the cards that matter, at targets that follow from its own. It leaves out each suit's lowest card, whose holder follows from the lengths. | That what's stored is true |
@@ -116,7 +126,8 @@ A failure of any of these is a bug, and ends the program with exit code 101.
 
 ### Tested
 - **The search** is compared with check/plain.stet, a simple one that's proved exact, on random deals under all the rules and with one to five workers. Deals that differ only in their low cards share a table, so that a bound which claims too much gets used, and passing begins as late as two tricks from the end. Each count of sure tricks is also tried by itself, with the other cards dealt again.
-- **Sizes.** The gate compares about 2,400 deals of three to seven cards a hand that way, with up to thirty suits, and 30 four-suit deals of ten from the opening lead on. `stet run slow/larger_deals.stet` takes about twenty minutes over 22,000, of which 242 have eight to ten. Beyond that, the endings of sixteen-card deals are compared, and one such deal has to give the same numbers when it's solved for either side. Under `follow: any-card`, no comparison goes beyond seven cards a hand.
+- **Sizes.** The gate compares about 2,500 deals of three to seven cards a hand that way, with one to thirty suits, and 30 four-suit deals of ten from the opening lead on. `stet run slow/larger_deals.stet` takes about twenty minutes over 22,000, of which 242 have eight to ten. Beyond that, the endings of sixteen-card deals are compared, and one such deal has to give the same numbers when it's solved for either side.
+- **Eight to ten cards under `follow: any-card`** are too many for the plain search, so there the search is checked against itself. Each answer has to follow from the answers a card later, and stay the same when the cards are tried in a poor order. The gate does that for every legal card in a random play of 160 eight-card deals, 45 of nine and 58 of ten, with and without trumps. The larger ones were picked for being quick, and `stet run slow/any_card_steps.stet` leaves none out. Two more deals have to give known reports.
 - **A full table** is tested at its real size. slow/full_table.sh solves a deal that fills it.
 - **The rules and the whole review** are also compared with a model that shares no code with the program or its claims, up to four cards a hand.
-- **Reading the deal file and printing the report** are only tested.
+- **Reading the deal file and printing the report** are only tested. That includes where a comment begins, and that no name can be taken for one of the report's marks.
