@@ -77,7 +77,7 @@ Two more such sets took 53 s together, and their worst deal 5 s and 220 MB.
 | eight to twenty suits | 0.02 s | 2 s |
 | four suits and trumps, `follow: any-card` and `void: trump` | 0.6 s | 82 s, in 500 MB |
 
-Rarer deals are worse. A larger sample had some of two suits, and of eight or more, that took 10 s to a minute, in up to 1 GB. If players don't have to follow suit, much more than ten cards is out of reach. So it is with one suit, where thirteen cards take about 30 s. A deal of one suit takes the same time whether or not that suit is trumps.
+Rarer deals are worse. A larger sample had some of two suits, and of eight or more, that took 10 s to a minute, in up to 1 GB. If players don't have to follow suit, much more than ten cards is out of reach. So it is with one suit, where thirteen cards take about 30 s. A deal of one suit is searched as if that suit were trumps, so it takes the same time either way.
 
 ### The networks
 The search tries first the cards that two small neural networks like best. Their weights are in weights/, with a file for each kind of game, and they change only the time, never an answer. After a change to src/features.stet or to the search, train each kind again:

@@ -9,7 +9,7 @@ import /src/policy { Kind, Policy }
 import ./fitting
 import ./sampling { Example }
 
-type DealCount = Int where it >= 1
+type DealCount = Int where 1 <= it <= 1 << 56  // A Size, but not 0.
 
 // Trains the networks that order the cards, and prints their weights.
 data Options {

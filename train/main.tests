@@ -3,8 +3,10 @@ import server/scenarios { CommandResult, run_command }
 
 test "training on no deals is refused, and prints no weights" with scenarios {
   scenarios.run(main, autostart: false, () => {
-    expect run_command("suit --deals 0 {each("", "--generations 0")}")
-      == CommandResult { exit_code: 2, stderr: "train: --deals must be at least 1 (see --help)\n" }
+    expect run_command("suit --deals 0 {each("", "--generations 0")}") == CommandResult {
+      exit_code: 2,
+      stderr: "train: --deals must be at least 1, and not too large (see --help)\n",
+    }
   })
 }
 
