@@ -127,7 +127,7 @@ A failure of any of these is a bug, and ends the program with exit code 101.
 ### Tested
 - **The search** is compared with check/plain.stet, a simple one that's proved exact, on random deals under all the rules and with one to five workers. Deals that differ only in their low cards share a table, so that a bound which claims too much gets used, and passing begins as late as two tricks from the end. Each count of sure tricks is also tried by itself, with the other cards dealt again.
 - **Sizes.** The gate compares about 2,500 deals of three to seven cards a hand that way, with one to thirty suits, and 30 four-suit deals of ten from the opening lead on. `stet run slow/larger_deals.stet` takes about twenty minutes over 22,000, of which 242 have eight to ten. Beyond that, the endings of sixteen-card deals are compared, and one such deal has to give the same numbers when it's solved for either side.
-- **Eight to ten cards under `follow: any-card`** are too many for the plain search, so there the search is checked against itself. Each answer has to follow from the answers a card later, and stay the same when the cards are tried in a poor order. The gate does that for every legal card in a random play of 160 eight-card deals, 45 of nine and 58 of ten, with and without trumps. The larger ones were picked for being quick, and `stet run slow/any_card_steps.stet` takes about ten minutes over 860, with none left out. Two more deals have to give known reports.
+- **Eight to ten cards under `follow: any-card`** are too many for the plain search, so there the search is checked against itself. Each answer has to follow from the answers a card later, and stay the same when the cards are tried in a poor order. The gate does that for every legal card in a random play of 160 eight-card deals, 45 of nine and 58 of ten, with and without trumps. The larger ones were picked for being quick, and `stet run slow/any_card_steps.stet` takes about six minutes over 860, with none left out. Two more deals have to give known reports.
 - **A full table** is tested at its real size. slow/full_table.sh solves a deal that fills it.
 - **The rules and the whole review** are also compared with a model that shares no code with the program or its claims, up to four cards a hand.
 - **Reading the deal file and printing the report** are only tested. That includes where a comment begins, and that no name can be taken for one of the report's marks.
