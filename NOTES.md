@@ -4,11 +4,13 @@
 None.
 
 ## Rules that must always hold
-1. The number beside a card is exactly what its side takes if everyone plays their best from there.
-2. I'm shown every card that the rules let me play and no other, and a record with an illegal play is refused.
-3. Two cards are treated as equivalent only when no live card in another hand or on the table lies between them.
-4. A play is marked as a mistake only if it lowers that side's guaranteed tricks, and every such play is marked.
-5. Both sides' tricks total the tricks available.
+A side's score is its points if the deal has a `points`, `trick-points` or `last-trick-points` line, and otherwise its tricks.
+
+1. The number beside a card is exactly what its side scores if everyone plays their best from there.
+2. I'm shown every card that the rules let me play and no other, and a record with an illegal play is refused. Points never change which cards are legal, or which takes a trick.
+3. Two cards are treated as equivalent only when they're worth the same, and no live card in another hand or on the table lies between them.
+4. A play is marked as a mistake only if it lowers that side's guaranteed score, and every such play is marked.
+5. Every trick and every point goes to exactly one side, so both sides' scores total the number on the report's first line.
 6. Nothing that I write is dropped unless it's in a comment, as README.md defines one.
 7. In a report, no card's name can be taken for a number, a mistake or two equivalent cards, and no player's name for a partnership.
 
@@ -16,11 +18,14 @@ None.
 - A deal whose cards are all of one suit takes about as long without trumps as with them.
 - The follow-suit rules are the `follow`, `void` and `beat` settings. The four players may be split into two sides in any way, and a hand has at most 16 cards.
 - "Seconds on a ten-card deal" is an aim, and not a promise for every invented game. README.md has to name the slow kinds, and give their times.
-- Every trick counts as one, and both sides want as many as they can get.
+- In points, the aim under `follow: suit` with four suits is under a second on a finished deal of eight cards a hand, and seconds on ten, with rewards or penalties. A deal in tricks is no slower for it.
+- Both sides want as high a score as they can get, so a penalty is a negative number of points.
+- N may have leading zeros, and `-0` is 0. It can't have a `+`, and only ASCII digits count.
+- A card that isn't dealt can't be given points twice either, and nor can one that's listed twice on a line.
 - Mistakes are judged with every card face up, against the best replies. A play is still marked if the other side later hands the trick back.
 - A card that wasn't dealt, or that fell in an earlier trick, isn't live, so it keeps no two cards apart.
 - The hands have to be the same size, and no card can be in the pack or the deal twice. So two cards never tie.
-- Names are case-sensitive, and no suit can be called `none`. Lines may come in any order, though the hands' order is the order of play, and the record is read from the top. Only `play` may be repeated.
+- Names are case-sensitive, and no suit can be called `none`. Lines may come in any order, though the hands' order is the order of play, and the record is read from the top. Only `play` and `points` may be repeated.
 - A name that's refused for a mark is given in full, with its line and the first such mark. A card may be called `3`, since a number in a row always has a colon after it.
 - Any Unicode space counts as white space before a `#`, though only spaces and tabs separate words.
 - Lines end in LF or CR LF. Any other line break between two pieces of text is refused, even in a comment, where it could hide a setting.
