@@ -1,6 +1,6 @@
 // The search with nothing clever in it, for tests to compare with. It closes up no ranks, counts no
 // sure tricks and only remembers exact positions, so it can be proved exact.
-import /src/best_play { tricks, tricks_by }
+import /src/best_play { score, score_by }
 import /src/cards { Card, Cards, has, highest, lowest }
 import /src/game { Game, Hands, Position, Seat, Trick, live }
 import /src/groups { are_equivalent }
@@ -14,7 +14,7 @@ pub type Plain { pub readonly game: Game, known: Map<(Hands, Seat), Known> = Map
   claim every key, range in @known {
     position = Position { hands: key.0, trick: Trick.new(key.1) }
     if is_valid(@game, position) {
-      range.at_least <= tricks(@game, position, :first) <= range.at_most
+      range.at_least <= score(@game, position, :first) <= range.at_most
     }
   }
 
@@ -27,7 +27,7 @@ pub fn Plain.new(game: Game) -> Plain {
 // Returns whether the first side can take `target` of the tricks that are left.
 pub fn Plain.reaches(edit self, position: Position, target: Int) -> Bool {
   proved require is_valid(@game, position)
-  claim @game == old @game and result == (tricks(@game, position, :first) >= target)
+  claim @game == old @game and result == (score(@game, position, :first) >= target)
 
   proof best_play.sides_share_the_tricks(@game, position)
   if target <= 0 or target > position.tricks_left() { return target <= 0 }
@@ -43,7 +43,7 @@ pub fn Plain.reaches(edit self, position: Position, target: Int) -> Bool {
 
 fn Plain.try_every_card(edit self, position: Position, target: Int) -> Bool {
   proved require is_valid(@game, position), position.tricks_left() > 0
-  claim @game == old @game and result == (tricks(@game, position, :first) >= target)
+  claim @game == old @game and result == (score(@game, position, :first) >= target)
 
   wants = @game.sides[position.trick.turn] == :first
   legal = position.legal(@game)
@@ -54,7 +54,7 @@ fn Plain.try_every_card(edit self, position: Position, target: Int) -> Bool {
     invariant @game == old @game and untried & ~legal == 0
     invariant every card in 0..64 {
       if has(legal & ~untried, card) {
-        (tricks_by(@game, position, :first, card) >= target) != wants
+        (score_by(@game, position, :first, card) >= target) != wants
       }
     }
 
@@ -97,7 +97,7 @@ fn group_of(game: Game, position: Position, card: Card) -> Cards {
   claim every other in 0..64 {
     if has(result, other) {
       has(position.legal(game), other)
-        and tricks_by(game, position, :first, other) == tricks_by(game, position, :first, card)
+        and score_by(game, position, :first, other) == score_by(game, position, :first, card)
     }
   }
 
@@ -118,7 +118,7 @@ fn group_of(game: Game, position: Position, card: Card) -> Cards {
 
     prove every other in 0..64 {
       if has(group, other) {
-        tricks_by(game, position, :first, other) == tricks_by(game, position, :first, card)
+        score_by(game, position, :first, other) == score_by(game, position, :first, card)
       }
     } by {
       symmetry.equivalent_cards_take_the_same(game, position, card, other, :first)

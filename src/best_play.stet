@@ -9,7 +9,7 @@ pub spec fn unplayed(position: Position) -> Cards { live(position.hands) & ~posi
 
 // The tricks that a side takes from here on, counting the one in progress, if its players make
 // that as high as they can and the others make it as low. Each side's are defined separately.
-pub spec fn tricks(game: Game, position: Position, side: Side) -> Int {
+pub spec fn score(game: Game, position: Position, side: Side) -> Int {
   opaque
 
   decreases (unplayed(position), 66)
@@ -18,13 +18,13 @@ pub spec fn tricks(game: Game, position: Position, side: Side) -> Int {
 }
 
 // The same, once the player to move has chosen a card.
-pub spec fn tricks_by(game: Game, position: Position, side: Side, card: Card) -> Int {
+pub spec fn score_by(game: Game, position: Position, side: Side, card: Card) -> Int {
   decreases (unplayed(position), 0)
 
   if not has(unplayed(position), card) { return 0 }
   proof one_fewer_is_unplayed(game, position, card)
   is_taken = taker(game, position, card) is some(seat) and game.sides[seat] == side
-  Int(is_taken) + tricks(game, after(game, position, card), side)
+  Int(is_taken) + score(game, after(game, position, card), side)
 }
 
 // The same for the player's best card below `end`, or none if none of those is legal.
@@ -35,7 +35,7 @@ spec fn best_below(game: Game, position: Position, side: Side, end: Int) -> Int?
   if end == 0 { return none }
   others = best_below(game, position, side, end - 1)
   if not has(position.legal(game), end - 1) { return others }
-  this = tricks_by(game, position, side, end - 1)
+  this = score_by(game, position, side, end - 1)
   best = others else return this
   if game.sides[position.trick.turn] == side { max(best, this) } else { min(best, this) }
 }
@@ -44,18 +44,18 @@ spec fn best_below(game: Game, position: Position, side: Side, end: Int) -> Int?
 pub proof fn sides_share_the_tricks(game: Game, position: Position) {
   require is_valid(game, position)
   decreases unplayed(position)
-  claim tricks(game, position, :first) + tricks(game, position, :second) == position.tricks_left()
-  claim tricks(game, position, :first) >= 0 and tricks(game, position, :second) >= 0
+  claim score(game, position, :first) + score(game, position, :second) == position.tricks_left()
+  claim score(game, position, :first) >= 0 and score(game, position, :second) >= 0
 
   is_best_choice(game, position, :first)
   is_best_choice(game, position, :second)
   has_a_card(game, position)
   prove every card in 0..64 {
     if has(position.legal(game), card) {
-      tricks_by(game, position, :first, card) + tricks_by(game, position, :second, card)
+      score_by(game, position, :first, card) + score_by(game, position, :second, card)
           == position.tricks_left()
-        and tricks_by(game, position, :first, card) >= 0
-        and tricks_by(game, position, :second, card) >= 0
+        and score_by(game, position, :first, card) >= 0
+        and score_by(game, position, :second, card) >= 0
     }
   } by {
     legal_play(game, position, card)

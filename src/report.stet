@@ -55,9 +55,7 @@ fn turn_cells(deal: Deal, turn: Turn) -> List<Text> {
   if turn.mistake() is not none { played.add(" ?") }
 
   var options = List<Text>()
-  for tricks, choices in turn.choices
-      .sorted_by(choice => -choice.tricks)
-      .group_by(it => it.tricks) {
+  for tricks, choices in turn.choices.sorted_by(choice => -choice.score).group_by(it => it.score) {
     groups = choices.map(choice => deal.card_names(choice.cards, "="))
     options.push("{tricks}: {groups.join(" ")}")
   }
@@ -81,7 +79,7 @@ fn describe_mistakes(deal: Deal, turns: [Turn]) -> Text {
 fn best_cards(turn: Turn) -> Cards {
   var best: Cards = 0
   for choice in turn.choices {
-    if choice.tricks == turn.guaranteed() { best |= choice.cards }
+    if choice.score == turn.guaranteed() { best |= choice.cards }
   }
 
   best

@@ -53,7 +53,7 @@ fn check_report(seed: Int, hand_size: Int, play_count: Int) {
     expect words[0] == "P{turn.seat}" and words[1] == (record.get(i) else "to")
     expect (words[2] == "?") == (turn.mistake() is not none)
     numbers = numbers_in(words)
-    expect numbers == Map.of(turn.choices, it => (given.card_names(it.cards, "="), Int(it.tricks)))
+    expect numbers == Map.of(turn.choices, it => (given.card_names(it.cards, "="), Int(it.score)))
     expect numbers.values().reversed().is_sorted()
     lost = turn.mistake() else continue
 

@@ -13,7 +13,7 @@ import ./symmetry
 
 // Equivalent cards, and the tricks that playing one guarantees to the player's side. That's over
 // the whole deal, so it counts those already taken.
-pub data Choice { cards: Cards, tricks: Size }
+pub data Choice { cards: Cards, score: Size }
 
 pub data Turn {
   seat: Seat,
@@ -24,24 +24,24 @@ pub data Turn {
 
 // Returns the tricks that the side could guarantee before the play.
 pub fn Turn.guaranteed(self) -> Size {
-  claim every choice in @choices { choice.tricks <= result }
-  claim any choice in @choices { choice.tricks == result }
+  claim every choice in @choices { choice.score <= result }
+  claim any choice in @choices { choice.score == result }
 
-  best = @choices.max_by(choice => choice.tricks) else panic("a player always has a legal card")
-  best.tricks
+  best = @choices.max_by(choice => choice.score) else panic("a player always has a legal card")
+  best.score
 }
 
 // Returns how many tricks the play gave away, or none if it wasn't a mistake.
 pub fn Turn.mistake(self) -> Int? {
   // A play is marked exactly when another legal card would have guaranteed more.
   claim (result is not none)
-    == (@chosen() is some(chosen) and any other in @choices { other.tricks > chosen.tricks })
+    == (@chosen() is some(chosen) and any other in @choices { other.score > chosen.score })
   claim if result is some(lost) {
-    @chosen() is some(chosen) and chosen.tricks + lost == @guaranteed()
+    @chosen() is some(chosen) and chosen.score + lost == @guaranteed()
   }
 
   chosen = try @chosen()
-  lost = @guaranteed() - chosen.tricks
+  lost = @guaranteed() - chosen.score
   if lost > 0 { lost } else { none }
 }
 
@@ -71,7 +71,7 @@ pub spec fn are_exact_choices(game: Game, now: Standing, choices: [Choice]) -> B
 pub spec fn is_exact_choice(game: Game, now: Standing, choice: Choice) -> Bool {
   every card in 0..64 {
     if has(choice.cards, card) {
-      choice.tricks == now.worth(game, now.side_to_play(game), card)
+      choice.score == now.worth(game, now.side_to_play(game), card)
     }
   }
 }
@@ -230,7 +230,7 @@ fn value_choices(
 
     card = if played is some(chosen) and has(group, chosen) { chosen } else { lowest(group) }
     split = if card == played { ahead } else { answer_for(game, now, card, answers) }
-    choice = Choice { cards: group, tricks: split.of(now.side_to_play(game)) }
+    choice = Choice { cards: group, score: split.of(now.side_to_play(game)) }
     proof if is_exact { one_card_stands_for_all(game, now, choice, card) }
     choices.push(choice)
   }

@@ -55,7 +55,7 @@ test "a review of random play agrees with the model" (seed: Int, hand_size: Smal
     side = sample.sides[state.turn()]
     var shown = Map<Text, Int>(), expected = Map<Text, Int>()
     for choice in turn.choices {
-      cards.each_card(choice.cards, card => { shown[given.card_name(card)] = choice.tricks })
+      cards.each_card(choice.cards, card => { shown[given.card_name(card)] = choice.score })
     }
 
     for card in sample.legal(state) {

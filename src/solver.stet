@@ -28,7 +28,7 @@ pub data Effort {
 pub data Question { position: Position, taken: Int }
 
 pub spec fn Question.exact_total(self, game: Game) -> Int {
-  @taken + best_play.tricks(game, @position, :first)
+  @taken + best_play.score(game, @position, :first)
 }
 
 // This is what `solve` is tested for, and all that the proof of a review has to suppose.

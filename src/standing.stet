@@ -1,5 +1,5 @@
 // How a deal stands before each card of its record.
-import ./best_play { tricks, tricks_by }
+import ./best_play { score, score_by }
 import ./cards { Card, has }
 import ./deal { Deal }
 import ./game { Game, Position, Seat, Side }
@@ -34,12 +34,12 @@ pub fn Standing.side_to_play(self, game: Game) -> Side { game.sides[@position.tr
 
 // The tricks that a side can be sure of over the whole deal.
 pub spec fn Standing.guarantee(self, game: Game, side: Side) -> Int {
-  @taken.of(side) + tricks(game, @position, side)
+  @taken.of(side) + score(game, @position, side)
 }
 
 // The same, if this card is played next.
 pub spec fn Standing.worth(self, game: Game, side: Side, card: Card) -> Int {
-  @taken.of(side) + tricks_by(game, @position, side, card)
+  @taken.of(side) + score_by(game, @position, side, card)
 }
 
 pub spec fn Standing.leads_to(self, game: Game, card: Card, next: Standing) -> Bool {

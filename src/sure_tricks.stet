@@ -4,7 +4,7 @@
 // In a loose search, the counts hold for the side that hasn't passed, which is all that matters.
 part proofs/sure_tricks
 
-import ./best_play { tricks, tricks_by }
+import ./best_play { score, score_by }
 import ./bound { Answer, Goal }
 import ./cards { Card, Cards, above, below, has, highest, lowest, only }
 import ./game { Game, Hands, Position, Seat, Side, Trick, live, seat_count }
@@ -96,7 +96,7 @@ inline fn by_outlasting(
   claim every side: Side {
     every leader: Seat {
       if result is not none and are_the_trumps(game, goal, side, own, opposing) {
-        tricks(game, Position { hands: goal.hands, trick: Trick.new(leader) }, side) >= needed
+        score(game, Position { hands: goal.hands, trick: Trick.new(leader) }, side) >= needed
       }
     }
   } by {

@@ -1,7 +1,7 @@
 // Why one search can stand for a whole group of equivalent cards. None of this runs.
 part proofs/symmetry
 
-import ./best_play { tricks, tricks_by, unplayed }
+import ./best_play { score, score_by, unplayed }
 import ./cards { Card, Cards, has, lowest, only }
 import ./game { Game, Position, Side, Trick, live }
 import ./groups { are_equivalent }
@@ -18,7 +18,7 @@ pub proof fn equivalent_cards_take_the_same(
 ) {
   require is_valid(game, position), has(position.legal(game), a), has(position.legal(game), b)
   require are_equivalent(game, position, a, b)
-  claim tricks_by(game, position, side, a) == tricks_by(game, position, side, b)
+  claim score_by(game, position, side, a) == score_by(game, position, side, b)
 
   best_play.legal_play(game, position, a)
   best_play.legal_play(game, position, b)

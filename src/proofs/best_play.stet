@@ -54,14 +54,14 @@ proof fn is_best_below(game: Game, position: Position, side: Side, end: Int) {
   spec is_own = game.sides[position.trick.turn] == side
   claim if best_below(game, position, side, end) is some(best) {
     (any card in 0..end {
-      has(position.legal(game), card) and tricks_by(game, position, side, card) == best
+      has(position.legal(game), card) and score_by(game, position, side, card) == best
     })
       and every card in 0..end {
         if has(position.legal(game), card) {
           if is_own {
-            tricks_by(game, position, side, card) <= best
+            score_by(game, position, side, card) <= best
           } else {
-            tricks_by(game, position, side, card) >= best
+            score_by(game, position, side, card) >= best
           }
         }
       }
@@ -73,26 +73,26 @@ proof fn is_best_below(game: Game, position: Position, side: Side, end: Int) {
 }
 
 pub proof fn is_best_choice(game: Game, position: Position, side: Side) {
-  spec best = tricks(game, position, side)
+  spec best = score(game, position, side)
   spec is_own = game.sides[position.trick.turn] == side
   claim if position.legal(game) == 0 {
     best == 0
   } else {
     any card in 0..64 {
-      has(position.legal(game), card) and tricks_by(game, position, side, card) == best
+      has(position.legal(game), card) and score_by(game, position, side, card) == best
     }
   }
 
   claim every card in 0..64 {
     if has(position.legal(game), card) {
       if is_own {
-        tricks_by(game, position, side, card) <= best
+        score_by(game, position, side, card) <= best
       } else {
-        tricks_by(game, position, side, card) >= best
+        score_by(game, position, side, card) >= best
       }
     }
   }
 
-  unfold tricks(game, position, side)
+  unfold score(game, position, side)
   is_best_below(game, position, side, 64)
 }

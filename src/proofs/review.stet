@@ -15,12 +15,12 @@ proof fn sides_share_a_card(game: Game, now: Standing, card: Card) {
 
 proof fn one_card_stands_for_all(game: Game, now: Standing, choice: Choice, card: Card) {
   require rulebook.is_valid(game, now.position), groups.is_group(game, now.position, choice.cards)
-  require has(choice.cards, card), choice.tricks == now.worth(game, now.side_to_play(game), card)
+  require has(choice.cards, card), choice.score == now.worth(game, now.side_to_play(game), card)
   claim is_exact_choice(game, now, choice)
 
   spec side = now.side_to_play(game)
   prove every other in 0..64 {
-    if has(choice.cards, other) { choice.tricks == now.worth(game, side, other) }
+    if has(choice.cards, other) { choice.score == now.worth(game, side, other) }
   } by {
     symmetry.equivalent_cards_take_the_same(game, now.position, card, other, side)
   }
@@ -28,8 +28,8 @@ proof fn one_card_stands_for_all(game: Game, now: Standing, choice: Choice, card
 
 proof fn best_choice_is_the_guarantee(game: Game, now: Standing, choices: [Choice], best: Int) {
   require are_exact_choices(game, now, choices)
-  require (every choice in choices { choice.tricks <= best }),
-    any choice in choices { choice.tricks == best }
+  require (every choice in choices { choice.score <= best }),
+    any choice in choices { choice.score == best }
   claim best == now.guarantee(game, now.side_to_play(game))
 
   spec side = now.side_to_play(game)
@@ -42,7 +42,7 @@ proof fn best_choice_is_the_guarantee(game: Game, now: Standing, choices: [Choic
   }
 
   prove every i, choice in choices {
-    now.position.legal(game) != 0 and choice.tricks <= now.guarantee(game, side)
+    now.position.legal(game) != 0 and choice.score <= now.guarantee(game, side)
   } by {
     prove groups.is_group(game, now.position, all[i])
     prove has(now.position.legal(game), lowest(choice.cards))

@@ -91,8 +91,8 @@ proof fn margin_is_kept(
     (high & table).count_ones() <= 1
 
   claim are_high_trumps(game, next.hands, side, high & rest, threats & rest)
-  claim if tricks(game, next, side) >= margin(high & rest, threats & rest) {
-    tricks_by(game, position, side, card) >= margin(high, threats)
+  claim if score(game, next, side) >= margin(high & rest, threats & rest) {
+    score_by(game, position, side, card) >= margin(high, threats)
   }
 
   best_play.legal_play(game, position, card)
@@ -112,7 +112,7 @@ proof fn margin_is_kept(
 proof fn is_over(game: Game, position: Position, side: Side, high: Cards, threats: Cards) {
   require is_valid(game, position), are_high_trumps(game, position.hands, side, high, threats)
   claim high == 0 or position.legal(game) != 0
-  claim tricks(game, position, side) >= 0
+  claim score(game, position, side) >= 0
 
   best_play.sides_share_the_tricks(game, position)
   best_play.has_a_card(game, position)
@@ -146,13 +146,13 @@ proof fn one_hand_outlasts(
   require is_valid(game, position), are_high_trumps(game, position.hands, side, high, threats)
   require high & ~position.hands[seat] == 0
   decreases best_play.unplayed(position)
-  claim tricks(game, position, side) >= margin(high, threats)
+  claim score(game, position, side) >= margin(high, threats)
 
   is_over(game, position, side, high, threats)
   best_play.is_best_choice(game, position, side)
   prove every card in 0..64 {
     if has(position.legal(game), card) {
-      tricks_by(game, position, side, card) >= margin(high, threats)
+      score_by(game, position, side, card) >= margin(high, threats)
     }
   } by {
     spec rest = kept(game, position, card)
@@ -322,7 +322,7 @@ proof fn partners_outlast(
   require are_few(game, position, side, own), high & ~own == 0
   require own == 0 or keeps_to_plan(position.hands, position.trick.table, own, trumper)
   decreases best_play.unplayed(position)
-  claim tricks(game, position, side) >= margin(high, threats)
+  claim score(game, position, side) >= margin(high, threats)
 
   is_over(game, position, side, high, threats)
   if high != 0 {
@@ -330,7 +330,7 @@ proof fn partners_outlast(
     plan_is_legal(game, position, side, own, trumper)
     prove every card in 0..64 {
       if has(position.legal(game), card) and is_planned(position, own, trumper, card) {
-        tricks_by(game, position, side, card) >= margin(high, threats)
+        score_by(game, position, side, card) >= margin(high, threats)
       }
     } by {
       spec rest = kept(game, position, card)
@@ -385,11 +385,11 @@ proof fn trumps_outlast(
 
   spec start = Position { hands: goal.hands, trick: Trick.new(leader) }
   claim every seat in 0..4 {
-    tricks(game, start, side) >= margin_from(goal.hands[seat] & own, opposing, from)
+    score(game, start, side) >= margin_from(goal.hands[seat] & own, opposing, from)
   }
 
   claim if can_spread(game, goal, own, picked) {
-    tricks(game, start, side) >= margin_from(picked, opposing, from)
+    score(game, start, side) >= margin_from(picked, opposing, from)
   }
 
   spec threats = opposing & ~below(from)
@@ -405,7 +405,7 @@ proof fn trumps_outlast(
   prove every card in 0..64 { has(~below(from), card) == (card >= from) } by bits
   prove are_high_trumps(game, goal.hands, side, own & ~below(from), threats)
   prove every seat in 0..4 {
-    tricks(game, start, side) >= margin_from(goal.hands[seat] & own, opposing, from)
+    score(game, start, side) >= margin_from(goal.hands[seat] & own, opposing, from)
   } by {
     one_hand_outlasts(game, start, side, seat, goal.hands[seat] & own & ~below(from), threats)
   }
@@ -458,7 +458,7 @@ proof fn all_trumps_outlast(
 
   claim every from: Card {
     every seat in 0..4 {
-      tricks(game, start, side) >= margin_from(goal.hands[seat] & own, opposing, from)
+      score(game, start, side) >= margin_from(goal.hands[seat] & own, opposing, from)
     }
   } by {
     trumps_outlast(game, goal, side, leader, own, opposing, picked, from)
@@ -466,7 +466,7 @@ proof fn all_trumps_outlast(
 
   claim every from: Card {
     if can_spread(game, goal, own, picked) {
-      tricks(game, start, side) >= margin_from(picked, opposing, from)
+      score(game, start, side) >= margin_from(picked, opposing, from)
     }
   } by {
     trumps_outlast(game, goal, side, leader, own, opposing, picked, from)

@@ -232,13 +232,13 @@ proof fn twins_take_the_same(
 ) {
   require are_twins(game, one, other, a, b)
   decreases Int(unplayed(one)) + Int(unplayed(other))
-  claim tricks(game, one, side) == tricks(game, other, side)
+  claim score(game, one, side) == score(game, other, side)
 
   twins_are_mutual(game, one, other, a, b)
   prove every card in 0..64 {
     if has(one.legal(game), card) {
       has(other.legal(game), swapped(a, b, card))
-        and tricks_by(game, one, side, card) == tricks_by(game, other, side, swapped(a, b, card))
+        and score_by(game, one, side, card) == score_by(game, other, side, swapped(a, b, card))
     }
   } by {
     spec twin = swapped(a, b, card)
