@@ -1,9 +1,11 @@
-// Reads a deal file: the hands, the partnerships, the rules, and the cards as they were played.
+// Reads a deal file: the hands, the partnerships, the rules, any points, and the cards as they
+// were played.
 import ./cards { Card, Cards }
 import ./game { Game, Position, Rules, Seat, Side, Trick, max_hand, seat_count }
-import ./lines { Invalid, Keyword, Line }
+import ./lines { Invalid, Keyword, Line, spelled }
 import ./pack { Layout, Pack }
 import ./rulebook
+import ./scoring { Points, Scoring, in_tricks, most_points }
 
 // These divide the sides in a deal file, and join partners in a report.
 const reserved_marks = "/+"
@@ -11,6 +13,7 @@ const reserved_marks = "/+"
 pub type Deal {
   pub readonly players: List<Text>,  // Indexed by Seat.
   pub readonly trump_name: Text?,
+  pub readonly is_in_points: Bool,
   pub readonly game: Game,
   pub readonly start: Position,
   pub readonly plays: List<Card> = [],
@@ -53,10 +56,12 @@ pub fn parse(text: Str) -> Deal {
 
   sides = read_sides(players, find(all, :sides))
   leader = if find(all, :lead) is some(line) { seat_of(players, line, line.only_word()) } else { 0 }
-  rules = Game { rules: read_rules(all), sides, suit_of: layout.suit_of, trumps }
+  is_in_points = all.any(line => line.keyword is :points | :trick_points | :last_trick_points)
+  scoring = if is_in_points { read_scoring(all, pack, layout) } else { in_tricks }
+  rules = Game { rules: read_rules(all), sides, suit_of: layout.suit_of, trumps, scoring }
   if not rulebook.is_dealt(rules, hands) { panic("the pack was laid out wrongly") }
   start = Position { hands, trick: Trick.new(leader) }
-  var deal = Deal { players, trump_name, game: rules, start, layout }
+  var deal = Deal { players, trump_name, is_in_points, game: rules, start, layout }
   deal.read_record(pack, all.filter(line => line.keyword == :play))
   deal
 }
@@ -141,9 +146,53 @@ fn read_rules(all: [Line]) -> Rules {
   rules
 }
 
-// A file spells a case such as any_card as any-card.
+fn read_scoring(all: [Line], pack: Pack, layout: Layout) -> Scoring {
+  var scoring = Scoring {
+    trick: read_addition(find(all, :trick_points)),
+    last_trick: read_addition(find(all, :last_trick_points)),
+  }
+
+  var given_on = Map<Text, Int>()
+  for line in all.filter(line => line.keyword == :points) {
+    points = read_points(line, line.name)
+    if line.words.is_empty() { fail line.invalid("points {line.name} has no cards") }
+    pack.check_cards(line)
+    for name in line.words {
+      if given_on.get(name) is some(first) {
+        fail line.invalid("{name} was already given points on line {first}")
+      }
+
+      given_on[name] = line.number
+      if layout.card(name) is some(card) { scoring.cards[card] = points }
+    }
+  }
+
+  scoring
+}
+
+fn read_addition(given: Line?) -> Points {
+  line = given else return 0
+  if line.words.is_empty() {
+    fail line.invalid("{spelled(line.keyword.name)} takes a number")
+  }
+
+  read_points(line, line.words.join(" "))
+}
+
+fn read_points(line: Line, text: Str) -> Points {
+  if not text.starts_with("+")
+      and text.to_int() is some(number)
+      and Points.of(number) is some(points) {
+    return points
+  }
+
+  fail line.invalid(
+    "{text} isn't a whole number from -{most_points} to {most_points}, written like 10 or -1"
+  )
+}
+
 fn choose<T: Copy>(line: Line, choices: [T], name: fn(T) -> Str) -> T {
-  words = choices.map(choice => name(choice).replace("_", "-"))
+  words = choices.map(choice => spelled(name(choice)))
   given = line.only_word()
   at = words.find_where(word => word == given)
     else fail line.invalid("{line.keyword.name} is one of: {words.join(", ")}")

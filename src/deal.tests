@@ -79,6 +79,75 @@ test "a name is refused for just the marks that could mislead, even if its card 
   expect refusal("{hands}{pack.replace("s:", "{name}:")}\ntrump: {name}") == "accepted"
 }
 
+fn worths(text: Str) -> List<Text> {
+  deal = parse(text)
+  var found = List<Text>()
+  for card, points in deal.game.scoring.cards {
+    if points != 0 { found.push("{deal.card_name(card)} {points}") }
+  }
+
+  found.reversed()
+}
+
+test "points are read from any number of lines, and an undealt card counts for nothing" {
+  expect worths("points 11: AS AD\n{hands}points -1000: 2C\npoints 11: 2H\npoints 0: KS")
+    == ["AS 11", "2H 11", "2C -1000"]
+  expect parse("{hands}trick-points: -1").game.scoring == Scoring { trick: -1 }
+  expect parse("{hands}last-trick-points:1000 # Ours").game.scoring == Scoring { last_trick: 1000 }
+  expect worths("{hands}points {each("7", "007", "0".repeat(30) + "7")} : AS") == ["AS 7"]
+}
+
+test "any of the three lines makes it a deal in points, even with 0" {
+  deal =
+    parse(hands + each("points 0: AS", "points 5: AD", "trick-points: 0", "last-trick-points: -0"))
+  expect deal.is_in_points and deal.game.scoring == Scoring {}
+  expect not parse(hands).is_in_points and parse(hands).game.scoring == in_tricks
+}
+
+test "a bad number is refused, and named" {
+  bad = each(
+    "1001",
+    "-1001",
+    "+1",
+    "-+1",
+    "--1",
+    "-",
+    "- 1",
+    "1 0",
+    "1.0",
+    "1e2",
+    "1_0",
+    "1,000",
+    "0x1",
+    "1-",
+    "ten",
+    "−1",
+    "٣",
+    "18446744073709551617",
+    "-9223372036854775808",
+  )
+  line = each("points {bad}: AS", "trick-points: {bad}", "last-trick-points: {bad}")
+  expect refusal(hands + line)
+    == "5: {bad} isn't a whole number from -1000 to 1000, written like 10 or -1"
+}
+
+test "bad points lines are refused" {
+  expect refusal("{hands}points: AS") == "5: expected `points N:`, with a number"
+  expect refusal("{hands}points 4: # KS") == "5: points 4 has no cards"
+  expect refusal("{hands}points 4: KS 1S").starts_with("5: 1S isn't in the pack")
+  expect refusal("{hands}trick_points: 1").starts_with("5: trick_points isn't one of the keywords")
+
+  card = each("AS", "AD")
+  expect refusal("{hands}points 4: {card} {card}") == "5: {card} was already given points on line 5"
+  expect refusal("{hands}points 0: {card}\npoints {each(0, 4)}: KS {card}")
+    == "6: {card} was already given points on line 5"
+
+  keyword = each("trick-points", "last-trick-points")
+  expect refusal("{hands}{keyword}:") == "5: {keyword} takes a number"
+  expect refusal("{hands}{keyword} 1:") == "5: expected `{keyword}:`"
+  expect refusal("{hands}{keyword}: 1\n{keyword}: 1") == "6: this was already given on line 5"
+}
+
 const every_keyword = """
   suit up: a b c d e
   suit down: f g h
@@ -92,6 +161,9 @@ const every_keyword = """
   void: trump
   beat: always
   lead: E
+  points -10: a h
+  trick-points: 1
+  last-trick-points: 5
   play: g h d f
   """
 

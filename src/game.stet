@@ -1,6 +1,7 @@
 // The rules of a game: which cards a player may play, and which card takes a trick.
 import ./cards { Card, Cards, above, has, only }
 import ./rulebook
+import ./scoring { Scoring, in_tricks }
 
 pub const seat_count = 4
 pub const max_hand = cards.max_cards / seat_count
@@ -40,6 +41,7 @@ pub data Game {
   sides: [Side; seat_count],
   suit_of: [Cards; cards.max_cards],  // For each card, all the bits of its suit.
   trumps: Cards,
+  scoring: Scoring = in_tricks,
 }
 
 // The top and bottom bit of each suit. A bit that no card uses counts as a suit of its own.

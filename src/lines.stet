@@ -1,18 +1,27 @@
 // Splits a deal file into its lines, each of the form `KEYWORD: WORDS` or `KEYWORD NAME: WORDS`.
 
-pub table Keyword | is_named: Bool {
-  suit            | true
-  hand            | true
-  sides           | false
-  trump           | false
-  follow          | false
-  void            | false
-  beat            | false
-  lead            | false
-  play            | false
+// `takes` is what stands between the keyword and the colon.
+pub table Keyword   | takes: Heading | may_repeat: Bool {
+  suit              | :name          | false
+  hand              | :name          | false
+  sides             | :nothing       | false
+  trump             | :nothing       | false
+  follow            | :nothing       | false
+  void              | :nothing       | false
+  beat              | :nothing       | false
+  lead              | :nothing       | false
+  play              | :nothing       | true
+  points            | :number        | true
+  trick_points      | :nothing       | false
+  last_trick_points | :nothing       | false
 }
 
-// The name is empty unless the keyword takes one.
+pub type Heading = nothing | name | number
+
+// A file spells a case such as any_card as any-card.
+pub fn spelled(case_name: Str) -> Text { case_name.replace("_", "-") }
+
+// The name is empty unless the keyword takes one, or a number.
 pub data Line { number: Int, keyword: Keyword, name: Text, words: List<Text> }
 
 // What's wrong with a deal file, and on which line, unless it's the file as a whole.
@@ -21,7 +30,7 @@ pub data Invalid { line: Int?, message: Text }
 pub fn Line.invalid(self, message: Str) -> Invalid { Invalid { line: @number, message } }
 
 pub fn Line.only_word(self) -> Str {
-  [word] = @words else fail @invalid("{@keyword.name} takes one word")
+  [word] = @words else fail @invalid("{spelled(@keyword.name)} takes one word")
   word
 }
 
@@ -44,7 +53,7 @@ pub fn parse(text: Str) -> List<Line> {
     if content.is_blank() { continue }
     line = parse_line(index + 1, content)
     first = first_given.get_or_insert((line.keyword, line.name), line.number)
-    if first != line.number and line.keyword != :play {
+    if first != line.number and not line.keyword.may_repeat {
       fail line.invalid("this was already given on line {first}")
     }
 
@@ -87,16 +96,19 @@ fn parse_line(number: Int, content: Str) -> Line {
     message: "expected a keyword and a colon, as in `trump: hearts`",
   }
 
-  keyword = Keyword.from_name(first) else {
-    known = Keyword.all.map(keyword => keyword.name).join(", ")
+  keyword = Keyword.all.first_where(it => spelled(it.name) == first) else {
+    known = Keyword.all.map(it => spelled(it.name)).join(", ")
     fail Invalid { line: number, message: "{first} isn't one of the keywords: {known}" }
   }
 
-  if heading.size != 1 + Int(keyword.is_named) {
-    form = if keyword.is_named { "`{first} NAME:`, with a one-word name" } else { "`{first}:`" }
-    fail Invalid { line: number, message: "expected {form}" }
+  // Several words in place of a number are kept, so that they're named when it's refused.
+  (fits, form) = match keyword.takes {
+    :nothing => (heading.size == 1, "`{first}:`")
+    :name => (heading.size == 2, "`{first} NAME:`, with a one-word name")
+    :number => (heading.size >= 2, "`{first} N:`, with a number")
   }
 
-  name = if keyword.is_named { heading[1] } else { "" }
+  if not fits { fail Invalid { line: number, message: "expected {form}" } }
+  name = heading[1..].join(" ")
   Line { number, keyword, name, words: body.words().map(word => copy word) }
 }

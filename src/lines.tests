@@ -20,8 +20,9 @@ test "a line needs a known keyword, and a name only where one belongs" {
   expect refusal("hand \u{1b}[2J: AS") == "1: there's a control character"
 }
 
-test "only play lines may be repeated" {
+test "only play and points lines may be repeated" {
   expect refusal("play: AS\nplay: KS\nhand N: AS\nhand E: KS") == "accepted"
+  expect refusal("points 1: AS\npoints 1: KS") == "accepted"
   expect refusal("lead: N\nlead: E") == "2: this was already given on line 1"
   expect refusal("hand N: AS\n\nhand N: KS") == "3: this was already given on line 1"
 }
