@@ -7,10 +7,17 @@ import /src/groups { are_equivalent }
 import /src/rulebook { is_valid }
 import /src/symmetry
 
-// What's known of the first side's tricks from a position between tricks.
+// What's known of the first side's score from a position between tricks.
 data Known { at_least: Int, at_most: Int }
 
-pub type Plain { pub readonly game: Game, known: Map<(Hands, Seat), Known> = Map() }
+pub type Plain {
+  pub readonly game: Game,
+  rewards: Game,
+  penalties: Game,
+  known: Map<(Hands, Seat), Known> = Map(),
+}
+  claim @rewards.scoring == @game.scoring.rewards()
+    and @penalties.scoring == @game.scoring.penalties()
   claim every key, range in @known {
     position = Position { hands: key.0, trick: Trick.new(key.1) }
     if is_valid(@game, position) {
@@ -21,24 +28,37 @@ pub type Plain { pub readonly game: Game, known: Map<(Hands, Seat), Known> = Map
 pub fn Plain.new(game: Game) -> Plain {
   claim result.game == game
 
-  Plain { game }
+  Plain {
+    game,
+    rewards: Game { ..game, scoring: game.scoring.rewards() },
+    penalties: Game { ..game, scoring: game.scoring.penalties() },
+  }
 }
 
-// Returns whether the first side can take `target` of the tricks that are left.
+// Returns whether the first side can score `target` from the tricks that are left.
 pub fn Plain.reaches(edit self, position: Position, target: Int) -> Bool {
   proved require is_valid(@game, position)
   claim @game == old @game and result == (score(@game, position, :first) >= target)
 
-  proof best_play.sides_share_the_tricks(@game, position)
-  if target <= 0 or target > position.tricks_left() { return target <= 0 }
+  limits = @limits(position)
+  if target <= limits.at_least or target > limits.at_most { return target <= limits.at_least }
   if position.trick.table != 0 { return @try_every_card(position, target) }
   key = (position.hands, position.trick.turn)
-  var known = @known.get(key) else Known { at_least: 0, at_most: position.tricks_left() }
+  var known = @known.get(key) else limits
   if target <= known.at_least or target > known.at_most { return target <= known.at_least }
   is_reached = @try_every_card(position, target)
   if is_reached { known.at_least = target } else { known.at_most = target - 1 }
   @known[key] = known
   is_reached
+}
+
+// At worst the first side takes every penalty and no reward, and at best it's the other way round.
+fn Plain.limits(self, position: Position) -> Known {
+  proved require is_valid(@game, position)
+  claim result.at_least <= score(@game, position, :first) <= result.at_most
+  claim position.tricks_left() > 0 or result.at_least == result.at_most
+
+  Known { at_least: position.at_stake(@penalties), at_most: position.at_stake(@rewards) }
 }
 
 fn Plain.try_every_card(edit self, position: Position, target: Int) -> Bool {
@@ -64,7 +84,8 @@ fn Plain.try_every_card(edit self, position: Position, target: Int) -> Bool {
     proof best_play.legal_play(@game, position, card)
     var next = copy position
     is_won = next.play(@game, card) is some(seat) and @game.sides[seat] == :first
-    if @reaches(next, target - Int(is_won)) == wants { return wants }
+    gained = if is_won { position.trick_worth(@game, card) } else { 0 }
+    if @reaches(next, target - gained) == wants { return wants }
     untried &= ~group
   }
 
@@ -104,7 +125,8 @@ fn group_of(game: Game, position: Position, card: Card) -> Cards {
   others = live(position.hands) & ~position.hands[position.trick.turn]
   under = others & cards.below(card)
   bottom = if under == 0 { 0 } else { highest(under) + 1 }
-  group = cards.equivalents(bottom, position.legal(game) & game.suit_of[card], others)
+  alike = game.scoring.worth_the_same(card, position.legal(game) & game.suit_of[card])
+  group = cards.equivalents(bottom, alike, others)
   proof {
     groups.others_are_in_the_way(game, position)
     rulebook.suit_of_card(game, live(position.hands), card)

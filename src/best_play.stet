@@ -1,14 +1,14 @@
-// What "the tricks that a side can be sure of" means, for claims to use. None of this runs.
+// What "the score that a side can be sure of" means, for claims to use. None of this runs.
 part proofs/best_play
 
 import ./cards { Card, Cards, has, lowest, only }
 import ./game { Game, Position, Side, live }
-import ./rulebook { after, is_valid, taker }
+import ./rulebook { after, at_stake, gain, is_valid, taker }
 
 pub spec fn unplayed(position: Position) -> Cards { live(position.hands) & ~position.trick.table }
 
-// The tricks that a side takes from here on, counting the one in progress, if its players make
-// that as high as they can and the others make it as low. Each side's are defined separately.
+// What a side scores from here on, counting the trick in progress, if its players make
+// that as high as they can and the others make it as low. Each side's is defined separately.
 pub spec fn score(game: Game, position: Position, side: Side) -> Int {
   opaque
 
@@ -23,8 +23,7 @@ pub spec fn score_by(game: Game, position: Position, side: Side, card: Card) -> 
 
   if not has(unplayed(position), card) { return 0 }
   proof one_fewer_is_unplayed(game, position, card)
-  is_taken = taker(game, position, card) is some(seat) and game.sides[seat] == side
-  Int(is_taken) + score(game, after(game, position, card), side)
+  gain(game, position, side, card) + score(game, after(game, position, card), side)
 }
 
 // The same for the player's best card below `end`, or none if none of those is legal.
@@ -41,8 +40,28 @@ spec fn best_below(game: Game, position: Position, side: Side, end: Int) -> Int?
 }
 
 // Whatever one side can't be sure of, the other side can.
-pub proof fn sides_share_the_tricks(game: Game, position: Position) {
+pub proof fn sides_share_the_score(game: Game, position: Position) {
   require is_valid(game, position)
+  decreases unplayed(position)
+  claim score(game, position, :first) + score(game, position, :second) == at_stake(game, position)
+
+  is_best_choice(game, position, :first)
+  is_best_choice(game, position, :second)
+  has_a_card(game, position)
+  prove every card in 0..64 {
+    if has(position.legal(game), card) {
+      score_by(game, position, :first, card) + score_by(game, position, :second, card)
+        == at_stake(game, position)
+    }
+  } by {
+    legal_play(game, position, card)
+    sides_share_the_score(game, after(game, position, card))
+  }
+}
+
+// With no points, what they share is the tricks that are left.
+pub proof fn sides_share_the_tricks(game: Game, position: Position) {
+  require is_valid(game, position), game.counts_tricks()
   decreases unplayed(position)
   claim score(game, position, :first) + score(game, position, :second) == position.tricks_left()
   claim score(game, position, :first) >= 0 and score(game, position, :second) >= 0

@@ -44,6 +44,8 @@ pub data Game {
   scoring: Scoring = in_tricks,
 }
 
+pub fn Game.counts_tricks(self) -> Bool { @scoring == in_tricks }
+
 // The top and bottom bit of each suit. A bit that no card uses counts as a suit of its own.
 pub data SuitEnds { tops: Cards, bottoms: Cards }
   where has(tops, cards.max_cards - 1) and bottoms == (tops <<% 1) | 1
@@ -199,6 +201,22 @@ pub inline fn Game.held_by(self, side: Side, hands: Hands) -> Cards {
 
 // This counts the trick in progress.
 pub fn Position.tricks_left(self) -> Int { @hands[0].count_ones() }
+
+// Returns what the trick is worth, if this card is its fourth.
+pub inline fn Position.trick_worth(self, game: Game, card: Card) -> Int {
+  claim result == rulebook.trick_worth(game, self, card)
+
+  worth = game.scoring.of_cards(@trick.table | only(card)) + game.scoring.trick
+  if @tricks_left() == 1 { worth + game.scoring.last_trick } else { worth }
+}
+
+// Returns what all the tricks that are left are worth.
+pub fn Position.at_stake(self, game: Game) -> Int {
+  claim result == rulebook.at_stake(game, self)
+
+  worth = game.scoring.of_cards(live(@hands)) + @tricks_left() * game.scoring.trick
+  if @tricks_left() > 0 { worth + game.scoring.last_trick } else { worth }
+}
 
 pub fn Position.legal(self, game: Game) -> Cards {
   // The claims about records, groups and best play all take the legal cards from here.

@@ -13,9 +13,11 @@ pub spec fn is_in_the_way(position: Position, card: Card) -> Bool {
 }
 
 pub spec fn are_equivalent(game: Game, position: Position, a: Card, b: Card) -> Bool {
-  game.suit_of[a] == game.suit_of[b] and every card in 0..64 {
-    if a < card < b or b < card < a { not is_in_the_way(position, card) }
-  }
+  game.suit_of[a] == game.suit_of[b]
+    and game.scoring.cards[a] == game.scoring.cards[b]
+    and every card in 0..64 {
+      if a < card < b or b < card < a { not is_in_the_way(position, card) }
+    }
 }
 
 // A legal card, and just those other legal cards that are equivalent to it.
@@ -36,7 +38,7 @@ pub spec fn are_the_groups(game: Game, position: Position, groups: [Cards]) -> B
   }
 }
 
-// The groups go from the highest bits down.
+// The groups go by their lowest cards, from the highest bits down.
 pub fn equivalent_groups(game: Game, position: Position) -> List<Cards> {
   proved require is_valid(game, position)
   claim are_the_groups(game, position, result)
@@ -55,7 +57,8 @@ pub fn equivalent_groups(game: Game, position: Position) -> List<Cards> {
     }
 
     card = lowest(left)
-    group = cards.equivalents(card, left & game.suit_of[card], others)
+    alike = game.scoring.worth_the_same(card, left & game.suit_of[card])
+    group = cards.equivalents(card, alike, others)
     proof next_group(game, position, left, others, group)
     groups.insert(0, group)
     left &= ~group

@@ -15,7 +15,10 @@ pub data Sample {
   void: Text,
   beat: Text,
   leader: Int,
+  points: Points? = none,
 }
+
+pub data Points { cards: Map<Card, Int>, trick: Int, last_trick: Int }
 
 const rank_count = 64
 
@@ -42,6 +45,22 @@ pub fn Sample.random(seed: Int, hand_size: Int, suits: Int? = none) -> Sample {
   }
 }
 
+// The same, with rewards, penalties or both. Often many cards are worth the same, or nothing.
+pub fn Sample.random_in_points(seed: Int, hand_size: Int) -> Sample {
+  sample = Sample.random(seed, hand_size)
+  var rng = random.new(~seed), cards = Map<Card, Int>()
+  most = [1, 3, 11, 1000][rng.below(4)]
+  (low, high) = [(0, most), (-most, 0), (-most, most)][rng.below(3)]
+  share = [0.0, 0.3, 1.0][rng.below(3)]
+  for card in sample.hands.flatten() {
+    if rng.chance(share) { cards[card] = rng.between(low, high) }
+  }
+
+  trick = if rng.chance(0.5) { rng.between(-most, most) } else { 0 }
+  last_trick = if rng.chance(0.5) { rng.between(-most, most) } else { 0 }
+  Sample { ..sample, points: Points { cards, trick, last_trick } }
+}
+
 fn pick(edit rng: random.Rng, choices: Str) -> Text {
   words = choices.words().list()
   words[rng.below(words.size)]
@@ -57,6 +76,11 @@ pub fn Sample.file(self) -> Text {
 
   for player, hand in @hands {
     text.add("hand P{player}: {hand.map(card => card.name()).join(" ")}\n")
+  }
+
+  if @points is some(points) {
+    for card, worth in points.cards { text.add("points {worth}: {card.name()}\n") }
+    text.add("trick-points: {points.trick}\nlast-trick-points: {points.last_trick}\n")
   }
 
   if @trump is some(suit) { text.add("trump: s{suit}\n") }
@@ -111,23 +135,40 @@ pub fn Sample.after(self, state: State, card: Card) -> (State, Int?) {
   (State { hands: next.hands, leader: winner }, winner)
 }
 
+pub fn Sample.card_worth(self, card: Card) -> Int {
+  points = @points else return 0
+  points.cards.get(card) else 0
+}
+
+// Returns what the trick is worth, if this card is its fourth.
+pub fn Sample.trick_worth(self, state: State, card: Card) -> Int {
+  points = @points else return 1
+  is_last = state.hands[state.turn()].size == 1
+  (state.table + [card]).sum(it => @card_worth(it))
+    + points.trick
+    + Int(is_last) * points.last_trick
+}
+
 // Remembers exact states, only so that it can reach larger deals.
 pub data Minimax { sample: Sample, known: Map<State, [Int; 2]> = Map() }
 
-// Returns the tricks that each side takes from here on, when each player makes the most for their
+// Returns what each side scores from here on, when each player makes the most for their
 // own side. The two are counted separately.
 pub fn Minimax.outcome(edit self, state: State) -> [Int; 2] {
-  if @known.get(state) is some(tricks) { return tricks }
+  if @known.get(state) is some(scores) { return scores }
   side = @sample.sides[state.turn()]
   outcomes = @sample.legal(state).map(card => @outcome_of(state, card))
-  best = outcomes.max_by(tricks => tricks[side]) else [0, 0]
+  best = outcomes.max_by(scores => scores[side]) else [0, 0]
   if state.table.is_empty() { @known[state] = best }
   best
 }
 
 pub fn Minimax.outcome_of(edit self, state: State, card: Card) -> [Int; 2] {
   (next, winner) = @sample.after(state, card)
-  var tricks = @outcome(next)
-  if winner is some(player) { tricks[@sample.sides[player]] += 1 }
-  tricks
+  var scores = @outcome(next)
+  if winner is some(player) {
+    scores[@sample.sides[player]] += @sample.trick_worth(state, card)
+  }
+
+  scores
 }

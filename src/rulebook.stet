@@ -3,7 +3,7 @@
 part proofs/rulebook
 
 import ./cards { Card, Cards, has, only }
-import ./game { Game, Hands, Position, Seat, Trick, live, seat_count }
+import ./game { Game, Hands, Position, Seat, Side, Trick, live, seat_count }
 
 // Whether `follow` and `void` let a player play a card, when the suit `led` was led.
 pub spec fn suits_allow(game: Game, led: Cards, hand: Cards, card: Card) -> Bool {
@@ -124,6 +124,24 @@ pub spec fn is_valid(game: Game, position: Position) -> Bool {
 pub spec fn taker(game: Game, position: Position, card: Card) -> Seat? {
   trick = game.play(position.trick, card)
   if trick.is_complete() { trick.winner } else { none }
+}
+
+// What the trick is worth, if this card is its fourth.
+pub spec fn trick_worth(game: Game, position: Position, card: Card) -> Int {
+  for_last = if position.tricks_left() == 1 { game.scoring.last_trick } else { 0 }
+  game.scoring.sum(position.trick.table | only(card)) + game.scoring.trick + for_last
+}
+
+// What a side adds to its score when this card is played.
+pub spec fn gain(game: Game, position: Position, side: Side, card: Card) -> Int {
+  is_taken = taker(game, position, card) is some(seat) and game.sides[seat] == side
+  if is_taken { trick_worth(game, position, card) } else { 0 }
+}
+
+// What all the tricks that are left are worth, counting the one in progress.
+pub spec fn at_stake(game: Game, position: Position) -> Int {
+  for_last = if position.tricks_left() > 0 { game.scoring.last_trick } else { 0 }
+  game.scoring.sum(live(position.hands)) + position.tricks_left() * game.scoring.trick + for_last
 }
 
 pub spec fn after(game: Game, position: Position, card: Card) -> Position {

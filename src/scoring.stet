@@ -1,5 +1,5 @@
 // What the tricks of a deal are worth to the side that takes them.
-import ./cards { max_cards }
+import ./cards { Card, Cards, has, lowest, max_cards, only }
 
 pub const most_points = 1000
 
@@ -14,3 +14,62 @@ pub data Scoring {
 
 // A deal with no points is scored like this.
 pub const in_tricks = Scoring { trick: 1 }
+
+// The points of some cards, leaving out those from `end` up.
+pub spec fn Scoring.sum_below(self, some_cards: Cards, end: Int) -> Int {
+  require 0 <= end <= 64
+
+  if end == 0 { return 0 }
+  @sum_below(some_cards, end - 1) + if has(some_cards, end - 1) { @cards[end - 1] } else { 0 }
+}
+
+pub spec fn Scoring.sum(self, some_cards: Cards) -> Int {
+  opaque
+  @sum_below(some_cards, 64)
+}
+
+pub inline fn Scoring.of_cards(self, some_cards: Cards) -> Int {
+  claim result == @sum(some_cards)
+
+  var left = some_cards, total = 0
+  while left != 0 {
+    total += @cards[lowest(left)]
+    left &= left - 1
+  }
+
+  total
+}
+
+// Returns those of some cards that are worth the same as this one.
+pub fn Scoring.worth_the_same(self, card: Card, some_cards: Cards) -> Cards {
+  claim every other in 0..64 {
+    has(result, other) == (has(some_cards, other) and @cards[other] == @cards[card])
+  }
+
+  var same: Cards = 0
+  for other in 0..max_cards {
+    if has(some_cards, other) and @cards[other] == @cards[card] { same |= only(other) }
+  }
+
+  same
+}
+
+// Returns the same scoring, with 0 in place of each penalty.
+pub fn Scoring.rewards(self) -> Scoring {
+  claim every card in 0..64 { result.cards[card] == max(@cards[card], 0) }
+  claim result.trick == max(@trick, 0) and result.last_trick == max(@last_trick, 0)
+
+  var kept = Scoring { trick: max(@trick, 0), last_trick: max(@last_trick, 0) }
+  for card in 0..max_cards { kept.cards[card] = max(@cards[card], 0) }
+  kept
+}
+
+// Returns the same scoring, with 0 in place of each reward.
+pub fn Scoring.penalties(self) -> Scoring {
+  claim every card in 0..64 { result.cards[card] == min(@cards[card], 0) }
+  claim result.trick == min(@trick, 0) and result.last_trick == min(@last_trick, 0)
+
+  var kept = Scoring { trick: min(@trick, 0), last_trick: min(@last_trick, 0) }
+  for card in 0..max_cards { kept.cards[card] = min(@cards[card], 0) }
+  kept
+}
