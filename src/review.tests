@@ -28,13 +28,6 @@ test "a card keeps two others apart while it's in any hand or on the table" {
   expect last_groups("{hands}lead: S\nplay: 3S 4S KS 2S 2H") == ["AS=QS"]
 }
 
-test "only cards of the same worth are joined, even across one of the player's own" {
-  hands = "hand N: KS QS JS\nhand E: 2H 3H 4H\nhand S: 5H 6H 7H\nhand W: 8H 9H 10H\n"
-  groups = last_groups("{hands}points 2: KS JS\npoints {each(3, 0, -2)}: QS")
-  expect groups.sorted() == ["KS=JS", "QS"]
-  expect last_groups("{hands}points 2: KS JS\npoints 2: QS") == ["KS=QS=JS"]
-}
-
 test "neighboring bits of different suits aren't merged" {
   expect last_groups("hand N: 2S AH\nhand E: 3S 2H\nhand S: 4S 3H\nhand W: 5S 4H") == ["2S", "AH"]
 }

@@ -1,4 +1,5 @@
-// Finds the tricks of many positions from one deal, on several cores.
+// Finds the tricks of many positions from one deal, on several cores. A deal with points is passed
+// to point_solver.stet.
 //
 // The work goes in rounds of a few milliseconds. In a round, each worker searches with the shared
 // table, which nobody changes, and writes what it finds in its own journal. Then the journals are
@@ -10,6 +11,7 @@ import ./bound { Target }
 import ./bounds { Bounds }
 import ./game { Game, Hands, Position }
 import ./journal { Journal }
+import ./point_solver
 import ./policy { Policy }
 import ./range { Range }
 import ./search { Paused, Searcher, Trail }
@@ -22,9 +24,11 @@ pub data Effort {
 
   // With fewer tricks left, nobody tries passing. Tests lower it, to reach that in small deals.
   pass_from: Int = search.usually_pass_from,
+
+  shelf_slots: Int = 1 << 18,  // How far each shelf of a table of points may grow.
 } where workers >= 1
 
-// A position, and the tricks that the first side took before it.
+// A position, and what the first side scored before it.
 pub data Question { position: Position, taken: Int }
 
 pub spec fn Question.exact_total(self, game: Game) -> Int {
@@ -37,9 +41,19 @@ pub spec fn are_exact(game: Game, questions: [Question], totals: [Int]) -> Bool 
     and every i, question in questions { totals[i] == question.exact_total(game) }
 }
 
-// Returns the tricks that the first side takes in all, for each question. They're answered roughly
-// in order, and it's quickest if neighbors have much the same answer.
+// Returns what the first side scores in all, for each question. They're answered roughly in order,
+// and it's quickest if neighbors have much the same answer.
 pub fn solve(game: Game, dealt: Hands, questions: [Question], effort: Effort) -> List<Int> {
+  claim result.size == questions.size
+
+  if game.counts_tricks() {
+    count_tricks(game, dealt, questions, effort)
+  } else {
+    point_solver.solve(game, questions, effort)
+  }
+}
+
+fn count_tricks(game: Game, dealt: Hands, questions: [Question], effort: Effort) -> List<Int> {
   claim result.size == questions.size
   claim every i in 0..questions.size {
     0 <= result[i] - questions[i].taken <= questions[i].position.tricks_left()

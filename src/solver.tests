@@ -26,8 +26,7 @@ test "a squeeze works only on the hand that discards before the threats" {
 }
 
 // Plays a random deal to its end, and compares every legal card of every turn with the model.
-fn compare_with_model(seed: Int, hand_size: Int) {
-  sample = Sample.random(seed, hand_size)
+fn compare_with_model(sample: Sample, seed: Int) {
   given = deal.parse(sample.file())
   var minimax = Minimax { sample }, questions = List<Question>(), values = List<Int>()
   var rng = random.new(seed)
@@ -40,7 +39,7 @@ fn compare_with_model(seed: Int, hand_size: Int) {
     for card in expected {
       var next = copy position
       _ = next.play(given.game, legal[card.name()])
-      taken = rng.below(hand_size + 1)  // This varies the guesses too.
+      taken = rng.below(sample.hands[0].size + 1)  // This varies the guesses too.
       questions.push(Question { position: next, taken })
       values.push(taken + minimax.outcome(sample.after(state, card).0)[0])
     }
@@ -57,7 +56,11 @@ fn compare_with_model(seed: Int, hand_size: Int) {
 type SmallHand = Int where 1 <= it <= 4
 
 test "every card's tricks are the model's" (seed: Int, hand_size: SmallHand) {
-  compare_with_model(seed, hand_size)
+  compare_with_model(Sample.random(seed, hand_size), seed)
+}
+
+test "so are every card's points" (seed: Int, hand_size: SmallHand) {
+  compare_with_model(Sample.random_in_points(seed, hand_size), seed)
 }
 
 // Plays a random deal to its end, and checks every legal card of its last few tricks.
@@ -120,6 +123,15 @@ test "a table that keeps filling up gives the same answers" (seed: Int) {
 
 test "the endings of the largest deals, which use all 64 bits, agree too" (seed: Int) {
   compare_with_plain(seed, game.max_hand, 4, any_effort(seed))
+}
+
+test "five-card deals in points agree with the plain search, however small the table" (seed: Int) {
+  effort = Effort { ..any_effort(seed), shelf_slots: [16, 1 << 18][seed & 1] }
+  play_against_plain(Sample.random_in_points(seed, 5), seed, 5, effort)
+}
+
+test "so do the endings of the largest deals in points" (seed: Int) {
+  play_against_plain(Sample.random_in_points(seed, game.max_hand), seed, 4, any_effort(seed))
 }
 
 // How many positions one worker looks at, to find the tricks of a whole deal.

@@ -1,0 +1,88 @@
+// Finds how many points the first side takes when everyone sees every card and plays their best.
+//
+// As in search.stet, a search only asks "can it score this much?". But there are far more scores
+// than tricks, so the answer is a bound, which often goes well past the target. It's at least the
+// target if that's reached, and the score is then no lower. Otherwise the score is no higher.
+import ./cards { Card, Cards, lowest, only }
+import ./game { Game, Position, live }
+import ./point_table { Limits, PointTable }
+
+// It's for the positions of one deal.
+pub type PointSearcher { game: Game, rewarding: Cards, costly: Cards, table: PointTable }
+
+pub fn PointSearcher.new(game: Game, most_slots: Int) -> PointSearcher {
+  var rewarding: Cards = 0, costly: Cards = 0
+  for card, points in game.scoring.cards {
+    if points > 0 { rewarding |= only(card) }
+    if points < 0 { costly |= only(card) }
+  }
+
+  PointSearcher { game, rewarding, costly, table: PointTable.new(most_slots) }
+}
+
+// Returns what the first side scores from here on. It's quickest if the guess is right.
+pub fn PointSearcher.solve(edit self, position: Position, guess: Int) -> Int {
+  var known = @limits(position), target = guess, stride = 0
+  while known.at_least < known.at_most {
+    target = target.clamp(known.at_least + 1, known.at_most)
+    bound = @choose(position, target)
+
+    // The steps away from the guess get longer, until they'd go over half of what's left.
+    if bound >= target {
+      known.at_least = bound
+      target = bound + 1 + min(stride, (known.at_most - bound) / 2)
+    } else {
+      known.at_most = bound
+      target = bound - min(stride, (bound - known.at_least) / 2)
+    }
+
+    stride = min(2 * stride + 1, known.at_most - known.at_least)
+  }
+
+  known.at_least
+}
+
+// At worst the first side takes every penalty and no reward, and at best it's the other way round.
+inline fn PointSearcher.limits(self, position: Position) -> Limits {
+  (left, scoring) = (live(position.hands), @game.scoring)
+  for_tricks = position.tricks_left() * scoring.trick
+  for_last = if position.tricks_left() > 0 { scoring.last_trick } else { 0 }
+  Limits {
+    at_least: scoring.of_cards(left & @costly) + min(for_tricks, 0) + min(for_last, 0),
+    at_most: scoring.of_cards(left & @rewarding) + max(for_tricks, 0) + max(for_last, 0),
+  }
+}
+
+// Tries the cards of the player whose turn it is, until one succeeds for their side.
+fn PointSearcher.choose(edit self, position: Position, target: Int) -> Int {
+  wants = @game.sides[position.trick.turn] == :first
+  var untried = position.legal(@game)
+  var best = if wants { Int.min_value() } else { Int.max_value() }
+  while untried != 0 {
+    card = lowest(untried)
+    bound = @play(position, card, target)
+    if (bound >= target) == wants { return bound }
+    best = if wants { max(best, bound) } else { min(best, bound) }
+    untried &= ~only(card)
+  }
+
+  best
+}
+
+inline fn PointSearcher.play(edit self, position: Position, card: Card, target: Int) -> Int {
+  var next = copy position
+  winner = next.play(@game, card) else return @choose(next, target)
+  gained = if @game.sides[winner] == :first { position.trick_worth(@game, card) } else { 0 }
+  gained + @between_tricks(next, target - gained)
+}
+
+fn PointSearcher.between_tricks(edit self, position: Position, target: Int) -> Int {
+  limits = @limits(position)
+  if limits.settle(target) is some(bound) { return bound }
+  (key, leader) = (live(position.hands), position.trick.turn)
+  known = @table.recall(key, leader) else limits
+  if known.settle(target) is some(bound) { return bound }
+  bound = @choose(position, target)
+  @table.remember(key, leader, known.with_bound(target, bound))
+  bound
+}
