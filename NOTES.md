@@ -21,6 +21,7 @@ A side's score is its points if the deal has a `points`, `trick-points` or `last
 - In points, the aim under `follow: suit` with four suits is under a second on a finished deal of eight cards a hand, and seconds on ten, with rewards or penalties. A deal in tricks is no slower for it.
 - Both sides want as high a score as they can get, so a penalty is a negative number of points.
 - N may have leading zeros, and `-0` is 0. It can't have a `+`, and only ASCII digits count.
+- A report writes every number in plain digits, as in `2607 points`.
 - A card that isn't dealt can't be given points twice either, and nor can one that's listed twice on a line.
 - Mistakes are judged with every card face up, against the best replies. A play is still marked if the other side later hands the trick back.
 - A card that wasn't dealt, or that fell in an earlier trick, isn't live, so it keeps no two cards apart.

@@ -1,6 +1,7 @@
 // tricks [FILE]
 //
-// Reads a deal, and prints what every legal card was worth and which plays gave away a trick.
+// Reads a deal, and prints what every legal card was worth and which plays gave away a trick
+// or a point.
 import cli
 import cores
 import io
@@ -13,8 +14,8 @@ import ./solver { Effort }
 // A deal has too few hard questions to keep more than these busy.
 const most_workers = 8
 
-// Solves a deal of a trick-taking game with every card face up. It prints the tricks that each
-// legal card can get, and marks the plays that gave one away.
+// Solves a deal of a trick-taking game with every card face up. It prints the tricks or points that
+// each legal card can get, and marks the plays that gave some away.
 data Options {
   file: cli.FileOrDash?,  // the deal, which is otherwise read from standard input
 }

@@ -1,6 +1,6 @@
 // Writes a review as text.
 import unicode
-import ./cards { Cards }
+import ./cards { Cards, highest }
 import ./deal { Deal }
 import ./game { Side, seat_count }
 import ./review { Review, Turn }
@@ -8,21 +8,27 @@ import ./standing { Split }
 
 pub fn report(deal: Deal, review: Review) -> Text {
   trumps = if deal.trump_name is some(name) { "trump is {name}" } else { "no trumps" }
-  var text = "{count_tricks(review.best_play.available)}, {trumps}\n"
+  tricks = deal.start.tricks_left()
+  var text = "{count(tricks, "trick")}, "
+  if deal.is_in_points { text.add("{count(review.best_play.available, "point")}, ") }
+  text.add("{trumps}\n")
   text.add("With best play: {describe_split(deal, review.best_play)}\n")
-  text.add("Each number is the tricks that the player's side can be sure of, in all, by playing\n")
-  text.add("one of the cards after it. Cards joined by = are equivalent.\n")
+  text.add("Each number is the {unit(deal)}s that the player's side can be sure of, in all, ")
+  text.add("by playing\none of the cards after it. Cards joined by = are equivalent.\n")
 
   // All the turns go in one table, so that the columns line up from trick to trick.
   rows = unicode.format_table(review.turns.map(turn => turn_cells(deal, turn)), [])
   for index, row in rows.lines() {
     if index % seat_count == 0 { text.add("\nTrick {trick_number(index)}\n") }
     text.add("  {row}\n")
-    if review.turns[index].winner is some(seat) { text.add("  {deal.players[seat]} takes it.\n") }
+    turn = review.turns[index]
+    winner = turn.winner else continue
+    worth = if deal.is_in_points { ", for {count(turn.worth, "point")}" } else { "" }
+    text.add("  {deal.players[winner]} takes it{worth}.\n")
   }
 
   text.add("\n")
-  if review.taken.available == review.outcome.available {
+  if deal.plays.size == tricks * seat_count {
     text.add("Result: {describe_split(deal, review.taken)}\n")
   } else if not deal.plays.is_empty() {
     text.add("Taken so far: {describe_split(deal, review.taken)}\n")
@@ -34,7 +40,13 @@ pub fn report(deal: Deal, review: Review) -> Text {
 
 fn trick_number(turn_index: Int) -> Int { turn_index / seat_count + 1 }
 
-fn count_tricks(count: Int) -> Text { count.with_noun("trick", "tricks") }
+fn unit(deal: Deal) -> Str {
+  if deal.is_in_points { "point" } else { "trick" }
+}
+
+fn count(number: Int, noun: Str) -> Text {
+  if number.abs() == 1 { "{number} {noun}" } else { "{number} {noun}s" }
+}
 
 fn describe_split(deal: Deal, split: Split) -> Text {
   Side.all.map(side => "{side_name(deal, side)} {split.of(side)}").join(", ")
@@ -55,9 +67,10 @@ fn turn_cells(deal: Deal, turn: Turn) -> List<Text> {
   if turn.mistake() is not none { played.add(" ?") }
 
   var options = List<Text>()
-  for tricks, choices in turn.choices.sorted_by(choice => -choice.score).group_by(it => it.score) {
+  in_order = turn.choices.sorted_by(choice => (-choice.score, -highest(choice.cards)))
+  for score, choices in in_order.group_by(it => it.score) {
     groups = choices.map(choice => deal.card_names(choice.cards, "="))
-    options.push("{tricks}: {groups.join(" ")}")
+    options.push("{score}: {groups.join(" ")}")
   }
 
   [deal.players[turn.seat], played, options.join("   ")]
@@ -69,11 +82,11 @@ fn describe_mistakes(deal: Deal, turns: [Turn]) -> Text {
   for index, turn in turns {
     (some(card), some(lost)) = (turn.played, turn.mistake()) else continue
     text.add("Mistake in trick {trick_number(index)}: {deal.players[turn.seat]}'s ")
-    text.add("{deal.card_name(card)} gave away {count_tricks(lost)}. ")
+    text.add("{deal.card_name(card)} gave away {count(lost, unit(deal))}. ")
     text.add("Best was {deal.card_names(best_cards(turn), " or ")}.\n")
   }
 
-  if text.is_empty() { "Nobody gave away a trick.\n" } else { text }
+  if text.is_empty() { "Nobody gave away a {unit(deal)}.\n" } else { text }
 }
 
 fn best_cards(turn: Turn) -> Cards {

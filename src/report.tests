@@ -3,13 +3,13 @@ import ./model { Sample }
 
 // Reads a row such as "P1 s0r4 ? 3: s0r9=s0r8 2: s0r4", and returns each group's number.
 fn numbers_in(words: [Str]) -> Map<Text, Int> {
-  var numbers = Map<Text, Int>(), number = -1
+  var numbers = Map<Text, Int>(), number: Int? = none
   for word in words {
     if word.strip_suffix(":") is some(digits) {
       number = digits.to_int() else panic("not a number")
-    } else if number >= 0 {
+    } else if number is some(score) {
       expect not numbers.has(word)
-      numbers[word] = number
+      numbers[word] = score
     }
   }
 
@@ -18,9 +18,8 @@ fn numbers_in(words: [Str]) -> Map<Text, Int> {
 
 type SmallHand = Int where 1 <= it <= 4
 
-// Plays some cards of a random deal at random.
-fn random_deal(seed: Int, hand_size: Int, play_count: Int) -> (Sample, List<Text>) {
-  sample = Sample.random(seed, hand_size)
+// Plays some cards of a deal at random.
+fn random_record(sample: Sample, seed: Int, play_count: Int) -> List<Text> {
   var rng = random.new(seed), state = sample.start(), record = List<Text>()
   for _ in 0..play_count {
     card = rng.choice(sample.legal(state)) else panic("no legal card")
@@ -28,7 +27,7 @@ fn random_deal(seed: Int, hand_size: Int, play_count: Int) -> (Sample, List<Text
     record.push(card.name())
   }
 
-  (sample, record)
+  record
 }
 
 fn both_sides(sample: Sample, split: Split) -> Text {
@@ -38,9 +37,19 @@ fn both_sides(sample: Sample, split: Split) -> Text {
   "{first} {split.first}, {second} {split.second}"
 }
 
+fn place_in_pack(name: Str) -> (Int, Int) {
+  (suit, some(rank)) = name[1..].cut('r') else panic("not a card")
+  (suit.to_int() else panic("not a suit"), -(rank.to_int() else panic("not a rank")))
+}
+
+fn counted(number: Int, noun: Str) -> Text {
+  if number is 1 | -1 { "{number} {noun}" } else { "{number} {noun}s" }
+}
+
 // The proofs stop at the Review, so this covers the step from there to the text.
-fn check_report(seed: Int, hand_size: Int, play_count: Int) {
-  (sample, record) = random_deal(seed, hand_size, play_count)
+fn check_report(sample: Sample, seed: Int, play_count: Int) {
+  (hand_size, record) = (sample.hands[0].size, random_record(sample, seed, play_count))
+  noun = if sample.points is none { "trick" } else { "point" }
   is_finished = play_count == 4 * hand_size
   given = deal.parse("{sample.file()}play: {record.join(" ")}")
   found = review.review(given)
@@ -53,22 +62,34 @@ fn check_report(seed: Int, hand_size: Int, play_count: Int) {
     expect words[0] == "P{turn.seat}" and words[1] == (record.get(i) else "to")
     expect (words[2] == "?") == (turn.mistake() is not none)
     numbers = numbers_in(words)
-    expect numbers == Map.of(turn.choices, it => (given.card_names(it.cards, "="), Int(it.score)))
+    expect numbers == Map.of(turn.choices, it => (given.card_names(it.cards, "="), it.score))
     expect numbers.values().reversed().is_sorted()
+    expect numbers.keys()
+      .map(group => (-numbers[group], place_in_pack(group.cut('=').0)))
+      .is_sorted()
     lost = turn.mistake() else continue
 
     // The advice names just the cards after the row's highest number.
-    best = numbers.keys().filter(group => numbers[group] == numbers.values()[0])
+    groups = numbers.keys().filter(group => numbers[group] == numbers.values()[0])
+    best = groups.join("=").split('=').map(name => copy name).sorted_by(name => place_in_pack(name))
     mistakes.push(
       "Mistake in trick {i / 4 + 1}: P{turn.seat}'s {record[i]} gave away "
-        + "{lost.with_noun("trick", "tricks")}. Best was {best.join("=").replace("=", " or ")}."
+        + "{counted(lost, noun)}. Best was {best.join(" or ")}."
     )
   }
 
   expect lines.filter(line => line.starts_with("Mistake")) == mistakes
-  expect lines.has("Nobody gave away a trick.") == (mistakes.is_empty() and play_count > 0)
-  expect lines.filter(line => line.ends_with(" takes it."))
-    == found.turns.filter_map(turn => turn.winner).map(seat => "  P{seat} takes it.")
+  expect lines.has("Nobody gave away a {noun}.") == (mistakes.is_empty() and play_count > 0)
+  expect lines.filter(line => line.contains(" takes it")) == found.turns.filter_map(turn => {
+    worth = if sample.points is none { "" } else { ", for {counted(turn.worth, noun)}" }
+    "  P{try turn.winner} takes it{worth}."
+  })
+
+  if sample.points is some(points) {
+    total = points.cards.values().sum() + hand_size * points.trick + points.last_trick
+    expect lines[0].starts_with("{counted(hand_size, "trick")}, {counted(total, noun)}, ")
+    expect [found.best_play, found.outcome].all(split => split.first + split.second == total)
+  }
 
   var totals: List<Text> = ["With best play: {both_sides(sample, found.best_play)}"]
   if is_finished {
@@ -82,11 +103,22 @@ fn check_report(seed: Int, hand_size: Int, play_count: Int) {
 }
 
 test "a report shows just what the review found" (seed: Int, hand_size: SmallHand) {
-  check_report(seed, hand_size, 4 * hand_size)
+  check_report(Sample.random(seed, hand_size), seed, 4 * hand_size)
 }
 
 test "so does one of a record that stops anywhere" (seed: Int, hand_size: SmallHand, stop: u8) {
-  check_report(seed, hand_size, Int(stop) % (4 * hand_size))
+  check_report(Sample.random(seed, hand_size), seed, Int(stop) % (4 * hand_size))
+}
+
+test "so does one in points, finished or not" (seed: Int, hand_size: SmallHand, stop: u8?) {
+  play_count = if stop is some(cards) { Int(cards) % (4 * hand_size) } else { 4 * hand_size }
+  check_report(Sample.random_in_points(seed, hand_size), seed, play_count)
+}
+
+test "a record isn't finished just because every point has been taken" {
+  hands = "hand N: AS 2H\nhand E: KS 3H\nhand S: QS 4H\nhand W: JS 5H"
+  text = report_on("{hands}\npoints 1: AS\nplay: AS KS QS JS") else panic("it's a good deal")
+  expect text.contains("\nTaken so far: N+S 1, E+W 0\n") and not text.contains("Result")
 }
 
 // Few small deals have a mistake with three different numbers in its row.

@@ -11,19 +11,20 @@ import ./solver { Effort, Question }
 import ./standing { Split, Standing, history }
 import ./symmetry
 
-// Equivalent cards, and the tricks that playing one guarantees to the player's side. That's over
+// Equivalent cards, and the score that playing one guarantees to the player's side. That's over
 // the whole deal, so it counts those already taken.
-pub data Choice { cards: Cards, score: Size }
+pub data Choice { cards: Cards, score: Int }
 
 pub data Turn {
   seat: Seat,
   choices: List<Choice>,
   played: Card?,         // This is none if the record stops here.
   winner: Seat? = none,  // Who took the trick, if this turn completed it.
+  worth: Int = 0,        // What that trick added to their score.
 }
 
-// Returns the tricks that the side could guarantee before the play.
-pub fn Turn.guaranteed(self) -> Size {
+// Returns the score that the side could guarantee before the play.
+pub fn Turn.guaranteed(self) -> Int {
   claim every choice in @choices { choice.score <= result }
   claim any choice in @choices { choice.score == result }
 
@@ -31,7 +32,7 @@ pub fn Turn.guaranteed(self) -> Size {
   best.score
 }
 
-// Returns how many tricks the play gave away, or none if it wasn't a mistake.
+// Returns how much the play gave away, or none if it wasn't a mistake.
 pub fn Turn.mistake(self) -> Int? {
   // A play is marked exactly when another legal card would have guaranteed more.
   claim (result is not none)
@@ -62,7 +63,7 @@ pub data Review {
   outcome: Split,     // With best play from there.
 }
 
-// Every legal card is in one group, with the tricks that it guarantees to its player's side.
+// Every legal card is in one group, with the score that it guarantees to its player's side.
 pub spec fn are_exact_choices(game: Game, now: Standing, choices: [Choice]) -> Bool {
   groups.are_the_groups(game, now.position, choices.map(choice => choice.cards))
     and every choice in choices { is_exact_choice(game, now, choice) }
@@ -86,6 +87,12 @@ pub spec fn is_exact_turn(deal: Deal, standings: [Standing], i: Int, turn: Turn)
     and turn.seat == standings[i].position.trick.turn
     and turn.played == deal.plays.get(i)
     and turn.winner == standings.get(i + 1)?.winner
+    and turn.worth
+      == (if turn.winner is not none and turn.played is some(card) {
+        rulebook.trick_worth(deal.game, standings[i].position, card)
+      } else {
+        0
+      })
     and are_exact_choices(deal.game, standings[i], turn.choices)
 }
 
@@ -116,7 +123,7 @@ pub proof fn mistakes_lower_the_guarantee(deal: Deal, standings: [Standing], i: 
   best_play.is_best_choice(deal.game, standings[i].position, side)
 }
 
-// The tricks that the first side takes in all, for each question that the search was asked.
+// What the first side scores in all, for each question that the search was asked.
 type Answers = Map<Question, Int>
 
 spec fn are_exact(game: Game, answers: Answers) -> Bool {
@@ -185,7 +192,7 @@ fn review_with(deal: Deal, standings: [Standing], answers: Answers) -> Review {
     outcome = split_before(deal.game, last, turns[0])
   }
 
-  proof best_play.sides_share_the_tricks(deal.game, last.position)
+  proof best_play.sides_share_the_score(deal.game, last.position)
 
   var ahead = outcome
   for i, played in reverse deal.plays {
@@ -198,7 +205,9 @@ fn review_with(deal: Deal, standings: [Standing], answers: Answers) -> Review {
     proof standing.history_is_legal(deal, standings, i)
     proof standing.after_a_play(deal.game, now, played, standings[i + 1])
     choices = value_choices(deal.game, now, played, ahead, answers)
-    turn = Turn { seat: now.position.trick.turn, choices, played, winner: standings[i + 1].winner }
+    winner = standings[i + 1].winner
+    worth = if winner is none { 0 } else { now.position.trick_worth(deal.game, played) }
+    turn = Turn { seat: now.position.trick.turn, choices, played, winner, worth }
     ahead = split_before(deal.game, now, turn)
     turns.insert(0, turn)
   }
@@ -206,7 +215,7 @@ fn review_with(deal: Deal, standings: [Standing], answers: Answers) -> Review {
   Review { best_play: ahead, turns, taken: last.taken, outcome }
 }
 
-// `ahead` is how best play divides the tricks after the card that was played.
+// `ahead` is how best play divides the score after the card that was played.
 fn value_choices(
   game: Game,
   now: Standing,
@@ -246,7 +255,7 @@ fn answer_for(game: Game, now: Standing, card: Card, answers: Answers) -> Split 
   }
 
   total = answers.get(question_after(game, now, card)) else panic("each question has an answer")
-  Split(:first, total, now.available())
+  Split(:first, total, now.available(game))
 }
 
 fn split_before(game: Game, now: Standing, turn: Turn) -> Split {
@@ -258,6 +267,6 @@ fn split_before(game: Game, now: Standing, turn: Turn) -> Split {
     best_choice_is_the_guarantee(game, now, turn.choices, best)
   }
 
-  proof best_play.sides_share_the_tricks(game, now.position)
-  Split(now.side_to_play(game), best, now.available())
+  proof best_play.sides_share_the_score(game, now.position)
+  Split(now.side_to_play(game), best, now.available(game))
 }

@@ -35,7 +35,27 @@ test "neighboring bits of different suits aren't merged" {
 type SmallHand = Int where 1 <= it <= 4
 
 test "a review of random play agrees with the model" (seed: Int, hand_size: SmallHand, cut: Bool) {
-  sample = Sample.random(seed, hand_size)
+  check_review(Sample.random(seed, hand_size), seed, cut)
+}
+
+test "so does one in points" (seed: Int, hand_size: SmallHand, cut: Bool) {
+  check_review(Sample.random_in_points(seed, hand_size), seed, cut)
+}
+
+// The model's own rule for joining two of the player's cards.
+fn are_joined(sample: Sample, state: model.State, a: model.Card, b: model.Card) -> Bool {
+  own = state.hands[state.turn()]
+  is_parted = (state.hands.flatten() + state.table).any(card => {
+    not own.has(card)
+      and card.suit == a.suit
+      and min(a.rank, b.rank) < card.rank < max(a.rank, b.rank)
+  })
+
+  a.suit == b.suit and sample.card_worth(a) == sample.card_worth(b) and not is_parted
+}
+
+fn check_review(sample: Sample, seed: Int, cut: Bool) {
+  hand_size = sample.hands[0].size
   var rng = random.new(seed), states = [sample.start()].map(state => state)
   var record = List<model.Card>(), winners = List<Int?>()
   for i in 0..if cut { rng.below(4 * hand_size) } else { 4 * hand_size } {
@@ -58,7 +78,13 @@ test "a review of random play agrees with the model" (seed: Int, hand_size: Smal
       cards.each_card(choice.cards, card => { shown[given.card_name(card)] = choice.score })
     }
 
+    groups = turn.choices.map(it => given.card_names(it.cards, " "))
     for card in sample.legal(state) {
+      for other in sample.legal(state) {
+        expect groups.any(it => it.words().has(card.name()) and it.words().has(other.name()))
+          == are_joined(sample, state, card, other)
+      }
+
       expected[card.name()] = taken[side] + minimax.outcome_of(state, card)[side]
     }
 
@@ -67,7 +93,9 @@ test "a review of random play agrees with the model" (seed: Int, hand_size: Smal
     lost = minimax.outcome(state)[side] - minimax.outcome_of(state, played)[side]
     expect turn.mistake() == if lost > 0 { lost } else { none }
     expect turn.winner == winners[i]
-    if winners[i] is some(player) { taken[sample.sides[player]] += 1 }
+    winner = winners[i] else continue
+    expect turn.worth == sample.trick_worth(state, played)
+    taken[sample.sides[winner]] += turn.worth
   }
 
   to_come = minimax.outcome(states[record.size])

@@ -3,15 +3,14 @@ import ./best_play { score, score_by }
 import ./cards { Card, has }
 import ./deal { Deal }
 import ./game { Game, Position, Seat, Side }
-import ./rulebook { is_valid, replayed, taker }
+import ./rulebook { at_stake, gain, is_valid, replayed, taker }
 
-// How some tricks are divided between the sides.
+// How some tricks or points are divided between the sides.
 pub type Split { pub readonly first: Int, pub readonly second: Int, pub readonly available: Int }
-  claim @first >= 0, @second >= 0, @first + @second == @available
+  claim @first + @second == @available
 
-// Gives a side some of the tricks, and the other side the rest.
+// Gives a side its share, and the other side the rest.
 pub fn Split.new(side: Side, share: Int, available: Int) -> Split {
-  require 0 <= share <= available
   claim result.of(side) == share and result.available == available
 
   first = if side == :first { share } else { available - share }
@@ -25,14 +24,14 @@ pub fn Split.of(self, side: Side) -> Int {
   }
 }
 
-// A position, and the tricks taken before it. `winner` is who took one with the last card.
+// A position, and what was scored before it. `winner` is who took a trick with the last card.
 pub data Standing { position: Position, taken: Split, winner: Seat? = none }
 
-pub fn Standing.available(self) -> Int { @taken.available + @position.tricks_left() }
+pub fn Standing.available(self, game: Game) -> Int { @taken.available + @position.at_stake(game) }
 
 pub fn Standing.side_to_play(self, game: Game) -> Side { game.sides[@position.trick.turn] }
 
-// The tricks that a side can be sure of over the whole deal.
+// The score that a side can be sure of over the whole deal.
 pub spec fn Standing.guarantee(self, game: Game, side: Side) -> Int {
   @taken.of(side) + score(game, @position, side)
 }
@@ -46,8 +45,7 @@ pub spec fn Standing.leads_to(self, game: Game, card: Card, next: Standing) -> B
   next.position == rulebook.after(game, @position, card)
     and next.winner == taker(game, @position, card)
     and every side: Side {
-      next.taken.of(side)
-        == @taken.of(side) + Int(next.winner is some(seat) and game.sides[seat] == side)
+      next.taken.of(side) == @taken.of(side) + gain(game, @position, side, card)
     }
 }
 
@@ -56,15 +54,20 @@ pub fn Standing.after(self, game: Game, card: Card) -> Standing {
 
   var position = copy @position
   winner = position.play(game, card) else return Standing { position, taken: @taken }
-  side = game.sides[winner]
-  Standing { position, taken: Split(side, @taken.of(side) + 1, @taken.available + 1), winner }
+  (side, worth) = (game.sides[winner], @position.trick_worth(game, card))
+  Standing {
+    position,
+    taken: Split(side, @taken.of(side) + worth, @taken.available + worth),
+    winner,
+  }
 }
 
 // Nothing is taken at first, and then each card leads from one standing to the next.
 pub spec fn is_history(deal: Deal, standings: [Standing]) -> Bool {
   standings.size == deal.plays.size + 1
     and standings[0].position == deal.start
-    and standings[0].taken.available == 0
+    and standings[0].taken.first == 0
+    and standings[0].taken.second == 0
     and every i, card in deal.plays { standings[i].leads_to(deal.game, card, standings[i + 1]) }
 }
 
@@ -78,13 +81,13 @@ pub fn history(deal: Deal) -> List<Standing> {
   standings
 }
 
-// A legal play neither makes nor loses a trick, and the card is worth what's guaranteed after it.
+// A legal play leaves the total as it was, and the card is worth what's guaranteed after it.
 pub proof fn after_a_play(game: Game, standing: Standing, card: Card, next: Standing) {
   require is_valid(game, standing.position), has(standing.position.legal(game), card)
   require standing.leads_to(game, card, next)
   claim is_valid(game, next.position)
-  claim next.taken.available + next.position.tricks_left()
-    == standing.taken.available + standing.position.tricks_left()
+  claim next.taken.available + at_stake(game, next.position)
+    == standing.taken.available + at_stake(game, standing.position)
   claim every side: Side {
     next.guarantee(game, side) == standing.worth(game, side, card)
   }
@@ -98,7 +101,7 @@ pub proof fn history_is_legal(deal: Deal, standings: [Standing], i: Int) {
 
   spec (position, taken) = (standings[i].position, standings[i].taken)
   claim position == replayed(deal.game, deal.start, deal.plays, i) and is_valid(deal.game, position)
-  claim taken.available + position.tricks_left() == deal.start.tricks_left()
+  claim taken.available + at_stake(deal.game, position) == at_stake(deal.game, deal.start)
   claim if i < deal.plays.size { has(position.legal(deal.game), deal.plays[i]) }
 
   if i > 0 {

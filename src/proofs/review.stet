@@ -7,10 +7,10 @@ spec fn is_worth(game: Game, now: Standing, card: Card, split: Split) -> Bool {
 proof fn sides_share_a_card(game: Game, now: Standing, card: Card) {
   require rulebook.is_valid(game, now.position), has(now.position.legal(game), card)
   claim now.worth(game, :first, card) + now.worth(game, :second, card)
-    == now.taken.available + now.position.tricks_left()
+    == now.taken.available + rulebook.at_stake(game, now.position)
 
   best_play.legal_play(game, now.position, card)
-  best_play.sides_share_the_tricks(game, rulebook.after(game, now.position, card))
+  best_play.sides_share_the_score(game, rulebook.after(game, now.position, card))
 }
 
 proof fn one_card_stands_for_all(game: Game, now: Standing, choice: Choice, card: Card) {
