@@ -3,7 +3,7 @@
 // As in search.stet, a search only asks "can it score this much?". But there are far more scores
 // than tricks, so the answer is a bound, which often goes well past the target. It's at least the
 // target if that's reached, and the score is then no lower. Otherwise the score is no higher.
-import ./cards { Card, Cards, lowest, only }
+import ./cards { Card, Cards, below, lowest, only }
 import ./game { Game, Position, live }
 import ./point_table { Limits, PointTable }
 
@@ -64,9 +64,38 @@ fn PointSearcher.choose(edit self, position: Position, target: Int) -> Int {
     if (bound >= target) == wants { return bound }
     best = if wants { max(best, bound) } else { min(best, bound) }
     untried &= ~only(card)
+
+    // A neighbor fails too, unless it could make up for how far this card fell short.
+    var rest = untried & neighbors(@game, position, card)
+    while rest != 0 {
+      other = lowest(rest)
+      rest &= rest - 1
+      edge = edge_over(@game, position, card, other)
+      its_bound = if wants { bound + edge } else { bound - edge }
+      if (its_bound >= target) == wants { continue }
+      best = if wants { max(best, its_bound) } else { min(best, its_bound) }
+      untried &= ~only(other)
+    }
   }
 
   best
+}
+
+// Returns the cards of this one's suit that no card in another hand or on the table parts it from.
+inline fn neighbors(game: Game, position: Position, card: Card) -> Cards {
+  others = live(position.hands) & ~position.hands[position.trick.turn]
+  under = others & below(card)
+  cards.equivalents(under.bit_width(), game.suit_of[card], others)
+}
+
+// Returns the most that a side can gain by playing `other` in place of its neighbor `card`. They
+// win and lose the same tricks, so all that can change is which side gets which of the two.
+inline fn edge_over(game: Game, position: Position, card: Card, other: Card) -> Int {
+  extra = game.scoring.cards[other] - game.scoring.cards[card]
+  trick = game.play(position.trick, card)
+  if not trick.is_complete() { return extra.abs() }
+  is_taken = game.sides[trick.winner] == game.sides[position.trick.turn]
+  max(if is_taken { extra } else { -extra }, 0)
 }
 
 inline fn PointSearcher.play(edit self, position: Position, card: Card, target: Int) -> Int {

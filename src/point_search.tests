@@ -1,0 +1,19 @@
+import ./deal
+
+fn points_from(text: Str) -> Int {
+  given = deal.parse(text)
+  var searcher = PointSearcher.new(given.game, 16)
+  searcher.solve(given.start, each(-50, 0, 50))
+}
+
+test "a neighbor that's worth more or less is still tried, where it makes a difference" {
+  // East's ace takes whichever spade North leads, and North then trumps a heart with the other.
+  hands = "hand N: KS QS\nhand E: AS 2H\nhand S: 2C 3C\nhand W: 2D 3D\ntrump: spades"
+  expect points_from("{hands}\npoints 10: {each("KS", "QS")}") == 10
+  expect points_from("{hands}\npoints -10: {each("KS", "QS")}") == 0
+}
+
+test "the last player keeps the better card from the other side" {
+  hands = "hand N: AH 2C\nhand E: KS QS\nhand S: 2H 3C\nhand W: 3H AC\nlead: S"
+  expect points_from("{hands}\npoints 10: {each("KS", "QS")}") == 0
+}
