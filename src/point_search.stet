@@ -3,21 +3,35 @@
 // As in search.stet, a search only asks "can it score this much?". But there are far more scores
 // than tricks, so the answer is a bound, which often goes well past the target. It's at least the
 // target if that's reached, and the score is then no lower. Otherwise the score is no higher.
-import ./cards { Card, Cards, below, lowest, only }
-import ./game { Game, Position, live }
+import ./cards { Card, Cards, above, below, lowest, max_cards, only }
+import ./game { Game, Hands, Position, live }
 import ./point_table { Limits, PointTable }
 
-// It's for the positions of one deal.
-pub type PointSearcher { game: Game, rewarding: Cards, costly: Cards, table: PointTable }
+// For each card, those of its hand and suit that are worth the same.
+pub type PointSearcher {
+  game: Game,
+  rewarding: Cards,
+  costly: Cards,
+  table: PointTable,
+  alike: [Cards; max_cards],
+}
 
-pub fn PointSearcher.new(game: Game, most_slots: Int) -> PointSearcher {
+// The searcher is for positions that can follow from these hands.
+pub fn PointSearcher.new(game: Game, dealt: Hands, most_slots: Int) -> PointSearcher {
   var rewarding: Cards = 0, costly: Cards = 0
   for card, points in game.scoring.cards {
     if points > 0 { rewarding |= only(card) }
     if points < 0 { costly |= only(card) }
   }
 
-  PointSearcher { game, rewarding, costly, table: PointTable.new(most_slots) }
+  var alike = [Cards(0); max_cards]
+  for hand in dealt {
+    cards.each_card(hand, card => {
+      alike[card] = game.scoring.worth_the_same(card, hand & game.suit_of[card])
+    })
+  }
+
+  PointSearcher { game, alike, rewarding, costly, table: PointTable.new(most_slots) }
 }
 
 // Returns what the first side scores from here on. It's quickest if the guess is right.
@@ -108,10 +122,24 @@ inline fn PointSearcher.play(edit self, position: Position, card: Card, target: 
 fn PointSearcher.between_tricks(edit self, position: Position, target: Int) -> Int {
   limits = @limits(position)
   if limits.settle(target) is some(bound) { return bound }
-  (key, leader) = (live(position.hands), position.trick.turn)
+  (key, leader) = (@closed_up(live(position.hands)), position.trick.turn)
   known = @table.recall(key, leader) else limits
   if known.settle(target) is some(bound) { return bound }
   bound = @choose(position, target)
   @table.remember(key, leader, known.with_bound(target, bound))
   bound
+}
+
+// Puts in each card's place the lowest one like it that keeps them all in order. Positions that
+// only differ in which of such cards have gone then have the same key.
+inline fn PointSearcher.closed_up(self, left: Cards) -> Cards {
+  var key: Cards = 0, free = u64.max_value(), rest = left
+  while rest != 0 {
+    place = lowest(@alike[lowest(rest)] & free)
+    key |= only(place)
+    free = above(place)
+    rest &= rest - 1
+  }
+
+  key
 }

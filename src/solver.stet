@@ -49,7 +49,7 @@ pub fn solve(game: Game, dealt: Hands, questions: [Question], effort: Effort) ->
   if game.counts_tricks() {
     count_tricks(game, dealt, questions, effort)
   } else {
-    point_solver.solve(game, questions, effort)
+    point_solver.solve(game, dealt, questions, effort)
   }
 }
 
