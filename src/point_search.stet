@@ -4,7 +4,9 @@
 // than tricks, so the answer is a bound, which often goes well past the target. It's at least the
 // target if that's reached, and the score is then no lower. Otherwise the score is no higher.
 import ./cards { Card, Cards, above, below, lowest, max_cards, only }
-import ./game { Game, Hands, Position, live }
+import ./game { Game, Hands, Position, live, max_hand }
+import ./ordering { Scores, best_of }
+import ./point_ordering { Habits }
 import ./point_table { Limits, PointTable }
 
 // For each card, those of its hand and suit that are worth the same.
@@ -13,6 +15,9 @@ pub type PointSearcher {
   rewarding: Cards,
   costly: Cards,
   table: PointTable,
+  habits: Habits,
+  // For each number of tricks left.
+  promises: [Scores; max_hand + 1] = [[0; max_cards]; max_hand + 1],
   alike: [Cards; max_cards],
 }
 
@@ -31,7 +36,14 @@ pub fn PointSearcher.new(game: Game, dealt: Hands, most_slots: Int) -> PointSear
     })
   }
 
-  PointSearcher { game, alike, rewarding, costly, table: PointTable.new(most_slots) }
+  PointSearcher {
+    game,
+    alike,
+    rewarding,
+    costly,
+    habits: Habits.new(game, dealt),
+    table: PointTable.new(most_slots),
+  }
 }
 
 // Returns what the first side scores from here on. It's quickest if the guess is right.
@@ -70,12 +82,18 @@ inline fn PointSearcher.limits(self, position: Position) -> Limits {
 // Tries the cards of the player whose turn it is, until one succeeds for their side.
 fn PointSearcher.choose(edit self, position: Position, target: Int) -> Int {
   wants = @game.sides[position.trick.turn] == :first
-  var untried = position.legal(@game)
+  var untried = position.legal(@game), failures: Cards = 0
+  if untried.count_ones() > 1 { @rank(position, untried) }
   var best = if wants { Int.min_value() } else { Int.max_value() }
   while untried != 0 {
-    card = lowest(untried)
+    card = best_of(@promises[position.tricks_left()], untried)
     bound = @play(position, card, target)
-    if (bound >= target) == wants { return bound }
+    if (bound >= target) == wants {
+      if failures != 0 { @habits.learn(@game, position, card, failures) }
+      return bound
+    }
+
+    failures |= only(card)
     best = if wants { max(best, bound) } else { min(best, bound) }
     untried &= ~only(card)
 
@@ -93,6 +111,12 @@ fn PointSearcher.choose(edit self, position: Position, target: Int) -> Int {
   }
 
   best
+}
+
+inline fn PointSearcher.rank(edit self, position: Position, options: Cards) {
+  cards.each_card(options, card => {
+    @promises[position.tricks_left()][card] = @habits.promise(@game, position, card)
+  })
 }
 
 // Returns the cards of this one's suit that no card in another hand or on the table parts it from.
