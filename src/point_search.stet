@@ -3,7 +3,7 @@
 // As in search.stet, a search only asks "can it score this much?". But there are far more scores
 // than tricks, so the answer is a bound, which often goes well past the target. It's at least the
 // target if that's reached, and the score is then no lower. Otherwise the score is no higher.
-import ./cards { Card, Cards, above, below, lowest, max_cards, only }
+import ./cards { Card, Cards, below, lowest, max_cards, only }
 import ./game { Game, Hands, Position, live, max_hand }
 import ./ordering { Scores, best_of }
 import ./point_ordering { Habits }
@@ -18,7 +18,6 @@ pub type PointSearcher {
   habits: Habits,
   // For each number of tricks left.
   promises: [Scores; max_hand + 1] = [[0; max_cards]; max_hand + 1],
-  alike: [Cards; max_cards],
 }
 
 // The searcher is for positions that can follow from these hands.
@@ -29,20 +28,12 @@ pub fn PointSearcher.new(game: Game, dealt: Hands, most_slots: Int) -> PointSear
     if points < 0 { costly |= only(card) }
   }
 
-  var alike = [Cards(0); max_cards]
-  for hand in dealt {
-    cards.each_card(hand, card => {
-      alike[card] = game.scoring.worth_the_same(card, hand & game.suit_of[card])
-    })
-  }
-
   PointSearcher {
     game,
-    alike,
     rewarding,
     costly,
     habits: Habits.new(game, dealt),
-    table: PointTable.new(most_slots),
+    table: PointTable.new(game, dealt, most_slots),
   }
 }
 
@@ -146,24 +137,10 @@ inline fn PointSearcher.play(edit self, position: Position, card: Card, target: 
 fn PointSearcher.between_tricks(edit self, position: Position, target: Int) -> Int {
   limits = @limits(position)
   if limits.settle(target) is some(bound) { return bound }
-  (key, leader) = (@closed_up(live(position.hands)), position.trick.turn)
-  known = @table.recall(key, leader) else limits
+  spot = @table.spot(live(position.hands), position.trick.turn)
+  known = @table.recall(@game.scoring, spot, limits, target)
   if known.settle(target) is some(bound) { return bound }
   bound = @choose(position, target)
-  @table.remember(key, leader, known.with_bound(target, bound))
+  @table.remember(spot, known.with_bound(target, bound))
   bound
-}
-
-// Puts in each card's place the lowest one like it that keeps them all in order. Positions that
-// only differ in which of such cards have gone then have the same key.
-inline fn PointSearcher.closed_up(self, left: Cards) -> Cards {
-  var key: Cards = 0, free = u64.max_value(), rest = left
-  while rest != 0 {
-    place = lowest(@alike[lowest(rest)] & free)
-    key |= only(place)
-    free = above(place)
-    rest &= rest - 1
-  }
-
-  key
 }
