@@ -11,10 +11,10 @@ const situation_bits = 16
 const highest_merit = 4096
 const learning_rate = 32  // A lesson moves a merit one part in this many toward its end.
 const for_each_reply = 800
-const for_a_usual_trick = 500
+const for_a_usual_trick = 1500
 
 // With fewer tricks left, it only pays to work out the trick for its last player.
-const foresee_from = 5
+const foresee_from = 6
 
 pub type Habits { merits: List<i16>, usual_trick: Int }
 

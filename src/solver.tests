@@ -126,7 +126,7 @@ test "the endings of the largest deals, which use all 64 bits, agree too" (seed:
 }
 
 test "five-card deals in points agree with the plain search, however small the table" (seed: Int) {
-  effort = Effort { ..any_effort(seed), shelf_slots: [16, 1 << 18][seed & 1] }
+  effort = Effort { ..any_effort(seed), shelf_slots: [16, Effort {}.shelf_slots][seed & 1] }
   play_against_plain(Sample.random_in_points(seed, 5), seed, 5, effort)
 }
 
