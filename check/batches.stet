@@ -2,6 +2,7 @@
 import /src/game { Follow }
 import ./answers
 import ./counts
+import ./points
 import ./steps
 
 // How many deals of some kind are solved whole, each with some twins, and how many only have their
@@ -50,6 +51,31 @@ pub fn run_steps(hand_size: Int, seeds: [Int], suits: Int? = none) -> u8 {
   for i, seed in seeds {
     wrong = found[i] else continue
     Console.print("find_wrong_step({seed}, {hand_size}{last}): {wrong}")
+    exit_code = 1
+  }
+
+  exit_code
+}
+
+// The same for `count` deals in points, which are compared with the plain search.
+pub fn run_points(follow: Follow, hand_size: Int, count: Int, suits: Int? = none) -> u8 {
+  last = if suits is some(suit_count) { ", {suit_count}" } else { "" }
+  var exit_code: u8 = 0
+  for seed in 0..count {
+    wrong = points.find_wrong_points(seed, follow, hand_size, suits) else continue
+    Console.print("find_wrong_points({seed}, :{follow.name}, {hand_size}{last}): {wrong}")
+    exit_code = 1
+  }
+
+  exit_code
+}
+
+// The same for those that are too large for it.
+pub fn run_totals(hand_size: Int, count: Int) -> u8 {
+  var exit_code: u8 = 0
+  for seed in 0..count {
+    wrong = points.find_wrong_total(seed, hand_size) else continue
+    Console.print("find_wrong_total({seed}, {hand_size}): {wrong}")
     exit_code = 1
   }
 
