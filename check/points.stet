@@ -3,6 +3,7 @@ import arrays
 import random { Rng }
 import /src/cards { max_cards }
 import /src/game { Follow, Game, Hands, seat_count }
+import /src/point_solver
 import /src/scoring { Scoring }
 import /src/solver { Effort, Question }
 import ./answers
@@ -83,12 +84,10 @@ pub fn find_wrong_total(seed: Int, hand_size: Int) -> Text? {
   effort = Effort { workers: rng.between(2, 5) }
   swapped = Game { ..game, sides: arrays.map(game.sides, side => side.other()) }
   even = Game { ..game, scoring: Scoring { cards: [2; max_cards], trick: -3 } }
-  [first, second, fives, tricks] = [
-    game,
-    swapped,
-    even,
-    Game { ..game, scoring: scoring.in_tricks },
-  ].map(each => solver.solve(each, dealt, questions, effort)) else panic("there are four games")
+  first = point_solver.solve(game, dealt, questions, effort)
+  second = point_solver.solve(swapped, dealt, questions, effort)
+  fives = point_solver.solve(even, dealt, questions, effort)
+  tricks = solver.solve(Game { ..game, scoring: scoring.in_tricks }, dealt, questions, effort)
   for i, Question { position, taken } in questions {
     if first[i] + second[i] - 2 * taken != position.at_stake(game) {
       return "the sides' points don't total what's at stake in {position}, in {game}"

@@ -1,5 +1,6 @@
 // What the tricks of a deal are worth to the side that takes them.
 import ./cards { Card, Cards, has, lowest, max_cards, only }
+import ./game { seat_count }
 
 pub const most_points = 1000
 
@@ -38,6 +39,15 @@ pub inline fn Scoring.of_cards(self, some_cards: Cards) -> Int {
   }
 
   total
+}
+
+// Returns what each trick of these cards is worth, or none if they may differ.
+pub fn Scoring.of_every_trick(self, dealt: Cards) -> Int? {
+  require dealt != 0
+
+  card = lowest(dealt)
+  if @last_trick != 0 or @worth_the_same(card, dealt) != dealt { return none }
+  seat_count * @cards[card] + @trick
 }
 
 // Returns those of some cards that are worth the same as this one.

@@ -1,5 +1,5 @@
-// Finds the tricks of many positions from one deal, on several cores. A deal with points is passed
-// to point_solver.stet.
+// Finds the tricks of many positions from one deal, on several cores. Most deals in points are
+// passed to point_solver.stet.
 //
 // The work goes in rounds of a few milliseconds. In a round, each worker searches with the shared
 // table, which nobody changes, and writes what it finds in its own journal. Then the journals are
@@ -9,11 +9,12 @@ import parallel
 import ./best_play
 import ./bound { Target }
 import ./bounds { Bounds }
-import ./game { Game, Hands, Position }
+import ./game { Game, Hands, Position, live }
 import ./journal { Journal }
 import ./point_solver
 import ./policy { Policy }
 import ./range { Range }
+import ./scoring
 import ./search { Paused, Searcher, Trail }
 
 // These change the time and the memory that a deal takes, and no answer.
@@ -46,11 +47,14 @@ pub spec fn are_exact(game: Game, questions: [Question], totals: [Int]) -> Bool 
 pub fn solve(game: Game, dealt: Hands, questions: [Question], effort: Effort) -> List<Int> {
   claim result.size == questions.size
 
-  if game.counts_tricks() {
-    count_tricks(game, dealt, questions, effort)
-  } else {
-    point_solver.solve(game, dealt, questions, effort)
-  }
+  if game.counts_tricks() { return count_tricks(game, dealt, questions, effort) }
+
+  // The search for tricks is far quicker, so it's also used if they're all the same reward.
+  worth = game.scoring.of_every_trick(live(dealt)) else 0
+  if worth <= 0 { return point_solver.solve(game, dealt, questions, effort) }
+  in_tricks = questions.map(question => Question { ..question, taken: question.taken / worth })
+  counts = count_tricks(Game { ..game, scoring: scoring.in_tricks }, dealt, in_tricks, effort)
+  List.filled_by(questions.size, i => questions[i].taken + worth * (counts[i] - in_tricks[i].taken))
 }
 
 fn count_tricks(game: Game, dealt: Hands, questions: [Question], effort: Effort) -> List<Int> {

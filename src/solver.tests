@@ -63,6 +63,19 @@ test "so are every card's points" (seed: Int, hand_size: SmallHand) {
   compare_with_model(Sample.random_in_points(seed, hand_size), seed)
 }
 
+test "and so they are if all the cards are worth the same, or all but one" (
+  seed: Int,
+  is_even: Bool,
+) {
+  sample = Sample.random(seed, 3)
+  var rng = random.new(seed), worths = Map<model.Card, Int>()
+  worth = rng.between(-1, 2)
+  for card in sample.hands.flatten() { worths[card] = worth }
+  if not is_even { worths[sample.hands[rng.below(4)][0]] += 1 }
+  points = model.Points { cards: worths, trick: rng.between(-5, 5), last_trick: rng.below(4) / 3 }
+  compare_with_model(Sample { ..sample, points }, seed)
+}
+
 // Plays a random deal to its end, and checks every legal card of its last few tricks.
 fn compare_with_plain(seed: Int, hand_size: Int, last_tricks: Int, effort: Effort) {
   play_against_plain(Sample.random(seed, hand_size), seed, last_tricks, effort)

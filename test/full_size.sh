@@ -27,3 +27,21 @@ END
 { cat "$here/largest.deal"; echo 'sides: E W / N S'; } | "$PROGRAM" > swapped
 grep '^  ' sixteen > turns
 grep '^  ' swapped | diff turns -
+
+# Where every trick is the same reward, a deal in points is as quick as one in tricks.
+{ cat "$here/largest.deal"; echo 'trick-points: 1000'; } | timeout 100 "$PROGRAM" > thousands
+grep -qxF 'With best play: N+S 10000, E+W 6000' thousands
+grep -qxF 'Result: N+S 12000, E+W 4000' thousands
+
+# These have the most points that a deal can, either way. North leads, and nobody can follow.
+for points in 1000 -1000; do
+  for player in N E S W; do
+    cards=$(seq -s ' ' -f "%g$player" 16 -1 1)
+    printf 'suit %s: %s\nhand %s: %s\n' "$player" "$cards" "$player" "$cards"
+    echo "points $points: $cards"
+  done > most
+  printf 'trick-points: %s\nlast-trick-points: %s\n' "$points" "$points" >> most
+  "$PROGRAM" most > report
+  grep -qxF "16 tricks, $((81 * points)) points, no trumps" report
+  grep -qxF "With best play: N+S $((81 * points)), E+W 0" report
+done
