@@ -5,6 +5,7 @@ import /src/cards { Card, Cards, has, highest, lowest }
 import /src/game { Game, Hands, Position, Seat, Trick, live }
 import /src/groups { are_equivalent }
 import /src/rulebook { is_valid }
+import /src/scoring
 import /src/symmetry
 
 // What's known of the first side's score from a position between tricks.
@@ -16,8 +17,7 @@ pub type Plain {
   penalties: Game,
   known: Map<(Hands, Seat), Known> = Map(),
 }
-  claim @rewards.scoring == @game.scoring.rewards()
-    and @penalties.scoring == @game.scoring.penalties()
+  claim @game.scoring.is_between(@penalties.scoring, @rewards.scoring)
   claim every key, range in @known {
     position = Position { hands: key.0, trick: Trick.new(key.1) }
     if is_valid(@game, position) {
@@ -57,6 +57,13 @@ fn Plain.limits(self, position: Position) -> Known {
   proved require is_valid(@game, position)
   claim result.at_least <= score(@game, position, :first) <= result.at_most
   claim position.tricks_left() > 0 or result.at_least == result.at_most
+
+  proof best_play.score_is_between(@game, @penalties.scoring, @rewards.scoring, position, :first)
+  proof if position.tricks_left() == 0 {
+    best_play.nothing_is_left(@game, position)
+    scoring.sum_of_none(@penalties.scoring)
+    scoring.sum_of_none(@rewards.scoring)
+  }
 
   Known { at_least: position.at_stake(@penalties), at_most: position.at_stake(@rewards) }
 }
@@ -134,8 +141,26 @@ fn group_of(game: Game, position: Position, card: Card) -> Cards {
       if has(under, other) { other < bottom }
     }
 
+    prove has(alike, card) and has(group, card)
+    prove every other in 0..64 {
+      if has(group, other) {
+        game.suit_of[other] == game.suit_of[card]
+          and game.scoring.cards[other] == game.scoring.cards[card]
+      }
+    }
+
+    prove every other in 0..64 {
+      if has(group, other) {
+        every between in 0..64 {
+          if card < between < other or other < between < card { not has(others, between) }
+        }
+      }
+    }
+
     prove every other in 0..64 {
       if has(group, other) { are_equivalent(game, position, card, other) }
+    } by {
+      groups.nothing_is_between(game, position, card, other)
     }
 
     prove every other in 0..64 {

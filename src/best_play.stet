@@ -3,7 +3,8 @@ part proofs/best_play
 
 import ./cards { Card, Cards, has, lowest, only }
 import ./game { Game, Position, Side, live }
-import ./rulebook { after, at_stake, gain, is_valid, taker }
+import ./rulebook { after, at_stake, gain, is_valid, stake_in, taker, trick_worth }
+import ./scoring { Scoring }
 
 pub spec fn unplayed(position: Position) -> Cards { live(position.hands) & ~position.trick.table }
 
@@ -48,6 +49,7 @@ pub proof fn sides_share_the_score(game: Game, position: Position) {
   is_best_choice(game, position, :first)
   is_best_choice(game, position, :second)
   has_a_card(game, position)
+  if position.tricks_left() == 0 { nothing_is_left(game, position) }
   prove every card in 0..64 {
     if has(position.legal(game), card) {
       score_by(game, position, :first, card) + score_by(game, position, :second, card)
@@ -55,6 +57,7 @@ pub proof fn sides_share_the_score(game: Game, position: Position) {
     }
   } by {
     legal_play(game, position, card)
+    stake_after(game, position, card)
     sides_share_the_score(game, after(game, position, card))
   }
 }
@@ -78,6 +81,7 @@ pub proof fn sides_share_the_tricks(game: Game, position: Position) {
     }
   } by {
     legal_play(game, position, card)
+    each_trick_is_one(game, position, card)
     sides_share_the_tricks(game, after(game, position, card))
   }
 }

@@ -59,7 +59,7 @@ pub fn equivalent_groups(game: Game, position: Position) -> List<Cards> {
     card = lowest(left)
     alike = game.scoring.worth_the_same(card, left & game.suit_of[card])
     group = cards.equivalents(card, alike, others)
-    proof next_group(game, position, left, others, group)
+    proof next_group(game, position, left, alike, others, group)
     groups.insert(0, group)
     left &= ~group
   }

@@ -9,7 +9,6 @@ import ./ordering { Scores, best_of }
 import ./point_ordering { Habits }
 import ./point_table { Limits, PointTable }
 
-// For each card, those of its hand and suit that are worth the same.
 pub type PointSearcher {
   game: Game,
   rewarding: Cards,

@@ -14,6 +14,8 @@ data Agenda { idle: List<PointSearcher>, begun: Int = 0, latest: Int, totals: Li
 
 // Returns the points that the first side takes in all, for each question.
 pub fn solve(game: Game, dealt: Hands, questions: [Question], effort: Effort) -> List<Int> {
+  claim result.size == questions.size
+
   first = questions.first() else return []
   done = parallel.work_through(
     Agenda {
@@ -36,7 +38,7 @@ pub fn solve(game: Game, dealt: Hands, questions: [Question], effort: Effort) ->
     },
   )
 
-  done.totals
+  List.filled_by(questions.size, i => done.totals[i])
 }
 
 fn Agenda.next_job(edit self) -> Job? {

@@ -192,7 +192,11 @@ fn review_with(deal: Deal, standings: [Standing], answers: Answers) -> Review {
     outcome = split_before(deal.game, last, turns[0])
   }
 
-  proof best_play.sides_share_the_score(deal.game, last.position)
+  proof if last.position.tricks_left() == 0 {
+    best_play.has_a_card(deal.game, last.position)
+    best_play.is_best_choice(deal.game, last.position, :first)
+    best_play.is_best_choice(deal.game, last.position, :second)
+  }
 
   var ahead = outcome
   for i, played in reverse deal.plays {

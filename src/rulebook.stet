@@ -4,6 +4,7 @@ part proofs/rulebook
 
 import ./cards { Card, Cards, has, only }
 import ./game { Game, Hands, Position, Seat, Side, Trick, live, seat_count }
+import ./scoring { Scoring }
 
 // Whether `follow` and `void` let a player play a card, when the suit `led` was led.
 pub spec fn suits_allow(game: Game, led: Cards, hand: Cards, card: Card) -> Bool {
@@ -139,9 +140,11 @@ pub spec fn gain(game: Game, position: Position, side: Side, card: Card) -> Int 
 }
 
 // What all the tricks that are left are worth, counting the one in progress.
-pub spec fn at_stake(game: Game, position: Position) -> Int {
-  for_last = if position.tricks_left() > 0 { game.scoring.last_trick } else { 0 }
-  game.scoring.sum(live(position.hands)) + position.tricks_left() * game.scoring.trick + for_last
+pub spec fn at_stake(game: Game, position: Position) -> Int { stake_in(game.scoring, position) }
+
+pub spec fn stake_in(scoring: Scoring, position: Position) -> Int {
+  for_last = if position.tricks_left() > 0 { scoring.last_trick } else { 0 }
+  scoring.sum(live(position.hands)) + position.tricks_left() * scoring.trick + for_last
 }
 
 pub spec fn after(game: Game, position: Position, card: Card) -> Position {

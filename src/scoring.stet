@@ -1,4 +1,6 @@
 // What the tricks of a deal are worth to the side that takes them.
+part proofs/scoring
+
 import ./cards { Card, Cards, has, lowest, max_cards, only }
 import ./game { seat_count }
 
@@ -33,7 +35,11 @@ pub inline fn Scoring.of_cards(self, some_cards: Cards) -> Int {
   claim result == @sum(some_cards)
 
   var left = some_cards, total = 0
+  proof sum_of_none(self)
   while left != 0 {
+    invariant total + @sum(left) == @sum(some_cards)
+
+    proof sum_without_lowest(self, left)
     total += @cards[lowest(left)]
     left &= left - 1
   }
@@ -58,6 +64,10 @@ pub fn Scoring.worth_the_same(self, card: Card, some_cards: Cards) -> Cards {
 
   var same: Cards = 0
   for other in 0..max_cards {
+    invariant every each in 0..64 {
+      has(same, each) == (each < other and has(some_cards, each) and @cards[each] == @cards[card])
+    }
+
     if has(some_cards, other) and @cards[other] == @cards[card] { same |= only(other) }
   }
 

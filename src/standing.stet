@@ -93,6 +93,7 @@ pub proof fn after_a_play(game: Game, standing: Standing, card: Card, next: Stan
   }
 
   best_play.legal_play(game, standing.position, card)
+  best_play.stake_after(game, standing.position, card)
   prove next.taken.of(:first) + next.taken.of(:second) == next.taken.available
 }
 

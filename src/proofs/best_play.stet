@@ -38,6 +38,111 @@ pub proof fn legal_play(game: Game, position: Position, card: Card) {
   rulebook.best_card_takes_the_trick(game, position, card)
 }
 
+// What a trick is worth is just what it takes from the stake.
+pub proof fn stake_after(game: Game, position: Position, card: Card) {
+  require is_valid(game, position), has(position.legal(game), card)
+
+  spec next = after(game, position, card)
+  spec worth = if taker(game, position, card) is none {
+    0
+  } else {
+    trick_worth(game, position, card)
+  }
+
+  claim at_stake(game, position) == worth + at_stake(game, next)
+
+  legal_play(game, position, card)
+  cards_after(game, position, card)
+  scoring.sum_in_parts(game.scoring, live(position.hands), position.trick.table | only(card))
+}
+
+proof fn cards_after(game: Game, position: Position, card: Card) {
+  require is_valid(game, position), has(position.legal(game), card)
+
+  spec table = position.trick.table | only(card)
+  spec left = live(position.hands)
+  claim table & ~left == 0
+  claim live(after(game, position, card).hands)
+    == if taker(game, position, card) is none { left } else { left & ~table }
+
+  legal_play(game, position, card)
+  rulebook.turns_after(game, position, card)
+}
+
+pub proof fn nothing_is_left(game: Game, position: Position) {
+  require is_valid(game, position), position.tricks_left() == 0
+  claim live(position.hands) == 0 and at_stake(game, position) == 0
+
+  prove position.hands[0] == 0
+    and position.hands[1] == 0
+    and position.hands[2] == 0
+    and position.hands[3] == 0
+
+  scoring.sum_of_none(game.scoring)
+}
+
+pub proof fn each_trick_is_one(game: Game, position: Position, card: Card) {
+  require game.counts_tricks()
+  claim trick_worth(game, position, card) == 1
+
+  scoring.sum_in_tricks(position.trick.table | only(card))
+}
+
+// A side scores no less than all the penalties that are left, and no more than all the rewards.
+pub proof fn score_is_between(
+  game: Game,
+  low: Scoring,
+  high: Scoring,
+  position: Position,
+  side: Side,
+) {
+  require is_valid(game, position), game.scoring.is_between(low, high)
+  decreases unplayed(position)
+  claim stake_in(low, position) <= score(game, position, side) <= stake_in(high, position)
+
+  is_best_choice(game, position, side)
+  has_a_card(game, position)
+  if position.tricks_left() == 0 {
+    nothing_is_left(game, position)
+    scoring.sum_of_none(low)
+    scoring.sum_of_none(high)
+  }
+
+  prove every card in 0..64 {
+    if has(position.legal(game), card) {
+      stake_in(low, position) <= score_by(game, position, side, card) <= stake_in(high, position)
+    }
+  } by {
+    legal_play(game, position, card)
+    gain_is_between(game, low, high, position, side, card)
+    score_is_between(game, low, high, after(game, position, card), side)
+  }
+}
+
+proof fn gain_is_between(
+  game: Game,
+  low: Scoring,
+  high: Scoring,
+  position: Position,
+  side: Side,
+  card: Card,
+) {
+  require is_valid(game, position),
+    has(position.legal(game), card),
+    game.scoring.is_between(low, high)
+
+  spec next = after(game, position, card)
+  claim gain(game, position, side, card) >= stake_in(low, position) - stake_in(low, next)
+  claim gain(game, position, side, card) <= stake_in(high, position) - stake_in(high, next)
+
+  spec table = position.trick.table | only(card)
+  legal_play(game, position, card)
+  cards_after(game, position, card)
+  scoring.sum_in_parts(low, live(position.hands), table)
+  scoring.sum_in_parts(high, live(position.hands), table)
+  scoring.sum_is_between(game.scoring, low, high, table)
+}
+
 pub proof fn has_a_card(game: Game, position: Position) {
   require is_valid(game, position)
   claim (position.legal(game) == 0) == (position.tricks_left() == 0)

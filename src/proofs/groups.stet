@@ -27,10 +27,36 @@ pub proof fn others_are_in_the_way(game: Game, position: Position) {
   prove hand & position.trick.table == 0
 }
 
-proof fn next_group(game: Game, position: Position, left: Cards, others: Cards, group: Cards) {
+pub proof fn nothing_is_between(game: Game, position: Position, a: Card, b: Card) {
+  spec others = live(position.hands) & ~position.hands[position.trick.turn]
+
+  require is_valid(game, position), game.suit_of[a] == game.suit_of[b]
+  require every card in 0..64 {
+    if a < card < b or b < card < a { not has(others, card) }
+  }
+
+  claim are_equivalent(game, position, a, b) == (game.scoring.cards[a] == game.scoring.cards[b])
+
+  others_are_in_the_way(game, position)
+}
+
+proof fn next_group(
+  game: Game,
+  position: Position,
+  left: Cards,
+  alike: Cards,
+  others: Cards,
+  group: Cards,
+) {
   require is_valid(game, position), is_whole_groups(game, position, left), left != 0
   require others == live(position.hands) & ~position.hands[position.trick.turn]
-  require group == cards.equivalents(lowest(left), left & game.suit_of[lowest(left)], others)
+  require group == cards.equivalents(lowest(left), alike, others)
+  require every card in 0..64 {
+    has(alike, card)
+      == (has(left & game.suit_of[lowest(left)], card)
+        and game.scoring.cards[card] == game.scoring.cards[lowest(left)])
+  }
+
   claim is_group(game, position, group) and group & ~left == 0
   claim is_whole_groups(game, position, left & ~group)
 

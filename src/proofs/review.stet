@@ -10,6 +10,7 @@ proof fn sides_share_a_card(game: Game, now: Standing, card: Card) {
     == now.taken.available + rulebook.at_stake(game, now.position)
 
   best_play.legal_play(game, now.position, card)
+  best_play.stake_after(game, now.position, card)
   best_play.sides_share_the_score(game, rulebook.after(game, now.position, card))
 }
 

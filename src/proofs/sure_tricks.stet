@@ -3,7 +3,7 @@ part of sure_tricks
 // `high` has some of a side's trumps, and `threats` has every opponent's trump that beats one.
 spec fn are_high_trumps(game: Game, hands: Hands, side: Side, high: Cards, threats: Cards) -> Bool {
   theirs = against(game, hands, side)
-  every card in 0..64 {
+  game.counts_tricks() and every card in 0..64 {
     if has(high, card) {
       has(game.trumps, card)
         and has(live(hands), card)
@@ -97,6 +97,7 @@ proof fn margin_is_kept(
 
   best_play.legal_play(game, position, card)
   rulebook.best_card_takes_the_trick(game, position, card)
+  best_play.each_trick_is_one(game, position, card)
   hands_after(game, position, card, side)
   if taker(game, position, card) is some(seat) {
     prove threats & table == 0 or (threats & table).count_ones() > 0
@@ -352,9 +353,11 @@ proof fn partners_outlast(
   }
 }
 
-// All of a side's trumps, and all of its opponents', as a real trick begins.
+// All of a side's trumps, and all of its opponents', as a real trick of a deal with no points
+// begins.
 spec fn are_the_trumps(game: Game, goal: Goal, side: Side, own: Cards, opposing: Cards) -> Bool {
-  rulebook.are_fair(goal.hands)
+  game.counts_tricks()
+    and rulebook.are_fair(goal.hands)
     and rulebook.have_suits(game, live(goal.hands))
     and goal.hands[0].count_ones() == goal.tricks_left
     and own == game.held_by(side, goal.hands) & game.trumps

@@ -26,10 +26,12 @@ spec fn are_twins(game: Game, one: Position, other: Position, a: Card, b: Card) 
     and is_valid(game, other)
     and rulebook.has_a_suit(game, a)
     and has(game.suit_of[a], b)
+    and game.scoring.cards[a] == game.scoring.cards[b]
     and keeps_order(one, a, b)
     and (every seat in 0..4 { is_swapped(a, b, one.hands[seat], other.hands[seat]) })
     and is_swapped(a, b, one.trick.table, other.trick.table)
     and one.trick.table.count_ones() == other.trick.table.count_ones()
+    and one.tricks_left() == other.tricks_left()
     and (one.trick.turn, one.trick.winner, one.trick.led)
       == (other.trick.turn, other.trick.winner, other.trick.led)
     and (one.trick.table == 0 or swapped(a, b, one.trick.best) == other.trick.best)
@@ -222,6 +224,43 @@ proof fn twins_after(game: Game, one: Position, other: Position, a: Card, b: Car
   prove keeps_order(next, a, b)
 }
 
+proof fn swapped_below(scoring: Scoring, a: Card, b: Card, one: Cards, other: Cards, end: Int) {
+  require is_swapped(a, b, one, other), scoring.cards[a] == scoring.cards[b], 0 <= end <= 64
+
+  spec moved = if has(one, a) == has(one, b) {
+    0
+  } else if has(one, a) {
+    scoring.cards[a]
+  } else {
+    -scoring.cards[a]
+  }
+
+  claim scoring.sum_below(one, end) - scoring.sum_below(other, end)
+    == (if a < end { moved } else { 0 }) - (if b < end { moved } else { 0 })
+
+  if end > 0 { swapped_below(scoring, a, b, one, other, end - 1) }
+}
+
+proof fn twins_gain_the_same(
+  game: Game,
+  one: Position,
+  other: Position,
+  a: Card,
+  b: Card,
+  card: Card,
+) {
+  require are_twins(game, one, other, a, b)
+  claim trick_worth(game, one, card) == trick_worth(game, other, swapped(a, b, card))
+
+  spec (table, twin_table) =
+    (one.trick.table | only(card), other.trick.table | only(swapped(a, b, card)))
+  unfold are_twins(game, one, other, a, b)
+  prove is_swapped(a, b, table, twin_table)
+  swapped_below(game.scoring, a, b, table, twin_table, 64)
+  unfold game.scoring.sum(table)
+  unfold game.scoring.sum(twin_table)
+}
+
 proof fn twins_take_the_same(
   game: Game,
   one: Position,
@@ -244,6 +283,7 @@ proof fn twins_take_the_same(
     spec twin = swapped(a, b, card)
     twin_is_legal(game, one, other, a, b, card)
     twins_after(game, one, other, a, b, card)
+    twins_gain_the_same(game, one, other, a, b, card)
     best_play.legal_play(game, one, card)
     best_play.legal_play(game, other, twin)
     twins_take_the_same(game, after(game, one, card), after(game, other, twin), a, b, side)
