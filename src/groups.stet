@@ -12,12 +12,14 @@ pub spec fn is_in_the_way(position: Position, card: Card) -> Bool {
   }
 }
 
+pub spec fn are_neighbors(game: Game, position: Position, a: Card, b: Card) -> Bool {
+  game.suit_of[a] == game.suit_of[b] and every card in 0..64 {
+    if a < card < b or b < card < a { not is_in_the_way(position, card) }
+  }
+}
+
 pub spec fn are_equivalent(game: Game, position: Position, a: Card, b: Card) -> Bool {
-  game.suit_of[a] == game.suit_of[b]
-    and game.scoring.cards[a] == game.scoring.cards[b]
-    and every card in 0..64 {
-      if a < card < b or b < card < a { not is_in_the_way(position, card) }
-    }
+  are_neighbors(game, position, a, b) and game.scoring.cards[a] == game.scoring.cards[b]
 }
 
 // A legal card, and just those other legal cards that are equivalent to it.

@@ -56,7 +56,7 @@ pub proof fn stake_after(game: Game, position: Position, card: Card) {
   scoring.sum_in_parts(game.scoring, live(position.hands), position.trick.table | only(card))
 }
 
-proof fn cards_after(game: Game, position: Position, card: Card) {
+pub proof fn cards_after(game: Game, position: Position, card: Card) {
   require is_valid(game, position), has(position.legal(game), card)
 
   spec table = position.trick.table | only(card)

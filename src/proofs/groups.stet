@@ -35,7 +35,7 @@ pub proof fn nothing_is_between(game: Game, position: Position, a: Card, b: Card
     if a < card < b or b < card < a { not has(others, card) }
   }
 
-  claim are_equivalent(game, position, a, b) == (game.scoring.cards[a] == game.scoring.cards[b])
+  claim are_neighbors(game, position, a, b)
 
   others_are_in_the_way(game, position)
 }

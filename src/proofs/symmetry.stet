@@ -4,7 +4,7 @@ spec fn swapped(a: Card, b: Card, card: Card) -> Card {
   if card == a { b } else if card == b { a } else { card }
 }
 
-spec fn is_swapped(a: Card, b: Card, one: Cards, other: Cards) -> Bool {
+pub spec fn is_swapped(a: Card, b: Card, one: Cards, other: Cards) -> Bool {
   every card in 0..64 { has(one, card) == has(other, swapped(a, b, card)) }
 }
 
@@ -26,7 +26,6 @@ spec fn are_twins(game: Game, one: Position, other: Position, a: Card, b: Card) 
     and is_valid(game, other)
     and rulebook.has_a_suit(game, a)
     and has(game.suit_of[a], b)
-    and game.scoring.cards[a] == game.scoring.cards[b]
     and keeps_order(one, a, b)
     and (every seat in 0..4 { is_swapped(a, b, one.hands[seat], other.hands[seat]) })
     and is_swapped(a, b, one.trick.table, other.trick.table)
@@ -39,7 +38,7 @@ spec fn are_twins(game: Game, one: Position, other: Position, a: Card, b: Card) 
 
 proof fn is_its_own_twin(game: Game, position: Position, a: Card, b: Card) {
   require is_valid(game, position), has(position.legal(game), a), has(position.legal(game), b)
-  require are_equivalent(game, position, a, b)
+  require are_neighbors(game, position, a, b)
   claim are_twins(game, position, position, a, b)
 
   best_play.legal_play(game, position, a)
@@ -224,36 +223,41 @@ proof fn twins_after(game: Game, one: Position, other: Position, a: Card, b: Car
   prove keeps_order(next, a, b)
 }
 
+// What some cards gain in points when two names are swapped.
+spec fn swing(scoring: Scoring, a: Card, b: Card, some_cards: Cards) -> Int {
+  extra = scoring.cards[b] - scoring.cards[a]
+  (if has(some_cards, a) { extra } else { 0 }) - (if has(some_cards, b) { extra } else { 0 })
+}
+
+// The most that any part of them gains.
+spec fn best_swing(scoring: Scoring, a: Card, b: Card, some_cards: Cards) -> Int {
+  extra = scoring.cards[b] - scoring.cards[a]
+  (if has(some_cards, a) { max(extra, 0) } else { 0 })
+    + (if has(some_cards, b) { max(-extra, 0) } else { 0 })
+}
+
 proof fn swapped_below(scoring: Scoring, a: Card, b: Card, one: Cards, other: Cards, end: Int) {
-  require is_swapped(a, b, one, other), scoring.cards[a] == scoring.cards[b], 0 <= end <= 64
+  require is_swapped(a, b, one, other), 0 <= end <= 64
 
-  spec moved = if has(one, a) == has(one, b) {
-    0
-  } else if has(one, a) {
-    scoring.cards[a]
-  } else {
-    -scoring.cards[a]
-  }
+  spec at_a = (if has(one, b) { scoring.cards[a] } else { 0 })
+    - (if has(one, a) { scoring.cards[a] } else { 0 })
+  spec at_b = (if has(one, a) { scoring.cards[b] } else { 0 })
+    - (if has(one, b) { scoring.cards[b] } else { 0 })
+  claim scoring.sum_below(other, end) - scoring.sum_below(one, end)
+    == (if a < end { at_a } else { 0 }) + (if b < end { at_b } else { 0 })
 
-  claim scoring.sum_below(one, end) - scoring.sum_below(other, end)
-    == (if a < end { moved } else { 0 }) - (if b < end { moved } else { 0 })
-
+  prove has(other, a) == has(one, b) and has(other, b) == has(one, a)
   if end > 0 { swapped_below(scoring, a, b, one, other, end - 1) }
 }
 
-proof fn twins_gain_the_same(
-  game: Game,
-  one: Position,
-  other: Position,
-  a: Card,
-  b: Card,
-  card: Card,
-) {
+proof fn worth_of_twin(game: Game, one: Position, other: Position, a: Card, b: Card, card: Card) {
   require are_twins(game, one, other, a, b)
-  claim trick_worth(game, one, card) == trick_worth(game, other, swapped(a, b, card))
 
-  spec (table, twin_table) =
-    (one.trick.table | only(card), other.trick.table | only(swapped(a, b, card)))
+  spec table = one.trick.table | only(card)
+  claim trick_worth(game, other, swapped(a, b, card))
+    == trick_worth(game, one, card) + swing(game.scoring, a, b, table)
+
+  spec twin_table = other.trick.table | only(swapped(a, b, card))
   unfold are_twins(game, one, other, a, b)
   prove is_swapped(a, b, table, twin_table)
   swapped_below(game.scoring, a, b, table, twin_table, 64)
@@ -261,7 +265,70 @@ proof fn twins_gain_the_same(
   unfold game.scoring.sum(twin_table)
 }
 
-proof fn twins_take_the_same(
+proof fn gain_of_twin(
+  game: Game,
+  one: Position,
+  other: Position,
+  a: Card,
+  b: Card,
+  card: Card,
+  side: Side,
+) {
+  require are_twins(game, one, other, a, b), has(one.legal(game), card)
+
+  spec left = live(after(game, one, card).hands)
+  claim rulebook.gain(game, other, side, swapped(a, b, card)) + best_swing(game.scoring, a, b, left)
+    <= rulebook.gain(game, one, side, card) + best_swing(game.scoring, a, b, live(one.hands))
+
+  twins_are_mutual(game, one, other, a, b)
+  twins_after(game, one, other, a, b, card)
+  worth_of_twin(game, one, other, a, b, card)
+  best_play.cards_after(game, one, card)
+}
+
+proof fn exchange_makes_twins(game: Game, one: Position, other: Position, a: Card, b: Card) {
+  require is_valid(game, one), is_valid(game, other), one.trick.table == 0, one.trick == other.trick
+  require game.suit_of[a] == game.suit_of[b], has(live(one.hands), a), not has(live(one.hands), b)
+  require every card in 0..64 {
+    if a < card < b or b < card < a { not has(live(one.hands), card) }
+  }
+
+  require one.tricks_left() == other.tricks_left(),
+    every seat in 0..4 { is_swapped(a, b, one.hands[seat], other.hands[seat]) }
+  claim are_twins(game, one, other, a, b)
+  claim has(live(other.hands), b) and not has(live(other.hands), a)
+
+  spec owner: Seat = if has(one.hands[0], a) {
+    0
+  } else if has(one.hands[1], a) {
+    1
+  } else if has(one.hands[2], a) {
+    2
+  } else {
+    3
+  }
+
+  rulebook.holder_is_unique(one.hands, owner, a)
+  prove every seat in 0..4 {
+    has(other.hands[seat], b) == has(one.hands[seat], a)
+      and has(other.hands[seat], a) == has(one.hands[seat], b)
+  }
+
+  prove has(other.hands[owner], b)
+  rulebook.holder_is_unique(other.hands, owner, b)
+  unfold rulebook.have_suits(game, live(one.hands))
+  prove rulebook.has_a_suit(game, a)
+  rulebook.suit_of_card(game, live(other.hands), b)
+  prove every seat in 0..4 {
+    seat == owner or every card in 0..64 {
+      if has(one.hands[seat], card) { card < min(a, b) or card > max(a, b) }
+    }
+  }
+
+  prove keeps_order(one, a, b)
+}
+
+proof fn twins_take_much_the_same(
   game: Game,
   one: Position,
   other: Position,
@@ -271,22 +338,25 @@ proof fn twins_take_the_same(
 ) {
   require are_twins(game, one, other, a, b)
   decreases Int(unplayed(one)) + Int(unplayed(other))
-  claim score(game, one, side) == score(game, other, side)
+
+  spec most = best_swing(game.scoring, a, b, live(one.hands))
+  claim score(game, other, side) <= score(game, one, side) + most
 
   twins_are_mutual(game, one, other, a, b)
   prove every card in 0..64 {
     if has(one.legal(game), card) {
       has(other.legal(game), swapped(a, b, card))
-        and score_by(game, one, side, card) == score_by(game, other, side, swapped(a, b, card))
+        and score_by(game, other, side, swapped(a, b, card))
+          <= score_by(game, one, side, card) + most
     }
   } by {
     spec twin = swapped(a, b, card)
     twin_is_legal(game, one, other, a, b, card)
     twins_after(game, one, other, a, b, card)
-    twins_gain_the_same(game, one, other, a, b, card)
+    gain_of_twin(game, one, other, a, b, card, side)
     best_play.legal_play(game, one, card)
     best_play.legal_play(game, other, twin)
-    twins_take_the_same(game, after(game, one, card), after(game, other, twin), a, b, side)
+    twins_take_much_the_same(game, after(game, one, card), after(game, other, twin), a, b, side)
   }
 
   prove every card in 0..64 {
