@@ -2,6 +2,8 @@
 import random { Rng }
 import /src/cards { Cards }
 import /src/game { Follow, Game, Hands, Position, live, seat_count }
+import /src/patterns { can_follow }
+import /src/point_solver { are_from }
 import /src/rulebook { is_valid }
 import /src/solver { Effort, Question }
 import ./deals
@@ -59,19 +61,27 @@ pub fn ask_through_a_play(
 ) {
   proved require is_valid(game, start), are_valid(game, questions)
   claim are_valid(game, questions)
+  claim if (old questions).is_empty() { are_from(game, start.hands, questions) }
 
   var position = copy start
   while position.tricks_left() > 0 {
-    invariant is_valid(game, position) and are_valid(game, questions)
+    invariant can_follow(game, start.hands, position) and are_valid(game, questions)
+    invariant if (old questions).is_empty() { are_from(game, start.hands, questions) }
 
     for card in 0..cards.max_cards {
+      invariant are_valid(game, questions)
+      invariant if (old questions).is_empty() { are_from(game, start.hands, questions) }
+
       if not cards.has(position.legal(game), card) { continue }
 
       // The tricks taken are made up, to vary the solver's guesses.
-      questions.push(Question { position: after(game, position, card), taken: rng.below(2) })
+      questions.push(Question {
+        position: after(game, start.hands, position, card),
+        taken: rng.below(2),
+      })
     }
 
-    position = after(game, position, deals.any_card(position.legal(game), edit rng))
+    position = after(game, start.hands, position, deals.any_card(position.legal(game), edit rng))
   }
 }
 
@@ -79,9 +89,9 @@ pub spec fn are_valid(game: Game, questions: [Question]) -> Bool {
   every question in questions { is_valid(game, question.position) }
 }
 
-fn after(game: Game, position: Position, card: cards.Card) -> Position {
-  proved require is_valid(game, position), cards.has(position.legal(game), card)
-  claim is_valid(game, result) by { rulebook.play_stays_valid(game, position, card) }
+fn after(game: Game, dealt: Hands, position: Position, card: cards.Card) -> Position {
+  proved require can_follow(game, dealt, position), cards.has(position.legal(game), card)
+  claim can_follow(game, dealt, result) by { patterns.play_can_follow(game, dealt, position, card) }
 
   var next = copy position
   _ = next.play(game, card)

@@ -32,6 +32,8 @@ pub fn any_deal(
   edit rng: Rng,
   suit_count: Int? = none,
 ) -> (Game, Hands) {
+  claim result.0.counts_tricks()
+
   var seats = List<Int>()
   for seat, size in sizes { seats.grow_by(size, seat) }
   rng.shuffle(edit seats)
@@ -81,7 +83,7 @@ pub fn redealt(game: Game, hands: Hands, kept: Cards, edit rng: Rng) -> Hands {
 
 // Returns the position as a trick begins with these hands.
 pub fn start(game: Game, hands: Hands, leader: Seat) -> Position {
-  claim rulebook.is_valid(game, result)
+  claim rulebook.is_valid(game, result) and result.hands == hands
 
   if not rulebook.is_dealt(game, hands) { panic("the hands weren't fairly dealt") }
   Position { hands, trick: Trick.new(leader) }

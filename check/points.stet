@@ -40,7 +40,7 @@ fn any_questions(
   suit_count: Int?,
   edit rng: Rng,
 ) -> (Game, Hands, List<Question>) {
-  claim answers.are_valid(result.0, result.2)
+  claim point_solver.are_from(result.0, result.1, result.2)
 
   (rules, sides) = (deals.any_rules(follow, edit rng), deals.any_sides(edit rng))
   (drawn, dealt) = deals.any_deal(rules, sides, [hand_size; seat_count], edit rng, suit_count)

@@ -3,14 +3,23 @@
 // As in search.stet, a search only asks "can it score this much?". But there are far more scores
 // than tricks, so the answer is a bound, which often goes well past the target. It's at least the
 // target if that's reached, and the score is then no lower. Otherwise the score is no higher.
-import ./cards { Card, Cards, below, lowest, max_cards, only }
+part proofs/point_search
+
+import ./best_play { score, score_by }
+import ./cards { Card, Cards, below, has, lowest, max_cards, only }
 import ./game { Game, Hands, Position, live, max_hand }
+import ./groups
 import ./ordering { Scores, best_of }
+import ./patterns
 import ./point_ordering { Habits }
 import ./point_table { Limits, PointTable }
+import ./rulebook { is_valid }
+import ./scoring
+import ./symmetry
 
 pub type PointSearcher {
-  game: Game,
+  pub readonly game: Game,
+  pub readonly dealt: Hands,
   rewarding: Cards,
   costly: Cards,
   table: PointTable,
@@ -18,17 +27,33 @@ pub type PointSearcher {
   // For each number of tricks left.
   promises: [Scores; max_hand + 1] = [[0; max_cards]; max_hand + 1],
 }
+  claim @table.patterns.game == @game and @table.patterns.dealt == @dealt
+  claim @game.scoring.has_signs(@rewarding, @costly)
+
+pub spec fn PointSearcher.can_search(self, position: Position) -> Bool {
+  patterns.can_follow(@game, @dealt, position)
+}
+
+spec fn is_bound(bound: Int, target: Int, exact: Int) -> Bool {
+  if bound >= target { exact >= bound } else { exact <= bound }
+}
 
 // The searcher is for positions that can follow from these hands.
 pub fn PointSearcher.new(game: Game, dealt: Hands, most_slots: Int) -> PointSearcher {
   var rewarding: Cards = 0, costly: Cards = 0
   for card, points in game.scoring.cards {
+    invariant every each in 0..64 {
+      has(rewarding, each) == (each < card and game.scoring.cards[each] > 0)
+        and has(costly, each) == (each < card and game.scoring.cards[each] < 0)
+    }
+
     if points > 0 { rewarding |= only(card) }
     if points < 0 { costly |= only(card) }
   }
 
   PointSearcher {
     game,
+    dealt,
     rewarding,
     costly,
     habits: Habits.new(game, dealt),
@@ -38,8 +63,17 @@ pub fn PointSearcher.new(game: Game, dealt: Hands, most_slots: Int) -> PointSear
 
 // Returns what the first side scores from here on. It's quickest if the guess is right.
 pub fn PointSearcher.solve(edit self, position: Position, guess: Int) -> Int {
+  proved require @can_search(position)
+  claim @game == old @game and @dealt == old @dealt
+  claim result == score(@game, position, :first)
+
   var known = @limits(position), target = guess, stride = 0
   while known.at_least < known.at_most {
+    invariant @game == old @game
+      and @dealt == old @dealt
+      and known.has(score(@game, position, :first))
+    invariant position.tricks_left() > 0 or known.at_least == known.at_most
+
     target = target.clamp(known.at_least + 1, known.at_most)
     bound = @choose(position, target)
 
@@ -60,41 +94,62 @@ pub fn PointSearcher.solve(edit self, position: Position, guess: Int) -> Int {
 
 // At worst the first side takes every penalty and no reward, and at best it's the other way round.
 inline fn PointSearcher.limits(self, position: Position) -> Limits {
-  (left, scoring) = (live(position.hands), @game.scoring)
-  for_tricks = position.tricks_left() * scoring.trick
-  for_last = if position.tricks_left() > 0 { scoring.last_trick } else { 0 }
+  proved require is_valid(@game, position)
+  claim result.has(score(@game, position, :first))
+  claim position.tricks_left() > 0 or result.at_least == result.at_most
+
+  proof limits_hold(@game, position, @rewarding, @costly)
+  (left, tricks, points) = (live(position.hands), position.tricks_left(), @game.scoring)
+  for_last = if tricks > 0 { points.last_trick } else { 0 }
   Limits {
-    at_least: scoring.of_cards(left & @costly) + min(for_tricks, 0) + min(for_last, 0),
-    at_most: scoring.of_cards(left & @rewarding) + max(for_tricks, 0) + max(for_last, 0),
+    at_least: points.of_cards(left & @costly) + tricks * min(points.trick, 0) + min(for_last, 0),
+    at_most: points.of_cards(left & @rewarding) + tricks * max(points.trick, 0) + max(for_last, 0),
   }
 }
 
 // Tries the cards of the player whose turn it is, until one succeeds for their side.
 fn PointSearcher.choose(edit self, position: Position, target: Int) -> Int {
+  proved require @can_search(position), position.tricks_left() > 0
+  claim @game == old @game and @dealt == old @dealt
+  claim is_bound(result, target, score(@game, position, :first))
+
   wants = @game.sides[position.trick.turn] == :first
   var untried = position.legal(@game), failures: Cards = 0
   if untried.count_ones() > 1 { @rank(position, untried) }
-  var best = if wants { Int.min_value() } else { Int.max_value() }
+  worst = if wants { Int.min_value() } else { Int.max_value() }
+  var best = worst
+  proof best_play.has_a_card(@game, position)
+  proof best_play.is_best_choice(@game, position, :first)
   while untried != 0 {
+    invariant @game == old @game and @dealt == old @dealt
+    invariant have_failed(@game, position, untried, best)
+    invariant (untried == position.legal(@game) and best == worst) or (best >= target) != wants
+
     card = best_of(@promises[position.tricks_left()], untried)
+    prove has(untried, card) and has(position.legal(@game), card)
     bound = @play(position, card, target)
     if (bound >= target) == wants {
       if failures != 0 { @habits.learn(@game, position, card, failures) }
       return bound
     }
 
+    proof one_more_failed(@game, position, untried, best, card, bound)
     failures |= only(card)
     best = if wants { max(best, bound) } else { min(best, bound) }
     untried &= ~only(card)
 
     // A neighbor fails too, unless it could make up for how far this card fell short.
-    var rest = untried & neighbors(@game, position, card)
+    var rest = neighbors(@game, position, card, untried)
     while rest != 0 {
+      invariant have_failed(@game, position, untried, best) and (best >= target) != wants
+      invariant are_neighbors_of(@game, position, card, rest)
+
       other = lowest(rest)
-      rest &= rest - 1
+      rest &= ~only(other)
       edge = edge_over(@game, position, card, other)
       its_bound = if wants { bound + edge } else { bound - edge }
       if (its_bound >= target) == wants { continue }
+      proof one_more_failed(@game, position, untried, best, other, its_bound)
       best = if wants { max(best, its_bound) } else { min(best, its_bound) }
       untried &= ~only(other)
     }
@@ -104,21 +159,42 @@ fn PointSearcher.choose(edit self, position: Position, target: Int) -> Int {
 }
 
 inline fn PointSearcher.rank(edit self, position: Position, options: Cards) {
-  cards.each_card(options, card => {
-    @promises[position.tricks_left()][card] = @habits.promise(@game, position, card)
-  })
+  claim @game == old @game and @dealt == old @dealt
+
+  edit promises = @promises[position.tricks_left()]
+  cards.each_card(options, card => { promises[card] = @habits.promise(@game, position, card) })
 }
 
-// Returns the cards of this one's suit that no card in another hand or on the table parts it from.
-inline fn neighbors(game: Game, position: Position, card: Card) -> Cards {
+// Returns the options of this card's suit that no card in another hand or on the table parts it
+// from.
+inline fn neighbors(game: Game, position: Position, card: Card, options: Cards) -> Cards {
+  proved require is_valid(game, position),
+    has(position.legal(game), card),
+    options & ~position.legal(game) == 0
+  claim are_neighbors_of(game, position, card, result)
+
   others = live(position.hands) & ~position.hands[position.trick.turn]
-  under = others & below(card)
-  cards.equivalents(under.bit_width(), game.suit_of[card], others)
+  bottom = (others & below(card)).bit_width()
+  found = cards.equivalents(bottom, options & game.suit_of[card], others)
+  proof run_has_neighbors(game, position, card, options, bottom)
+  found
 }
 
 // Returns the most that a side can gain by playing `other` in place of its neighbor `card`. They
 // win and lose the same tricks, so all that can change is which side gets which of the two.
 inline fn edge_over(game: Game, position: Position, card: Card, other: Card) -> Int {
+  proved require is_valid(game, position),
+    has(position.legal(game), card),
+    has(position.legal(game), other)
+  proved require groups.are_neighbors(game, position, card, other)
+
+  spec extra_for_first =
+    score_by(game, position, :first, other) - score_by(game, position, :first, card)
+  claim result
+    >= if game.sides[position.trick.turn] == :first { extra_for_first } else { -extra_for_first }
+
+  proof symmetry.neighbors_differ_by_their_points(game, position, card, other, :first)
+  proof symmetry.neighbors_differ_by_their_points(game, position, other, card, :first)
   extra = game.scoring.cards[other] - game.scoring.cards[card]
   trick = game.play(position.trick, card)
   if not trick.is_complete() { return extra.abs() }
@@ -127,6 +203,12 @@ inline fn edge_over(game: Game, position: Position, card: Card, other: Card) -> 
 }
 
 inline fn PointSearcher.play(edit self, position: Position, card: Card, target: Int) -> Int {
+  proved require @can_search(position), has(position.legal(@game), card), position.tricks_left() > 0
+  claim @game == old @game and @dealt == old @dealt
+  claim is_bound(result, target, score_by(@game, position, :first, card))
+
+  proof best_play.legal_play(@game, position, card)
+  proof patterns.play_can_follow(@game, @dealt, position, card)
   var next = copy position
   winner = next.play(@game, card) else return @choose(next, target)
   gained = if @game.sides[winner] == :first { position.trick_worth(@game, card) } else { 0 }
@@ -134,10 +216,15 @@ inline fn PointSearcher.play(edit self, position: Position, card: Card, target: 
 }
 
 fn PointSearcher.between_tricks(edit self, position: Position, target: Int) -> Int {
+  proved require @can_search(position), position.trick.table == 0
+  claim @game == old @game and @dealt == old @dealt
+  claim is_bound(result, target, score(@game, position, :first))
+
   limits = @limits(position)
   if limits.settle(target) is some(bound) { return bound }
+  proof patterns.is_its_cards(@game, @dealt, position)
   spot = @table.spot(live(position.hands), position.trick.turn)
-  known = @table.recall(@game.scoring, spot, limits, target)
+  known = @table.recall(spot, limits, target)
   if known.settle(target) is some(bound) { return bound }
   bound = @choose(position, target)
   @table.remember(spot, known.with_bound(target, bound))

@@ -4,46 +4,78 @@
 // so together they do about half as much work again as one would.
 import parallel
 import ./game { Game, Hands }
+import ./patterns { can_follow }
 import ./point_search { PointSearcher }
-import ./solver { Effort, Question }
+import ./solver { Effort, Question, are_exact }
 
-data Job { searcher: PointSearcher, question: Int, total: Int }
+// The prover can't follow a value from one core to another, so these two say what they're about.
+type Asked { game: Game, dealt: Hands, questions: [Question] }
+  claim are_from(@game, @dealt, @questions)
+
+type Answer { game: Game, question: Question, total: Int }
+  claim @total == @question.exact_total(@game)
+
+data Job { searcher: PointSearcher, index: Int, guess: Int }
+data Done { searcher: PointSearcher, index: Int, answer: Answer }
 
 // `latest` is the last total that was found, which is the guess for the next question.
-data Agenda { idle: List<PointSearcher>, begun: Int = 0, latest: Int, totals: List<Int> }
+data Agenda { idle: List<PointSearcher>, begun: Int = 0, latest: Int, answers: List<Answer?> }
+
+pub spec fn are_from(game: Game, dealt: Hands, questions: [Question]) -> Bool {
+  every question in questions { can_follow(game, dealt, question.position) }
+}
 
 // Returns the points that the first side takes in all, for each question.
 pub fn solve(game: Game, dealt: Hands, questions: [Question], effort: Effort) -> List<Int> {
-  claim result.size == questions.size
+  proved require are_from(game, dealt, questions)
+  claim are_exact(game, questions, result)
 
   first = questions.first() else return []
-  done = parallel.work_through(
+  asked = Asked { game, dealt, questions }
+  ended = parallel.work_through(
     Agenda {
       idle: List.filled(effort.workers, PointSearcher.new(game, dealt, effort.shelf_slots)),
       latest: first.taken + first.position.at_stake(game) / 2,
-      totals: List.filled(questions.size, 0),
+      answers: List<Answer?>.filled(questions.size, none),
     },
     at_once: effort.workers,
     next: (edit agenda) => agenda.next_job(),
-    run: (take given) => {
-      var job = take given
-      Question { position, taken } = questions[job.question]
-      job.total = taken + job.searcher.solve(position, job.total - taken)
-      job
-    },
-    finish: (edit agenda, take job) => {
-      agenda.totals[job.question] = job.total
-      agenda.latest = job.total
-      agenda.idle.push(take job.searcher)
-    },
+    run: (take job) => asked.run(job),
+    finish: (edit agenda, take done) => agenda.add(done),
   )
 
-  List.filled_by(questions.size, i => done.totals[i])
+  var totals = List<Int>()
+  for i, question in questions {
+    invariant are_exact(game, questions[..i], totals)
+
+    answer = ended.answers[i] else panic("each question has an answer")
+    if answer.game != game or answer.question != question { panic("the answers were mixed up") }
+    totals.push(answer.total)
+  }
+
+  totals
 }
 
 fn Agenda.next_job(edit self) -> Job? {
-  if @begun == @totals.size { return none }
+  if @begun == @answers.size { return none }
   searcher = @idle.pop() else panic("there's a searcher for each job that's running")
   @begun += 1
-  Job { searcher, question: @begun - 1, total: @latest }
+  Job { searcher, index: @begun - 1, guess: @latest }
+}
+
+fn Asked.run(self, take job: Job) -> Done {
+  var searcher = take job.searcher
+  if searcher.game != @game or searcher.dealt != @dealt {
+    panic("the searcher is for another deal")
+  }
+
+  question = @questions[job.index]
+  total = question.taken + searcher.solve(question.position, job.guess - question.taken)
+  Done { searcher, index: job.index, answer: Answer { game: @game, question, total } }
+}
+
+fn Agenda.add(edit self, take done: Done) {
+  @latest = done.answer.total
+  @answers[done.index] = done.answer
+  @idle.push(take done.searcher)
 }

@@ -1,15 +1,14 @@
-// What's known of the first side's score from positions between tricks, in a deal with points.
-//
-// Two positions have the same pattern if, going up each suit, the same hands hold its cards. With
-// the same leader they can be played in just the same ways, and only the cards' points differ. Each
-// card goes to one side or the other, so limits for one of them hold for the other too, once
-// they're widened by those differences.
-import ./cards { Cards, above, each_card, lowest, max_cards, only }
+// What's known of the first side's score from positions between tricks, in a deal with points. It's
+// filed by pattern, so limits that were found for one position also serve for others like it.
+import ./cards { Cards }
 import ./game { Game, Hands, Seat, max_hand, seat_count }
 import ./keys { golden }
-import ./scoring { Scoring }
+import ./patterns { Patterns, pair_off, position_of, score_of }
+import ./rulebook { is_valid }
 
 pub data Limits { at_least: Int, at_most: Int }
+
+pub spec fn Limits.has(self, score: Int) -> Bool { @at_least <= score <= @at_most }
 
 // Returns the limit that says whether a target is reached, if either does.
 pub inline fn Limits.settle(self, target: Int) -> Int? {
@@ -25,11 +24,21 @@ pub inline fn Limits.with_bound(self, target: Int, bound: Int) -> Limits {
   }
 }
 
-// In one deal, the cards that are left say what's in each hand.
+// A position between tricks, as the table knows it.
 pub data Spot { leader: Seat, cards: Cards, pattern: Cards }
+
+pub spec fn Spot.is_of(self, game: Game, dealt: Hands) -> Bool {
+  pair_off(game, dealt, @cards, @pattern) and is_valid(game, position_of(dealt, @cards, @leader))
+}
 
 // A slot with no cards is free.
 data Slot { pattern: Cards = 0, cards: Cards = 0, at_least: i32 = 0, at_most: i32 = 0 }
+
+spec fn Slot.is_true(self, game: Game, dealt: Hands, leader: Seat) -> Bool {
+  opaque
+  Spot { leader, cards: @cards, pattern: @pattern }.is_of(game, dealt)
+    and @at_least <= score_of(game, dealt, @cards, leader) <= @at_most
+}
 
 // A pattern has only one row, where the newest slot is first and the oldest is forgotten.
 const row_size = 4
@@ -39,39 +48,39 @@ const empty_row: Row = [Slot {}; row_size]
 
 type Shelf { rows: List<Row> = List.filled(1, empty_row), slots_used: Int = 0 }
 
+spec fn Shelf.holds(self, slot: Slot) -> Bool {
+  slot.cards != 0 and any row in @rows {
+    any at in 0..row_size { row[at] == slot }
+  }
+}
+
 // It has a shelf for each leader and number of tricks left, so that the many cheap positions never
 // push out a costly one.
 pub type PointTable {
-  holdings: [Cards; max_cards],  // For each card, all that its hand was dealt in its suit.
+  pub readonly patterns: Patterns,
   shelves: List<Shelf> = List.filled((max_hand + 1) * seat_count, Shelf {}),
   most_slots: Int,
 }
+  claim every i, shelf in @shelves {
+    every slot: Slot {
+      if shelf.holds(slot) {
+        slot.is_true(@patterns.game, @patterns.dealt, i % seat_count)
+      }
+    }
+  }
 
 // The table is for positions that can follow from these hands.
 pub fn PointTable.new(game: Game, dealt: Hands, most_slots: Int) -> PointTable {
-  var holdings = [Cards(0); max_cards]
-  for hand in dealt {
-    each_card(hand, card => { holdings[card] = hand & game.suit_of[card] })
-  }
+  claim result.patterns.game == game and result.patterns.dealt == dealt
 
-  PointTable { holdings, most_slots }
+  PointTable { patterns: Patterns.new(game, dealt), most_slots }
 }
 
-// The pattern has, in each card's place, the lowest of its holding that keeps them all in order.
 pub inline fn PointTable.spot(self, left: Cards, leader: Seat) -> Spot {
-  var pattern: Cards = 0, free = u64.max_value(), rest = left
-  while rest != 0 {
-    place = lowest(@holdings[lowest(rest)] & free)
-    pattern |= only(place)
-    free = above(place)
-    rest &= rest - 1
-  }
-
-  Spot { leader, cards: left, pattern }
+  Spot { leader, cards: left, pattern: @patterns.of(left) }
 }
 
-// Between tricks, the number of cards is a multiple of the number of seats.
-inline fn Spot.shelf(self) -> Int { @cards.count_ones() + @leader }
+inline fn Spot.shelf(self) -> Int { @cards.count_ones() / seat_count * seat_count + @leader }
 
 inline fn Shelf.home(self, pattern: Cards) -> Int {
   hash = pattern *% golden
@@ -79,21 +88,26 @@ inline fn Shelf.home(self, pattern: Cards) -> Int {
 }
 
 // Narrows some limits by what's known of a position's pattern, until they settle the target.
-pub inline fn PointTable.recall(
-  self,
-  scoring: Scoring,
-  spot: Spot,
-  limits: Limits,
-  target: Int,
-) -> Limits {
+pub inline fn PointTable.recall(self, spot: Spot, limits: Limits, target: Int) -> Limits {
+  spec game = @patterns.game
+  spec dealt = @patterns.dealt
+
+  proved require spot.is_of(game, dealt), limits.has(score_of(game, dealt, spot.cards, spot.leader))
+  claim result.has(score_of(game, dealt, spot.cards, spot.leader))
+
   shelf = @shelves[spot.shelf()]
   var known = copy limits
   for slot in shelf.rows[shelf.home(spot.pattern)] {
-    if slot.pattern != spot.pattern { continue }
-    its = slot.limits_for(scoring, spot.cards)
+    invariant known.has(score_of(game, dealt, spot.cards, spot.leader))
+
+    if slot.pattern != spot.pattern or slot.cards == 0 { continue }
+    prove shelf.holds(slot)
+    prove slot.is_true(game, dealt, spot.leader)
+    proof patterns.both_pair_off(game, dealt, slot.cards, spot.cards, spot.pattern)
+    (least, most) = @patterns.change(slot.cards, spot.cards, spot.leader)
     known = Limits {
-      at_least: max(known.at_least, its.at_least),
-      at_most: min(known.at_most, its.at_most),
+      at_least: max(known.at_least, slot.at_least + least),
+      at_most: min(known.at_most, slot.at_most + most),
     }
 
     if known.settle(target) is not none { break }
@@ -102,29 +116,27 @@ pub inline fn PointTable.recall(
   known
 }
 
-// Returns the limits for other cards with the same pattern, by pairing them off from the lowest up.
-inline fn Slot.limits_for(self, scoring: Scoring, other_cards: Cards) -> Limits {
-  var at_least = Int(@at_least), at_most = Int(@at_most), own = @cards, others = other_cards
-  while own != others {
-    extra = scoring.cards[lowest(others)] - scoring.cards[lowest(own)]
-    at_least += min(extra, 0)
-    at_most += max(extra, 0)
-    own &= own - 1
-    others &= others - 1
-  }
-
-  Limits { at_least, at_most }
-}
-
 pub inline fn PointTable.remember(edit self, spot: Spot, limits: Limits) {
-  edit shelf = @shelves[spot.shelf()]
+  spec game = (old @patterns).game
+  spec dealt = (old @patterns).dealt
+
+  proved require spot.is_of(game, dealt), limits.has(score_of(game, dealt, spot.cards, spot.leader))
+  claim @patterns == old @patterns
+
   (at_least, at_most) = (i32(limits.at_least), i32(limits.at_most))
-  shelf.put(Slot { pattern: spot.pattern, cards: spot.cards, at_least, at_most })
+  slot = Slot { pattern: spot.pattern, cards: spot.cards, at_least, at_most }
+  prove slot.is_true(game, dealt, spot.leader)
+  edit shelf = @shelves[spot.shelf()]
+  shelf.put(slot)
   slots = shelf.rows.size * row_size
   if 3 * shelf.slots_used > slots and slots < @most_slots { shelf.grow() }
 }
 
 inline fn Shelf.put(edit self, slot: Slot) {
+  claim every each: Slot {
+    if @holds(each) { each == slot or (old self).holds(each) }
+  }
+
   edit row = @rows[@home(slot.pattern)]
   replaced = row.find_where(it => it.cards == slot.cards) else (row_size - 1)
   @slots_used += Int(row[replaced].cards == 0)
@@ -133,9 +145,21 @@ inline fn Shelf.put(edit self, slot: Slot) {
 }
 
 fn Shelf.grow(edit self) {
+  claim every each: Slot {
+    if @holds(each) { (old self).holds(each) }
+  }
+
   smaller = replace(edit self, Shelf { rows: List.filled(2 * @rows.size, empty_row) })
   for row in smaller.rows {
+    invariant every each: Slot {
+      if @holds(each) { smaller.holds(each) }
+    }
+
     for slot in reverse row {
+      invariant every each: Slot {
+        if @holds(each) { smaller.holds(each) }
+      }
+
       if slot.cards != 0 { @put(slot) }
     }
   }

@@ -6,6 +6,8 @@ import ./cards { Card, Cards, has, lowest }
 import ./deal { Deal }
 import ./game { Game, Seat, Side }
 import ./groups { equivalent_groups }
+import ./patterns
+import ./point_solver
 import ./rulebook
 import ./solver { Effort, Question }
 import ./standing { Split, Standing, history }
@@ -138,6 +140,11 @@ pub fn review(deal: Deal, effort: Effort = Effort {}) -> Review {
     is_exact_review(deal, history(deal), result)
   }
 
+  // They are in a deal with points, unless every trick is the same reward.
+  claim if solver.even_reward(deal.game, deal.start.hands) is none {
+    is_exact_review(deal, history(deal), result)
+  }
+
   standings = history(deal)
   questions = questions_about(deal, standings)
   totals = solver.solve(deal.game, deal.start.hands, questions, effort)
@@ -154,12 +161,20 @@ pub fn review(deal: Deal, effort: Effort = Effort {}) -> Review {
 // A card that was played needs no search, as it's worth what the next turn's best card is.
 fn questions_about(deal: Deal, standings: [Standing]) -> List<Question> {
   proved require standing.is_history(deal, standings)
+  claim point_solver.are_from(deal.game, deal.start.hands, result)
 
   var questions = List<Question>()
   for i, now in standings {
+    invariant point_solver.are_from(deal.game, deal.start.hands, questions)
+
+    proof history_can_follow(deal, standings, i)
     proof standing.history_is_legal(deal, standings, i)
     for group in equivalent_groups(deal.game, now.position) {
+      invariant point_solver.are_from(deal.game, deal.start.hands, questions)
+
       if deal.plays.get(i) is some(played) and has(group, played) { continue }
+      prove has(group, lowest(group)) and groups.is_group(deal.game, now.position, group)
+      proof patterns.play_can_follow(deal.game, deal.start.hands, now.position, lowest(group))
       questions.push(question_after(deal.game, now, lowest(group)))
     }
   }

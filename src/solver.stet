@@ -36,7 +36,8 @@ pub spec fn Question.exact_total(self, game: Game) -> Int {
   @taken + best_play.score(game, @position, :first)
 }
 
-// This is what `solve` is tested for, and all that the proof of a review has to suppose.
+// This is all that the proof of a review has to suppose. The search for points is proved to give
+// such totals, and the search for tricks is tested for it.
 pub spec fn are_exact(game: Game, questions: [Question], totals: [Int]) -> Bool {
   totals.size == questions.size
     and every i, question in questions { totals[i] == question.exact_total(game) }
@@ -45,16 +46,24 @@ pub spec fn are_exact(game: Game, questions: [Question], totals: [Int]) -> Bool 
 // Returns what the first side scores in all, for each question. They're answered roughly in order,
 // and it's quickest if neighbors have much the same answer.
 pub fn solve(game: Game, dealt: Hands, questions: [Question], effort: Effort) -> List<Int> {
+  proved require game.counts_tricks() or point_solver.are_from(game, dealt, questions)
   claim result.size == questions.size
+  claim if even_reward(game, dealt) is none { are_exact(game, questions, result) }
 
-  if game.counts_tricks() { return count_tricks(game, dealt, questions, effort) }
-
-  // The search for tricks is far quicker, so it's also used if they're all the same reward.
-  worth = game.scoring.of_every_trick(live(dealt)) else 0
-  if worth <= 0 { return point_solver.solve(game, dealt, questions, effort) }
+  worth = even_reward(game, dealt) else return point_solver.solve(game, dealt, questions, effort)
   in_tricks = questions.map(question => Question { ..question, taken: question.taken / worth })
   counts = count_tricks(Game { ..game, scoring: scoring.in_tricks }, dealt, in_tricks, effort)
   List.filled_by(questions.size, i => questions[i].taken + worth * (counts[i] - in_tricks[i].taken))
+}
+
+// Returns what each trick is worth, if they're all the same reward, as they are with no points. The
+// search for tricks is then used, since it's far quicker.
+pub fn even_reward(game: Game, dealt: Hands) -> Int? {
+  claim if game.counts_tricks() { result == 1 }
+
+  if game.counts_tricks() { return 1 }
+  worth = try game.scoring.of_every_trick(live(dealt))
+  if worth > 0 { worth } else { none }
 }
 
 fn count_tricks(game: Game, dealt: Hands, questions: [Question], effort: Effort) -> List<Int> {

@@ -1,0 +1,20 @@
+import ./deal
+
+// The lowest spade is bit 0.
+const spades = "hand N: AS QS 9S\nhand E: KS JS 8S\nhand S: 7S 6S 5S\nhand W: 4S 3S 2S\n"
+
+fn holders(given: deal.Deal, left: Cards) -> List<Int?> {
+  var seats = List<Int?>()
+  cards.each_card(
+    left,
+    card => seats.push(given.start.hands.find_where(hand => cards.has(hand, card))),
+  )
+  seats
+}
+
+test "cards have the same pattern exactly when the same hands hold them, in the same order" {
+  given = deal.parse(spades)
+  patterns = Patterns.new(given.game, given.start.hands)
+  (one, other) = (u64(each(0..64)) << 6, u64(each(0..64)) << 6)
+  expect (patterns.of(one) == patterns.of(other)) == (holders(given, one) == holders(given, other))
+}

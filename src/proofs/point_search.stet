@@ -1,0 +1,100 @@
+part of point_search
+
+// No legal card that has left `untried` is better for its player than `best`.
+spec fn have_failed(game: Game, position: Position, untried: Cards, best: Int) -> Bool {
+  untried & ~position.legal(game) == 0 and every card in 0..64 {
+    if has(position.legal(game), card) and not has(untried, card) {
+      if game.sides[position.trick.turn] == :first {
+        score_by(game, position, :first, card) <= best
+      } else {
+        score_by(game, position, :first, card) >= best
+      }
+    }
+  }
+}
+
+proof fn one_more_failed(
+  game: Game,
+  position: Position,
+  untried: Cards,
+  best: Int,
+  card: Card,
+  bound: Int,
+) {
+  spec wants = game.sides[position.trick.turn] == :first
+  spec exact = score_by(game, position, :first, card)
+
+  require have_failed(game, position, untried, best),
+    if wants { exact <= bound } else { exact >= bound }
+
+  claim have_failed(
+    game,
+    position,
+    untried & ~only(card),
+    if wants { max(best, bound) } else { min(best, bound) },
+  )
+}
+
+spec fn are_neighbors_of(game: Game, position: Position, card: Card, some_cards: Cards) -> Bool {
+  every other in 0..64 {
+    if has(some_cards, other) {
+      has(position.legal(game), other) and groups.are_neighbors(game, position, card, other)
+    }
+  }
+}
+
+proof fn run_has_neighbors(
+  game: Game,
+  position: Position,
+  card: Card,
+  options: Cards,
+  bottom: Card,
+) {
+  spec others = live(position.hands) & ~position.hands[position.trick.turn]
+  spec found = cards.equivalents(bottom, options & game.suit_of[card], others)
+
+  require is_valid(game, position),
+    has(position.legal(game), card),
+    options & ~position.legal(game) == 0
+  require bottom == (others & below(card)).bit_width()
+
+  claim are_neighbors_of(game, position, card, found)
+
+  groups.others_are_in_the_way(game, position)
+  rulebook.suit_of_card(game, live(position.hands), card)
+  prove every other in 0..64 {
+    if has(found, other) {
+      has(position.legal(game), other) and groups.are_neighbors(game, position, card, other)
+    }
+  } by {
+    run_is_unbroken(card, other, options & game.suit_of[card], others)
+    groups.nothing_is_between(game, position, card, other)
+  }
+}
+
+proof fn run_is_unbroken(card: Card, other: Card, holding: Cards, others: Cards) {
+  require has(cards.equivalents((others & below(card)).bit_width(), holding, others), other)
+  claim has(holding, other)
+  claim every each in 0..64 {
+    if card < each < other or other < each < card { not has(others, each) }
+  } by bits
+}
+
+proof fn limits_hold(game: Game, position: Position, rewarding: Cards, costly: Cards) {
+  require is_valid(game, position), game.scoring.has_signs(rewarding, costly)
+
+  spec (left, tricks, points) = (live(position.hands), position.tricks_left(), game.scoring)
+  spec for_last = if tricks > 0 { points.last_trick } else { 0 }
+  claim points.sum(left & costly) + tricks * min(points.trick, 0) + min(for_last, 0)
+    <= score(game, position, :first)
+    <= points.sum(left & rewarding) + tricks * max(points.trick, 0) + max(for_last, 0)
+  claim tricks > 0 or (points.sum(left & costly) == 0 and points.sum(left & rewarding) == 0)
+
+  spec (low, high) = (points.penalties(), points.rewards())
+  best_play.score_is_between(game, low, high, position, :first)
+  scoring.sums_by_sign(points, low, high, rewarding, costly, left)
+  if tricks == 0 {
+    best_play.nothing_is_left(game, position)
+    scoring.sum_of_none(points)
+  }
+}
