@@ -66,10 +66,8 @@ pub fn ask_through_a_play(
   var position = copy start
   while position.tricks_left() > 0 {
     invariant can_follow(game, start.hands, position) and are_valid(game, questions)
-    invariant if (old questions).is_empty() { are_from(game, start.hands, questions) }
 
     for card in 0..cards.max_cards {
-      invariant are_valid(game, questions)
       invariant if (old questions).is_empty() { are_from(game, start.hands, questions) }
 
       if not cards.has(position.legal(game), card) { continue }

@@ -62,12 +62,6 @@ pub fn Patterns.new(game: Game, dealt: Hands) -> Patterns {
 
   var holdings = [Cards(0); max_cards]
   for card in 0..max_cards {
-    invariant every each in 0..64 {
-      every other in 0..64 {
-        if has(holdings[each], other) { are_alike(game, dealt, each, other) }
-      }
-    }
-
     seat = dealt.find_where(hand => has(hand, card)) else continue
     proof holding_is_alike(game, dealt, seat, card)
     holdings[card] = dealt[seat] & game.suit_of[card]
@@ -82,7 +76,7 @@ pub inline fn Patterns.of(self, left: Cards) -> Cards {
 
   var pattern: Cards = 0, free = u64.max_value(), rest = left
   while rest != 0 {
-    invariant rest & ~left == 0 and is_below(left & ~rest, rest) and is_below(pattern, free)
+    // The cards so far are like those that stand for them, and in the same order.
     invariant pair_off(@game, @dealt, left & ~rest, pattern)
 
     place = lowest(@holdings[lowest(rest)] & free)

@@ -69,9 +69,8 @@ pub fn PointSearcher.solve(edit self, position: Position, guess: Int) -> Int {
 
   var known = @limits(position), target = guess, stride = 0
   while known.at_least < known.at_most {
-    invariant @game == old @game
-      and @dealt == old @dealt
-      and known.has(score(@game, position, :first))
+    // The score never leaves the limits, so it's where they meet.
+    invariant known.has(score(@game, position, :first))
     invariant position.tricks_left() > 0 or known.at_least == known.at_most
 
     target = target.clamp(known.at_least + 1, known.at_most)
@@ -121,12 +120,11 @@ fn PointSearcher.choose(edit self, position: Position, target: Int) -> Int {
   proof best_play.has_a_card(@game, position)
   proof best_play.is_best_choice(@game, position, :first)
   while untried != 0 {
-    invariant @game == old @game and @dealt == old @dealt
+    // Every card that was tried or skipped is no better than `best`, which falls short.
     invariant have_failed(@game, position, untried, best)
     invariant (untried == position.legal(@game) and best == worst) or (best >= target) != wants
 
     card = best_of(@promises[position.tricks_left()], untried)
-    prove has(untried, card) and has(position.legal(@game), card)
     bound = @play(position, card, target)
     if (bound >= target) == wants {
       if failures != 0 { @habits.learn(@game, position, card, failures) }

@@ -46,8 +46,6 @@ pub fn solve(game: Game, dealt: Hands, questions: [Question], effort: Effort) ->
 
   var totals = List<Int>()
   for i, question in questions {
-    invariant are_exact(game, questions[..i], totals)
-
     answer = ended.answers[i] else panic("each question has an answer")
     if answer.game != game or answer.question != question { panic("the answers were mixed up") }
     totals.push(answer.total)

@@ -125,7 +125,6 @@ pub inline fn PointTable.remember(edit self, spot: Spot, limits: Limits) {
 
   (at_least, at_most) = (i32(limits.at_least), i32(limits.at_most))
   slot = Slot { pattern: spot.pattern, cards: spot.cards, at_least, at_most }
-  prove slot.is_true(game, dealt, spot.leader)
   edit shelf = @shelves[spot.shelf()]
   shelf.put(slot)
   slots = shelf.rows.size * row_size
@@ -151,15 +150,7 @@ fn Shelf.grow(edit self) {
 
   smaller = replace(edit self, Shelf { rows: List.filled(2 * @rows.size, empty_row) })
   for row in smaller.rows {
-    invariant every each: Slot {
-      if @holds(each) { smaller.holds(each) }
-    }
-
     for slot in reverse row {
-      invariant every each: Slot {
-        if @holds(each) { smaller.holds(each) }
-      }
-
       if slot.cards != 0 { @put(slot) }
     }
   }

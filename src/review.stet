@@ -122,7 +122,6 @@ pub proof fn mistakes_lower_the_guarantee(deal: Deal, standings: [Standing], i: 
   standing.history_is_legal(deal, standings, i)
   standing.after_a_play(deal.game, standings[i], deal.plays[i], standings[i + 1])
   best_choice_is_the_guarantee(deal.game, standings[i], turn.choices, turn.guaranteed())
-  best_play.is_best_choice(deal.game, standings[i].position, side)
 }
 
 // What the first side scores in all, for each question that the search was asked.
@@ -165,8 +164,6 @@ fn questions_about(deal: Deal, standings: [Standing]) -> List<Question> {
 
   var questions = List<Question>()
   for i, now in standings {
-    invariant point_solver.are_from(deal.game, deal.start.hands, questions)
-
     proof history_can_follow(deal, standings, i)
     proof standing.history_is_legal(deal, standings, i)
     for group in equivalent_groups(deal.game, now.position) {

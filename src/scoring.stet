@@ -35,7 +35,6 @@ pub inline fn Scoring.of_cards(self, some_cards: Cards) -> Int {
   claim result == @sum(some_cards)
 
   var left = some_cards, total = 0
-  proof sum_of_none(self)
   while left != 0 {
     invariant total + @sum(left) == @sum(some_cards)
 
@@ -64,10 +63,6 @@ pub fn Scoring.worth_the_same(self, card: Card, some_cards: Cards) -> Cards {
 
   var same: Cards = 0
   for other in 0..max_cards {
-    invariant every each in 0..64 {
-      has(same, each) == (each < other and has(some_cards, each) and @cards[each] == @cards[card])
-    }
-
     if has(some_cards, other) and @cards[other] == @cards[card] { same |= only(other) }
   }
 

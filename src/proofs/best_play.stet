@@ -65,7 +65,6 @@ pub proof fn cards_after(game: Game, position: Position, card: Card) {
   claim live(after(game, position, card).hands)
     == if taker(game, position, card) is none { left } else { left & ~table }
 
-  legal_play(game, position, card)
   rulebook.turns_after(game, position, card)
 }
 

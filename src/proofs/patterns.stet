@@ -13,8 +13,6 @@ proof fn holding_is_alike(game: Game, dealt: Hands, seat: Seat, card: Card) {
   claim every other in 0..64 {
     if has(dealt[seat] & game.suit_of[card], other) { are_alike(game, dealt, card, other) }
   } by {
-    rulebook.holder_is_unique(dealt, seat, card)
-    rulebook.holder_is_unique(dealt, seat, other)
     rulebook.suit_of_card(game, live(dealt), card)
   }
 }
@@ -65,7 +63,6 @@ pub proof fn both_pair_off(game: Game, dealt: Hands, one: Cards, other: Cards, p
   claim pair_off(game, dealt, one, other)
 
   if pattern != 0 {
-    without_highest(pattern)
     both_pair_off(
       game,
       dealt,
@@ -124,7 +121,6 @@ proof fn next_pair(
 
   prove are_alike(game, dealt, a, b) and pair_off(game, dealt, one_left, other_left)
   highest_is_below(one, paired)
-  highest_is_below(other, paired)
   raise_highest(game, dealt, leader, paired, one, max(a, b))
   raise_highest(game, dealt, leader, paired, other, max(a, b))
 }
@@ -234,6 +230,5 @@ pub proof fn play_can_follow(game: Game, dealt: Hands, position: Position, card:
   prove every seat in 0..4 { next[seat] & ~dealt[seat] == 0 } by {
     spec kept = ~game.play(position.trick, card).table
     prove next[seat] == position.hands[seat] or next[seat] == position.hands[seat] & kept
-    prove position.hands[seat] & ~dealt[seat] == 0
   }
 }

@@ -68,7 +68,6 @@ proof fn run_has_neighbors(
     }
   } by {
     run_is_unbroken(card, other, options & game.suit_of[card], others)
-    groups.nothing_is_between(game, position, card, other)
   }
 }
 
@@ -93,8 +92,5 @@ proof fn limits_hold(game: Game, position: Position, rewarding: Cards, costly: C
   spec (low, high) = (points.penalties(), points.rewards())
   best_play.score_is_between(game, low, high, position, :first)
   scoring.sums_by_sign(points, low, high, rewarding, costly, left)
-  if tricks == 0 {
-    best_play.nothing_is_left(game, position)
-    scoring.sum_of_none(points)
-  }
+  if tricks == 0 { best_play.nothing_is_left(game, position) }
 }

@@ -1,25 +1,10 @@
 part of scoring
 
-pub proof fn sum_of_none(scoring: Scoring) {
-  claim scoring.sum(0) == 0
-
-  unfold scoring.sum(0)
-  parts_below(scoring, 0, 0, 64)
-}
+pub proof fn sum_of_none(scoring: Scoring) { claim scoring.sum(0) == 0 }
 
 pub proof fn sum_in_parts(scoring: Scoring, whole: Cards, part: Cards) {
   require part & ~whole == 0
   claim scoring.sum(whole) == scoring.sum(part) + scoring.sum(whole & ~part)
-
-  parts_below(scoring, whole, part, 64)
-}
-
-proof fn parts_below(scoring: Scoring, whole: Cards, part: Cards, end: Int) {
-  require part & ~whole == 0, 0 <= end <= 64
-  claim scoring.sum_below(whole, end)
-    == scoring.sum_below(part, end) + scoring.sum_below(whole & ~part, end)
-
-  if end > 0 { parts_below(scoring, whole, part, end - 1) }
 }
 
 pub proof fn sum_without_lowest(scoring: Scoring, some_cards: Cards) {
@@ -28,9 +13,6 @@ pub proof fn sum_without_lowest(scoring: Scoring, some_cards: Cards) {
   spec card = lowest(some_cards)
   claim scoring.sum(some_cards) == scoring.cards[card] + scoring.sum(some_cards & (some_cards - 1))
 
-  prove some_cards & (some_cards - 1) == some_cards & ~only(card) by bits
-  prove only(card) & ~some_cards == 0 by bits
-  sum_in_parts(scoring, some_cards, only(card))
   one_below(scoring, card, 64)
 }
 
@@ -41,18 +23,7 @@ proof fn one_below(scoring: Scoring, card: Card, end: Int) {
   if end > 0 { one_below(scoring, card, end - 1) }
 }
 
-pub proof fn sum_in_tricks(some_cards: Cards) {
-  claim in_tricks.sum(some_cards) == 0
-
-  zeros_below(some_cards, 64)
-}
-
-proof fn zeros_below(some_cards: Cards, end: Int) {
-  require 0 <= end <= 64
-  claim in_tricks.sum_below(some_cards, end) == 0
-
-  if end > 0 { zeros_below(some_cards, end - 1) }
-}
+pub proof fn sum_in_tricks(some_cards: Cards) { claim in_tricks.sum(some_cards) == 0 }
 
 // Whether one scoring has just the penalties of another, and a third has just its rewards.
 pub spec fn Scoring.is_between(self, low: Scoring, high: Scoring) -> Bool {
@@ -67,16 +38,6 @@ pub proof fn sum_is_between(scoring: Scoring, low: Scoring, high: Scoring, some_
   require scoring.is_between(low, high)
   claim low.sum(some_cards) <= min(scoring.sum(some_cards), 0)
   claim high.sum(some_cards) >= max(scoring.sum(some_cards), 0)
-
-  between_below(scoring, low, high, some_cards, 64)
-}
-
-proof fn between_below(scoring: Scoring, low: Scoring, high: Scoring, some_cards: Cards, end: Int) {
-  require scoring.is_between(low, high), 0 <= end <= 64
-  claim low.sum_below(some_cards, end) <= min(scoring.sum_below(some_cards, end), 0)
-  claim high.sum_below(some_cards, end) >= max(scoring.sum_below(some_cards, end), 0)
-
-  if end > 0 { between_below(scoring, low, high, some_cards, end - 1) }
 }
 
 // Whether some cards are just those that are rewards, and others just those that are penalties.

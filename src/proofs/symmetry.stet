@@ -45,8 +45,6 @@ proof fn is_its_own_twin(game: Game, position: Position, a: Card, b: Card) {
   best_play.legal_play(game, position, b)
   rulebook.holder_is_unique(position.hands, position.trick.turn, a)
   rulebook.holder_is_unique(position.hands, position.trick.turn, b)
-  unfold rulebook.have_suits(game, live(position.hands))
-  prove rulebook.has_a_suit(game, a)
   rulebook.suit_of_card(game, live(position.hands), b)
   prove every seat in 0..4 {
     seat == position.trick.turn or every card in 0..64 {
@@ -62,7 +60,6 @@ proof fn twins_are_mutual(game: Game, one: Position, other: Position, a: Card, b
   claim are_twins(game, other, one, a, b) and is_valid(game, one) and is_valid(game, other)
   claim one.trick.turn == other.trick.turn
 
-  unfold are_twins(game, one, other, a, b)
   prove every seat in 0..4 { is_swapped(a, b, other.hands[seat], one.hands[seat]) }
   prove is_swapped(a, b, other.trick.table, one.trick.table)
   prove keeps_order(other, a, b)
@@ -246,7 +243,6 @@ proof fn swapped_below(scoring: Scoring, a: Card, b: Card, one: Cards, other: Ca
   claim scoring.sum_below(other, end) - scoring.sum_below(one, end)
     == (if a < end { at_a } else { 0 }) + (if b < end { at_b } else { 0 })
 
-  prove has(other, a) == has(one, b) and has(other, b) == has(one, a)
   if end > 0 { swapped_below(scoring, a, b, one, other, end - 1) }
 }
 
@@ -258,11 +254,7 @@ proof fn worth_of_twin(game: Game, one: Position, other: Position, a: Card, b: C
     == trick_worth(game, one, card) + swing(game.scoring, a, b, table)
 
   spec twin_table = other.trick.table | only(swapped(a, b, card))
-  unfold are_twins(game, one, other, a, b)
-  prove is_swapped(a, b, table, twin_table)
   swapped_below(game.scoring, a, b, table, twin_table, 64)
-  unfold game.scoring.sum(table)
-  unfold game.scoring.sum(twin_table)
 }
 
 proof fn gain_of_twin(
@@ -280,7 +272,6 @@ proof fn gain_of_twin(
   claim rulebook.gain(game, other, side, swapped(a, b, card)) + best_swing(game.scoring, a, b, left)
     <= rulebook.gain(game, one, side, card) + best_swing(game.scoring, a, b, live(one.hands))
 
-  twins_are_mutual(game, one, other, a, b)
   twins_after(game, one, other, a, b, card)
   worth_of_twin(game, one, other, a, b, card)
   best_play.cards_after(game, one, card)
@@ -308,17 +299,13 @@ proof fn exchange_makes_twins(game: Game, one: Position, other: Position, a: Car
     3
   }
 
-  rulebook.holder_is_unique(one.hands, owner, a)
   prove every seat in 0..4 {
     has(other.hands[seat], b) == has(one.hands[seat], a)
       and has(other.hands[seat], a) == has(one.hands[seat], b)
   }
 
-  prove has(other.hands[owner], b)
   rulebook.holder_is_unique(other.hands, owner, b)
-  unfold rulebook.have_suits(game, live(one.hands))
   prove rulebook.has_a_suit(game, a)
-  rulebook.suit_of_card(game, live(other.hands), b)
   prove every seat in 0..4 {
     seat == owner or every card in 0..64 {
       if has(one.hands[seat], card) { card < min(a, b) or card > max(a, b) }
