@@ -1,6 +1,6 @@
 # tricks
 
-An exact solver for four-player trick-taking games, including ones that you invent. Give it the hands, the rules and the cards as they were played. With every card face up, it prints the tricks that each legal card could get, and which plays gave one away.
+An exact solver for four-player trick-taking games, including ones that you invent. Give it the hands, the rules and the cards as they were played. With every card face up, it prints the tricks or points that each legal card could get, and which plays gave some away.
 
     stet build -o tmp/tricks
     tmp/tricks examples/squeeze.deal
@@ -47,14 +47,23 @@ Only the hands are required. Names are single words. A card's can't contain `=`,
 | `follow: RULE` | What a player who holds the suit led has to play: `suit`, `suit-or-trump` or `any-card`. | `suit` |
 | `void: RULE` | What a player who doesn't has to play: `any-card`, or `trump` if they have one. | `any-card` |
 | `beat: RULE` | Among the cards that those two rules allow: with `always`, a player who can beat the best card on the table has to. With `in-trumps`, a player who could beat it with a trump can't play a trump that's too low. | `optional` |
+| `points N: CARDS` | Each of those cards is worth N. It may be repeated, but a card can only be listed once. One that isn't dealt counts for nothing. | A card is worth 0 |
+| `trick-points: N` | Adds N to every trick. | 0 |
+| `last-trick-points: N` | Adds a further N to the last trick. | 0 |
 | `lead: NAME` | Who leads to the first trick. | The first hand |
 | `play: CARDS` | The cards in the order played, on any number of lines. The record may stop anywhere, and then the next player's choices are shown. | Only the opening leads are shown |
 
 The highest trump takes a trick, or else the highest card of the suit led. Its player leads next.
 
+### Points
+A deal with any of the three lines about points is scored in points, even if they're all 0. N is a whole number from -1000 to 1000, written as digits with an optional `-` before them. A trick is worth its four cards plus the additions, and goes to the side that takes it. Each side wants its total as high as possible, so a penalty is negative, and `trick-points: -1` is a game of avoiding tricks. Points never change which cards are legal, or which takes a trick.
+
+The report's first line then gives the points in the whole deal, and each trick ends with what it was worth. Every number, total and mistake is in points, whatever a play does to the tricks. Cards are only joined by `=` if they're also worth the same. The player's own card between them doesn't part them, so a row may have `KS=JS` and `QS`.
+
 ## Speed
 A deal is searched on up to eight cores. `STET_CORES=1` keeps it to one. The report is the same on any number, though the time and memory vary a little from run to run.
 
+### In tricks
 These are for 60 random, finished deals on four cores of a shared machine, half of them with trumps. Together they took 17 s. There are only a few of each kind, so expect some that are several times slower.
 
 | Cards a hand | Game | Mean | Slowest |
@@ -79,8 +88,38 @@ Two more such sets took 53 s together, and their worst deal 5 s and 220 MB.
 
 Rarer deals are worse. A larger sample had some of two suits, and of eight or more, that took 10 s to a minute, in up to 1 GB. If players don't have to follow suit, much more than ten cards is out of reach. So it is with one suit, where thirteen cards take about 30 s. A deal of one suit is searched as if that suit were trumps, so it takes the same time either way.
 
+### In points
+These are for random, finished deals of four suits under `follow: suit`, on four cores of a shared machine. There were 40 of each kind and size, or 30 for the last. Half had trumps, or all in the second row, and a fifth had one player against three or partners side by side.
+
+| Points | Eight cards: median | Slowest | Ten cards: median | Slowest |
+|-|-|-|-|-|
+| 11, 10, 4, 3 and 2 for each suit's top cards | 0.02 s | 0.08 s | 0.07 s | 0.7 s |
+| the same and 10 for the last trick, with `void: trump` and `beat: in-trumps` | 0.01 s | 0.03 s | 0.04 s | 0.2 s |
+| 0 to 20 for each card, at random | 0.02 s | 0.2 s | 0.1 s | 0.7 s |
+| 1 or -1 for the last trick alone | 0.01 s | 0.02 s | 0.03 s | 0.8 s |
+| -1 for each heart, and -13 for one spade | 0.01 s | 0.06 s | 0.07 s | 1.5 s |
+| -1 for each trick | 0.01 s | 0.06 s | 0.09 s | 0.9 s |
+| -11, -10, -4, -3 and -2 for each suit's top cards | 0.03 s | 0.3 s | 0.4 s | 5 s, in 140 MB |
+| -1000 to 1000 for each card and both additions, at random | 0.04 s | 1 s | 1.3 s | over 60 s, in 260 MB |
+
+**The slow kind there has rewards and penalties mixed, with every card different, and one player against three or partners side by side.** All six such ten-card deals took 7 s or more, three of them 40 s or more. One of nine cards took over 20 s on one core.
+
+Other games are slower. These have the points of the first row, and there were only two to ten deals of each:
+
+| Game | Median | Slowest |
+|-|-|-|
+| ten cards, two suits or eight | 0.7 s | 1.6 s |
+| ten cards, `follow: suit-or-trump` | 0.5 s | over 20 s |
+| ten cards, one suit | 14 s | over 20 s |
+| eight cards, `follow: any-card` | 3 s | 20 s |
+| ten cards, `follow: any-card` | over 20 s | |
+| thirteen cards | 11 s | over 20 s |
+| sixteen cards | over 60 s, in 430 MB | |
+
+So sixteen cards in points are out of reach, unless the deal is a simple one. But if every trick is the same reward, as with just `trick-points: 10`, a deal takes as long as it does in tricks. Each core has its own table, so more cores use more memory.
+
 ### The networks
-The search tries first the cards that two small neural networks like best. Their weights are in weights/, with a file for each kind of game, and they change only the time, never an answer. After a change to src/features.stet or to the search, train each kind again:
+The search for tricks tries first the cards that two small neural networks like best. Their weights are in weights/, with a file for each kind of game, and they change only the time, never an answer. After a change to src/features.stet or to that search, train each kind again:
 
     stet build train/main.stet -o tmp/train
     tmp/train suit-or-trump --deals 1500 --generations 4 > tmp/new.bin &&
@@ -89,19 +128,20 @@ The search tries first the cards that two small neural networks like best. Their
 That takes a few minutes, and starts from the weights that are there. With `--deals 0`, or so few that they give nothing to train on, it exits with 2 and prints no weights. If the number of features has changed, start from a file of zeros with 16 bytes for each. Time the result, since runs differ by a tenth or so.
 
 ## What's proved, and what's tested
-In short, **the search is only tested, and it's proved that if its answers are right, so is every number and mistake that's worked out from them.** The claims are stated in terms of src/rulebook.stet, which has the rules above, and src/best_play.stet, which defines the tricks that a side can be sure of. Read those two to judge what the proofs mean.
+There are two searches. In short, **the search for points is proved exact. The search for tricks is only tested, and it's proved that if its answers are right, so is every number and mistake that's worked out from them.** That one also answers a deal in points whose tricks are all the same reward. The claims are stated in terms of src/rulebook.stet, which has the rules above, src/scoring.stet, which adds up the cards, and src/best_play.stet, which defines the score that a side can be sure of. Read those three to judge what the proofs mean.
 
 ### Proved
 - **Legal cards.** Under every `follow`, `void` and `beat` rule, the cards offered are exactly those that the rule allows, and there's always one. A deal that's accepted has only legal plays, and no legal card is refused as illegal.
 - **Tricks.** Play goes round in order. The highest trump takes a trick, or else the highest card of the suit led, and its player leads next.
-- **Equivalent cards.** Each legal card is in exactly one group. Two are in the same group exactly when they're of one suit, and no card in another hand or on the table lies between them. Such cards always take the same tricks.
-- **Both sides' tricks total the tricks available.** Each side's best play is defined separately, and the two add up in every position.
+- **Equivalent cards.** Each legal card is in exactly one group. Two are in the same group exactly when they're of one suit, they're worth the same, and no card in another hand or on the table lies between them. Such cards always score the same.
+- **Both sides' tricks total the tricks available, and their points the points.** Each side's best play is defined separately, and the two add up in every position. Each finished trick's worth goes to the side that took it, and what's been taken and what's left always total the whole deal.
 - **The numbers, if the search's answers are right.** Each card's number is then what its side can be sure of by playing it, including the card that was played, which isn't searched. Each side's total is then what that side can be sure of.
-- **Mistakes, on the same condition.** A play is marked exactly when its side can be sure of fewer tricks after it than before, and the loss is the difference.
+- **Mistakes, on the same condition.** A play is marked exactly when its side can be sure of less after it than before, and the loss is the difference.
+- **In points, the numbers and mistakes with no such condition,** unless every trick is the same reward. That covers rewards and penalties, every pack, split and rule, and any number of cores. It includes the cards that the search skips, and the limits that it carries over from one position to another. It isn't proved that the search ends, or how soon.
 
-These proofs begin once the file's words have become cards, ranks and rules, and end before the report is written as text. They say nothing about a run that panics, which prints no report.
+These proofs begin once the file's words have become cards, ranks, rules and points, and end before the report is written as text. They say nothing about a run that panics, which prints no report.
 
-### Inside the search
+### Inside the search for tricks
 Some of its parts are proved, but not that they add up to an exact answer.
 
 | Part | Proved | Only tested |
@@ -120,14 +160,17 @@ Some of its parts are proved, but not that they add up to an exact answer.
 ### Checked on every run
 A failure of any of these is a bug, and ends the program with exit code 101.
 - The hands that were read are the same size with no card in common, and each card is in one suit.
-- No two workers' answers contradict each other. Given that check, it's proved that each answer lies between the tricks taken and those plus the tricks left.
+- In points, each core is searching this deal, and each answer comes back to the question that it's for.
+- In the search for tricks, no two workers' answers contradict each other. Given that check, it's proved that each answer lies between the tricks taken and those plus the tricks left.
 - A bound's cards that matter are the highest of their suits, as its packing needs.
 - Indexes and arithmetic, wherever the compiler hasn't proved them safe.
 
 ### Tested
-- **The search** is compared with check/plain.stet, a simple one that's proved exact, on random deals under all the rules and with one to five workers. Deals that differ only in their low cards share a table, so that a bound which claims too much gets used, and passing begins as late as two tricks from the end. Each count of sure tricks is also tried by itself, with the other cards dealt again.
+- **The search for tricks** is compared with check/plain.stet, a simple one that's proved exact, on random deals under all the rules and with one to five workers. Deals that differ only in their low cards share a table, so that a bound which claims too much gets used, and passing begins as late as two tricks from the end. Each count of sure tricks is also tried by itself, with the other cards dealt again.
 - **Sizes.** The gate compares about 2,500 deals of three to seven cards a hand that way, with one to thirty suits, and 30 four-suit deals of ten from the opening lead on. `stet run slow/larger_deals.stet` takes about twenty minutes over 22,000, of which 242 have eight to ten. Beyond that, the endings of sixteen-card deals are compared, and one such deal has to give the same numbers when it's solved for either side.
 - **Eight to ten cards under `follow: any-card`** are too many for the plain search, so there the search is checked against itself. Each answer has to follow from the answers a card later, and stay the same when the cards are tried in a poor order. The gate does that for every legal card in a random play of 160 eight-card deals, 45 of nine and 58 of ten, with and without trumps. The larger ones were picked for being quick, and `stet run slow/any_card_steps.stet` takes about six minutes over 860, with none left out. Two more deals have to give known reports.
 - **A full table** is tested at its real size. slow/full_table.sh solves a deal that fills it.
-- **The rules and the whole review** are also compared with a model that shares no code with the program or its claims, up to four cards a hand.
-- **Reading the deal file and printing the report** are only tested. That includes where a comment begins, and that no name can be taken for one of the report's marks.
+- **Points that are the same reward for every trick** are worked out from the tricks, and that step is only tested, against the model below and on one deal of sixteen cards.
+- **The search for points** is compared with the plain one too, on about 2,000 deals of four to eight cards a hand. On 26 of eight and ten, the two sides' points have to add up, and even points have to match the search for tricks. slow/larger_point_deals.stet does the same with about 10,000.
+- **The rules and the whole review,** in tricks and in points, are also compared with a model that shares no code with the program or its claims, up to four cards a hand.
+- **Reading the deal file and printing the report** are only tested. That includes the lines about points and their refusals, the order of a row's groups, where a comment begins, and that no name can be taken for one of the report's marks.
