@@ -40,9 +40,12 @@ pub fn Plain.reaches(edit self, position: Position, target: Int) -> Bool {
   proved require is_valid(@game, position)
   claim @game == old @game and result == (score(@game, position, :first) >= target)
 
+  if position.trick.table != 0 and position.tricks_left() > 0 {
+    return @try_every_card(position, target)
+  }
+
   limits = @limits(position)
   if target <= limits.at_least or target > limits.at_most { return target <= limits.at_least }
-  if position.trick.table != 0 { return @try_every_card(position, target) }
   key = (position.hands, position.trick.turn)
   var known = @known.get(key) else limits
   if target <= known.at_least or target > known.at_most { return target <= known.at_least }

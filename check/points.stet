@@ -1,5 +1,4 @@
 // Checks the search for points, on a random deal.
-import arrays
 import random { Rng }
 import /src/cards { max_cards }
 import /src/game { Follow, Game, Hands, seat_count }
@@ -82,7 +81,8 @@ pub fn find_wrong_total(seed: Int, hand_size: Int) -> Text? {
   var rng = random.new(seed)
   (game, dealt, questions) = any_questions(:suit, hand_size, 4, edit rng)
   effort = Effort { workers: rng.between(2, 5) }
-  swapped = Game { ..game, sides: arrays.map(game.sides, side => side.other()) }
+  [a, b, c, d] = game.sides
+  swapped = Game { ..game, sides: [a.other(), b.other(), c.other(), d.other()] }
   even = Game { ..game, scoring: Scoring { cards: [2; max_cards], trick: -3 } }
   first = point_solver.solve(game, dealt, questions, effort)
   second = point_solver.solve(swapped, dealt, questions, effort)

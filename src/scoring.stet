@@ -61,9 +61,15 @@ pub fn Scoring.worth_the_same(self, card: Card, some_cards: Cards) -> Cards {
     has(result, other) == (has(some_cards, other) and @cards[other] == @cards[card])
   }
 
-  var same: Cards = 0
-  for other in 0..max_cards {
-    if has(some_cards, other) and @cards[other] == @cards[card] { same |= only(other) }
+  var same: Cards = 0, left = some_cards
+  while left != 0 {
+    invariant left & ~some_cards == 0 and every each in 0..64 {
+      has(same, each) == (has(some_cards & ~left, each) and @cards[each] == @cards[card])
+    }
+
+    other = lowest(left)
+    if @cards[other] == @cards[card] { same |= only(other) }
+    left &= ~only(other)
   }
 
   same
