@@ -9,7 +9,8 @@ import parallel
 import ./best_play
 import ./bound { Target }
 import ./bounds { Bounds }
-import ./game { Game, Hands, Position, live }
+import ./cards
+import ./game { Game, Hands, Position, live, seat_count }
 import ./journal { Journal }
 import ./point_solver
 import ./policy { Policy }
@@ -49,7 +50,13 @@ pub fn solve(game: Game, dealt: Hands, questions: [Question], effort: Effort) ->
   proved require game.counts_tricks() or point_solver.are_from(game, dealt, questions)
   claim result.size == questions.size
   claim if even_reward(game, dealt) is none { are_exact(game, questions, result) }
+  claim if game.counts_tricks() {
+    every i in 0..questions.size {
+      0 <= result[i] - questions[i].taken <= questions[i].position.tricks_left()
+    }
+  }
 
+  if game.counts_tricks() { return count_tricks(game, dealt, questions, effort) }
   worth = even_reward(game, dealt) else return point_solver.solve(game, dealt, questions, effort)
   in_tricks = questions.map(question => Question { ..question, taken: question.taken / worth })
   counts = count_tricks(Game { ..game, scoring: scoring.in_tricks }, dealt, in_tricks, effort)
@@ -60,6 +67,15 @@ pub fn solve(game: Game, dealt: Hands, questions: [Question], effort: Effort) ->
 // search for tricks is then used, since it's far quicker.
 pub fn even_reward(game: Game, dealt: Hands) -> Int? {
   claim if game.counts_tricks() { result == 1 }
+
+  // No other deal escapes the search that's proved.
+  claim if result is some(worth) {
+    worth > 0 and game.scoring.last_trick == 0 and every card in 0..64 {
+      if cards.has(live(dealt), card) {
+        seat_count * game.scoring.cards[card] + game.scoring.trick == worth
+      }
+    }
+  }
 
   if game.counts_tricks() { return 1 }
   worth = try game.scoring.of_every_trick(live(dealt))
