@@ -23,6 +23,14 @@ pub type Deal {
 
 pub fn Deal.card_name(self, card: Card) -> Str { @layout.names[card] }
 
+pub fn Deal.suit_name(self, card: Card) -> Str {
+  for name, suit in @layout.suits {
+    if cards.has(suit, card) { return name }
+  }
+
+  panic("every dealt card is in a suit")
+}
+
 // Lists the cards by suit, and from the highest to the lowest.
 pub fn Deal.card_names(self, set: Cards, separator: Str) -> Text {
   var names = List<Text>()

@@ -1,4 +1,4 @@
-// tricks [FILE]
+// tricks [--short] [FILE]
 //
 // Reads a deal, and prints what every legal card was worth and which plays gave away a trick
 // or a point.
@@ -18,6 +18,7 @@ const most_workers = 8
 // each legal card can get, and marks the plays that gave some away.
 data Options {
   file: cli.FileOrDash?,  // the deal, which is otherwise read from standard input
+  short: Bool,            // write a suit's name in a row when any of its cards will do
 }
 
 Options is cli.Cli { file as "FILE" }
@@ -39,7 +40,7 @@ fn main() -> u8 {
   }
 
   found = review(given, Effort { workers: min(cores.count(), most_workers) })
-  io.with_stdout(add => add(report(given, found))) catch e {
+  io.with_stdout(add => add(report(given, found, is_short: options.short))) catch e {
     return report_error(3, "the output is incomplete: {e}")
   }
 

@@ -159,3 +159,21 @@ test "no player's name can be taken for a partnership, and each can be named in 
   expect side.split('+').map(player => copy player) == [name, "P2"]
   expect report_on("{hands}\nsides: {name} P2 / P1 P3") == text
 }
+
+// Returns what a short report offers the player who's to play.
+fn short_choices(text: Str) -> Text {
+  given = deal.parse(text)
+  rest = report(given, review.review(given), is_short: true).cut_text("to play  ").1
+    else panic("the deal is over")
+  rest.lines()[0]
+}
+
+test "a suit isn't named when a duty to beat rules out some of the player's cards in it" {
+  hands = "hand N: 9S 3S 2H\nhand E: AS KS 4S\nhand S: 3H 4H 5H\nhand W: 6H 7H 8H\ntrump: spades"
+  beat = each("always", "in-trumps")
+  expect short_choices("{hands}\nbeat: {beat}\nplay: 9S") == "3: AS=KS"
+
+  // All three beat these leads, so only their numbers count.
+  expect short_choices("{hands}\nbeat: {beat}\nplay: 3S") == "3: spades"
+  expect short_choices("{hands}\nbeat: {beat}\nplay: 2H") == "3: 4S   2: AS=KS"
+}

@@ -19,6 +19,7 @@ pub data Choice { cards: Cards, score: Int }
 
 pub data Turn {
   seat: Seat,
+  hand: Cards,  // All that the player holds, whether it's legal or not.
   choices: List<Choice>,
   played: Card?,         // This is none if the record stops here.
   winner: Seat? = none,  // Who took the trick, if this turn completed it.
@@ -32,6 +33,23 @@ pub fn Turn.guaranteed(self) -> Int {
 
   best = @choices.max_by(choice => choice.score) else panic("a player always has a legal card")
   best.score
+}
+
+// Returns the legal cards that guarantee just this score.
+pub fn Turn.cards_scoring(self, score: Int) -> Cards {
+  var found: Cards = 0
+  for choice in @choices {
+    if choice.score == score { found |= choice.cards }
+  }
+
+  found
+}
+
+// Whether the player holds two or more of a suit, and each of them is legal and has this score.
+// A duty to beat can make only some of them legal.
+pub fn Turn.is_whole_suit(self, suit: Cards, score: Int) -> Bool {
+  held = @hand & suit
+  held.count_ones() >= 2 and held & ~@cards_scoring(score) == 0
 }
 
 // Returns how much the play gave away, or none if it wasn't a mistake.
@@ -87,6 +105,7 @@ pub spec fn is_exact_split(game: Game, now: Standing, split: Split) -> Bool {
 pub spec fn is_exact_turn(deal: Deal, standings: [Standing], i: Int, turn: Turn) -> Bool {
   0 <= i < standings.size
     and turn.seat == standings[i].position.trick.turn
+    and turn.hand == standings[i].position.hands[turn.seat]
     and turn.played == deal.plays.get(i)
     and turn.winner == standings.get(i + 1)?.winner
     and turn.worth
@@ -200,7 +219,8 @@ fn review_with(deal: Deal, standings: [Standing], answers: Answers) -> Review {
   proof standing.history_is_legal(deal, standings, deal.plays.size)
   if last.position.tricks_left() > 0 {
     choices = value_choices(deal.game, last, none, outcome, answers)
-    turns.push(Turn { seat: last.position.trick.turn, choices, played: none })
+    seat = last.position.trick.turn
+    turns.push(Turn { seat, hand: last.position.hands[seat], choices, played: none })
     outcome = split_before(deal.game, last, turns[0])
   }
 
@@ -223,7 +243,8 @@ fn review_with(deal: Deal, standings: [Standing], answers: Answers) -> Review {
     choices = value_choices(deal.game, now, played, ahead, answers)
     winner = standings[i + 1].winner
     worth = if winner is none { 0 } else { now.position.trick_worth(deal.game, played) }
-    turn = Turn { seat: now.position.trick.turn, choices, played, winner, worth }
+    seat = now.position.trick.turn
+    turn = Turn { seat, hand: now.position.hands[seat], choices, played, winner, worth }
     ahead = split_before(deal.game, now, turn)
     turns.insert(0, turn)
   }
