@@ -23,7 +23,9 @@ pub type Deal {
 
 pub fn Deal.card_name(self, card: Card) -> Str { @layout.names[card] }
 
-pub fn Deal.suit_name(self, card: Card) -> Str {
+// Returns the name of a card's suit, or none if that would be misread in a row.
+pub fn Deal.clear_suit_name(self, card: Card) -> Str? {
+  if cards.has(@layout.in_unclear_suits, card) { return none }
   for name, suit in @layout.suits {
     if cards.has(suit, card) { return name }
   }

@@ -44,11 +44,17 @@ pub fn Pack.check_cards(self, line: Line) {
   fail line.invalid("{unknown} isn't in the pack{hint}")
 }
 
+// Whether a row's reader could take a suit's name for a card, equivalent cards or a mistake.
+fn Pack.is_unclear(self, suit_name: Str) -> Bool {
+  @names.has(suit_name) or suit_name.chars.any(c => reserved_marks.chars.has(c))
+}
+
 // Where the dealt cards are among a mask's bits.
 pub data Layout {
   names: List<Text>,  // Indexed by Card.
   suits: Map<Text, Cards>,
   suit_of: [Cards; max_cards],
+  in_unclear_suits: Cards = 0,  // The cards of each suit whose name would be misread in a row.
 }
 
 // Cards that weren't dealt get no bit. The first suit gets the highest ones.
@@ -67,6 +73,7 @@ pub fn Pack.lay_out(self, dealt: Set<Text>) -> Layout {
 
     layout.suit_of[bottom..layout.names.size].fill(suit)
     layout.suits[suit_name] = suit
+    if suit != 0 and @is_unclear(suit_name) { layout.in_unclear_suits |= suit }
   }
 
   layout

@@ -83,8 +83,10 @@ fn turn_cells(deal: Deal, turn: Turn, is_short: Bool) -> List<Text> {
 
 fn choice_name(deal: Deal, turn: Turn, choice: Choice, is_short: Bool) -> Text {
   card = highest(choice.cards)
-  if is_short and turn.is_whole_suit(deal.game.suit_of[card], choice.score) {
-    return deal.suit_name(card)
+  if is_short
+      and turn.is_whole_suit(deal.game.suit_of[card], choice.score)
+      and deal.clear_suit_name(card) is some(name) {
+    return name
   }
 
   deal.card_names(choice.cards, "=")

@@ -177,3 +177,25 @@ test "a suit isn't named when a duty to beat rules out some of the player's card
   expect short_choices("{hands}\nbeat: {beat}\nplay: 3S") == "3: spades"
   expect short_choices("{hands}\nbeat: {beat}\nplay: 2H") == "3: 4S   2: AS=KS"
 }
+
+// N holds two cards in each suit. The first suit has this name, and `spare` isn't dealt.
+fn two_suits(name: Str) -> Text {
+  """
+    suit {name}: c1 c2 c3 c4 c5 c6 c7 c8 spare
+    suit low: d1 d2 d3 d4 d5 d6 d7 d8
+    hand N: c1 c2 d1 d2
+    hand E: c3 c4 d3 d4
+    hand S: c5 c6 d5 d6
+    hand W: c7 c8 d7 d8
+    """
+}
+
+test "a suit isn't named if that could be taken for a card, equivalent cards or a mistake" {
+  name = each("c1", "c3", "d1", "d8", "spare", "c1=c3", "?", "why?")
+  expect short_choices(two_suits(name)) == "4: c1=c2 low"
+}
+
+test "any other suit goes by its own name" {
+  name = each("C1", "AS", "spades", "3", "F#", "a+b", "a/b", "cœur")
+  expect short_choices(two_suits(name)) == "4: {name} low"
+}
