@@ -199,3 +199,52 @@ test "any other suit goes by its own name" {
   name = each("C1", "AS", "spades", "3", "F#", "a+b", "a/b", "cœur")
   expect short_choices(two_suits(name)) == "4: {name} low"
 }
+
+// Shortens a full row by README.md's words, given the model's hand for its player.
+fn shortened(row: Str, hand: [model.Card]) -> Text {
+  numbers = numbers_in(row.words().list())
+  var number_of = Map<Text, Int>()
+  for group, number in numbers {
+    for name in group.split('=') { number_of[name] = number }
+  }
+
+  var words = List<Text>()
+  head = row[..row.find(':') else panic("a row has a number")]
+  for word in row[head.size..].split(' ') {
+    if not numbers.has(word) {
+      words.push(word)
+      continue
+    }
+
+    suit = place_in_pack(word.cut('=').0).0
+    held = hand.filter(card => card.suit == suit)
+    is_whole = held.size >= 2 and held.all(card => number_of.get(card.name()) == numbers[word])
+    if is_whole { words.push_unique("s{suit}") } else { words.push(word) }
+  }
+
+  "{head}{words.join(" ")}"
+}
+
+test "a short report is the full one with whole suits named" (
+  seed: Int,
+  in_points: Bool,
+  stop: u8,
+) {
+  sample = if in_points { Sample.random_in_points(seed, 5) } else { Sample.random(seed, 5) }
+  record = random_record(sample, seed, Int(stop) % 21)
+  given = deal.parse("{sample.file()}play: {record.join(" ")}")
+  found = review.review(given)
+  var expected = List<Text>(), played = 0
+  for line in report(given, found).lines() {
+    if line.starts_with("  ") and line.contains(":") {
+      hand = sample.hands[found.turns[played].seat]
+      expected.push(shortened(line, hand.filter(card => not record[..played].has(card.name()))))
+      played += 1
+    } else {
+      expected.push(line)
+    }
+  }
+
+  expected.insert(4, "A suit's name stands for any of the player's cards in that suit.")
+  expect report(given, found, is_short: true) == "{expected.join("\n")}\n"
+}

@@ -22,6 +22,13 @@ Mistake in trick 5: W's 16R gave away 1 trick. Best was 8R or 4R or 2R or 1R.
 Mistake in trick 15: W's 10F gave away 1 trick. Best was 16F.
 END
 
+# Short rows change nothing else, and every row keeps its player, card, mark and numbers.
+"$PROGRAM" --short "$here/largest.deal" > short
+grep -qE '^  .*: (sun|rain|wind|fog)' short
+without_choices() { sed -E '/^  /s/: [^:]*(   |$)/: /g' "$1"; }
+without_choices sixteen > numbers
+without_choices short | sed 5d | diff numbers -
+
 # No plain search reaches this size. But the search counts only the first side's tricks, so naming
 # the other side first checks every card's number against a separate count of the opponents'.
 { cat "$here/largest.deal"; echo 'sides: E W / N S'; } | "$PROGRAM" > swapped
