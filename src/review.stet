@@ -35,10 +35,18 @@ pub fn Turn.guaranteed(self) -> Int {
   best.score
 }
 
+pub spec fn is_shown(choices: [Choice], card: Card, score: Int) -> Bool {
+  any choice in choices { choice.score == score and has(choice.cards, card) }
+}
+
 // Returns the legal cards that guarantee just this score.
 pub fn Turn.cards_scoring(self, score: Int) -> Cards {
+  claim every card in 0..64 { has(result, card) == is_shown(@choices, card, score) }
+
   var found: Cards = 0
-  for choice in @choices {
+  for i, choice in @choices {
+    invariant every card in 0..64 { has(found, card) == is_shown(@choices[..i], card, score) }
+
     if choice.score == score { found |= choice.cards }
   }
 
@@ -48,6 +56,11 @@ pub fn Turn.cards_scoring(self, score: Int) -> Cards {
 // Whether the player holds two or more of a suit, and each of them is legal and has this score.
 // A duty to beat can make only some of them legal.
 pub fn Turn.is_whole_suit(self, suit: Cards, score: Int) -> Bool {
+  claim result
+    == ((@hand & suit).count_ones() >= 2 and every card in 0..64 {
+      if has(@hand, card) and has(suit, card) { is_shown(@choices, card, score) }
+    })
+
   held = @hand & suit
   held.count_ones() >= 2 and held & ~@cards_scoring(score) == 0
 }
@@ -141,6 +154,27 @@ pub proof fn mistakes_lower_the_guarantee(deal: Deal, standings: [Standing], i: 
   standing.history_is_legal(deal, standings, i)
   standing.after_a_play(deal.game, standings[i], deal.plays[i], standings[i + 1])
   best_choice_is_the_guarantee(deal.game, standings[i], turn.choices, turn.guaranteed())
+}
+
+// Whoever takes a suit's name at its word plays a legal card, and is sure of just that number.
+pub proof fn any_card_of_a_whole_suit_will_do(
+  deal: Deal,
+  standings: [Standing],
+  i: Int,
+  turn: Turn,
+  suit: Cards,
+  score: Int,
+  card: Card,
+) {
+  require is_exact_turn(deal, standings, i, turn)
+
+  spec (game, now) = (deal.game, standings[i])
+
+  require has(now.position.hands[now.position.trick.turn], card), has(suit, card)
+
+  claim if turn.is_whole_suit(suit, score) {
+    has(now.position.legal(game), card) and now.worth(game, now.side_to_play(game), card) == score
+  }
 }
 
 // What the first side scores in all, for each question that the search was asked.
