@@ -35,6 +35,18 @@ A row has the player, the card played, and every legal card. A number is the tri
 
 It exits with 1 for a bad deal or an illegal play, 2 for a bad option or an unreadable file, 3 if the output was lost, and quietly with 141 if its pipe was closed.
 
+## Shorter rows
+With `--short`, before or after the file, a row has a suit's name in place of two or more cards of that suit, if they all have the same number. So these are the same row:
+
+    N  7S ?  2: JD 6D   1: KS 7S
+    N  7S ?  2: diamonds   1: spades
+
+The name stands for any of the player's cards in that suit, as a third line of the legend says. They needn't be equivalent, or worth the same points. It goes where they stood, as in `5: KD clubs`, and the rest of the report is unchanged.
+
+A suit is still spelled out where its name would mislead:
+- A `beat` rule forbids some of the player's cards in it. If `AS KS 2S` has to beat the `9S`, the row has `AS=KS`.
+- It's an invented suit whose name contains `=` or `?`, or is also the name of a card in the pack.
+
 ## The deal file
 Only the hands are required. Names are single words. A card's can't contain `=`, `:` or `?`, even if it isn't dealt, and a player's can't contain `/` or `+`. `#` starts a comment at the start of a line, after white space, or straight after the line's first colon. Anywhere else it's part of its word, as in `F#`. examples/weather.deal is an invented game with its own pack.
 
@@ -137,6 +149,7 @@ There are two searches. In short, **the search for points is proved exact. The s
 - **Both sides' tricks total the tricks available, and their points the points.** Each side's best play is defined separately, and the two add up in every position. Each finished trick's worth goes to the side that took it, and what's been taken and what's left always total the whole deal.
 - **The numbers, if the search's answers are right.** Each card's number is then what its side can be sure of by playing it, including the card that was played, which isn't searched. Each side's total is then what that side can be sure of.
 - **Mistakes, on the same condition.** A play is marked exactly when its side can be sure of less after it than before, and the loss is the difference.
+- **Whole suits, on the same condition.** Under `--short`, cards only count as a whole suit if each one that the player holds in it is legal, and has just the number shown. Two or more that are all in the row with that number always count.
 - **In points, the numbers and mistakes with no such condition,** unless every trick is the same reward. That covers rewards and penalties, every pack, split and rule, and any number of cores. It includes the cards that the search skips, and the limits that it carries over from one position to another. It isn't proved that the search ends, or how soon.
 
 These proofs begin once the file's words have become cards, ranks, rules and points, and end before the report is written as text. They say nothing about a run that panics, which prints no report.
@@ -173,4 +186,4 @@ A failure of any of these is a bug, and ends the program with exit code 101.
 - **Points that are the same reward for every trick** are worked out from the tricks, and that step is only tested, against the model below and on one deal of sixteen cards.
 - **The search for points** is compared with the plain one too, on about 2,000 deals of four to eight cards a hand. On 26 of eight and ten, the two sides' points have to add up, and even points have to match the search for tricks. slow/larger_point_deals.stet does the same with about 10,000.
 - **The rules and the whole review,** in tricks and in points, are also compared with a model that shares no code with the program or its claims, up to four cards a hand.
-- **Reading the deal file and printing the report** are only tested. That includes the lines about points and their refusals, the order of a row's groups, where a comment begins, and that no name can be taken for one of the report's marks.
+- **Reading the deal file and printing the report** are only tested. That includes the lines about points and their refusals, the order of a row's groups, where a comment begins, and that no name can be taken for one of the report's marks. For `--short`, it includes finding a card's suit and its name, leaving out a name that would mislead, and that nothing else in the report changes.
