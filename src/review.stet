@@ -44,9 +44,7 @@ pub fn Turn.cards_scoring(self, score: Int) -> Cards {
   claim every card in 0..64 { has(result, card) == is_shown(@choices, card, score) }
 
   var found: Cards = 0
-  for i, choice in @choices {
-    invariant every card in 0..64 { has(found, card) == is_shown(@choices[..i], card, score) }
-
+  for choice in @choices {
     if choice.score == score { found |= choice.cards }
   }
 
