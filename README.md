@@ -140,7 +140,9 @@ The search for tricks tries first the cards that two small neural networks like 
 That takes a few minutes, and starts from the weights that are there. With `--deals 0`, or so few that they give nothing to train on, it exits with 2 and prints no weights. If the number of features has changed, start from a file of zeros with 16 bytes for each. Time the result, since runs differ by a tenth or so.
 
 ## What's proved, and what's tested
-There are two searches. In short, **the search for points is proved exact. The search for tricks is only tested, and it's proved that if its answers are right, so is every number and mistake that's worked out from them.** That one also answers a deal in points whose tricks are all the same reward. The claims are stated in terms of src/rulebook.stet, which has the rules above, src/scoring.stet, which adds up the cards, and src/best_play.stet, which defines the score that a side can be sure of. Read those three to judge what the proofs mean.
+There are two searches. In short, **the search for points is proved exact. The search for tricks is only tested, and it's proved that if its answers are right, so is every number and mistake that's worked out from them.** A deal in points also goes to the search for tricks if every trick is the same reward, as with just `trick-points: 10`.
+
+The claims are stated in terms of src/rulebook.stet, which has the rules above, src/scoring.stet, which adds up the cards, and src/best_play.stet, which defines the score that a side can be sure of. Read those three to judge what the proofs mean.
 
 ### Proved
 - **Legal cards.** Under every `follow`, `void` and `beat` rule, the cards offered are exactly those that the rule allows, and there's always one. A deal that's accepted has only legal plays, and no legal card is refused as illegal.
@@ -149,22 +151,22 @@ There are two searches. In short, **the search for points is proved exact. The s
 - **Both sides' tricks total the tricks available, and their points the points.** Each side's best play is defined separately, and the two add up in every position. Each finished trick's worth goes to the side that took it, and what's been taken and what's left always total the whole deal.
 - **The numbers, if the search's answers are right.** Each card's number is then what its side can be sure of by playing it, including the card that was played, which isn't searched. Each side's total is then what that side can be sure of.
 - **Mistakes, on the same condition.** A play is marked exactly when its side can be sure of less after it than before, and the loss is the difference.
-- **Whole suits, on the same condition.** Under `--short`, cards only count as a whole suit if each one that the player holds in it is legal, and has just the number shown. Two or more that are all in the row with that number always count.
-- **In points, the numbers and mistakes with no such condition,** unless every trick is the same reward. That covers rewards and penalties, every pack, split and rule, and any number of cores. It includes the cards that the search skips, and the limits that it carries over from one position to another. It isn't proved that the search ends, or how soon.
+- **Whole suits, on the same condition.** For `--short`, a suit counts as whole exactly when the player holds two or more of it, and every one is legal and has the number shown. Putting its name in the row is only tested.
+- **In points, the search's answers are right,** so the numbers, mistakes and whole suits are too. This leaves out deals in which every trick is the same reward. It covers rewards and penalties, every pack, split and rule, and any number of cores. It includes the cards that the search skips, and the limits that it carries over from one position to another. It isn't proved that the search ends, or how soon.
 
-These proofs begin once the file's words have become cards, ranks, rules and points, and end before the report is written as text. They say nothing about a run that panics, which prints no report.
+These proofs begin once the file's words have become cards, ranks, sides, rules and points, and end before the report is written as text. They say nothing about a run that panics, which prints no report.
 
 ### Inside the search for tricks
-Some of its parts are proved, but not that they add up to an exact answer.
+Some of its parts are proved, but not that they add up to an exact answer. A loose search is a shortcut in which one side may pass and keep its cards, to rule out all its discards at once.
 
 | Part | Proved | Only tested |
 |-|-|-|
 | Cards tried | Whatever the networks say, a card that's tried is among the player's options. Outside a loose search, the loop over them only ends in failure when none is left to try. | That the options are right, and that a card only leaves them once it's ruled out |
 | One suit | Treating a deal's only suit as trumps leaves the same cards legal, and each beats the same others. | That the search then gives the same numbers |
 | Closing up and merging | Closing up over one card keeps the rest in order. Merging drops exactly the cards just above another of the same hand and suit. | That the search closes up every trick, and numbers the cards back correctly |
-| Skipping low cards | A card is only skipped along with a failed card of its suit, and only if neither is among those whose ranks mattered. | That those are all the ranks that matter, so that it really would fail |
+| Skipping low cards | When a card fails, another is only skipped with it if they're of one suit, and neither is among those whose ranks mattered. | That those are all the ranks that matter, so that it really would fail |
 | Packed bounds | A bound answers exactly the positions with the same holders of the cards that matter, at targets that follow from its own. It leaves out each suit's lowest card, whose holder follows from the lengths. | That what's stored is true |
-| Keys | Positions with the same key have the same leader, tricks left and suit lengths. A loose search, in which a side may pass, never has a real one's key. | That the search keeps the lengths, and whether it's loose, up to date |
+| Keys | Positions with the same key have the same leader, tricks left and suit lengths. A loose search never has a real one's key. | That the search keeps the lengths, and whether it's loose, up to date |
 | Tables | They only answer with a bound that was stored under the same key, however they've grown or forgotten. | That they find what they hold, and stay quick when they're full, which only affect the time |
 | Sure tricks | In a real position, a side takes the tricks that are counted by its trumps outlasting the opponents'. | That this count is given the right trumps and target, the counts of winners to cash, every count in a loose search, and which ranks each depends on |
 | The small game of trumps | Its cache has a different key for each puzzle of up to twelve trumps, and taking out a trump keeps the rest in order. | That it's given no more, and never promises too much |
