@@ -673,6 +673,57 @@ test "--short is in the help, and leaves a refusal as it is" with scenarios {
   })
 }
 
+test "a no-break space before a comment doesn't stick to its word" with scenarios {
+  hands = "hand N: AS 2H\nhand E: KS 3H\nhand S: QS 4H\nhand W: JS 2S\n"
+  input = "{hands}trump: hearts\u{a0}# turned up\nplay: AS\u{a0}# why\n"
+  expected = """
+    2 tricks, trump is hearts
+    With best play: N+S 2, E+W 0
+    {legend}
+
+    Trick 1
+      N  AS       2: AS 2H
+      E  to play  0: KS
+
+    Taken so far: N+S 0, E+W 0
+    With best play from here: N+S 2, E+W 0
+    Nobody gave away a trick.
+
+    """
+  with_tool(() => {
+    expect run_command("", input: input) == CommandResult { stdout: expected }
+  })
+}
+
+test "other Unicode spaces part words too, so no name can have one" with scenarios {
+  input = """
+    suit sun: a\u{a0}b\u{2009}c\u{202f}d
+    suit\u{3000}moon: e f g h\u{a0}
+    \u{a0}hand\u{a0}N\u{202f}:\u{a0}a\u{a0}h
+    hand E: b\u{2003}e
+    hand S: c\u{205f}f
+    hand W: d\u{1680}g
+    sides: N\u{a0}/\u{a0}E S W
+    points\u{a0}5: b\u{a0}\u{a0}f
+    """
+  expected = """
+    2 tricks, 10 points, no trumps
+    With best play: N 5, E+S+W 5
+    {points_legend}
+
+    Trick 1
+      N  to play  5: a h
+
+    No cards have been played.
+
+    """
+  with_tool(() => {
+    expect run_command("", input: input) == CommandResult { stdout: expected }
+    expect run_command("", input: "hand N: AS\nhand Mary\u{a0}Ann: KS\nhand S: QS\nhand W: JS\n")
+      == refused(1, "line 2: expected `hand NAME:`, with a one-word name")
+  })
+}
+
 test "a reader that goes away ends the tool with 141" with scenarios {
   with_tool(() => {
     process = start_command("squeeze.deal")
