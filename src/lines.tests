@@ -1,3 +1,5 @@
+import random
+
 fn refusal(text: Str) -> Text {
   _ = parse(text) catch e { return "{e.line else 0}: {e.message}" }
   "accepted"
@@ -75,4 +77,42 @@ test "every word is read whole, up to the first that begins with #" (
 test "a comment may follow any white space, or invisible characters that begin its line" {
   expect parse("{each("\u{a0}", "\u{3000}", "\u{c}", "\u{200b}", " \u{feff}")}# lead: N").is_empty()
   expect parse("play: a\u{a0}#b c")[0].words == ["a\u{a0}"]
+}
+
+// All the spaces that Unicode has besides the plain one, apart from those of zero width.
+const other_spaces = "\u{a0}\u{1680}\u{2000}\u{2001}\u{2002}\u{2003}\u{2004}\u{2005}\u{2006}"
+  + "\u{2007}\u{2008}\u{2009}\u{200a}\u{202f}\u{205f}\u{3000}"
+
+// All that the rest of the program learns of a file.
+type Reading = accepted(List<Line>) | refused(Invalid)
+
+fn reading(text: Str) -> Reading {
+  :accepted(parse(text) catch e { return :refused(e) })
+}
+
+test "any other space reads as a plain one, wherever it is" (seed: Int) {
+  headings = ["", "play:", "play :", "hand N:", "points 5 :", "suit"]
+  parts = ["AS", "é", "/", ":", "#", "\t", "\r", "\u{c}", "\u{85}", "\u{200b}", "\u{feff}"]
+  var rng = random.new(seed), plain = "", pasted = ""
+  for _ in 0..rng.between(1, 3) {
+    plain.add(" ".repeat(rng.below(2)) + headings[rng.below(headings.size)])
+    for _ in 0..rng.below(8) {
+      plain.add(if rng.chance(0.5) { " " } else { parts[rng.below(parts.size)] })
+    }
+
+    plain.add("\n")
+  }
+
+  spaces = other_spaces.char_list()
+  for c in plain.chars {
+    pasted.push_char(if c == ' ' and rng.chance(0.7) { spaces[rng.below(spaces.size)] } else { c })
+  }
+
+  expect reading(pasted) == reading(plain)
+}
+
+test "each of those spaces parts two words, and a character of zero width doesn't" {
+  expect parse("play: a{each(other_spaces.char_list())}b")[0].words == ["a", "b"]
+  word = "a{each("\u{180e}", "\u{200b}", "\u{200c}", "\u{200d}", "\u{2060}", "\u{feff}")}b"
+  expect parse("play: {word}")[0].words == [word]
 }
