@@ -15,6 +15,7 @@ A side's score is its points if the deal has a `points`, `trick-points` or `last
 6. Nothing that I write is dropped unless it's in a comment, as README.md defines one.
 7. In a report, no card's name can be taken for a number, a mistake or two equivalent cards, and no player's name for a partnership.
 8. `--short` changes no number, mistake or total.
+9. Changing a plain space to one of the others that README.md lists never changes a deal's report, or whether it's refused.
 
 ## Other rules
 - A deal whose cards are all of one suit takes about as long without trumps as with them.
@@ -32,7 +33,7 @@ A side's score is its points if the deal has a `points`, `trick-points` or `last
 - The hands have to be the same size, and no card can be in the pack or the deal twice. So two cards never tie.
 - Names are case-sensitive, and no suit can be called `none`. Lines may come in any order, though the hands' order is the order of play, and the record is read from the top. Only `play` and `points` may be repeated.
 - A name that's refused for a mark is given in full, with its line and the first such mark. A card may be called `3`, since a number in a row always has a colon after it.
-- Any Unicode space counts as white space before a `#`, though only spaces and tabs separate words.
+- Spaces and tabs separate words. A character of zero width doesn't, and is part of its word.
 - Lines end in LF or CR LF. Any other line break between two pieces of text is refused, even in a comment, where it could hide a setting.
 - A deal that's refused prints no report, only one fault, which isn't always the first in the file. Finding a mistake isn't a failure, so the exit code is then 0.
 - The trainer never prints untrained weights. It refuses `--deals 0`, and deals that leave a network with no example. With `--generations 0` it prints the weights that it already has.

@@ -48,7 +48,7 @@ A suit is still spelled out where its name would mislead:
 - It's an invented suit whose name contains `=` or `?`, or is also the name of a card in the pack.
 
 ## The deal file
-Only the hands are required. Names are single words. A card's can't contain `=`, `:` or `?`, even if it isn't dealt, and a player's can't contain `/` or `+`. `#` starts a comment at the start of a line, after white space, or straight after the line's first colon. Anywhere else it's part of its word, as in `F#`. examples/weather.deal is an invented game with its own pack.
+Only the hands are required. Names are single words. A no-break space counts as a plain one anywhere in the file, and so do U+1680, U+2000 to U+200A, U+202F, U+205F and U+3000. A card's name can't contain `=`, `:` or `?`, even if it isn't dealt, and a player's can't contain `/` or `+`. `#` starts a comment at the start of a line, after white space, or straight after the line's first colon. Anywhere else it's part of its word, as in `F#`. examples/weather.deal is an invented game with its own pack.
 
 | Line | Meaning | If it's left out |
 |-|-|-|
@@ -188,4 +188,4 @@ A failure of any of these is a bug, and ends the program with exit code 101.
 - **Points that are the same reward for every trick** are worked out from the tricks, and that step is only tested, against the model below and on one deal of sixteen cards.
 - **The search for points** is compared with the plain one too, on about 2,000 deals of four to eight cards a hand. On 26 of eight and ten, the two sides' points have to add up, and even points have to match the search for tricks. slow/larger_point_deals.stet does the same with about 10,000.
 - **The rules and the whole review,** in tricks and in points, are also compared with a model that shares no code with the program or its claims, up to four cards a hand.
-- **Reading the deal file and printing the report** are only tested. That includes the lines about points and their refusals, the order of a row's groups, where a comment begins, and that no name can be taken for one of the report's marks. For `--short`, it includes finding a card's suit and its name, leaving out a name that would mislead, and that nothing else in the report changes.
+- **Reading the deal file and printing the report** are only tested. That includes the lines about points and their refusals, the order of a row's groups, where a comment begins, that the other spaces read as plain ones, and that no name can be taken for one of the report's marks. For `--short`, it includes finding a card's suit and its name, leaving out a name that would mislead, and that nothing else in the report changes.

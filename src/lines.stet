@@ -42,8 +42,9 @@ pub fn Line.check_name(self, name: Str, owner: Str, marks: Str) {
 
 // Leaves out comments and blank lines.
 pub fn parse(text: Str) -> List<Line> {
+  plain = with_plain_spaces(text.trim_prefix("\u{feff}"))
   var lines = List<Line>(), first_given = Map<(Keyword, Text), Int>()
-  for index, whole in text.trim_prefix("\u{feff}").lines() {
+  for index, whole in plain.lines() {
     // An editor may show what follows such a break as a line, so a comment mustn't swallow it.
     if whole.trim().char_list().any(is_other_line_break) {
       fail Invalid { line: index + 1, message: "there's a line break that isn't LF or CR LF" }
@@ -61,6 +62,20 @@ pub fn parse(text: Str) -> List<Line> {
   }
 
   lines
+}
+
+// Text that's pasted from a web page often has other spaces, which look just like plain ones.
+fn with_plain_spaces(text: Str) -> Text {
+  var plain = ""
+  for c in text.chars {
+    plain.push_char(if is_other_space(c) { ' ' } else { c })
+  }
+
+  plain
+}
+
+fn is_other_space(c: Char) -> Bool {
+  c is '\u{a0}' | '\u{1680}' | '\u{2000}'..='\u{200a}' | '\u{202f}' | '\u{205f}' | '\u{3000}'
 }
 
 // A # starts a comment at the start of a line, after white space, or straight after the line's

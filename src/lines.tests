@@ -76,7 +76,7 @@ test "every word is read whole, up to the first that begins with #" (
 
 test "a comment may follow any white space, or invisible characters that begin its line" {
   expect parse("{each("\u{a0}", "\u{3000}", "\u{c}", "\u{200b}", " \u{feff}")}# lead: N").is_empty()
-  expect parse("play: a\u{a0}#b c")[0].words == ["a\u{a0}"]
+  expect parse("play: a\u{a0}#b c")[0].words == ["a"]
 }
 
 // All the spaces that Unicode has besides the plain one, apart from those of zero width.
