@@ -1,8 +1,7 @@
 # Notes
 
 ## Open questions about the spec
-- Under a `beat` rule, a player may hold `AS KS 2S` and be allowed only `AS` or `KS`. The ticket for `--short` would write `spades`, which its legend says is any of the player's spades. That breaks rule 2, so those cards are spelled out. Should the legend say "legal cards", so that they can be shortened too?
-- A suit may have a card's name, or a name with `=` or `?`. In a row that would read as a card, two equivalent cards or a mistake, against rules 2 to 4. Refusals had to stay as they were, so `--short` spells out such a suit's cards. Should those names be refused instead?
+None.
 
 ## Rules that must always hold
 A side's score is its points if the deal has a `points`, `trick-points` or `last-trick-points` line, and otherwise its tricks.
@@ -21,11 +20,13 @@ A side's score is its points if the deal has a `points`, `trick-points` or `last
 - A deal whose cards are all of one suit takes about as long without trumps as with them.
 - The follow-suit rules are the `follow`, `void` and `beat` settings. The four players may be split into two sides in any way, and a hand has at most 16 cards.
 - "Seconds on a ten-card deal" is an aim, and not a promise for every invented game. README.md has to name the slow kinds, and give their times.
-- In points, the aim under `follow: suit` with four suits is under a second on a finished deal of eight cards a hand, and seconds on ten, with rewards or penalties. A deal in tricks is no slower for it.
+- In points, the aim under `follow: suit` with four suits is under a second on a finished deal of eight cards a hand, and under ten seconds on ten, with rewards or penalties. That includes one player against three, and composed deals. For thirteen cards of Hearts, it's under a minute. A deal in tricks is no slower for it.
+- When one player's whole hand is trumps and nobody else has any, the report takes under a second, whatever the points, sides and leader.
 - Both sides want as high a score as they can get, so a penalty is a negative number of points.
 - N may have leading zeros, and `-0` is 0. It can't have a `+`, and only ASCII digits count.
 - With `--short`, a row has a suit's name in place of the player's cards in it when there are two or more, all legal and all with the same number. A report without `--short` is no slower for it.
-- A suit that shares its name with a card of the pack is spelled out even if that card isn't dealt.
+- The legend of `--short` says that a suit's name stands for any of the player's cards in it, so a suit that's only partly legal is spelled out.
+- A suit whose name would mislead in a row is spelled out too, and isn't refused. That includes one that shares its name with a card of the pack that isn't dealt.
 - A report writes every number in plain digits, as in `2607 points`.
 - A card that isn't dealt can't be given points twice either, and nor can one that's listed twice on a line.
 - Mistakes are judged with every card face up, against the best replies. A play is still marked if the other side later hands the trick back.
