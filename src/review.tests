@@ -102,3 +102,36 @@ fn check_review(sample: Sample, seed: Int, cut: Bool) {
   expect [found.taken.first, found.taken.second] == taken
   expect [found.outcome.first - taken[0], found.outcome.second - taken[1]] == to_come
 }
+
+// Gives one player a whole hand of a new suit, which is trumps. Each card keeps its points.
+fn with_all_trumps(take sample: Sample, player: Int) -> Sample {
+  trump = sample.suit_count
+  for rank, edit card in sample.hands[player] {
+    traded = replace(edit card, model.Card { suit: trump, rank })
+    if edit sample.points is some(points) { points.cards[card] = points.cards.get(traded) else 0 }
+  }
+
+  Sample { ..sample, suit_count: trump + 1, trump }
+}
+
+// A search of even one of these would take far longer than a test may.
+test "a hand of all the trumps takes everything, and that's seen at once" (
+  seed: Int,
+  holder: Seat,
+) {
+  sample = with_all_trumps(Sample.random_in_points(seed, game.max_hand), holder)
+  var rng = random.new(seed), state = sample.start(), text = sample.file()
+  for _ in 0..rng.below(8) {
+    card = rng.choice(sample.legal(state)) else panic("no legal card")
+    text.add("play: {card.name()}\n")
+    state = sample.after(state, card).0
+  }
+
+  given = deal.parse(text)
+  for turn in review(given).turns {
+    is_with_holder = sample.sides[turn.seat] == sample.sides[holder]
+    for choice in turn.choices {
+      expect choice.score == if is_with_holder { given.start.at_stake(given.game) } else { 0 }
+    }
+  }
+}
