@@ -14,21 +14,18 @@ import ./patterns
 import ./point_ordering { Habits }
 import ./point_table { Limits, PointTable }
 import ./rulebook { is_valid }
-import ./scoring
+import ./sure_points { Stake }
 import ./symmetry
 
 pub type PointSearcher {
   pub readonly game: Game,
   pub readonly dealt: Hands,
-  rewarding: Cards,
-  costly: Cards,
   table: PointTable,
   habits: Habits,
   // For each number of tricks left.
   promises: [Scores; max_hand + 1] = [[0; max_cards]; max_hand + 1],
 }
   claim @table.patterns.game == @game and @table.patterns.dealt == @dealt
-  claim @game.scoring.has_signs(@rewarding, @costly)
 
 pub spec fn PointSearcher.can_search(self, position: Position) -> Bool {
   patterns.can_follow(@game, @dealt, position)
@@ -40,22 +37,9 @@ spec fn is_bound(bound: Int, target: Int, exact: Int) -> Bool {
 
 // The searcher is for positions that can follow from these hands.
 pub fn PointSearcher.new(game: Game, dealt: Hands, most_slots: Int) -> PointSearcher {
-  var rewarding: Cards = 0, costly: Cards = 0
-  for card, points in game.scoring.cards {
-    invariant every each in 0..64 {
-      has(rewarding, each) == (each < card and game.scoring.cards[each] > 0)
-        and has(costly, each) == (each < card and game.scoring.cards[each] < 0)
-    }
-
-    if points > 0 { rewarding |= only(card) }
-    if points < 0 { costly |= only(card) }
-  }
-
   PointSearcher {
     game,
     dealt,
-    rewarding,
-    costly,
     habits: Habits.new(game, dealt),
     table: PointTable.new(game, dealt, most_slots),
   }
@@ -67,7 +51,9 @@ pub fn PointSearcher.solve(edit self, position: Position, guess: Int) -> Int {
   claim @game == old @game and @dealt == old @dealt
   claim result == score(@game, position, :first)
 
-  var known = @limits(position), target = guess, stride = 0
+  var known = sure_points.limits(@game, position, Stake.of(@game.scoring, position))
+  var target = guess
+  var stride = 0
   while known.at_least < known.at_most {
     // The score never leaves the limits, so it's where they meet.
     invariant known.has(score(@game, position, :first))
@@ -89,21 +75,6 @@ pub fn PointSearcher.solve(edit self, position: Position, guess: Int) -> Int {
   }
 
   known.at_least
-}
-
-// At worst the first side takes every penalty and no reward, and at best it's the other way round.
-inline fn PointSearcher.limits(self, position: Position) -> Limits {
-  proved require is_valid(@game, position)
-  claim result.has(score(@game, position, :first))
-  claim position.tricks_left() > 0 or result.at_least == result.at_most
-
-  proof limits_hold(@game, position, @rewarding, @costly)
-  (left, tricks, points) = (live(position.hands), position.tricks_left(), @game.scoring)
-  for_last = if tricks > 0 { points.last_trick } else { 0 }
-  Limits {
-    at_least: points.of_cards(left & @costly) + tricks * min(points.trick, 0) + min(for_last, 0),
-    at_most: points.of_cards(left & @rewarding) + tricks * max(points.trick, 0) + max(for_last, 0),
-  }
 }
 
 // Tries the cards of the player whose turn it is, until one succeeds for their side.
@@ -218,7 +189,7 @@ fn PointSearcher.between_tricks(edit self, position: Position, target: Int) -> I
   claim @game == old @game and @dealt == old @dealt
   claim is_bound(result, target, score(@game, position, :first))
 
-  limits = @limits(position)
+  limits = sure_points.limits(@game, position, Stake.of(@game.scoring, position))
   if limits.settle(target) is some(bound) { return bound }
   proof patterns.is_its_cards(@game, @dealt, position)
   spot = @table.spot(live(position.hands), position.trick.turn)

@@ -78,19 +78,3 @@ proof fn run_is_unbroken(card: Card, other: Card, holding: Cards, others: Cards)
     if card < each < other or other < each < card { not has(others, each) }
   } by bits
 }
-
-proof fn limits_hold(game: Game, position: Position, rewarding: Cards, costly: Cards) {
-  require is_valid(game, position), game.scoring.has_signs(rewarding, costly)
-
-  spec (left, tricks, points) = (live(position.hands), position.tricks_left(), game.scoring)
-  spec for_last = if tricks > 0 { points.last_trick } else { 0 }
-  claim points.sum(left & costly) + tricks * min(points.trick, 0) + min(for_last, 0)
-    <= score(game, position, :first)
-    <= points.sum(left & rewarding) + tricks * max(points.trick, 0) + max(for_last, 0)
-  claim tricks > 0 or (points.sum(left & costly) == 0 and points.sum(left & rewarding) == 0)
-
-  spec (low, high) = (points.penalties(), points.rewards())
-  best_play.score_is_between(game, low, high, position, :first)
-  scoring.sums_by_sign(points, low, high, rewarding, costly, left)
-  if tricks == 0 { best_play.nothing_is_left(game, position) }
-}

@@ -39,37 +39,3 @@ pub proof fn sum_is_between(scoring: Scoring, low: Scoring, high: Scoring, some_
   claim low.sum(some_cards) <= min(scoring.sum(some_cards), 0)
   claim high.sum(some_cards) >= max(scoring.sum(some_cards), 0)
 }
-
-// Whether some cards are just those that are rewards, and others just those that are penalties.
-pub spec fn Scoring.has_signs(self, rewarding: Cards, costly: Cards) -> Bool {
-  every card in 0..64 {
-    has(rewarding, card) == (@cards[card] > 0) and has(costly, card) == (@cards[card] < 0)
-  }
-}
-
-pub proof fn sums_by_sign(
-  scoring: Scoring,
-  low: Scoring,
-  high: Scoring,
-  rewarding: Cards,
-  costly: Cards,
-  left: Cards,
-) {
-  require scoring.is_between(low, high), scoring.has_signs(rewarding, costly)
-  claim low.sum(left) == scoring.sum(left & costly)
-    and high.sum(left) == scoring.sum(left & rewarding)
-
-  kept_below(scoring, low, costly, left, 64)
-  kept_below(scoring, high, rewarding, left, 64)
-}
-
-proof fn kept_below(scoring: Scoring, part: Scoring, kept: Cards, left: Cards, end: Int) {
-  require 0 <= end <= 64,
-    every card in 0..64 {
-      part.cards[card] == if has(kept, card) { scoring.cards[card] } else { 0 }
-    }
-
-  claim part.sum_below(left, end) == scoring.sum_below(left & kept, end)
-
-  if end > 0 { kept_below(scoring, part, kept, left, end - 1) }
-}
