@@ -33,21 +33,12 @@ spec fn are_alike(game: Game, dealt: Hands, a: Card, b: Card) -> Bool {
     and every seat in 0..4 { has(dealt[seat], a) == has(dealt[seat], b) }
 }
 
-// Whether the cards of two sets are alike, when they're paired off from the highest down.
-pub spec fn pair_off(game: Game, dealt: Hands, one: Cards, other: Cards) -> Bool {
-  decreases one
-
-  if one == 0 or other == 0 { return one == other }
-  (a, b) = (highest(one), highest(other))
-  proof without_highest(one)
-  are_alike(game, dealt, a, b) and pair_off(game, dealt, one & ~only(a), other & ~only(b))
-}
-
 // The patterns of the positions that can follow from one deal.
 pub type Patterns {
   pub readonly game: Game,
   pub readonly dealt: Hands,
   holdings: [Cards; max_cards],  // For each card, all that its hand was dealt in its suit.
+  stretches: List<Stretch>,
 }
   claim are_fair(@dealt) and have_suits(@game, live(@dealt))
   claim every card in 0..64 {
@@ -67,20 +58,39 @@ pub fn Patterns.new(game: Game, dealt: Hands) -> Patterns {
     holdings[card] = dealt[seat] & game.suit_of[card]
   }
 
-  Patterns { game, dealt, holdings }
+  Patterns { game, dealt, holdings, stretches: stretches_of(game, live(dealt), holdings) }
+}
+
+// Some whole suits that are side by side. Unless it's too wide, it lists the pattern of each set of
+// its cards.
+data Stretch { cards: Cards, bottom: Card, listed: List<u16> }
+
+const widest_listed = 14
+const widest_joined = 10
+
+fn stretches_of(game: Game, dealt: Cards, holdings: [Cards; max_cards]) -> List<Stretch> {
+  var spans = List<Cards>()
+  game.each_suit(dealt, (suit, _) => {
+    if spans.last() is some(last) and highest(last) - lowest(suit & dealt) < widest_joined {
+      spans[spans.size - 1] |= suit & dealt
+    } else {
+      spans.push(suit & dealt)
+    }
+  })
+
+  spans.map(span => {
+    bottom = lowest(span)
+    size = if highest(span) - bottom < widest_listed { Int(span >> bottom) + 1 } else { 0 }
+    listed = List.filled_by(size, i => u16(lowered(holdings, (u64(i) << bottom) & span) >> bottom))
+    Stretch { cards: span, bottom, listed }
+  })
 }
 
 // Puts in each card's place the lowest of its holding that keeps them all in order.
-pub inline fn Patterns.of(self, left: Cards) -> Cards {
-  claim pair_off(@game, @dealt, left, result)
-
+inline fn lowered(holdings: [Cards; max_cards], left: Cards) -> Cards {
   var pattern: Cards = 0, free = u64.max_value(), rest = left
   while rest != 0 {
-    // The cards so far are like those that stand for them, and in the same order.
-    invariant pair_off(@game, @dealt, left & ~rest, pattern)
-
-    place = lowest(@holdings[lowest(rest)] & free)
-    proof one_more_pair(@game, @dealt, left, rest, pattern, free, place)
+    place = lowest(holdings[lowest(rest)] & free)
     pattern |= only(place)
     free = above(place)
     rest &= rest - 1
@@ -89,31 +99,45 @@ pub inline fn Patterns.of(self, left: Cards) -> Cards {
   pattern
 }
 
+// This only says where to look in a table, so a mistake in it would only cost time.
+pub inline fn Patterns.of(self, left: Cards) -> Cards {
+  var pattern: Cards = 0
+  for stretch in @stretches {
+    some_cards = left & stretch.cards
+    pattern |= if stretch.listed.is_empty() {
+      lowered(@holdings, some_cards)
+    } else {
+      u64(stretch.listed[Int(some_cards >> stretch.bottom)]) << stretch.bottom
+    }
+  }
+
+  pattern
+}
+
 // Returns the least and the most that the first side's score can change by, from one set of cards
-// to another with the same pattern.
-pub inline fn Patterns.change(self, from: Cards, to: Cards, leader: Seat) -> (Int, Int) {
-  proved require pair_off(@game, @dealt, from, to)
+// to another, or none if their patterns differ. Wherever the two first differ, the lower card is
+// raised to match, until they're the same.
+pub inline fn Patterns.change(self, from: Cards, to: Cards, leader: Seat) -> (Int, Int)? {
   proved require is_valid(@game, position_of(@dealt, from, leader)),
     is_valid(@game, position_of(@dealt, to, leader))
 
   spec change = score_of(@game, @dealt, to, leader) - score_of(@game, @dealt, from, leader)
-  claim result.0 <= change <= result.1
+  claim if result is some(found) { found.0 <= change <= found.1 }
 
   var least = 0, most = 0, one = from, other = to
-  spec var paired: Cards = 0
   while one != other {
-    // Each pair so far has been replaced, in both positions, by the higher of its two cards.
-    invariant are_midway(@game, @dealt, leader, paired, one, other)
-    invariant least <= change - gap(@game, @dealt, leader, paired, one, other) <= most
-
-    (a, b) = (highest(one), highest(other))
-    proof next_pair(@game, @dealt, leader, paired, one, other)
-    spec paired = paired | only(max(a, b))
-    extra = @game.scoring.cards[b] - @game.scoring.cards[a]
+    high = highest(one ^ other)
+    is_in_one = has(one, high)
+    lower = if is_in_one { other } else { one }
+    if lower & below(high) == 0 { return none }
+    low = highest(lower & below(high))
+    if not has(@holdings[high], low) { return none }
+    moved = only(low) | only(high)
+    rise = @game.scoring.cards[high] - @game.scoring.cards[low]
+    extra = if is_in_one { -rise } else { rise }
     least += min(extra, 0)
     most += max(extra, 0)
-    one &= ~only(a)
-    other &= ~only(b)
+    if is_in_one { other ^= moved } else { one ^= moved }
   }
 
   (least, most)

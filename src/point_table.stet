@@ -3,7 +3,7 @@
 import ./cards { Cards }
 import ./game { Game, Hands, Seat, max_hand, seat_count }
 import ./keys { golden }
-import ./patterns { Patterns, pair_off, position_of, score_of }
+import ./patterns { Patterns, position_of, score_of }
 import ./rulebook { is_valid }
 
 pub data Limits { at_least: Int, at_most: Int }
@@ -28,7 +28,7 @@ pub inline fn Limits.with_bound(self, target: Int, bound: Int) -> Limits {
 pub data Spot { leader: Seat, cards: Cards, pattern: Cards }
 
 pub spec fn Spot.is_of(self, game: Game, dealt: Hands) -> Bool {
-  pair_off(game, dealt, @cards, @pattern) and is_valid(game, position_of(dealt, @cards, @leader))
+  is_valid(game, position_of(dealt, @cards, @leader))
 }
 
 // A slot with no cards is free.
@@ -103,8 +103,7 @@ pub inline fn PointTable.recall(self, spot: Spot, limits: Limits, target: Int) -
     if slot.pattern != spot.pattern or slot.cards == 0 { continue }
     prove shelf.holds(slot)
     prove slot.is_true(game, dealt, spot.leader)
-    proof patterns.both_pair_off(game, dealt, slot.cards, spot.cards, spot.pattern)
-    (least, most) = @patterns.change(slot.cards, spot.cards, spot.leader)
+    (least, most) = @patterns.change(slot.cards, spot.cards, spot.leader) else continue
     known = Limits {
       at_least: max(known.at_least, slot.at_least + least),
       at_most: min(known.at_most, slot.at_most + most),
