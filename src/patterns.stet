@@ -1,14 +1,14 @@
 // Two positions between tricks have the same pattern if, going up each suit, the same hands hold
 // its cards. With the same leader they can be played in just the same ways, and only the cards'
 // points differ. Each card goes to one side or the other, so the scores differ by no more than
-// those do.
+// those do. In a loose game, the order of the team's cards among themselves makes no difference.
 part proofs/patterns
 
-import ./best_play { score }
+import ./best_play
 import ./cards { Card, Cards, above, below, has, highest, lowest, max_cards, only }
 import ./game { Game, Hands, Position, Seat, Trick, live }
+import ./loose_play { Team, rivals, score }
 import ./rulebook { are_fair, have_suits, is_valid }
-import ./symmetry
 
 // A position that could come about in the play of a deal.
 pub spec fn can_follow(game: Game, dealt: Hands, position: Position) -> Bool {
@@ -25,40 +25,42 @@ pub spec fn position_of(dealt: Hands, left: Cards, leader: Seat) -> Position {
   Position { hands, trick: Trick.new(leader) }
 }
 
-// Whether two cards were dealt to the same hand, and are of the same suit.
-spec fn are_alike(game: Game, dealt: Hands, a: Card, b: Card) -> Bool {
-  game.suit_of[a] == game.suit_of[b]
-    and has(live(dealt), a)
-    and has(live(dealt), b)
-    and every seat in 0..4 { has(dealt[seat], a) == has(dealt[seat], b) }
-}
+// For one card, all that its hand was dealt in its suit, and all that it's ranked against.
+data Company { holding: Cards = 0, rivals: Cards = 0 }
 
 // The patterns of the positions that can follow from one deal.
 pub type Patterns {
   pub readonly game: Game,
+  pub readonly team: Team,
   pub readonly dealt: Hands,
-  holdings: [Cards; max_cards],  // For each card, all that its hand was dealt in its suit.
+  company: [Company; max_cards],
   stretches: List<Stretch>,
 }
-  claim are_fair(@dealt) and have_suits(@game, live(@dealt))
-  claim every card in 0..64 {
-    every other in 0..64 {
-      if has(@holdings[card], other) { are_alike(@game, @dealt, card, other) }
-    }
+  claim are_fair(@dealt) and have_suits(@game, live(@dealt)) and loose_play.suits(@game, @team)
+  claim every card in 0..64 { @company[card].is_of(@game, @team, @dealt, card) }
+
+spec fn Company.is_of(self, game: Game, team: Team, dealt: Hands, card: Card) -> Bool {
+  opaque
+  @holding == 0 or any seat in 0..4 {
+    has(dealt[seat], card)
+      and @holding == dealt[seat] & game.suit_of[card]
+      and @rivals == rivals(game, team, dealt, seat)
   }
+}
 
-pub fn Patterns.new(game: Game, dealt: Hands) -> Patterns {
+pub fn Patterns.new(game: Game, team: Team, dealt: Hands) -> Patterns {
   require rulebook.is_dealt(game, dealt)
-  claim result.game == game and result.dealt == dealt
+  proved require loose_play.suits(game, team)
+  claim result.game == game and result.team == team and result.dealt == dealt
 
-  var holdings = [Cards(0); max_cards]
+  var company = [Company {}; max_cards]
   for card in 0..max_cards {
     seat = dealt.find_where(hand => has(hand, card)) else continue
-    proof holding_is_alike(game, dealt, seat, card)
-    holdings[card] = dealt[seat] & game.suit_of[card]
+    holding = dealt[seat] & game.suit_of[card]
+    company[card] = Company { holding, rivals: rivals(game, team, dealt, seat) }
   }
 
-  Patterns { game, dealt, holdings, stretches: stretches_of(game, live(dealt), holdings) }
+  Patterns { game, team, dealt, company, stretches: stretches_of(game, live(dealt), company) }
 }
 
 // Some whole suits that are side by side. Unless it's too wide, it lists the pattern of each set of
@@ -68,7 +70,7 @@ data Stretch { cards: Cards, bottom: Card, listed: List<u16> }
 const widest_listed = 14
 const widest_joined = 10
 
-fn stretches_of(game: Game, dealt: Cards, holdings: [Cards; max_cards]) -> List<Stretch> {
+fn stretches_of(game: Game, dealt: Cards, company: [Company; max_cards]) -> List<Stretch> {
   var spans = List<Cards>()
   game.each_suit(dealt, (suit, _) => {
     if spans.last() is some(last) and highest(last) - lowest(suit & dealt) < widest_joined {
@@ -81,18 +83,19 @@ fn stretches_of(game: Game, dealt: Cards, holdings: [Cards; max_cards]) -> List<
   spans.map(span => {
     bottom = lowest(span)
     size = if highest(span) - bottom < widest_listed { Int(span >> bottom) + 1 } else { 0 }
-    listed = List.filled_by(size, i => u16(lowered(holdings, (u64(i) << bottom) & span) >> bottom))
+    listed = List.filled_by(size, i => u16(lowered(company, (u64(i) << bottom) & span) >> bottom))
     Stretch { cards: span, bottom, listed }
   })
 }
 
-// Puts in each card's place the lowest of its holding that keeps them all in order.
-inline fn lowered(holdings: [Cards; max_cards], left: Cards) -> Cards {
-  var pattern: Cards = 0, free = u64.max_value(), rest = left
+// Moves each card in turn as far down its holding as it can go without passing a rival.
+inline fn lowered(company: [Company; max_cards], left: Cards) -> Cards {
+  var pattern: Cards = 0, rest = left
   while rest != 0 {
-    place = lowest(holdings[lowest(rest)] & free)
-    pattern |= only(place)
-    free = above(place)
+    its = company[lowest(rest)]
+    in_the_way = pattern & (its.holding | its.rivals)
+    free = if in_the_way == 0 { its.holding } else { its.holding & above(highest(in_the_way)) }
+    pattern |= only(lowest(free))
     rest &= rest - 1
   }
 
@@ -105,7 +108,7 @@ pub inline fn Patterns.of(self, left: Cards) -> Cards {
   for stretch in @stretches {
     some_cards = left & stretch.cards
     pattern |= if stretch.listed.is_empty() {
-      lowered(@holdings, some_cards)
+      lowered(@company, some_cards)
     } else {
       u64(stretch.listed[Int(some_cards >> stretch.bottom)]) << stretch.bottom
     }
@@ -121,17 +124,18 @@ pub inline fn Patterns.change(self, from: Cards, to: Cards, leader: Seat) -> (In
   proved require is_valid(@game, position_of(@dealt, from, leader)),
     is_valid(@game, position_of(@dealt, to, leader))
 
-  spec change = score_of(@game, @dealt, to, leader) - score_of(@game, @dealt, from, leader)
+  spec change =
+    score_of(@game, @team, @dealt, to, leader) - score_of(@game, @team, @dealt, from, leader)
   claim if result is some(found) { found.0 <= change <= found.1 }
 
   var least = 0, most = 0, one = from, other = to
   while one != other {
     high = highest(one ^ other)
     is_in_one = has(one, high)
-    lower = if is_in_one { other } else { one }
-    if lower & below(high) == 0 { return none }
-    low = highest(lower & below(high))
-    if not has(@holdings[high], low) { return none }
+    its = @company[high]
+    lower = (if is_in_one { other } else { one }) & below(high) & (its.holding | its.rivals)
+    if lower == 0 or not has(its.holding, highest(lower)) { return none }
+    low = highest(lower)
     moved = only(low) | only(high)
     rise = @game.scoring.cards[high] - @game.scoring.cards[low]
     extra = if is_in_one { -rise } else { rise }
@@ -143,6 +147,6 @@ pub inline fn Patterns.change(self, from: Cards, to: Cards, leader: Seat) -> (In
   (least, most)
 }
 
-pub spec fn score_of(game: Game, dealt: Hands, left: Cards, leader: Seat) -> Int {
-  score(game, position_of(dealt, left, leader), :first)
+pub spec fn score_of(game: Game, team: Team, dealt: Hands, left: Cards, leader: Seat) -> Int {
+  score(game, team, position_of(dealt, left, leader))
 }

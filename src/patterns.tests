@@ -17,15 +17,18 @@ fn holders(given: deal.Deal, left: Cards) -> List<Int?> {
 
 test "cards have the same pattern exactly when the same hands hold them, in the same order" {
   given = deal.parse(spades)
-  patterns = Patterns.new(given.game, given.start.hands)
+  patterns = Patterns.new(given.game, none, given.start.hands)
   (one, other) = (u64(each(0..64)) << 6, u64(each(0..64)) << 6)
   expect (patterns.of(one) == patterns.of(other)) == (holders(given, one) == holders(given, other))
 }
 
-test "the change in points is known exactly when the patterns are the same" (seed: Int) {
+test "the change in points is known exactly when the patterns are the same" (
+  seed: Int,
+  team: Team,
+) {
   var rng = random.new(seed)
   (game, dealt) = deals.any_deal(Rules {}, deals.any_sides(edit rng), [4; 4], edit rng)
-  patterns = Patterns.new(game, dealt)
+  patterns = Patterns.new(game, team, dealt)
   var sets = List.filled(20, live(dealt))
   for edit left in sets {
     for hand in dealt { left &= ~only(deals.any_card(hand, edit rng)) }

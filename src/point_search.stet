@@ -3,12 +3,15 @@
 // As in search.stet, a search only asks "can it score this much?". But there are far more scores
 // than tricks, so the answer is a bound, which often goes well past the target. It's at least the
 // target if that's reached, and the score is then no lower. Otherwise the score is no higher.
+//
+// With one player against three, most of the work is in showing that nothing the three do will stop
+// the one. So that's first tried in the loose game of loose_play.stet, which usually settles it.
 part proofs/point_search
 
-import ./best_play { score, score_by }
+import ./best_play
 import ./cards { Card, Cards, below, has, lowest, max_cards, only }
-import ./game { Game, Hands, Position, live, max_hand }
-import ./groups
+import ./game { Game, Hands, Position, live, max_hand, seat_count }
+import ./loose_play { Team, led_by, may_lead, rivals, score, score_by }
 import ./ordering { Scores, best_of }
 import ./patterns
 import ./point_ordering { Habits }
@@ -20,12 +23,14 @@ import ./symmetry
 pub type PointSearcher {
   pub readonly game: Game,
   pub readonly dealt: Hands,
-  table: PointTable,
+  team: Team,
+  real: PointTable,
+  loose: PointTable,
   habits: Habits,
   // For each number of tricks left.
   promises: [Scores; max_hand + 1] = [[0; max_cards]; max_hand + 1],
 }
-  claim @table.patterns.game == @game and @table.patterns.dealt == @dealt
+  claim @real.is_for(@game, none, @dealt) and @loose.is_for(@game, @team, @dealt)
 
 pub spec fn PointSearcher.can_search(self, position: Position) -> Bool {
   patterns.can_follow(@game, @dealt, position)
@@ -37,11 +42,14 @@ spec fn is_bound(bound: Int, target: Int, exact: Int) -> Bool {
 
 // The searcher is for positions that can follow from these hands.
 pub fn PointSearcher.new(game: Game, dealt: Hands, most_slots: Int) -> PointSearcher {
+  team = loose_play.team_of(game)
   PointSearcher {
     game,
     dealt,
     habits: Habits.new(game, dealt),
-    table: PointTable.new(game, dealt, most_slots),
+    team,
+    real: PointTable.new(game, none, dealt, most_slots),
+    loose: PointTable.new(game, team, dealt, most_slots),
   }
 }
 
@@ -49,18 +57,18 @@ pub fn PointSearcher.new(game: Game, dealt: Hands, most_slots: Int) -> PointSear
 pub fn PointSearcher.solve(edit self, position: Position, guess: Int) -> Int {
   proved require @can_search(position)
   claim @game == old @game and @dealt == old @dealt
-  claim result == score(@game, position, :first)
+  claim result == best_play.score(@game, position, :first)
 
   var known = sure_points.limits(@game, position, Stake.of(@game.scoring, position))
   var target = guess
   var stride = 0
   while known.at_least < known.at_most {
     // The score never leaves the limits, so it's where they meet.
-    invariant known.has(score(@game, position, :first))
+    invariant known.has(score(@game, none, position))
     invariant position.tricks_left() > 0 or known.at_least == known.at_most
 
     target = target.clamp(known.at_least + 1, known.at_most)
-    bound = @choose(position, target)
+    bound = @choose(none, position, target)
 
     // The steps away from the guess get longer, until they'd go over half of what's left.
     if bound >= target {
@@ -78,10 +86,10 @@ pub fn PointSearcher.solve(edit self, position: Position, guess: Int) -> Int {
 }
 
 // Tries the cards of the player whose turn it is, until one succeeds for their side.
-fn PointSearcher.choose(edit self, position: Position, target: Int) -> Int {
+fn PointSearcher.choose(edit self, team: Team, position: Position, target: Int) -> Int {
   proved require @can_search(position), position.tricks_left() > 0
   claim @game == old @game and @dealt == old @dealt
-  claim is_bound(result, target, score(@game, position, :first))
+  claim is_bound(result, target, score(@game, team, position))
 
   wants = @game.sides[position.trick.turn] == :first
   var untried = position.legal(@game), failures: Cards = 0
@@ -92,33 +100,33 @@ fn PointSearcher.choose(edit self, position: Position, target: Int) -> Int {
   proof best_play.is_best_choice(@game, position, :first)
   while untried != 0 {
     // Every card that was tried or skipped is no better than `best`, which falls short.
-    invariant have_failed(@game, position, untried, best)
+    invariant have_failed(@game, team, position, untried, best)
     invariant (untried == position.legal(@game) and best == worst) or (best >= target) != wants
 
     card = best_of(@promises[position.tricks_left()], untried)
-    bound = @play(position, card, target)
+    bound = @play(team, position, card, target)
     if (bound >= target) == wants {
       if failures != 0 { @habits.learn(@game, position, card, failures) }
       return bound
     }
 
-    proof one_more_failed(@game, position, untried, best, card, bound)
+    proof one_more_failed(@game, team, position, untried, best, card, bound)
     failures |= only(card)
     best = if wants { max(best, bound) } else { min(best, bound) }
     untried &= ~only(card)
 
     // A neighbor fails too, unless it could make up for how far this card fell short.
-    var rest = neighbors(@game, position, card, untried)
+    var rest = neighbors(@game, team, position, card, untried)
     while rest != 0 {
-      invariant have_failed(@game, position, untried, best) and (best >= target) != wants
-      invariant are_neighbors_of(@game, position, card, rest)
+      invariant have_failed(@game, team, position, untried, best) and (best >= target) != wants
+      invariant are_neighbors_of(@game, team, position, card, rest)
 
       other = lowest(rest)
       rest &= ~only(other)
-      edge = edge_over(@game, position, card, other)
+      edge = edge_over(@game, team, position, card, other)
       its_bound = if wants { bound + edge } else { bound - edge }
       if (its_bound >= target) == wants { continue }
-      proof one_more_failed(@game, position, untried, best, other, its_bound)
+      proof one_more_failed(@game, team, position, untried, best, other, its_bound)
       best = if wants { max(best, its_bound) } else { min(best, its_bound) }
       untried &= ~only(other)
     }
@@ -134,31 +142,36 @@ inline fn PointSearcher.rank(edit self, position: Position, options: Cards) {
   cards.each_card(options, card => { promises[card] = @habits.promise(@game, position, card) })
 }
 
-// Returns the options of this card's suit that no card in another hand or on the table parts it
-// from.
-inline fn neighbors(game: Game, position: Position, card: Card, options: Cards) -> Cards {
+// Returns the options of this card's suit that no rival, in a hand or on the table, parts it from.
+inline fn neighbors(
+  game: Game,
+  team: Team,
+  position: Position,
+  card: Card,
+  options: Cards,
+) -> Cards {
   proved require is_valid(game, position),
     has(position.legal(game), card),
     options & ~position.legal(game) == 0
-  claim are_neighbors_of(game, position, card, result)
+  claim are_neighbors_of(game, team, position, card, result)
 
-  others = live(position.hands) & ~position.hands[position.trick.turn]
+  others = rivals(game, team, position.hands, position.trick.turn)
   bottom = (others & below(card)).bit_width()
   found = cards.equivalents(bottom, options & game.suit_of[card], others)
-  proof run_has_neighbors(game, position, card, options, bottom)
+  proof run_has_neighbors(game, team, position, card, options, bottom)
   found
 }
 
 // Returns the most that a side can gain by playing `other` in place of its neighbor `card`. They
 // win and lose the same tricks, so all that can change is which side gets which of the two.
-inline fn edge_over(game: Game, position: Position, card: Card, other: Card) -> Int {
+inline fn edge_over(game: Game, team: Team, position: Position, card: Card, other: Card) -> Int {
   proved require is_valid(game, position),
     has(position.legal(game), card),
     has(position.legal(game), other)
-  proved require groups.are_neighbors(game, position, card, other)
+  proved require loose_play.are_neighbors(game, team, position, card, other)
 
   spec extra_for_first =
-    score_by(game, position, :first, other) - score_by(game, position, :first, card)
+    score_by(game, team, position, other) - score_by(game, team, position, card)
   claim result
     >= if game.sides[position.trick.turn] == :first { extra_for_first } else { -extra_for_first }
 
@@ -171,31 +184,58 @@ inline fn edge_over(game: Game, position: Position, card: Card, other: Card) -> 
   max(if is_taken { extra } else { -extra }, 0)
 }
 
-inline fn PointSearcher.play(edit self, position: Position, card: Card, target: Int) -> Int {
+inline fn PointSearcher.play(
+  edit self,
+  team: Team,
+  position: Position,
+  card: Card,
+  target: Int,
+) -> Int {
   proved require @can_search(position), has(position.legal(@game), card), position.tricks_left() > 0
   claim @game == old @game and @dealt == old @dealt
-  claim is_bound(result, target, score_by(@game, position, :first, card))
+  claim is_bound(result, target, score_by(@game, team, position, card))
 
   proof best_play.legal_play(@game, position, card)
   proof patterns.play_can_follow(@game, @dealt, position, card)
   var next = copy position
-  winner = next.play(@game, card) else return @choose(next, target)
-  gained = if @game.sides[winner] == :first { position.trick_worth(@game, card) } else { 0 }
-  gained + @between_tricks(next, target - gained)
+  winner = next.play(@game, card) else return @choose(team, next, target)
+  wants = @game.sides[winner] == :first
+  gained = if wants { position.trick_worth(@game, card) } else { 0 }
+  var best = gained + @between_tricks(team, next, target - gained)
+  if team != @game.sides[winner] { return best }
+
+  trick = @game.play(position.trick, card)
+  for seat in 0..seat_count {
+    if (best >= target) == wants { return best }
+    if seat == winner or not may_lead(@game, team, position.hands, trick, seat) { continue }
+    bound = gained + @between_tricks(team, led_by(next, seat), target - gained)
+    best = if wants { max(best, bound) } else { min(best, bound) }
+  }
+
+  best
 }
 
-fn PointSearcher.between_tricks(edit self, position: Position, target: Int) -> Int {
+fn PointSearcher.between_tricks(edit self, team: Team, position: Position, target: Int) -> Int {
   proved require @can_search(position), position.trick.table == 0
   claim @game == old @game and @dealt == old @dealt
-  claim is_bound(result, target, score(@game, position, :first))
+  claim is_bound(result, target, score(@game, team, position))
 
   limits = sure_points.limits(@game, position, Stake.of(@game.scoring, position))
   if limits.settle(target) is some(bound) { return bound }
   proof patterns.is_its_cards(@game, @dealt, position)
-  spot = @table.spot(live(position.hands), position.trick.turn)
-  known = @table.recall(spot, limits, target)
+  spot = @table(team).spot(live(position.hands), position.trick.turn)
+  known = @table(team).recall(spot, limits, target)
   if known.settle(target) is some(bound) { return bound }
-  bound = @choose(position, target)
-  @table.remember(spot, known.with_bound(target, bound))
+  if team is none and @team is some(side) {
+    loose = @between_tricks(side, position, target)
+    if (loose >= target) != (side == :first) { return loose }
+  }
+
+  bound = @choose(team, position, target)
+  @table(team).remember(spot, known.with_bound(target, bound))
   bound
+}
+
+inline fn PointSearcher.table(self, team: Team) -> edit PointTable {
+  if team is none { @real } else { @loose }
 }

@@ -17,3 +17,13 @@ test "the last player keeps the better card from the other side" {
   hands = "hand N: AH 2C\nhand E: KS QS\nhand S: 2H 3C\nhand W: 3H AC\nlead: S"
   expect points_from("{hands}\npoints 10: {each("KS", "QS")}") == 0
 }
+
+test "three partners get no credit for a lead that only the loose game gives them" {
+  // South's ace overtakes East's king, so East never cashes the ace of hearts.
+  hands = "hand N: 2S AC\nhand E: KS AH\nhand S: AS 2C\nhand W: 3S 3C\nsides: N / E S W"
+  given = deal.parse("{hands}\nlast-trick-points: 10\nplay: 2S")
+  var position = copy given.start, searcher = PointSearcher.new(given.game, given.start.hands, 16)
+  _ = position.play(given.game, given.plays[0])
+  expect searcher.choose(game.Side.second, position, 10) == 0
+  expect searcher.solve(position, 0) == 10
+}

@@ -3,6 +3,7 @@
 import ./cards { Cards }
 import ./game { Game, Hands, Seat, max_hand, seat_count }
 import ./keys { golden }
+import ./loose_play { Team }
 import ./patterns { Patterns, position_of, score_of }
 import ./rulebook { is_valid }
 
@@ -34,10 +35,10 @@ pub spec fn Spot.is_of(self, game: Game, dealt: Hands) -> Bool {
 // A slot with no cards is free.
 data Slot { pattern: Cards = 0, cards: Cards = 0, at_least: i32 = 0, at_most: i32 = 0 }
 
-spec fn Slot.is_true(self, game: Game, dealt: Hands, leader: Seat) -> Bool {
+spec fn Slot.is_true(self, game: Game, team: Team, dealt: Hands, leader: Seat) -> Bool {
   opaque
   Spot { leader, cards: @cards, pattern: @pattern }.is_of(game, dealt)
-    and @at_least <= score_of(game, dealt, @cards, leader) <= @at_most
+    and @at_least <= score_of(game, team, dealt, @cards, leader) <= @at_most
 }
 
 // A pattern has only one row, where the newest slot is first and the oldest is forgotten.
@@ -64,16 +65,21 @@ pub type PointTable {
   claim every i, shelf in @shelves {
     every slot: Slot {
       if shelf.holds(slot) {
-        slot.is_true(@patterns.game, @patterns.dealt, i % seat_count)
+        slot.is_true(@patterns.game, @patterns.team, @patterns.dealt, i % seat_count)
       }
     }
   }
 
 // The table is for positions that can follow from these hands.
-pub fn PointTable.new(game: Game, dealt: Hands, most_slots: Int) -> PointTable {
-  claim result.patterns.game == game and result.patterns.dealt == dealt
+pub fn PointTable.new(game: Game, team: Team, dealt: Hands, most_slots: Int) -> PointTable {
+  proved require loose_play.suits(game, team)
+  claim result.is_for(game, team, dealt)
 
-  PointTable { patterns: Patterns.new(game, dealt), most_slots }
+  PointTable { patterns: Patterns.new(game, team, dealt), most_slots }
+}
+
+pub spec fn PointTable.is_for(self, game: Game, team: Team, dealt: Hands) -> Bool {
+  @patterns.game == game and @patterns.team == team and @patterns.dealt == dealt
 }
 
 pub inline fn PointTable.spot(self, left: Cards, leader: Seat) -> Spot {
@@ -90,19 +96,21 @@ inline fn Shelf.home(self, pattern: Cards) -> Int {
 // Narrows some limits by what's known of a position's pattern, until they settle the target.
 pub inline fn PointTable.recall(self, spot: Spot, limits: Limits, target: Int) -> Limits {
   spec game = @patterns.game
+  spec team = @patterns.team
   spec dealt = @patterns.dealt
 
-  proved require spot.is_of(game, dealt), limits.has(score_of(game, dealt, spot.cards, spot.leader))
-  claim result.has(score_of(game, dealt, spot.cards, spot.leader))
+  proved require spot.is_of(game, dealt),
+    limits.has(score_of(game, team, dealt, spot.cards, spot.leader))
+  claim result.has(score_of(game, team, dealt, spot.cards, spot.leader))
 
   shelf = @shelves[spot.shelf()]
   var known = copy limits
   for slot in shelf.rows[shelf.home(spot.pattern)] {
-    invariant known.has(score_of(game, dealt, spot.cards, spot.leader))
+    invariant known.has(score_of(game, team, dealt, spot.cards, spot.leader))
 
     if slot.pattern != spot.pattern or slot.cards == 0 { continue }
     prove shelf.holds(slot)
-    prove slot.is_true(game, dealt, spot.leader)
+    prove slot.is_true(game, team, dealt, spot.leader)
     (least, most) = @patterns.change(slot.cards, spot.cards, spot.leader) else continue
     known = Limits {
       at_least: max(known.at_least, slot.at_least + least),
@@ -117,9 +125,11 @@ pub inline fn PointTable.recall(self, spot: Spot, limits: Limits, target: Int) -
 
 pub inline fn PointTable.remember(edit self, spot: Spot, limits: Limits) {
   spec game = (old @patterns).game
+  spec team = (old @patterns).team
   spec dealt = (old @patterns).dealt
 
-  proved require spot.is_of(game, dealt), limits.has(score_of(game, dealt, spot.cards, spot.leader))
+  proved require spot.is_of(game, dealt),
+    limits.has(score_of(game, team, dealt, spot.cards, spot.leader))
   claim @patterns == old @patterns
 
   (at_least, at_most) = (i32(limits.at_least), i32(limits.at_most))

@@ -1,6 +1,6 @@
 part of best_play
 
-proof fn one_fewer_is_unplayed(game: Game, position: Position, card: Card) {
+pub proof fn one_fewer_is_unplayed(game: Game, position: Position, card: Card) {
   require has(unplayed(position), card)
   claim unplayed(after(game, position, card)) < unplayed(position)
 

@@ -1,13 +1,13 @@
 part of point_search
 
 // No legal card that has left `untried` is better for its player than `best`.
-spec fn have_failed(game: Game, position: Position, untried: Cards, best: Int) -> Bool {
+spec fn have_failed(game: Game, team: Team, position: Position, untried: Cards, best: Int) -> Bool {
   untried & ~position.legal(game) == 0 and every card in 0..64 {
     if has(position.legal(game), card) and not has(untried, card) {
       if game.sides[position.trick.turn] == :first {
-        score_by(game, position, :first, card) <= best
+        score_by(game, team, position, card) <= best
       } else {
-        score_by(game, position, :first, card) >= best
+        score_by(game, team, position, card) >= best
       }
     }
   }
@@ -15,6 +15,7 @@ spec fn have_failed(game: Game, position: Position, untried: Cards, best: Int) -
 
 proof fn one_more_failed(
   game: Game,
+  team: Team,
   position: Position,
   untried: Cards,
   best: Int,
@@ -22,35 +23,44 @@ proof fn one_more_failed(
   bound: Int,
 ) {
   spec wants = game.sides[position.trick.turn] == :first
-  spec exact = score_by(game, position, :first, card)
+  spec exact = score_by(game, team, position, card)
 
-  require have_failed(game, position, untried, best),
+  require have_failed(game, team, position, untried, best),
     if wants { exact <= bound } else { exact >= bound }
 
   claim have_failed(
     game,
+    team,
     position,
     untried & ~only(card),
     if wants { max(best, bound) } else { min(best, bound) },
   )
 }
 
-spec fn are_neighbors_of(game: Game, position: Position, card: Card, some_cards: Cards) -> Bool {
+spec fn are_neighbors_of(
+  game: Game,
+  team: Team,
+  position: Position,
+  card: Card,
+  some_cards: Cards,
+) -> Bool {
   every other in 0..64 {
     if has(some_cards, other) {
-      has(position.legal(game), other) and groups.are_neighbors(game, position, card, other)
+      has(position.legal(game), other)
+        and loose_play.are_neighbors(game, team, position, card, other)
     }
   }
 }
 
 proof fn run_has_neighbors(
   game: Game,
+  team: Team,
   position: Position,
   card: Card,
   options: Cards,
   bottom: Card,
 ) {
-  spec others = live(position.hands) & ~position.hands[position.trick.turn]
+  spec others = rivals(game, team, position.hands, position.trick.turn)
   spec found = cards.equivalents(bottom, options & game.suit_of[card], others)
 
   require is_valid(game, position),
@@ -58,13 +68,13 @@ proof fn run_has_neighbors(
     options & ~position.legal(game) == 0
   require bottom == (others & below(card)).bit_width()
 
-  claim are_neighbors_of(game, position, card, found)
+  claim are_neighbors_of(game, team, position, card, found)
 
-  groups.others_are_in_the_way(game, position)
   rulebook.suit_of_card(game, live(position.hands), card)
   prove every other in 0..64 {
     if has(found, other) {
-      has(position.legal(game), other) and groups.are_neighbors(game, position, card, other)
+      has(position.legal(game), other)
+        and loose_play.are_neighbors(game, team, position, card, other)
     }
   } by {
     run_is_unbroken(card, other, options & game.suit_of[card], others)
