@@ -10,7 +10,7 @@ part proofs/point_search
 
 import ./best_play
 import ./cards { Card, Cards, below, has, lowest, max_cards, only }
-import ./game { Game, Hands, Position, live, max_hand, seat_count }
+import ./game { Game, Hands, Position, Side, live, max_hand, seat_count }
 import ./loose_play { Team, led_by, may_lead, rivals, score, score_by }
 import ./ordering { Scores, best_of }
 import ./patterns
@@ -19,6 +19,8 @@ import ./point_table { Limits, PointTable }
 import ./rulebook { is_valid }
 import ./sure_points { Stake }
 import ./symmetry
+
+const steps_for_a_team = 24
 
 pub type PointSearcher {
   pub readonly game: Game,
@@ -67,6 +69,7 @@ pub fn PointSearcher.solve(edit self, position: Position, guess: Int) -> Int {
     invariant known.has(score(@game, none, position))
     invariant position.tricks_left() > 0 or known.at_least == known.at_most
 
+    if @team is some(side) { target = easy_target(side, known) }
     target = target.clamp(known.at_least + 1, known.at_most)
     bound = @choose(none, position, target)
 
@@ -83,6 +86,13 @@ pub fn PointSearcher.solve(edit self, position: Position, guess: Int) -> Int {
   }
 
   known.at_least
+}
+
+// It's far quicker to show that three players succeed than that they fail. So in place of a guess,
+// they're asked for a little more each time.
+fn easy_target(side: Side, known: Limits) -> Int {
+  step = (known.at_most - known.at_least) / steps_for_a_team
+  if side == :first { known.at_least + 1 + step } else { known.at_most - step }
 }
 
 // Tries the cards of the player whose turn it is, until one succeeds for their side.
