@@ -3,8 +3,9 @@
 // What's a good card depends on the points, which may be anything. So in place of trained networks,
 // this learns as the deal is searched, from each card that succeeded after others had failed.
 import ./cards { Card, Cards, each_card, only }
-import ./game { Game, Hands, Position, Trick, live, seat_count }
+import ./game { Game, Hands, Position, Seat, Trick, live, seat_count }
 import ./keys { golden }
+import ./ordering { Scores }
 
 // The numbers below were tuned by timing random deals under several kinds of points.
 const situation_bits = 16
@@ -16,7 +17,13 @@ const for_a_usual_trick = 1500
 // With fewer tricks left, it only pays to work out the trick for its last player.
 const foresee_from = 6
 
-pub type Habits { merits: List<i16>, usual_trick: Int }
+const forecast_bits = 13
+const weight_bits = 12
+
+// How far the first side gets ahead by a trick. It's known by a hash, since it's only advice.
+data Forecast { hash: u32 = 0, lead: i32 = 0 }
+
+pub type Habits { merits: List<i16>, forecasts: List<Forecast>, for_each_point: Int }
 
 pub fn Habits.new(game: Game, dealt: Hands) -> Habits {
   var total = 0
@@ -24,27 +31,44 @@ pub fn Habits.new(game: Game, dealt: Hands) -> Habits {
     total += (seat_count * game.scoring.cards[card] + game.scoring.trick).abs()
   })
 
+  usual_trick = total / live(dealt).count_ones() + 1
   Habits {
     merits: List.filled(1 << situation_bits, i16(0)),
-    usual_trick: total / live(dealt).count_ones() + 1,
+    forecasts: List.filled(1 << forecast_bits, Forecast {}),
+    for_each_point: (for_a_usual_trick << weight_bits) / usual_trick,
   }
 }
 
-// Returns a number that's higher the sooner a card should be tried.
-pub inline fn Habits.promise(self, game: Game, position: Position, card: Card) -> i16 {
-  trick = game.play(position.trick, card)
-  (situation, replies) = look_ahead(game, position, trick, card)
-  var promise = Int(@merits[situation])
+// Gives each option a number that's higher the sooner it should be tried.
+pub inline fn Habits.rank(
+  edit self,
+  game: Game,
+  position: Position,
+  options: Cards,
+  edit promises: Scores,
+) {
+  on_table = game.scoring.of_cards(position.trick.table) + game.scoring.trick
+  weight = for_first(game, position.trick.turn, @for_each_point)
+  each_card(options, card => {
+    trick = game.play(position.trick, card)
+    (situation, replies) = look_ahead(game, position, trick, card)
+    var promise = Int(@merits[situation])
 
-  // A lead that leaves the opponents few replies is quicker to search.
-  if position.trick.table == 0 { promise -= for_each_reply * replies }
-  if trick.is_complete() or position.tricks_left() >= foresee_from {
-    lead = greedy_lead(game, position.hands, trick)
-    is_first = game.sides[position.trick.turn] == :first
-    promise += for_a_usual_trick * (if is_first { lead } else { -lead }) / @usual_trick
-  }
+    // A lead that leaves the opponents few replies is quicker to search.
+    if position.trick.table == 0 { promise -= for_each_reply * replies }
+    worth = on_table + game.scoring.cards[card]
+    if trick.is_complete() {
+      promise += (weight * for_first(game, trick.winner, worth)) >> weight_bits
+    } else if position.tricks_left() >= foresee_from {
+      promise += (weight * @greedy_lead(game, position.hands, trick, worth)) >> weight_bits
+    }
 
-  i16(promise.clamp(i16.min_value(), i16.max_value()))
+    promises[card] = i16(promise.clamp(i16.min_value(), i16.max_value()))
+  })
+}
+
+inline fn for_first(game: Game, seat: Seat, points: Int) -> Int {
+  points * (2 * Int(game.sides[seat] == :first) - 1)
 }
 
 pub fn Habits.learn(edit self, game: Game, position: Position, success: Card, failures: Cards) {
@@ -75,18 +99,38 @@ inline fn look_ahead(game: Game, position: Position, trick: Trick, card: Card) -
 }
 
 // Returns how far the first side gets ahead by this trick, if nobody thinks of the later ones.
-fn greedy_lead(game: Game, hands: Hands, trick: Trick) -> Int {
-  if trick.is_complete() {
-    worth = game.scoring.of_cards(trick.table) + game.scoring.trick
-    return if game.sides[trick.winner] == :first { worth } else { -worth }
+// `worth` is what the trick is worth so far.
+inline fn Habits.greedy_lead(edit self, game: Game, hands: Hands, trick: Trick, worth: Int) -> Int {
+  var to_come: Cards = 0
+  for later in 0..seat_count - trick.table.count_ones() {
+    to_come |= game.allowed_by_suit(trick.led, hands[(trick.turn + later) % seat_count])
   }
 
-  wants = game.sides[trick.turn] == :first
-  var best = if wants { Int.min_value() } else { Int.max_value() }
+  so_far = u64.wrap(2 * worth + Int(game.sides[trick.winner] == :first))
+  hash = mixed(mixed(mixed(to_come) ^ (to_come & trick.beaters)) ^ so_far)
+  at = Int(hash >> (64 - forecast_bits))
+  if @forecasts[at].hash != u32.wrap(hash) {
+    lead = @play_greedily(game, hands, trick, worth)
+    @forecasts[at] = Forecast { hash: u32.wrap(hash), lead: i32(lead) }
+  }
+
+  @forecasts[at].lead
+}
+
+inline fn mixed(bits: u64) -> u64 { (bits *% golden) ^ bits.mul_high(golden) }
+
+fn Habits.play_greedily(edit self, game: Game, hands: Hands, trick: Trick, worth: Int) -> Int {
+  var best = Int.min_value()
   each_card(game.legal(trick, hands[trick.turn]), card => {
-    lead = greedy_lead(game, hands, game.play(trick, card))
-    best = if wants { max(best, lead) } else { min(best, lead) }
+    (next, more) = (game.play(trick, card), worth + game.scoring.cards[card])
+    lead = if next.is_complete() {
+      for_first(game, next.winner, more)
+    } else {
+      @greedy_lead(game, hands, next, more)
+    }
+
+    best = max(best, for_first(game, trick.turn, lead))
   })
 
-  best
+  for_first(game, trick.turn, best)
 }

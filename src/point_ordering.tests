@@ -3,11 +3,10 @@ import ./deal
 
 const hands = "hand N: AS 2S\nhand E: KS 3S\nhand S: QS 4S\nhand W: JS 5S\n"
 
-fn first_choice(given: deal.Deal, habits: Habits) -> Text {
-  leads = [highest(given.start.hands[0]), lowest(given.start.hands[0])]
-  given.card_name(
-    leads.max_by(card => habits.promise(given.game, given.start, card)) else panic("there are two")
-  )
+fn first_choice(game: Game, position: Position, edit habits: Habits) -> Card {
+  var promises: Scores = [0; cards.max_cards]
+  habits.rank(game, position, position.legal(game), edit promises)
+  ordering.best_of(promises, position.legal(game))
 }
 
 test "a card that succeeded after another failed is tried first the next time" {
@@ -16,7 +15,7 @@ test "a card that succeeded after another failed is tried first the next time" {
   good = each(highest(hand), lowest(hand))
   var habits = Habits.new(given.game, given.start.hands)
   habits.learn(given.game, given.start, good, hand & ~only(good))
-  expect first_choice(given, habits) == given.card_name(good)
+  expect first_choice(given.game, given.start, edit habits) == good
 }
 
 test "with nothing learned, the last player takes a reward and ducks a penalty" {
@@ -24,8 +23,7 @@ test "with nothing learned, the last player takes a reward and ducks a penalty" 
   given = deal.parse("{hands}points {points}: KS\nlead: E\nplay: KS 4S 5S")
   var position = copy given.start
   for card in given.plays { _ = position.play(given.game, card) }
-  (habits, hand) = (Habits.new(given.game, given.start.hands), given.start.hands[0])
-  (ace, two) = (highest(hand), lowest(hand))
-  expect (habits.promise(given.game, position, ace) > habits.promise(given.game, position, two))
-    == (points > 0)
+  var habits = Habits.new(given.game, given.start.hands)
+  (ace, two) = (highest(given.start.hands[0]), lowest(given.start.hands[0]))
+  expect first_choice(given.game, position, edit habits) == if points > 0 { ace } else { two }
 }

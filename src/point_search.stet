@@ -103,7 +103,10 @@ fn PointSearcher.choose(edit self, team: Team, position: Position, target: Int) 
 
   wants = @game.sides[position.trick.turn] == :first
   var untried = position.legal(@game), failures: Cards = 0
-  if untried.count_ones() > 1 { @rank(position, untried) }
+  if untried.count_ones() > 1 {
+    @habits.rank(@game, position, untried, edit @promises[position.tricks_left()])
+  }
+
   worst = if wants { Int.min_value() } else { Int.max_value() }
   var best = worst
   proof best_play.has_a_card(@game, position)
@@ -143,13 +146,6 @@ fn PointSearcher.choose(edit self, team: Team, position: Position, target: Int) 
   }
 
   best
-}
-
-inline fn PointSearcher.rank(edit self, position: Position, options: Cards) {
-  claim @game == old @game and @dealt == old @dealt
-
-  edit promises = @promises[position.tricks_left()]
-  cards.each_card(options, card => { promises[card] = @habits.promise(@game, position, card) })
 }
 
 // Returns the options of this card's suit that no rival, in a hand or on the table, parts it from.
