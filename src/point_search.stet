@@ -61,7 +61,8 @@ pub fn PointSearcher.solve(edit self, position: Position, guess: Int) -> Int {
   claim @game == old @game and @dealt == old @dealt
   claim result == best_play.score(@game, position, :first)
 
-  var known = sure_points.limits(@game, position, Stake.of(@game.scoring, position))
+  stake = Stake.of(@game.scoring, position)
+  var known = sure_points.limits(@game, position, stake)
   var target = guess
   var stride = 0
   while known.at_least < known.at_most {
@@ -71,7 +72,7 @@ pub fn PointSearcher.solve(edit self, position: Position, guess: Int) -> Int {
 
     if @team is some(side) { target = easy_target(side, known) }
     target = target.clamp(known.at_least + 1, known.at_most)
-    bound = @choose(none, position, target)
+    bound = @choose(none, position, stake, target)
 
     // The steps away from the guess get longer, until they'd go over half of what's left.
     if bound >= target {
@@ -96,7 +97,7 @@ fn easy_target(side: Side, known: Limits) -> Int {
 }
 
 // Tries the cards of the player whose turn it is, until one succeeds for their side.
-fn PointSearcher.choose(edit self, team: Team, position: Position, target: Int) -> Int {
+fn PointSearcher.choose(edit self, team: Team, position: Position, stake: Stake, target: Int) -> Int {
   proved require @can_search(position), position.tricks_left() > 0
   claim @game == old @game and @dealt == old @dealt
   claim is_bound(result, target, score(@game, team, position))
@@ -117,7 +118,7 @@ fn PointSearcher.choose(edit self, team: Team, position: Position, target: Int) 
     invariant (untried == position.legal(@game) and best == worst) or (best >= target) != wants
 
     card = best_of(@promises[position.tricks_left()], untried)
-    bound = @play(team, position, card, target)
+    bound = @play(team, position, stake, card, target)
     if (bound >= target) == wants {
       if failures != 0 { @habits.learn(@game, position, card, failures) }
       return bound
@@ -194,6 +195,7 @@ inline fn PointSearcher.play(
   edit self,
   team: Team,
   position: Position,
+  stake: Stake,
   card: Card,
   target: Int,
 ) -> Int {
@@ -204,40 +206,41 @@ inline fn PointSearcher.play(
   proof best_play.legal_play(@game, position, card)
   proof patterns.play_can_follow(@game, @dealt, position, card)
   var next = copy position
-  winner = next.play(@game, card) else return @choose(team, next, target)
+  winner = next.play(@game, card) else return @choose(team, next, stake, target)
   wants = @game.sides[winner] == :first
-  gained = if wants { position.trick_worth(@game, card) } else { 0 }
-  var best = gained + @between_tricks(team, next, target - gained)
+  taken = Stake.of_trick(@game.scoring, position, card)
+  (gained, rest) = (if wants { taken.total() } else { 0 }, stake.without(taken))
+  var best = gained + @between_tricks(team, next, rest, target - gained)
   if team != @game.sides[winner] { return best }
 
   trick = @game.play(position.trick, card)
   for seat in 0..seat_count {
     if (best >= target) == wants { return best }
     if seat == winner or not may_lead(@game, team, position.hands, trick, seat) { continue }
-    bound = gained + @between_tricks(team, led_by(next, seat), target - gained)
+    bound = gained + @between_tricks(team, led_by(next, seat), rest, target - gained)
     best = if wants { max(best, bound) } else { min(best, bound) }
   }
 
   best
 }
 
-fn PointSearcher.between_tricks(edit self, team: Team, position: Position, target: Int) -> Int {
+fn PointSearcher.between_tricks(edit self, team: Team, position: Position, stake: Stake, target: Int) -> Int {
   proved require @can_search(position), position.trick.table == 0
   claim @game == old @game and @dealt == old @dealt
   claim is_bound(result, target, score(@game, team, position))
 
-  limits = sure_points.limits(@game, position, Stake.of(@game.scoring, position))
+  limits = sure_points.limits(@game, position, stake)
   if limits.settle(target) is some(bound) { return bound }
   proof patterns.is_its_cards(@game, @dealt, position)
   spot = @table(team).spot(live(position.hands), position.trick.turn)
   known = @table(team).recall(spot, limits, target)
   if known.settle(target) is some(bound) { return bound }
   if team is none and @team is some(side) {
-    loose = @between_tricks(side, position, target)
+    loose = @between_tricks(side, position, stake, target)
     if (loose >= target) != (side == :first) { return loose }
   }
 
-  bound = @choose(team, position, target)
+  bound = @choose(team, position, stake, target)
   @table(team).remember(spot, known.with_bound(target, bound))
   bound
 }

@@ -24,6 +24,6 @@ test "three partners get no credit for a lead that only the loose game gives the
   given = deal.parse("{hands}\nlast-trick-points: 10\nplay: 2S")
   var position = copy given.start, searcher = PointSearcher.new(given.game, given.start.hands, 16)
   _ = position.play(given.game, given.plays[0])
-  expect searcher.choose(game.Side.second, position, 10) == 0
+  expect searcher.choose(Side.second, position, Stake.of(given.game.scoring, position), 10) == 0
   expect searcher.solve(position, 0) == 10
 }

@@ -1,6 +1,6 @@
 // Limits on the first side's points that hold however the cards are played, and need no search.
 import ./best_play { score }
-import ./cards { Cards, above, highest, lowest }
+import ./cards { Card, Cards, above, has, highest, lowest, only }
 import ./game { Game, Position, live }
 import ./point_table { Limits }
 import ./rulebook { is_valid }
@@ -32,6 +32,16 @@ pub fn Stake.of(points: Scoring, position: Position) -> Stake {
   Stake.of_cards(points, live(position.hands)).plus(tricks * points.trick).plus(for_last)
 }
 
+// The trick in progress, if this card is its fourth.
+pub inline fn Stake.of_trick(points: Scoring, position: Position, card: Card) -> Stake {
+  for_last = if position.tricks_left() == 1 { points.last_trick } else { 0 }
+  Stake.of_cards(points, position.trick.table | only(card)).plus(points.trick).plus(for_last)
+}
+
+pub inline fn Stake.without(self, part: Stake) -> Stake {
+  Stake { penalties: @penalties - part.penalties, rewards: @rewards - part.rewards }
+}
+
 // At worst the first side takes every penalty and no reward, and at best it's the other way round.
 // But a master, which is a trump above all the other side's, always goes to the side that holds it.
 // With a whole hand of masters, that side takes every trick.
@@ -46,14 +56,12 @@ pub inline fn limits(game: Game, position: Position, stake: Stake) -> Limits {
   }
 
   firsts = trumps & game.held_by(:first, position.hands)
-  is_first = cards.has(firsts, highest(trumps))
+  is_first = has(firsts, highest(trumps))
   opposing = if is_first { trumps & ~firsts } else { firsts }
   masters = if opposing == 0 { trumps } else { trumps & above(highest(opposing)) }
   takes_all = position.hands.any(hand => hand & ~masters == 0)
   settled = if takes_all { stake } else { Stake.of_cards(game.scoring, masters) }
   taken = if is_first { settled.total() } else { 0 }
-  Limits {
-    at_least: taken + stake.penalties - settled.penalties,
-    at_most: taken + stake.rewards - settled.rewards,
-  }
+  open = stake.without(settled)
+  Limits { at_least: taken + open.penalties, at_most: taken + open.rewards }
 }
