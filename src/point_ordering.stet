@@ -47,17 +47,34 @@ pub inline fn Habits.rank(
   options: Cards,
   edit promises: Scores,
 ) {
+  // Each place in the trick gets its own copy of the code, with no loop over the later players.
+  match position.trick.table.count_ones() {
+    0 => @rank_at(0, game, position, options, edit promises)
+    1 => @rank_at(1, game, position, options, edit promises)
+    2 => @rank_at(2, game, position, options, edit promises)
+    else => @rank_at(3, game, position, options, edit promises)
+  }
+}
+
+inline fn Habits.rank_at(
+  edit self,
+  place: Seat,
+  game: Game,
+  position: Position,
+  options: Cards,
+  edit promises: Scores,
+) {
   on_table = game.scoring.of_cards(position.trick.table) + game.scoring.trick
   weight = for_first(game, position.trick.turn, @for_each_point)
   each_card(options, card => {
     trick = game.play(position.trick, card)
-    (situation, replies) = look_ahead(game, position, trick, card)
+    (situation, replies) = look_ahead(game, position, place, trick, card)
     var promise = Int(@merits[situation])
 
     // A lead that leaves the opponents few replies is quicker to search.
-    if position.trick.table == 0 { promise -= for_each_reply * replies }
+    if place == 0 { promise -= for_each_reply * replies }
     worth = on_table + game.scoring.cards[card]
-    if trick.is_complete() {
+    if place == seat_count - 1 {
       promise += (weight * for_first(game, trick.winner, worth)) >> weight_bits
     } else if position.tricks_left() >= foresee_from {
       promise += (weight * @greedy_lead(game, position.hands, trick, worth)) >> weight_bits
@@ -72,8 +89,10 @@ inline fn for_first(game: Game, seat: Seat, points: Int) -> Int {
 }
 
 pub fn Habits.learn(edit self, game: Game, position: Position, success: Card, failures: Cards) {
+  place = position.trick.table.count_ones()
   each_card(failures | only(success), card => {
-    edit merit = @merits[look_ahead(game, position, game.play(position.trick, card), card).0]
+    trick = game.play(position.trick, card)
+    edit merit = @merits[look_ahead(game, position, place, trick, card).0]
     end = if card == success { highest_merit } else { -highest_merit }
     merit = i16(merit + (end - merit) / learning_rate)
   })
@@ -82,9 +101,14 @@ pub fn Habits.learn(edit self, game: Game, position: Position, success: Card, fa
 // `trick` is with the card played. Returns a hash of the card, the rest of its holding, who's
 // winning and who can or must overtake them. It also returns how many cards the opponents can reply
 // with.
-inline fn look_ahead(game: Game, position: Position, trick: Trick, card: Card) -> (Int, Int) {
+inline fn look_ahead(
+  game: Game,
+  position: Position,
+  place: Seat,
+  trick: Trick,
+  card: Card,
+) -> (Int, Int) {
   seat = position.trick.turn
-  place = position.trick.table.count_ones()
   var outlook = (card * seat_count + place) * seat_count + trick.winner, replies = 0
   for later in 1..seat_count - place {
     other = (seat + later) % seat_count

@@ -97,7 +97,13 @@ fn easy_target(side: Side, known: Limits) -> Int {
 }
 
 // Tries the cards of the player whose turn it is, until one succeeds for their side.
-fn PointSearcher.choose(edit self, team: Team, position: Position, stake: Stake, target: Int) -> Int {
+fn PointSearcher.choose(
+  edit self,
+  team: Team,
+  position: Position,
+  stake: Stake,
+  target: Int,
+) -> Int {
   proved require @can_search(position), position.tricks_left() > 0
   claim @game == old @game and @dealt == old @dealt
   claim is_bound(result, target, score(@game, team, position))
@@ -224,7 +230,13 @@ inline fn PointSearcher.play(
   best
 }
 
-fn PointSearcher.between_tricks(edit self, team: Team, position: Position, stake: Stake, target: Int) -> Int {
+fn PointSearcher.between_tricks(
+  edit self,
+  team: Team,
+  position: Position,
+  stake: Stake,
+  target: Int,
+) -> Int {
   proved require @can_search(position), position.trick.table == 0
   claim @game == old @game and @dealt == old @dealt
   claim is_bound(result, target, score(@game, team, position))
