@@ -4,10 +4,12 @@
 // That can only help the team, so whatever the other side can be sure of here, it can in the real
 // game too. And the order of the team's cards among themselves no longer matters, so there are far
 // fewer positions to tell apart. With no team, this is the real game.
+part proofs/loose_play
+
 import ./best_play { unplayed }
 import ./cards { Card, Cards, has }
 import ./game { Game, Hands, Position, Seat, Side, Trick, live }
-import ./rulebook { after, gain }
+import ./rulebook { after, gain, is_valid, taker }
 
 pub type Team = Side?
 
@@ -54,6 +56,8 @@ pub spec fn score(game: Game, team: Team, position: Position) -> Int {
 
 // The same, once the player to move has chosen a card.
 pub spec fn score_by(game: Game, team: Team, position: Position, card: Card) -> Int {
+  opaque
+
   decreases (unplayed(position), 5)
 
   gain(game, position, :first, card) + best_lead_below(game, team, position, card, 4)
@@ -104,4 +108,25 @@ pub inline fn led_by(position: Position, seat: Seat) -> Position {
 // Which of two scores for the first side a side would choose.
 pub spec fn better(side: Side, a: Int, b: Int) -> Int {
   if side == :first { max(a, b) } else { min(a, b) }
+}
+
+// A team does at least as well as in the real game, and with no team the score is the same.
+pub proof fn helps_only_the_team(game: Game, team: Team, position: Position) {
+  require is_valid(game, position)
+  decreases (unplayed(position), 1)
+  claim leans(team, score(game, team, position), best_play.score(game, position, :first))
+
+  is_best_choice(game, team, position)
+  best_play.is_best_choice(game, position, :first)
+  prove every card in 0..64 {
+    if has(position.legal(game), card) {
+      leans(
+        team,
+        score_by(game, team, position, card),
+        best_play.score_by(game, position, :first, card),
+      )
+    }
+  } by {
+    card_helps_only_the_team(game, team, position, card)
+  }
 }

@@ -131,6 +131,30 @@ proof fn record_after(game: Game, position: Position, card: Card) {
   }
 }
 
+// After any card, even the fourth, the best one is the highest of its suit on the table.
+pub proof fn best_of_its_suit(game: Game, position: Position, card: Card) {
+  require is_valid(game, position), has(position.hands[position.trick.turn], card)
+
+  spec (trick, next) = (position.trick, game.play(position.trick, card))
+  spec suit = game.suit_of[next.best]
+  claim has(position.hands[next.winner], next.best) and has(next.table & suit, next.best)
+  claim is_best(game.trumps, next.led, next.table, next.best)
+  claim every other in 0..64 {
+    if has(next.table & suit, other) { other <= next.best }
+  }
+
+  claim suit
+    == game.suit_of[if trick.table == 0 or has(game.trumps, card) { card } else { trick.best }]
+
+  record_after(game, position, card)
+  holder_is_unique(position.hands, trick.turn, card)
+  suit_of_card(game, live(position.hands), card)
+  if trick.table != 0 {
+    suit_of_best(game, position)
+    suit_of_card(game, live(position.hands), trick.best)
+  }
+}
+
 pub proof fn count_in_parts(hand: Cards, table: Cards) {
   claim (hand & ~table).count_ones() + (hand & table).count_ones() == hand.count_ones()
 }
