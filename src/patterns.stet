@@ -9,6 +9,7 @@ import ./cards { Card, Cards, above, below, has, highest, lowest, max_cards, onl
 import ./game { Game, Hands, Position, Seat, Trick, live }
 import ./loose_play { Team, rivals, score }
 import ./rulebook { are_fair, have_suits, is_valid }
+import ./symmetry
 
 // A position that could come about in the play of a deal.
 pub spec fn can_follow(game: Game, dealt: Hands, position: Position) -> Bool {
@@ -26,7 +27,7 @@ pub spec fn position_of(dealt: Hands, left: Cards, leader: Seat) -> Position {
 }
 
 // For one card, all that its hand was dealt in its suit, and all that it's ranked against.
-data Company { holding: Cards = 0, rivals: Cards = 0 }
+data Company { holder: Seat = 0, holding: Cards = 0, rivals: Cards = 0 }
 
 // The patterns of the positions that can follow from one deal.
 pub type Patterns {
@@ -41,11 +42,10 @@ pub type Patterns {
 
 spec fn Company.is_of(self, game: Game, team: Team, dealt: Hands, card: Card) -> Bool {
   opaque
-  @holding == 0 or any seat in 0..4 {
-    has(dealt[seat], card)
-      and @holding == dealt[seat] & game.suit_of[card]
-      and @rivals == rivals(game, team, dealt, seat)
-  }
+  @holding == 0
+    or (has(dealt[@holder], card)
+      and @holding == dealt[@holder] & game.suit_of[card]
+      and @rivals == rivals(game, team, dealt, @holder))
 }
 
 pub fn Patterns.new(game: Game, team: Team, dealt: Hands) -> Patterns {
@@ -57,7 +57,7 @@ pub fn Patterns.new(game: Game, team: Team, dealt: Hands) -> Patterns {
   for card in 0..max_cards {
     seat = dealt.find_where(hand => has(hand, card)) else continue
     holding = dealt[seat] & game.suit_of[card]
-    company[card] = Company { holding, rivals: rivals(game, team, dealt, seat) }
+    company[card] = Company { holder: seat, holding, rivals: rivals(game, team, dealt, seat) }
   }
 
   Patterns { game, team, dealt, company, stretches: stretches_of(game, live(dealt), company) }
@@ -124,18 +124,23 @@ pub inline fn Patterns.change(self, from: Cards, to: Cards, leader: Seat) -> (In
   proved require is_valid(@game, position_of(@dealt, from, leader)),
     is_valid(@game, position_of(@dealt, to, leader))
 
-  spec change =
-    score_of(@game, @team, @dealt, to, leader) - score_of(@game, @team, @dealt, from, leader)
+  spec change = @gap(from, to, leader)
   claim if result is some(found) { found.0 <= change <= found.1 }
 
   var least = 0, most = 0, one = from, other = to
   while one != other {
+    // Both are still real positions, and the steps so far have moved the gap by a known amount.
+    invariant is_valid(@game, position_of(@dealt, one, leader))
+    invariant is_valid(@game, position_of(@dealt, other, leader))
+    invariant least <= change - @gap(one, other, leader) <= most
+
     high = highest(one ^ other)
     is_in_one = has(one, high)
     its = @company[high]
     lower = (if is_in_one { other } else { one }) & below(high) & (its.holding | its.rivals)
     if lower == 0 or not has(its.holding, highest(lower)) { return none }
     low = highest(lower)
+    proof raise(@game, @team, @dealt, leader, if is_in_one { other } else { one }, its, high)
     moved = only(low) | only(high)
     rise = @game.scoring.cards[high] - @game.scoring.cards[low]
     extra = if is_in_one { -rise } else { rise }
@@ -145,6 +150,10 @@ pub inline fn Patterns.change(self, from: Cards, to: Cards, leader: Seat) -> (In
   }
 
   (least, most)
+}
+
+pub spec fn Patterns.gap(self, from: Cards, to: Cards, leader: Seat) -> Int {
+  score_of(@game, @team, @dealt, to, leader) - score_of(@game, @team, @dealt, from, leader)
 }
 
 pub spec fn score_of(game: Game, team: Team, dealt: Hands, left: Cards, leader: Seat) -> Int {

@@ -38,6 +38,14 @@ pub spec fn PointSearcher.can_search(self, position: Position) -> Bool {
   patterns.can_follow(@game, @dealt, position)
 }
 
+spec fn PointSearcher.is_ready_for(self, team: Team, position: Position, stake: Stake) -> Bool {
+  @can_search(position) and (team is none or team == @team) and stake.is_of(@game.scoring, position)
+}
+
+spec fn PointSearcher.is_like(self, other: PointSearcher) -> Bool {
+  @game == other.game and @dealt == other.dealt and @team == other.team
+}
+
 spec fn is_bound(bound: Int, target: Int, exact: Int) -> Bool {
   if bound >= target { exact >= bound } else { exact <= bound }
 }
@@ -61,8 +69,9 @@ pub fn PointSearcher.solve(edit self, position: Position, guess: Int) -> Int {
   claim @game == old @game and @dealt == old @dealt
   claim result == best_play.score(@game, position, :first)
 
+  proof loose_play.helps_only_the_team(@game, none, position)
   stake = Stake.of(@game.scoring, position)
-  var known = sure_points.limits(@game, position, stake)
+  var known = sure_points.limits(@game, none, position, stake)
   var target = guess
   var stride = 0
   while known.at_least < known.at_most {
@@ -104,8 +113,8 @@ fn PointSearcher.choose(
   stake: Stake,
   target: Int,
 ) -> Int {
-  proved require @can_search(position), position.tricks_left() > 0
-  claim @game == old @game and @dealt == old @dealt
+  proved require @is_ready_for(team, position, stake), position.tricks_left() > 0
+  claim @is_like(old self)
   claim is_bound(result, target, score(@game, team, position))
 
   wants = @game.sides[position.trick.turn] == :first
@@ -117,7 +126,7 @@ fn PointSearcher.choose(
   worst = if wants { Int.min_value() } else { Int.max_value() }
   var best = worst
   proof best_play.has_a_card(@game, position)
-  proof best_play.is_best_choice(@game, position, :first)
+  proof loose_play.is_best_choice(@game, team, position)
   while untried != 0 {
     // Every card that was tried or skipped is no better than `best`, which falls short.
     invariant have_failed(@game, team, position, untried, best)
@@ -181,15 +190,16 @@ inline fn edge_over(game: Game, team: Team, position: Position, card: Card, othe
   proved require is_valid(game, position),
     has(position.legal(game), card),
     has(position.legal(game), other)
-  proved require loose_play.are_neighbors(game, team, position, card, other)
+  proved require loose_play.suits(game, team),
+    loose_play.are_neighbors(game, team, position, card, other)
 
   spec extra_for_first =
     score_by(game, team, position, other) - score_by(game, team, position, card)
   claim result
     >= if game.sides[position.trick.turn] == :first { extra_for_first } else { -extra_for_first }
 
-  proof symmetry.neighbors_differ_by_their_points(game, position, card, other, :first)
-  proof symmetry.neighbors_differ_by_their_points(game, position, other, card, :first)
+  proof symmetry.neighbors_differ_by_their_points(game, team, position, card, other)
+  proof symmetry.neighbors_differ_by_their_points(game, team, position, other, card)
   extra = game.scoring.cards[other] - game.scoring.cards[card]
   trick = game.play(position.trick, card)
   if not trick.is_complete() { return extra.abs() }
@@ -205,25 +215,82 @@ inline fn PointSearcher.play(
   card: Card,
   target: Int,
 ) -> Int {
-  proved require @can_search(position), has(position.legal(@game), card), position.tricks_left() > 0
-  claim @game == old @game and @dealt == old @dealt
+  proved require @is_ready_for(team, position, stake),
+    has(position.legal(@game), card),
+    position.tricks_left() > 0
+  claim @is_like(old self)
   claim is_bound(result, target, score_by(@game, team, position, card))
 
   proof best_play.legal_play(@game, position, card)
   proof patterns.play_can_follow(@game, @dealt, position, card)
   var next = copy position
-  winner = next.play(@game, card) else return @choose(team, next, stake, target)
-  wants = @game.sides[winner] == :first
+  taker = next.play(@game, card)
+  side = @game.sides[next.trick.turn]
+  proof if taker is none or team != side {
+    loose_play.goes_on_as_usual(@game, team, position, card)
+  }
+
+  if taker is none { return @choose(team, next, stake, target) }
   taken = Stake.of_trick(@game.scoring, position, card)
-  (gained, rest) = (if wants { taken.total() } else { 0 }, stake.without(taken))
-  var best = gained + @between_tricks(team, next, rest, target - gained)
-  if team != @game.sides[winner] { return best }
+  proof sure_points.stake_after(@game, position, stake, card, taken)
+  (gained, rest) = (if side == :first { taken.total() } else { 0 }, stake.without(taken))
+  if team != side {
+    return gained + @between_tricks(team, next, rest, target - gained)
+  }
+
+  gained + @choose_leader(team, position, card, next, rest, target - gained)
+}
+
+// Once a card has given the team a trick, this tries each player who may lead, from its taker on.
+inline fn PointSearcher.choose_leader(
+  edit self,
+  team: Team,
+  position: Position,
+  card: Card,
+  next: Position,
+  stake: Stake,
+  target: Int,
+) -> Int {
+  proved require is_valid(@game, position),
+    has(position.legal(@game), card),
+    rulebook.taker(@game, position, card) is not none
+  proved require next == rulebook.after(@game, position, card), @is_ready_for(team, next, stake)
+  claim @is_like(old self)
+  claim is_bound(
+    result,
+    target,
+    score_by(@game, team, position, card) - rulebook.gain(@game, position, :first, card),
+  )
 
   trick = @game.play(position.trick, card)
+  wants = @game.sides[trick.winner] == :first
+  var best = @between_tricks(team, next, stake, target)
+  proof loose_play.is_best_lead(@game, team, position, card)
+  proof loose_play.who_goes_on(@game, team, position, card, trick.winner)
+  if (best >= target) == wants { return best }
   for seat in 0..seat_count {
-    if (best >= target) == wants { return best }
-    if seat == winner or not may_lead(@game, team, position.hands, trick, seat) { continue }
-    bound = gained + @between_tricks(team, led_by(next, seat), rest, target - gained)
+    // No leader so far is better for the team than `best`, which falls short.
+    invariant @is_like(old self) and (best >= target) != wants
+    invariant every each in 0..4 {
+      if (each < seat or each == trick.winner)
+          and loose_play.may_go_on(@game, team, position, card, each) {
+        loose_play.is_no_worse(
+          @game.sides[trick.winner],
+          best,
+          score(@game, team, led_by(next, each)),
+        )
+      }
+    }
+
+    prove loose_play.may_go_on(@game, team, position, card, seat)
+        == may_lead(@game, team, position.hands, trick, seat) by {
+      unfold loose_play.may_go_on(@game, team, position, card, seat)
+    }
+
+    if seat == trick.winner or not may_lead(@game, team, position.hands, trick, seat) { continue }
+    proof loose_play.any_player_may_lead(@game, next, seat)
+    bound = @between_tricks(team, led_by(next, seat), stake, target)
+    if (bound >= target) == wants { return bound }
     best = if wants { max(best, bound) } else { min(best, bound) }
   }
 
@@ -237,11 +304,11 @@ fn PointSearcher.between_tricks(
   stake: Stake,
   target: Int,
 ) -> Int {
-  proved require @can_search(position), position.trick.table == 0
-  claim @game == old @game and @dealt == old @dealt
+  proved require @is_ready_for(team, position, stake), position.trick.table == 0
+  claim @is_like(old self)
   claim is_bound(result, target, score(@game, team, position))
 
-  limits = sure_points.limits(@game, position, stake)
+  limits = sure_points.limits(@game, team, position, stake)
   if limits.settle(target) is some(bound) { return bound }
   proof patterns.is_its_cards(@game, @dealt, position)
   spot = @table(team).spot(live(position.hands), position.trick.turn)
@@ -249,6 +316,8 @@ fn PointSearcher.between_tricks(
   if known.settle(target) is some(bound) { return bound }
   if team is none and @team is some(side) {
     loose = @between_tricks(side, position, stake, target)
+    proof loose_play.helps_only_the_team(@game, none, position)
+    proof loose_play.helps_only_the_team(@game, side, position)
     if (loose >= target) != (side == :first) { return loose }
   }
 

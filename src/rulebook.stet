@@ -129,8 +129,12 @@ pub spec fn taker(game: Game, position: Position, card: Card) -> Seat? {
 
 // What the trick is worth, if this card is its fourth.
 pub spec fn trick_worth(game: Game, position: Position, card: Card) -> Int {
-  for_last = if position.tricks_left() == 1 { game.scoring.last_trick } else { 0 }
-  game.scoring.sum(position.trick.table | only(card)) + game.scoring.trick + for_last
+  worth_in(game.scoring, position, card)
+}
+
+pub spec fn worth_in(scoring: Scoring, position: Position, card: Card) -> Int {
+  for_last = if position.tricks_left() == 1 { scoring.last_trick } else { 0 }
+  scoring.sum(position.trick.table | only(card)) + scoring.trick + for_last
 }
 
 // What a side adds to its score when this card is played.

@@ -2,7 +2,7 @@ import ./deal
 
 fn limits_of(hands: Str) -> Limits {
   given = deal.parse("{hands}\ntrump: spades\npoints 10: AS 2H\npoints -3: KS 3H\ntrick-points: 1")
-  limits(given.game, given.start, Stake.of(given.game.scoring, given.start))
+  limits(given.game, none, given.start, Stake.of(given.game.scoring, given.start))
 }
 
 test "a trump above all the other side's goes to its own side" {

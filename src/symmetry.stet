@@ -1,10 +1,13 @@
 // Why one search can stand for a whole group of equivalent cards. None of this runs.
 part proofs/symmetry
 
-import ./best_play { score, score_by, unplayed }
+import ./best_play { unplayed }
 import ./cards { Card, Cards, has, lowest, only }
 import ./game { Game, Position, Seat, Side, Trick, live }
-import ./groups { are_equivalent, are_neighbors }
+import ./groups { are_equivalent }
+import ./loose_play {
+  Team, are_neighbors, are_rivals, going_on, may_go_on, may_lead, rivals, score, score_by,
+}
 import ./rulebook { after, is_valid, taker, trick_worth }
 import ./scoring { Scoring }
 
@@ -19,67 +22,77 @@ pub proof fn equivalent_cards_take_the_same(
 ) {
   require is_valid(game, position), has(position.legal(game), a), has(position.legal(game), b)
   require are_equivalent(game, position, a, b)
-  claim score_by(game, position, side, a) == score_by(game, position, side, b)
+  claim best_play.score_by(game, position, side, a) == best_play.score_by(game, position, side, b)
 
-  neighbors_differ_by_their_points(game, position, a, b, side)
-  neighbors_differ_by_their_points(game, position, b, a, side)
+  groups.others_are_in_the_way(game, position)
+  neighbors_differ_by_their_points(game, none, position, a, b)
+  neighbors_differ_by_their_points(game, none, position, b, a)
+  loose_play.card_helps_only_the_team(game, none, position, a)
+  loose_play.card_helps_only_the_team(game, none, position, b)
+  best_play.sides_share_after(game, position, a)
+  best_play.sides_share_after(game, position, b)
 }
 
-// The most that a side can gain if `b` is played in place of its neighbor `a`. If that completes
-// the trick, it's known who gets the card that's played.
-pub spec fn edge(game: Game, position: Position, a: Card, b: Card, side: Side) -> Int {
+// The most that the first side can gain if `b` is played in place of its neighbor `a`. If that
+// completes the trick, it's known who gets the card that's played.
+pub spec fn edge(game: Game, position: Position, a: Card, b: Card) -> Int {
   extra = game.scoring.cards[b] - game.scoring.cards[a]
   seat = taker(game, position, a) else return max(extra, -extra)
-  max(if game.sides[seat] == side { extra } else { -extra }, 0)
+  max(if game.sides[seat] == :first { extra } else { -extra }, 0)
 }
 
-// The same swap works for cards of different worth, but then it moves some points.
+// The same swap works for cards of different worth, but then it moves some points. In a loose game,
+// it also works across a teammate's cards.
 pub proof fn neighbors_differ_by_their_points(
   game: Game,
+  team: Team,
   position: Position,
   a: Card,
   b: Card,
-  side: Side,
 ) {
   require is_valid(game, position), has(position.legal(game), a), has(position.legal(game), b)
-  require are_neighbors(game, position, a, b)
-  claim taker(game, position, a) == taker(game, position, b)
-  claim score_by(game, position, side, b)
-    <= score_by(game, position, side, a) + edge(game, position, a, b, side)
+  require loose_play.suits(game, team), are_neighbors(game, team, position, a, b)
+  claim (taker(game, position, a) is none) == (taker(game, position, b) is none)
+  claim game.sides[after(game, position, a).trick.turn]
+    == game.sides[after(game, position, b).trick.turn]
+  claim score_by(game, team, position, b)
+    <= score_by(game, team, position, a) + edge(game, position, a, b)
 
   best_play.legal_play(game, position, a)
   best_play.legal_play(game, position, b)
   best_play.cards_after(game, position, a)
-  is_its_own_twin(game, position, a, b)
-  twins_after(game, position, position, a, b, a)
-  worth_of_twin(game, position, position, a, b, a)
-  twins_take_much_the_same(game, after(game, position, a), after(game, position, b), a, b, side)
+  is_its_own_twin(game, team, position, a, b)
+  twins_take_the_trick(game, team, position, position, a, b, a)
+  worth_of_twin(game, team, position, position, a, b, a)
+  twins_go_on_much_the_same(game, team, position, position, a, b, a)
 }
 
-// Between tricks, one card can be exchanged for another of its suit, if no live card is between
-// them.
+// Between tricks, one card can be exchanged for another of its suit, if none of its holder's rivals
+// is between them.
 pub proof fn exchange_moves_few_points(
   game: Game,
+  team: Team,
   one: Position,
   other: Position,
   a: Card,
   b: Card,
-  side: Side,
+  holder: Seat,
 ) {
   require is_valid(game, one), is_valid(game, other), one.trick.table == 0, one.trick == other.trick
-  require game.suit_of[a] == game.suit_of[b], has(live(one.hands), a), not has(live(one.hands), b)
+  require game.suit_of[a] == game.suit_of[b], has(one.hands[holder], a), not has(live(one.hands), b)
+  require loose_play.suits(game, team)
   require every card in 0..64 {
-    if a < card < b or b < card < a { not has(live(one.hands), card) }
+    if a < card < b or b < card < a { not has(rivals(game, team, one.hands, holder), card) }
   }
 
   require one.tricks_left() == other.tricks_left(),
     every seat in 0..4 { is_swapped(a, b, one.hands[seat], other.hands[seat]) }
 
   spec extra = game.scoring.cards[b] - game.scoring.cards[a]
-  claim min(extra, 0) <= score(game, other, side) - score(game, one, side) <= max(extra, 0)
+  claim min(extra, 0) <= score(game, team, other) - score(game, team, one) <= max(extra, 0)
 
-  exchange_makes_twins(game, one, other, a, b)
-  twins_are_mutual(game, one, other, a, b)
-  twins_take_much_the_same(game, one, other, a, b, side)
-  twins_take_much_the_same(game, other, one, a, b, side)
+  exchange_makes_twins(game, team, one, other, a, b, holder)
+  twins_are_mutual(game, team, one, other, a, b)
+  twins_take_much_the_same(game, team, one, other, a, b)
+  twins_take_much_the_same(game, team, other, one, a, b)
 }

@@ -56,6 +56,16 @@ pub proof fn stake_after(game: Game, position: Position, card: Card) {
   scoring.sum_in_parts(game.scoring, live(position.hands), position.trick.table | only(card))
 }
 
+pub proof fn sides_share_after(game: Game, position: Position, card: Card) {
+  require is_valid(game, position), has(position.legal(game), card)
+  claim score_by(game, position, :first, card) + score_by(game, position, :second, card)
+    == at_stake(game, position)
+
+  legal_play(game, position, card)
+  stake_after(game, position, card)
+  sides_share_the_score(game, after(game, position, card))
+}
+
 pub proof fn cards_after(game: Game, position: Position, card: Card) {
   require is_valid(game, position), has(position.legal(game), card)
 

@@ -229,3 +229,30 @@ pub proof fn goes_on_as_usual(game: Game, team: Team, position: Position, card: 
     who_goes_on(game, team, position, card, seat)
   }
 }
+
+// The position that best play goes on from after a card.
+pub spec fn chosen(game: Game, team: Team, position: Position, card: Card) -> Position {
+  opaque
+  going_on(game, position, card, chosen_up_to(game, team, position, card, 3))
+}
+
+spec fn chosen_up_to(game: Game, team: Team, position: Position, card: Card, seat: Seat) -> Seat {
+  later = score(game, team, going_on(game, position, card, seat))
+  is_best = score_by(game, team, position, card) == gain(game, position, :first, card) + later
+  if is_best or seat == 0 { seat } else { chosen_up_to(game, team, position, card, seat - 1) }
+}
+
+pub proof fn goes_on_as_chosen(game: Game, team: Team, position: Position, card: Card) {
+  require is_valid(game, position), has(position.legal(game), card)
+
+  spec next = chosen(game, team, position, card)
+  claim score_by(game, team, position, card)
+    == gain(game, position, :first, card) + score(game, team, next)
+  claim is_valid(game, next) and unplayed(next) < unplayed(position)
+  claim next.hands == after(game, position, card).hands
+
+  unfold chosen(game, team, position, card)
+  unfold chosen_up_to(game, team, position, card, 3) 4
+  is_best_lead(game, team, position, card)
+  goes_on_validly(game, position, card, chosen_up_to(game, team, position, card, 3))
+}

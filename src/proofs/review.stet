@@ -9,9 +9,7 @@ proof fn sides_share_a_card(game: Game, now: Standing, card: Card) {
   claim now.worth(game, :first, card) + now.worth(game, :second, card)
     == now.taken.available + rulebook.at_stake(game, now.position)
 
-  best_play.legal_play(game, now.position, card)
-  best_play.stake_after(game, now.position, card)
-  best_play.sides_share_the_score(game, rulebook.after(game, now.position, card))
+  best_play.sides_share_after(game, now.position, card)
 }
 
 proof fn one_card_stands_for_all(game: Game, now: Standing, choice: Choice, card: Card) {

@@ -39,3 +39,8 @@ pub proof fn sum_is_between(scoring: Scoring, low: Scoring, high: Scoring, some_
   claim low.sum(some_cards) <= min(scoring.sum(some_cards), 0)
   claim high.sum(some_cards) >= max(scoring.sum(some_cards), 0)
 }
+
+pub proof fn sum_by_sign(scoring: Scoring, low: Scoring, high: Scoring, some_cards: Cards) {
+  require scoring.is_between(low, high)
+  claim low.sum(some_cards) + high.sum(some_cards) == scoring.sum(some_cards)
+}

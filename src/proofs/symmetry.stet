@@ -8,66 +8,86 @@ pub spec fn is_swapped(a: Card, b: Card, one: Cards, other: Cards) -> Bool {
   every card in 0..64 { has(one, card) == has(other, swapped(a, b, card)) }
 }
 
-// The swap changes no comparison between two players' cards.
-spec fn keeps_order(position: Position, a: Card, b: Card) -> Bool {
+// The swap changes no comparison between two rivals' cards.
+spec fn keeps_order(game: Game, team: Team, position: Position, a: Card, b: Card) -> Bool {
   any owner in 0..4 {
     every seat in 0..4 {
-      seat == owner or every card in 0..64 {
+      not are_rivals(game, team, owner, seat) or every card in 0..64 {
         if has(position.hands[seat], card) { card < min(a, b) or card > max(a, b) }
       }
     }
   }
 }
 
-// The positions are the same, but for the names of two cards of one suit.
-spec fn are_twins(game: Game, one: Position, other: Position, a: Card, b: Card) -> Bool {
+// The positions are the same, but for the names of two cards of one suit. In a loose game, that may
+// change which of the team's cards is the best on the table.
+spec fn are_twins(
+  game: Game,
+  team: Team,
+  one: Position,
+  other: Position,
+  a: Card,
+  b: Card,
+) -> Bool {
   opaque
   is_valid(game, one)
     and is_valid(game, other)
     and rulebook.has_a_suit(game, a)
     and has(game.suit_of[a], b)
-    and keeps_order(one, a, b)
+    and keeps_order(game, team, one, a, b)
     and (every seat in 0..4 { is_swapped(a, b, one.hands[seat], other.hands[seat]) })
     and is_swapped(a, b, one.trick.table, other.trick.table)
     and one.trick.table.count_ones() == other.trick.table.count_ones()
     and one.tricks_left() == other.tricks_left()
-    and (one.trick.turn, one.trick.winner, one.trick.led)
-      == (other.trick.turn, other.trick.winner, other.trick.led)
-    and (one.trick.table == 0 or swapped(a, b, one.trick.best) == other.trick.best)
+    and (one.trick.turn, one.trick.led) == (other.trick.turn, other.trick.led)
+    and loose_play.suits(game, team)
+    and (one.trick.table == 0 or game.suit_of[one.trick.best] == game.suit_of[other.trick.best])
+    and (one.trick.table == 0
+      or team is not none
+      or swapped(a, b, one.trick.best) == other.trick.best)
 }
 
-proof fn is_its_own_twin(game: Game, position: Position, a: Card, b: Card) {
+proof fn is_its_own_twin(game: Game, team: Team, position: Position, a: Card, b: Card) {
   require is_valid(game, position), has(position.legal(game), a), has(position.legal(game), b)
-  require are_neighbors(game, position, a, b)
-  claim are_twins(game, position, position, a, b)
+  require loose_play.suits(game, team), are_neighbors(game, team, position, a, b)
+  claim are_twins(game, team, position, position, a, b)
 
   best_play.legal_play(game, position, a)
   best_play.legal_play(game, position, b)
   rulebook.holder_is_unique(position.hands, position.trick.turn, a)
   rulebook.holder_is_unique(position.hands, position.trick.turn, b)
   rulebook.suit_of_card(game, live(position.hands), b)
+  loose_play.rivals_hold_them(game, team, position.hands, position.trick.turn)
   prove every seat in 0..4 {
-    seat == position.trick.turn or every card in 0..64 {
+    not are_rivals(game, team, position.trick.turn, seat) or every card in 0..64 {
       if has(position.hands[seat], card) { card < min(a, b) or card > max(a, b) }
     }
   }
 
-  prove keeps_order(position, a, b)
+  prove keeps_order(game, team, position, a, b)
 }
 
-proof fn twins_are_mutual(game: Game, one: Position, other: Position, a: Card, b: Card) {
-  require are_twins(game, one, other, a, b)
-  claim are_twins(game, other, one, a, b) and is_valid(game, one) and is_valid(game, other)
+proof fn twins_are_mutual(
+  game: Game,
+  team: Team,
+  one: Position,
+  other: Position,
+  a: Card,
+  b: Card,
+) {
+  require are_twins(game, team, one, other, a, b)
+  claim are_twins(game, team, other, one, a, b) and is_valid(game, one) and is_valid(game, other)
   claim one.trick.turn == other.trick.turn
 
   prove every seat in 0..4 { is_swapped(a, b, other.hands[seat], one.hands[seat]) }
   prove is_swapped(a, b, other.trick.table, one.trick.table)
-  prove keeps_order(other, a, b)
+  prove keeps_order(game, team, other, a, b)
 }
 
 // A card and its twin look the same to the rules.
 spec fn is_alike(
   game: Game,
+  team: Team,
   one: Trick,
   other: Trick,
   twins: Cards,
@@ -77,24 +97,25 @@ spec fn is_alike(
   has(twins, twin)
     and has(game.trumps, card) == has(game.trumps, twin)
     and has(one.led, card) == has(other.led, twin)
-    and has(one.beaters, card) == has(other.beaters, twin)
+    and (team is not none or has(one.beaters, card) == has(other.beaters, twin))
 }
 
 proof fn same_to_the_rules(
   game: Game,
+  team: Team,
   one: Position,
   other: Position,
   a: Card,
   b: Card,
   card: Card,
 ) {
-  require are_twins(game, one, other, a, b), has(one.hands[one.trick.turn], card)
+  require are_twins(game, team, one, other, a, b), has(one.hands[one.trick.turn], card)
 
   spec twin = swapped(a, b, card)
   claim game.suit_of[card] == game.suit_of[twin]
-  claim is_alike(game, one.trick, other.trick, other.hands[other.trick.turn], card, twin)
+  claim is_alike(game, team, one.trick, other.trick, other.hands[other.trick.turn], card, twin)
 
-  unfold are_twins(game, one, other, a, b)
+  unfold are_twins(game, team, one, other, a, b)
   rulebook.holder_is_unique(one.hands, one.trick.turn, card)
   prove has(other.hands[other.trick.turn], twin)
   rulebook.holder_is_unique(other.hands, other.trick.turn, twin)
@@ -114,7 +135,7 @@ proof fn same_to_the_rules(
     prove (one.hands[one.trick.turn] & one.trick.table).count_ones() == 0
     prove one.hands[one.trick.turn] & one.trick.table == 0
     prove one.trick.winner != one.trick.turn
-    prove (card > best) == (twin > other.trick.best)
+    prove if team is none { (card > best) == (twin > other.trick.best) }
   } else {
     prove other.trick.table == 0
   }
@@ -122,6 +143,7 @@ proof fn same_to_the_rules(
 
 spec fn are_alike(
   game: Game,
+  team: Team,
   one: Trick,
   other: Trick,
   hand: Cards,
@@ -130,12 +152,15 @@ spec fn are_alike(
   b: Card,
 ) -> Bool {
   every card in 0..64 {
-    if has(hand, card) { is_alike(game, one, other, twins, card, swapped(a, b, card)) }
+    if has(hand, card) {
+      is_alike(game, team, one, other, twins, card, swapped(a, b, card))
+    }
   }
 }
 
 proof fn alike_cards_are_legal(
   game: Game,
+  team: Team,
   one: Trick,
   other: Trick,
   hand: Cards,
@@ -144,9 +169,10 @@ proof fn alike_cards_are_legal(
   b: Card,
   card: Card,
 ) {
-  require are_alike(game, one, other, hand, twins, a, b),
-    are_alike(game, other, one, twins, hand, a, b)
+  require are_alike(game, team, one, other, hand, twins, a, b),
+    are_alike(game, team, other, one, twins, hand, a, b)
   require (one.table == 0) == (other.table == 0), rulebook.may_play(game, one, hand, card)
+  require loose_play.suits(game, team)
   claim rulebook.may_play(game, other, twins, swapped(a, b, card))
 
   prove (hand & one.led == 0) == (twins & other.led == 0)
@@ -156,68 +182,253 @@ proof fn alike_cards_are_legal(
       == rulebook.suits_allow(game, one.led, hand, swapped(a, b, each))
   }
 
-  prove if rulebook.can_beat_with(game, other, twins, game.trumps) {
+  prove if team is none and rulebook.can_beat_with(game, other, twins, game.trumps) {
     rulebook.can_beat_with(game, one, hand, game.trumps)
   }
 }
 
-proof fn twin_is_legal(game: Game, one: Position, other: Position, a: Card, b: Card, card: Card) {
-  require are_twins(game, one, other, a, b), has(one.legal(game), card)
+proof fn twin_is_legal(
+  game: Game,
+  team: Team,
+  one: Position,
+  other: Position,
+  a: Card,
+  b: Card,
+  card: Card,
+) {
+  require are_twins(game, team, one, other, a, b), has(one.legal(game), card)
   claim has(other.legal(game), swapped(a, b, card))
 
   spec (hand, twins) = (one.hands[one.trick.turn], other.hands[other.trick.turn])
-  twins_are_mutual(game, one, other, a, b)
+  twins_are_mutual(game, team, one, other, a, b)
   prove every each in 0..64 {
     if has(hand, each) {
-      is_alike(game, one.trick, other.trick, twins, each, swapped(a, b, each))
+      is_alike(game, team, one.trick, other.trick, twins, each, swapped(a, b, each))
     }
   } by {
-    same_to_the_rules(game, one, other, a, b, each)
+    same_to_the_rules(game, team, one, other, a, b, each)
   }
 
   prove every each in 0..64 {
     if has(twins, each) {
-      is_alike(game, other.trick, one.trick, hand, each, swapped(a, b, each))
+      is_alike(game, team, other.trick, one.trick, hand, each, swapped(a, b, each))
     }
   } by {
-    same_to_the_rules(game, other, one, a, b, each)
+    same_to_the_rules(game, team, other, one, a, b, each)
   }
 
   prove (one.trick.table == 0) == (other.trick.table == 0) by {
-    unfold are_twins(game, one, other, a, b)
+    unfold are_twins(game, team, one, other, a, b)
   }
 
-  alike_cards_are_legal(game, one.trick, other.trick, hand, twins, a, b, card)
+  alike_cards_are_legal(game, team, one.trick, other.trick, hand, twins, a, b, card)
 }
 
-proof fn twins_after(game: Game, one: Position, other: Position, a: Card, b: Card, card: Card) {
-  require are_twins(game, one, other, a, b), has(one.legal(game), card)
+// The tricks are still twins once a card and its twin are on the table.
+proof fn twins_on_the_table(
+  game: Game,
+  team: Team,
+  one: Position,
+  other: Position,
+  a: Card,
+  b: Card,
+  card: Card,
+) {
+  require are_twins(game, team, one, other, a, b), has(one.legal(game), card)
 
   spec twin = swapped(a, b, card)
-  claim taker(game, one, card) == taker(game, other, twin)
-  claim are_twins(game, after(game, one, card), after(game, other, twin), a, b)
-
-  spec (next, its_twin) = (after(game, one, card), after(game, other, twin))
   spec (trick, twin_trick) = (game.play(one.trick, card), game.play(other.trick, twin))
-  twin_is_legal(game, one, other, a, b, card)
-  unfold are_twins(game, one, other, a, b)
+  claim is_swapped(a, b, trick.table, twin_trick.table)
+  claim trick.table.count_ones() == twin_trick.table.count_ones()
+  claim (trick.turn, trick.led) == (twin_trick.turn, twin_trick.led)
+  claim game.suit_of[trick.best] == game.suit_of[twin_trick.best]
+  claim team is not none or swapped(a, b, trick.best) == twin_trick.best
+
+  twin_is_legal(game, team, one, other, a, b, card)
+  unfold are_twins(game, team, one, other, a, b)
   best_play.legal_play(game, one, card)
   best_play.legal_play(game, other, twin)
-  same_to_the_rules(game, one, other, a, b, card)
+  same_to_the_rules(game, team, one, other, a, b, card)
   rulebook.turns_after(game, one, card)
   rulebook.turns_after(game, other, twin)
+  rulebook.best_of_its_suit(game, one, card)
+  rulebook.best_of_its_suit(game, other, twin)
   prove (one.trick.table == 0) == (other.trick.table == 0)
-  prove is_swapped(a, b, trick.table, twin_trick.table)
-  prove swapped(a, b, trick.best) == twin_trick.best
-  prove every seat in 0..4 { is_swapped(a, b, next.hands[seat], its_twin.hands[seat]) }
-  prove is_swapped(a, b, next.trick.table, its_twin.trick.table)
-  prove every seat in 0..4 {
+}
+
+spec fn are_outside(a: Card, b: Card, some_cards: Cards) -> Bool {
+  every card in 0..64 {
+    if has(some_cards, card) { card < min(a, b) or card > max(a, b) }
+  }
+}
+
+proof fn still_outranks(
+  a: Card,
+  b: Card,
+  high: Cards,
+  low: Cards,
+  high_twins: Cards,
+  low_twins: Cards,
+) {
+  require is_swapped(a, b, high, high_twins), is_swapped(a, b, low, low_twins)
+  require high & low == 0, high > low, are_outside(a, b, high) or are_outside(a, b, low)
+  claim high_twins > low_twins
+
+  loose_play.highest_outranks(high, low)
+  spec top = cards.highest(high)
+  prove every card in 0..64 {
+    if has(low_twins, card) { card < swapped(a, b, top) }
+  } by {
+    prove has(low, swapped(a, b, card))
+  }
+
+  loose_play.outranks(high_twins, low_twins, swapped(a, b, top))
+}
+
+proof fn twin_may_lead(
+  game: Game,
+  team: Team,
+  one: Position,
+  other: Position,
+  a: Card,
+  b: Card,
+  seat: Seat,
+) {
+  require rulebook.are_apart(one.hands),
+    rulebook.are_apart(other.hands),
+    keeps_order(game, team, one, a, b)
+  require every each in 0..4 { is_swapped(a, b, one.hands[each], other.hands[each]) }
+
+  spec suit = game.suit_of[one.trick.best]
+
+  require is_swapped(a, b, one.trick.table, other.trick.table),
+    suit == game.suit_of[other.trick.best]
+  require has(suit, a) == has(suit, b), may_lead(game, team, one.hands, one.trick, seat)
+
+  claim may_lead(game, team, other.hands, other.trick, seat)
+
+  spec (played, twins) = (one.trick.table & suit, other.trick.table & suit)
+  spec (own, others) = (one.hands[seat] & played, rivals(game, team, one.hands, seat) & played)
+  loose_play.rivals_hold_them(game, team, one.hands, seat)
+  loose_play.rivals_hold_them(game, team, other.hands, seat)
+  still_outranks(
+    a,
+    b,
+    own,
+    others,
+    other.hands[seat] & twins,
+    rivals(game, team, other.hands, seat) & twins,
+  )
+}
+
+proof fn hands_after(game: Game, position: Position, card: Card) {
+  spec trick = game.play(position.trick, card)
+  claim every seat in 0..4 {
     every each in 0..64 {
-      if has(next.hands[seat], each) { has(one.hands[seat], each) }
+      has(after(game, position, card).hands[seat], each)
+        == (has(position.hands[seat], each)
+          and not (trick.is_complete() and has(trick.table, each)))
+    }
+  }
+}
+
+proof fn twins_after(
+  game: Game,
+  team: Team,
+  one: Position,
+  other: Position,
+  a: Card,
+  b: Card,
+  card: Card,
+  seat: Seat,
+) {
+  require are_twins(game, team, one, other, a, b), has(one.legal(game), card)
+
+  spec twin = swapped(a, b, card)
+  spec (next, its_twin) = (going_on(game, one, card, seat), going_on(game, other, twin, seat))
+  claim are_twins(game, team, next, its_twin, a, b)
+
+  twin_is_legal(game, team, one, other, a, b, card)
+  twins_on_the_table(game, team, one, other, a, b, card)
+  unfold are_twins(game, team, one, other, a, b)
+  best_play.legal_play(game, one, card)
+  best_play.legal_play(game, other, twin)
+  loose_play.goes_on_validly(game, one, card, seat)
+  loose_play.goes_on_validly(game, other, twin, seat)
+  hands_after(game, one, card)
+  hands_after(game, other, twin)
+  prove game.play(one.trick, card).is_complete() == game.play(other.trick, twin).is_complete()
+  prove every each in 0..4 { is_swapped(a, b, next.hands[each], its_twin.hands[each]) }
+  prove is_swapped(a, b, next.trick.table, its_twin.trick.table)
+  prove every holder in 0..4 {
+    every each in 0..64 {
+      if has(next.hands[holder], each) { has(one.hands[holder], each) }
     }
   }
 
-  prove keeps_order(next, a, b)
+  prove keeps_order(game, team, next, a, b)
+}
+
+proof fn twin_may_go_on(
+  game: Game,
+  team: Team,
+  one: Position,
+  other: Position,
+  a: Card,
+  b: Card,
+  card: Card,
+  seat: Seat,
+) {
+  require are_twins(game, team, one, other, a, b), has(one.legal(game), card)
+  require may_go_on(game, team, one, card, seat)
+
+  spec twin = swapped(a, b, card)
+  claim may_go_on(game, team, other, twin, seat)
+
+  spec (trick, twin_trick) = (game.play(one.trick, card), game.play(other.trick, twin))
+  unfold may_go_on(game, team, one, card, seat)
+  unfold may_go_on(game, team, other, twin, seat)
+  unfold are_twins(game, team, one, other, a, b)
+  twins_on_the_table(game, team, one, other, a, b, card)
+  if trick.is_complete() {
+    best_play.legal_play(game, one, card)
+    rulebook.best_of_its_suit(game, one, card)
+    rulebook.holder_is_unique(one.hands, trick.winner, trick.best)
+    rulebook.suit_of_card(game, live(one.hands), trick.best)
+    twin_may_lead(
+      game,
+      team,
+      Position { ..one, trick },
+      Position { ..other, trick: twin_trick },
+      a,
+      b,
+      seat,
+    )
+  }
+}
+
+proof fn twins_take_the_trick(
+  game: Game,
+  team: Team,
+  one: Position,
+  other: Position,
+  a: Card,
+  b: Card,
+  card: Card,
+) {
+  require are_twins(game, team, one, other, a, b), has(one.legal(game), card)
+
+  spec twin = swapped(a, b, card)
+  spec turn = after(game, one, card).trick.turn
+  claim (taker(game, one, card) is none) == (taker(game, other, twin) is none)
+  claim game.sides[turn] == game.sides[after(game, other, twin).trick.turn]
+
+  twins_are_mutual(game, team, one, other, a, b)
+  twin_is_legal(game, team, one, other, a, b, card)
+  twins_on_the_table(game, team, one, other, a, b, card)
+  loose_play.who_goes_on(game, team, one, card, turn)
+  twin_may_go_on(game, team, one, other, a, b, card, turn)
+  loose_play.who_goes_on(game, team, other, twin, turn)
 }
 
 // What some cards gain in points when two names are swapped.
@@ -246,8 +457,16 @@ proof fn swapped_below(scoring: Scoring, a: Card, b: Card, one: Cards, other: Ca
   if end > 0 { swapped_below(scoring, a, b, one, other, end - 1) }
 }
 
-proof fn worth_of_twin(game: Game, one: Position, other: Position, a: Card, b: Card, card: Card) {
-  require are_twins(game, one, other, a, b)
+proof fn worth_of_twin(
+  game: Game,
+  team: Team,
+  one: Position,
+  other: Position,
+  a: Card,
+  b: Card,
+  card: Card,
+) {
+  require are_twins(game, team, one, other, a, b)
 
   spec table = one.trick.table | only(card)
   claim trick_worth(game, other, swapped(a, b, card))
@@ -259,99 +478,150 @@ proof fn worth_of_twin(game: Game, one: Position, other: Position, a: Card, b: C
 
 proof fn gain_of_twin(
   game: Game,
+  team: Team,
   one: Position,
   other: Position,
   a: Card,
   b: Card,
   card: Card,
-  side: Side,
 ) {
-  require are_twins(game, one, other, a, b), has(one.legal(game), card)
+  require are_twins(game, team, one, other, a, b), has(one.legal(game), card)
 
   spec left = live(after(game, one, card).hands)
-  claim rulebook.gain(game, other, side, swapped(a, b, card)) + best_swing(game.scoring, a, b, left)
-    <= rulebook.gain(game, one, side, card) + best_swing(game.scoring, a, b, live(one.hands))
+  claim rulebook.gain(game, other, :first, swapped(a, b, card))
+      + best_swing(game.scoring, a, b, left)
+    <= rulebook.gain(game, one, :first, card) + best_swing(game.scoring, a, b, live(one.hands))
 
-  twins_after(game, one, other, a, b, card)
-  worth_of_twin(game, one, other, a, b, card)
+  twins_are_mutual(game, team, one, other, a, b)
+  twins_take_the_trick(game, team, one, other, a, b, card)
+  worth_of_twin(game, team, one, other, a, b, card)
   best_play.cards_after(game, one, card)
 }
 
-proof fn exchange_makes_twins(game: Game, one: Position, other: Position, a: Card, b: Card) {
+proof fn exchange_makes_twins(
+  game: Game,
+  team: Team,
+  one: Position,
+  other: Position,
+  a: Card,
+  b: Card,
+  holder: Seat,
+) {
   require is_valid(game, one), is_valid(game, other), one.trick.table == 0, one.trick == other.trick
-  require game.suit_of[a] == game.suit_of[b], has(live(one.hands), a), not has(live(one.hands), b)
+  require game.suit_of[a] == game.suit_of[b], has(one.hands[holder], a), not has(live(one.hands), b)
+  require loose_play.suits(game, team)
   require every card in 0..64 {
-    if a < card < b or b < card < a { not has(live(one.hands), card) }
+    if a < card < b or b < card < a { not has(rivals(game, team, one.hands, holder), card) }
   }
 
   require one.tricks_left() == other.tricks_left(),
     every seat in 0..4 { is_swapped(a, b, one.hands[seat], other.hands[seat]) }
-  claim are_twins(game, one, other, a, b)
+  claim are_twins(game, team, one, other, a, b)
   claim has(live(other.hands), b) and not has(live(other.hands), a)
 
-  spec owner: Seat = if has(one.hands[0], a) {
-    0
-  } else if has(one.hands[1], a) {
-    1
-  } else if has(one.hands[2], a) {
-    2
-  } else {
-    3
-  }
-
+  loose_play.rivals_hold_them(game, team, one.hands, holder)
+  rulebook.holder_is_unique(one.hands, holder, a)
   prove every seat in 0..4 {
     has(other.hands[seat], b) == has(one.hands[seat], a)
       and has(other.hands[seat], a) == has(one.hands[seat], b)
   }
 
-  rulebook.holder_is_unique(other.hands, owner, b)
+  rulebook.holder_is_unique(other.hands, holder, b)
   prove rulebook.has_a_suit(game, a)
   prove every seat in 0..4 {
-    seat == owner or every card in 0..64 {
+    not are_rivals(game, team, holder, seat) or every card in 0..64 {
       if has(one.hands[seat], card) { card < min(a, b) or card > max(a, b) }
     }
   }
 
-  prove keeps_order(one, a, b)
+  prove keeps_order(game, team, one, a, b)
 }
 
-proof fn twins_take_much_the_same(
+proof fn twins_go_on_much_the_same(
   game: Game,
+  team: Team,
   one: Position,
   other: Position,
   a: Card,
   b: Card,
-  side: Side,
+  card: Card,
 ) {
-  require are_twins(game, one, other, a, b)
-  decreases Int(unplayed(one)) + Int(unplayed(other))
+  require are_twins(game, team, one, other, a, b), has(one.legal(game), card)
+  decreases (unplayed(one), 0)
+
+  spec twin = swapped(a, b, card)
+  spec most = best_swing(game.scoring, a, b, live(after(game, one, card).hands))
+  claim score_by(game, team, other, twin) - rulebook.gain(game, other, :first, twin)
+    <= score_by(game, team, one, card) - rulebook.gain(game, one, :first, card) + most
+
+  twins_are_mutual(game, team, one, other, a, b)
+  twin_is_legal(game, team, one, other, a, b, card)
+  twins_take_the_trick(game, team, one, other, a, b, card)
+  prove every seat in 0..4 {
+    may_go_on(game, team, one, card, seat) == may_go_on(game, team, other, twin, seat)
+  } by {
+    if may_go_on(game, team, one, card, seat) {
+      twin_may_go_on(game, team, one, other, a, b, card, seat)
+    }
+
+    if may_go_on(game, team, other, twin, seat) {
+      twin_may_go_on(game, team, other, one, a, b, twin, seat)
+    }
+  }
+
+  prove every seat in 0..4 {
+    score(game, team, going_on(game, other, twin, seat))
+      <= score(game, team, going_on(game, one, card, seat)) + most
+  } by {
+    twins_after(game, team, one, other, a, b, card, seat)
+    loose_play.goes_on_validly(game, one, card, seat)
+    twins_take_much_the_same(
+      game,
+      team,
+      going_on(game, one, card, seat),
+      going_on(game, other, twin, seat),
+      a,
+      b,
+    )
+  }
+
+  loose_play.is_best_lead(game, team, one, card)
+  loose_play.is_best_lead(game, team, other, twin)
+}
+
+proof fn twins_take_much_the_same(
+  game: Game,
+  team: Team,
+  one: Position,
+  other: Position,
+  a: Card,
+  b: Card,
+) {
+  require are_twins(game, team, one, other, a, b)
+  decreases (unplayed(one), 1)
 
   spec most = best_swing(game.scoring, a, b, live(one.hands))
-  claim score(game, other, side) <= score(game, one, side) + most
+  claim score(game, team, other) <= score(game, team, one) + most
 
-  twins_are_mutual(game, one, other, a, b)
+  twins_are_mutual(game, team, one, other, a, b)
   prove every card in 0..64 {
     if has(one.legal(game), card) {
       has(other.legal(game), swapped(a, b, card))
-        and score_by(game, other, side, swapped(a, b, card))
-          <= score_by(game, one, side, card) + most
+        and score_by(game, team, other, swapped(a, b, card))
+          <= score_by(game, team, one, card) + most
     }
   } by {
-    spec twin = swapped(a, b, card)
-    twin_is_legal(game, one, other, a, b, card)
-    twins_after(game, one, other, a, b, card)
-    gain_of_twin(game, one, other, a, b, card, side)
-    best_play.legal_play(game, one, card)
-    best_play.legal_play(game, other, twin)
-    twins_take_much_the_same(game, after(game, one, card), after(game, other, twin), a, b, side)
+    twin_is_legal(game, team, one, other, a, b, card)
+    gain_of_twin(game, team, one, other, a, b, card)
+    twins_go_on_much_the_same(game, team, one, other, a, b, card)
   }
 
   prove every card in 0..64 {
     if has(other.legal(game), card) { has(one.legal(game), swapped(a, b, card)) }
   } by {
-    twin_is_legal(game, other, one, a, b, card)
+    twin_is_legal(game, team, other, one, a, b, card)
   }
 
-  best_play.is_best_choice(game, one, side)
-  best_play.is_best_choice(game, other, side)
+  loose_play.is_best_choice(game, team, one)
+  loose_play.is_best_choice(game, team, other)
 }
