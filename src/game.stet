@@ -174,6 +174,22 @@ pub inline fn Game.allowed_by_suit(self, led: Cards, hand: Cards) -> Cards {
   }
 }
 
+// Whether it's known which side takes a trick, as no opponent who's still to play can beat its best
+// card.
+pub inline fn Game.is_decided(self, hands: Hands, trick: Trick) -> Bool {
+  claim result == every seat in 0..4 { @threats(hands, trick, seat) == 0 }
+
+  var threats: Cards = 0
+  for seat in 0..seat_count { threats |= @threats(hands, trick, seat) }
+  threats == 0
+}
+
+// Returns the cards with which a player could still take a trick from the other side.
+pub inline fn Game.threats(self, hands: Hands, trick: Trick, seat: Seat) -> Cards {
+  if (@sides[seat] == @sides[trick.winner]) | (hands[seat] & trick.table != 0) { return 0 }
+  @allowed_by_suit(trick.led, hands[seat]) & trick.beaters
+}
+
 // Visits each suit that's among some cards, with all of its bits and the highest of those cards.
 pub inline fn Game.each_suit(self, held: Cards, visit: fn(Cards, Card)) {
   var left = held

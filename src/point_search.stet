@@ -199,10 +199,9 @@ inline fn edge_over(game: Game, team: Team, position: Position, card: Card, othe
     >= if game.sides[position.trick.turn] == :first { extra_for_first } else { -extra_for_first }
 
   proof symmetry.neighbors_differ_by_their_points(game, team, position, card, other)
-  proof symmetry.neighbors_differ_by_their_points(game, team, position, other, card)
   extra = game.scoring.cards[other] - game.scoring.cards[card]
   trick = game.play(position.trick, card)
-  if not trick.is_complete() { return extra.abs() }
+  if extra == 0 or not game.is_decided(position.hands, trick) { return extra.abs() }
   is_taken = game.sides[trick.winner] == game.sides[position.trick.turn]
   max(if is_taken { extra } else { -extra }, 0)
 }

@@ -27,3 +27,14 @@ test "three partners get no credit for a lead that only the loose game gives the
   expect searcher.choose(Side.second, position, Stake.of(given.game.scoring, position), 10) == 0
   expect searcher.solve(position, 0) == 10
 }
+
+test "a dearer card is no help to a player who's sure to lose the trick" {
+  spade = each("AS", "2S")
+  hands = "hand N: JS 2H\nhand E: KD QD\nhand S: 3S 3H\nhand W: {spade} 4H"
+  given = deal.parse("{hands}\npoints 10: KD\nplay: JS")
+  var position = copy given.start
+  _ = position.play(given.game, given.plays[0])
+  queen = lowest(position.hands[1])
+  expect edge_over(given.game, none, position, queen, queen + 1)
+    == if spade == "AS" { 10 } else { 0 }
+}

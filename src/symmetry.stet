@@ -3,7 +3,7 @@ part proofs/symmetry
 
 import ./best_play { unplayed }
 import ./cards { Card, Cards, has, lowest, only }
-import ./game { Game, Position, Seat, Side, Trick, live }
+import ./game { Game, Hands, Position, Seat, Side, Trick, live }
 import ./groups { are_equivalent }
 import ./loose_play {
   Team, are_neighbors, are_rivals, going_on, may_go_on, may_lead, rivals, score, score_by,
@@ -26,19 +26,19 @@ pub proof fn equivalent_cards_take_the_same(
 
   groups.others_are_in_the_way(game, position)
   neighbors_differ_by_their_points(game, none, position, a, b)
-  neighbors_differ_by_their_points(game, none, position, b, a)
   loose_play.card_helps_only_the_team(game, none, position, a)
   loose_play.card_helps_only_the_team(game, none, position, b)
   best_play.sides_share_after(game, position, a)
   best_play.sides_share_after(game, position, b)
 }
 
-// The most that the first side can gain if `b` is played in place of its neighbor `a`. If that
-// completes the trick, it's known who gets the card that's played.
-pub spec fn edge(game: Game, position: Position, a: Card, b: Card) -> Int {
+// The most that a side can gain if `b` is played in place of its neighbor `a`. If that decides the
+// trick, it's known who gets the card that's played.
+pub spec fn edge(game: Game, position: Position, a: Card, b: Card, side: Side) -> Int {
   extra = game.scoring.cards[b] - game.scoring.cards[a]
-  seat = taker(game, position, a) else return max(extra, -extra)
-  max(if game.sides[seat] == :first { extra } else { -extra }, 0)
+  trick = game.play(position.trick, a)
+  if not game.is_decided(position.hands, trick) { return max(extra, -extra) }
+  max(if game.sides[trick.winner] == side { extra } else { -extra }, 0)
 }
 
 // The same swap works for cards of different worth, but then it moves some points. In a loose game,
@@ -52,19 +52,21 @@ pub proof fn neighbors_differ_by_their_points(
 ) {
   require is_valid(game, position), has(position.legal(game), a), has(position.legal(game), b)
   require loose_play.suits(game, team), are_neighbors(game, team, position, a, b)
-  claim (taker(game, position, a) is none) == (taker(game, position, b) is none)
-  claim game.sides[after(game, position, a).trick.turn]
-    == game.sides[after(game, position, b).trick.turn]
-  claim score_by(game, team, position, b)
-    <= score_by(game, team, position, a) + edge(game, position, a, b)
+
+  spec change = score_by(game, team, position, b) - score_by(game, team, position, a)
+  claim -edge(game, position, a, b, :second) <= change <= edge(game, position, a, b, :first)
 
   best_play.legal_play(game, position, a)
   best_play.legal_play(game, position, b)
-  best_play.cards_after(game, position, a)
   is_its_own_twin(game, team, position, a, b)
-  twins_take_the_trick(game, team, position, position, a, b, a)
-  worth_of_twin(game, team, position, position, a, b, a)
-  twins_go_on_much_the_same(game, team, position, position, a, b, a)
+  if game.is_decided(position.hands, game.play(position.trick, a)) {
+    twins_in_a_decided_trick(game, team, position, position, a, b, a)
+  } else {
+    gain_of_twin(game, team, position, position, a, b, a)
+    gain_of_twin(game, team, position, position, a, b, b)
+    twins_go_on_much_the_same(game, team, position, position, a, b, a)
+    twins_go_on_much_the_same(game, team, position, position, a, b, b)
+  }
 }
 
 // Between tricks, one card can be exchanged for another of its suit, if none of its holder's rivals

@@ -155,6 +155,54 @@ pub proof fn best_of_its_suit(game: Game, position: Position, card: Card) {
   }
 }
 
+proof fn fewer_cards_beat(game: Game, position: Position, card: Card) {
+  require is_valid(game, position), position.trick.table != 0, has(live(position.hands), card)
+  claim game.play(position.trick, card).beaters & ~position.trick.beaters == 0
+
+  suit_of_best(game, position)
+  suit_of_card(game, live(position.hands), card)
+  suit_of_card(game, live(position.hands), position.trick.best)
+  prove every each in 0..64 {
+    if has(game.play(position.trick, card).beaters, each) { has(position.trick.beaters, each) }
+  }
+}
+
+proof fn no_new_threats(game: Game, hands: Hands, trick: Trick, next: Trick, seat: Seat) {
+  require game.threats(hands, trick, seat) == 0, game.sides[next.winner] == game.sides[trick.winner]
+  require next.led == trick.led, next.beaters & ~trick.beaters == 0, trick.table & ~next.table == 0
+  claim game.threats(hands, next, seat) == 0
+
+  still_apart(hands[seat], next.table, trick.table)
+  still_apart(game.allowed_by_suit(trick.led, hands[seat]), trick.beaters, next.beaters)
+}
+
+proof fn still_apart(held: Cards, more: Cards, fewer: Cards) {
+  require fewer & ~more == 0
+  claim if held & more == 0 { held & fewer == 0 }
+}
+
+pub proof fn stays_decided(game: Game, position: Position, card: Card) {
+  spec hands = position.hands
+  spec trick = position.trick
+
+  require is_valid(game, position), has(position.legal(game), card), has(hands[trick.turn], card)
+  require trick.table != 0, game.is_decided(hands, trick)
+
+  spec next = game.play(trick, card)
+  claim game.sides[next.winner] == game.sides[trick.winner]
+  claim game.is_decided(hands, next)
+
+  turns_after(game, position, card)
+  holder_is_unique(hands, trick.turn, card)
+  fewer_cards_beat(game, position, card)
+  prove game.threats(hands, trick, trick.turn) == 0
+  prove has(game.allowed_by_suit(trick.led, hands[trick.turn]), card)
+  prove game.sides[next.winner] == game.sides[trick.winner]
+  prove every seat in 0..4 { game.threats(hands, next, seat) == 0 } by {
+    no_new_threats(game, hands, trick, next, seat)
+  }
+}
+
 pub proof fn count_in_parts(hand: Cards, table: Cards) {
   claim (hand & ~table).count_ones() + (hand & table).count_ones() == hand.count_ones()
 }

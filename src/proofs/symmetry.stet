@@ -625,3 +625,125 @@ proof fn twins_take_much_the_same(
   loose_play.is_best_choice(game, team, one)
   loose_play.is_best_choice(game, team, other)
 }
+
+// Whether a change in the first side's score is one that the swap could make, when the cards on the
+// table go to the side that's winning them.
+spec fn is_within_swing(
+  game: Game,
+  hands: Hands,
+  trick: Trick,
+  a: Card,
+  b: Card,
+  change: Int,
+) -> Bool {
+  taken = if game.sides[trick.winner] == :first {
+    swing(game.scoring, a, b, trick.table)
+  } else {
+    0
+  }
+
+  rest = live(hands) & ~trick.table
+  most = best_swing(game.scoring, a, b, rest)
+  swing(game.scoring, a, b, rest) - most <= change - taken <= most
+}
+
+proof fn twins_have_the_same_cards(
+  game: Game,
+  team: Team,
+  one: Position,
+  other: Position,
+  a: Card,
+  b: Card,
+) {
+  require are_twins(game, team, one, other, a, b)
+  claim has(live(one.hands), a) == has(live(other.hands), b)
+  claim has(live(one.hands), b) == has(live(other.hands), a)
+
+  unfold are_twins(game, team, one, other, a, b)
+  prove every seat in 0..4 {
+    has(other.hands[seat], b) == has(one.hands[seat], a)
+      and has(other.hands[seat], a) == has(one.hands[seat], b)
+  }
+}
+
+proof fn twins_in_a_decided_trick(
+  game: Game,
+  team: Team,
+  one: Position,
+  other: Position,
+  a: Card,
+  b: Card,
+  card: Card,
+) {
+  spec trick = game.play(one.trick, card)
+  spec twin = swapped(a, b, card)
+
+  require are_twins(game, team, one, other, a, b), has(one.legal(game), card)
+  require game.is_decided(one.hands, trick)
+  decreases (unplayed(one), 0)
+
+  spec change = score_by(game, team, other, twin) - score_by(game, team, one, card)
+  claim is_within_swing(game, one.hands, trick, a, b, change)
+
+  spec (next, its_twin) = (going_on(game, one, card, 0), going_on(game, other, twin, 0))
+  twins_are_mutual(game, team, one, other, a, b)
+  twin_is_legal(game, team, one, other, a, b, card)
+  twins_take_the_trick(game, team, one, other, a, b, card)
+  twins_after(game, team, one, other, a, b, card, 0)
+  best_play.legal_play(game, one, card)
+  if trick.is_complete() {
+    best_play.cards_after(game, one, card)
+    twins_have_the_same_cards(game, team, next, its_twin, a, b)
+    worth_of_twin(game, team, one, other, a, b, card)
+    twins_go_on_much_the_same(game, team, one, other, a, b, card)
+    twins_go_on_much_the_same(game, team, other, one, a, b, twin)
+  } else {
+    best_play.has_a_card(game, one)
+    twins_finish_a_decided_trick(game, team, next, its_twin, a, b)
+  }
+}
+
+proof fn twins_finish_a_decided_trick(
+  game: Game,
+  team: Team,
+  one: Position,
+  other: Position,
+  a: Card,
+  b: Card,
+) {
+  require are_twins(game, team, one, other, a, b), one.tricks_left() > 0
+  require one.trick.table != 0, game.is_decided(one.hands, one.trick)
+  decreases (unplayed(one), 1)
+  claim is_within_swing(
+    game,
+    one.hands,
+    one.trick,
+    a,
+    b,
+    score(game, team, other) - score(game, team, one),
+  )
+
+  twins_are_mutual(game, team, one, other, a, b)
+  prove every card in 0..64 {
+    if has(one.legal(game), card) {
+      change = score_by(game, team, other, swapped(a, b, card)) - score_by(game, team, one, card)
+      has(other.legal(game), swapped(a, b, card))
+        and is_within_swing(game, one.hands, one.trick, a, b, change)
+    }
+  } by {
+    best_play.legal_play(game, one, card)
+    twin_is_legal(game, team, one, other, a, b, card)
+    rulebook.stays_decided(game, one, card)
+    twins_in_a_decided_trick(game, team, one, other, a, b, card)
+  }
+
+  prove every card in 0..64 {
+    if has(other.legal(game), card) { has(one.legal(game), swapped(a, b, card)) }
+  } by {
+    twin_is_legal(game, team, other, one, a, b, card)
+  }
+
+  best_play.has_a_card(game, one)
+  loose_play.is_best_choice(game, team, one)
+  loose_play.is_best_choice(game, team, other)
+}
