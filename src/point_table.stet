@@ -42,7 +42,7 @@ spec fn Slot.is_true(self, game: Game, team: Team, dealt: Hands, leader: Seat) -
 }
 
 // A pattern has only one row, where the newest slot is first and the oldest is forgotten.
-const row_size = 4
+const row_size = 16
 type Row = [Slot; row_size]
 
 const empty_row: Row = [Slot {}; row_size]
@@ -108,7 +108,9 @@ pub inline fn PointTable.recall(self, spot: Spot, limits: Limits, target: Int) -
   for slot in shelf.rows[shelf.home(spot.pattern)] {
     invariant known.has(score_of(game, team, dealt, spot.cards, spot.leader))
 
-    if slot.pattern != spot.pattern or slot.cards == 0 { continue }
+    // Limits only get wider as they're carried over, so most slots can be passed by at a glance.
+    may_settle = (target <= slot.at_least) | (target > slot.at_most)
+    if not ((slot.pattern == spot.pattern) & may_settle) or slot.cards == 0 { continue }
     prove shelf.holds(slot)
     prove slot.is_true(game, team, dealt, spot.leader)
     (least, most) = @patterns.change(slot.cards, spot.cards, spot.leader) else continue
@@ -137,7 +139,7 @@ pub inline fn PointTable.remember(edit self, spot: Spot, limits: Limits) {
   edit shelf = @shelves[spot.shelf()]
   shelf.put(slot)
   slots = shelf.rows.size * row_size
-  if 3 * shelf.slots_used > slots and slots < @most_slots { shelf.grow() }
+  if 2 * shelf.slots_used > slots and slots < @most_slots { shelf.grow() }
 }
 
 inline fn Shelf.put(edit self, slot: Slot) {

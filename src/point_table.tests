@@ -10,8 +10,8 @@ test "limits carry over to the same pattern and leader, widened by each card's d
   table.remember(table.spot(ace_king, 1), Limits { at_least: 4, at_most: 11 })
 
   wide = Limits { at_least: -99, at_most: 99 }
-  expect table.recall(table.spot(ace_king, 1), wide, 5) == Limits { at_least: 4, at_most: 11 }
-  expect table.recall(table.spot(queen_jack, 1), wide, 5) == Limits { at_least: -4, at_most: 13 }
-  expect table.recall(table.spot(king_queen, 1), wide, 5) == wide
-  expect table.recall(table.spot(ace_king, each(0, 2, 3)), wide, 5) == wide
+  expect table.recall(table.spot(ace_king, 1), wide, 4) == Limits { at_least: 4, at_most: 11 }
+  expect table.recall(table.spot(queen_jack, 1), wide, 4) == Limits { at_least: -4, at_most: 13 }
+  expect table.recall(table.spot(king_queen, 1), wide, 4) == wide
+  expect table.recall(table.spot(ace_king, each(0, 2, 3)), wide, 4) == wide
 }

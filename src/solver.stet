@@ -27,7 +27,7 @@ pub data Effort {
   // With fewer tricks left, nobody tries passing. Tests lower it, to reach that in small deals.
   pass_from: Int = search.usually_pass_from,
 
-  shelf_slots: Int = 1 << 17,  // How far each shelf of a table of points may grow.
+  shelf_slots: Int = 1 << 18,  // How far each shelf of a table of points may grow.
 } where workers >= 1
 
 // A position, and what the first side scored before it.
