@@ -699,6 +699,8 @@ proof fn twins_in_a_decided_trick(
     twins_go_on_much_the_same(game, team, other, one, a, b, twin)
   } else {
     best_play.has_a_card(game, one)
+    loose_play.goes_on_as_usual(game, team, one, card)
+    loose_play.goes_on_as_usual(game, team, other, twin)
     twins_finish_a_decided_trick(game, team, next, its_twin, a, b)
   }
 }
