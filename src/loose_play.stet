@@ -14,11 +14,13 @@ import ./rulebook { after, gain, is_valid, taker }
 pub type Team = Side?
 
 // Under a duty to beat, the order of partners' cards would still decide what's legal.
-pub spec fn suits(game: Game, team: Team) -> Bool { team is none or game.rules.beat == :optional }
+pub spec fn is_allowed(game: Game, team: Team) -> Bool {
+  team is none or game.rules.beat == :optional
+}
 
 // Returns the side that it pays to make a team. Two partners have too few cards side by side.
 pub fn team_of(game: Game) -> Team {
-  claim suits(game, result)
+  claim is_allowed(game, result)
 
   if game.rules.beat != :optional { return none }
   Side.all.first_where(side => game.sides.count(each => each == side) == 3)

@@ -26,7 +26,7 @@ pub spec fn position_of(dealt: Hands, left: Cards, leader: Seat) -> Position {
   Position { hands, trick: Trick.new(leader) }
 }
 
-// For one card, all that its hand was dealt in its suit, and all that it's ranked against.
+// For one card, who was dealt it, all their cards of its suit, and all that it's ranked against.
 data Company { holder: Seat = 0, holding: Cards = 0, rivals: Cards = 0 }
 
 // The patterns of the positions that can follow from one deal.
@@ -37,7 +37,7 @@ pub type Patterns {
   company: [Company; max_cards],
   stretches: List<Stretch>,
 }
-  claim are_fair(@dealt) and have_suits(@game, live(@dealt)) and loose_play.suits(@game, @team)
+  claim are_fair(@dealt) and have_suits(@game, live(@dealt)) and loose_play.is_allowed(@game, @team)
   claim every card in 0..64 { @company[card].is_of(@game, @team, @dealt, card) }
 
 spec fn Company.is_of(self, game: Game, team: Team, dealt: Hands, card: Card) -> Bool {
@@ -50,7 +50,7 @@ spec fn Company.is_of(self, game: Game, team: Team, dealt: Hands, card: Card) ->
 
 pub fn Patterns.new(game: Game, team: Team, dealt: Hands) -> Patterns {
   require rulebook.is_dealt(game, dealt)
-  proved require loose_play.suits(game, team)
+  proved require loose_play.is_allowed(game, team)
   claim result.game == game and result.team == team and result.dealt == dealt
 
   var company = [Company {}; max_cards]

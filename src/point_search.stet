@@ -20,11 +20,13 @@ import ./rulebook { is_valid }
 import ./sure_points { Stake }
 import ./symmetry
 
+// Each of a team's targets goes one part in this many across the limits.
 const steps_for_a_team = 24
 
 pub type PointSearcher {
   pub readonly game: Game,
   pub readonly dealt: Hands,
+  // The loose game's. Below, a `team` of none means that the real game is being searched.
   team: Team,
   real: PointTable,
   loose: PointTable,
@@ -71,9 +73,7 @@ pub fn PointSearcher.solve(edit self, position: Position, guess: Int) -> Int {
 
   proof loose_play.helps_only_the_team(@game, none, position)
   stake = Stake.of(@game.scoring, position)
-  var known = sure_points.limits(@game, none, position, stake)
-  var target = guess
-  var stride = 0
+  var known = sure_points.limits(@game, none, position, stake), target = guess, stride = 0
   while known.at_least < known.at_most {
     // The score never leaves the limits, so it's where they meet.
     invariant known.has(score(@game, none, position))
@@ -190,7 +190,7 @@ inline fn edge_over(game: Game, team: Team, position: Position, card: Card, othe
   proved require is_valid(game, position),
     has(position.legal(game), card),
     has(position.legal(game), other)
-  proved require loose_play.suits(game, team),
+  proved require loose_play.is_allowed(game, team),
     loose_play.are_neighbors(game, team, position, card, other)
 
   spec extra_for_first =

@@ -72,7 +72,7 @@ pub type PointTable {
 
 // The table is for positions that can follow from these hands.
 pub fn PointTable.new(game: Game, team: Team, dealt: Hands, most_slots: Int) -> PointTable {
-  proved require loose_play.suits(game, team)
+  proved require loose_play.is_allowed(game, team)
   claim result.is_for(game, team, dealt)
 
   PointTable { patterns: Patterns.new(game, team, dealt), most_slots }

@@ -51,7 +51,7 @@ pub proof fn neighbors_differ_by_their_points(
   b: Card,
 ) {
   require is_valid(game, position), has(position.legal(game), a), has(position.legal(game), b)
-  require loose_play.suits(game, team), are_neighbors(game, team, position, a, b)
+  require loose_play.is_allowed(game, team), are_neighbors(game, team, position, a, b)
 
   spec change = score_by(game, team, position, b) - score_by(game, team, position, a)
   claim -edge(game, position, a, b, :second) <= change <= edge(game, position, a, b, :first)
@@ -82,7 +82,7 @@ pub proof fn exchange_moves_few_points(
 ) {
   require is_valid(game, one), is_valid(game, other), one.trick.table == 0, one.trick == other.trick
   require game.suit_of[a] == game.suit_of[b], has(one.hands[holder], a), not has(live(one.hands), b)
-  require loose_play.suits(game, team)
+  require loose_play.is_allowed(game, team)
   require every card in 0..64 {
     if a < card < b or b < card < a { not has(rivals(game, team, one.hands, holder), card) }
   }

@@ -40,7 +40,7 @@ spec fn are_twins(
     and one.trick.table.count_ones() == other.trick.table.count_ones()
     and one.tricks_left() == other.tricks_left()
     and (one.trick.turn, one.trick.led) == (other.trick.turn, other.trick.led)
-    and loose_play.suits(game, team)
+    and loose_play.is_allowed(game, team)
     and (one.trick.table == 0 or game.suit_of[one.trick.best] == game.suit_of[other.trick.best])
     and (one.trick.table == 0
       or team is not none
@@ -49,7 +49,7 @@ spec fn are_twins(
 
 proof fn is_its_own_twin(game: Game, team: Team, position: Position, a: Card, b: Card) {
   require is_valid(game, position), has(position.legal(game), a), has(position.legal(game), b)
-  require loose_play.suits(game, team), are_neighbors(game, team, position, a, b)
+  require loose_play.is_allowed(game, team), are_neighbors(game, team, position, a, b)
   claim are_twins(game, team, position, position, a, b)
 
   best_play.legal_play(game, position, a)
@@ -172,7 +172,7 @@ proof fn alike_cards_are_legal(
   require are_alike(game, team, one, other, hand, twins, a, b),
     are_alike(game, team, other, one, twins, hand, a, b)
   require (one.table == 0) == (other.table == 0), rulebook.may_play(game, one, hand, card)
-  require loose_play.suits(game, team)
+  require loose_play.is_allowed(game, team)
   claim rulebook.may_play(game, other, twins, swapped(a, b, card))
 
   prove (hand & one.led == 0) == (twins & other.led == 0)
@@ -509,7 +509,7 @@ proof fn exchange_makes_twins(
 ) {
   require is_valid(game, one), is_valid(game, other), one.trick.table == 0, one.trick == other.trick
   require game.suit_of[a] == game.suit_of[b], has(one.hands[holder], a), not has(live(one.hands), b)
-  require loose_play.suits(game, team)
+  require loose_play.is_allowed(game, team)
   require every card in 0..64 {
     if a < card < b or b < card < a { not has(rivals(game, team, one.hands, holder), card) }
   }
