@@ -92,10 +92,6 @@ pub inline fn limits(game: Game, team: Team, position: Position, stake: Stake) -
   proof trumps_are_split(game, position.hands)
   proof limits_hold(game, team, position, if is_first { :first } else { :second }, opposing)
   takes_all = position.hands.any(hand => hand & ~masters == 0)
-  prove if takes_all {
-    score(game, team, position) == if is_first { stake.penalties + stake.rewards } else { 0 }
-  }
-
   settled = if takes_all {
     stake
   } else {

@@ -28,6 +28,8 @@ pub proof fn equivalent_cards_take_the_same(
   neighbors_differ_by_their_points(game, none, position, a, b)
   loose_play.card_helps_only_the_team(game, none, position, a)
   loose_play.card_helps_only_the_team(game, none, position, b)
+
+  // That's the first side's score, and the second side has the rest.
   best_play.sides_share_after(game, position, a)
   best_play.sides_share_after(game, position, b)
 }
@@ -56,7 +58,6 @@ pub proof fn neighbors_differ_by_their_points(
   spec change = score_by(game, team, position, b) - score_by(game, team, position, a)
   claim -edge(game, position, a, b, :second) <= change <= edge(game, position, a, b, :first)
 
-  best_play.legal_play(game, position, a)
   best_play.legal_play(game, position, b)
   is_its_own_twin(game, team, position, a, b)
   if game.is_decided(position.hands, game.play(position.trick, a)) {

@@ -76,7 +76,6 @@ proof fn only_the_winners_lead(game: Game, team: Team, hands: Hands, trick: Tric
   }
 
   spec (own, others) = (hands[seat] & contenders, rivals(game, team, hands, seat) & contenders)
-  rivals_hold_them(game, team, hands, seat)
   if seat == trick.winner { outranks(own, others, trick.best) }
   if are_rivals(game, team, seat, trick.winner) { outranks(others, own, trick.best) }
 }
@@ -123,10 +122,7 @@ proof fn is_best_lead_below(game: Game, team: Team, position: Position, card: Ca
 
   best_play.legal_play(game, position, card)
   who_goes_on(game, team, position, card, turn)
-  if end > 0 {
-    unfold may_go_on(game, team, position, card, end - 1)
-    is_best_lead_below(game, team, position, card, end - 1)
-  }
+  if end > 0 { is_best_lead_below(game, team, position, card, end - 1) }
 }
 
 pub proof fn is_best_lead(game: Game, team: Team, position: Position, card: Card) {
@@ -145,7 +141,6 @@ pub proof fn is_best_lead(game: Game, team: Team, position: Position, card: Card
     }
   }
 
-  unfold score_by(game, team, position, card)
   is_best_lead_below(game, team, position, card, 4)
 }
 
@@ -251,7 +246,6 @@ pub proof fn goes_on_as_chosen(game: Game, team: Team, position: Position, card:
   claim is_valid(game, next) and unplayed(next) < unplayed(position)
   claim next.hands == after(game, position, card).hands
 
-  unfold chosen(game, team, position, card)
   unfold chosen_up_to(game, team, position, card, 3) 4
   is_best_lead(game, team, position, card)
   goes_on_validly(game, position, card, chosen_up_to(game, team, position, card, 3))

@@ -71,7 +71,6 @@ proof fn run_has_neighbors(
   claim are_neighbors_of(game, team, position, card, found)
 
   best_play.legal_play(game, position, card)
-  loose_play.rivals_hold_them(game, team, position.hands, position.trick.turn)
   rulebook.suit_of_card(game, live(position.hands), card)
   prove every other in 0..64 {
     if has(found, other) {

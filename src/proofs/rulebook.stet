@@ -147,7 +147,6 @@ pub proof fn best_of_its_suit(game: Game, position: Position, card: Card) {
     == game.suit_of[if trick.table == 0 or has(game.trumps, card) { card } else { trick.best }]
 
   record_after(game, position, card)
-  holder_is_unique(position.hands, trick.turn, card)
   suit_of_card(game, live(position.hands), card)
   if trick.table != 0 {
     suit_of_best(game, position)
@@ -172,7 +171,6 @@ proof fn no_new_threats(game: Game, hands: Hands, trick: Trick, next: Trick, sea
   require next.led == trick.led, next.beaters & ~trick.beaters == 0, trick.table & ~next.table == 0
   claim game.threats(hands, next, seat) == 0
 
-  still_apart(hands[seat], next.table, trick.table)
   still_apart(game.allowed_by_suit(trick.led, hands[seat]), trick.beaters, next.beaters)
 }
 
@@ -193,7 +191,6 @@ pub proof fn stays_decided(game: Game, position: Position, card: Card) {
   claim game.is_decided(hands, next)
 
   turns_after(game, position, card)
-  holder_is_unique(hands, trick.turn, card)
   fewer_cards_beat(game, position, card)
   prove game.threats(hands, trick, trick.turn) == 0
   prove has(game.allowed_by_suit(trick.led, hands[trick.turn]), card)

@@ -86,7 +86,6 @@ proof fn master_takes_the_trick(
   best_play.legal_play(game, position, card)
   rulebook.best_of_its_suit(game, position, card)
   prove has(trick.table & masters, lowest(trick.table & masters))
-  prove has(masters, trick.best)
 }
 
 // The first side's score is within the limits that follow if these cards go to `side`.
@@ -112,7 +111,6 @@ proof fn sums_of_masters(points: Scoring, left: Cards, table: Cards, masters: Ca
   claim points.sum(left & masters)
     == points.sum(table & masters) + points.sum(left & ~table & masters)
 
-  scoring.sum_in_parts(points, left, table)
   scoring.sum_in_parts(points, table, table & masters)
   scoring.sum_in_parts(points, left & masters, table & masters)
   prove table & ~(table & masters) == table & ~masters by bits
@@ -202,7 +200,6 @@ proof fn hand_of_masters_takes_the_trick(
   best_play.legal_play(game, position, card)
   rulebook.turns_after(game, position, card)
   if trick.is_complete() {
-    prove (position.hands[holder] & trick.table).count_ones() == 1
     prove position.hands[holder] & trick.table != 0
     master_takes_the_trick(game, position, side, masters, card)
     prove after(game, position, card).hands[holder] == position.hands[holder] & ~trick.table

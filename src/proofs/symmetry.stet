@@ -244,10 +244,8 @@ proof fn twins_on_the_table(
   claim game.suit_of[trick.best] == game.suit_of[twin_trick.best]
   claim team is not none or swapped(a, b, trick.best) == twin_trick.best
 
-  twin_is_legal(game, team, one, other, a, b, card)
   unfold are_twins(game, team, one, other, a, b)
   best_play.legal_play(game, one, card)
-  best_play.legal_play(game, other, twin)
   same_to_the_rules(game, team, one, other, a, b, card)
   rulebook.turns_after(game, one, card)
   rulebook.turns_after(game, other, twin)
@@ -423,7 +421,6 @@ proof fn twins_take_the_trick(
   claim (taker(game, one, card) is none) == (taker(game, other, twin) is none)
   claim game.sides[turn] == game.sides[after(game, other, twin).trick.turn]
 
-  twins_are_mutual(game, team, one, other, a, b)
   twin_is_legal(game, team, one, other, a, b, card)
   twins_on_the_table(game, team, one, other, a, b, card)
   loose_play.who_goes_on(game, team, one, card, turn)
@@ -492,7 +489,6 @@ proof fn gain_of_twin(
       + best_swing(game.scoring, a, b, left)
     <= rulebook.gain(game, one, :first, card) + best_swing(game.scoring, a, b, live(one.hands))
 
-  twins_are_mutual(game, team, one, other, a, b)
   twins_take_the_trick(game, team, one, other, a, b, card)
   worth_of_twin(game, team, one, other, a, b, card)
   best_play.cards_after(game, one, card)
@@ -527,7 +523,6 @@ proof fn exchange_makes_twins(
   }
 
   rulebook.holder_is_unique(other.hands, holder, b)
-  prove rulebook.has_a_suit(game, a)
   prove every seat in 0..4 {
     not are_rivals(game, team, holder, seat) or every card in 0..64 {
       if has(one.hands[seat], card) { card < min(a, b) or card > max(a, b) }
@@ -659,7 +654,6 @@ proof fn twins_have_the_same_cards(
   claim has(live(one.hands), a) == has(live(other.hands), b)
   claim has(live(one.hands), b) == has(live(other.hands), a)
 
-  unfold are_twins(game, team, one, other, a, b)
   prove every seat in 0..4 {
     has(other.hands[seat], b) == has(one.hands[seat], a)
       and has(other.hands[seat], a) == has(one.hands[seat], b)
