@@ -1,7 +1,7 @@
 # Notes
 
 ## Open questions about the spec
-None.
+- The composed ten-card deal in slow/hard_point_deals.sh misses the aim of ten seconds by a long way, as README.md says. Is that acceptable, or is it worth designing and proving a different search for points?
 
 ## Rules that must always hold
 A side's score is its points if the deal has a `points`, `trick-points` or `last-trick-points` line, and otherwise its tricks.

@@ -100,33 +100,58 @@ Two more such sets took 53 s together, and their worst deal 5 s and 220 MB.
 
 Rarer deals are worse. A larger sample had some of two suits, and of eight or more, that took 10 s to a minute, in up to 1 GB. If players don't have to follow suit, much more than ten cards is out of reach. So it is with one suit, where thirteen cards take about 30 s. A deal of one suit is searched as if that suit were trumps, so it takes the same time either way.
 
+**One player against three can be slow, with trumps,** even under `follow: suit`. Of 14 ten-card deals of thirty suits, one was stopped at 20 s, and so was one of 14 sixteen-card deals of four suits. Others of both kinds have been stopped at 150 s, in up to 900 MB.
+
 ### In points
 These are for random, finished deals of four suits under `follow: suit`, on four cores of a shared machine. There were 40 of each kind and size, or 30 for the last. Half had trumps, or all in the second row, and a fifth had one player against three or partners side by side.
 
 | Points | Eight cards: median | Slowest | Ten cards: median | Slowest |
 |-|-|-|-|-|
-| 11, 10, 4, 3 and 2 for each suit's top cards | 0.02 s | 0.08 s | 0.07 s | 0.7 s |
-| the same and 10 for the last trick, with `void: trump` and `beat: in-trumps` | 0.01 s | 0.03 s | 0.04 s | 0.2 s |
-| 0 to 20 for each card, at random | 0.02 s | 0.2 s | 0.1 s | 0.7 s |
-| 1 or -1 for the last trick alone | 0.01 s | 0.02 s | 0.03 s | 0.8 s |
-| -1 for each heart, and -13 for one spade | 0.01 s | 0.06 s | 0.07 s | 1.5 s |
-| -1 for each trick | 0.01 s | 0.06 s | 0.09 s | 0.9 s |
-| -11, -10, -4, -3 and -2 for each suit's top cards | 0.03 s | 0.3 s | 0.4 s | 5 s, in 140 MB |
-| -1000 to 1000 for each card and both additions, at random | 0.04 s | 1 s | 1.3 s | over 60 s, in 260 MB |
+| 11, 10, 4, 3 and 2 for each suit's top cards | 0.01 s | 0.02 s | 0.06 s | 1 s |
+| the same and 10 for the last trick, with `void: trump` and `beat: in-trumps` | 0.01 s | 0.04 s | 0.02 s | 0.4 s |
+| 0 to 20 for each card, at random | 0.01 s | 0.03 s | 0.06 s | 0.7 s |
+| 1 or -1 for the last trick alone | under 0.01 s | 0.01 s | 0.01 s | 0.2 s |
+| -1 for each heart, and -13 for one spade | 0.01 s | 0.03 s | 0.03 s | 0.1 s |
+| -1 for each trick | 0.01 s | 0.04 s | 0.05 s | 0.4 s |
+| -11, -10, -4, -3 and -2 for each suit's top cards | 0.02 s | 0.04 s | 0.2 s | 2 s |
+| -1000 to 1000 for each card and both additions, at random | 0.03 s | 0.2 s | 0.5 s | 6 s |
 
-**The slow kind there has rewards and penalties mixed, with every card different, and one player against three or partners side by side.** All six such ten-card deals took 7 s or more, three of them 40 s or more. One of nine cards took over 20 s on one core.
+These are from `slow/point_times.stet`, with twenty random, finished deals for each split:
 
-Other games are slower. These have the points of the first row, and there were only two to ten deals of each:
+| Sides | Ten cards, with -11 to -2: median | Slowest | Thirteen cards of Hearts: median | Slowest |
+|-|-|-|-|-|
+| the usual partners | 0.3 s | 1.1 s | 1.1 s | 55 s |
+| partners side by side | 0.2 s | 1.4 s | 1.1 s | 21 s |
+| one against three | 0.3 s | 1.4 s | 0.8 s | 12 s |
+
+And these are for the opening leads of four particular deals:
+
+| Deal | Written out in | Time |
+|-|-|-|
+| a hard deal of Hearts, with thirteen cards and one against three | slow/hard_point_deals.sh | 20 s, in 550 MB |
+| a hard deal of ten cards, with penalties and one against three | test/one_against_three.sh | 1 s, in 60 MB |
+| a composed deal of ten cards, with rewards and the usual partners | slow/hard_point_deals.sh | 35 s, in 460 MB |
+| all thirteen trumps in one hand | test/all_trumps.sh | under 0.01 s |
+
+A deal like the last is that quick whatever the points, rules, sides and leader. The slowest of 400, with thirteen or sixteen cards, took 0.04 s.
+
+**These kinds are still slow,** even with four suits and `follow: suit`:
+- **Composed deals in which each hand has two suits and the ranks alternate.** The one above takes 35 s, or 40 s with trumps, where the aim is 10 s.
+- **Rewards and penalties mixed, with every card different.** Of ten deals of ten cards with one player against three, the slowest took 16 s, and with partners side by side 10 s. Expect rarer ones to be several times slower.
+- **One player against three under a duty to beat,** since the shortcut for that split doesn't apply. Of twenty ten-card deals with penalties and `beat: in-trumps`, the slowest took 8 s.
+- **A few deals of thirteen-card Hearts,** as above. Expect a rare one to take over a minute.
+
+Other games are slower too. These have 11, 10, 4, 3 and 2 for each suit's top cards, and there were only two to ten deals of each:
 
 | Game | Median | Slowest |
 |-|-|-|
-| ten cards, two suits or eight | 0.7 s | 1.6 s |
-| ten cards, `follow: suit-or-trump` | 0.5 s | over 20 s |
-| ten cards, one suit | 14 s | over 20 s |
-| eight cards, `follow: any-card` | 3 s | 20 s |
+| ten cards, two suits or eight | 0.07 s | 0.4 s |
+| ten cards, `follow: suit-or-trump` | 0.7 s | 6 s |
+| ten cards, one suit | 4 s | over 20 s |
+| eight cards, `follow: any-card` | 0.6 s | 18 s |
 | ten cards, `follow: any-card` | over 20 s | |
-| thirteen cards | 11 s | over 20 s |
-| sixteen cards | over 60 s, in 430 MB | |
+| thirteen cards | 2 s | 14 s |
+| sixteen cards | over 40 s | |
 
 So sixteen cards in points are out of reach, unless the deal is a simple one. But if every trick is the same reward, as with just `trick-points: 10`, a deal takes as long as it does in tricks. Each core has its own table, so more cores use more memory.
 
@@ -152,7 +177,7 @@ The claims are stated in terms of src/rulebook.stet, which has the rules above, 
 - **The numbers, if the search's answers are right.** Each card's number is then what its side can be sure of by playing it, including the card that was played, which isn't searched. Each side's total is then what that side can be sure of.
 - **Mistakes, on the same condition.** A play is marked exactly when its side can be sure of less after it than before, and the loss is the difference.
 - **Whole suits, on the same condition.** For `--short`, a suit counts as whole exactly when the player holds two or more of it, and every one is legal and has the number shown. Putting its name in the row is only tested.
-- **In points, the search's answers are right,** so the numbers, mistakes and whole suits are too. This leaves out deals in which every trick is the same reward. It covers rewards and penalties, every pack, split and rule, and any number of cores. It includes the cards that the search skips, and the limits that it carries over from one position to another. It isn't proved that the search ends, or how soon.
+- **In points, the search's answers are right,** so the numbers, mistakes and whole suits are too. This leaves out deals in which every trick is the same reward. It covers rewards and penalties, every pack, split and rule, and any number of cores. It includes the cards that the search skips, the limits that it carries over from one position to another, and the points that it counts for top trumps without searching. It also includes the shortcut for one player against three, which first lets the three pass the lead among themselves. It isn't proved that the search ends, or how soon.
 
 These proofs begin once the file's words have become cards, ranks, sides, rules and points, and end before the report is written as text. They say nothing about a run that panics, which prints no report.
 
@@ -187,5 +212,6 @@ A failure of any of these is a bug, and ends the program with exit code 101.
 - **A full table** is tested at its real size. slow/full_table.sh solves a deal that fills it.
 - **Points that are the same reward for every trick** are worked out from the tricks, and that step is only tested, against the model below and on one deal of sixteen cards.
 - **The search for points** is compared with the plain one too, on about 2,000 deals of four to eight cards a hand. On 26 of eight and ten, the two sides' points have to add up, and even points have to match the search for tricks. slow/larger_point_deals.stet does the same with about 10,000.
+- **Times in points** are only tested. The gate checks that a hand of all the trumps is solved at once, under any rules, and times one hard deal of one against three. slow/point_times.stet and slow/hard_point_deals.sh time more.
 - **The rules and the whole review,** in tricks and in points, are also compared with a model that shares no code with the program or its claims, up to four cards a hand.
 - **Reading the deal file and printing the report** are only tested. That includes the lines about points and their refusals, the order of a row's groups, where a comment begins, that the other spaces read as plain ones, and that no name can be taken for one of the report's marks. For `--short`, it includes finding a card's suit and its name, leaving out a name that would mislead, and that nothing else in the report changes.
