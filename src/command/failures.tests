@@ -8,7 +8,7 @@ test "each failure has its message and exit code" with scenarios {
       == refused(1, "line 7: Bo can't play 3H: the rules allow only KS")
     expect run_command("", input: "") == refused(1, "a deal needs 4 hands, and this has 0")
     expect run_command("binary") == refused(1, "the deal isn't UTF-8 text")
-    expect run_command("x") == refused(2, "\"x\": no such file or folder")
+    expect run_command("missing.deal") == refused(2, "\"missing.deal\": no such file or folder")
     expect run_command("--fast").exit_code == 2
     expect run_command("--help").stdout.contains("usage")
   })

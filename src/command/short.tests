@@ -303,3 +303,77 @@ test "--short is in the help, and leaves a refusal as it is" with scenarios {
       == refused(1, "line 5: E can't play 3H: the rules allow only KS")
   })
 }
+
+test "--short still names whole suits under a duty to beat" with scenarios {
+  input = """
+    hand N: 6S 10H 4H 3C
+    hand E: KH 8H 2H KD
+    hand S: 9S 6H KC 2C
+    hand W: 4S 3S JD 7C
+    sides: N S / E W
+    trump: spades
+    follow: suit
+    void: any-card
+    beat: always
+    lead: N
+    play: 4H 8H 6H 3S
+    play: JD
+    """
+  expected = """
+    4 tricks, trump is spades
+    With best play: N+S 3, E+W 1
+    {legend}
+    {suit_legend}
+
+    Trick 1
+      N  4H ?     3: 3C   2: 6S hearts
+      E  8H       2: KH 8H
+      S  6H       2: 6H
+      W  3S       2: spades
+      W takes it.
+
+    Trick 2
+      W  JD       2: JD   1: 4S 7C
+      N  to play  2: 6S
+
+    Taken so far: N+S 0, E+W 1
+    With best play from here: N+S 2, E+W 2
+    Mistake in trick 1: N's 4H gave away 1 trick. Best was 3C.
+
+    """
+  with_tool(() => {
+    expect run_command("--short", input: input) == CommandResult { stdout: expected }
+  })
+}
+
+test "--short spells out a suit that has an undealt card's name" with scenarios {
+  input = """
+    suit star: a b c d e f g h
+    suit moon: star p q r s t u v w
+    hand N: a b p q
+    hand E: c d r s
+    hand S: e f t u
+    hand W: g h v w
+    sides: N S / E W
+    trump: none
+    follow: suit
+    void: any-card
+    beat: optional
+    lead: N
+    """
+  expected = """
+    4 tricks, no trumps
+    With best play: N+S 4, E+W 0
+    {legend}
+    {suit_legend}
+
+    Trick 1
+      N  to play  4: a=b moon
+
+    No cards have been played.
+
+    """
+  with_tool(() => {
+    expect run_command("--short", input: input) == CommandResult { stdout: expected }
+  })
+}

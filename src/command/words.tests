@@ -115,3 +115,11 @@ test "other Unicode spaces part words too, so no name can have one" with scenari
       == refused(1, "line 2: expected `hand NAME:`, with a one-word name")
   })
 }
+
+test "a stray carriage return in a comment is refused, as it could hide a setting" with scenarios {
+  input = "hand N: AS\nhand E: KS\nhand S: QS\nhand W: 2H\n# our rule\rtrump: hearts\n"
+  with_tool(() => {
+    expect run_command("", input: input)
+      == refused(1, "line 5: there's a line break that isn't LF or CR LF")
+  })
+}
