@@ -5,6 +5,7 @@ part proofs/keys
 import ./bound { Query, Target, TricksLeft }
 import ./cards { Card, Cards, has, max_cards }
 import ./game { Game, Hands, Seat, live, max_hand, seat_count }
+import ./hashing { golden, mixed }
 import ./rulebook
 
 // The length of each suit in each hand, as the digits of one number. A digit's radix is one more
@@ -15,8 +16,6 @@ pub type Shape = u64
 // and a flag for a loose search, whose bounds aren't true of the real game.
 pub data Key { layout: u64, turn: u16 }
 
-// This is 2^64 over the golden ratio, so a product's top bits depend on the whole of a number.
-pub const golden: u64 = 0x9e37_79b9_7f4a_7c15
 const scrambler: u64 = 0xd6e8_feb8_6659_fd93
 
 pub inline fn Key.hash(self) -> u64 { (@layout *% golden) +% (u64(@turn) *% scrambler) }
@@ -207,7 +206,7 @@ pub inline fn Keys.key(
 
   top_cards = @dividers[tricks_left]
   holders = (query.odd & top_cards) ^ (query.late & top_cards).rotate_left(31)
-  hash = (holders *% golden) ^ holders.mul_high(golden)
+  hash = mixed(holders)
   turn = tricks_left * seat_count + leader + loose_flag * Int(is_loose)
   Key { layout: shape | (hash & @spare_bits), turn: u16(turn) }
 }

@@ -3,7 +3,8 @@
 // Near the end of a deal a few rules of thumb will do. Before that, a bad guess costs so much that
 // it pays to ask a small neural network.
 import ./bound { Goal }
-import ./cards { Card, Cards, above, below, has, highest, lowest, max_cards }
+import ./card_scores { Scores, best_by }
+import ./cards { Card, Cards, above, below, has }
 import ./features { View }
 import ./game { Game, Seat, SuitEnds, Trick }
 import ./outlook { Outlook, look_ahead }
@@ -11,39 +12,6 @@ import ./policy { Policy }
 
 // What a network's score gains for a lead that worked in a similar position.
 const good_lead_bonus = 45
-
-const top_card = max_cards - 1
-
-// A score for each card. A trick's four players have different cards, so they share one of these.
-pub type Scores = [i16; max_cards]
-
-// Visits some cards with a function that scores one, and returns the best. The lower wins a tie.
-inline fn best_by(options: Cards, score: fn(Card) -> i16) -> Card {
-  claim if options != 0 { has(options, result) }
-
-  var left = options, best = Int.min_value()
-  while left != 0 {
-    invariant left & ~options == 0
-    invariant if best == Int.min_value() {
-      left == options
-    } else {
-      has(options, top_card - (best & top_card))
-    }
-
-    card = lowest(left)
-    best = max(best, Int(score(card)) * max_cards + top_card - card)
-    left &= left - 1
-  }
-
-  top_card - (best & top_card)
-}
-
-// Most searches stop after the first card, so the rest aren't sorted.
-pub inline fn best_of(scores: Scores, options: Cards) -> Card {
-  claim if options != 0 { has(options, result) }
-
-  best_by(options, card => scores[card])
-}
 
 // Scores some leads, and returns the best. `good_lead` is one that worked in a similar position.
 pub inline fn score_leads(

@@ -1,3 +1,5 @@
+import ./card_scores { best_of }
+import ./cards { max_cards }
 import ./deal
 import ./game { Position }
 

@@ -2,10 +2,10 @@
 //
 // What's a good card depends on the points, which may be anything. So in place of trained networks,
 // this learns as the deal is searched, from each card that succeeded after others had failed.
+import ./card_scores { Scores }
 import ./cards { Card, Cards, each_card, only }
 import ./game { Game, Hands, Position, Seat, Trick, live, seat_count }
-import ./keys { golden }
-import ./ordering { Scores }
+import ./hashing { golden, mixed }
 
 // The numbers below were tuned by timing random deals under several kinds of points.
 const situation_bits = 16
@@ -140,8 +140,6 @@ inline fn Habits.greedy_lead(edit self, game: Game, hands: Hands, trick: Trick, 
 
   @forecasts[at].lead
 }
-
-inline fn mixed(bits: u64) -> u64 { (bits *% golden) ^ bits.mul_high(golden) }
 
 fn Habits.play_greedily(edit self, game: Game, hands: Hands, trick: Trick, worth: Int) -> Int {
   var best = Int.min_value()

@@ -6,7 +6,7 @@ const hands = "hand N: AS 2S\nhand E: KS 3S\nhand S: QS 4S\nhand W: JS 5S\n"
 fn first_choice(game: Game, position: Position, edit habits: Habits) -> Card {
   var promises: Scores = [0; cards.max_cards]
   habits.rank(game, position, position.legal(game), edit promises)
-  ordering.best_of(promises, position.legal(game))
+  card_scores.best_of(promises, position.legal(game))
 }
 
 test "a card that succeeded after another failed is tried first the next time" {

@@ -9,10 +9,10 @@
 part proofs/point_search
 
 import ./best_play
+import ./card_scores { Scores, best_of }
 import ./cards { Card, Cards, below, has, lowest, max_cards, only }
 import ./game { Game, Hands, Position, Side, live, max_hand, seat_count }
 import ./loose_play { Team, led_by, may_lead, rivals, score, score_by }
-import ./ordering { Scores, best_of }
 import ./patterns
 import ./point_ordering { Habits }
 import ./point_table { Limits, PointTable }

@@ -2,7 +2,7 @@
 // filed by pattern, so limits that were found for one position also serve for others like it.
 import ./cards { Cards }
 import ./game { Game, Hands, Seat, max_hand, seat_count }
-import ./keys { golden }
+import ./hashing { golden }
 import ./loose_play { Team }
 import ./patterns { Patterns, position_of, score_of }
 import ./rulebook { is_valid }

@@ -12,11 +12,12 @@
 // there, nothing follows for the real game.
 import ./bound { Answer, Bound, Goal, Query, Target }
 import ./bounds { Bounds }
+import ./card_scores { Scores, best_of }
 import ./cards { Card, Cards, lowest, max_cards, only }
 import ./game { Game, Hands, Position, Seat, SuitEnds, Trick, live, max_hand, seat_count }
 import ./journal { Journal }
 import ./keys { Keys, Shape }
-import ./ordering { Scores }
+import ./ordering
 import ./policy { Policy }
 import ./sure_tricks
 import ./trump_game { TrumpGame }
@@ -268,7 +269,7 @@ inline fn Searcher.choose<E>(
     }
 
     card = if is_ordered {
-      ordering.best_of(@hints[goal.tricks_left].scores, untried)
+      best_of(@hints[goal.tricks_left].scores, untried)
     } else {
       @hints[goal.tricks_left].next_unordered(untried)
     }
@@ -315,7 +316,7 @@ inline fn Searcher.first_choice(
 
   looks = (goal.hands[trick.turn] & trick.beaters) ^ u64(trick.winner + 1).rotate_right(3)
   if place > 1 and replace(edit hints.scored_for[place], looks) == looks {
-    return ordering.best_of(hints.scores, untried)
+    return best_of(hints.scores, untried)
   }
 
   ordering.score_replies(@game, @policy, goal, trick, place, untried, edit hints.scores)

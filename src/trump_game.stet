@@ -5,7 +5,7 @@
 // trumps have ranks. If a trick has no trump, the opponents choose who takes it.
 import ./cards { Card, Cards }
 import ./game { Game, Hands, Seat, Side, live, seat_count }
-import ./keys
+import ./hashing { golden }
 
 // The small game is only worth solving with this many trumps at most, and this many more trumps
 // than tricks. It settles fewer positions where trumps have to be followed, so there the limit is
@@ -119,7 +119,7 @@ pub inline fn TrumpGame.is_sure(
 
 inline fn TrumpGame.solve(edit self, puzzle: Puzzle, leader: Seat) -> Bool {
   key = puzzle.key(leader)
-  at = Int((key *% keys.golden) >> (64 - cache_bits))
+  at = Int((key *% golden) >> (64 - cache_bits))
   if @cache[at] | 1 != key | 1 {
     is_solved = @play(puzzle, Table { turn: leader, winner: leader }, 0)
     @cache[at] = key | u64(is_solved)
