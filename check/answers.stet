@@ -2,10 +2,9 @@
 import random { Rng }
 import /src/cards { Cards }
 import /src/game { Follow, Game, Hands, Position, live, seat_count }
-import /src/patterns { can_follow }
-import /src/point_solver { are_from }
+import /src/question { Question, are_from, can_follow, play_can_follow }
 import /src/rulebook { is_valid }
-import /src/solver { Effort, Question }
+import /src/solver { Effort }
 import ./deals
 import ./plain { Plain }
 
@@ -89,7 +88,7 @@ pub spec fn are_valid(game: Game, questions: [Question]) -> Bool {
 
 fn after(game: Game, dealt: Hands, position: Position, card: cards.Card) -> Position {
   proved require can_follow(game, dealt, position), cards.has(position.legal(game), card)
-  claim can_follow(game, dealt, result) by { patterns.play_can_follow(game, dealt, position, card) }
+  claim can_follow(game, dealt, result) by { play_can_follow(game, dealt, position, card) }
 
   var next = copy position
   _ = next.play(game, card)

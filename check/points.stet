@@ -3,8 +3,9 @@ import random { Rng }
 import /src/cards { max_cards }
 import /src/game { Follow, Game, Hands, seat_count }
 import /src/point_solver
+import /src/question { Question, are_from }
 import /src/scoring { Scoring }
-import /src/solver { Effort, Question }
+import /src/solver { Effort }
 import ./answers
 import ./deals
 import ./plain { Plain }
@@ -39,7 +40,7 @@ fn any_questions(
   suit_count: Int?,
   edit rng: Rng,
 ) -> (Game, Hands, List<Question>) {
-  claim point_solver.are_from(result.0, result.1, result.2)
+  claim are_from(result.0, result.1, result.2)
 
   (rules, sides) = (deals.any_rules(follow, edit rng), deals.any_sides(edit rng))
   (drawn, dealt) = deals.any_deal(rules, sides, [hand_size; seat_count], edit rng, suit_count)

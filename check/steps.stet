@@ -9,9 +9,10 @@ import /src/cards { lowest }
 import /src/game { Game, Position, live, seat_count }
 import /src/groups { equivalent_groups }
 import /src/policy { Policy }
+import /src/question { Question }
 import /src/rulebook { is_valid }
 import /src/search { Paused, Searcher }
-import /src/solver { Effort, Question }
+import /src/solver { Effort }
 import ./answers
 import ./deals
 

@@ -4,21 +4,12 @@
 // those do. In a loose game, the order of the team's cards among themselves makes no difference.
 part proofs/patterns
 
-import ./best_play
 import ./cards { Card, Cards, above, below, has, highest, lowest, max_cards, only }
 import ./game { Game, Hands, Position, Seat, Trick, live }
 import ./loose_play { Team, rivals, score }
+import ./question { can_follow, is_within }
 import ./rulebook { are_fair, have_suits, is_valid }
 import ./symmetry
-
-// A position that could come about in the play of a deal.
-pub spec fn can_follow(game: Game, dealt: Hands, position: Position) -> Bool {
-  is_valid(game, position) and is_within(dealt, position.hands)
-}
-
-spec fn is_within(dealt: Hands, hands: Hands) -> Bool {
-  every seat in 0..4 { hands[seat] & ~dealt[seat] == 0 }
-}
 
 // In one deal, the cards that are left say what's in each hand.
 pub spec fn position_of(dealt: Hands, left: Cards, leader: Seat) -> Position {

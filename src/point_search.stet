@@ -16,6 +16,7 @@ import ./loose_play { Team, led_by, may_lead, rivals, score, score_by }
 import ./patterns
 import ./point_ordering { Habits }
 import ./point_table { Limits, PointTable }
+import ./question { can_follow, play_can_follow }
 import ./rulebook { is_valid }
 import ./sure_points { Stake }
 import ./symmetry
@@ -37,7 +38,7 @@ pub type PointSearcher {
   claim @real.is_for(@game, none, @dealt) and @loose.is_for(@game, @team, @dealt)
 
 pub spec fn PointSearcher.can_search(self, position: Position) -> Bool {
-  patterns.can_follow(@game, @dealt, position)
+  can_follow(@game, @dealt, position)
 }
 
 spec fn PointSearcher.is_ready_for(self, team: Team, position: Position, stake: Stake) -> Bool {
@@ -221,7 +222,7 @@ inline fn PointSearcher.play(
   claim is_bound(result, target, score_by(@game, team, position, card))
 
   proof best_play.legal_play(@game, position, card)
-  proof patterns.play_can_follow(@game, @dealt, position, card)
+  proof play_can_follow(@game, @dealt, position, card)
   var next = copy position
   taker = next.play(@game, card)
   side = @game.sides[next.trick.turn]

@@ -4,9 +4,9 @@
 // so together they do about half as much work again as one would.
 import parallel
 import ./game { Game, Hands }
-import ./patterns { can_follow }
 import ./point_search { PointSearcher }
-import ./solver { Effort, Question, are_exact }
+import ./question { Question, are_exact, are_from }
+import ./solver { Effort }
 
 // The prover can't follow a value from one core to another, so these two say what they're about.
 type Asked { game: Game, dealt: Hands, questions: [Question] }
@@ -20,10 +20,6 @@ data Done { searcher: PointSearcher, index: Int, answer: Answer }
 
 // `latest` is the last total that was found, which is the guess for the next question.
 data Agenda { idle: List<PointSearcher>, begun: Int = 0, latest: Int, answers: List<Answer?> }
-
-pub spec fn are_from(game: Game, dealt: Hands, questions: [Question]) -> Bool {
-  every question in questions { can_follow(game, dealt, question.position) }
-}
 
 // Returns the points that the first side takes in all, for each question.
 pub fn solve(game: Game, dealt: Hands, questions: [Question], effort: Effort) -> List<Int> {

@@ -6,10 +6,9 @@ import ./cards { Card, Cards, has, lowest }
 import ./deal { Deal }
 import ./game { Game, Seat, Side }
 import ./groups { equivalent_groups }
-import ./patterns
-import ./point_solver
+import ./question { Question, are_exact, are_from, can_follow, play_can_follow }
 import ./rulebook
-import ./solver { Effort, Question }
+import ./solver { Effort }
 import ./standing { Split, Standing, history }
 import ./symmetry
 
@@ -178,14 +177,14 @@ pub proof fn any_card_of_a_whole_suit_will_do(
 // What the first side scores in all, for each question that the search was asked.
 type Answers = Map<Question, Int>
 
-spec fn are_exact(game: Game, answers: Answers) -> Bool {
+spec fn are_exact_answers(game: Game, answers: Answers) -> Bool {
   every question, total in answers { total == question.exact_total(game) }
 }
 
 pub fn review(deal: Deal, effort: Effort = Effort {}) -> Review {
   // If the search's answers are exact, so is everything in the review.
   claim if every solver.solve(rules, _, asked, _) returned totals {
-    solver.are_exact(rules, asked, totals)
+    are_exact(rules, asked, totals)
   } {
     is_exact_review(deal, history(deal), result)
   }
@@ -200,7 +199,7 @@ pub fn review(deal: Deal, effort: Effort = Effort {}) -> Review {
   totals = solver.solve(deal.game, deal.start.hands, questions, effort)
   var answers = Answers()
   for i, question in questions {
-    invariant if solver.are_exact(deal.game, questions, totals) { are_exact(deal.game, answers) }
+    invariant if are_exact(deal.game, questions, totals) { are_exact_answers(deal.game, answers) }
 
     answers[question] = totals[i]
   }
@@ -211,18 +210,18 @@ pub fn review(deal: Deal, effort: Effort = Effort {}) -> Review {
 // A card that was played needs no search, as it's worth what the next turn's best card is.
 fn questions_about(deal: Deal, standings: [Standing]) -> List<Question> {
   proved require standing.is_history(deal, standings)
-  claim point_solver.are_from(deal.game, deal.start.hands, result)
+  claim are_from(deal.game, deal.start.hands, result)
 
   var questions = List<Question>()
   for i, now in standings {
     proof history_can_follow(deal, standings, i)
     proof standing.history_is_legal(deal, standings, i)
     for group in equivalent_groups(deal.game, now.position) {
-      invariant point_solver.are_from(deal.game, deal.start.hands, questions)
+      invariant are_from(deal.game, deal.start.hands, questions)
 
       if deal.plays.get(i) is some(played) and has(group, played) { continue }
       prove has(group, lowest(group)) and groups.is_group(deal.game, now.position, group)
-      proof patterns.play_can_follow(deal.game, deal.start.hands, now.position, lowest(group))
+      proof play_can_follow(deal.game, deal.start.hands, now.position, lowest(group))
       questions.push(question_after(deal.game, now, lowest(group)))
     }
   }
@@ -244,7 +243,7 @@ fn question_after(game: Game, now: Standing, card: Card) -> Question {
 // Works back from the end of the record.
 fn review_with(deal: Deal, standings: [Standing], answers: Answers) -> Review {
   proved require standing.is_history(deal, standings)
-  claim if are_exact(deal.game, answers) { is_exact_review(deal, standings, result) }
+  claim if are_exact_answers(deal.game, answers) { is_exact_review(deal, standings, result) }
 
   last = standings[deal.plays.size]
   var turns = List<Turn>(), outcome = last.taken
@@ -264,7 +263,7 @@ fn review_with(deal: Deal, standings: [Standing], answers: Answers) -> Review {
 
   var ahead = outcome
   for i, played in reverse deal.plays {
-    invariant if are_exact(deal.game, answers) {
+    invariant if are_exact_answers(deal.game, answers) {
       is_exact_split(deal.game, standings[i], ahead)
         and every j, turn in turns { is_exact_turn(deal, standings, i + j, turn) }
     }
@@ -293,7 +292,7 @@ fn value_choices(
   answers: Answers,
 ) -> List<Choice> {
   proved require rulebook.is_valid(game, now.position)
-  spec is_exact = are_exact(game, answers)
+  spec is_exact = are_exact_answers(game, answers)
     and if played is some(card) { is_worth(game, now, card, ahead) } else { true }
   claim if is_exact { are_exact_choices(game, now, result) }
 
@@ -319,7 +318,7 @@ fn value_choices(
 
 fn answer_for(game: Game, now: Standing, card: Card, answers: Answers) -> Split {
   proved require rulebook.is_valid(game, now.position), has(now.position.legal(game), card)
-  claim if are_exact(game, answers) { is_worth(game, now, card, result) } by {
+  claim if are_exact_answers(game, answers) { is_worth(game, now, card, result) } by {
     sides_share_a_card(game, now, card)
   }
 

@@ -6,14 +6,14 @@
 // added to the table, so the search needs no locks. One that's paused begins again, and is quickly
 // back where it was, since all that it finished is in the table or the journal.
 import parallel
-import ./best_play
 import ./bound { Target }
 import ./bounds { Bounds }
 import ./cards
-import ./game { Game, Hands, Position, live, seat_count }
+import ./game { Game, Hands, live, seat_count }
 import ./journal { Journal }
 import ./point_solver
 import ./policy { Policy }
+import ./question { Question, are_exact, are_from }
 import ./range { Range }
 import ./scoring
 import ./search { Paused, Searcher, Trail }
@@ -30,24 +30,10 @@ pub data Effort {
   shelf_slots: Int = 1 << 18,  // How far each shelf of a table of points may grow.
 } where workers >= 1
 
-// A position, and what the first side scored before it.
-pub data Question { position: Position, taken: Int }
-
-pub spec fn Question.exact_total(self, game: Game) -> Int {
-  @taken + best_play.score(game, @position, :first)
-}
-
-// This is all that the proof of a review has to suppose. The search for points is proved to give
-// such totals, and the search for tricks is tested for it.
-pub spec fn are_exact(game: Game, questions: [Question], totals: [Int]) -> Bool {
-  totals.size == questions.size
-    and every i, question in questions { totals[i] == question.exact_total(game) }
-}
-
 // Returns what the first side scores in all, for each question. They're answered roughly in order,
 // and it's quickest if neighbors have much the same answer.
 pub fn solve(game: Game, dealt: Hands, questions: [Question], effort: Effort) -> List<Int> {
-  proved require game.counts_tricks() or point_solver.are_from(game, dealt, questions)
+  proved require game.counts_tricks() or are_from(game, dealt, questions)
   claim result.size == questions.size
   claim if even_reward(game, dealt) is none { are_exact(game, questions, result) }
   claim if game.counts_tricks() {

@@ -2,6 +2,7 @@ import random
 import /check/plain { Plain }
 import ./cards
 import ./deal
+import ./game { Position }
 import ./model { Minimax, Sample }
 
 fn solved(text: Str) -> Int {

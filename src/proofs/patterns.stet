@@ -114,15 +114,3 @@ proof fn own_cards(dealt: Hands, hands: Hands) {
   claim hands[0] == dealt[0] & live(hands) and hands[1] == dealt[1] & live(hands)
   claim hands[2] == dealt[2] & live(hands) and hands[3] == dealt[3] & live(hands)
 }
-
-pub proof fn play_can_follow(game: Game, dealt: Hands, position: Position, card: Card) {
-  require can_follow(game, dealt, position), has(position.legal(game), card)
-  claim can_follow(game, dealt, rulebook.after(game, position, card))
-
-  spec next = rulebook.after(game, position, card).hands
-  best_play.legal_play(game, position, card)
-  prove every seat in 0..4 { next[seat] & ~dealt[seat] == 0 } by {
-    spec kept = ~game.play(position.trick, card).table
-    prove next[seat] == position.hands[seat] or next[seat] == position.hands[seat] & kept
-  }
-}

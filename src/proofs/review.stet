@@ -50,16 +50,11 @@ proof fn best_choice_is_the_guarantee(game: Game, now: Standing, choices: [Choic
 
 proof fn history_can_follow(deal: Deal, standings: [Standing], i: Int) {
   require standing.is_history(deal, standings), 0 <= i < standings.size
-  claim patterns.can_follow(deal.game, deal.start.hands, standings[i].position)
+  claim can_follow(deal.game, deal.start.hands, standings[i].position)
 
   if i > 0 {
     history_can_follow(deal, standings, i - 1)
     standing.history_is_legal(deal, standings, i - 1)
-    patterns.play_can_follow(
-      deal.game,
-      deal.start.hands,
-      standings[i - 1].position,
-      deal.plays[i - 1],
-    )
+    play_can_follow(deal.game, deal.start.hands, standings[i - 1].position, deal.plays[i - 1])
   }
 }
