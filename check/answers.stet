@@ -5,6 +5,7 @@ import /src/game { Follow, Game, Hands, Position, live, seat_count }
 import /src/question { Question, are_from, can_follow, play_can_follow }
 import /src/rulebook { is_valid }
 import /src/solver { Effort }
+import /src/trick_solver { Settings }
 import ./deals
 import ./plain { Plain }
 
@@ -13,9 +14,11 @@ import ./plain { Plain }
 fn any_effort(edit rng: Rng) -> Effort {
   Effort {
     workers: rng.between(1, 5),
-    shift: [1, 30, 8000][rng.below(3)],
-    capacity: if rng.chance(0.1) { 300 } else { Effort {}.capacity },
-    pass_from: [2, 2, 3, Effort {}.pass_from][rng.below(4)],
+    tricks: Settings {
+      shift: [1, 30, 8000][rng.below(3)],
+      capacity: if rng.chance(0.1) { 300 } else { Settings {}.capacity },
+      pass_from: [2, 2, 3, Settings {}.pass_from][rng.below(4)],
+    },
   }
 }
 

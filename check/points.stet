@@ -2,7 +2,7 @@
 import random { Rng }
 import /src/cards { max_cards }
 import /src/game { Follow, Game, Hands, seat_count }
-import /src/point_solver
+import /src/point_solver { Settings }
 import /src/question { Question, are_from }
 import /src/scoring { Scoring }
 import /src/solver { Effort }
@@ -29,7 +29,7 @@ fn any_scoring(edit rng: Rng) -> Scoring {
 fn any_effort(edit rng: Rng) -> Effort {
   Effort {
     workers: rng.between(1, 5),
-    shelf_slots: if rng.chance(0.2) { 256 } else { Effort {}.shelf_slots },
+    points: Settings { shelf_slots: if rng.chance(0.2) { 256 } else { Settings {}.shelf_slots } },
   }
 }
 
@@ -81,14 +81,15 @@ pub fn find_wrong_points(
 pub fn find_wrong_total(seed: Int, hand_size: Int) -> Text? {
   var rng = random.new(seed)
   (game, dealt, questions) = any_questions(:suit, hand_size, 4, edit rng)
-  effort = Effort { workers: rng.between(2, 5) }
+  workers = rng.between(2, 5)
   [a, b, c, d] = game.sides
   swapped = Game { ..game, sides: [a.other(), b.other(), c.other(), d.other()] }
   even = Game { ..game, scoring: Scoring { cards: [2; max_cards], trick: -3 } }
-  first = point_solver.solve(game, dealt, questions, effort)
-  second = point_solver.solve(swapped, dealt, questions, effort)
-  fives = point_solver.solve(even, dealt, questions, effort)
-  tricks = solver.solve(Game { ..game, scoring: scoring.in_tricks }, dealt, questions, effort)
+  first = point_solver.solve(game, dealt, questions, workers, Settings {})
+  second = point_solver.solve(swapped, dealt, questions, workers, Settings {})
+  fives = point_solver.solve(even, dealt, questions, workers, Settings {})
+  tricks =
+    solver.solve(Game { ..game, scoring: scoring.in_tricks }, dealt, questions, Effort { workers })
   for i, Question { position, taken } in questions {
     if first[i] + second[i] - 2 * taken != position.at_stake(game) {
       return "the sides' points don't total what's at stake in {position}, in {game}"

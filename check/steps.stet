@@ -13,6 +13,7 @@ import /src/question { Question }
 import /src/rulebook { is_valid }
 import /src/search { Paused, Searcher }
 import /src/solver { Effort }
+import /src/trick_solver { Settings }
 import ./answers
 import ./deals
 
@@ -44,7 +45,7 @@ pub fn find_wrong_step(seed: Int, hand_size: Int, suit_count: Int? = none) -> Te
 }
 
 // It has a table of its own, so it never repeats what the solver stored.
-type Judge { searcher: Searcher, rng: Rng, bounds: Bounds = Bounds.new(Effort {}.capacity) }
+type Judge { searcher: Searcher, rng: Rng, bounds: Bounds = Bounds.new(Settings {}.capacity) }
 
 // `is_reached` is the solver's answer to whether the first side can take `target` more tricks.
 fn Judge.confirms(
@@ -84,7 +85,7 @@ fn Judge.reaches(edit self, position: Position, target: Int, expects_to_reach: B
   loop {
     return @searcher.reaches(@bounds, position, target, expects_to_reach) catch Paused(_) {
       @bounds.absorb([@searcher.journal])
-      @searcher.begin_round(Effort {}.shift)
+      @searcher.begin_round(Settings {}.shift)
       continue
     }
   }

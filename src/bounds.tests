@@ -1,5 +1,5 @@
 import ./blocks { largest_block }
-import ./solver { Effort }
+import ./trick_solver { Settings }
 
 // One suit of 64 cards.
 const ends = SuitEnds { tops: 1 << 63, bottoms: 1 }
@@ -64,7 +64,7 @@ test "a shard with a great many keys forgets quickly" {
 // table does as it grows, fills or forgets may take more work than a test is allowed.
 test "a table of the real size keeps up, whatever its keys" {
   (bounds_per_key, spacing, levels) = each((1, 1, 2), (1, 1 << 40, 10), (2, 81, 3), (500, 1, 10))
-  capacity = Effort {}.capacity / shard_count
+  capacity = Settings {}.capacity / shard_count
   var shard = Shard { capacity }, journal = Journal.new(), added = 0
   while added < 2 * capacity {
     journal.clear()

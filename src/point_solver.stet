@@ -6,7 +6,9 @@ import parallel
 import ./game { Game, Hands }
 import ./point_search { PointSearcher }
 import ./question { Question, are_exact, are_from }
-import ./solver { Effort }
+
+// `shelf_slots` is how far each shelf of a table may grow.
+pub data Settings { shelf_slots: Int = 1 << 18 }
 
 // The prover can't follow a value from one core to another, so these two say what they're about.
 type Asked { game: Game, dealt: Hands, questions: [Question] }
@@ -22,7 +24,13 @@ data Done { searcher: PointSearcher, index: Int, answer: Answer }
 data Agenda { idle: List<PointSearcher>, begun: Int = 0, latest: Int, answers: List<Answer?> }
 
 // Returns the points that the first side takes in all, for each question.
-pub fn solve(game: Game, dealt: Hands, questions: [Question], effort: Effort) -> List<Int> {
+pub fn solve(
+  game: Game,
+  dealt: Hands,
+  questions: [Question],
+  worker_count: Int,
+  settings: Settings,
+) -> List<Int> {
   proved require are_from(game, dealt, questions)
   claim are_exact(game, questions, result)
 
@@ -30,11 +38,11 @@ pub fn solve(game: Game, dealt: Hands, questions: [Question], effort: Effort) ->
   asked = Asked { game, dealt, questions }
   ended = parallel.work_through(
     Agenda {
-      idle: List.filled(effort.workers, PointSearcher.new(game, dealt, effort.shelf_slots)),
+      idle: List.filled(worker_count, PointSearcher.new(game, dealt, settings.shelf_slots)),
       latest: first.taken + first.position.at_stake(game) / 2,
       answers: List<Answer?>.filled(questions.size, none),
     },
-    at_once: effort.workers,
+    at_once: worker_count,
     next: (edit agenda) => agenda.next_job(),
     run: (take job) => asked.run(job),
     finish: (edit agenda, take done) => agenda.add(done),

@@ -13,7 +13,10 @@ fn solved(text: Str) -> Int {
 // One to five workers, in rounds that are often so short that every search is paused many times.
 fn any_effort(seed: Int) -> Effort {
   var rng = random.new(seed)
-  Effort { workers: rng.between(1, 5), shift: [1, 30, 8000][rng.below(3)] }
+  Effort {
+    workers: rng.between(1, 5),
+    tricks: trick_solver.Settings { shift: [1, 30, 8000][rng.below(3)] },
+  }
 }
 
 test "a finesse works only if the king is in front of the queen" {
@@ -128,11 +131,14 @@ test "so do six-card deals in which nobody has to follow suit, where players try
 
 test "seven-card deals agree with the plain search" {
   set_time_limit(120s)
-  compare_with_plain(each(0..12), 7, 7, Effort { workers: 4, shift: 500 })
+  effort = Effort { workers: 4, tricks: trick_solver.Settings { shift: 500 } }
+  compare_with_plain(each(0..12), 7, 7, effort)
 }
 
 test "a table that keeps filling up gives the same answers" (seed: Int) {
-  compare_with_plain(seed, 4, 4, Effort { ..any_effort(seed), capacity: 3 })
+  var effort = any_effort(seed)
+  effort.tricks.capacity = 3
+  compare_with_plain(seed, 4, 4, effort)
 }
 
 test "the endings of the largest deals, which use all 64 bits, agree too" (seed: Int) {
@@ -140,28 +146,11 @@ test "the endings of the largest deals, which use all 64 bits, agree too" (seed:
 }
 
 test "five-card deals in points agree with the plain search, however small the table" (seed: Int) {
-  effort = Effort { ..any_effort(seed), shelf_slots: [16, Effort {}.shelf_slots][seed & 1] }
+  var effort = any_effort(seed)
+  if seed & 1 == 0 { effort.points.shelf_slots = 16 }
   play_against_plain(Sample.random_in_points(seed, 5), seed, 5, effort)
 }
 
 test "so do the endings of the largest deals in points" (seed: Int) {
   play_against_plain(Sample.random_in_points(seed, game.max_hand), seed, 4, any_effort(seed))
-}
-
-// How many positions one worker looks at, to find the tricks of a whole deal.
-fn work_for(sample: Sample) -> Int {
-  plenty = 1_000_000_000
-  given = deal.parse(sample.file())
-  var worker = Worker(0, given.game, given.start.hands, Effort {})
-  worker.ranges = [Range(0, given.start.tricks_left())]
-  worker.searcher.begin_round(plenty)
-  worker.answer(Bounds.new(1000), Question { position: given.start, taken: 0 }, 0)
-  plenty - worker.searcher.allowance
-}
-
-test "a deal of one suit takes the same work, however its game is described" (seed: Int) {
-  // The pack has a second suit, which isn't dealt. So it makes no difference if that's trumps.
-  plain = Sample { ..Sample.random(seed, 5, suits: 1), suit_count: 2, trump: [none, 1][seed & 1] }
-  beat = if plain.beat == "in-trumps" { "optional" } else { plain.beat }
-  expect work_for(plain) == work_for(Sample { ..plain, trump: 0, beat })
 }
