@@ -156,7 +156,7 @@ Other games are slower too. These have 11, 10, 4, 3 and 2 for each suit's top ca
 So sixteen cards in points are out of reach, unless the deal is a simple one. But if every trick is the same reward, as with just `trick-points: 10`, a deal takes as long as it does in tricks. Each core has its own table, so more cores use more memory.
 
 ### The networks
-The search for tricks tries first the cards that two small neural networks like best. Their weights are in weights/, with a file for each kind of game, and they change only the time, never an answer. After a change to src/features.stet or to that search, train each kind again:
+The search for tricks tries first the cards that two small neural networks like best. Their weights are in weights/, with a file for each kind of game, and they change only the time, never an answer. After a change to src/tricks/features.stet or to that search, train each kind again:
 
     stet build train/main.stet -o tmp/train
     tmp/train suit-or-trump --deals 1500 --generations 4 > tmp/new.bin &&

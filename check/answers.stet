@@ -5,7 +5,7 @@ import /src/game { Follow, Game, Hands, Position, live, seat_count }
 import /src/question { Question, are_from, can_follow, play_can_follow }
 import /src/rulebook { is_valid }
 import /src/solver { Effort }
-import /src/trick_solver { Settings }
+import /src/tricks/trick_solver { Settings }
 import ./deals
 import ./plain { Plain }
 

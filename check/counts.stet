@@ -1,11 +1,11 @@
 // Checks what sure_tricks promises against the plain search, on a random position.
 import random { Rng }
-import /src/bound { Goal }
 import /src/cards
 import /src/game { Follow, Hands, Side, seat_count }
-import /src/search
-import /src/sure_tricks
-import /src/trump_game { TrumpGame }
+import /src/tricks/bound { Goal }
+import /src/tricks/search
+import /src/tricks/sure_tricks
+import /src/tricks/trump_game { TrumpGame }
 import ./deals
 import ./plain { Plain }
 

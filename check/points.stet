@@ -2,7 +2,7 @@
 import random { Rng }
 import /src/cards { max_cards }
 import /src/game { Follow, Game, Hands, seat_count }
-import /src/point_solver { Settings }
+import /src/points/point_solver { Settings }
 import /src/question { Question, are_from }
 import /src/scoring { Scoring }
 import /src/solver { Effort }

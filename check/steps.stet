@@ -4,16 +4,16 @@
 // answer is compared with the search's own answers a card later. A fault that needs a large
 // position then shows in the smallest that it affects, since the answers after that are right.
 import random { Rng }
-import /src/bounds { Bounds }
 import /src/cards { lowest }
 import /src/game { Game, Position, live, seat_count }
 import /src/groups { equivalent_groups }
-import /src/policy { Policy }
 import /src/question { Question }
 import /src/rulebook { is_valid }
-import /src/search { Paused, Searcher }
 import /src/solver { Effort }
-import /src/trick_solver { Settings }
+import /src/tricks/bounds { Bounds }
+import /src/tricks/policy { Policy }
+import /src/tricks/search { Paused, Searcher }
+import /src/tricks/trick_solver { Settings }
 import ./answers
 import ./deals
 

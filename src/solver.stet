@@ -1,10 +1,10 @@
 // Chooses which of the two searches answers the questions about a deal.
 import ./cards
 import ./game { Game, Hands, live, seat_count }
-import ./point_solver
+import ./points/point_solver
 import ./question { Question, are_exact, are_from }
 import ./scoring
-import ./trick_solver
+import ./tricks/trick_solver
 
 // These change the time and the memory that a deal takes, and no answer.
 pub data Effort {

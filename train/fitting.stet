@@ -3,7 +3,7 @@
 // It imagines that the cards are tried in a random order that favors high scores, and minimizes the
 // expected cost of searching them until one succeeds.
 import random
-import /src/policy { width }
+import /src/tricks/policy { width }
 import ./sampling { Example }
 
 const epochs = 8

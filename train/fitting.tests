@@ -1,4 +1,4 @@
-import /src/policy { Policy }
+import /src/tricks/policy { Policy }
 import ./sampling { Trial }
 
 test "a cheap success comes to score above a costly one, and above a failure" {

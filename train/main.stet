@@ -4,8 +4,8 @@
 import cli
 import io
 import parallel
-import /src/features
-import /src/policy { Kind, Policy }
+import /src/tricks/features
+import /src/tricks/policy { Kind, Policy }
 import ./fitting
 import ./sampling { Example }
 

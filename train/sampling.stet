@@ -1,15 +1,15 @@
 // Collects examples to train on. It pauses real searches at random, and there measures what each of
 // a player's cards would cost to search, given all that's in the table by then.
 import random { Rng }
-import /src/bound { Goal, Target }
-import /src/bounds { Bounds }
 import /src/cards { Card, Cards }
-import /src/features { View }
 import /src/game { Game, Position, Rules, Seat, Side, Trick, seat_count }
-import /src/ordering
-import /src/outlook { look_ahead }
-import /src/policy { Kind, Policy }
-import /src/search { Paused, Searcher, Waypoint }
+import /src/tricks/bound { Goal, Target }
+import /src/tricks/bounds { Bounds }
+import /src/tricks/features { View }
+import /src/tricks/ordering
+import /src/tricks/outlook { look_ahead }
+import /src/tricks/policy { Kind, Policy }
+import /src/tricks/search { Paused, Searcher, Waypoint }
 
 // `cost` is how many positions the search looked at.
 pub data Trial { card: Card, succeeds: Bool, cost: Int }

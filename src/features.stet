@@ -1,184 +1,0 @@
-// Describes a player's choice to a network. A feature is a small fact, such as "two trumps, and the
-// next player has none", and each has a number. The networks have to be trained again after any
-// change here.
-import ./bound { Goal }
-import ./cards { Card, Cards, above, below, has, highest, lowest }
-import ./game { Game, Hands, Seat, SuitEnds, Trick, live, seat_count }
-import ./outlook { Outlook, look_ahead }
-
-// How many features there are, and where those of a single card begin.
-const first_of_lead = 306
-pub const lead_count = first_of_lead + 588
-const first_of_reply = 193
-pub const reply_count = first_of_reply + 246
-
-// A position from one player's seat. That player's hand is first, and the next player's is second.
-pub data View {
-  seat: Seat,
-  hands: Hands,
-  own: Cards,  // The cards of the player's side.
-  opposing: Cards,
-  partners: Int,  // A bit for each of the other three seats.
-  needed: Int,    // How many tricks the side needs, and how many the other side does.
-  feared: Int,
-}
-
-// The cards on the table are left out.
-pub inline fn View.new(game: Game, goal: Goal, seat: Seat, table: Cards) -> View {
-  side = game.sides[seat]
-  second_needs = goal.tricks_left - goal.target + 1
-  (needed, feared) = if side == :first {
-    (goal.target, second_needs)
-  } else {
-    (second_needs, goal.target)
-  }
-
-  (one, two, three) = ((seat + 1) % seat_count, (seat + 2) % seat_count, (seat + 3) % seat_count)
-  own = game.held_by(side, goal.hands) & ~table
-  View {
-    seat,
-    hands: [
-      goal.hands[seat] & ~table,
-      goal.hands[one] & ~table,
-      goal.hands[two] & ~table,
-      goal.hands[three] & ~table,
-    ],
-    own,
-    opposing: live(goal.hands) & ~table & ~own,
-    partners: Int(game.sides[one] == side)
-      + 2 * Int(game.sides[two] == side)
-      + 4 * Int(game.sides[three] == side),
-    needed,
-    feared,
-  }
-}
-
-// Reports one feature from a group of `size`, which begins at `next`, and moves on to the next
-// group.
-inline fn pick(edit next: Int, size: Int, index: Int, report: fn(Int)) {
-  report(next + index)
-  next += size
-}
-
-// Combines two counts, each of which stops at `most`.
-inline fn counts(one: Cards, other: Cards, most: Int) -> Int {
-  min(one.count_ones(), most) * (most + 1) + min(other.count_ones(), most)
-}
-
-// How far each side is from its goal, if it takes a trick with each of these cards. There are 49.
-inline fn View.margins(self, winners: Cards) -> Int {
-  own = @needed - (@own & winners).count_ones()
-  opposing = @feared - (@opposing & winners).count_ones()
-  7 * (own.clamp(-3, 3) + 3) + opposing.clamp(-3, 3) + 3
-}
-
-// Who holds three neighboring cards of a suit, after `skipped` from its top. There are 64.
-inline fn View.holders(self, suit: Cards, skipped: Int) -> Int {
-  shift = (suit | 1).leading_zeros()
-  odd = (((@hands[1] | @hands[3]) & suit) << shift) >> (61 - skipped)
-  late = (((@hands[2] | @hands[3]) & suit) << shift) >> (61 - skipped)
-  Int(odd & 7) + 8 * Int(late & 7)
-}
-
-inline fn View.holder(self, card: Card) -> Int {
-  Int(has(@hands[1] | @hands[3], card)) + 2 * Int(has(@hands[2] | @hands[3], card))
-}
-
-inline fn of_goal(edit next: Int, game: Game, view: View, report: fn(Int)) {
-  pick(edit next, 36, (min(view.needed, 6) - 1) * 6 + min(view.feared, 6) - 1, report)
-  if game.trumps == 0 {
-    next += 99
-  } else {
-    of_winners(edit next, view, game.trumps, game.trumps, report)
-  }
-}
-
-inline fn of_winners(edit next: Int, view: View, counted: Cards, winners: Cards, report: fn(Int)) {
-  pick(edit next, 25, counts(view.hands[0] & counted, view.hands[2] & counted, 4), report)
-  pick(edit next, 25, counts(view.hands[1] & counted, view.hands[3] & counted, 4), report)
-  pick(edit next, 49, view.margins(winners), report)
-}
-
-// Each hand's cards above and below one card, in a suit that has one of `roles` roles.
-inline fn of_rank(
-  edit next: Int,
-  view: View,
-  suit: Cards,
-  card: Card,
-  role: Int,
-  roles: Int,
-  report: fn(Int),
-) {
-  (higher, lower) = (suit & above(card), suit & below(card))
-  var found = [0; seat_count]
-  for seat in 0..seat_count {
-    found[seat] = counts(view.hands[seat] & higher, view.hands[seat] & lower, 3)
-  }
-
-  for seat in 0..seat_count { pick(edit next, 16 * roles, 16 * role + found[seat], report) }
-}
-
-// The features that all of a leader's cards share.
-pub inline fn of_leader(game: Game, ends: SuitEnds, view: View, report: fn(Int)) {
-  var next = 0
-  of_goal(edit next, game, view, report)
-  pick(edit next, 8, view.partners, report)
-  pick(edit next, 64, view.holders(game.trumps, 0), report)
-  tops = cards.top_runs(view.own, ends.tops) | cards.top_runs(view.opposing, ends.tops)
-  of_winners(edit next, view, tops & ~game.trumps, tops | game.trumps, report)
-}
-
-pub inline fn of_lead(game: Game, goal: Goal, view: View, card: Card, report: fn(Int)) {
-  var next = first_of_lead
-  suit = game.suit_of[card]
-  role = Int(has(game.trumps, card))
-  of_rank(edit next, view, suit, card, role, 2, report)
-  pick(edit next, 128, 64 * role + view.holders(suit, 0), report)
-  pick(edit next, 128, 64 * role + view.holders(suit, 3), report)
-  pick(edit next, 72, 36 * role + counts(view.hands[0] & suit, view.hands[2] & suit, 5), report)
-  pick(edit next, 72, 36 * role + counts(view.hands[1] & suit, view.hands[3] & suit, 5), report)
-
-  others = (view.own | view.opposing) & ~view.hands[0] & suit
-  (higher, lower) = (others & above(card), others & below(card))
-  next_up = if higher == 0 { 0 } else { view.holder(lowest(higher)) }
-  next_down = if lower == 0 { 0 } else { view.holder(highest(lower)) }
-  pick(edit next, 32, 16 * role + 4 * next_up + next_down, report)
-
-  outlook = look_ahead(game, goal.hands, game.play(Trick.new(view.seat), card), view.seat, 0)
-  pick(edit next, 28, 14 * role + 7 * Int(outlook.is_covered) + min(outlook.replies, 6), report)
-}
-
-// The features that all of a later player's cards share.
-pub inline fn of_replier(
-  game: Game,
-  view: View,
-  trick: Trick,
-  place: Seat,
-  outlook: Outlook,
-  report: fn(Int),
-) {
-  var next = 0
-  of_goal(edit next, game, view, report)
-  pick(edit next, 24, 8 * (place - 1) + view.partners, report)
-  since_winner = (view.seat + 3 - trick.winner) % seat_count
-  trumping = if trick.led == game.trumps { 2 } else { Int(has(game.trumps, trick.best)) }
-  pick(edit next, 18, 6 * since_winner + 2 * trumping + Int(outlook.is_covered), report)
-  higher = game.suit_of[trick.best] & above(trick.best)
-  pick(edit next, 16, counts(view.own & higher, view.opposing & higher, 3), report)
-}
-
-pub inline fn of_reply(
-  game: Game,
-  view: View,
-  trick: Trick,
-  place: Seat,
-  outlook: Outlook,
-  card: Card,
-  report: fn(Int),
-) {
-  var next = first_of_reply
-  role = max(2 * Int(has(game.trumps, card)), Int(has(trick.led, card)))
-  of_rank(edit next, view, game.suit_of[card], card, role, 3, report)
-  strength = Int(has(trick.beaters, card)) + Int(has(outlook.safe, card))
-  pick(edit next, 54, 18 * (place - 1) + 6 * role + 2 * strength + Int(outlook.is_covered), report)
-}

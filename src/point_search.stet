@@ -1,331 +1,0 @@
-// Finds how many points the first side takes when everyone sees every card and plays their best.
-//
-// As in search.stet, a search only asks "can it score this much?". But there are far more scores
-// than tricks, so the answer is a bound, which often goes well past the target. It's at least the
-// target if that's reached, and the score is then no lower. Otherwise the score is no higher.
-//
-// With one player against three, most of the work is in showing that nothing the three do will stop
-// the one. So that's first tried in the loose game of loose_play.stet, which usually settles it.
-part proofs/point_search
-
-import ./best_play
-import ./card_scores { Scores, best_of }
-import ./cards { Card, Cards, below, has, lowest, max_cards, only }
-import ./game { Game, Hands, Position, Side, live, max_hand, seat_count }
-import ./loose_play { Team, led_by, may_lead, rivals, score, score_by }
-import ./patterns
-import ./point_ordering { Habits }
-import ./point_table { Limits, PointTable }
-import ./question { can_follow, play_can_follow }
-import ./rulebook { is_valid }
-import ./sure_points { Stake }
-import ./symmetry
-
-// Each of a team's targets goes one part in this many across the limits.
-const steps_for_a_team = 24
-
-pub type PointSearcher {
-  pub readonly game: Game,
-  pub readonly dealt: Hands,
-  // The loose game's. Below, a `team` of none means that the real game is being searched.
-  team: Team,
-  real: PointTable,
-  loose: PointTable,
-  habits: Habits,
-  // For each number of tricks left.
-  promises: [Scores; max_hand + 1] = [[0; max_cards]; max_hand + 1],
-}
-  claim @real.is_for(@game, none, @dealt) and @loose.is_for(@game, @team, @dealt)
-
-pub spec fn PointSearcher.can_search(self, position: Position) -> Bool {
-  can_follow(@game, @dealt, position)
-}
-
-spec fn PointSearcher.is_ready_for(self, team: Team, position: Position, stake: Stake) -> Bool {
-  @can_search(position) and (team is none or team == @team) and stake.is_of(@game.scoring, position)
-}
-
-spec fn PointSearcher.is_like(self, other: PointSearcher) -> Bool {
-  @game == other.game and @dealt == other.dealt and @team == other.team
-}
-
-spec fn is_bound(bound: Int, target: Int, exact: Int) -> Bool {
-  if bound >= target { exact >= bound } else { exact <= bound }
-}
-
-// The searcher is for positions that can follow from these hands.
-pub fn PointSearcher.new(game: Game, dealt: Hands, most_slots: Int) -> PointSearcher {
-  team = loose_play.team_of(game)
-  PointSearcher {
-    game,
-    dealt,
-    habits: Habits.new(game, dealt),
-    team,
-    real: PointTable.new(game, none, dealt, most_slots),
-    loose: PointTable.new(game, team, dealt, most_slots),
-  }
-}
-
-// Returns what the first side scores from here on. It's quickest if the guess is right.
-pub fn PointSearcher.solve(edit self, position: Position, guess: Int) -> Int {
-  proved require @can_search(position)
-  claim @game == old @game and @dealt == old @dealt
-  claim result == best_play.score(@game, position, :first)
-
-  proof loose_play.helps_only_the_team(@game, none, position)
-  stake = Stake.of(@game.scoring, position)
-  var known = sure_points.limits(@game, none, position, stake), target = guess, stride = 0
-  while known.at_least < known.at_most {
-    // The score never leaves the limits, so it's where they meet.
-    invariant known.has(score(@game, none, position))
-    invariant position.tricks_left() > 0 or known.at_least == known.at_most
-
-    if @team is some(side) { target = easy_target(side, known) }
-    target = target.clamp(known.at_least + 1, known.at_most)
-    bound = @choose(none, position, stake, target)
-
-    // The steps away from the guess get longer, until they'd go over half of what's left.
-    if bound >= target {
-      known.at_least = bound
-      target = bound + 1 + min(stride, (known.at_most - bound) / 2)
-    } else {
-      known.at_most = bound
-      target = bound - min(stride, (bound - known.at_least) / 2)
-    }
-
-    stride = min(2 * stride + 1, known.at_most - known.at_least)
-  }
-
-  known.at_least
-}
-
-// It's far quicker to show that three players succeed than that they fail. So in place of a guess,
-// they're asked for a little more each time.
-fn easy_target(side: Side, known: Limits) -> Int {
-  step = (known.at_most - known.at_least) / steps_for_a_team
-  if side == :first { known.at_least + 1 + step } else { known.at_most - step }
-}
-
-// Tries the cards of the player whose turn it is, until one succeeds for their side.
-fn PointSearcher.choose(
-  edit self,
-  team: Team,
-  position: Position,
-  stake: Stake,
-  target: Int,
-) -> Int {
-  proved require @is_ready_for(team, position, stake), position.tricks_left() > 0
-  claim @is_like(old self)
-  claim is_bound(result, target, score(@game, team, position))
-
-  wants = @game.sides[position.trick.turn] == :first
-  var untried = position.legal(@game), failures: Cards = 0
-  if untried.count_ones() > 1 {
-    @habits.rank(@game, position, untried, edit @promises[position.tricks_left()])
-  }
-
-  worst = if wants { Int.min_value() } else { Int.max_value() }
-  var best = worst
-  proof best_play.has_a_card(@game, position)
-  proof loose_play.is_best_choice(@game, team, position)
-  while untried != 0 {
-    // Every card that was tried or skipped is no better than `best`, which falls short.
-    invariant have_failed(@game, team, position, untried, best)
-    invariant (untried == position.legal(@game) and best == worst) or (best >= target) != wants
-
-    card = best_of(@promises[position.tricks_left()], untried)
-    bound = @play(team, position, stake, card, target)
-    if (bound >= target) == wants {
-      if failures != 0 { @habits.learn(@game, position, card, failures) }
-      return bound
-    }
-
-    proof one_more_failed(@game, team, position, untried, best, card, bound)
-    failures |= only(card)
-    best = if wants { max(best, bound) } else { min(best, bound) }
-    untried &= ~only(card)
-
-    // A neighbor fails too, unless it could make up for how far this card fell short.
-    var rest = neighbors(@game, team, position, card, untried)
-    while rest != 0 {
-      invariant have_failed(@game, team, position, untried, best) and (best >= target) != wants
-      invariant are_neighbors_of(@game, team, position, card, rest)
-
-      other = lowest(rest)
-      rest &= ~only(other)
-      edge = edge_over(@game, team, position, card, other)
-      its_bound = if wants { bound + edge } else { bound - edge }
-      if (its_bound >= target) == wants { continue }
-      proof one_more_failed(@game, team, position, untried, best, other, its_bound)
-      best = if wants { max(best, its_bound) } else { min(best, its_bound) }
-      untried &= ~only(other)
-    }
-  }
-
-  best
-}
-
-// Returns the options of this card's suit that no rival, in a hand or on the table, parts it from.
-inline fn neighbors(
-  game: Game,
-  team: Team,
-  position: Position,
-  card: Card,
-  options: Cards,
-) -> Cards {
-  proved require is_valid(game, position),
-    has(position.legal(game), card),
-    options & ~position.legal(game) == 0
-  claim are_neighbors_of(game, team, position, card, result)
-
-  others = rivals(game, team, position.hands, position.trick.turn)
-  bottom = (others & below(card)).bit_width()
-  found = cards.equivalents(bottom, options & game.suit_of[card], others)
-  proof run_has_neighbors(game, team, position, card, options, bottom)
-  found
-}
-
-// Returns the most that a side can gain by playing `other` in place of its neighbor `card`. They
-// win and lose the same tricks, so all that can change is which side gets which of the two.
-inline fn edge_over(game: Game, team: Team, position: Position, card: Card, other: Card) -> Int {
-  proved require is_valid(game, position),
-    has(position.legal(game), card),
-    has(position.legal(game), other)
-  proved require loose_play.is_allowed(game, team),
-    loose_play.are_neighbors(game, team, position, card, other)
-
-  spec extra_for_first =
-    score_by(game, team, position, other) - score_by(game, team, position, card)
-  claim result
-    >= if game.sides[position.trick.turn] == :first { extra_for_first } else { -extra_for_first }
-
-  proof symmetry.neighbors_differ_by_their_points(game, team, position, card, other)
-  extra = game.scoring.cards[other] - game.scoring.cards[card]
-  trick = game.play(position.trick, card)
-  if extra == 0 or not game.is_decided(position.hands, trick) { return extra.abs() }
-  is_taken = game.sides[trick.winner] == game.sides[position.trick.turn]
-  max(if is_taken { extra } else { -extra }, 0)
-}
-
-inline fn PointSearcher.play(
-  edit self,
-  team: Team,
-  position: Position,
-  stake: Stake,
-  card: Card,
-  target: Int,
-) -> Int {
-  proved require @is_ready_for(team, position, stake),
-    has(position.legal(@game), card),
-    position.tricks_left() > 0
-  claim @is_like(old self)
-  claim is_bound(result, target, score_by(@game, team, position, card))
-
-  proof best_play.legal_play(@game, position, card)
-  proof play_can_follow(@game, @dealt, position, card)
-  var next = copy position
-  taker = next.play(@game, card)
-  side = @game.sides[next.trick.turn]
-  proof if taker is none or team != side {
-    loose_play.goes_on_as_usual(@game, team, position, card)
-  }
-
-  if taker is none { return @choose(team, next, stake, target) }
-  taken = Stake.of_trick(@game.scoring, position, card)
-  proof sure_points.stake_after(@game, position, stake, card, taken)
-  (gained, rest) = (if side == :first { taken.total() } else { 0 }, stake.without(taken))
-  if team != side {
-    return gained + @between_tricks(team, next, rest, target - gained)
-  }
-
-  gained + @choose_leader(team, position, card, next, rest, target - gained)
-}
-
-// Once a card has given the team a trick, this tries each player who may lead, from its taker on.
-inline fn PointSearcher.choose_leader(
-  edit self,
-  team: Team,
-  position: Position,
-  card: Card,
-  next: Position,
-  stake: Stake,
-  target: Int,
-) -> Int {
-  proved require is_valid(@game, position),
-    has(position.legal(@game), card),
-    rulebook.taker(@game, position, card) is not none
-  proved require next == rulebook.after(@game, position, card), @is_ready_for(team, next, stake)
-  claim @is_like(old self)
-  claim is_bound(
-    result,
-    target,
-    score_by(@game, team, position, card) - rulebook.gain(@game, position, :first, card),
-  )
-
-  trick = @game.play(position.trick, card)
-  wants = @game.sides[trick.winner] == :first
-  var best = @between_tricks(team, next, stake, target)
-  proof loose_play.is_best_lead(@game, team, position, card)
-  proof loose_play.who_goes_on(@game, team, position, card, trick.winner)
-  if (best >= target) == wants { return best }
-  for seat in 0..seat_count {
-    // No leader so far is better for the team than `best`, which falls short.
-    invariant @is_like(old self) and (best >= target) != wants
-    invariant every each in 0..4 {
-      if (each < seat or each == trick.winner)
-          and loose_play.may_go_on(@game, team, position, card, each) {
-        loose_play.is_no_worse(
-          @game.sides[trick.winner],
-          best,
-          score(@game, team, led_by(next, each)),
-        )
-      }
-    }
-
-    prove loose_play.may_go_on(@game, team, position, card, seat)
-        == may_lead(@game, team, position.hands, trick, seat) by {
-      unfold loose_play.may_go_on(@game, team, position, card, seat)
-    }
-
-    if seat == trick.winner or not may_lead(@game, team, position.hands, trick, seat) { continue }
-    proof loose_play.any_player_may_lead(@game, next, seat)
-    bound = @between_tricks(team, led_by(next, seat), stake, target)
-    if (bound >= target) == wants { return bound }
-    best = if wants { max(best, bound) } else { min(best, bound) }
-  }
-
-  best
-}
-
-fn PointSearcher.between_tricks(
-  edit self,
-  team: Team,
-  position: Position,
-  stake: Stake,
-  target: Int,
-) -> Int {
-  proved require @is_ready_for(team, position, stake), position.trick.table == 0
-  claim @is_like(old self)
-  claim is_bound(result, target, score(@game, team, position))
-
-  limits = sure_points.limits(@game, team, position, stake)
-  if limits.settle(target) is some(bound) { return bound }
-  proof patterns.is_its_cards(@game, @dealt, position)
-  spot = @table(team).spot(live(position.hands), position.trick.turn)
-  known = @table(team).recall(spot, limits, target)
-  if known.settle(target) is some(bound) { return bound }
-  if team is none and @team is some(side) {
-    loose = @between_tricks(side, position, stake, target)
-    proof loose_play.helps_only_the_team(@game, none, position)
-    proof loose_play.helps_only_the_team(@game, side, position)
-    if (loose >= target) != (side == :first) { return loose }
-  }
-
-  bound = @choose(team, position, stake, target)
-  @table(team).remember(spot, known.with_bound(target, bound))
-  bound
-}
-
-inline fn PointSearcher.table(self, team: Team) -> edit PointTable {
-  if team is none { @real } else { @loose }
-}
