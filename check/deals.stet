@@ -65,15 +65,15 @@ pub fn any_deal(
 pub fn redealt(game: Game, hands: Hands, kept: Cards, edit rng: Rng) -> Hands {
   var again = copy hands
   game.each_suit(live(hands), (suit, _) => {
-    loose = live(hands) & suit & ~kept
+    moved = live(hands) & suit & ~kept
     var seats = List<Int>()
     for seat, edit hand in again {
-      seats.grow_by((hand & loose).count_ones(), seat)
-      hand &= ~loose
+      seats.grow_by((hand & moved).count_ones(), seat)
+      hand &= ~moved
     }
 
     rng.shuffle(edit seats)
-    each_card(loose, card => {
+    each_card(moved, card => {
       again[seats.pop() else panic("a card has a seat")] |= only(card)
     })
   })

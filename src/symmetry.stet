@@ -5,11 +5,11 @@ import ./best_play { unplayed }
 import ./cards { Card, Cards, has, lowest, only }
 import ./game { Game, Hands, Position, Seat, Side, Trick, live }
 import ./groups { are_equivalent }
-import ./loose_play {
-  Team, are_neighbors, are_rivals, going_on, may_go_on, may_lead, rivals, score, score_by,
-}
 import ./rulebook { after, is_valid, taker, trick_worth }
 import ./scoring { Scoring }
+import ./team_play {
+  Team, are_neighbors, are_rivals, going_on, may_go_on, may_lead, rivals, score, score_by,
+}
 
 // Merging never hides a difference. Swapping the two cards' names turns the game that follows one
 // of them into the game that follows the other, since no trick ever compares them with each other.
@@ -26,8 +26,8 @@ pub proof fn equivalent_cards_take_the_same(
 
   groups.others_are_in_the_way(game, position)
   neighbors_differ_by_their_points(game, none, position, a, b)
-  loose_play.card_helps_only_the_team(game, none, position, a)
-  loose_play.card_helps_only_the_team(game, none, position, b)
+  team_play.card_helps_only_the_team(game, none, position, a)
+  team_play.card_helps_only_the_team(game, none, position, b)
 
   // That's the first side's score, and the second side has the rest.
   best_play.sides_share_after(game, position, a)
@@ -43,8 +43,8 @@ pub spec fn edge(game: Game, position: Position, a: Card, b: Card, side: Side) -
   max(if game.sides[trick.winner] == side { extra } else { -extra }, 0)
 }
 
-// The same swap works for cards of different worth, but then it moves some points. In a loose game,
-// it also works across a teammate's cards.
+// The same swap works for cards of different worth, but then it moves some points. In the team
+// game, it also works across a teammate's cards.
 pub proof fn neighbors_differ_by_their_points(
   game: Game,
   team: Team,
@@ -53,7 +53,7 @@ pub proof fn neighbors_differ_by_their_points(
   b: Card,
 ) {
   require is_valid(game, position), has(position.legal(game), a), has(position.legal(game), b)
-  require loose_play.is_allowed(game, team), are_neighbors(game, team, position, a, b)
+  require team_play.is_allowed(game, team), are_neighbors(game, team, position, a, b)
 
   spec change = score_by(game, team, position, b) - score_by(game, team, position, a)
   claim -edge(game, position, a, b, :second) <= change <= edge(game, position, a, b, :first)
@@ -83,7 +83,7 @@ pub proof fn exchange_moves_few_points(
 ) {
   require is_valid(game, one), is_valid(game, other), one.trick.table == 0, one.trick == other.trick
   require game.suit_of[a] == game.suit_of[b], has(one.hands[holder], a), not has(live(one.hands), b)
-  require loose_play.is_allowed(game, team)
+  require team_play.is_allowed(game, team)
   require every card in 0..64 {
     if a < card < b or b < card < a { not has(rivals(game, team, one.hands, holder), card) }
   }

@@ -1,15 +1,15 @@
 // Two positions between tricks have the same pattern if, going up each suit, the same hands hold
 // its cards. With the same leader they can be played in just the same ways, and only the cards'
 // points differ. Each card goes to one side or the other, so the scores differ by no more than
-// those do. In a loose game, the order of the team's cards among themselves makes no difference.
+// those do. In the team game, the order of the team's cards among themselves makes no difference.
 part proofs/patterns
 
 import /src/cards { Card, Cards, above, below, has, highest, lowest, max_cards, only }
 import /src/game { Game, Hands, Position, Seat, Trick, live }
-import /src/loose_play { Team, rivals, score }
 import /src/question { can_follow, is_within }
 import /src/rulebook { are_fair, have_suits, is_valid }
 import /src/symmetry
+import /src/team_play { Team, rivals, score }
 
 // In one deal, the cards that are left say what's in each hand.
 pub spec fn position_of(dealt: Hands, left: Cards, leader: Seat) -> Position {
@@ -28,7 +28,7 @@ pub type Patterns {
   company: [Company; max_cards],
   stretches: List<Stretch>,
 }
-  claim are_fair(@dealt) and have_suits(@game, live(@dealt)) and loose_play.is_allowed(@game, @team)
+  claim are_fair(@dealt) and have_suits(@game, live(@dealt)) and team_play.is_allowed(@game, @team)
   claim every card in 0..64 { @company[card].is_of(@game, @team, @dealt, card) }
 
 spec fn Company.is_of(self, game: Game, team: Team, dealt: Hands, card: Card) -> Bool {
@@ -41,7 +41,7 @@ spec fn Company.is_of(self, game: Game, team: Team, dealt: Hands, card: Card) ->
 
 pub fn Patterns.new(game: Game, team: Team, dealt: Hands) -> Patterns {
   require rulebook.is_dealt(game, dealt)
-  proved require loose_play.is_allowed(game, team)
+  proved require team_play.is_allowed(game, team)
   claim result.game == game and result.team == team and result.dealt == dealt
 
   var company = [Company {}; max_cards]

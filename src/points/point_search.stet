@@ -5,17 +5,17 @@
 // target if that's reached, and the score is then no lower. Otherwise the score is no higher.
 //
 // With one player against three, most of the work is in showing that nothing the three do will stop
-// the one. So that's first tried in the loose game of loose_play.stet, which usually settles it.
+// the one. So that's first tried in the team game of team_play.stet, which usually settles it.
 part proofs/point_search
 
 import /src/best_play
 import /src/card_scores { Scores, best_of }
 import /src/cards { Card, Cards, below, has, lowest, max_cards, only }
 import /src/game { Game, Hands, Position, Side, live, max_hand, seat_count }
-import /src/loose_play { Team, led_by, may_lead, rivals, score, score_by }
 import /src/question { can_follow, play_can_follow }
 import /src/rulebook { is_valid }
 import /src/symmetry
+import /src/team_play { Team, led_by, may_lead, rivals, score, score_by }
 import ./patterns
 import ./point_ordering { Habits }
 import ./point_table { Limits, PointTable }
@@ -27,15 +27,15 @@ const steps_for_a_team = 24
 pub type PointSearcher {
   pub readonly game: Game,
   pub readonly dealt: Hands,
-  // The loose game's. Below, a `team` of none means that the real game is being searched.
+  // The team game's. Below, a `team` of none means that the real game is being searched.
   team: Team,
   real: PointTable,
-  loose: PointTable,
+  as_team: PointTable,
   habits: Habits,
   // For each number of tricks left.
   promises: [Scores; max_hand + 1] = [[0; max_cards]; max_hand + 1],
 }
-  claim @real.is_for(@game, none, @dealt) and @loose.is_for(@game, @team, @dealt)
+  claim @real.is_for(@game, none, @dealt) and @as_team.is_for(@game, @team, @dealt)
 
 pub spec fn PointSearcher.can_search(self, position: Position) -> Bool {
   can_follow(@game, @dealt, position)
@@ -55,14 +55,14 @@ spec fn is_bound(bound: Int, target: Int, exact: Int) -> Bool {
 
 // The searcher is for positions that can follow from these hands.
 pub fn PointSearcher.new(game: Game, dealt: Hands, most_slots: Int) -> PointSearcher {
-  team = loose_play.team_of(game)
+  team = team_play.team_of(game)
   PointSearcher {
     game,
     dealt,
     habits: Habits.new(game, dealt),
     team,
     real: PointTable.new(game, none, dealt, most_slots),
-    loose: PointTable.new(game, team, dealt, most_slots),
+    as_team: PointTable.new(game, team, dealt, most_slots),
   }
 }
 
@@ -72,7 +72,7 @@ pub fn PointSearcher.solve(edit self, position: Position, guess: Int) -> Int {
   claim @game == old @game and @dealt == old @dealt
   claim result == best_play.score(@game, position, :first)
 
-  proof loose_play.helps_only_the_team(@game, none, position)
+  proof team_play.helps_only_the_team(@game, none, position)
   stake = Stake.of(@game.scoring, position)
   var known = sure_points.limits(@game, none, position, stake), target = guess, stride = 0
   while known.at_least < known.at_most {
@@ -127,7 +127,7 @@ fn PointSearcher.choose(
   worst = if wants { Int.min_value() } else { Int.max_value() }
   var best = worst
   proof best_play.has_a_card(@game, position)
-  proof loose_play.is_best_choice(@game, team, position)
+  proof team_play.is_best_choice(@game, team, position)
   while untried != 0 {
     // Every card that was tried or skipped is no better than `best`, which falls short.
     invariant have_failed(@game, team, position, untried, best)
@@ -191,8 +191,8 @@ inline fn edge_over(game: Game, team: Team, position: Position, card: Card, othe
   proved require is_valid(game, position),
     has(position.legal(game), card),
     has(position.legal(game), other)
-  proved require loose_play.is_allowed(game, team),
-    loose_play.are_neighbors(game, team, position, card, other)
+  proved require team_play.is_allowed(game, team),
+    team_play.are_neighbors(game, team, position, card, other)
 
   spec extra_for_first =
     score_by(game, team, position, other) - score_by(game, team, position, card)
@@ -226,9 +226,7 @@ inline fn PointSearcher.play(
   var next = copy position
   taker = next.play(@game, card)
   side = @game.sides[next.trick.turn]
-  proof if taker is none or team != side {
-    loose_play.goes_on_as_usual(@game, team, position, card)
-  }
+  proof if taker is none or team != side { team_play.goes_on_as_usual(@game, team, position, card) }
 
   if taker is none { return @choose(team, next, stake, target) }
   taken = Stake.of_trick(@game.scoring, position, card)
@@ -265,16 +263,16 @@ inline fn PointSearcher.choose_leader(
   trick = @game.play(position.trick, card)
   wants = @game.sides[trick.winner] == :first
   var best = @between_tricks(team, next, stake, target)
-  proof loose_play.is_best_lead(@game, team, position, card)
-  proof loose_play.who_goes_on(@game, team, position, card, trick.winner)
+  proof team_play.is_best_lead(@game, team, position, card)
+  proof team_play.who_goes_on(@game, team, position, card, trick.winner)
   if (best >= target) == wants { return best }
   for seat in 0..seat_count {
     // No leader so far is better for the team than `best`, which falls short.
     invariant @is_like(old self) and (best >= target) != wants
     invariant every each in 0..4 {
       if (each < seat or each == trick.winner)
-          and loose_play.may_go_on(@game, team, position, card, each) {
-        loose_play.is_no_worse(
+          and team_play.may_go_on(@game, team, position, card, each) {
+        team_play.is_no_worse(
           @game.sides[trick.winner],
           best,
           score(@game, team, led_by(next, each)),
@@ -282,13 +280,13 @@ inline fn PointSearcher.choose_leader(
       }
     }
 
-    prove loose_play.may_go_on(@game, team, position, card, seat)
+    prove team_play.may_go_on(@game, team, position, card, seat)
         == may_lead(@game, team, position.hands, trick, seat) by {
-      unfold loose_play.may_go_on(@game, team, position, card, seat)
+      unfold team_play.may_go_on(@game, team, position, card, seat)
     }
 
     if seat == trick.winner or not may_lead(@game, team, position.hands, trick, seat) { continue }
-    proof loose_play.any_player_may_lead(@game, next, seat)
+    proof team_play.any_player_may_lead(@game, next, seat)
     bound = @between_tricks(team, led_by(next, seat), stake, target)
     if (bound >= target) == wants { return bound }
     best = if wants { max(best, bound) } else { min(best, bound) }
@@ -315,10 +313,10 @@ fn PointSearcher.between_tricks(
   known = @table(team).recall(spot, limits, target)
   if known.settle(target) is some(bound) { return bound }
   if team is none and @team is some(side) {
-    loose = @between_tricks(side, position, stake, target)
-    proof loose_play.helps_only_the_team(@game, none, position)
-    proof loose_play.helps_only_the_team(@game, side, position)
-    if (loose >= target) != (side == :first) { return loose }
+    as_team = @between_tricks(side, position, stake, target)
+    proof team_play.helps_only_the_team(@game, none, position)
+    proof team_play.helps_only_the_team(@game, side, position)
+    if (as_team >= target) != (side == :first) { return as_team }
   }
 
   bound = @choose(team, position, stake, target)
@@ -327,5 +325,5 @@ fn PointSearcher.between_tricks(
 }
 
 inline fn PointSearcher.table(self, team: Team) -> edit PointTable {
-  if team is none { @real } else { @loose }
+  if team is none { @real } else { @as_team }
 }

@@ -18,7 +18,7 @@ test "the last player keeps the better card from the other side" {
   expect points_from("{hands}\npoints 10: {each("KS", "QS")}") == 0
 }
 
-test "three partners get no credit for a lead that only the loose game gives them" {
+test "three partners get no credit for a lead that only the team game gives them" {
   // South's ace overtakes East's king, so East never cashes the ace of hearts.
   hands = "hand N: 2S AC\nhand E: KS AH\nhand S: AS 2C\nhand W: 3S 3C\nsides: N / E S W"
   given = deal.parse("{hands}\nlast-trick-points: 10\nplay: 2S")

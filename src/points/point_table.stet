@@ -3,8 +3,8 @@
 import /src/cards { Cards }
 import /src/game { Game, Hands, Seat, max_hand, seat_count }
 import /src/hashing { golden }
-import /src/loose_play { Team }
 import /src/rulebook { is_valid }
+import /src/team_play { Team }
 import ./patterns { Patterns, position_of, score_of }
 
 pub data Limits { at_least: Int, at_most: Int }
@@ -72,7 +72,7 @@ pub type PointTable {
 
 // The table is for positions that can follow from these hands.
 pub fn PointTable.new(game: Game, team: Team, dealt: Hands, most_slots: Int) -> PointTable {
-  proved require loose_play.is_allowed(game, team)
+  proved require team_play.is_allowed(game, team)
   claim result.is_for(game, team, dealt)
 
   PointTable { patterns: Patterns.new(game, team, dealt), most_slots }

@@ -4,9 +4,9 @@ part proofs/sure_points
 import /src/best_play { unplayed }
 import /src/cards { Card, Cards, above, has, highest, lowest, only }
 import /src/game { Game, Hands, Position, Seat, Side, live }
-import /src/loose_play { Team, score, score_by }
 import /src/rulebook { after, gain, is_valid, stake_in, taker, worth_in }
 import /src/scoring { Scoring }
+import /src/team_play { Team, score, score_by }
 import ./point_table { Limits }
 
 // What some cards or tricks are worth, with the penalties and the rewards added up apart.

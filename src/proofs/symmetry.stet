@@ -19,8 +19,8 @@ spec fn keeps_order(game: Game, team: Team, position: Position, a: Card, b: Card
   }
 }
 
-// The positions are the same, but for the names of two cards of one suit. In a loose game, that may
-// change which of the team's cards is the best on the table.
+// The positions are the same, but for the names of two cards of one suit. In the team game, that
+// may change which of the team's cards is the best on the table.
 spec fn are_twins(
   game: Game,
   team: Team,
@@ -40,7 +40,7 @@ spec fn are_twins(
     and one.trick.table.count_ones() == other.trick.table.count_ones()
     and one.tricks_left() == other.tricks_left()
     and (one.trick.turn, one.trick.led) == (other.trick.turn, other.trick.led)
-    and loose_play.is_allowed(game, team)
+    and team_play.is_allowed(game, team)
     and (one.trick.table == 0 or game.suit_of[one.trick.best] == game.suit_of[other.trick.best])
     and (one.trick.table == 0
       or team is not none
@@ -49,7 +49,7 @@ spec fn are_twins(
 
 proof fn is_its_own_twin(game: Game, team: Team, position: Position, a: Card, b: Card) {
   require is_valid(game, position), has(position.legal(game), a), has(position.legal(game), b)
-  require loose_play.is_allowed(game, team), are_neighbors(game, team, position, a, b)
+  require team_play.is_allowed(game, team), are_neighbors(game, team, position, a, b)
   claim are_twins(game, team, position, position, a, b)
 
   best_play.legal_play(game, position, a)
@@ -57,7 +57,7 @@ proof fn is_its_own_twin(game: Game, team: Team, position: Position, a: Card, b:
   rulebook.holder_is_unique(position.hands, position.trick.turn, a)
   rulebook.holder_is_unique(position.hands, position.trick.turn, b)
   rulebook.suit_of_card(game, live(position.hands), b)
-  loose_play.rivals_hold_them(game, team, position.hands, position.trick.turn)
+  team_play.rivals_hold_them(game, team, position.hands, position.trick.turn)
   prove every seat in 0..4 {
     not are_rivals(game, team, position.trick.turn, seat) or every card in 0..64 {
       if has(position.hands[seat], card) { card < min(a, b) or card > max(a, b) }
@@ -172,7 +172,7 @@ proof fn alike_cards_are_legal(
   require are_alike(game, team, one, other, hand, twins, a, b),
     are_alike(game, team, other, one, twins, hand, a, b)
   require (one.table == 0) == (other.table == 0), rulebook.may_play(game, one, hand, card)
-  require loose_play.is_allowed(game, team)
+  require team_play.is_allowed(game, team)
   claim rulebook.may_play(game, other, twins, swapped(a, b, card))
 
   prove (hand & one.led == 0) == (twins & other.led == 0)
@@ -272,7 +272,7 @@ proof fn still_outranks(
   require high & low == 0, high > low, are_outside(a, b, high) or are_outside(a, b, low)
   claim high_twins > low_twins
 
-  loose_play.highest_outranks(high, low)
+  team_play.highest_outranks(high, low)
   spec top = cards.highest(high)
   prove every card in 0..64 {
     if has(low_twins, card) { card < swapped(a, b, top) }
@@ -280,7 +280,7 @@ proof fn still_outranks(
     prove has(low, swapped(a, b, card))
   }
 
-  loose_play.outranks(high_twins, low_twins, swapped(a, b, top))
+  team_play.outranks(high_twins, low_twins, swapped(a, b, top))
 }
 
 proof fn twin_may_lead(
@@ -307,8 +307,8 @@ proof fn twin_may_lead(
 
   spec (played, twins) = (one.trick.table & suit, other.trick.table & suit)
   spec (own, others) = (one.hands[seat] & played, rivals(game, team, one.hands, seat) & played)
-  loose_play.rivals_hold_them(game, team, one.hands, seat)
-  loose_play.rivals_hold_them(game, team, other.hands, seat)
+  team_play.rivals_hold_them(game, team, one.hands, seat)
+  team_play.rivals_hold_them(game, team, other.hands, seat)
   still_outranks(
     a,
     b,
@@ -351,8 +351,8 @@ proof fn twins_after(
   unfold are_twins(game, team, one, other, a, b)
   best_play.legal_play(game, one, card)
   best_play.legal_play(game, other, twin)
-  loose_play.goes_on_validly(game, one, card, seat)
-  loose_play.goes_on_validly(game, other, twin, seat)
+  team_play.goes_on_validly(game, one, card, seat)
+  team_play.goes_on_validly(game, other, twin, seat)
   hands_after(game, one, card)
   hands_after(game, other, twin)
   prove game.play(one.trick, card).is_complete() == game.play(other.trick, twin).is_complete()
@@ -423,9 +423,9 @@ proof fn twins_take_the_trick(
 
   twin_is_legal(game, team, one, other, a, b, card)
   twins_on_the_table(game, team, one, other, a, b, card)
-  loose_play.who_goes_on(game, team, one, card, turn)
+  team_play.who_goes_on(game, team, one, card, turn)
   twin_may_go_on(game, team, one, other, a, b, card, turn)
-  loose_play.who_goes_on(game, team, other, twin, turn)
+  team_play.who_goes_on(game, team, other, twin, turn)
 }
 
 // What some cards gain in points when two names are swapped.
@@ -505,7 +505,7 @@ proof fn exchange_makes_twins(
 ) {
   require is_valid(game, one), is_valid(game, other), one.trick.table == 0, one.trick == other.trick
   require game.suit_of[a] == game.suit_of[b], has(one.hands[holder], a), not has(live(one.hands), b)
-  require loose_play.is_allowed(game, team)
+  require team_play.is_allowed(game, team)
   require every card in 0..64 {
     if a < card < b or b < card < a { not has(rivals(game, team, one.hands, holder), card) }
   }
@@ -515,7 +515,7 @@ proof fn exchange_makes_twins(
   claim are_twins(game, team, one, other, a, b)
   claim has(live(other.hands), b) and not has(live(other.hands), a)
 
-  loose_play.rivals_hold_them(game, team, one.hands, holder)
+  team_play.rivals_hold_them(game, team, one.hands, holder)
   rulebook.holder_is_unique(one.hands, holder, a)
   prove every seat in 0..4 {
     has(other.hands[seat], b) == has(one.hands[seat], a)
@@ -569,7 +569,7 @@ proof fn twins_go_on_much_the_same(
       <= score(game, team, going_on(game, one, card, seat)) + most
   } by {
     twins_after(game, team, one, other, a, b, card, seat)
-    loose_play.goes_on_validly(game, one, card, seat)
+    team_play.goes_on_validly(game, one, card, seat)
     twins_take_much_the_same(
       game,
       team,
@@ -580,8 +580,8 @@ proof fn twins_go_on_much_the_same(
     )
   }
 
-  loose_play.is_best_lead(game, team, one, card)
-  loose_play.is_best_lead(game, team, other, twin)
+  team_play.is_best_lead(game, team, one, card)
+  team_play.is_best_lead(game, team, other, twin)
 }
 
 proof fn twins_take_much_the_same(
@@ -617,8 +617,8 @@ proof fn twins_take_much_the_same(
     twin_is_legal(game, team, other, one, a, b, card)
   }
 
-  loose_play.is_best_choice(game, team, one)
-  loose_play.is_best_choice(game, team, other)
+  team_play.is_best_choice(game, team, one)
+  team_play.is_best_choice(game, team, other)
 }
 
 // Whether a change in the first side's score is one that the swap could make, when the cards on the
@@ -693,8 +693,8 @@ proof fn twins_in_a_decided_trick(
     twins_go_on_much_the_same(game, team, other, one, a, b, twin)
   } else {
     best_play.has_a_card(game, one)
-    loose_play.goes_on_as_usual(game, team, one, card)
-    loose_play.goes_on_as_usual(game, team, other, twin)
+    team_play.goes_on_as_usual(game, team, one, card)
+    team_play.goes_on_as_usual(game, team, other, twin)
     twins_finish_a_decided_trick(game, team, next, its_twin, a, b)
   }
 }
@@ -740,6 +740,6 @@ proof fn twins_finish_a_decided_trick(
   }
 
   best_play.has_a_card(game, one)
-  loose_play.is_best_choice(game, team, one)
-  loose_play.is_best_choice(game, team, other)
+  team_play.is_best_choice(game, team, one)
+  team_play.is_best_choice(game, team, other)
 }

@@ -12,7 +12,7 @@ proof fn raise(
 ) {
   spec lower = before & below(high) & (its.holding | its.rivals)
 
-  require are_fair(dealt), have_suits(game, live(dealt)), loose_play.is_allowed(game, team)
+  require are_fair(dealt), have_suits(game, live(dealt)), team_play.is_allowed(game, team)
   require is_valid(game, position_of(dealt, before, leader)), its.is_of(game, team, dealt, high)
   require not has(before, high), lower != 0, has(its.holding, highest(lower))
 
@@ -50,7 +50,7 @@ proof fn exchange(
   b: Card,
   holder: Seat,
 ) {
-  require are_fair(dealt), have_suits(game, live(dealt)), loose_play.is_allowed(game, team)
+  require are_fair(dealt), have_suits(game, live(dealt)), team_play.is_allowed(game, team)
   require is_valid(game, position_of(dealt, before, leader)), has(before, a), not has(before, b)
   require has(dealt[holder], a), has(dealt[holder], b), has(game.suit_of[b], a), a < b
   require every card in 0..64 {
@@ -76,8 +76,8 @@ proof fn exchange(
   prove is_valid(game, other)
   rulebook.holder_is_unique(dealt, holder, b)
   rulebook.suit_of_card(game, live(dealt), b)
-  loose_play.rivals_hold_them(game, team, dealt, holder)
-  loose_play.rivals_hold_them(game, team, one.hands, holder)
+  team_play.rivals_hold_them(game, team, dealt, holder)
+  team_play.rivals_hold_them(game, team, one.hands, holder)
   symmetry.exchange_moves_few_points(game, team, one, other, a, b, holder)
 }
 

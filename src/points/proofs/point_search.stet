@@ -47,7 +47,7 @@ spec fn are_neighbors_of(
   every other in 0..64 {
     if has(some_cards, other) {
       has(position.legal(game), other)
-        and loose_play.are_neighbors(game, team, position, card, other)
+        and team_play.are_neighbors(game, team, position, card, other)
     }
   }
 }
@@ -75,7 +75,7 @@ proof fn run_has_neighbors(
   prove every other in 0..64 {
     if has(found, other) {
       has(position.legal(game), other)
-        and loose_play.are_neighbors(game, team, position, card, other)
+        and team_play.are_neighbors(game, team, position, card, other)
     }
   } by {
     run_is_unbroken(card, other, options & game.suit_of[card], others)

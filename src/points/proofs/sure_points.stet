@@ -160,7 +160,7 @@ proof fn masters_go_to_their_side(
   decreases unplayed(position)
   claim is_settled(low, high, position, side, masters, score(game, team, position))
 
-  loose_play.is_best_choice(game, team, position)
+  team_play.is_best_choice(game, team, position)
   best_play.has_a_card(game, position)
   if position.tricks_left() == 0 {
     best_play.nothing_is_left(game, position)
@@ -173,8 +173,8 @@ proof fn masters_go_to_their_side(
       is_settled(low, high, position, side, masters, score_by(game, team, position, card))
     }
   } by {
-    spec next = loose_play.chosen(game, team, position, card)
-    loose_play.goes_on_as_chosen(game, team, position, card)
+    spec next = team_play.chosen(game, team, position, card)
+    team_play.goes_on_as_chosen(game, team, position, card)
     masters_stay(game, position, side, masters, card)
     masters_go_to_their_side(game, team, low, high, next, side, masters)
     stays_settled(game, low, high, position, side, masters, card, score(game, team, next))
@@ -221,17 +221,17 @@ proof fn hand_of_masters_takes_all(
   spec taken = if side == :first { rulebook.at_stake(game, position) } else { 0 }
   claim score(game, team, position) == taken
 
-  loose_play.is_best_choice(game, team, position)
+  team_play.is_best_choice(game, team, position)
   best_play.has_a_card(game, position)
   if position.tricks_left() == 0 { best_play.nothing_is_left(game, position) }
   prove every card in 0..64 {
     if has(position.legal(game), card) { score_by(game, team, position, card) == taken }
   } by {
-    loose_play.goes_on_as_chosen(game, team, position, card)
+    team_play.goes_on_as_chosen(game, team, position, card)
     best_play.stake_after(game, position, card)
     masters_stay(game, position, side, masters, card)
     hand_of_masters_takes_the_trick(game, position, side, masters, holder, card)
-    spec next = loose_play.chosen(game, team, position, card)
+    spec next = team_play.chosen(game, team, position, card)
     hand_of_masters_takes_all(game, team, next, side, masters, holder)
   }
 }

@@ -1,4 +1,4 @@
-part of loose_play
+part of team_play
 
 pub spec fn are_rivals(game: Game, team: Team, seat: Seat, other: Seat) -> Bool {
   seat != other and not (team == game.sides[seat] and team == game.sides[other])
@@ -184,9 +184,9 @@ pub proof fn is_best_choice(game: Game, team: Team, position: Position) {
   is_best_below(game, team, position, 64)
 }
 
-// How a score in the loose game stands to the real one.
-pub spec fn leans(team: Team, loose: Int, real: Int) -> Bool {
-  if team is some(side) { is_no_worse(side, loose, real) } else { loose == real }
+// How a score in the team game stands to the real one.
+pub spec fn leans(team: Team, as_team: Int, real: Int) -> Bool {
+  if team is some(side) { is_no_worse(side, as_team, real) } else { as_team == real }
 }
 
 pub proof fn card_helps_only_the_team(game: Game, team: Team, position: Position, card: Card) {

@@ -1,10 +1,10 @@
-// A looser game, in which one side plays as a team. Its cards only rank against the other side's,
-// so when it takes a trick, it may give the lead to any player whose card was high enough.
+// In the team game, one side plays as a team. Its cards only rank against the other side's, so
+// when it takes a trick, it may give the lead to any player whose card was high enough.
 //
 // That can only help the team, so whatever the other side can be sure of here, it can in the real
 // game too. And the order of the team's cards among themselves no longer matters, so there are far
 // fewer positions to tell apart. With no team, this is the real game.
-part proofs/loose_play
+part proofs/team_play
 
 import ./best_play { unplayed }
 import ./cards { Card, Cards, has }
