@@ -2,7 +2,7 @@
 import random { Rng }
 import /src/cards { Cards }
 import /src/game { Follow, Game, Hands, Position, live, seat_count }
-import /src/question { Question, are_from, can_follow, play_can_follow }
+import /src/question { Question, are_from, can_arise, play_can_arise }
 import /src/rulebook { is_valid }
 import /src/solver { Effort }
 import /src/tricks/trick_solver { Settings }
@@ -67,7 +67,7 @@ pub fn ask_through_a_play(
 
   var position = copy start
   while position.tricks_left() > 0 {
-    invariant can_follow(game, start.hands, position) and are_valid(game, questions)
+    invariant can_arise(game, start.hands, position) and are_valid(game, questions)
 
     for card in 0..cards.max_cards {
       invariant if (old questions).is_empty() { are_from(game, start.hands, questions) }
@@ -90,8 +90,8 @@ pub spec fn are_valid(game: Game, questions: [Question]) -> Bool {
 }
 
 fn after(game: Game, dealt: Hands, position: Position, card: cards.Card) -> Position {
-  proved require can_follow(game, dealt, position), cards.has(position.legal(game), card)
-  claim can_follow(game, dealt, result) by { play_can_follow(game, dealt, position, card) }
+  proved require can_arise(game, dealt, position), cards.has(position.legal(game), card)
+  claim can_arise(game, dealt, result) by { play_can_arise(game, dealt, position, card) }
 
   var next = copy position
   _ = next.play(game, card)

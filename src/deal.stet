@@ -68,10 +68,10 @@ pub fn parse(text: Str) -> Deal {
   leader = if find(all, :lead) is some(line) { seat_of(players, line, line.only_word()) } else { 0 }
   is_in_points = all.any(line => line.keyword is :points | :trick_points | :last_trick_points)
   scoring = if is_in_points { read_scoring(all, pack, layout) } else { in_tricks }
-  rules = Game { rules: read_rules(all), sides, suit_of: layout.suit_of, trumps, scoring }
-  if not rulebook.is_dealt(rules, hands) { panic("the pack was laid out wrongly") }
+  game = Game { rules: read_rules(all), sides, suit_of: layout.suit_of, trumps, scoring }
+  if not rulebook.is_dealt(game, hands) { panic("the pack was laid out wrongly") }
   start = Position { hands, trick: Trick.new(leader) }
-  var deal = Deal { players, trump_name, is_in_points, game: rules, start, layout }
+  var deal = Deal { players, trump_name, is_in_points, game, start, layout }
   deal.read_record(pack, all.filter(line => line.keyword == :play))
   deal
 }

@@ -19,11 +19,11 @@ pub spec fn are_exact(game: Game, questions: [Question], totals: [Int]) -> Bool 
 }
 
 pub spec fn are_from(game: Game, dealt: Hands, questions: [Question]) -> Bool {
-  every question in questions { can_follow(game, dealt, question.position) }
+  every question in questions { can_arise(game, dealt, question.position) }
 }
 
 // A position that could come about in the play of a deal.
-pub spec fn can_follow(game: Game, dealt: Hands, position: Position) -> Bool {
+pub spec fn can_arise(game: Game, dealt: Hands, position: Position) -> Bool {
   is_valid(game, position) and is_within(dealt, position.hands)
 }
 
@@ -31,9 +31,9 @@ pub spec fn is_within(dealt: Hands, hands: Hands) -> Bool {
   every seat in 0..4 { hands[seat] & ~dealt[seat] == 0 }
 }
 
-pub proof fn play_can_follow(game: Game, dealt: Hands, position: Position, card: Card) {
-  require can_follow(game, dealt, position), has(position.legal(game), card)
-  claim can_follow(game, dealt, rulebook.after(game, position, card))
+pub proof fn play_can_arise(game: Game, dealt: Hands, position: Position, card: Card) {
+  require can_arise(game, dealt, position), has(position.legal(game), card)
+  claim can_arise(game, dealt, rulebook.after(game, position, card))
 
   spec next = rulebook.after(game, position, card).hands
   best_play.legal_play(game, position, card)

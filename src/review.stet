@@ -6,7 +6,7 @@ import ./cards { Card, Cards, has, lowest }
 import ./deal { Deal }
 import ./game { Game, Seat, Side }
 import ./groups { equivalent_groups }
-import ./question { Question, are_exact, are_from, can_follow, play_can_follow }
+import ./question { Question, are_exact, are_from, can_arise, play_can_arise }
 import ./rulebook
 import ./solver { Effort }
 import ./standing { Split, Standing, history }
@@ -183,8 +183,8 @@ spec fn are_exact_answers(game: Game, answers: Answers) -> Bool {
 
 pub fn review(deal: Deal, effort: Effort = Effort {}) -> Review {
   // If the search's answers are exact, so is everything in the review.
-  claim if every solver.solve(rules, _, asked, _) returned totals {
-    are_exact(rules, asked, totals)
+  claim if every solver.solve(game, _, asked, _) returned totals {
+    are_exact(game, asked, totals)
   } {
     is_exact_review(deal, history(deal), result)
   }
@@ -214,14 +214,14 @@ fn questions_about(deal: Deal, standings: [Standing]) -> List<Question> {
 
   var questions = List<Question>()
   for i, now in standings {
-    proof history_can_follow(deal, standings, i)
+    proof history_can_arise(deal, standings, i)
     proof standing.history_is_legal(deal, standings, i)
     for group in equivalent_groups(deal.game, now.position) {
       invariant are_from(deal.game, deal.start.hands, questions)
 
       if deal.plays.get(i) is some(played) and has(group, played) { continue }
       prove has(group, lowest(group)) and groups.is_group(deal.game, now.position, group)
-      proof play_can_follow(deal.game, deal.start.hands, now.position, lowest(group))
+      proof play_can_arise(deal.game, deal.start.hands, now.position, lowest(group))
       questions.push(question_after(deal.game, now, lowest(group)))
     }
   }

@@ -22,14 +22,14 @@ const positions_per_deal = 400_000
 
 pub fn examples(kind: Kind, policy: Policy, seed: Int, index: Int) -> List<Example> {
   var rng = random.stream(seed, index)
-  (rules, start) = random_position(kind, edit rng)
-  var sampler = Sampler { game: rules, searcher: Searcher.new(rules, start.hands, policy), rng }
+  (game, start) = random_position(kind, edit rng)
+  var sampler = Sampler { game, searcher: Searcher.new(game, start.hands, policy), rng }
 
   // Like a review, this values a few leads, each from the answer for the one before.
   var guess = start.tricks_left() / 2
   for _ in 0..4 {
     var position = copy start, at_least = 0, at_most = start.tricks_left()
-    _ = position.play(rules, any_of(position.legal(rules), edit sampler.rng))
+    _ = position.play(game, any_of(position.legal(game), edit sampler.rng))
     while at_least < at_most {
       target = guess.clamp(at_least + 1, at_most)
       is_reached = sampler.search(position, target, target <= guess) else return sampler.found

@@ -6,7 +6,7 @@ part proofs/patterns
 
 import /src/cards { Card, Cards, above, below, has, highest, lowest, max_cards, only }
 import /src/game { Game, Hands, Position, Seat, Trick, live }
-import /src/question { can_follow, is_within }
+import /src/question { can_arise, is_within }
 import /src/rulebook { are_fair, have_suits, is_valid }
 import /src/symmetry
 import /src/team_play { Team, rivals, score }
@@ -20,7 +20,7 @@ pub spec fn position_of(dealt: Hands, left: Cards, leader: Seat) -> Position {
 // For one card, who was dealt it, all their cards of its suit, and all that it's ranked against.
 data Company { holder: Seat = 0, holding: Cards = 0, rivals: Cards = 0 }
 
-// The patterns of the positions that can follow from one deal.
+// The patterns of the positions that can arise from one deal.
 pub type Patterns {
   pub readonly game: Game,
   pub readonly team: Team,

@@ -21,7 +21,7 @@ const forecast_bits = 13
 const weight_bits = 12
 
 // How far the first side gets ahead by a trick. It's known by a hash, since it's only advice.
-data Forecast { hash: u32 = 0, lead: i32 = 0 }
+data Forecast { hash: u32 = 0, margin: i32 = 0 }
 
 pub type Habits { merits: List<i16>, forecasts: List<Forecast>, for_each_point: Int }
 
@@ -68,7 +68,7 @@ inline fn Habits.rank_at(
   weight = for_first(game, position.trick.turn, @for_each_point)
   each_card(options, card => {
     trick = game.play(position.trick, card)
-    (situation, replies) = look_ahead(game, position, place, trick, card)
+    (situation, replies) = situation_of(game, position, place, trick, card)
     var promise = Int(@merits[situation])
 
     // A lead that leaves the opponents few replies is quicker to search.
@@ -77,7 +77,7 @@ inline fn Habits.rank_at(
     if place == seat_count - 1 {
       promise += (weight * for_first(game, trick.winner, worth)) >> weight_bits
     } else if position.tricks_left() >= foresee_from {
-      promise += (weight * @greedy_lead(game, position.hands, trick, worth)) >> weight_bits
+      promise += (weight * @greedy_margin(game, position.hands, trick, worth)) >> weight_bits
     }
 
     promises[card] = i16(promise.clamp(i16.min_value(), i16.max_value()))
@@ -92,7 +92,7 @@ pub fn Habits.learn(edit self, game: Game, position: Position, success: Card, fa
   place = position.trick.table.count_ones()
   each_card(failures | only(success), card => {
     trick = game.play(position.trick, card)
-    edit merit = @merits[look_ahead(game, position, place, trick, card).0]
+    edit merit = @merits[situation_of(game, position, place, trick, card).0]
     end = if card == success { highest_merit } else { -highest_merit }
     merit = i16(merit + (end - merit) / learning_rate)
   })
@@ -101,7 +101,7 @@ pub fn Habits.learn(edit self, game: Game, position: Position, success: Card, fa
 // `trick` is with the card played. Returns a hash of the card, the rest of its holding, who's
 // winning and who can or must overtake them. It also returns how many cards the opponents can reply
 // with.
-inline fn look_ahead(
+inline fn situation_of(
   game: Game,
   position: Position,
   place: Seat,
@@ -109,22 +109,27 @@ inline fn look_ahead(
   card: Card,
 ) -> (Int, Int) {
   seat = position.trick.turn
-  var outlook = (card * seat_count + place) * seat_count + trick.winner, replies = 0
+  var facts = (card * seat_count + place) * seat_count + trick.winner, replies = 0
   for later in 1..seat_count - place {
     other = (seat + later) % seat_count
     legal = game.legal(trick, position.hands[other])
-    outlook += (Int(legal & trick.beaters != 0) + Int(legal & ~trick.beaters == 0))
-      << (8 + 2 * later)
+    facts += (Int(legal & trick.beaters != 0) + Int(legal & ~trick.beaters == 0)) << (8 + 2 * later)
     if game.sides[other] != game.sides[seat] { replies += legal.count_ones() }
   }
 
-  hash = ((position.hands[seat] & game.suit_of[card]) *% golden) ^ u64(outlook)
+  hash = ((position.hands[seat] & game.suit_of[card]) *% golden) ^ u64(facts)
   (Int((hash *% golden) >> (64 - situation_bits)), replies)
 }
 
 // Returns how far the first side gets ahead by this trick, if nobody thinks of the later ones.
 // `worth` is what the trick is worth so far.
-inline fn Habits.greedy_lead(edit self, game: Game, hands: Hands, trick: Trick, worth: Int) -> Int {
+inline fn Habits.greedy_margin(
+  edit self,
+  game: Game,
+  hands: Hands,
+  trick: Trick,
+  worth: Int,
+) -> Int {
   var to_come: Cards = 0
   for later in 0..seat_count - trick.table.count_ones() {
     to_come |= game.allowed_by_suit(trick.led, hands[(trick.turn + later) % seat_count])
@@ -134,24 +139,24 @@ inline fn Habits.greedy_lead(edit self, game: Game, hands: Hands, trick: Trick, 
   hash = mixed(mixed(mixed(to_come) ^ (to_come & trick.beaters)) ^ so_far)
   at = Int(hash >> (64 - forecast_bits))
   if @forecasts[at].hash != u32.wrap(hash) {
-    lead = @play_greedily(game, hands, trick, worth)
-    @forecasts[at] = Forecast { hash: u32.wrap(hash), lead: i32(lead) }
+    margin = @play_greedily(game, hands, trick, worth)
+    @forecasts[at] = Forecast { hash: u32.wrap(hash), margin: i32(margin) }
   }
 
-  @forecasts[at].lead
+  @forecasts[at].margin
 }
 
 fn Habits.play_greedily(edit self, game: Game, hands: Hands, trick: Trick, worth: Int) -> Int {
   var best = Int.min_value()
   each_card(game.legal(trick, hands[trick.turn]), card => {
     (next, more) = (game.play(trick, card), worth + game.scoring.cards[card])
-    lead = if next.is_complete() {
+    margin = if next.is_complete() {
       for_first(game, next.winner, more)
     } else {
-      @greedy_lead(game, hands, next, more)
+      @greedy_margin(game, hands, next, more)
     }
 
-    best = max(best, for_first(game, trick.turn, lead))
+    best = max(best, for_first(game, trick.turn, margin))
   })
 
   for_first(game, trick.turn, best)

@@ -12,7 +12,7 @@ import /src/best_play
 import /src/card_scores { Scores, best_of }
 import /src/cards { Card, Cards, below, has, lowest, max_cards, only }
 import /src/game { Game, Hands, Position, Side, live, max_hand, seat_count }
-import /src/question { can_follow, play_can_follow }
+import /src/question { can_arise, play_can_arise }
 import /src/rulebook { is_valid }
 import /src/symmetry
 import /src/team_play { Team, led_by, may_lead, rivals, score, score_by }
@@ -38,7 +38,7 @@ pub type PointSearcher {
   claim @real.is_for(@game, none, @dealt) and @as_team.is_for(@game, @team, @dealt)
 
 pub spec fn PointSearcher.can_search(self, position: Position) -> Bool {
-  can_follow(@game, @dealt, position)
+  can_arise(@game, @dealt, position)
 }
 
 spec fn PointSearcher.is_ready_for(self, team: Team, position: Position, stake: Stake) -> Bool {
@@ -53,7 +53,7 @@ spec fn is_bound(bound: Int, target: Int, exact: Int) -> Bool {
   if bound >= target { exact >= bound } else { exact <= bound }
 }
 
-// The searcher is for positions that can follow from these hands.
+// The searcher is for positions that can arise from these hands.
 pub fn PointSearcher.new(game: Game, dealt: Hands, most_slots: Int) -> PointSearcher {
   team = team_play.team_of(game)
   PointSearcher {
@@ -222,7 +222,7 @@ inline fn PointSearcher.play(
   claim is_bound(result, target, score_by(@game, team, position, card))
 
   proof best_play.legal_play(@game, position, card)
-  proof play_can_follow(@game, @dealt, position, card)
+  proof play_can_arise(@game, @dealt, position, card)
   var next = copy position
   taker = next.play(@game, card)
   side = @game.sides[next.trick.turn]

@@ -70,7 +70,7 @@ pub type PointTable {
     }
   }
 
-// The table is for positions that can follow from these hands.
+// The table is for positions that can arise from these hands.
 pub fn PointTable.new(game: Game, team: Team, dealt: Hands, most_slots: Int) -> PointTable {
   proved require team_play.is_allowed(game, team)
   claim result.is_for(game, team, dealt)

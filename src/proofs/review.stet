@@ -48,13 +48,13 @@ proof fn best_choice_is_the_guarantee(game: Game, now: Standing, choices: [Choic
   }
 }
 
-proof fn history_can_follow(deal: Deal, standings: [Standing], i: Int) {
+proof fn history_can_arise(deal: Deal, standings: [Standing], i: Int) {
   require standing.is_history(deal, standings), 0 <= i < standings.size
-  claim can_follow(deal.game, deal.start.hands, standings[i].position)
+  claim can_arise(deal.game, deal.start.hands, standings[i].position)
 
   if i > 0 {
-    history_can_follow(deal, standings, i - 1)
+    history_can_arise(deal, standings, i - 1)
     standing.history_is_legal(deal, standings, i - 1)
-    play_can_follow(deal.game, deal.start.hands, standings[i - 1].position, deal.plays[i - 1])
+    play_can_arise(deal.game, deal.start.hands, standings[i - 1].position, deal.plays[i - 1])
   }
 }

@@ -35,13 +35,13 @@ test "swapping two cards of a suit keeps a bound unless one is relevant" (
   is_full: Bool,
 ) {
   given = deal.parse(Sample.random(seed, if is_full { max_hand } else { 3 }).file())
-  (rules, hands, ends) = (given.game, given.start.hands, given.game.suit_ends())
+  (game, hands, ends) = (given.game, given.start.hands, given.game.suit_ends())
   var rng = random.new(seed), relevant: Cards = 0
   card_count = 4 * given.start.tricks_left()
-  for _ in 0..rng.below(6) { relevant |= rules.at_or_above(rng.below(card_count)) }
+  for _ in 0..rng.below(6) { relevant |= game.at_or_above(rng.below(card_count)) }
   bound = Bound(ends, Query(hands, 1), Answer { is_reached: true, relevant })
   for high in 0..card_count {
-    cards.each_card(rules.suit_of[high] & cards.below(high), low => {
+    cards.each_card(game.suit_of[high] & cards.below(high), low => {
       pair = cards.only(high) | cards.only(low)
       var swapped = copy hands
       for edit hand in swapped {

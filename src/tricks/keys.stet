@@ -42,7 +42,7 @@ pub type Keys {
 pub spec fn Keys.shape_of(self, hands: Hands) -> Int { total_value(@place_values, hands) }
 
 // Each hand has no more of any suit than it was dealt.
-pub spec fn can_follow(game: Game, dealt: Hands, hands: Hands) -> Bool {
+pub spec fn lengths_fit(game: Game, dealt: Hands, hands: Hands) -> Bool {
   every seat in 0..4 {
     every card in 0..64 {
       if has(dealt[seat], card) {
@@ -57,9 +57,9 @@ pub spec fn length(game: Game, hand: Cards, card: Card) -> Int {
   (hand & game.suit_of[card]).count_ones()
 }
 
-// Among the hands that can follow, no two sets of suit lengths have the same shape.
+// Among the hands whose lengths fit, no two sets of suit lengths have the same shape.
 pub spec fn Keys.tell_apart(self, game: Game, dealt: Hands, one: Hands, other: Hands) -> Bool {
-  if not (can_follow(game, dealt, one) and can_follow(game, dealt, other)) { return true }
+  if not (lengths_fit(game, dealt, one) and lengths_fit(game, dealt, other)) { return true }
   shape = @shape_of(one)
   shape <= u64.max_value()
     and u64(shape) & @spare_bits == 0
@@ -77,7 +77,7 @@ pub spec fn have_same_lengths(game: Game, dealt: Hands, one: Hands, other: Hands
   }
 }
 
-// The keys are for positions that can follow from these hands.
+// The keys are for positions that can arise from these hands.
 pub fn Keys.new(game: Game, dealt: Hands) -> Keys {
   claim if rulebook.have_suits(game, live(dealt)) {
     every one: Hands {
@@ -224,8 +224,8 @@ pub spec data Lookup {
 // lengths, and what a loose search finds is never filed with what a real one looks for.
 pub proof fn keys_keep_positions_apart(game: Game, dealt: Hands, a: Lookup, b: Lookup) {
   require rulebook.have_suits(game, live(dealt)),
-    can_follow(game, dealt, a.hands),
-    can_follow(game, dealt, b.hands)
+    lengths_fit(game, dealt, a.hands),
+    lengths_fit(game, dealt, b.hands)
   claim if Keys.new(game, dealt) returns keys
       and keys.shape(a.hands) returns one
       and keys.shape(b.hands) returns other

@@ -68,7 +68,7 @@ data Hints {
   scored_for: [u64; seat_count] = [0; seat_count],
 }
 
-// The searcher is for positions that can follow from these hands.
+// The searcher is for positions that can arise from these hands.
 pub fn Searcher.new(
   game: Game,
   dealt: Hands,

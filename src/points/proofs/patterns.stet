@@ -102,7 +102,7 @@ proof fn exchange_in_hand(hand: Cards, before: Cards, a: Card, b: Card) {
 
 // A position between tricks is the one that its cards and its leader stand for.
 pub proof fn is_its_cards(game: Game, dealt: Hands, position: Position) {
-  require are_fair(dealt), can_follow(game, dealt, position), position.trick.table == 0
+  require are_fair(dealt), can_arise(game, dealt, position), position.trick.table == 0
   claim position == position_of(dealt, live(position.hands), position.trick.turn)
 
   spec hands = position.hands

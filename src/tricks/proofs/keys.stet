@@ -30,7 +30,7 @@ spec fn Digits.count_these(
   other: Hands,
 ) -> Bool {
   opaque
-  if not (can_follow(game, dealt, one) and can_follow(game, dealt, other)) { return true }
+  if not (lengths_fit(game, dealt, one) and lengths_fit(game, dealt, other)) { return true }
   (shape, other_shape) = (total_value(@place_values, one), total_value(@place_values, other))
   shape <= @largest and (shape != other_shape or have_same_lengths(game, done, one, other))
 }
@@ -188,7 +188,7 @@ proof fn one_more_digit(
     unfold before.count_these(game, dealt, done, one, other)
     total_with_digit(before, after, seat, suit, most, one)
     total_with_digit(before, after, seat, suit, most, other)
-    prove can_follow(game, dealt, one) and can_follow(game, dealt, other)
+    prove lengths_fit(game, dealt, one) and lengths_fit(game, dealt, other)
     digits_are_unique(
       before.largest + 1,
       total_value(before.place_values, one),
