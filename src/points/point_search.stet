@@ -20,9 +20,7 @@ import ./patterns
 import ./point_ordering { Habits }
 import ./point_table { Limits, PointTable }
 import ./sure_points { Stake }
-
-// Each of a team's targets goes one part in this many across the limits.
-const steps_for_a_team = 24
+import ./targets { Targets }
 
 pub type PointSearcher {
   pub readonly game: Game,
@@ -74,36 +72,19 @@ pub fn PointSearcher.solve(edit self, position: Position, guess: Int) -> Int {
 
   proof team_play.helps_only_the_team(@game, none, position)
   stake = Stake.of(@game.scoring, position)
-  var known = sure_points.limits(@game, none, position, stake), target = guess, stride = 0
+  var known = sure_points.limits(@game, none, position, stake), targets = Targets.new(guess, @team)
   while known.at_least < known.at_most {
     // The score never leaves the limits, so it's where they meet.
     invariant known.has(score(@game, none, position))
     invariant position.tricks_left() > 0 or known.at_least == known.at_most
 
-    if @team is some(side) { target = easy_target(side, known) }
-    target = target.clamp(known.at_least + 1, known.at_most)
+    target = targets.next(known)
     bound = @choose(none, position, stake, target)
-
-    // The steps away from the guess get longer, until they'd go over half of what's left.
-    if bound >= target {
-      known.at_least = bound
-      target = bound + 1 + min(stride, (known.at_most - bound) / 2)
-    } else {
-      known.at_most = bound
-      target = bound - min(stride, (bound - known.at_least) / 2)
-    }
-
-    stride = min(2 * stride + 1, known.at_most - known.at_least)
+    known = known.with_bound(target, bound)
+    targets.learn(bound >= target, known)
   }
 
   known.at_least
-}
-
-// It's far quicker to show that three players succeed than that they fail. So in place of a guess,
-// they're asked for a little more each time.
-fn easy_target(side: Side, known: Limits) -> Int {
-  step = (known.at_most - known.at_least) / steps_for_a_team
-  if side == :first { known.at_least + 1 + step } else { known.at_most - step }
 }
 
 // Tries the cards of the player whose turn it is, until one succeeds for their side.

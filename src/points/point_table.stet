@@ -11,6 +11,8 @@ pub data Limits { at_least: Int, at_most: Int }
 
 pub spec fn Limits.has(self, score: Int) -> Bool { @at_least <= score <= @at_most }
 
+pub inline fn Limits.width(self) -> Int { @at_most - @at_least }
+
 // Returns the limit that says whether a target is reached, if either does.
 pub inline fn Limits.settle(self, target: Int) -> Int? {
   if target <= @at_least { @at_least } else if target > @at_most { @at_most } else { none }
