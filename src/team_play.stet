@@ -11,6 +11,7 @@ import ./cards { Card, Cards, has }
 import ./game { Game, Hands, Position, Seat, Side, Trick, live }
 import ./rulebook { after, gain, is_valid, taker }
 
+// The side that plays as a team, or none for the real game.
 pub type Team = Side?
 
 // Under a duty to beat, the order of partners' cards would still decide what's legal.

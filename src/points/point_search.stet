@@ -1,11 +1,11 @@
 // Finds how many points the first side takes when everyone sees every card and plays their best.
 //
-// As with tricks, a search only asks "can it score this much?". But there are far more scores
-// than tricks, so the answer is a bound, which often goes well past the target. It's at least the
-// target if that's reached, and the score is then no lower. Otherwise the score is no higher.
+// As with tricks, a search only asks "can it score this much?". But there are far more scores than
+// tricks, so the answer is a bound, which often goes well past the target. It's at least the target
+// if that's reached, and the score is then no lower. Otherwise the score is no higher.
 //
-// With one player against three, most of the work is in showing that nothing the three do will stop
-// the one. So that's first tried in the team game of team_play.stet, which usually settles it.
+// The same code searches two games, and a `team` parameter says which. With a side, it's the team
+// game of team_play.stet, and with none it's the real one.
 part proofs/point_search
 
 import /src/best_play
@@ -25,26 +25,25 @@ import ./targets { Targets }
 pub type PointSearcher {
   pub readonly game: Game,
   pub readonly dealt: Hands,
-  // The team game's. Below, a `team` of none means that the real game is being searched.
-  team: Team,
-  real: PointTable,
-  as_team: PointTable,
+  trio: Side?,  // The side of three players, if the team game is tried for it.
+  real_table: PointTable,
+  team_table: PointTable,
   habits: Habits,
   // For each number of tricks left.
   promises: [Scores; max_hand + 1] = [[0; max_cards]; max_hand + 1],
 }
-  claim @real.is_for(@game, none, @dealt) and @as_team.is_for(@game, @team, @dealt)
+  claim @real_table.is_for(@game, none, @dealt) and @team_table.is_for(@game, @trio, @dealt)
 
 pub spec fn PointSearcher.can_search(self, position: Position) -> Bool {
   can_arise(@game, @dealt, position)
 }
 
 spec fn PointSearcher.is_ready_for(self, team: Team, position: Position, stake: Stake) -> Bool {
-  @can_search(position) and (team is none or team == @team) and stake.is_of(@game.scoring, position)
+  @can_search(position) and (team is none or team == @trio) and stake.is_of(@game.scoring, position)
 }
 
 spec fn PointSearcher.is_like(self, other: PointSearcher) -> Bool {
-  @game == other.game and @dealt == other.dealt and @team == other.team
+  @game == other.game and @dealt == other.dealt and @trio == other.trio
 }
 
 spec fn is_bound(bound: Int, target: Int, exact: Int) -> Bool {
@@ -53,14 +52,14 @@ spec fn is_bound(bound: Int, target: Int, exact: Int) -> Bool {
 
 // The searcher is for positions that can arise from these hands.
 pub fn PointSearcher.new(game: Game, dealt: Hands, most_slots: Int) -> PointSearcher {
-  team = team_play.team_of(game)
+  trio = team_play.team_of(game)
   PointSearcher {
     game,
     dealt,
     habits: Habits.new(game, dealt),
-    team,
-    real: PointTable.new(game, none, dealt, most_slots),
-    as_team: PointTable.new(game, team, dealt, most_slots),
+    trio,
+    real_table: PointTable.new(game, none, dealt, most_slots),
+    team_table: PointTable.new(game, trio, dealt, most_slots),
   }
 }
 
@@ -72,7 +71,7 @@ pub fn PointSearcher.solve(edit self, position: Position, guess: Int) -> Int {
 
   proof team_play.helps_only_the_team(@game, none, position)
   stake = Stake.of(@game.scoring, position)
-  var known = sure_points.limits(@game, none, position, stake), targets = Targets.new(guess, @team)
+  var known = sure_points.limits(@game, none, position, stake), targets = Targets.new(guess, @trio)
   while known.at_least < known.at_most {
     // The score never leaves the limits, so it's where they meet.
     invariant known.has(score(@game, none, position))
@@ -293,18 +292,33 @@ fn PointSearcher.between_tricks(
   spot = @table(team).spot(live(position.hands), position.trick.turn)
   known = @table(team).recall(spot, limits, target)
   if known.settle(target) is some(bound) { return bound }
-  if team is none and @team is some(side) {
-    as_team = @between_tricks(side, position, stake, target)
-    proof team_play.helps_only_the_team(@game, none, position)
-    proof team_play.helps_only_the_team(@game, side, position)
-    if (as_team >= target) != (side == :first) { return as_team }
-  }
-
+  if team is none and @settle_by_team_game(position, stake, target) is some(bound) { return bound }
   bound = @choose(team, position, stake, target)
   @table(team).remember(spot, known.with_bound(target, bound))
   bound
 }
 
+// With one player against three, most of the work is in showing that nothing the three do will stop
+// the one. If they fail even as a team, which is quicker to search, this returns a bound for the
+// real game.
+inline fn PointSearcher.settle_by_team_game(
+  edit self,
+  position: Position,
+  stake: Stake,
+  target: Int,
+) -> Int? {
+  proved require @is_ready_for(none, position, stake), position.trick.table == 0
+  claim @is_like(old self)
+  claim if result is some(bound) { is_bound(bound, target, score(@game, none, position)) }
+
+  trio = try @trio
+  bound = @between_tricks(trio, position, stake, target)
+  proof team_play.helps_only_the_team(@game, none, position)
+  proof team_play.helps_only_the_team(@game, trio, position)
+  has_trio_failed = (bound >= target) != (trio == :first)
+  if has_trio_failed { bound } else { none }
+}
+
 inline fn PointSearcher.table(self, team: Team) -> edit PointTable {
-  if team is none { @real } else { @as_team }
+  if team is none { @real_table } else { @team_table }
 }
