@@ -1,60 +1,52 @@
-// Compares the solver's answers with the plain search's, on a random deal.
+// What the checks of both searches share: the questions to ask, the effort to answer them with, and
+// the comparison of the answers with the plain search's.
 import random { Rng }
-import /src/cards { Cards }
-import /src/game { Follow, Game, Hands, Position, live, seat_count }
+import /src/cards
+import /src/game { Game, Hands, Position }
 import /src/question { Question, are_from, can_arise, play_can_arise }
 import /src/rulebook { is_valid }
 import /src/solver { Effort }
-import /src/tricks/trick_solver { Settings }
 import ./deals
 import ./plain { Plain }
 
-// One to five workers, in rounds that are often so short that every search is paused many times.
-// The table may keep filling up, and players often try passing far later than it pays to.
-fn any_effort(edit rng: Rng) -> Effort {
-  Effort {
-    workers: rng.between(1, 5),
-    tricks: Settings {
-      shift: [1, 30, 8000][rng.below(3)],
-      capacity: if rng.chance(0.1) { 300 } else { Settings {}.capacity },
-      pass_from: [2, 2, 3, Settings {}.pass_from][rng.below(4)],
-    },
-  }
+// One to five workers, with settings that bring about in a small deal what's usual in a large one.
+pub fn any_effort(edit rng: Rng) -> Effort {
+  var effort = Effort { workers: rng.between(1, 5) }
+
+  // In tricks, rounds are often so short that every search is paused many times. The table may keep
+  // filling up, and players often try passing far later than it pays to.
+  effort.tricks.shift = [1, 30, 8000][rng.below(3)]
+  if rng.chance(0.1) { effort.tricks.capacity = 300 }
+  effort.tricks.pass_from = [2, 2, 3, effort.tricks.pass_from][rng.below(4)]
+
+  // In points, the tables are often so small that most patterns share a row.
+  if rng.chance(0.2) { effort.points.shelf_slots = 256 }
+  effort
 }
 
-// Returns what's wrong with the first answer that differs.
-//
-// It asks about every legal card in a random play of the deal, and of `twins` others that only
-// differ in their lower cards. They all share one table, so a bound that leaves out a card which
-// matters, or one from a loose search, soon answers a position that it's false of.
-pub fn find_wrong_answer(
-  seed: Int,
-  follow: Follow,
-  hand_size: Int,
-  twins: Int,
-  suit_count: Int? = none,
+// Solves the questions, and returns what's wrong with the first answer that differs from the plain
+// search's.
+pub fn compare_with_plain(
+  game: Game,
+  dealt: Hands,
+  questions: [Question],
+  effort: Effort,
 ) -> Text? {
-  var rng = random.new(seed)
-  (rules, sides) = (deals.any_rules(follow, edit rng), deals.any_sides(edit rng))
-  (game, dealt) = deals.any_deal(rules, sides, [hand_size; seat_count], edit rng, suit_count)
-  var questions = List<Question>(), hands = copy dealt
-  leader = rng.below(seat_count)
-  for _ in 0..=twins {
-    ask_through_a_play(game, deals.start(game, hands, leader), edit rng, edit questions)
-    hands = deals.redealt(game, dealt, some_high_cards(game, dealt, edit rng), edit rng)
-  }
+  proved require are_valid(game, questions),
+    game.counts_tricks() or are_from(game, dealt, questions)
 
   var plain = Plain.new(game)
-  for i, total in solver.solve(game, dealt, questions, any_effort(edit rng)) {
+  for i, total in solver.solve(game, dealt, questions, effort) {
     Question { position, taken } = questions[i]
     if not plain.reaches(position, total - taken) or plain.reaches(position, total - taken + 1) {
-      return "the first side doesn't take just {total - taken} in {position}, in {game}"
+      return "the first side doesn't score just {total - taken} in {position}, in {game}"
     }
   }
 
   none
 }
 
+// Adds a question for every legal card in a random play of the deal.
 pub fn ask_through_a_play(
   game: Game,
   start: Position,
@@ -96,13 +88,4 @@ fn after(game: Game, dealt: Hands, position: Position, card: cards.Card) -> Posi
   var next = copy position
   _ = next.play(game, card)
   next
-}
-
-fn some_high_cards(game: Game, hands: Hands, edit rng: Rng) -> Cards {
-  var high: Cards = 0
-  game.each_suit(live(hands), (suit, _) => {
-    high |= game.at_or_above(deals.any_card(live(hands) & suit, edit rng))
-  })
-
-  high
 }

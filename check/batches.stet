@@ -1,9 +1,9 @@
 // Runs the comparisons on many deals, for the scripts.
 import /src/game { Follow }
-import ./answers
 import ./counts
 import ./points
 import ./steps
+import ./tricks
 
 // How many deals of some kind are solved whole, each with some twins, and how many only have their
 // sure tricks counted. Unless `suits` is given, each has one to five.
@@ -23,8 +23,8 @@ pub fn run(batches: [Batch]) -> u8 {
     kind = ":{follow.name}, {hand_size}"
     last = if suits is some(count) { ", {count}" } else { "" }
     for seed in 0..solved {
-      wrong = answers.find_wrong_answer(seed, follow, hand_size, twins, suits) else continue
-      Console.print("find_wrong_answer({seed}, {kind}, {twins}{last}): {wrong}")
+      wrong = tricks.find_wrong_tricks(seed, follow, hand_size, twins, suits) else continue
+      Console.print("find_wrong_tricks({seed}, {kind}, {twins}{last}): {wrong}")
       exit_code = 1
     }
 

@@ -1,4 +1,7 @@
 // Random games and deals, for comparing the search with the plain one.
+//
+// Some tests and scripts list seeds that were picked for their deals. Those get other deals if a
+// check draws anything more, less or in another order.
 import random { Rng }
 import /src/cards { Cards, each_card, max_cards, only }
 import /src/game {

@@ -6,9 +6,8 @@ import /src/points/point_solver { Settings }
 import /src/question { Question, are_from }
 import /src/scoring { Scoring }
 import /src/solver { Effort }
-import ./answers
+import ./answers { any_effort, ask_through_a_play, compare_with_plain }
 import ./deals
-import ./plain { Plain }
 
 // Rewards, penalties or both, on all of the cards, some or none.
 fn any_scoring(edit rng: Rng) -> Scoring {
@@ -25,14 +24,6 @@ fn any_scoring(edit rng: Rng) -> Scoring {
   drawn
 }
 
-// One to five workers, whose tables are often so small that most patterns share a row.
-fn any_effort(edit rng: Rng) -> Effort {
-  Effort {
-    workers: rng.between(1, 5),
-    points: Settings { shelf_slots: if rng.chance(0.2) { 256 } else { Settings {}.shelf_slots } },
-  }
-}
-
 // Returns a deal in points, and a question for every legal card in a random play of it.
 fn any_questions(
   follow: Follow,
@@ -46,7 +37,7 @@ fn any_questions(
   (drawn, dealt) = deals.any_deal(rules, sides, [hand_size; seat_count], edit rng, suit_count)
   game = Game { ..drawn, scoring: any_scoring(edit rng) }
   var questions = List<Question>()
-  answers.ask_through_a_play(
+  ask_through_a_play(
     game,
     deals.start(game, dealt, rng.below(seat_count)),
     edit rng,
@@ -64,15 +55,7 @@ pub fn find_wrong_points(
 ) -> Text? {
   var rng = random.new(seed)
   (game, dealt, questions) = any_questions(follow, hand_size, suit_count, edit rng)
-  var plain = Plain.new(game)
-  for i, total in solver.solve(game, dealt, questions, any_effort(edit rng)) {
-    Question { position, taken } = questions[i]
-    if not plain.reaches(position, total - taken) or plain.reaches(position, total - taken + 1) {
-      return "the first side doesn't score just {total - taken} in {position}, in {game}"
-    }
-  }
-
-  none
+  compare_with_plain(game, dealt, questions, any_effort(edit rng))
 }
 
 // The same for a deal of four suits that's too large for the plain search. It's solved for each

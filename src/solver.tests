@@ -1,5 +1,5 @@
 import random
-import /check/plain { Plain }
+import /check/answers { any_effort, compare_with_plain }
 import ./cards
 import ./deal
 import ./game { Position }
@@ -10,13 +10,9 @@ fn solved(text: Str) -> Int {
   solve(given.game, given.start.hands, [Question { position: given.start, taken: 0 }], Effort {})[0]
 }
 
-// One to five workers, in rounds that are often so short that every search is paused many times.
-fn any_effort(seed: Int) -> Effort {
+fn effort_for(seed: Int) -> Effort {
   var rng = random.new(seed)
-  Effort {
-    workers: rng.between(1, 5),
-    tricks: trick_solver.Settings { shift: [1, 30, 8000][rng.below(3)] },
-  }
+  any_effort(edit rng)
 }
 
 test "a finesse works only if the king is in front of the queen" {
@@ -54,7 +50,7 @@ fn compare_with_model(sample: Sample, seed: Int) {
     state = after
   }
 
-  expect solve(given.game, given.start.hands, questions, any_effort(seed)) == values
+  expect solve(given.game, given.start.hands, questions, effort_for(seed)) == values
 }
 
 type SmallHand = Int where 1 <= it <= 4
@@ -81,10 +77,6 @@ test "and so they are if all the cards are worth the same, or all but one" (
 }
 
 // Plays a random deal to its end, and checks every legal card of its last few tricks.
-fn compare_with_plain(seed: Int, hand_size: Int, last_tricks: Int, effort: Effort) {
-  play_against_plain(Sample.random(seed, hand_size), seed, last_tricks, effort)
-}
-
 fn play_against_plain(sample: Sample, seed: Int, last_tricks: Int, effort: Effort) {
   given = deal.parse(sample.file())
   var questions = List<Question>(), position = copy given.start, rng = random.new(seed)
@@ -101,15 +93,11 @@ fn play_against_plain(sample: Sample, seed: Int, last_tricks: Int, effort: Effor
     position = successors[rng.below(successors.size)]
   }
 
-  var plain = Plain.new(given.game)
-  for i, total in solve(given.game, given.start.hands, questions, effort) {
-    Question { position: next, taken } = questions[i]
-    expect plain.reaches(next, total - taken) and not plain.reaches(next, total - taken + 1)
-  }
+  expect compare_with_plain(given.game, given.start.hands, questions, effort) is none
 }
 
 test "five-card deals agree with the plain search" (seed: Int) {
-  compare_with_plain(seed, 5, 5, any_effort(seed))
+  play_against_plain(Sample.random(seed, 5), seed, 5, effort_for(seed))
 }
 
 test "so do games with no duties, where partners' winners are counted together" (seed: Int) {
@@ -120,7 +108,7 @@ test "so do games with no duties, where partners' winners are counted together" 
     beat: "optional",
   }
 
-  play_against_plain(sample, seed, 4, any_effort(seed))
+  play_against_plain(sample, seed, 4, effort_for(seed))
 }
 
 test "so do six-card deals in which nobody has to follow suit, where players try passing" {
@@ -131,26 +119,27 @@ test "so do six-card deals in which nobody has to follow suit, where players try
 
 test "seven-card deals agree with the plain search" {
   set_time_limit(120s)
+  seed = each(0..12)
   effort = Effort { workers: 4, tricks: trick_solver.Settings { shift: 500 } }
-  compare_with_plain(each(0..12), 7, 7, effort)
+  play_against_plain(Sample.random(seed, 7), seed, 7, effort)
 }
 
 test "a table that keeps filling up gives the same answers" (seed: Int) {
-  var effort = any_effort(seed)
+  var effort = effort_for(seed)
   effort.tricks.capacity = 3
-  compare_with_plain(seed, 4, 4, effort)
+  play_against_plain(Sample.random(seed, 4), seed, 4, effort)
 }
 
 test "the endings of the largest deals, which use all 64 bits, agree too" (seed: Int) {
-  compare_with_plain(seed, game.max_hand, 4, any_effort(seed))
+  play_against_plain(Sample.random(seed, game.max_hand), seed, 4, effort_for(seed))
 }
 
 test "five-card deals in points agree with the plain search, however small the table" (seed: Int) {
-  var effort = any_effort(seed)
+  var effort = effort_for(seed)
   if seed & 1 == 0 { effort.points.shelf_slots = 16 }
   play_against_plain(Sample.random_in_points(seed, 5), seed, 5, effort)
 }
 
 test "so do the endings of the largest deals in points" (seed: Int) {
-  play_against_plain(Sample.random_in_points(seed, game.max_hand), seed, 4, any_effort(seed))
+  play_against_plain(Sample.random_in_points(seed, game.max_hand), seed, 4, effort_for(seed))
 }
