@@ -16,68 +16,62 @@ pub data Batch {
   counted: Int,
 }
 
-// Prints each failure with the call that repeats it, and returns the exit code.
-pub fn run(batches: [Batch]) -> u8 {
+// Compares deals in tricks with the plain search. Like the others here, it returns the exit code.
+pub fn run_tricks(batches: [Batch]) -> u8 {
   var exit_code: u8 = 0
   for Batch { follow, hand_size, suits, solved, twins, counted } in batches {
-    kind = ":{follow.name}, {hand_size}"
-    last = if suits is some(count) { ", {count}" } else { "" }
-    for seed in 0..solved {
-      wrong = tricks.find_wrong_tricks(seed, follow, hand_size, twins, suits) else continue
-      Console.print("find_wrong_tricks({seed}, {kind}, {twins}{last}): {wrong}")
-      exit_code = 1
-    }
+    (kind, last) = (":{follow.name}, {hand_size}", last_argument(suits))
+    exit_code |= run(first_seeds(solved), "find_wrong_tricks", "{kind}, {twins}{last}", seed => {
+      tricks.find_wrong_tricks(seed, follow, hand_size, twins, suits)
+    })
 
-    for seed in 0..counted {
-      wrong = counts.find_wrong_count(seed, follow, hand_size, suits) else continue
-      Console.print("find_wrong_count({seed}, {kind}{last}): {wrong}")
-      exit_code = 1
-    }
+    exit_code |= run(first_seeds(counted), "find_wrong_count", "{kind}{last}", seed => {
+      counts.find_wrong_count(seed, follow, hand_size, suits)
+    })
   }
 
   exit_code
 }
 
-// The same for deals under `follow: any-card` that are checked one card at a time, on all cores.
+// Checks deals under `follow: any-card` one card at a time. Each has only one worker, so they're
+// spread over the cores.
 pub fn run_steps(hand_size: Int, seeds: [Int], suits: Int? = none) -> u8 {
-  var found = List<Text?>()
-  found.grow_by(seeds.size, none)
-  found.threaded_each((i, edit wrong) => {
-    wrong = steps.find_wrong_step(seeds[i], hand_size, suits)
-  })
-
-  last = if suits is some(count) { ", {count}" } else { "" }
-  var exit_code: u8 = 0
-  for i, seed in seeds {
-    wrong = found[i] else continue
-    Console.print("find_wrong_step({seed}, {hand_size}{last}): {wrong}")
-    exit_code = 1
-  }
-
-  exit_code
+  var found: List<(Int, Text?)> = seeds.map(seed => (seed, none))
+  found.threaded_each((_, edit it) => { it.1 = steps.find_wrong_step(it.0, hand_size, suits) })
+  wrong = Map.of_pairs(found)
+  run(seeds, "find_wrong_step", "{hand_size}{last_argument(suits)}", seed => wrong[seed])
 }
 
-// The same for `count` deals in points, which are compared with the plain search.
+// Compares `count` deals in points with the plain search.
 pub fn run_points(follow: Follow, hand_size: Int, count: Int, suits: Int? = none) -> u8 {
-  last = if suits is some(suit_count) { ", {suit_count}" } else { "" }
+  arguments = ":{follow.name}, {hand_size}{last_argument(suits)}"
+  run(first_seeds(count), "find_wrong_points", arguments, seed => {
+    points.find_wrong_points(seed, follow, hand_size, suits)
+  })
+}
+
+// Checks the totals of `count` deals in points that are too large for the plain search.
+pub fn run_totals(hand_size: Int, count: Int) -> u8 {
+  run(first_seeds(count), "find_wrong_total", "{hand_size}", seed => {
+    points.find_wrong_total(seed, hand_size)
+  })
+}
+
+pub fn first_seeds(count: Int) -> List<Int> { List.filled_by(count, seed => seed) }
+
+// Tries a check on each seed, and prints each failure with the call that repeats it. `arguments`
+// are those after the seed.
+fn run(seeds: [Int], name: Str, arguments: Str, find_wrong: fn(Int) -> Text?) -> u8 {
   var exit_code: u8 = 0
-  for seed in 0..count {
-    wrong = points.find_wrong_points(seed, follow, hand_size, suits) else continue
-    Console.print("find_wrong_points({seed}, :{follow.name}, {hand_size}{last}): {wrong}")
+  for seed in seeds {
+    wrong = find_wrong(seed) else continue
+    Console.print("{name}({seed}, {arguments}): {wrong}")
     exit_code = 1
   }
 
   exit_code
 }
 
-// The same for those that are too large for it.
-pub fn run_totals(hand_size: Int, count: Int) -> u8 {
-  var exit_code: u8 = 0
-  for seed in 0..count {
-    wrong = points.find_wrong_total(seed, hand_size) else continue
-    Console.print("find_wrong_total({seed}, {hand_size}): {wrong}")
-    exit_code = 1
-  }
-
-  exit_code
+fn last_argument(suits: Int?) -> Text {
+  if suits is some(count) { ", {count}" } else { "" }
 }

@@ -3,8 +3,8 @@
 import /check/batches
 
 fn main() -> u8 {
-  eight = batches.run_steps(8, List.filled_by(600, seed => seed))
-  nine = batches.run_steps(9, List.filled_by(200, seed => seed))
-  ten = batches.run_steps(10, List.filled_by(60, seed => seed), suits: 4)
+  eight = batches.run_steps(8, batches.first_seeds(600))
+  nine = batches.run_steps(9, batches.first_seeds(200))
+  ten = batches.run_steps(10, batches.first_seeds(60), suits: 4)
   eight | nine | ten
 }

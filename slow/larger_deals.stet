@@ -3,7 +3,7 @@
 import /check/batches { Batch }
 
 fn main() -> u8 {
-  batches.run([
+  batches.run_tricks([
     Batch { follow: :suit, hand_size: 5, solved: 5000, twins: 10, counted: 100_000 },
     Batch { follow: :suit, hand_size: 7, solved: 300, twins: 2, counted: 3000 },
     Batch { follow: :suit, hand_size: 8, solved: 60, twins: 1, counted: 1000 },

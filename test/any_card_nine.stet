@@ -9,7 +9,7 @@ const nine_card_seeds: List<Int> = [
 ]
 
 fn main() -> u8 {
-  eight = batches.run_steps(8, List.filled_by(160, seed => seed))
+  eight = batches.run_steps(8, batches.first_seeds(160))
   nine = batches.run_steps(9, nine_card_seeds)
   eight | nine
 }

@@ -3,7 +3,7 @@
 import /check/batches { Batch }
 
 fn main() -> u8 {
-  batches.run([
+  batches.run_tricks([
     Batch { follow: :suit, hand_size: 4, solved: 300, twins: 10, counted: 10_000 },
     Batch { follow: :suit, hand_size: 6, solved: 60, twins: 3, counted: 500 },
     Batch { follow: :suit, hand_size: 7, solved: 20, twins: 1, counted: 200 },

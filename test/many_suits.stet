@@ -3,7 +3,7 @@
 import /check/batches { Batch }
 
 fn main() -> u8 {
-  batches.run([
+  batches.run_tricks([
     Batch { follow: :suit, hand_size: 5, suits: 10, solved: 100, twins: 3, counted: 2000 },
     Batch { follow: :suit_or_trump, hand_size: 5, suits: 8, solved: 100, twins: 3, counted: 2000 },
     Batch { follow: :any_card, hand_size: 4, suits: 8, solved: 200, twins: 3, counted: 2000 },

@@ -2,7 +2,7 @@
 import /check/batches { Batch }
 
 fn main() -> u8 {
-  batches.run([
+  batches.run_tricks([
     Batch { follow: :suit, hand_size: 10, suits: 4, solved: 24, twins: 0, counted: 20 },
     Batch { follow: :suit_or_trump, hand_size: 10, suits: 4, solved: 6, twins: 0, counted: 0 },
   ])
