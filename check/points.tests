@@ -1,4 +1,4 @@
-type SmallHand = Int where 1 <= it <= 4
+import /src/model { SmallHand }
 
 test "deals in points get the plain search's answers" (
   seed: Int,

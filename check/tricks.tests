@@ -1,9 +1,9 @@
-type SmallHand = Int where 2 <= it <= 4
+type HandSize = Int where 2 <= it <= 4
 
 test "deals that share a table get the plain search's answers" (
   seed: Int,
   follow: Follow,
-  hand_size: SmallHand,
+  hand_size: HandSize,
 ) {
   expect find_wrong_tricks(seed, follow, hand_size, 2) is none
 }

@@ -1,6 +1,7 @@
 const hands = "hand N: AS 2H\nhand E: KS 3H\nhand S: QS 4H\nhand W: 2C 5H\n"
 
-fn refusal(text: Str) -> Text {
+// Returns the line and the message that a file is refused with.
+pub fn refusal(text: Str) -> Text {
   _ = parse(text) catch e { return "{e.line else 0}: {e.message}" }
   "accepted"
 }

@@ -1,9 +1,5 @@
 import random
-
-fn refusal(text: Str) -> Text {
-  _ = parse(text) catch e { return "{e.line else 0}: {e.message}" }
-  "accepted"
-}
+import ./deal { refusal }
 
 test "comments, blank lines, tabs and a Windows editor's marks are skipped" {
   expect parse("\u{feff}# A deal\r\n\r\n hand  Zoë :\tAS KS # good cards\r\nplay:") == [
@@ -23,8 +19,8 @@ test "a line needs a known keyword, and a name only where one belongs" {
 }
 
 test "only play and points lines may be repeated" {
-  expect refusal("play: AS\nplay: KS\nhand N: AS\nhand E: KS") == "accepted"
-  expect refusal("points 1: AS\npoints 1: KS") == "accepted"
+  expect parse("play: AS\nplay: KS\nhand N: AS\nhand E: KS") succeeds
+  expect parse("points 1: AS\npoints 1: KS") succeeds
   expect refusal("lead: N\nlead: E") == "2: this was already given on line 1"
   expect refusal("hand N: AS\n\nhand N: KS") == "3: this was already given on line 1"
 }

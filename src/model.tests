@@ -20,6 +20,9 @@ pub data Sample {
 
 pub data Points { cards: Map<Card, Int>, trick: Int, last_trick: Int }
 
+// A number of cards a hand that's few enough for the model to solve.
+pub type SmallHand = Int where 1 <= it <= 4
+
 const rank_count = 64
 
 // Any rules, any partnerships, and suits of uneven length: one to five, unless a count is given.
@@ -88,6 +91,11 @@ pub fn Sample.file(self) -> Text {
   text + "follow: {@follow}\nvoid: {@void}\nbeat: {@beat}\n"
 }
 
+// The same, with a record of the cards that were played.
+pub fn Sample.file_with(self, record: [Card]) -> Text {
+  "{@file()}play: {record.map(card => card.name()).join(" ")}"
+}
+
 fn Sample.members(self, side: Int) -> Text {
   [0, 1, 2, 3].filter(player => @sides[player] == side).map(player => "P{player}").join(" ")
 }
@@ -133,6 +141,18 @@ pub fn Sample.after(self, state: State, card: Card) -> (State, Int?) {
   if next.table.size < 4 { return (next, none) }
   winner = (state.leader + @best_of(next.table)) % 4
   (State { hands: next.hands, leader: winner }, winner)
+}
+
+// Plays the first `count` cards of the deal at random.
+pub fn Sample.random_record(self, count: Int, edit rng: random.Rng) -> List<Card> {
+  var state = @start(), record = List<Card>()
+  for _ in 0..count {
+    card = rng.choice(@legal(state)) else panic("no legal card")
+    state = @after(state, card).0
+    record.push(card)
+  }
+
+  record
 }
 
 pub fn Sample.card_worth(self, card: Card) -> Int {

@@ -1,5 +1,5 @@
 import random
-import ./model { Sample }
+import ./model { Sample, SmallHand }
 
 // Reads a row such as "P1 s0r4 ? 3: s0r9=s0r8 2: s0r4", and returns each group's number.
 fn numbers_in(words: [Str]) -> Map<Text, Int> {
@@ -14,20 +14,6 @@ fn numbers_in(words: [Str]) -> Map<Text, Int> {
   }
 
   numbers
-}
-
-type SmallHand = Int where 1 <= it <= 4
-
-// Plays some cards of a deal at random.
-fn random_record(sample: Sample, seed: Int, play_count: Int) -> List<Text> {
-  var rng = random.new(seed), state = sample.start(), record = List<Text>()
-  for _ in 0..play_count {
-    card = rng.choice(sample.legal(state)) else panic("no legal card")
-    state = sample.after(state, card).0
-    record.push(card.name())
-  }
-
-  record
 }
 
 fn both_sides(sample: Sample, split: Split) -> Text {
@@ -48,10 +34,11 @@ fn counted(number: Int, noun: Str) -> Text {
 
 // The proofs stop at the Review, so this covers the step from there to the text.
 fn check_report(sample: Sample, seed: Int, play_count: Int) {
-  (hand_size, record) = (sample.hands[0].size, random_record(sample, seed, play_count))
+  var rng = random.new(seed)
+  (hand_size, record) = (sample.hands[0].size, sample.random_record(play_count, edit rng))
   noun = if sample.points is none { "trick" } else { "point" }
   is_finished = play_count == 4 * hand_size
-  given = deal.parse("{sample.file()}play: {record.join(" ")}")
+  given = deal.parse(sample.file_with(record))
   found = review.review(given)
   lines = report(given, found).lines().map(line => copy line)
   rows = lines.filter(line => line.starts_with("  ") and line.contains(":"))
@@ -59,7 +46,7 @@ fn check_report(sample: Sample, seed: Int, play_count: Int) {
   var mistakes = List<Text>()
   for i, turn in found.turns {
     words = rows[i].words().list()
-    expect words[0] == "P{turn.seat}" and words[1] == (record.get(i) else "to")
+    expect words[0] == "P{turn.seat}" and words[1] == (record.get(i)?.name() else "to")
     expect (words[2] == "?") == (turn.mistake() is not none)
     numbers = numbers_in(words)
     expect numbers == Map.of(turn.choices, it => (given.card_names(it.cards, "="), it.score))
@@ -73,7 +60,7 @@ fn check_report(sample: Sample, seed: Int, play_count: Int) {
     groups = numbers.keys().filter(group => numbers[group] == numbers.values()[0])
     best = groups.join("=").split('=').map(name => copy name).sorted_by(name => place_in_pack(name))
     mistakes.push(
-      "Mistake in trick {i / 4 + 1}: P{turn.seat}'s {record[i]} gave away "
+      "Mistake in trick {i / 4 + 1}: P{turn.seat}'s {record[i].name()} gave away "
         + "{counted(lost, noun)}. Best was {best.join(" or ")}."
     )
   }
@@ -231,14 +218,15 @@ test "a short report is the full one with whole suits named" (
   stop: u8,
 ) {
   sample = if in_points { Sample.random_in_points(seed, 5) } else { Sample.random(seed, 5) }
-  record = random_record(sample, seed, Int(stop) % 21)
-  given = deal.parse("{sample.file()}play: {record.join(" ")}")
+  var rng = random.new(seed)
+  record = sample.random_record(Int(stop) % 21, edit rng)
+  given = deal.parse(sample.file_with(record))
   found = review.review(given)
   var expected = List<Text>(), played = 0
   for line in report(given, found).lines() {
     if line.starts_with("  ") and line.contains(":") {
       hand = sample.hands[found.turns[played].seat]
-      expected.push(shortened(line, hand.filter(card => not record[..played].has(card.name()))))
+      expected.push(shortened(line, hand.filter(card => not record[..played].has(card))))
       played += 1
     } else {
       expected.push(line)

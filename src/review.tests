@@ -1,5 +1,5 @@
 import random
-import ./model { Minimax, Sample }
+import ./model { Minimax, Sample, SmallHand }
 
 const finesse = "hand S: 2S 3S\nhand W: KS 4S\nhand N: AS QS\nhand E: 5S 6S\n"
 
@@ -32,8 +32,6 @@ test "neighboring bits of different suits aren't merged" {
   expect last_groups("hand N: 2S AH\nhand E: 3S 2H\nhand S: 4S 3H\nhand W: 5S 4H") == ["2S", "AH"]
 }
 
-type SmallHand = Int where 1 <= it <= 4
-
 test "a review of random play agrees with the model" (seed: Int, hand_size: SmallHand, cut: Bool) {
   check_review(Sample.random(seed, hand_size), seed, cut)
 }
@@ -56,22 +54,15 @@ fn are_joined(sample: Sample, state: model.State, a: model.Card, b: model.Card) 
 
 fn check_review(sample: Sample, seed: Int, cut: Bool) {
   hand_size = sample.hands[0].size
-  var rng = random.new(seed), states = [sample.start()].map(state => state)
-  var record = List<model.Card>(), winners = List<Int?>()
-  for i in 0..if cut { rng.below(4 * hand_size) } else { 4 * hand_size } {
-    record.push(rng.choice(sample.legal(states[i])) else panic("no legal card"))
-    (next, winner) = sample.after(states[i], record[i])
-    states.push(next)
-    winners.push(winner)
-  }
-
-  given = deal.parse("{sample.file()}play: {record.map(card => card.name()).join(" ")}")
+  var rng = random.new(seed)
+  play_count = if cut { rng.below(4 * hand_size) } else { 4 * hand_size }
+  record = sample.random_record(play_count, edit rng)
+  given = deal.parse(sample.file_with(record))
   found = review(given)
-  var minimax = Minimax { sample }, taken = [0, 0]
-  expect [found.best_play.first, found.best_play.second] == minimax.outcome(states[0])
+  var minimax = Minimax { sample }, state = sample.start(), taken = [0, 0]
+  expect [found.best_play.first, found.best_play.second] == minimax.outcome(state)
   expect found.turns.size == record.size + Int(cut)
   for i, turn in found.turns {
-    state = states[i]
     side = sample.sides[state.turn()]
     var shown = Map<Text, Int>(), expected = Map<Text, Int>()
     for choice in turn.choices {
@@ -92,13 +83,17 @@ fn check_review(sample: Sample, seed: Int, cut: Bool) {
     played = record.get(i) else break
     lost = minimax.outcome(state)[side] - minimax.outcome_of(state, played)[side]
     expect turn.mistake() == if lost > 0 { lost } else { none }
-    expect turn.winner == winners[i]
-    winner = winners[i] else continue
-    expect turn.worth == sample.trick_worth(state, played)
-    taken[sample.sides[winner]] += turn.worth
+    (next, winner) = sample.after(state, played)
+    expect turn.winner == winner
+    if winner is some(player) {
+      expect turn.worth == sample.trick_worth(state, played)
+      taken[sample.sides[player]] += turn.worth
+    }
+
+    state = next
   }
 
-  to_come = minimax.outcome(states[record.size])
+  to_come = minimax.outcome(state)
   expect [found.taken.first, found.taken.second] == taken
   expect [found.outcome.first - taken[0], found.outcome.second - taken[1]] == to_come
 }
@@ -120,14 +115,9 @@ test "a hand of all the trumps takes everything, and that's seen at once" (
   holder: Seat,
 ) {
   sample = with_all_trumps(Sample.random_in_points(seed, game.max_hand), holder)
-  var rng = random.new(seed), state = sample.start(), text = sample.file()
-  for _ in 0..rng.below(8) {
-    card = rng.choice(sample.legal(state)) else panic("no legal card")
-    text.add("play: {card.name()}\n")
-    state = sample.after(state, card).0
-  }
-
-  given = deal.parse(text)
+  var rng = random.new(seed)
+  play_count = rng.below(8)
+  given = deal.parse(sample.file_with(sample.random_record(play_count, edit rng)))
   for turn in review(given).turns {
     is_with_holder = sample.sides[turn.seat] == sample.sides[holder]
     for choice in turn.choices {

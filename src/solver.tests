@@ -3,7 +3,7 @@ import /check/answers { any_effort, compare_with_plain }
 import ./cards
 import ./deal
 import ./game { Position }
-import ./model { Minimax, Sample }
+import ./model { Minimax, Sample, SmallHand }
 
 fn solved(text: Str) -> Int {
   given = deal.parse(text)
@@ -52,8 +52,6 @@ fn compare_with_model(sample: Sample, seed: Int) {
 
   expect solve(given.game, given.start.hands, questions, effort_for(seed)) == values
 }
-
-type SmallHand = Int where 1 <= it <= 4
 
 test "every card's tricks are the model's" (seed: Int, hand_size: SmallHand) {
   compare_with_model(Sample.random(seed, hand_size), seed)

@@ -1,7 +1,7 @@
 import random
 import /check/plain { Plain }
 import /src/deal
-import /src/model { Minimax, Sample }
+import /src/model { Minimax, Sample, SmallHand }
 
 // Returns the most tricks that the small game promises to a side.
 fn promised(text: Str, side: Side) -> Int {
@@ -30,8 +30,6 @@ test "each side makes its trump, unless the rules put the small game out of reac
   expect promised("{hands}{free_play}", :first) == 1
   expect promised("{hands}{free_play}void: trump", :first) == 0
 }
-
-type SmallHand = Int where 1 <= it <= 4
 
 test "no side is promised more than the model gives it" (seed: Int, size: SmallHand, free: Bool) {
   follow = if free { "any-card" } else { "suit-or-trump" }
