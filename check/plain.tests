@@ -4,7 +4,7 @@ import /src/model { Minimax, Sample }
 type HandSize = Int where 1 <= it <= 3
 
 // The proof is about best_play.score, so this also shows that it means what the model does.
-test "the plain search agrees with the model" (seed: Int, hand_size: HandSize) {
+test "the plain search agrees with the model in tricks" (seed: Int, hand_size: HandSize) {
   sample = Sample.random(seed, hand_size)
   given = deal.parse(sample.file())
   var minimax = Minimax { sample }, plain = Plain.new(given.game)
@@ -14,7 +14,7 @@ test "the plain search agrees with the model" (seed: Int, hand_size: HandSize) {
   }
 }
 
-test "so it does in points" (seed: Int, hand_size: HandSize) {
+test "the plain search agrees with the model in points" (seed: Int, hand_size: HandSize) {
   sample = Sample.random_in_points(seed, hand_size)
   given = deal.parse(sample.file())
   var minimax = Minimax { sample }, plain = Plain.new(given.game)

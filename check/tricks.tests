@@ -9,7 +9,7 @@ test "deals that share a table get the plain search's answers" (
 }
 
 // Slips like these show in only about one small deal in a thousand.
-test "the deals that exposed some planted slips" {
+test "the deals that exposed some planted slips get the plain search's answers" {
   // A bound that splits a group of equivalent cards.
   expect find_wrong_tricks(267, :suit_or_trump, 4, 10) is none
 

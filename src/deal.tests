@@ -98,7 +98,7 @@ test "points are read from any number of lines, and an undealt card counts for n
   expect worths("{hands}points {each("7", "007", "0".repeat(30) + "7")} : AS") == ["AS 7"]
 }
 
-test "any of the three lines makes it a deal in points, even with 0" {
+test "any line about points makes it a deal in points, even with 0" {
   deal =
     parse(hands + each("points 0: AS", "points 5: AD", "trick-points: 0", "last-trick-points: -0"))
   expect deal.is_in_points and deal.game.scoring == Scoring {}

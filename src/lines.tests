@@ -86,7 +86,7 @@ fn reading(text: Str) -> Reading {
   :accepted(parse(text) catch e { return :refused(e) })
 }
 
-test "any other space reads as a plain one, wherever it is" (seed: Int) {
+test "any Unicode space reads as a plain one, wherever it is" (seed: Int) {
   headings = ["", "play:", "play :", "hand N:", "points 5 :", "suit"]
   parts = ["AS", "é", "/", ":", "#", "\t", "\r", "\u{c}", "\u{85}", "\u{200b}", "\u{feff}"]
   var rng = random.new(seed), plain = "", pasted = ""
@@ -107,7 +107,7 @@ test "any other space reads as a plain one, wherever it is" (seed: Int) {
   expect reading(pasted) == reading(plain)
 }
 
-test "each of those spaces parts two words, and a character of zero width doesn't" {
+test "each Unicode space parts two words, and a character of zero width doesn't" {
   expect parse("play: a{each(other_spaces.char_list())}b")[0].words == ["a", "b"]
   word = "a{each("\u{180e}", "\u{200b}", "\u{200c}", "\u{200d}", "\u{2060}", "\u{feff}")}b"
   expect parse("play: {word}")[0].words == [word]

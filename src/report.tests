@@ -89,15 +89,23 @@ fn check_report(sample: Sample, seed: Int, play_count: Int) {
   expect lines.filter(line => line.contains(", P")) == totals
 }
 
-test "a report shows just what the review found" (seed: Int, hand_size: SmallHand) {
+test "a finished deal's report shows just what the review found" (seed: Int, hand_size: SmallHand) {
   check_report(Sample.random(seed, hand_size), seed, 4 * hand_size)
 }
 
-test "so does one of a record that stops anywhere" (seed: Int, hand_size: SmallHand, stop: u8) {
+test "an unfinished deal's report shows just what the review found" (
+  seed: Int,
+  hand_size: SmallHand,
+  stop: u8,
+) {
   check_report(Sample.random(seed, hand_size), seed, Int(stop) % (4 * hand_size))
 }
 
-test "so does one in points, finished or not" (seed: Int, hand_size: SmallHand, stop: u8?) {
+test "a report in points shows just what the review found, finished or not" (
+  seed: Int,
+  hand_size: SmallHand,
+  stop: u8?,
+) {
   play_count = if stop is some(cards) { Int(cards) % (4 * hand_size) } else { 4 * hand_size }
   check_report(Sample.random_in_points(seed, hand_size), seed, play_count)
 }
@@ -182,7 +190,7 @@ test "a suit isn't named if that could be taken for a card, equivalent cards or 
   expect short_choices(two_suits(name)) == "4: c1=c2 low"
 }
 
-test "any other suit goes by its own name" {
+test "a suit whose name can't mislead is named in a short row" {
   name = each("C1", "AS", "spades", "3", "F#", "a+b", "a/b", "cœur")
   expect short_choices(two_suits(name)) == "4: {name} low"
 }

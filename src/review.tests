@@ -36,7 +36,11 @@ test "a review of random play agrees with the model" (seed: Int, hand_size: Smal
   check_review(Sample.random(seed, hand_size), seed, cut)
 }
 
-test "so does one in points" (seed: Int, hand_size: SmallHand, cut: Bool) {
+test "a review of random play in points agrees with the model" (
+  seed: Int,
+  hand_size: SmallHand,
+  cut: Bool,
+) {
   check_review(Sample.random_in_points(seed, hand_size), seed, cut)
 }
 

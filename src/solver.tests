@@ -57,11 +57,11 @@ test "every card's tricks are the model's" (seed: Int, hand_size: SmallHand) {
   compare_with_model(Sample.random(seed, hand_size), seed)
 }
 
-test "so are every card's points" (seed: Int, hand_size: SmallHand) {
+test "every card's points are the model's" (seed: Int, hand_size: SmallHand) {
   compare_with_model(Sample.random_in_points(seed, hand_size), seed)
 }
 
-test "and so they are if all the cards are worth the same, or all but one" (
+test "the points are the model's if all the cards are worth the same, or all but one" (
   seed: Int,
   is_even: Bool,
 ) {
@@ -98,7 +98,8 @@ test "five-card deals agree with the plain search" (seed: Int) {
   play_against_plain(Sample.random(seed, 5), seed, 5, effort_for(seed))
 }
 
-test "so do games with no duties, where partners' winners are counted together" (seed: Int) {
+// In these, partners' winners are counted together.
+test "games with no duties agree with the plain search" (seed: Int) {
   sample = Sample {
     ..Sample.random(seed, 4),
     follow: "any-card",
@@ -109,7 +110,7 @@ test "so do games with no duties, where partners' winners are counted together" 
   play_against_plain(sample, seed, 4, effort_for(seed))
 }
 
-test "so do six-card deals in which nobody has to follow suit, where players try passing" {
+test "six-card deals in which players try passing agree with the plain search" {
   set_time_limit(120s)
   seed = each(0..12)
   play_against_plain(Sample { ..Sample.random(seed, 6), follow: "any-card" }, seed, 6, Effort {})
@@ -128,7 +129,7 @@ test "a table that keeps filling up gives the same answers" (seed: Int) {
   play_against_plain(Sample.random(seed, 4), seed, 4, effort)
 }
 
-test "the endings of the largest deals, which use all 64 bits, agree too" (seed: Int) {
+test "the endings of deals that use all 64 bits agree with the plain search" (seed: Int) {
   play_against_plain(Sample.random(seed, game.max_hand), seed, 4, effort_for(seed))
 }
 
@@ -138,6 +139,6 @@ test "five-card deals in points agree with the plain search, however small the t
   play_against_plain(Sample.random_in_points(seed, 5), seed, 5, effort)
 }
 
-test "so do the endings of the largest deals in points" (seed: Int) {
+test "the endings of the largest deals in points agree with the plain search" (seed: Int) {
   play_against_plain(Sample.random_in_points(seed, game.max_hand), seed, 4, effort_for(seed))
 }

@@ -11,7 +11,7 @@ test "training on no deals is refused, and prints no weights" with scenarios {
 }
 
 // Which seeds deal one can change with the weights or the search.
-test "so is training on a deal that's too easy to give any examples" with scenarios {
+test "training on a deal that's too easy to give any examples is refused" with scenarios {
   scenarios.run(main, autostart: false, () => {
     expect run_command("any-card --deals 1 --generations 1 --seed 5") == CommandResult {
       exit_code: 2,

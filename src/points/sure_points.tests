@@ -12,7 +12,7 @@ test "a trump above all the other side's goes to its own side" {
     == Limits { at_least: -6, at_most: 12 }
 }
 
-test "a whole hand of them takes everything" {
+test "a whole hand of trumps above the other side's takes everything" {
   expect limits_of("hand N: AS KS\nhand E: QS 3H\nhand S: 2H 4H\nhand W: JS 5H")
     == Limits { at_least: 16, at_most: 16 }
   expect limits_of("hand N: QS 3H\nhand E: AS KS\nhand S: 2H 4H\nhand W: JS 5H")

@@ -67,7 +67,7 @@ fn mostly_runs(seed: Int, size: Int, trump_count: Int, follow: Text) -> Sample {
   }
 }
 
-test "nor more than the plain search, with as many trumps as the small game takes" {
+test "with the most trumps that the small game takes, it promises no more than the plain search" {
   set_time_limit(120s)
   (size, trump_count, follow) =
     each((10, most_trumps, "any-card"), (7, most_followed, "suit-or-trump"))
