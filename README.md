@@ -128,10 +128,10 @@ And these are for the opening leads of four particular deals:
 
 | Deal | Written out in | Time |
 |-|-|-|
-| a hard deal of Hearts, with thirteen cards and one against three | slow/hard_point_deals.sh | 20 s, in 550 MB |
-| a hard deal of ten cards, with penalties and one against three | test/one_against_three.sh | 1 s, in 60 MB |
-| a composed deal of ten cards, with rewards and the usual partners | slow/hard_point_deals.sh | 35 s, in 460 MB |
-| all thirteen trumps in one hand | test/all_trumps.sh | under 0.01 s |
+| a hard deal of Hearts, with thirteen cards and one against three | examples/hard/hearts.deal | 20 s, in 550 MB |
+| a hard deal of ten cards, with penalties and one against three | examples/hard/one_against_three.deal | 1 s, in 60 MB |
+| a composed deal of ten cards, with rewards and the usual partners | examples/hard/composed.deal | 35 s, in 460 MB |
+| all thirteen trumps in one hand | examples/hard/all_trumps.deal | under 0.01 s |
 
 A deal like the last is that quick whatever the points, rules, sides and leader. The slowest of 400, with thirteen or sixteen cards, took 0.04 s.
 
