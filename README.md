@@ -116,7 +116,7 @@ These are for random, finished deals of four suits under `follow: suit`, on four
 | -11, -10, -4, -3 and -2 for each suit's top cards | 0.02 s | 0.04 s | 0.2 s | 2 s |
 | -1000 to 1000 for each card and both additions, at random | 0.03 s | 0.2 s | 0.5 s | 6 s |
 
-These are from `slow/point_times.stet`, with twenty random, finished deals for each split:
+These are from `slow/speed_usual_points.stet`, with twenty random, finished deals for each split:
 
 | Sides | Ten cards, with -11 to -2: median | Slowest | Thirteen cards of Hearts: median | Slowest |
 |-|-|-|-|-|
@@ -207,11 +207,11 @@ A failure of any of these is a bug, and ends the program with exit code 101.
 
 ### Tested
 - **The search for tricks** is compared with check/plain.stet, a simple one that's proved exact, on random deals under all the rules and with one to five workers. Deals that differ only in their low cards share a table, so that a bound which claims too much gets used, and passing begins as late as two tricks from the end. Each count of sure tricks is also tried by itself, with the other cards dealt again.
-- **Sizes.** The gate compares about 2,500 deals of three to seven cards a hand that way, with one to thirty suits, and 30 four-suit deals of ten from the opening lead on. `stet run slow/larger_deals.stet` takes about twenty minutes over 22,000, of which 242 have eight to ten. Beyond that, the endings of sixteen-card deals are compared, and one such deal has to give the same numbers when it's solved for either side.
-- **Eight to ten cards under `follow: any-card`** are too many for the plain search, so there the search is checked against itself. Each answer has to follow from the answers a card later, and stay the same when the cards are tried in a poor order. The gate does that for every legal card in a random play of 160 eight-card deals, 45 of nine and 58 of ten, with and without trumps. The larger ones were picked for being quick, and `stet run slow/any_card_steps.stet` takes about six minutes over 860, with none left out. Two more deals have to give known reports.
-- **A full table** is tested at its real size. slow/full_table.sh solves a deal that fills it.
+- **Sizes.** The gate compares about 2,500 deals of three to seven cards a hand that way, with one to thirty suits, and 30 four-suit deals of ten from the opening lead on. `stet run slow/random_tricks.stet` takes about twenty minutes over 22,000, of which 242 have eight to ten. Beyond that, the endings of sixteen-card deals are compared, and one such deal has to give the same numbers when it's solved for either side.
+- **Eight to ten cards under `follow: any-card`** are too many for the plain search, so there the search is checked against itself. Each answer has to follow from the answers a card later, and stay the same when the cards are tried in a poor order. The gate does that for every legal card in a random play of 160 eight-card deals, 45 of nine and 58 of ten, with and without trumps. The larger ones were picked for being quick, and `stet run slow/random_any_card.stet` takes about six minutes over 860, with none left out. Two more deals have to give known reports.
+- **A full table** is tested at its real size. slow/speed_full_table.sh solves a deal that fills it.
 - **Points that are the same reward for every trick** are worked out from the tricks, and that step is only tested, against the model below and on one deal of sixteen cards.
-- **The search for points** is compared with the plain one too, on about 2,000 deals of four to eight cards a hand. On 26 of eight and ten, the two sides' points have to add up, and even points have to match the search for tricks. slow/larger_point_deals.stet does the same with about 10,000.
-- **Times in points** are only tested. The gate checks that a hand of all the trumps is solved at once, under any rules, and times one hard deal of one against three. slow/point_times.stet and slow/hard_point_deals.sh time more.
+- **The search for points** is compared with the plain one too, on about 2,000 deals of four to eight cards a hand. On 26 of eight and ten, the two sides' points have to add up, and even points have to match the search for tricks. slow/random_points.stet does the same with about 10,000.
+- **Times in points** are only tested. The gate checks that a hand of all the trumps is solved at once, under any rules, and times one hard deal of one against three. slow/speed_usual_points.stet and slow/speed_hard_points.sh time more.
 - **The rules and the whole review,** in tricks and in points, are also compared with a model that shares no code with the program or its claims, up to four cards a hand.
 - **Reading the deal file and printing the report** are only tested. That includes the lines about points and their refusals, the order of a row's groups, where a comment begins, that the other spaces read as plain ones, and that no name can be taken for one of the report's marks. For `--short`, it includes finding a card's suit and its name, leaving out a name that would mislead, and that nothing else in the report changes.

@@ -2,7 +2,7 @@
 import /check/batches
 
 // These were picked for taking about a second each, since some others take minutes.
-// slow/any_card_steps.stet leaves none out. The odd ones have trumps.
+// slow/random_any_card.stet leaves none out. The odd ones have trumps.
 const seeds: List<Int> = [
   2, 6, 10, 14, 17, 19, 20, 22, 24, 39, 42, 43, 47, 48, 50, 54, 60, 61, 64, 67, 68, 72, 75, 76, 78,
   80, 83, 84, 86, 101, 103, 115, 119, 121, 123, 127, 137, 139, 141, 155, 161, 171, 177, 179, 193,

@@ -1,5 +1,5 @@
-// Compares the solver with the plain search on more and larger deals than a test has time for.
-// Unlike a test's, its workers really run at the same time.
+// Compares the search for tricks with the plain one on deals of three to seven cards, and on more
+// of them than a test has time for. Unlike a test's, its workers really run at the same time.
 import /check/batches { Batch }
 
 fn main() -> u8 {

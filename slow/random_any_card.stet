@@ -1,5 +1,6 @@
-// Like test/any_card_nine.stet and any_card_ten.stet, with more deals, and the slow ones too. Run
-// it with `stet run slow/any_card_steps.stet` after a change to the search.
+// Like test/random_any_card_*.stet, with more deals, and the slow ones too. Run it with
+// `stet run slow/random_any_card.stet` after a change to the search for tricks. It takes about six
+// minutes.
 import /check/batches
 
 fn main() -> u8 {

@@ -2,7 +2,7 @@
 import /check/batches
 
 // These were picked for taking about a second each, since some others take far longer.
-// slow/any_card_steps.stet leaves none out. The odd ones have trumps.
+// slow/random_any_card.stet leaves none out. The odd ones have trumps.
 const nine_card_seeds: List<Int> = [
   2, 5, 10, 16, 17, 21, 22, 24, 26, 29, 30, 31, 32, 36, 40, 42, 43, 44, 49, 52, 53, 54, 55, 61, 62,
   64, 65, 66, 68, 76, 77, 78, 85, 88, 92, 96, 98, 103, 105, 106, 108, 112, 114, 115, 117,

@@ -1,6 +1,6 @@
 #!/bin/sh
 # Solves two hard deals in points, each within a minute. Run it on four idle cores, as
-# `sh slow/hard_point_deals.sh tmp/tricks`, after a change to the search for points.
+# `sh slow/speed_hard_points.sh tmp/tricks`, after a change to the search for points.
 set -e
 hard=$(dirname "$0")/../examples/hard
 

@@ -1,5 +1,6 @@
-// Like test/large_deals.stet, with far more deals, up to ten cards a hand. Run it with
-// `stet run slow/larger_deals.stet` after a change to the search.
+// Like test/random_tricks_*.stet, with far more deals. Run it with
+// `stet run slow/random_tricks.stet` after a change to the search for tricks. It takes about twenty
+// minutes.
 import /check/batches { Batch }
 
 fn main() -> u8 {

@@ -1,4 +1,4 @@
-// Like test/point_deals.stet, with far more deals. Build and run it after a change to the search
+// Like test/random_points.stet, with far more deals. Build and run it after a change to the search
 // for points.
 import /check/batches { run_points, run_totals }
 
