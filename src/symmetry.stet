@@ -1,4 +1,8 @@
-// Why one search can stand for a whole group of equivalent cards. None of this runs.
+// What changes when a player's card is swapped for a neighbor, which is one of the same suit with
+// no rival's card between them. The same tricks are won, so the score moves by no more than the two
+// cards differ in points. The search for points relies on that to skip cards, and to carry limits
+// from one position to another. Equivalent cards are neighbors of the same worth, so one search can
+// stand for their whole group. None of this runs.
 part proofs/symmetry
 
 import ./best_play { unplayed }

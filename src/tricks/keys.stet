@@ -157,12 +157,19 @@ fn Digits.add(edit self, seat: Seat, suit: Cards, most: Int) {
   @place_values[seat] = values
 }
 
+// How many of a suit's lowest cards are left out when its dividers are chosen. These were tuned by
+// timing deals. Fewer trumps are left out, as even low ones take tricks by their rank.
+const low_trumps = 4
+const low_plain_cards = 8
+
 // Returns some top cards that nearly every bound depends on, when this many tricks are left.
+// They're the top half of what each suit is likely to have left, apart from its low cards. With
+// more, a bound would often be filed away from positions that it could answer.
 fn dividing_cards(game: Game, dealt: Hands, tricks_left: Int) -> Cards {
   var found: Cards = 0
   game.each_suit(live(dealt), (suit, top) => {
     likely_length = suit.count_ones() * tricks_left / dealt[0].count_ones()
-    count = (likely_length - if suit == game.trumps { 4 } else { 8 }) / 2
+    count = (likely_length - if suit == game.trumps { low_trumps } else { low_plain_cards }) / 2
     if count > 0 { found |= suit & ~cards.below(max(top + 1 - count, 0)) }
   })
 

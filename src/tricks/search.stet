@@ -163,9 +163,14 @@ pub inline fn Searcher.distinct_cards(self, hands: Hands) -> Cards {
 inline fn Searcher.enter(edit self, goal: Goal, hash: u64, mode: Mode) {
   if goal.tricks_left < order_all_from { return }
   @trail[goal.tricks_left] = hash ^ u64(goal.target)
-  rank = @earlier_trails.count(trail => trail[goal.tricks_left] == hash ^ u64(goal.target))
-  @hints[goal.tricks_left].is_all_ordered = rank == 0 and not mode.is_loose
-  @hints[goal.tricks_left].postponed = cards.below(rank * 3 % 4 * @card_count / 4)
+  earlier = @earlier_trails.count(trail => trail[goal.tricks_left] == hash ^ u64(goal.target))
+  @hints[goal.tricks_left].is_all_ordered = earlier == 0 and not mode.is_loose
+
+  // Cards that aren't ordered are tried from the lowest up. So the second searcher postpones three
+  // quarters of the deal, to begin where the first would end. The third postpones two, the fourth
+  // one, and then it goes round again.
+  quarters = earlier * 3 % 4
+  @hints[goal.tricks_left].postponed = cards.below(quarters * @card_count / 4)
 }
 
 // Searches a whole trick, in four nested loops.
@@ -314,6 +319,9 @@ inline fn Searcher.first_choice(
     )
   }
 
+  // A trick looks the same if the same seat is winning it, and the same cards would beat theirs.
+  // The seat counts from 1, since 0 means that nothing was scored. Its three bits are turned round
+  // to the top, where only a deal of sixteen tricks has cards, and a mix-up there only costs time.
   looks = (goal.hands[trick.turn] & trick.beaters) ^ u64(trick.winner + 1).rotate_right(3)
   if place > 1 and replace(edit hints.scored_for[place], looks) == looks {
     return best_of(hints.scores, untried)
