@@ -1,6 +1,15 @@
 // train KIND > FILE
 //
-// Makes new weights for one kind of game, starting from those that are in weights/.
+// Makes new weights for one kind of game, starting from those that are in weights/. They
+// change only the time that a search takes, and never an answer. After a change to the features or
+// to the search for tricks, train each kind again:
+//
+//     stet build train/main.stet -o tmp/train
+//     tmp/train suit-or-trump --deals 1500 --generations 4 > tmp/new.bin &&
+//       mv tmp/new.bin weights/suit_or_trump.bin
+//
+// That takes a few minutes. If the number of features has changed, start from a file of zeros with
+// 16 bytes for each. Time the result, since runs differ by a tenth or so.
 import cli
 import io
 import parallel
