@@ -56,7 +56,7 @@ Each row has a player, the card that they played, and then every card that they 
 
 Cards joined by `=` are equivalent. They're of one suit and worth the same, and no card in another hand or on the table lies between them.
 
-With `--short`, before or after the file, a suit's name stands for all of the player's cards in that suit. West's first row then ends in `0: spades AH`. A suit is named only if the player has two or more of it, and they're all legal and have the same number. An invented suit is still spelled out if its name contains `=` or `?`, or is also the name of a card in the pack, dealt or not.
+With `--short`, before or after the file, a suit's name stands for any of the player's cards in that suit. West's first row then ends in `0: spades AH`. A suit is named only if the player has two or more of it, and they're all legal and have the same number. An invented suit is still spelled out if its name contains `=` or `?`, or is also the name of a card in the pack, dealt or not.
 
 With no file, the program reads standard input. It exits with 1 for a bad deal or an illegal play, 2 for a bad option or an unreadable file, 3 if the output was lost, and 141 if its pipe was closed.
 
@@ -78,7 +78,9 @@ Only the four hands are required. The lines may come in any order, and only `pla
 | `lead: NAME` | This player leads to the first trick. | The first hand leads. |
 | `play: CARDS` | These are the cards in the order played, read from the top line down. If they stop early, the report shows the next player's choices. | The report shows the opening leads. |
 
-A deal with any of the three lines about points is scored in points, even if they're all 0, and then so is every number and mistake in its report. N is a whole number from -1000 to 1000, written as digits with an optional `-`, and a card can only be given points once. Each side wants as many points as it can get, so a penalty is negative, and `trick-points: -1` is a game of avoiding tricks.
+A deal with any of the three lines about points is scored in points, even if they're all 0, and then so is every number and mistake in its report. The side that takes a trick gets the points of its four cards and any additions. The report gives that after each trick, and the whole deal's points on its first line.
+
+N is a whole number from -1000 to 1000, written as digits with an optional `-`, and a card can only be given points once. Each side wants as many points as it can get, so a penalty is negative, and `trick-points: -1` is a game of avoiding tricks.
 
 Names are single words. A card's name can't contain `=`, `:` or `?`, even if it isn't dealt, and a player's can't contain `/` or `+`. A `#` starts a comment at the start of a line, after white space, or straight after the line's first colon. Anywhere else it's part of its word, as in `F#`. A no-break space counts as a plain one, and so do U+1680, U+2000 to U+200A, U+202F, U+205F and U+3000.
 
@@ -109,7 +111,7 @@ Sixteen cards in points are out of reach unless the deal is a simple one. So is 
 ## What's proved, and what's only tested
 The program has two searches. **The search for points is proved to give exact answers. The search for tricks is only tested.** A deal in points goes to the tested search too if every dealt card has the same points, the last trick adds nothing, and a trick is worth more than 0.
 
-These are proved for every deal:
+The proofs begin once the file's words have become cards and rules, and end before the report is written as text. These are proved for every deal:
 - The cards offered are exactly those that the rules allow. A deal that's accepted has only legal plays, and no legal card is refused as illegal.
 - Play goes round in order, and each trick goes to the player that the rules say.
 - Cards are joined exactly when they're equivalent, and such cards always score the same.
