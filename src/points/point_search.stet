@@ -313,6 +313,8 @@ inline fn PointSearcher.settle_by_team_game(
 
   trio = try @trio
   bound = @between_tricks(trio, position, stake, target)
+
+  // The game with no team is the real one, and the trio does no better there than as a team.
   proof team_play.helps_only_the_team(@game, none, position)
   proof team_play.helps_only_the_team(@game, trio, position)
   has_trio_failed = (bound >= target) != (trio == :first)
